@@ -1,0 +1,3 @@
+# Homebrew Competition Flights
+
+An HTTP service on Postgres that runs a judged homebrew competition.

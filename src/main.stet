@@ -1,0 +1,41 @@
+// Starts the server. Any number of copies can share the database.
+import cores
+import settings
+import system
+import server/auth
+import server/config
+import server/db { Db }
+import server/http
+import ./competitions
+import ./database
+
+fn add_routes(edit router: http.Router<Text>) {
+  competitions.add_routes(edit router)
+  router.health("/healthz", () => true)
+}
+
+fn main() {
+  system.private_file_modes()
+  host = settings.host("HOST") else "127.0.0.1"
+  port = settings.port("PORT") else 8080
+  http_config = http.Config { max_body: 65_536 }
+
+  // Check the settings first, since a migration can't be undone.
+  http_config.validate(host)
+
+  var opened = db.open_from_settings(db.all_serializable())
+  opened.migrate<database.Migrations>()
+
+  cores.each(config.core_count(port), _ => {
+    with Db = opened {
+      http.serve(
+        host,
+        port,
+        http_config,
+        request => auth.by_hash(request.bearer(), _ => :unknown),
+        http.json_errors,
+        add_routes,
+      )
+    }
+  })
+}
