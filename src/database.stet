@@ -1,5 +1,9 @@
 // The tables.
 import server/db
+import server/idempotency_sql
+import server/jobs_sql
+import server/members_sql
+import server/session_sql
 
 pub type Migrations {}
 
@@ -21,5 +25,10 @@ pub Migrations is db.Schema {
           max_spread bigint not null check (max_spread >= 0))
         """,
     ),
+    members_sql.create_table,
+    members_sql.create_email_code_table,
+    session_sql.create_table,
+    idempotency_sql.create_table,
+    jobs_sql.create_calls_table,
   ]
 }

@@ -2,40 +2,41 @@
 import cores
 import settings
 import system
-import server/auth
 import server/config
 import server/db { Db }
 import server/http
+import server/session
+import server/session_sql
+import ./accounts
+import ./code_mail
 import ./competitions
 import ./database
 
 fn add_routes(edit router: http.Router<Text>) {
+  accounts.add_routes(edit router)
   competitions.add_routes(edit router)
+  router.background(() => code_mail.from_settings().send_codes())
   router.health("/healthz", () => true)
 }
 
 fn main() {
   system.private_file_modes()
+  session.bearer_only()
   host = settings.host("HOST") else "127.0.0.1"
   port = settings.port("PORT") else 8080
-  http_config = http.Config { max_body: 65_536 }
+  http_config = http.Config { max_body: 65_536, staff_role: accounts.organizer_role }
 
   // Check the settings first, since a migration can't be undone.
   http_config.validate(host)
+  _ = code_mail.from_settings()
 
   var opened = db.open_from_settings(db.all_serializable())
   opened.migrate<database.Migrations>()
+  with Db = opened { accounts.add_organizer_from_settings() }
 
   cores.each(config.core_count(port), _ => {
-    with Db = opened {
-      http.serve(
-        host,
-        port,
-        http_config,
-        request => auth.by_hash(request.bearer(), _ => :unknown),
-        http.json_errors,
-        add_routes,
-      )
+    with Db = opened, session.Sessions = session_sql.in_db() {
+      http.serve(host, port, http_config, accounts.identify, http.json_errors, add_routes)
     }
   })
 }

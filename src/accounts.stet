@@ -1,0 +1,70 @@
+// Signing up and logging in. An account is made only with the code that was mailed to its address,
+// so whoever is signed in has confirmed theirs.
+import error
+import json { Json }
+import server/account { Password }
+import server/auth
+import server/email_codes
+import server/http { Anyone, NoLimit, Request, Response, SignedIn }
+import server/members
+import server/members_sql
+import server/verbs { Verbs }
+
+pub const accounts: members_sql.Accounts = members_sql.Accounts {
+  options: members.Options { names: :confirmed_emails },
+}
+
+// Entrants and judges are ordinary members, since many people are both.
+pub const organizer_role = 1
+
+pub fn add_routes(edit router: http.Router<Text>) {
+  // The library limits how often each of the public routes is called.
+  router.write("POST /codes", request_code)
+  router.write("POST /logout", log_out)
+  router.with(members.slow, group => {
+    group.write("POST /signup", sign_up)
+    group.write("POST /login", log_in)
+  })
+}
+
+pub fn identify(request: http.SignInRequest) -> auth.SignIn<Text> {
+  members_sql.identify_caller(request, accounts)
+}
+
+pub fn add_organizer_from_settings() {
+  members.add_admin_from_env("ORGANIZER_EMAIL", "ORGANIZER_PASSWORD", accounts, organizer_role)
+}
+
+data CodeRequest is Json { email: Text }
+
+fn request_code(_: Anyone<NoLimit>, request: Request, form: CodeRequest) -> Response {
+  email_codes.request(request, form.email, accounts)
+  http.empty(202)
+}
+
+data SignUp is Json { email: Text, code: Text, password: Password }
+
+fn sign_up(_: Anyone<NoLimit>, request: Request, form: SignUp) -> Response {
+  // The code comes first, so that only the address's owner learns whether it has an account.
+  if not email_codes.is_valid(form.email, form.code, accounts) {
+    fail error.forbidden("that code is wrong, or has expired", code: "bad_code")
+  }
+
+  login = members.Login(form.email, form.password)
+  members.sign_up_and_log_in(request, login, accounts, (tx, member) => {
+    email_codes.confirm(edit tx, member.owner(), form.code, accounts)
+    http.json(201, json.object().put("id", member.id).finish())
+  })
+}
+
+data LogIn is Json { email: Text, password: Password }
+
+fn log_in(_: Anyone<NoLimit>, request: Request, form: LogIn) -> Response {
+  members.log_in(request, members.Login(form.email, form.password), accounts, (_, member) => {
+    http.json(200, json.object().put("id", member.id).finish())
+  })
+}
+
+fn log_out(caller: SignedIn<Text>, request: Request) -> Response {
+  members.log_out(request, caller, accounts)
+}

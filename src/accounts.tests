@@ -1,0 +1,86 @@
+import json
+import server/scenarios {
+  Reply, TestClient, anonymous, as_user, becomes_true, checkpoint, last_as_reply, set_peer, wait,
+}
+import ./main { with_server }
+
+with scenarios
+
+pub data Person { id: Text, client: TestClient }
+
+pub fn signed_up(name: Str) -> Person { person(name, post_sign_up(name, mailed_code(name))) }
+
+pub fn logged_in(name: Str) -> Person { person(name, post_log_in(name, "a good password")) }
+
+fn person(name: Str, reply: Reply) -> Person {
+  Person { id: reply.text_at("id"), client: as_user(name).with_login(reply) }
+}
+
+fn form_for(name: Str) -> json.Writer { json.object().put("email", "{name}@example.com") }
+
+fn mailed_code(name: Str) -> Text {
+  since = checkpoint()
+  expect anonymous().post("/codes", form_for(name).finish()).status() == 202
+  to_them: Text = "MAIL {name.lower_ascii()}@example.com"
+  expect becomes_true(20s, () => not since.outgoing_calls(to_them).is_empty())
+  copy last_as_reply(since.outgoing_calls(to_them)).body.lines()[0]
+}
+
+fn post_sign_up(name: Str, code: Str) -> Reply {
+  form = form_for(name).put("code", code).put("password", "a good password")
+  anonymous().post("/signup", form.finish())
+}
+
+fn post_log_in(name: Str, password: Str) -> Reply {
+  anonymous().post("/login", form_for(name).put("password", password).finish())
+}
+
+test "signing up takes the code that was mailed to that address" {
+  with_server(() => {
+    code = mailed_code("ann")
+    expect post_sign_up("ann", "aaaa-bbbb-cccc").text_at("code") == "bad_code"
+    expect post_sign_up("bo", code).text_at("code") == "bad_code"
+    expect post_log_in("ann", "a good password").status() == 401
+    expect post_log_in("bo", "a good password").status() == 401
+    expect post_sign_up("ann", code).status() == 201
+  })
+}
+
+test "a code expires after an hour" {
+  with_server(() => {
+    code = mailed_code("ann")
+    wait(61m)
+    expect post_sign_up("ann", code).text_at("code") == "bad_code"
+  })
+}
+
+test "an address has one account, and only its owner finds that out" {
+  with_server(() => {
+    _ = signed_up("ann")
+    expect post_sign_up("ann", "aaaa-bbbb-cccc").status() == 403
+    expect post_sign_up("ANN", mailed_code("ANN")).status() == 409
+  })
+}
+
+test "a code is mailed once the relay is back" {
+  with_server(() => {
+    set_peer("smtp", :down)
+    expect anonymous().post("/codes", form_for("ann").finish()).status() == 202
+    wait(10s)
+    set_peer("smtp", :ok)
+    since = checkpoint()
+    expect becomes_true(5m, () => not since.outgoing_calls("MAIL ann@example.com").is_empty())
+  })
+}
+
+test "logging in takes the password, and logging out ends the session" {
+  with_server(() => {
+    id = signed_up("ann").id
+    expect post_log_in("ann", "a wrong password").status() == 401
+    ann = logged_in("ann")
+    expect ann.id == id
+    expect ann.client.post("/logout", "").status() == 204
+    expect ann.client.post("/logout", "").status() == 401
+    expect post_log_in("organizer", "a good password").status() == 200
+  })
+}
