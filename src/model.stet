@@ -1,0 +1,31 @@
+// What a competition is made of. The sizes here are generous limits on what one may store.
+import json { Json }
+import sql { Row }
+import unicode
+
+pub type Name = Text
+  where not it.is_blank() and it.char_count() <= 100, "must have 1 to 100 characters"
+
+// The styles that may be entered.
+pub type Categories = List<Name>
+  where 1 <= it.size <= 200 and are_distinct(it), "must have 1 to 200 different names"
+
+// If "IPA" and "ipa" were two categories, a judge could enter one and score the other.
+fn are_distinct(names: [Name]) -> Bool {
+  Set.of(names.map(name => unicode.name_key(name))).size == names.size
+}
+
+pub type FlightSize = Int where 1 <= it <= 100
+pub type PanelSize = Int where 1 <= it <= 10
+pub type Points = Int where 0 <= it <= 100
+
+pub data Settings {
+  name: Name,
+  categories: Categories,
+  min_flight: FlightSize,
+  max_flight: FlightSize,
+  panel_size: PanelSize,
+  max_spread: Points,  // The most by which a panel's scores for one entry may differ.
+} where min_flight <= max_flight, "min_flight can't be more than max_flight"
+
+pub Settings is Json, Row
