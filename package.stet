@@ -5,4 +5,6 @@ limits src/main.stet
   may listen on ($HOST or 127.0.0.1):($PORT or 8080)
   may connect to $DATABASE_URL, $SMTP
 
-  nobody may use db.unchecked
+
+  // One file has the SQL, and the keys that lock a competition.
+  only src/storage may use db.unchecked, server/db_group.update, members_sql.member_names

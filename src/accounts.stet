@@ -5,10 +5,11 @@ import json { Json }
 import server/account { Password }
 import server/auth
 import server/email_codes
-import server/http { Anyone, NoLimit, Request, Response, SignedIn }
+import server/http { Anyone, MaybeStaff, NoLimit, Request, Response, SignedIn }
 import server/members
 import server/members_sql
 import server/verbs { Verbs }
+import ./model { Caller }
 
 pub const accounts: members_sql.Accounts = members_sql.Accounts {
   options: members.Options { names: :confirmed_emails },
@@ -29,6 +30,10 @@ pub fn add_routes(edit router: http.Router<Text>) {
 
 pub fn identify(request: http.SignInRequest) -> auth.SignIn<Text> {
   members_sql.identify_caller(request, accounts)
+}
+
+pub fn caller(user: MaybeStaff<Text>) -> Caller {
+  Caller { id: user.caller.id, is_organizer: user.staff is not none }
 }
 
 pub fn add_organizer_from_settings() {

@@ -9,7 +9,7 @@ with scenarios
 pub fn small_settings() -> Settings {
   Settings {
     name: "Spring Cup",
-    categories: ["Lager", "IPA", "Stout", "Sour"],
+    categories: json.AsText(["Lager", "IPA", "Stout", "Sour"]),
     min_flight: 2,
     max_flight: 3,
     panel_size: 2,

@@ -1,5 +1,6 @@
 // The tables.
 import server/db
+import server/db_group
 import server/idempotency_sql
 import server/jobs_sql
 import server/members_sql
@@ -18,7 +19,7 @@ pub Migrations is db.Schema {
         create table competition (
           id bigserial primary key,
           name text not null,
-          categories text[] not null,
+          categories jsonb not null,
           min_flight bigint not null check (min_flight >= 1),
           max_flight bigint not null check (max_flight >= min_flight),
           panel_size bigint not null check (panel_size >= 1),
@@ -30,5 +31,19 @@ pub Migrations is db.Schema {
     session_sql.create_table,
     idempotency_sql.create_table,
     jobs_sql.create_calls_table,
+    db_group.create_table,
+    db.step(
+      "create_entry",
+      """
+        create table entry (
+          id bigserial primary key,
+          competition_id bigint not null references competition,
+          member_id text not null references st_member,
+          brewer text not null,
+          beer text not null,
+          category text not null);
+        create index entry_by_competition on entry (competition_id, id)
+        """,
+    ),
   ]
 }

@@ -11,10 +11,12 @@ import ./accounts
 import ./code_mail
 import ./competitions
 import ./database
+import ./entries
 
 fn add_routes(edit router: http.Router<Text>) {
   accounts.add_routes(edit router)
   competitions.add_routes(edit router)
+  entries.add_routes(edit router)
   router.background(() => code_mail.from_settings().send_codes())
   router.health("/healthz", () => true)
 }
@@ -30,7 +32,8 @@ fn main() {
   http_config.validate(host)
   _ = code_mail.from_settings()
 
-  var opened = db.open_from_settings(db.all_serializable())
+  // Changes to a competition take turns by its lock (storage.update), so they never have to retry.
+  var opened = db.open_from_settings(db.all_read_committed())
   opened.migrate<database.Migrations>()
   with Db = opened { accounts.add_organizer_from_settings() }
 

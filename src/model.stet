@@ -21,7 +21,7 @@ pub type Points = Int where 0 <= it <= 100
 
 pub data Settings {
   name: Name,
-  categories: Categories,
+  categories: json.AsText<Categories>,
   min_flight: FlightSize,
   max_flight: FlightSize,
   panel_size: PanelSize,
@@ -29,3 +29,19 @@ pub data Settings {
 } where min_flight <= max_flight, "min_flight can't be more than max_flight"
 
 pub Settings is Json, Row
+
+pub fn Settings.has_category(self, name: Name) -> Bool { @categories.value.has(name) }
+
+pub data Entry is Row {
+  member_id: Text,
+  brewer: Name,  // As it's to be printed in the results, so it may name several people.
+  beer: Name,
+  category: Name,
+}
+
+pub data Competition {
+  settings: Settings,
+  entries: Map<Int, Entry> = Map(),  // By the number on the bottle.
+}
+
+pub data Caller { id: Text, is_organizer: Bool }

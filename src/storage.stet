@@ -3,8 +3,11 @@ import error
 import json { Json }
 import sql { Row }
 import server/db { Tx }
+import server/db_group
+import server/members_sql
 import server/row
-import ./model { Settings }
+import ./model { Competition, Entry, Settings }
+import ./rules
 
 pub data Listed is Json, Row { id: Int, name: Text }
 
@@ -17,7 +20,7 @@ pub fn list(page: db.PageRequest) -> db.Page<Listed> {
 pub fn create(edit tx: Tx, new: Settings) -> Int {
   row.required(tx.execute_one<Int>("""
     insert into competition (name, categories, min_flight, max_flight, panel_size, max_spread)
-    values ({new.name}, {new.categories}::text[], {new.min_flight}, {new.max_flight},
+    values ({new.name}, {new.categories}, {new.min_flight}, {new.max_flight},
       {new.panel_size}, {new.max_spread})
     returning id
     """))
@@ -25,4 +28,56 @@ pub fn create(edit tx: Tx, new: Settings) -> Int {
 
 pub fn settings(edit tx: Tx, id: Int) -> Settings {
   error.found(tx.one<Settings>("select * from competition where id = {id}"))
+}
+
+data EntryRow is Row { id: Int, entry: Entry }
+
+// Reads a whole competition, for a query.
+pub fn load(edit tx: Tx, id: Int) -> Competition {
+  var competition = Competition { settings: settings(edit tx, id) }
+  for found in tx.all<EntryRow>("select * from entry where competition_id = {id} order by id") {
+    competition.entries[found.id] = found.entry
+  }
+
+  competition
+}
+
+// Returns the confirmed address of everyone in the competition, by their id.
+pub fn addresses(edit tx: Tx, id: Int) -> Map<Text, Text> {
+  found = tx.all<members_sql.MemberName>("""
+    select member.id, member.name from {members_sql.member_names()} member
+    where member.id in (select member_id from entry where competition_id = {id})
+    """)
+
+  Map.of(found, member => (member.id, member.name))
+}
+
+pub fn next_entry_id(edit tx: Tx) -> Int { db_group.next_id(edit tx, "entry (id)") }
+
+// Locks a competition, lets `change` edit it, and saves the difference. The rules span flights, so
+// the whole competition is one group.
+pub fn update(edit tx: Tx, id: Int, change: pure fn(edit Competition) fails error.Error) {
+  key = db_group.key(["{id}"])
+  _ = db_group.update(edit tx, key, unloaded(), tables, rules.hold, competition => {
+    rules.keep(edit competition, change)
+  })
+}
+
+fn tables(edit competition: Competition, edit group: db_group.Tables) {
+  group.required_row("competition (id)", edit competition.settings)
+  group.rows("entry (competition_id, id)", edit competition.entries)
+}
+
+// What a competition is loaded into. Its row is required, so these settings are always replaced.
+fn unloaded() -> Competition {
+  Competition {
+    settings: Settings {
+      name: "unloaded",
+      categories: json.AsText(["unloaded"]),
+      min_flight: 1,
+      max_flight: 1,
+      panel_size: 1,
+      max_spread: 0,
+    },
+  }
 }

@@ -1,0 +1,72 @@
+// Registering beers.
+import error
+import json { Json }
+import maps
+import server/db { Tx }
+import server/http { Created, MaybeStaff, SignedIn }
+import server/verbs { Verbs }
+import ./accounts
+import ./model { Caller, Competition, Entry, Name }
+import ./storage
+
+const max_entries = 2_000
+const max_entries_each = 100
+
+pub fn add_routes(edit router: http.Router<Text>) {
+  router.change("POST /competitions/:id/entries", post_entry)
+  router.query("GET /competitions/:id/entries", list_entries)
+}
+
+pub data NewEntry is Json { brewer: Name, beer: Name, category: Name }
+data Added is Json { id: Int }
+
+fn post_entry(member: SignedIn<Text>, edit tx: Tx, id: Int, new: NewEntry) -> Created<Added> {
+  entry_id = storage.next_entry_id(edit tx)
+  storage.update(edit tx, id, competition => register(edit competition, member.id, entry_id, new))
+  Created(Added { id: entry_id })
+}
+
+pub fn register(edit competition: Competition, member_id: Str, entry_id: Int, new: NewEntry) {
+  if not competition.settings.has_category(new.category) {
+    fail error.bad_request("this competition has no such category", code: "unknown_category")
+  }
+
+  if competition.entries.size >= max_entries {
+    fail error.conflict("a competition takes {max_entries} entries at most", code: "full")
+  }
+
+  if maps.count(competition.entries, entry => entry.member_id == member_id) >= max_entries_each {
+    fail error.conflict("an entrant may have {max_entries_each} entries at most", code: "full")
+  }
+
+  entry = Entry { member_id, brewer: new.brewer, beer: new.beer, category: new.category }
+  maps.insert(edit competition.entries, entry_id, entry)
+}
+
+// Judging is blind, so only its entrant and the organizer know whose an entry is.
+fn is_open_to(entry: Entry, caller: Caller) -> Bool {
+  caller.is_organizer or entry.member_id == caller.id
+}
+
+data EntryView { id: Int, email: Text, brewer: Text, beer: Text, category: Text }
+data EntryList { items: List<EntryView> }
+EntryList is Json
+
+fn list_entries(user: MaybeStaff<Text>, edit tx: Tx, id: Int) -> EntryList {
+  competition = storage.load(edit tx, id)
+  addresses = storage.addresses(edit tx, id)
+  caller = accounts.caller(user)
+  var items = List<EntryView>()
+  for entry_id, entry in competition.entries {
+    if not is_open_to(entry, caller) { continue }
+    items.push(EntryView {
+      id: entry_id,
+      email: addresses[entry.member_id],
+      brewer: entry.brewer,
+      beer: entry.beer,
+      category: entry.category,
+    })
+  }
+
+  EntryList { items }
+}
