@@ -45,5 +45,18 @@ pub Migrations is db.Schema {
         create index entry_by_competition on entry (competition_id, id)
         """,
     ),
+    db.step(
+      "create_judge",
+      """
+        create table judge (
+          competition_id bigint not null references competition,
+          member_id text not null references st_member,
+          name text not null,
+          rank text not null,
+          qualifications text not null,
+          entered jsonb not null,
+          primary key (competition_id, member_id))
+        """,
+    ),
   ]
 }

@@ -6,7 +6,7 @@ import server/db { Tx }
 import server/http { Created, MaybeStaff, SignedIn }
 import server/verbs { Verbs }
 import ./accounts
-import ./model { Caller, Competition, Entry, Name }
+import ./model { Competition, Entry, Name }
 import ./storage
 
 const max_entries = 2_000
@@ -43,22 +43,17 @@ pub fn register(edit competition: Competition, member_id: Str, entry_id: Int, ne
   maps.insert(edit competition.entries, entry_id, entry)
 }
 
-// Judging is blind, so only its entrant and the organizer know whose an entry is.
-fn is_open_to(entry: Entry, caller: Caller) -> Bool {
-  caller.is_organizer or entry.member_id == caller.id
-}
-
 data EntryView { id: Int, email: Text, brewer: Text, beer: Text, category: Text }
-data EntryList { items: List<EntryView> }
-EntryList is Json
+data EntryList is Json { items: List<EntryView> }
 
+// Judging is blind, so only its entrant and the organizer know whose an entry is.
 fn list_entries(user: MaybeStaff<Text>, edit tx: Tx, id: Int) -> EntryList {
   competition = storage.load(edit tx, id)
   addresses = storage.addresses(edit tx, id)
   caller = accounts.caller(user)
   var items = List<EntryView>()
   for entry_id, entry in competition.entries {
-    if not is_open_to(entry, caller) { continue }
+    if not caller.may_act_for(entry.member_id) { continue }
     items.push(EntryView {
       id: entry_id,
       email: addresses[entry.member_id],

@@ -12,11 +12,13 @@ import ./code_mail
 import ./competitions
 import ./database
 import ./entries
+import ./judges
 
 fn add_routes(edit router: http.Router<Text>) {
   accounts.add_routes(edit router)
   competitions.add_routes(edit router)
   entries.add_routes(edit router)
+  judges.add_routes(edit router)
   router.background(() => code_mail.from_settings().send_codes())
   router.health("/healthz", () => true)
 }

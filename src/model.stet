@@ -39,9 +39,34 @@ pub data Entry is Row {
   category: Name,
 }
 
+// The ladder of the Beer Judge Certification Program.
+pub table Rank | is_ranked: Bool {
+  novice       | false
+  apprentice   | false
+  recognized   | true
+  certified    | true
+  national     | true
+  master       | true
+  grand_master | true
+}
+
+pub Rank is Json, Row
+
+pub type Qualifications = Text where it.char_count() <= 1_000
+
+pub data Judge is Row {
+  name: Name,
+  rank: Rank,
+  qualifications: Qualifications,
+  entered: json.AsText<List<Name>>,  // The categories that they say they entered.
+}
+
 pub data Competition {
   settings: Settings,
+  judges: Map<Text, Judge> = Map(),  // By their member's id.
   entries: Map<Int, Entry> = Map(),  // By the number on the bottle.
 }
 
 pub data Caller { id: Text, is_organizer: Bool }
+
+pub fn Caller.may_act_for(self, member_id: Str) -> Bool { @is_organizer or @id == member_id }

@@ -12,5 +12,9 @@ pub fn keep(edit competition: Competition, change: pure fn(edit Competition) fai
 pub fn hold(competition: Competition) -> Bool { categories_exist(competition) }
 
 fn categories_exist(competition: Competition) -> Bool {
-  every _, entry in competition.entries { competition.settings.has_category(entry.category) }
+  settings = competition.settings
+  every _, entry in competition.entries { settings.has_category(entry.category) }
+    and every _, judge in competition.judges {
+      judge.entered.value.all(category => settings.has_category(category))
+    }
 }

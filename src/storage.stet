@@ -6,7 +6,7 @@ import server/db { Tx }
 import server/db_group
 import server/members_sql
 import server/row
-import ./model { Competition, Entry, Settings }
+import ./model { Competition, Entry, Judge, Settings }
 import ./rules
 
 pub data Listed is Json, Row { id: Int, name: Text }
@@ -30,11 +30,18 @@ pub fn settings(edit tx: Tx, id: Int) -> Settings {
   error.found(tx.one<Settings>("select * from competition where id = {id}"))
 }
 
+data JudgeRow is Row { member_id: Text, judge: Judge }
 data EntryRow is Row { id: Int, entry: Entry }
 
 // Reads a whole competition, for a query.
 pub fn load(edit tx: Tx, id: Int) -> Competition {
   var competition = Competition { settings: settings(edit tx, id) }
+  for found in tx.all<JudgeRow>(
+    "select * from judge where competition_id = {id} order by name, member_id"
+  ) {
+    competition.judges[found.member_id] = found.judge
+  }
+
   for found in tx.all<EntryRow>("select * from entry where competition_id = {id} order by id") {
     competition.entries[found.id] = found.entry
   }
@@ -46,7 +53,9 @@ pub fn load(edit tx: Tx, id: Int) -> Competition {
 pub fn addresses(edit tx: Tx, id: Int) -> Map<Text, Text> {
   found = tx.all<members_sql.MemberName>("""
     select member.id, member.name from {members_sql.member_names()} member
-    where member.id in (select member_id from entry where competition_id = {id})
+    where member.id in (
+      select member_id from entry where competition_id = {id}
+      union select member_id from judge where competition_id = {id})
     """)
 
   Map.of(found, member => (member.id, member.name))
@@ -65,6 +74,7 @@ pub fn update(edit tx: Tx, id: Int, change: pure fn(edit Competition) fails erro
 
 fn tables(edit competition: Competition, edit group: db_group.Tables) {
   group.required_row("competition (id)", edit competition.settings)
+  group.rows_by_text("judge (competition_id, member_id)", edit competition.judges)
   group.rows("entry (competition_id, id)", edit competition.entries)
 }
 

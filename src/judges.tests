@@ -1,0 +1,51 @@
+import json
+import server/scenarios { Reply }
+import ./accounts { Person, signed_up }
+import ./competitions { Cup, new_cup, small_settings }
+import ./main { with_server }
+
+with scenarios
+
+pub fn offer_to_judge(cup: Cup, judge: Person, rank: Rank, take entered: List<Name> = []) -> Reply {
+  form = JudgeForm { name: "A {rank.name} judge", rank, entered }
+  judge.client.put("{cup.path}/judges/me", json.encode(form))
+}
+
+pub fn new_judge(cup: Cup, name: Str, rank: Rank, take entered: List<Name> = []) -> Person {
+  judge = signed_up(name)
+  expect offer_to_judge(cup, judge, rank, entered).status() == 204
+  judge
+}
+
+pub fn judges_seen_by(cup: Cup, person: Person) -> Reply { person.client.get("{cup.path}/judges") }
+
+test "a judge lists their rank and categories, and can change them" {
+  with_server(() => {
+    cup = new_cup()
+    jo = new_judge(cup, "jo", :novice, ["Stout"])
+    expect offer_to_judge(cup, jo, :certified, ["Sour", "IPA", "Sour"]).status() == 204
+    expect offer_to_judge(cup, jo, :master, ["Mead"]).text_at("code") == "unknown_category"
+    expect jo.client.put("{cup.path}/judges/me", `{"name":"Jo","rank":"master"}`).status() == 400
+
+    seen = judges_seen_by(cup, jo)
+    expect seen.int_at("items.size") == 1 and seen.text_at("items.0.rank") == "certified"
+    expect seen.json_at("items.0.entered") == `["IPA","Sour"]`
+  })
+}
+
+test "only the organizer sees other judges" {
+  with_server(() => {
+    cup = new_cup()
+    (jo, _) = (new_judge(cup, "jo", :novice), new_judge(cup, "kim", :master))
+    expect judges_seen_by(cup, cup.organizer).int_at("items.size") == 2
+    expect not judges_seen_by(cup, jo).contains("kim@example.com")
+  })
+}
+
+test "a full competition takes no new judge, but its own can still make changes" {
+  var competition = Competition { settings: small_settings() }
+  form = JudgeForm { name: "Jo", rank: :novice, entered: [] }
+  for n in 0..300 { register(edit competition, "judge {n}", form) }
+  expect register(edit competition, "jo", form) fails error.Error { status: 409, .. }
+  register(edit competition, "judge 7", form)
+}
