@@ -58,5 +58,17 @@ pub Migrations is db.Schema {
           primary key (competition_id, member_id))
         """,
     ),
+    db.step(
+      "create_flight",
+      """
+        create table flight (
+          competition_id bigint not null references competition,
+          number bigint not null,
+          panel jsonb not null,
+          primary key (competition_id, number));
+        alter table entry add column flight bigint,
+          add foreign key (competition_id, flight) references flight deferrable initially deferred
+        """,
+    ),
   ]
 }

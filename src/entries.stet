@@ -31,6 +31,10 @@ pub fn register(edit competition: Competition, member_id: Str, entry_id: Int, ne
     fail error.bad_request("this competition has no such category", code: "unknown_category")
   }
 
+  if competition.is_grouped() {
+    fail error.conflict("entries closed when the flights were drawn", code: "entries_closed")
+  }
+
   if competition.entries.size >= max_entries {
     fail error.conflict("a competition takes {max_entries} entries at most", code: "full")
   }

@@ -37,6 +37,12 @@ pub fn register(edit competition: Competition, judge_id: Str, form: JudgeForm) {
     fail error.conflict("a competition takes {max_judges} judges at most", code: "full")
   }
 
+  for number, flight in competition.flights {
+    if flight.panel.value.has(judge_id) and not keeps_seat(competition, number, judge_id, form) {
+      fail error.conflict("that wouldn't let you sit at flight {number}", code: "seated")
+    }
+  }
+
   competition.judges[judge_id] = Judge {
     name: form.name,
     rank: form.rank,
@@ -45,6 +51,19 @@ pub fn register(edit competition: Competition, judge_id: Str, form: JudgeForm) {
       competition.settings.categories.value.filter(category => form.entered.has(category))
     ),
   }
+}
+
+// Whether a judge could still sit at a flight after the changes in `form`.
+fn keeps_seat(competition: Competition, number: Int, judge_id: Str, form: JudgeForm) -> Bool {
+  has_conflict = any _, entry in competition.entries {
+    entry.flight == some(number) and form.entered.has(entry.category)
+  }
+
+  has_other_ranked = competition.flights[number].panel.value.any(id => {
+    id != judge_id and competition.judges[id].rank.is_ranked
+  })
+
+  not has_conflict and (form.rank.is_ranked or has_other_ranked)
 }
 
 data JudgeView {

@@ -3,6 +3,7 @@ import server/scenarios { Reply }
 import ./accounts { Person, signed_up }
 import ./competitions { Cup, new_cup, small_settings }
 import ./main { with_server }
+import ./rules { two_flights }
 
 with scenarios
 
@@ -48,4 +49,22 @@ test "a full competition takes no new judge, but its own can still make changes"
   for n in 0..300 { register(edit competition, "judge {n}", form) }
   expect register(edit competition, "jo", form) fails error.Error { status: 409, .. }
   register(edit competition, "judge 7", form)
+}
+
+test "a judge at a flight can't list its category, or leave it with no ranked judge" {
+  var competition = two_flights()
+  form = JudgeForm { name: "Jo", rank: :national, entered: ["Stout"] }
+  register(edit competition, "jo", form)
+  expect register(edit competition, "jo", JudgeForm {
+    ..form,
+    entered: ["Lager"],
+  }) fails error.Error { code: "seated", .. }
+
+  expect register(edit competition, "jo", JudgeForm { ..form, rank: :novice }) fails error.Error {
+    code: "seated",
+    ..,
+  }
+
+  register(edit competition, "kim", JudgeForm { name: "Kim", rank: :recognized, entered: [] })
+  register(edit competition, "jo", JudgeForm { ..form, rank: :novice })
 }

@@ -1,5 +1,6 @@
 // What a competition is made of. The sizes here are generous limits on what one may store.
 import json { Json }
+import maps
 import sql { Row }
 import unicode
 
@@ -37,6 +38,7 @@ pub data Entry is Row {
   brewer: Name,  // As it's to be printed in the results, so it may name several people.
   beer: Name,
   category: Name,
+  flight: Int? = none,
 }
 
 // The ladder of the Beer Judge Certification Program.
@@ -61,10 +63,35 @@ pub data Judge is Row {
   entered: json.AsText<List<Name>>,  // The categories that they say they entered.
 }
 
+// The panel is its judges' ids.
+pub data Flight is Row { panel: json.AsText<List<Text>> }
+
 pub data Competition {
   settings: Settings,
-  judges: Map<Text, Judge> = Map(),  // By their member's id.
-  entries: Map<Int, Entry> = Map(),  // By the number on the bottle.
+  judges: Map<Text, Judge> = Map(),   // By their member's id.
+  flights: Map<Int, Flight> = Map(),  // By their table's number.
+  entries: Map<Int, Entry> = Map(),   // By the number on the bottle.
+}
+
+// Entries are closed while there are flights.
+pub fn Competition.is_grouped(self) -> Bool { not @flights.is_empty() }
+
+pub fn Competition.flight_size(self, number: Int) -> i128 {
+  maps.count(@entries, entry => entry.flight == some(number))
+}
+
+// Returns the categories that a member listed as a judge, and those that they have an entry in.
+pub fn Competition.entered_by(self, member_id: Str) -> Set<Text> {
+  var categories = Set<Text>()
+  if @judges.get(member_id) is some(judge) {
+    for category in judge.entered.value { categories.add(category) }
+  }
+
+  for _, entry in @entries {
+    if entry.member_id == member_id { categories.add(entry.category) }
+  }
+
+  categories
 }
 
 pub data Caller { id: Text, is_organizer: Bool }

@@ -1,6 +1,6 @@
 // What must hold of every competition that's saved.
 import error
-import ./model { Competition }
+import ./model { Competition, Entry }
 
 // Every change to a competition goes through here, so these claims are proved of each route.
 pub fn keep(edit competition: Competition, change: pure fn(edit Competition) fails error.Error) {
@@ -9,7 +9,14 @@ pub fn keep(edit competition: Competition, change: pure fn(edit Competition) fai
   change(edit competition)
 }
 
-pub fn hold(competition: Competition) -> Bool { categories_exist(competition) }
+pub fn hold(competition: Competition) -> Bool {
+  categories_exist(competition)
+    and entries_are_placed(competition)
+    and sizes_fit(competition)
+    and panels_are_sound(competition)
+    and no_judge_has_listed_their_category(competition)
+    and no_judge_has_entered_their_category(competition)
+}
 
 fn categories_exist(competition: Competition) -> Bool {
   settings = competition.settings
@@ -17,4 +24,55 @@ fn categories_exist(competition: Competition) -> Bool {
     and every _, judge in competition.judges {
       judge.entered.value.all(category => settings.has_category(category))
     }
+}
+
+// An entry has one field for its flight, so it can't be in two.
+fn entries_are_placed(competition: Competition) -> Bool {
+  every _, entry in competition.entries {
+    match entry.flight {
+      some(number) => competition.flights.has(number)
+      none => competition.flights.is_empty()
+    }
+  }
+}
+
+fn sizes_fit(competition: Competition) -> Bool {
+  settings = competition.settings
+  every number, _ in competition.flights {
+    settings.min_flight <= competition.flight_size(number) <= settings.max_flight
+  }
+}
+
+// A panel is different people who have signed up to judge, and one of them is ranked.
+fn panels_are_sound(competition: Competition) -> Bool {
+  every _, flight in competition.flights {
+    panel = flight.panel.value
+    panel.all(id => competition.judges.has(id) and panel.count(other => other == id) == 1)
+      and panel.any(id => competition.judges.get(id) is some(judge) and judge.rank.is_ranked)
+  }
+}
+
+fn no_judge_has_listed_their_category(competition: Competition) -> Bool {
+  every _, entry in competition.entries {
+    panel_of(competition, entry).all(id => {
+      not (competition.judges.get(id) is some(judge) and judge.entered.value.has(entry.category))
+    })
+  }
+}
+
+fn no_judge_has_entered_their_category(competition: Competition) -> Bool {
+  every _, entry in competition.entries {
+    panel = panel_of(competition, entry)
+    every _, rival in competition.entries {
+      not (rival.category == entry.category and panel.has(rival.member_id))
+    }
+  }
+}
+
+fn panel_of(competition: Competition, entry: Entry) -> [Text] {
+  if entry.flight is some(number) and competition.flights.get(number) is some(flight) {
+    return flight.panel.value
+  }
+
+  []
 }

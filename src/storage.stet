@@ -6,7 +6,7 @@ import server/db { Tx }
 import server/db_group
 import server/members_sql
 import server/row
-import ./model { Competition, Entry, Judge, Settings }
+import ./model { Competition, Entry, Flight, Judge, Settings }
 import ./rules
 
 pub data Listed is Json, Row { id: Int, name: Text }
@@ -31,6 +31,7 @@ pub fn settings(edit tx: Tx, id: Int) -> Settings {
 }
 
 data JudgeRow is Row { member_id: Text, judge: Judge }
+data FlightRow is Row { number: Int, flight: Flight }
 data EntryRow is Row { id: Int, entry: Entry }
 
 // Reads a whole competition, for a query.
@@ -40,6 +41,12 @@ pub fn load(edit tx: Tx, id: Int) -> Competition {
     "select * from judge where competition_id = {id} order by name, member_id"
   ) {
     competition.judges[found.member_id] = found.judge
+  }
+
+  for found in tx.all<FlightRow>(
+    "select * from flight where competition_id = {id} order by number"
+  ) {
+    competition.flights[found.number] = found.flight
   }
 
   for found in tx.all<EntryRow>("select * from entry where competition_id = {id} order by id") {
@@ -75,6 +82,7 @@ pub fn update(edit tx: Tx, id: Int, change: pure fn(edit Competition) fails erro
 fn tables(edit competition: Competition, edit group: db_group.Tables) {
   group.required_row("competition (id)", edit competition.settings)
   group.rows_by_text("judge (competition_id, member_id)", edit competition.judges)
+  group.rows("flight (competition_id, number)", edit competition.flights)
   group.rows("entry (competition_id, id)", edit competition.entries)
 }
 

@@ -1,0 +1,65 @@
+import json
+import ./competitions { small_settings }
+import ./model { Entry, Flight, Judge, Name, Rank }
+
+pub fn judge(rank: Rank, take entered: List<Name> = []) -> Judge {
+  Judge { name: "Jo", rank, qualifications: "", entered: json.AsText(entered) }
+}
+
+pub fn entry(member_id: Str, category: Name, flight: Int? = none) -> Entry {
+  Entry { member_id, brewer: "The Brewer", beer: "Old Faithful", category, flight }
+}
+
+fn flight(take panel: List<Text>) -> Flight { Flight { panel: json.AsText(panel) } }
+
+// Jo and Kim judge three lagers at flight 1, and Lee and Kim judge two stouts at flight 2.
+pub fn two_flights() -> Competition {
+  Competition {
+    settings: small_settings(),
+    judges: Map.of_pairs([
+      ("jo", judge(:certified)),
+      ("kim", judge(:novice)),
+      ("lee", judge(:master, ["Lager"])),
+    ]),
+    flights: Map.of_pairs([(1, flight(["jo", "kim"])), (2, flight(["lee", "kim"]))]),
+    entries: Map.of_pairs([
+      (1, entry("ann", "Lager", 1)),
+      (2, entry("bo", "Lager", 1)),
+      (3, entry("bo", "Lager", 1)),
+      (4, entry("ann", "Stout", 2)),
+      (5, entry("jo", "Stout", 2)),
+    ]),
+  }
+}
+
+fn holds_after(change: fn(edit Competition)) -> Bool {
+  var competition = two_flights()
+  change(edit competition)
+  hold(competition)
+}
+
+expect hold(two_flights())
+
+test "an entry has to be in a flight that exists, and in a category that does" {
+  expect not holds_after(changed => changed.entries[1].flight = none)
+  expect not holds_after(changed => changed.entries[1].flight = 3)
+  expect not holds_after(changed => changed.entries[1].category = "Mead")
+}
+
+test "a flight can't be too small or too large" {
+  expect holds_after(changed => changed.entries[6] = entry("bo", "Sour", 2))
+  expect not holds_after(changed => changed.entries[6] = entry("bo", "Sour", 1))
+  expect not holds_after(changed => { _ = changed.entries.swap_remove(4) })
+}
+
+test "a panel is different judges, and one is ranked" {
+  expect not holds_after(changed => changed.judges["jo"].rank = :apprentice)
+  expect not holds_after(changed => changed.flights[1] = flight(["jo", "jo"]))
+  expect not holds_after(changed => changed.flights[1] = flight(["jo", "nobody"]))
+}
+
+test "a judge can't sit with a category that they listed, or entered at any flight" {
+  expect not holds_after(changed => changed.flights[1] = flight(["lee", "kim"]))
+  expect not holds_after(changed => changed.flights[2] = flight(["jo", "kim"]))
+  expect not holds_after(changed => changed.entries[1].category = "Stout")
+}
