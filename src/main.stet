@@ -12,6 +12,7 @@ import ./code_mail
 import ./competitions
 import ./database
 import ./entries
+import ./flights
 import ./judges
 
 fn add_routes(edit router: http.Router<Text>) {
@@ -19,6 +20,7 @@ fn add_routes(edit router: http.Router<Text>) {
   competitions.add_routes(edit router)
   entries.add_routes(edit router)
   judges.add_routes(edit router)
+  flights.add_routes(edit router)
   router.background(() => code_mail.from_settings().send_codes())
   router.health("/healthz", () => true)
 }

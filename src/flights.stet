@@ -1,0 +1,48 @@
+// The routes for drawing flights and looking at them.
+import json { Json }
+import server/db { Tx }
+import server/http { MaybeStaff, Staff }
+import server/verbs { Verbs }
+import ./accounts
+import ./draw
+import ./model { Competition, Rank }
+import ./storage
+
+pub fn add_routes(edit router: http.Router<Text>) {
+  router.change("POST /competitions/:id/flights", regroup)
+  router.change("DELETE /competitions/:id/flights", discard)
+  router.query("GET /competitions/:id/flights", list_flights)
+}
+
+fn regroup(_: Staff<Text>, edit tx: Tx, id: Int) { storage.update(edit tx, id, draw.regroup) }
+
+fn discard(_: Staff<Text>, edit tx: Tx, id: Int) { storage.update(edit tx, id, draw.discard) }
+
+// What a table is told. Judging is blind, so this has no brewer and no beer's name.
+pub data FlightView { number: Int, panel: List<Seat>, entries: List<Bottle> }
+pub data Seat { id: Text, name: Text, rank: Rank }
+pub data Bottle { id: Int, category: Text }
+pub data FlightList is Json { items: List<FlightView> }
+
+// The organizer sees every flight, and a judge their own.
+fn list_flights(user: MaybeStaff<Text>, edit tx: Tx, id: Int) -> FlightList {
+  caller = accounts.caller(user)
+  FlightList {
+    items: views(storage.load(edit tx, id))
+      .filter(flight => { flight.panel.any(seat => caller.may_act_for(seat.id)) }),
+  }
+}
+
+pub fn views(competition: Competition) -> List<FlightView> {
+  competition.flights.map((number, flight) => FlightView {
+    number,
+    panel: flight.panel.value.map(id => {
+      judge = competition.judges[id]
+      Seat { id, name: judge.name, rank: judge.rank }
+    }),
+    entries: competition.entries.filter_map((id, entry) => {
+      if entry.flight != some(number) { return none }
+      Bottle { id, category: entry.category }
+    }),
+  })
+}

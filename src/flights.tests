@@ -1,0 +1,85 @@
+import server/scenarios { Reply }
+import ./accounts { Person, signed_up }
+import ./competitions { Cup, new_cup }
+import ./entries { enter, post_beer }
+import ./judges { new_judge }
+import ./main { with_server }
+
+with scenarios
+
+pub fn post_flights(cup: Cup) -> Reply { cup.organizer.client.post("{cup.path}/flights", "") }
+
+pub fn flights_seen_by(cup: Cup, person: Person) -> List<FlightView> {
+  json.decode<FlightList>(person.client.get("{cup.path}/flights").body).items
+}
+
+fn FlightView.entry_ids(self) -> List<Int> { @entries.map(bottle => bottle.id) }
+fn FlightView.judge_ids(self) -> List<Text> { @panel.map(seat => seat.id) }
+
+pub data JudgingDay { cup: Cup, ann: Person, jo: Person, kim: Person, lee: Person }
+
+// Jo and Kim judge lagers 1, 2 and 3 at flight 1, and Lee and Kim stouts 4 and 5 at flight 2. The
+// last is Jo's, who didn't list it, and the rest are Ann's.
+pub fn judging_day() -> JudgingDay {
+  (cup, ann) = (new_cup(), signed_up("ann"))
+  jo = new_judge(cup, "jo", :certified)
+  kim = new_judge(cup, "kim", :novice)
+  lee = new_judge(cup, "lee", :master, ["Lager"])
+  for category in ["Lager", "Lager", "Lager", "Stout"] { _ = enter(cup, ann, category) }
+  _ = enter(cup, jo, "Stout")
+  expect post_flights(cup).status() == 204
+  JudgingDay { cup, ann, jo, kim, lee }
+}
+
+test "flights go by style, and keep judges from the categories that they entered" {
+  with_server(() => {
+    day = judging_day()
+    flights = flights_seen_by(day.cup, day.cup.organizer)
+    expect flights.map(flight => flight.number) == [1, 2]
+    expect flights[0].entry_ids() == [1, 2, 3] and flights[1].entry_ids() == [4, 5]
+    expect flights[0].judge_ids() == [day.jo.id, day.kim.id]
+    expect flights[1].judge_ids() == [day.lee.id, day.kim.id]
+  })
+}
+
+test "a judge sees their own flights, and not whose the beers are" {
+  with_server(() => {
+    day = judging_day()
+    expect flights_seen_by(day.cup, day.lee).map(flight => flight.number) == [2]
+    expect flights_seen_by(day.cup, day.ann).is_empty()
+    seen = day.kim.client.get("{day.cup.path}/flights")
+    for secret in ["The Brewer", "Old Faithful", day.ann.id] { expect not seen.contains(secret) }
+  })
+}
+
+test "entries are closed until the organizer discards the flights" {
+  with_server(() => {
+    JudgingDay { cup, ann, jo, .. } = judging_day()
+    expect post_beer(cup, jo, "Lager").text_at("code") == "entries_closed"
+    expect jo.client.post("{cup.path}/flights", "").status() == 403
+    expect jo.client.delete("{cup.path}/flights").status() == 403
+    expect cup.organizer.client.delete("{cup.path}/flights").status() == 204
+    expect flights_seen_by(cup, cup.organizer).is_empty()
+    expect post_beer(cup, ann, "Lager").status() == 201
+  })
+}
+
+test "a draw that can't be made says why" {
+  with_server(() => {
+    (cup, ann) = (new_cup(), signed_up("ann"))
+    _ = enter(cup, ann, "IPA")
+    expect post_flights(cup).text_at("code") == "sizes_dont_fit"
+
+    _ = enter(cup, ann, "Sour")
+    _ = new_judge(cup, "kim", :novice)
+    _ = new_judge(cup, "jo", :certified, ["Sour"])
+    refusal = post_flights(cup)
+    expect refusal.text_at("code") == "too_few_judges" and refusal.contains("Sour")
+
+    _ = new_judge(cup, "lee", :master, ["IPA"])
+    expect post_flights(cup).text_at("code") == "no_grouping"
+
+    _ = new_judge(cup, "max", :recognized)
+    expect post_flights(cup).status() == 204
+  })
+}
