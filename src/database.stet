@@ -70,5 +70,6 @@ pub Migrations is db.Schema {
           add foreign key (competition_id, flight) references flight deferrable initially deferred
         """,
     ),
+    db.step("add_entry_scores", "alter table entry add column scores jsonb not null default '[]'"),
   ]
 }

@@ -7,41 +7,69 @@ import ./model { Competition, Flight }
 import ./panels { Roster }
 import ./rules
 
-// Replaces the flights with new ones, or fails with 409 and says what stands in the way.
+// Replaces the flights that haven't been judged, or fails with 409 and says what stands in the way.
 pub fn regroup(edit competition: Competition) {
-  claim if succeeds { rules.hold(competition) }
+  claim if succeeds {
+    rules.hold(competition) and rules.keeps_judged_flights(old competition, competition)
+  }
 
-  discard(edit competition)
+  claim if succeeds { keeps_scores(old competition, competition) }
+
+  before = copy competition
+  break_up_unjudged(edit competition)
   for number, drawn in propose(competition) {
     competition.flights[number] = Flight { panel: json.AsText(drawn.panel) }
     for id in drawn.entries { competition.entries[id].flight = number }
   }
 
-  if not rules.hold(competition) { panic("the proposed flights break a rule") }
+  is_sound = rules.hold(competition)
+    and rules.keeps_judged_flights(before, competition)
+    and keeps_scores(before, competition)
+  if not is_sound { panic("the proposed flights break a rule") }
 }
 
-// Takes every entry out of its flight.
+fn keeps_scores(before: Competition, after: Competition) -> Bool {
+  every id, entry in before.entries {
+    not entry.is_scored() or after.entries.get(id) == some(entry)
+  }
+}
+
+// Goes back to before the first draw, which opens the entries again.
 pub fn discard(edit competition: Competition) {
-  competition.flights.clear()
-  for _, edit entry in competition.entries { entry.flight = none }
+  if competition.entries.any((_, entry) => entry.is_scored()) {
+    fail error.conflict("judging has begun", code: "judged")
+  }
+
+  break_up_unjudged(edit competition)
+}
+
+fn break_up_unjudged(edit competition: Competition) {
+  judged = competition.flights.filter((number, _) => competition.is_judged(number))
+  for _, edit entry in competition.entries {
+    if entry.flight is some(number) and not judged.has(number) { entry.flight = none }
+  }
+
+  competition.flights = judged
 }
 
 data Drawn { entries: List<Int>, panel: List<Text> }
 
-// Returns flights for the entries that have none, by their numbers.
+// Returns flights for the entries that have none, by the lowest numbers that are free.
 fn propose(competition: Competition) -> Map<Int, Drawn> {
   judge_ids = competition.judges.keys().sorted()
   limits = limits_of(competition, judge_ids)
   var waiting = waiting_by_style(competition)
   tables = find_tables(competition, limits, waiting.map(ids => ids.size))
-  workload = List.filled(judge_ids.size, 0)
+  workload = judge_ids.map(id => competition.flights.count((_, kept) => kept.panel.value.has(id)))
   seated = limits.roster.seat(tables.map(styles => limits.free_for(styles)), workload)
 
-  var flights = Map<Int, Drawn>()
+  var flights = Map<Int, Drawn>(), number = 0
   for at, styles in tables {
+    number += 1
+    while competition.flights.has(number) { number += 1 }
     var entries = List<Int>()
     for style in styles { entries.push(waiting[style].remove(0)) }
-    flights[at + 1] = Drawn { entries, panel: seated[at].map(judge => judge_ids[judge]) }
+    flights[number] = Drawn { entries, panel: seated[at].map(judge => judge_ids[judge]) }
   }
 
   flights

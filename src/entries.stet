@@ -22,7 +22,11 @@ data Added is Json { id: Int }
 
 fn post_entry(member: SignedIn<Text>, edit tx: Tx, id: Int, new: NewEntry) -> Created<Added> {
   entry_id = storage.next_entry_id(edit tx)
-  storage.update(edit tx, id, competition => register(edit competition, member.id, entry_id, new))
+  _ = storage.update(
+    edit tx,
+    id,
+    competition => register(edit competition, member.id, entry_id, new),
+  )
   Created(Added { id: entry_id })
 }
 
@@ -47,7 +51,7 @@ pub fn register(edit competition: Competition, member_id: Str, entry_id: Int, ne
   maps.insert(edit competition.entries, entry_id, entry)
 }
 
-data EntryView { id: Int, email: Text, brewer: Text, beer: Text, category: Text }
+data EntryView { id: Int, email: Text, brewer: Text, beer: Text, category: Text, score: Int? }
 data EntryList is Json { items: List<EntryView> }
 
 // Judging is blind, so only its entrant and the organizer know whose an entry is.
@@ -64,6 +68,7 @@ fn list_entries(user: MaybeStaff<Text>, edit tx: Tx, id: Int) -> EntryList {
       brewer: entry.brewer,
       beer: entry.beer,
       category: entry.category,
+      score: entry.score(),
     })
   }
 

@@ -5,7 +5,7 @@ import server/http { MaybeStaff, Staff }
 import server/verbs { Verbs }
 import ./accounts
 import ./draw
-import ./model { Competition, Rank }
+import ./model { Competition, Points, Rank }
 import ./storage
 
 pub fn add_routes(edit router: http.Router<Text>) {
@@ -14,14 +14,14 @@ pub fn add_routes(edit router: http.Router<Text>) {
   router.query("GET /competitions/:id/flights", list_flights)
 }
 
-fn regroup(_: Staff<Text>, edit tx: Tx, id: Int) { storage.update(edit tx, id, draw.regroup) }
+fn regroup(_: Staff<Text>, edit tx: Tx, id: Int) { _ = storage.update(edit tx, id, draw.regroup) }
 
-fn discard(_: Staff<Text>, edit tx: Tx, id: Int) { storage.update(edit tx, id, draw.discard) }
+fn discard(_: Staff<Text>, edit tx: Tx, id: Int) { _ = storage.update(edit tx, id, draw.discard) }
 
 // What a table is told. Judging is blind, so this has no brewer and no beer's name.
-pub data FlightView { number: Int, panel: List<Seat>, entries: List<Bottle> }
+pub data FlightView { number: Int, is_judged: Bool, panel: List<Seat>, entries: List<Bottle> }
 pub data Seat { id: Text, name: Text, rank: Rank }
-pub data Bottle { id: Int, category: Text }
+pub data Bottle { id: Int, category: Text, scores: List<Points>, score: Int? }
 pub data FlightList is Json { items: List<FlightView> }
 
 // The organizer sees every flight, and a judge their own.
@@ -36,13 +36,14 @@ fn list_flights(user: MaybeStaff<Text>, edit tx: Tx, id: Int) -> FlightList {
 pub fn views(competition: Competition) -> List<FlightView> {
   competition.flights.map((number, flight) => FlightView {
     number,
+    is_judged: competition.is_judged(number),
     panel: flight.panel.value.map(id => {
       judge = competition.judges[id]
       Seat { id, name: judge.name, rank: judge.rank }
     }),
     entries: competition.entries.filter_map((id, entry) => {
       if entry.flight != some(number) { return none }
-      Bottle { id, category: entry.category }
+      Bottle { id, category: entry.category, scores: entry.scores.value, score: entry.score() }
     }),
   })
 }

@@ -4,6 +4,7 @@ import ./competitions { Cup, new_cup }
 import ./entries { enter, post_beer }
 import ./judges { new_judge }
 import ./main { with_server }
+import ./scores { key_in }
 
 with scenarios
 
@@ -81,5 +82,20 @@ test "a draw that can't be made says why" {
 
     _ = new_judge(cup, "max", :recognized)
     expect post_flights(cup).status() == 204
+  })
+}
+
+test "a rerun leaves a judged flight as it is" {
+  with_server(() => {
+    JudgingDay { cup, kim, lee, .. } = judging_day()
+    expect key_in(cup, lee, 4, [(lee.id, 30), (kim.id, 33)]).status() == 200
+    judged = flights_seen_by(cup, cup.organizer)[1]
+    max = new_judge(cup, "max", :novice)
+
+    expect cup.organizer.client.delete("{cup.path}/flights").text_at("code") == "judged"
+    expect post_flights(cup).status() == 204
+    flights = flights_seen_by(cup, cup.organizer)
+    expect flights[1] == judged and judged.is_judged
+    expect flights[0].judge_ids().has(max.id) and not flights[0].is_judged
   })
 }

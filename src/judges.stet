@@ -24,7 +24,7 @@ pub data JudgeForm is Json {
 }
 
 fn put_judge(member: SignedIn<Text>, edit tx: Tx, id: Int, form: JudgeForm) {
-  storage.update(edit tx, id, competition => register(edit competition, member.id, form))
+  _ = storage.update(edit tx, id, competition => register(edit competition, member.id, form))
 }
 
 // Adds a judge, or replaces what they said before.

@@ -14,6 +14,7 @@ import ./database
 import ./entries
 import ./flights
 import ./judges
+import ./scores
 
 fn add_routes(edit router: http.Router<Text>) {
   accounts.add_routes(edit router)
@@ -21,6 +22,7 @@ fn add_routes(edit router: http.Router<Text>) {
   entries.add_routes(edit router)
   judges.add_routes(edit router)
   flights.add_routes(edit router)
+  scores.add_routes(edit router)
   router.background(() => code_mail.from_settings().send_codes())
   router.health("/healthz", () => true)
 }

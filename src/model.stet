@@ -39,6 +39,27 @@ pub data Entry is Row {
   beer: Name,
   category: Name,
   flight: Int? = none,
+  scores: json.AsText<List<Points>> = json.AsText([]),  // One for each of the panel, in its order.
+}
+
+pub fn Entry.is_scored(self) -> Bool { not @scores.value.is_empty() }
+
+// The recorded score, which is the mean of the panel's. A half rounds up.
+pub fn Entry.score(self) -> Int? {
+  spec points = @scores.value
+  claim (result is none) == points.is_empty()
+  claim if result is some(mean) {
+    -points.size < 2 * (mean * points.size - points.sum()) <= points.size
+  }
+
+  // Nobody gets more than their kindest judge gave, or less than their harshest.
+  claim if result is some(mean) {
+    points.any(high => mean <= high) and points.any(low => low <= mean)
+  }
+
+  judges = @scores.value.size
+  if judges == 0 { return none }
+  (2 * @scores.value.sum(given => Int(given)) + judges) / (2 * judges)
 }
 
 // The ladder of the Beer Judge Certification Program.
@@ -78,6 +99,11 @@ pub fn Competition.is_grouped(self) -> Bool { not @flights.is_empty() }
 
 pub fn Competition.flight_size(self, number: Int) -> i128 {
   maps.count(@entries, entry => entry.flight == some(number))
+}
+
+// A flight counts as judged from its first scores on.
+pub fn Competition.is_judged(self, number: Int) -> Bool {
+  @entries.any((_, entry) => entry.flight == some(number) and entry.is_scored())
 }
 
 // Returns the categories that a member listed as a judge, and those that they have an entry in.

@@ -5,6 +5,7 @@ import ./model { Competition, Entry }
 // Every change to a competition goes through here, so these claims are proved of each route.
 pub fn keep(edit competition: Competition, change: pure fn(edit Competition) fails error.Error) {
   claim if succeeds and hold(old competition) { hold(competition) }
+  claim if succeeds and hold(old competition) { keeps_judged_flights(old competition, competition) }
 
   change(edit competition)
 }
@@ -16,6 +17,24 @@ pub fn hold(competition: Competition) -> Bool {
     and panels_are_sound(competition)
     and no_judge_has_listed_their_category(competition)
     and no_judge_has_entered_their_category(competition)
+    and scores_agree(competition)
+}
+
+// A flight that had been judged has the same panel and the same entries.
+pub fn keeps_judged_flights(before: Competition, after: Competition) -> Bool {
+  every number, flight in before.flights {
+    not before.is_judged(number)
+      or (after.flights.get(number) == some(flight)
+        and stay_in(number, before, after)
+        and stay_in(number, after, before))
+  }
+}
+
+fn stay_in(number: Int, from: Competition, to: Competition) -> Bool {
+  every id, entry in from.entries {
+    entry.flight != some(number)
+      or (to.entries.get(id) is some(same) and same.flight == some(number))
+  }
 }
 
 fn categories_exist(competition: Competition) -> Bool {
@@ -66,6 +85,15 @@ fn no_judge_has_entered_their_category(competition: Competition) -> Bool {
     every _, rival in competition.entries {
       not (rival.category == entry.category and panel.has(rival.member_id))
     }
+  }
+}
+
+// An entry has no scores, or one from each of its panel, and those are within the spread.
+fn scores_agree(competition: Competition) -> Bool {
+  every _, entry in competition.entries {
+    points = entry.scores.value
+    (points.is_empty() or points.size == panel_of(competition, entry).size)
+      and points.all(high => points.all(low => high - low <= competition.settings.max_spread))
   }
 }
 

@@ -63,3 +63,26 @@ test "a judge can't sit with a category that they listed, or entered at any flig
   expect not holds_after(changed => changed.flights[2] = flight(["jo", "kim"]))
   expect not holds_after(changed => changed.entries[1].category = "Stout")
 }
+
+test "scores come from the whole panel, and are within the spread" {
+  expect holds_after(changed => changed.entries[1].scores = json.AsText([30, 37]))
+  expect not holds_after(changed => changed.entries[1].scores = json.AsText([30, 38]))
+  expect not holds_after(changed => changed.entries[1].scores = json.AsText([30]))
+}
+
+test "a judged flight can't gain or lose an entry, or change its panel" {
+  var before = two_flights()
+  before.entries[1].scores = json.AsText([30, 31])
+  var after = copy before
+  after.flights[2] = flight(["lee"])
+  expect keeps_judged_flights(before, after)
+
+  match each(0..4) {
+    0 => after.entries[2].flight = 2
+    1 => after.entries[4].flight = 1
+    2 => _ = after.entries.swap_remove(2)
+    else => after.flights[1] = flight(["kim", "jo"])
+  }
+
+  expect not keeps_judged_flights(before, after)
+}

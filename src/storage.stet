@@ -70,13 +70,19 @@ pub fn addresses(edit tx: Tx, id: Int) -> Map<Text, Text> {
 
 pub fn next_entry_id(edit tx: Tx) -> Int { db_group.next_id(edit tx, "entry (id)") }
 
-// Locks a competition, lets `change` edit it, and saves the difference. The rules span flights, so
+// Locks a competition, lets `change` edit it, and returns it as saved. The rules span flights, so
 // the whole competition is one group.
-pub fn update(edit tx: Tx, id: Int, change: pure fn(edit Competition) fails error.Error) {
+pub fn update(
+  edit tx: Tx,
+  id: Int,
+  change: pure fn(edit Competition) fails error.Error,
+) -> Competition {
   key = db_group.key(["{id}"])
-  _ = db_group.update(edit tx, key, unloaded(), tables, rules.hold, competition => {
+  (_, saved) = db_group.update(edit tx, key, unloaded(), tables, rules.hold, competition => {
     rules.keep(edit competition, change)
   })
+
+  saved
 }
 
 fn tables(edit competition: Competition, edit group: db_group.Tables) {

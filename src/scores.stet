@@ -1,0 +1,79 @@
+// Keying in scores. A panel agrees on an entry first, and then its scores are keyed in together.
+import error
+import json { Json }
+import server/db { Tx }
+import server/http { MaybeStaff, Staff }
+import server/verbs { Verbs }
+import ./accounts
+import ./model { Caller, Competition, Points }
+import ./storage
+
+pub fn add_routes(edit router: http.Router<Text>) {
+  router.change("PUT /competitions/:id/entries/:entry/scores", put_scores)
+  router.change("DELETE /competitions/:id/entries/:entry/scores", delete_scores)
+}
+
+pub data ScoreSheet is Json { scores: List<JudgeScore> }
+pub data JudgeScore { judge: Text, points: Points }
+data Recorded is Json { score: Int }
+
+fn put_scores(
+  user: MaybeStaff<Text>,
+  edit tx: Tx,
+  id: Int,
+  entry: Int,
+  sheet: ScoreSheet,
+) -> Recorded {
+  caller = accounts.caller(user)
+  saved = storage.update(edit tx, id, competition => record(edit competition, caller, entry, sheet))
+  Recorded { score: saved.entries[entry].score() else panic("a panel has at least one judge") }
+}
+
+fn delete_scores(organizer: Staff<Text>, edit tx: Tx, id: Int, entry: Int) {
+  _ = storage.update(edit tx, id, competition => erase(edit competition, organizer.id, entry))
+}
+
+// The organizer or one of the panel may key in an entry's scores. Only the organizer corrects them.
+pub fn record(edit competition: Competition, caller: Caller, entry_id: Int, sheet: ScoreSheet) {
+  entry = error.found(competition.entries.get(entry_id))
+  number = entry.flight else fail error.conflict("there are no flights yet", code: "no_flights")
+  panel = competition.flights[number].panel.value
+  if not (caller.is_organizer or panel.has(caller.id)) {
+    fail error.forbidden("you aren't on this entry's panel", code: "not_on_panel")
+  }
+
+  check_impartial(competition, caller.id, entry.category)
+  points = in_panel_order(sheet, panel)
+  max_spread = competition.settings.max_spread
+  if points.any(high => points.any(low => high - low > max_spread)) {
+    fail error.conflict("the scores may differ by {max_spread} at most", code: "spread_too_wide")
+  }
+
+  if entry.is_scored() and entry.scores.value != points and not caller.is_organizer {
+    fail error.conflict("only the organizer can correct scores", code: "already_scored")
+  }
+
+  competition.entries[entry_id].scores = json.AsText(points)
+}
+
+// Undoes `record`, as when scores were keyed in for the wrong bottle.
+pub fn erase(edit competition: Competition, organizer_id: Str, entry_id: Int) {
+  entry = error.found(competition.entries.get(entry_id))
+  check_impartial(competition, organizer_id, entry.category)
+  competition.entries[entry_id].scores = json.AsText([])
+}
+
+// The draw sees to this for judges, but an organizer may be an entrant too.
+fn check_impartial(competition: Competition, member_id: Str, category: Str) {
+  if competition.entered_by(member_id).has(category) {
+    fail error.forbidden("you entered this category", code: "own_category")
+  }
+}
+
+fn in_panel_order(sheet: ScoreSheet, panel: [Text]) -> List<Points> {
+  wrong_panel = error.bad_request("send one score for each judge on the panel", code: "wrong_panel")
+  if sheet.scores.size != panel.size { fail wrong_panel }
+  panel.map(
+    id => (sheet.scores.first_where(score => score.judge == id) else fail copy wrong_panel).points
+  )
+}

@@ -1,0 +1,88 @@
+import server/scenarios { Reply }
+import ./accounts { Person, signed_up }
+import ./competitions { Cup, new_cup }
+import ./entries { enter, entries_seen_by }
+import ./flights { JudgingDay, flights_seen_by, judging_day }
+import ./main { with_server }
+import ./model { Entry }
+import ./rules { entry, two_flights }
+
+with scenarios
+
+pub fn sheet_of(scores: [(Text, Points)]) -> ScoreSheet {
+  ScoreSheet { scores: scores.map(((judge, points)) => JudgeScore { judge, points }) }
+}
+
+pub fn key_in(cup: Cup, typist: Person, entry_id: Int, scores: [(Text, Points)]) -> Reply {
+  typist.client.put("{cup.path}/entries/{entry_id}/scores", json.encode(sheet_of(scores)))
+}
+
+test "an entry's score is its panel's mean, and its entrant sees it" {
+  with_server(() => {
+    JudgingDay { cup, ann, jo, kim, .. } = judging_day()
+    expect key_in(cup, kim, 1, [(kim.id, 37), (jo.id, 30)]).int_at("score") == 34
+    expect flights_seen_by(cup, jo)[0].entries[0].scores == [30, 37]
+    expect entries_seen_by(cup, ann).int_at("items.0.score") == 34
+  })
+}
+
+test "scores are refused unless they're the whole panel's, and within the spread" {
+  with_server(() => {
+    JudgingDay { cup, jo, kim, lee, .. } = judging_day()
+    expect key_in(cup, jo, 1, [(jo.id, 30), (kim.id, 38)]).text_at("code") == "spread_too_wide"
+    for judges in [[jo.id][..], [jo.id, jo.id], [jo.id, lee.id], [jo.id, kim.id, lee.id], []] {
+      expect key_in(cup, jo, 1, judges.map(id => (id, Points(30)))).text_at("code") == "wrong_panel"
+    }
+
+    too_high = json.encode(sheet_of([(jo.id, 100), (kim.id, 100)])).replace(":100", ":101")
+    expect jo.client.put("{cup.path}/entries/1/scores", too_high).status() == 400
+    expect key_in(cup, jo, 99, [(jo.id, 30), (kim.id, 30)]).status() == 404
+    expect not flights_seen_by(cup, jo)[0].is_judged
+  })
+}
+
+test "the panel or the organizer keys scores in, and only the organizer changes them" {
+  with_server(() => {
+    JudgingDay { cup, ann, jo, kim, lee } = judging_day()
+    agreed: List<(Text, Points)> = [(jo.id, 30), (kim.id, 32)]
+    corrected: List<(Text, Points)> = [(jo.id, 40), (kim.id, 42)]
+    for outsider in [ann, lee] { expect key_in(cup, outsider, 1, agreed).status() == 403 }
+    expect key_in(cup, jo, 1, agreed).int_at("score") == 31
+    expect key_in(cup, jo, 1, agreed).int_at("score") == 31
+    expect key_in(cup, kim, 1, corrected).text_at("code") == "already_scored"
+    expect key_in(cup, cup.organizer, 1, corrected).int_at("score") == 41
+
+    expect jo.client.delete("{cup.path}/entries/1/scores").status() == 403
+    expect cup.organizer.client.delete("{cup.path}/entries/1/scores").status() == 204
+    expect not flights_seen_by(cup, jo)[0].is_judged
+  })
+}
+
+test "nothing is scored before the draw" {
+  with_server(() => {
+    cup = new_cup()
+    id = enter(cup, signed_up("ann"), "IPA")
+    expect key_in(cup, cup.organizer, id, []).text_at("code") == "no_flights"
+  })
+}
+
+test "an organizer has no hand in the scores of a category that they entered" {
+  var competition = two_flights()
+  ann = Caller { id: "ann", is_organizer: true }
+  expect record(edit competition, ann, 2, sheet_of([("jo", 1), ("kim", 1)])) fails error.Error {
+    code: "own_category",
+    ..,
+  }
+
+  expect erase(edit competition, "ann", 2) fails error.Error { code: "own_category", .. }
+}
+
+fn score_of(take points: List<Points>) -> Int? {
+  Entry { ..entry("ann", "IPA"), scores: json.AsText(points) }.score()
+}
+
+expect score_of([]) is none
+expect score_of([30, 31]) == 31
+expect score_of([30, 30, 31]) == 30
+expect score_of([30, 31, 31]) == 31
+expect score_of([0, 0]) == 0
