@@ -71,5 +71,12 @@ pub Migrations is db.Schema {
         """,
     ),
     db.step("add_entry_scores", "alter table entry add column scores jsonb not null default '[]'"),
+    db.step(
+      "add_withdrawals",
+      """
+        alter table entry add column is_withdrawn boolean not null default false;
+        alter table judge add column is_withdrawn boolean not null default false
+        """,
+    ),
   ]
 }

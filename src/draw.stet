@@ -3,7 +3,7 @@ import bitset { BitSet }
 import error
 import json
 import ./grouping { Limits }
-import ./model { Competition, Flight }
+import ./model { Competition, Entry, Flight }
 import ./panels { Roster }
 import ./rules
 
@@ -13,7 +13,7 @@ pub fn regroup(edit competition: Competition) {
     rules.hold(competition) and rules.keeps_judged_flights(old competition, competition)
   }
 
-  claim if succeeds { keeps_scores(old competition, competition) }
+  claim if succeeds { keeps_entries(old competition, competition) }
 
   before = copy competition
   break_up_unjudged(edit competition)
@@ -24,13 +24,17 @@ pub fn regroup(edit competition: Competition) {
 
   is_sound = rules.hold(competition)
     and rules.keeps_judged_flights(before, competition)
-    and keeps_scores(before, competition)
+    and keeps_entries(before, competition)
   if not is_sound { panic("the proposed flights break a rule") }
 }
 
-fn keeps_scores(before: Competition, after: Competition) -> Bool {
+// The withdrawn entries are gone, and nothing of the others has changed but their flights.
+fn keeps_entries(before: Competition, after: Competition) -> Bool {
   every id, entry in before.entries {
-    not entry.is_scored() or after.entries.get(id) == some(entry)
+    match after.entries.get(id) {
+      some(kept) => not entry.is_withdrawn and kept == Entry { ..entry, flight: kept.flight }
+      none => entry.is_withdrawn
+    }
   }
 }
 
@@ -43,20 +47,24 @@ pub fn discard(edit competition: Competition) {
   break_up_unjudged(edit competition)
 }
 
+// Also lets go of those who had withdrawn from these flights.
 fn break_up_unjudged(edit competition: Competition) {
   judged = competition.flights.filter((number, _) => competition.is_judged(number))
   for _, edit entry in competition.entries {
     if entry.flight is some(number) and not judged.has(number) { entry.flight = none }
   }
 
+  competition.entries.retain((_, entry) => not entry.is_withdrawn)
   competition.flights = judged
+  competition.judges =
+    competition.judges.filter((id, judge) => not judge.is_withdrawn or competition.is_seated(id))
 }
 
 data Drawn { entries: List<Int>, panel: List<Text> }
 
 // Returns flights for the entries that have none, by the lowest numbers that are free.
 fn propose(competition: Competition) -> Map<Int, Drawn> {
-  judge_ids = competition.judges.keys().sorted()
+  judge_ids = competition.judges.filter((_, judge) => not judge.is_withdrawn).keys().sorted()
   limits = limits_of(competition, judge_ids)
   var waiting = waiting_by_style(competition)
   tables = find_tables(competition, limits, waiting.map(ids => ids.size))

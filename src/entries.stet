@@ -1,4 +1,4 @@
-// Registering beers.
+// Registering and withdrawing beers.
 import error
 import json { Json }
 import maps
@@ -6,7 +6,7 @@ import server/db { Tx }
 import server/http { Created, MaybeStaff, SignedIn }
 import server/verbs { Verbs }
 import ./accounts
-import ./model { Competition, Entry, Name }
+import ./model { Caller, Competition, Entry, Name }
 import ./storage
 
 const max_entries = 2_000
@@ -15,6 +15,7 @@ const max_entries_each = 100
 pub fn add_routes(edit router: http.Router<Text>) {
   router.change("POST /competitions/:id/entries", post_entry)
   router.query("GET /competitions/:id/entries", list_entries)
+  router.change("DELETE /competitions/:id/entries/:entry", delete_entry)
 }
 
 pub data NewEntry is Json { brewer: Name, beer: Name, category: Name }
@@ -51,7 +52,38 @@ pub fn register(edit competition: Competition, member_id: Str, entry_id: Int, ne
   maps.insert(edit competition.entries, entry_id, entry)
 }
 
-data EntryView { id: Int, email: Text, brewer: Text, beer: Text, category: Text, score: Int? }
+fn delete_entry(user: MaybeStaff<Text>, edit tx: Tx, id: Int, entry: Int) {
+  caller = accounts.caller(user)
+  _ = storage.update(edit tx, id, competition => withdraw(edit competition, caller, entry))
+}
+
+pub fn withdraw(edit competition: Competition, caller: Caller, entry_id: Int) {
+  entry = error.found(competition.entries.get(entry_id))
+  if not caller.may_act_for(entry.member_id) { fail error.not_found() }
+  if entry.flight is some(number) {
+    if competition.is_judged(number) {
+      fail error.conflict("judging of this entry's flight has begun", code: "judged")
+    }
+
+    if competition.flight_size(number) <= competition.settings.min_flight {
+      competition.entries[entry_id].is_withdrawn = true
+      return
+    }
+  }
+
+  _ = competition.entries.swap_remove(entry_id)
+}
+
+data EntryView {
+  id: Int,
+  email: Text,
+  brewer: Text,
+  beer: Text,
+  category: Text,
+  is_withdrawn: Bool,
+  score: Int?,
+}
+
 data EntryList is Json { items: List<EntryView> }
 
 // Judging is blind, so only its entrant and the organizer know whose an entry is.
@@ -68,6 +100,7 @@ fn list_entries(user: MaybeStaff<Text>, edit tx: Tx, id: Int) -> EntryList {
       brewer: entry.brewer,
       beer: entry.beer,
       category: entry.category,
+      is_withdrawn: entry.is_withdrawn,
       score: entry.score(),
     })
   }

@@ -19,9 +19,16 @@ fn regroup(_: Staff<Text>, edit tx: Tx, id: Int) { _ = storage.update(edit tx, i
 fn discard(_: Staff<Text>, edit tx: Tx, id: Int) { _ = storage.update(edit tx, id, draw.discard) }
 
 // What a table is told. Judging is blind, so this has no brewer and no beer's name.
-pub data FlightView { number: Int, is_judged: Bool, panel: List<Seat>, entries: List<Bottle> }
-pub data Seat { id: Text, name: Text, rank: Rank }
-pub data Bottle { id: Int, category: Text, scores: List<Points>, score: Int? }
+pub data FlightView {
+  number: Int,
+  is_judged: Bool,
+  needs_rerun: Bool,
+  panel: List<Seat>,
+  entries: List<Bottle>,
+}
+
+pub data Seat { id: Text, name: Text, rank: Rank, is_withdrawn: Bool }
+pub data Bottle { id: Int, category: Text, is_withdrawn: Bool, scores: List<Points>, score: Int? }
 pub data FlightList is Json { items: List<FlightView> }
 
 // The organizer sees every flight, and a judge their own.
@@ -37,13 +44,20 @@ pub fn views(competition: Competition) -> List<FlightView> {
   competition.flights.map((number, flight) => FlightView {
     number,
     is_judged: competition.is_judged(number),
+    needs_rerun: competition.needs_rerun(number),
     panel: flight.panel.value.map(id => {
       judge = competition.judges[id]
-      Seat { id, name: judge.name, rank: judge.rank }
+      Seat { id, name: judge.name, rank: judge.rank, is_withdrawn: judge.is_withdrawn }
     }),
     entries: competition.entries.filter_map((id, entry) => {
       if entry.flight != some(number) { return none }
-      Bottle { id, category: entry.category, scores: entry.scores.value, score: entry.score() }
+      Bottle {
+        id,
+        category: entry.category,
+        is_withdrawn: entry.is_withdrawn,
+        scores: entry.scores.value,
+        score: entry.score(),
+      }
     }),
   })
 }

@@ -1,8 +1,8 @@
 import server/scenarios { Reply }
 import ./accounts { Person, signed_up }
 import ./competitions { Cup, new_cup }
-import ./entries { enter, post_beer }
-import ./judges { new_judge }
+import ./entries { enter, entries_seen_by, post_beer }
+import ./judges { judges_seen_by, new_judge }
 import ./main { with_server }
 import ./scores { key_in }
 
@@ -97,5 +97,66 @@ test "a rerun leaves a judged flight as it is" {
     flights = flights_seen_by(cup, cup.organizer)
     expect flights[1] == judged and judged.is_judged
     expect flights[0].judge_ids().has(max.id) and not flights[0].is_judged
+  })
+}
+
+test "an entry that its flight can spare leaves at once, unless judging has begun" {
+  with_server(() => {
+    JudgingDay { cup, ann, jo, kim, .. } = judging_day()
+    expect jo.client.delete("{cup.path}/entries/2").status() == 404
+    expect ann.client.delete("{cup.path}/entries/2").status() == 204
+    expect flights_seen_by(cup, jo)[0].entry_ids() == [1, 3]
+    expect key_in(cup, jo, 1, [(jo.id, 30), (kim.id, 33)]).status() == 200
+    expect ann.client.delete("{cup.path}/entries/3").text_at("code") == "judged"
+  })
+}
+
+test "a flight that a withdrawal leaves short waits for a rerun" {
+  with_server(() => {
+    JudgingDay { cup, ann, jo, kim, lee } = judging_day()
+    expect cup.organizer.client.delete("{cup.path}/entries/5").status() == 204
+    expect entries_seen_by(cup, jo).json_at("items.0.is_withdrawn") == "true"
+    expect flights_seen_by(cup, kim).map(flight => flight.needs_rerun) == [false, true]
+    expect key_in(cup, lee, 4, [(lee.id, 30), (kim.id, 33)]).text_at("code") == "needs_rerun"
+
+    // Jo has no stout now, so is free to judge the one that's left.
+    expect post_flights(cup).status() == 204
+    expect flights_seen_by(cup, jo).map(flight => flight.entry_ids()) == [[1, 2], [3, 4]]
+    expect entries_seen_by(cup, jo).int_at("items.size") == 0
+    expect entries_seen_by(cup, ann).int_at("items.size") == 4
+  })
+}
+
+test "a rerun that fails changes nothing" {
+  with_server(() => {
+    JudgingDay { cup, jo, kim, .. } = judging_day()
+    expect key_in(cup, jo, 1, [(jo.id, 30), (kim.id, 33)]).status() == 200
+    expect jo.client.delete("{cup.path}/entries/5").status() == 204
+    before = flights_seen_by(cup, cup.organizer)
+    expect post_flights(cup).text_at("code") == "sizes_dont_fit"
+    expect flights_seen_by(cup, cup.organizer) == before
+  })
+}
+
+test "a judge who withdraws is replaced, except at a flight that has been judged" {
+  with_server(() => {
+    JudgingDay { cup, jo, kim, lee, .. } = judging_day()
+    expect key_in(cup, jo, 1, [(jo.id, 30), (kim.id, 33)]).status() == 200
+    expect jo.client.delete("{cup.path}/judges/{kim.id}").status() == 404
+    expect kim.client.delete("{cup.path}/judges/me").status() == 204
+    expect key_in(cup, lee, 4, [(lee.id, 30), (kim.id, 33)]).text_at("code") == "needs_rerun"
+    expect key_in(cup, kim, 2, [(jo.id, 30), (kim.id, 33)]).text_at("code") == "not_on_panel"
+    expect key_in(cup, jo, 2, [(jo.id, 30), (kim.id, 33)]).status() == 200
+    expect post_flights(cup).text_at("code") == "too_few_judges"
+
+    max = new_judge(cup, "max", :novice)
+    expect post_flights(cup).status() == 204
+    panels = flights_seen_by(cup, cup.organizer).map(flight => flight.judge_ids())
+    expect panels == [[jo.id, kim.id], [lee.id, max.id]]
+
+    expect cup.organizer.client.delete("{cup.path}/judges/{max.id}").status() == 204
+    _ = new_judge(cup, "nat", :novice)
+    expect post_flights(cup).status() == 204
+    expect judges_seen_by(cup, max).int_at("items.size") == 0
   })
 }

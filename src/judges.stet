@@ -1,11 +1,11 @@
-// Signing up to judge.
+// Signing up to judge, and withdrawing.
 import error
 import json { Json }
 import server/db { Tx }
 import server/http { MaybeStaff, SignedIn }
 import server/verbs { Verbs }
 import ./accounts
-import ./model { Competition, Judge, Name, Qualifications, Rank }
+import ./model { Caller, Competition, Judge, Name, Qualifications, Rank }
 import ./storage
 
 const max_judges = 300
@@ -13,6 +13,7 @@ const max_judges = 300
 pub fn add_routes(edit router: http.Router<Text>) {
   router.change("PUT /competitions/:id/judges/me", put_judge)
   router.query("GET /competitions/:id/judges", list_judges)
+  router.change("DELETE /competitions/:id/judges/:judge", delete_judge)
 }
 
 // `entered` has no default, so that a judge can't forget to say.
@@ -27,7 +28,7 @@ fn put_judge(member: SignedIn<Text>, edit tx: Tx, id: Int, form: JudgeForm) {
   _ = storage.update(edit tx, id, competition => register(edit competition, member.id, form))
 }
 
-// Adds a judge, or replaces what they said before.
+// Adds a judge, or replaces what they said before. One who had withdrawn is back.
 pub fn register(edit competition: Competition, judge_id: Str, form: JudgeForm) {
   if not form.entered.all(category => competition.settings.has_category(category)) {
     fail error.bad_request("this competition has no such category", code: "unknown_category")
@@ -66,6 +67,24 @@ fn keeps_seat(competition: Competition, number: Int, judge_id: Str, form: JudgeF
   not has_conflict and (form.rank.is_ranked or has_other_ranked)
 }
 
+fn delete_judge(user: MaybeStaff<Text>, edit tx: Tx, id: Int, judge: Str) {
+  caller = accounts.caller(user)
+  judge_id: Text = if judge == "me" { caller.id } else { judge }
+  _ = storage.update(edit tx, id, competition => withdraw(edit competition, caller, judge_id))
+}
+
+pub fn withdraw(edit competition: Competition, caller: Caller, judge_id: Str) {
+  if not (competition.judges.has(judge_id) and caller.may_act_for(judge_id)) {
+    fail error.not_found()
+  }
+
+  if competition.is_seated(judge_id) {
+    competition.judges[judge_id].is_withdrawn = true
+  } else {
+    _ = competition.judges.swap_remove(judge_id)
+  }
+}
+
 data JudgeView {
   id: Text,
   email: Text,
@@ -73,6 +92,7 @@ data JudgeView {
   rank: Rank,
   qualifications: Text,
   entered: List<Name>,
+  is_withdrawn: Bool,
 }
 
 data JudgeList is Json { items: List<JudgeView> }
@@ -92,6 +112,7 @@ fn list_judges(user: MaybeStaff<Text>, edit tx: Tx, id: Int) -> JudgeList {
       rank: judge.rank,
       qualifications: judge.qualifications,
       entered: judge.entered.value,
+      is_withdrawn: judge.is_withdrawn,
     })
   }
 

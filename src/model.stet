@@ -40,6 +40,7 @@ pub data Entry is Row {
   category: Name,
   flight: Int? = none,
   scores: json.AsText<List<Points>> = json.AsText([]),  // One for each of the panel, in its order.
+  is_withdrawn: Bool = false,  // Its flight can't spare it, so it keeps its place until a rerun.
 }
 
 pub fn Entry.is_scored(self) -> Bool { not @scores.value.is_empty() }
@@ -82,6 +83,7 @@ pub data Judge is Row {
   rank: Rank,
   qualifications: Qualifications,
   entered: json.AsText<List<Name>>,  // The categories that they say they entered.
+  is_withdrawn: Bool = false,        // They have left, but are still on a panel.
 }
 
 // The panel is its judges' ids.
@@ -104,6 +106,17 @@ pub fn Competition.flight_size(self, number: Int) -> i128 {
 // A flight counts as judged from its first scores on.
 pub fn Competition.is_judged(self, number: Int) -> Bool {
   @entries.any((_, entry) => entry.flight == some(number) and entry.is_scored())
+}
+
+// A flight that has lost a judge, or an entry that it can't spare, can't start until it's redrawn.
+pub fn Competition.needs_rerun(self, number: Int) -> Bool {
+  lost_entry = @entries.any((_, entry) => entry.flight == some(number) and entry.is_withdrawn)
+  lost_judge = @flights[number].panel.value.any(id => @judges[id].is_withdrawn)
+  lost_entry or (lost_judge and not @is_judged(number))
+}
+
+pub fn Competition.is_seated(self, judge_id: Str) -> Bool {
+  @flights.any((_, flight) => flight.panel.value.has(judge_id))
 }
 
 // Returns the categories that a member listed as a judge, and those that they have an entry in.

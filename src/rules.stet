@@ -18,6 +18,7 @@ pub fn hold(competition: Competition) -> Bool {
     and no_judge_has_listed_their_category(competition)
     and no_judge_has_entered_their_category(competition)
     and scores_agree(competition)
+    and no_short_flight_is_judged(competition)
 }
 
 // A flight that had been judged has the same panel and the same entries.
@@ -94,6 +95,13 @@ fn scores_agree(competition: Competition) -> Bool {
     points = entry.scores.value
     (points.is_empty() or points.size == panel_of(competition, entry).size)
       and points.all(high => points.all(low => high - low <= competition.settings.max_spread))
+  }
+}
+
+// A withdrawn entry counts toward its flight's size, so that flight mustn't be judged as it is.
+fn no_short_flight_is_judged(competition: Competition) -> Bool {
+  every _, entry in competition.entries {
+    not (entry.is_withdrawn and entry.flight is some(number) and competition.is_judged(number))
   }
 }
 

@@ -70,6 +70,14 @@ test "scores come from the whole panel, and are within the spread" {
   expect not holds_after(changed => changed.entries[1].scores = json.AsText([30]))
 }
 
+test "a flight with a withdrawn entry can't have scores" {
+  expect holds_after(changed => changed.entries[4].is_withdrawn = true)
+  expect not holds_after(changed => {
+    changed.entries[4].is_withdrawn = true
+    changed.entries[5].scores = json.AsText([30, 31])
+  })
+}
+
 test "a judged flight can't gain or lose an entry, or change its panel" {
   var before = two_flights()
   before.entries[1].scores = json.AsText([30, 31])

@@ -38,11 +38,19 @@ pub fn record(edit competition: Competition, caller: Caller, entry_id: Int, shee
   entry = error.found(competition.entries.get(entry_id))
   number = entry.flight else fail error.conflict("there are no flights yet", code: "no_flights")
   panel = competition.flights[number].panel.value
-  if not (caller.is_organizer or panel.has(caller.id)) {
+  is_on_panel = panel.has(caller.id) and not competition.judges[caller.id].is_withdrawn
+  if not (caller.is_organizer or is_on_panel) {
     fail error.forbidden("you aren't on this entry's panel", code: "not_on_panel")
   }
 
   check_impartial(competition, caller.id, entry.category)
+  if competition.needs_rerun(number) {
+    fail error.conflict(
+      "after a withdrawal, flight {number} has to be redrawn",
+      code: "needs_rerun",
+    )
+  }
+
   points = in_panel_order(sheet, panel)
   max_spread = competition.settings.max_spread
   if points.any(high => points.any(low => high - low > max_spread)) {
