@@ -1,16 +1,19 @@
 // The routes for competitions and their settings.
+import error
 import json { Json }
 import server/db { Tx }
 import server/http { Anyone, Created, Staff }
 import server/owned
 import server/verbs { Verbs }
-import ./model { Settings }
+import ./model { Competition, Settings }
+import ./rules
 import ./storage
 
 pub fn add_routes(edit router: http.Router<Text>) {
   router.read("GET /competitions", list)
   router.change("POST /competitions", create)
   router.query("GET /competitions/:id", show)
+  router.change("PATCH /competitions/:id", patch_settings)
 }
 
 fn list(_: Anyone, paging: owned.Wanted<100>) -> db.Page<storage.Listed> {
@@ -24,3 +27,22 @@ fn create(_: Staff<Text>, edit tx: Tx, new: Settings) -> Created<Added> {
 }
 
 fn show(_: Anyone, edit tx: Tx, id: Int) -> Settings { storage.settings(edit tx, id) }
+
+fn patch_settings(_: Staff<Text>, edit tx: Tx, id: Int, patch: http.Patch<Settings>) {
+  _ = storage.update(edit tx, id, competition => {
+    change_settings(edit competition, patch.applied_to(competition.settings))
+  })
+}
+
+// The panel size is for the next draw. The rest apply at once, so what's there has to fit them.
+pub fn change_settings(edit competition: Competition, take settings: Settings) {
+  changed = Competition { ..competition, settings }
+  if not rules.hold(changed) {
+    fail error.conflict(
+      "the categories in use, the flights or the scores don't fit those settings",
+      code: "in_use",
+    )
+  }
+
+  competition = changed
+}

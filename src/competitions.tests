@@ -1,8 +1,11 @@
 import json
 import server/scenarios { anonymous }
 import ./accounts { Person, logged_in, signed_up }
+import ./flights { JudgingDay, flights_seen_by, judging_day, post_flights }
+import ./judges { new_judge }
 import ./main { with_server }
 import ./model { Settings }
+import ./scores { key_in }
 
 with scenarios
 
@@ -57,5 +60,39 @@ test "settings that make no sense are refused" {
       body = json.encode(small_settings()).replace(good, bad)
       expect organizer.client.post("/competitions", body).status() == 400
     }
+  })
+}
+
+test "settings can change as long as what's there still fits them" {
+  with_server(() => {
+    JudgingDay { cup, jo, kim, .. } = judging_day()
+    _ = new_judge(cup, "max", :novice, ["Sour"])
+    expect key_in(cup, jo, 1, [(jo.id, 30), (kim.id, 35)]).status() == 200
+    expect jo.client.patch(cup.path, `{"max_spread":9}`).status() == 403
+    expect cup.organizer.client.patch(cup.path, `{"min_flight":4}`).status() == 400
+    for change in [
+      `{"min_flight":3}`,
+      `{"max_flight":2}`,
+      `{"max_spread":4}`,
+      `{"categories":["Lager","IPA","Sour"]}`,
+      `{"categories":["Lager","IPA","Stout"]}`,
+    ] {
+      expect cup.organizer.client.patch(cup.path, change).text_at("code") == "in_use"
+    }
+
+    change = `{"max_spread":5,"categories":["Lager","Stout","Sour","Mead"]}`
+    expect cup.organizer.client.patch(cup.path, change).status() == 204
+    expect anonymous().get(cup.path).text_at("categories.3") == "Mead"
+  })
+}
+
+test "a lower minimum lets the last entry be judged after a late withdrawal" {
+  with_server(() => {
+    JudgingDay { cup, jo, kim, .. } = judging_day()
+    expect key_in(cup, jo, 1, [(jo.id, 30), (kim.id, 33)]).status() == 200
+    expect jo.client.delete("{cup.path}/entries/5").status() == 204
+    expect cup.organizer.client.patch(cup.path, `{"min_flight":1}`).status() == 204
+    expect post_flights(cup).status() == 204
+    expect flights_seen_by(cup, cup.organizer).map(flight => flight.entries.size) == [3, 1]
   })
 }
