@@ -11,6 +11,7 @@ import ./accounts
 import ./code_mail
 import ./competitions
 import ./database
+import ./downloads
 import ./entries
 import ./flights
 import ./judges
@@ -23,6 +24,7 @@ fn add_routes(edit router: http.Router<Text>) {
   judges.add_routes(edit router)
   flights.add_routes(edit router)
   scores.add_routes(edit router)
+  downloads.add_routes(edit router)
   router.background(() => code_mail.from_settings().send_codes())
   router.health("/healthz", () => true)
 }

@@ -1,0 +1,100 @@
+// The flight sheets and the results, as CSV for a spreadsheet.
+import csv
+import server/db { Tx }
+import server/http { Response, Staff }
+import server/sheets
+import server/verbs { Verbs }
+import ./flights { Bottle, FlightView }
+import ./model { Competition, Entry }
+import ./storage
+
+pub fn add_routes(edit router: http.Router<Text>) {
+  router.query("GET /competitions/:id/flights.csv", download_flights)
+  router.query("GET /competitions/:id/results.csv", download_results)
+}
+
+fn download_flights(_: Staff<Text>, edit tx: Tx, id: Int) -> Response {
+  sheets.download("flights.csv", flight_sheets(flights.views(storage.load(edit tx, id))))
+}
+
+fn download_results(_: Staff<Text>, edit tx: Tx, id: Int) -> Response {
+  competition = storage.load(edit tx, id)
+  sheets.download("results.csv", results(competition, storage.addresses(edit tx, id)))
+}
+
+// A row for each entry, with a blank beside each judge for their score until that's keyed in.
+fn flight_sheets(views: [FlightView]) -> csv.Writer {
+  seats = views.map(flight => flight.panel.size).max() else 0
+  var columns: List<csv.ColumnFormat> = [:general, :general, :words, :general]
+  var header: List<Text> = ["flight", "entry", "category", "note"]
+  for seat in 1..=seats {
+    columns.extend([:words, :general])
+    header.extend(["judge {seat}", "score {seat}"])
+  }
+
+  var sheet = csv.Writer.for_people(',', columns)
+  sheet.write_row(header)
+  for flight in views {
+    for bottle in flight.entries {
+      var cells: List<Text> = [
+        "{flight.number}",
+        "{bottle.id}",
+        bottle.category,
+        note(flight, bottle),
+      ]
+      for at, judge in flight.panel {
+        cells.push("{judge.name} ({judge.rank.name})")
+        cells.push(number_cell(bottle.scores.get(at)))
+      }
+
+      cells.grow_to(header.size, "")
+      sheet.write_row(cells)
+    }
+  }
+
+  sheet
+}
+
+fn note(flight: FlightView, bottle: Bottle) -> Str {
+  if bottle.is_withdrawn { "withdrawn" } else if flight.needs_rerun { "to be redrawn" } else { "" }
+}
+
+// Each category's entries, best first. Those that have no score yet come last, with no place.
+fn results(competition: Competition, addresses: Map<Text, Text>) -> csv.Writer {
+  var sheet =
+    csv.Writer.for_people(',', [:words, :general, :general, :general, :words, :words, :words])
+  sheet.write_row(["category", "place", "score", "entry", "beer", "brewer", "email", "flight"])
+  for category in competition.settings.categories.value {
+    ids = competition.entries.filter_map((id, entry) => {
+      if entry.category == category and not entry.is_withdrawn { some(id) } else { none }
+    })
+
+    scores = ids.filter_map(id => competition.entries[id].score())
+    for id in ids.sorted_by(id => best_first(competition.entries[id])) {
+      entry = competition.entries[id]
+      sheet.write_row([
+        category,
+        number_cell(entry.score().map(score => place(score, scores))),
+        number_cell(entry.score()),
+        "{id}",
+        entry.beer,
+        entry.brewer,
+        addresses[entry.member_id],
+        number_cell(entry.flight),
+      ])
+    }
+  }
+
+  sheet
+}
+
+fn best_first(entry: Entry) -> (Bool, Int) {
+  if entry.score() is some(score) { (false, -score) } else { (true, 0) }
+}
+
+// Equal scores share a place, so two firsts are followed by a third.
+fn place(score: Int, scores: [Int]) -> Int { 1 + scores.count(other => other > score) }
+
+fn number_cell(number: Int?) -> Text {
+  if number is some(known) { "{known}" } else { "" }
+}
