@@ -1,5 +1,6 @@
 // Groups entries into tables. Here an entry is just the number of its style.
 import bitset { BitSet }
+import random
 import ./panels { Roster }
 
 pub data Limits {
@@ -25,11 +26,58 @@ pub fn Limits.fits(self, entries: Size) -> Bool {
 
 // Returns the styles at each table, once for each entry, or none if it finds no tables that all
 // have a panel. `counts` has each style's number of entries. Styles that have to share a table are
-// neighbors in that list.
+// neighbors in that list, unless the judges' conflicts rule that out.
 pub fn Limits.group(self, counts: [Size]) -> List<List<Size>>? {
   var line = List<Size>()
   for style, count in counts { line.grow_by(count, style) }
-  @cut(line)
+  @cut(line) else @search(counts)
+}
+
+const tries = 500
+
+// Tries other orders, and keeps the tables that mix the fewest styles. It can miss a grouping that
+// exists, since trying them all would take too long. The seed is fixed, so a rerun gives the same.
+fn Limits.search(self, counts: [Size]) -> List<List<Size>>? {
+  var rng = random.new(1), best: List<List<Size>>? = none
+  for _ in 0..tries {
+    found = @cut(@line_up(counts, edit rng)) else continue
+    if best is some(known) and count_mixes(known) <= count_mixes(found) { continue }
+    best = found
+  }
+
+  best
+}
+
+fn count_mixes(tables: [List<Size>]) -> Int { tables.sum(styles => BitSet.of(styles).count() - 1) }
+
+// Lines the entries up a table at a time, each from styles that one panel could judge.
+fn Limits.line_up(self, counts: [Size], edit rng: random.Rng) -> List<Size> {
+  var left = copy counts, line = List<Size>()
+  var styles = List.filled_by(counts.size, style => Size(style)).filter(style => counts[style] > 0)
+  rng.shuffle(edit styles)
+  while not styles.is_empty() {
+    // A style that's too small for a table has the fewest choices, so it goes first.
+    first = styles.find_where(style => left[style] < @min_size) else 0
+    styles.swap(0, first)
+
+    var free = copy @free[styles[0]], size = 0
+    for style in styles {
+      var still_free = copy free
+      still_free.retain_all(@free[style])
+      if size > 0 and not @roster.can_staff(still_free) { continue }
+      free = still_free
+      most = min(left[style], @max_size - size)
+      taken = if rng.chance(0.75) { most } else { rng.between(1, most) }
+      line.grow_by(taken, style)
+      left[style] -= taken
+      size += taken
+      if size >= @min_size { break }
+    }
+
+    styles.retain(style => left[style] > 0)
+  }
+
+  line
 }
 
 // The best way that's known to cut the front of a line. Fewer mixed styles are better, then fewer

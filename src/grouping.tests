@@ -58,3 +58,53 @@ test "tables have every entry, the right sizes and a possible panel" (
     expect given.roster.can_staff(given.free_for(at_table))
   }
 }
+
+test "a style joins one that isn't its neighbor, if no panel could judge the neighbors" {
+  (some_judges, the_others) = (u8(0b0011_0011), u8(0b1100_1100))
+  found = limits(2, 2, [some_judges, the_others, some_judges, the_others]).group([1, 1, 1, 1])
+  expect (found else []).map(styles => styles.sorted()).sorted() == [[0, 2], [1, 3]]
+}
+
+test "one style fills the tables of three that can't meet" {
+  found = limits(3, 3, [0b0001_0001, 0b0010_0010, 0b0100_0100, 0xff]).group([1, 1, 1, 6])
+  expect (found else []).map(styles => styles.sorted()).sorted()
+    == [[0, 3, 3], [1, 3, 3], [2, 3, 3]]
+}
+
+// Tries every way to seat these entries, each of which is the mask of its free judges.
+fn is_possible(entries: [u8], min_size: Int, max_size: Int, edit tables: List<(Int, u8)>) -> Bool {
+  if tables.any(((_, free)) => (free & 0x0f) == 0 or free.count_ones() < 2) { return false }
+  if tables.sum(((size, _)) => max(min_size - size, 0)) > entries.size { return false }
+  next = entries.first() else return true
+  for at in 0..tables.size {
+    (size, free) = tables[at]
+    if size == max_size { continue }
+    tables[at] = (size + 1, free & next)
+    if is_possible(entries[1..], min_size, max_size, edit tables) { return true }
+    tables[at] = (size, free)
+  }
+
+  tables.push((1, next))
+  if is_possible(entries[1..], min_size, max_size, edit tables) { return true }
+  _ = tables.pop()
+  false
+}
+
+test "in small competitions full of conflicts, it finds tables whenever an exhaustive search does" {
+  set_time_limit(120s)
+  var rng = random.new(7), possible = 0
+  for _ in 0..3000 {
+    min_size = rng.between(2, 4)
+    max_size = min_size + rng.below(3)
+    masks =
+      List.filled_by(rng.between(2, 5), _ => u8(rng.below(256)) | u8(1 << rng.below(4)) | 0x80)
+    counts = masks.map(_ => Size(rng.between(1, 3)))
+    var entries = List<u8>(), tables = List<(Int, u8)>()
+    for style, count in counts { entries.grow_by(count, masks[style]) }
+    expected = is_possible(entries, min_size, max_size, edit tables)
+    expect (limits(min_size, max_size, masks).group(counts) is not none) == expected
+    if expected { possible += 1 }
+  }
+
+  expect possible > 100
+}
