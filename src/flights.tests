@@ -1,4 +1,5 @@
-import server/scenarios { Reply }
+import tasks
+import server/scenarios { Reply, becomes_true }
 import ./accounts { Person, signed_up }
 import ./competitions { Cup, new_cup }
 import ./entries { enter, entries_seen_by, post_beer }
@@ -158,5 +159,66 @@ test "a judge who withdraws is replaced, except at a flight that has been judged
     _ = new_judge(cup, "nat", :novice)
     expect post_flights(cup).status() == 204
     expect judges_seen_by(cup, max).int_at("items.size") == 0
+  })
+}
+
+test "a beer that's entered during the draw is either in a flight or refused" {
+  set_time_limit(120s)
+  with_server(() => {
+    JudgingDay { cup, ann, .. } = judging_day()
+    expect cup.organizer.client.delete("{cup.path}/flights").status() == 204
+    statuses = simulate(only: [], () => tasks.map_index(3, task => {
+      if task == 0 { post_flights(cup).status() } else { post_beer(cup, ann, "Stout").status() }
+    }))
+
+    expect statuses[0] == 204 and statuses[1..].all(status => status is 201 | 409)
+    placed = flights_seen_by(cup, cup.organizer).sum(flight => flight.entries.size)
+    expect placed == 5 + statuses.count(status => status == 201)
+    expect placed == entries_seen_by(cup, cup.organizer).int_at("items.size")
+  })
+}
+
+test "withdrawals at the same moment can't take a flight below the minimum" {
+  set_time_limit(120s)
+  with_server(() => {
+    JudgingDay { cup, ann, jo, .. } = judging_day()
+    statuses = simulate(only: [], () => {
+      tasks.map_index(3, task => ann.client.delete("{cup.path}/entries/{task + 1}").status())
+    })
+
+    expect statuses == [204, 204, 204]
+    expect flights_seen_by(cup, jo)[0].entries.map(bottle => bottle.is_withdrawn) == [true, true]
+  })
+}
+
+test "scores that race a rerun are kept with their panel, or refused" {
+  set_time_limit(120s)
+  with_server(() => {
+    JudgingDay { cup, jo, kim, .. } = judging_day()
+    max = new_judge(cup, "max", :novice)
+    expect cup.organizer.client.patch(cup.path, `{"panel_size":3}`).status() == 204
+    statuses = simulate(only: [], () => tasks.map_index(2, task => {
+      if task == 0 { return post_flights(cup).status() }
+      key_in(cup, jo, 1, [(jo.id, 30), (kim.id, 33)]).status()
+    }))
+
+    lagers = flights_seen_by(cup, jo)[0]
+    if statuses == [204, 200] {
+      expect lagers.judge_ids() == [jo.id, kim.id] and lagers.entries[0].scores == [30, 33]
+    } else {
+      expect statuses == [204, 400] and lagers.judge_ids().has(max.id) and not lagers.is_judged
+    }
+  })
+}
+
+test "a crash during a rerun leaves the old flights or the new ones" {
+  set_time_limit(120s)
+  with_server(() => {
+    JudgingDay { cup, jo, .. } = judging_day()
+    expect jo.client.delete("{cup.path}/entries/5").status() == 204
+    reply = simulate(() => post_flights(cup))
+    expect becomes_true(1m, () => jo.client.get("{cup.path}/flights").end is :status(200))
+    ids = flights_seen_by(cup, cup.organizer).map(flight => flight.entry_ids())
+    expect ids == [[1, 2], [3, 4]] or (ids == [[1, 2, 3], [4, 5]] and reply.end is not :status(204))
   })
 }
