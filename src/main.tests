@@ -1,7 +1,16 @@
 // Scenes run the real server beside an empty database, on a simulated network and clock.
+import json
+import server/access_test { Customer }
 import server/db { Schema }
 import server/scenarios
 import server/test_db
+import ./accounts { signed_up }
+import ./competitions { new_cup, small_settings }
+import ./entries { post_beer }
+import ./flights { post_flights }
+import ./judges { JudgeForm }
+import ./model { Name, Settings }
+import ./scores { key_in }
 
 pub fn with_server(scene: fn()) {
   settings: [Str] = [
@@ -12,4 +21,48 @@ pub fn with_server(scene: fn()) {
   ]
 
   test_db.run(main, database.Migrations.steps, settings: settings, scene)
+}
+
+// Each customer is a brewer and a judge, in a competition whose judging has begun.
+fn set_up_customer(name: Str) -> Customer {
+  cup = new_cup(Settings { ..small_settings(), panel_size: 1, max_flight: 4 })
+  (brewer, judge) = (signed_up(name), signed_up("{name}-judge"))
+  form = JudgeForm { name: Name("{name} the judge"), rank: :certified, entered: [] }
+  expect judge.client.put("{cup.path}/judges/me", json.encode(form)).status() == 204
+  ids = ["IPA", "IPA", "Sour", "Sour", "Sour"].map(category => {
+    post_beer(cup, brewer, category, "{name}'s ale").int_at("id")
+  })
+
+  expect post_flights(cup).status() == 204
+  expect key_in(cup, judge, ids[0], [(judge.id, 30)]).status() == 200
+  expect brewer.client.delete("{cup.path}/entries/{ids[4]}").status() == 204
+  Customer {
+    people: [brewer.client, judge.client],
+    staff: [cup.organizer.client],
+    staff_only: [
+      "POST /competitions",
+      "PATCH /competitions/:id",
+      "POST /competitions/:id/flights",
+      "DELETE /competitions/:id/flights",
+      "DELETE /competitions/:id/entries/:entry/scores",
+      "/competitions/:id/flights.csv",
+      "/competitions/:id/results.csv",
+    ],
+  }
+}
+
+// This finds each route by itself, and fails if one customer can see or change another's data.
+test "each route keeps people apart" with scenarios {
+  set_time_limit(5m)
+  access_test.run(with_server, set_up_customer, [
+    :shared("GET /competitions"),
+    :shared("GET /competitions/:id"),
+    // Anyone may enter or judge any competition.
+    :shared_input("POST /competitions/:id/entries", "id"),
+    :shared_input("PUT /competitions/:id/judges/me", "id"),
+    // These list the caller's own part in any competition, which may be none.
+    :shared_input("GET /competitions/:id/entries", "id"),
+    :shared_input("GET /competitions/:id/judges", "id"),
+    :shared_input("GET /competitions/:id/flights", "id"),
+  ])
 }
