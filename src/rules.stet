@@ -81,11 +81,10 @@ fn no_judge_has_listed_their_category(competition: Competition) -> Bool {
 }
 
 fn no_judge_has_entered_their_category(competition: Competition) -> Bool {
+  var entered = Set<(Text, Text)>()
+  for _, entry in competition.entries { entered.put((entry.member_id, entry.category)) }
   every _, entry in competition.entries {
-    panel = panel_of(competition, entry)
-    every _, rival in competition.entries {
-      not (rival.category == entry.category and panel.has(rival.member_id))
-    }
+    panel_of(competition, entry).all(id => not entered.has((id, entry.category)))
   }
 }
 
