@@ -9,7 +9,11 @@ import ./model { Competition, Points, Rank }
 import ./storage
 
 pub fn add_routes(edit router: http.Router<Text>) {
-  router.change("POST /competitions/:id/flights", regroup)
+  // A large competition with many conflicts takes a search.
+  router.with(
+    http.Options { cpu: 20s },
+    group => group.change("POST /competitions/:id/flights", regroup),
+  )
   router.change("DELETE /competitions/:id/flights", discard)
   router.query("GET /competitions/:id/flights", list_flights)
 }

@@ -108,3 +108,11 @@ test "in small competitions full of conflicts, it finds tables whenever an exhau
 
   expect possible > 100
 }
+
+test "a search that can't succeed ends, at the largest size" {
+  // Each style has its own ranked judge, and too few entries for a table.
+  roster = Roster { ranked: BitSet.new().complement(200), panel_size: 2 }
+  free = List.filled_by(200, style => BitSet.of([Size(style), 299]))
+  expect Limits { min_size: 20, max_size: 100, roster, free }.group(List.filled(200, Size(10)))
+    is none
+}

@@ -19,12 +19,17 @@ import ./scores
 
 fn add_routes(edit router: http.Router<Text>) {
   accounts.add_routes(edit router)
-  competitions.add_routes(edit router)
-  entries.add_routes(edit router)
-  judges.add_routes(edit router)
-  flights.add_routes(edit router)
-  scores.add_routes(edit router)
-  downloads.add_routes(edit router)
+
+  // Each of these may load and check a whole competition.
+  router.with(http.Options { cpu: 2s }, group => {
+    competitions.add_routes(edit group)
+    entries.add_routes(edit group)
+    judges.add_routes(edit group)
+    flights.add_routes(edit group)
+    scores.add_routes(edit group)
+    downloads.add_routes(edit group)
+  })
+
   router.background(() => code_mail.from_settings().send_codes())
   router.health("/healthz", () => true)
 }

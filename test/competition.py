@@ -1,0 +1,153 @@
+#!/usr/bin/env python3
+"""Runs a competition through the built program, and checks the spec's rules against its downloads.
+
+It has hundreds of entries and dozens of judges, or with --largest, all that the limits allow.
+"""
+import csv, io, json, os, random, re, subprocess, sys, time, urllib.error, urllib.request
+from collections import defaultdict
+from concurrent.futures import ThreadPoolExecutor
+
+IS_LARGEST = "--largest" in sys.argv
+ENTRIES, JUDGES, CATEGORIES, PANEL = (2000, 300, 200, 10) if IS_LARGEST else (500, 80, 40, 3)
+MIN, MAX = 6, 12
+PASSWORD = "a good password"
+rng = random.Random(1)
+slowest = defaultdict(float)
+
+
+def call(method, path, token=None, body=None):
+    headers = {"content-type": "application/json"}
+    if token:
+        headers["authorization"] = f"Bearer {token}"
+    data = None if body is None else json.dumps(body).encode()
+    request = urllib.request.Request(os.environ["URL"] + path, data, headers, method=method)
+    started = time.monotonic()
+    try:
+        reply = urllib.request.urlopen(request, timeout=60)
+    except urllib.error.HTTPError as refusal:
+        reply = refusal
+    with reply:
+        text = reply.read().decode("utf-8-sig")
+    assert reply.status < 300, (method, path, reply.status, text)
+    route = method + " " + re.sub(r"/\d+", "/N", path)
+    slowest[route] = max(slowest[route], time.monotonic() - started)
+    if path.endswith(".csv"):
+        return list(csv.DictReader(io.StringIO(text)))
+    return json.loads(text) if text.startswith("{") else None
+
+
+def in_parallel(work, items):
+    with ThreadPoolExecutor(8) as pool:
+        return list(pool.map(work, items))
+
+
+def wait_for(find):
+    for _ in range(1200):
+        if found := find():
+            return found
+        time.sleep(0.1)
+    raise AssertionError("gave up waiting")
+
+
+def is_up():
+    try:
+        call("GET", "/competitions")
+        return True
+    except OSError:
+        return False
+
+
+def sign_up(count):
+    emails = [f"person{n}@example.com" for n in range(count)]
+    in_parallel(lambda email: call("POST", "/codes", body={"email": email}), emails)
+
+    def mailed_codes():
+        with open("server.log") as log:
+            mails = re.findall(r'to "(\S+)".*\n.*mail: +(\w{4}-\w{4}-\w{4})', log.read())
+        return dict(mails) if len(mails) == count else None
+
+    codes = wait_for(mailed_codes)
+    forms = [{"email": email, "code": codes[email], "password": PASSWORD} for email in emails]
+    return in_parallel(lambda form: call("POST", "/signup", body=form), forms)
+
+
+def check_flights(rows, entries, listed):
+    """Returns the sheet's rows by their flight."""
+    assert sorted(int(row["entry"]) for row in rows) == sorted(entries)
+    brewed = {(f"J{n}", category) for n, category in entries.values()}
+    flights = defaultdict(list)
+    for row in rows:
+        flights[row["flight"]].append(row)
+        panel = [row[f"judge {seat + 1}"].split() for seat in range(PANEL)]
+        assert len({name for name, _ in panel}) == PANEL
+        assert any(rank == "(certified)" for _, rank in panel)
+        for name, _ in panel:
+            assert row["category"] not in listed[name] and (name, row["category"]) not in brewed
+    assert all(MIN <= len(flight) <= MAX for flight in flights.values())
+    return flights
+
+
+def run_competition():
+    wait_for(is_up)
+    organizer = call("POST", "/login", body={"email": "boss@example.com", "password": PASSWORD})["token"]
+    categories = [f"Style {n}" for n in range(CATEGORIES)]
+    settings = {"name": "Spring Cup", "categories": categories, "min_flight": MIN, "max_flight": MAX,
+                "panel_size": PANEL, "max_spread": 7}
+    cup = f"/competitions/{call('POST', '/competitions', organizer, settings)['id']}"
+    people = sign_up(JUDGES)
+
+    # Everyone judges and brews, and nobody lists the categories of their own entries.
+    listed = {f"J{n}": set(rng.sample(categories, CATEGORIES // 10)) for n in range(JUDGES)}
+    in_parallel(lambda n: call("PUT", f"{cup}/judges/me", people[n]["token"], {
+        "name": f"J{n}", "rank": "certified" if n % 4 == 0 else "novice",
+        "qualifications": "q" * 1000, "entered": sorted(listed[f"J{n}"])}), range(JUDGES))
+    beers = [(n % JUDGES, categories[int(rng.random() ** 2 * CATEGORIES)]) for n in range(ENTRIES)]
+    entry_ids = in_parallel(lambda beer: call("POST", f"{cup}/entries", people[beer[0]]["token"], {
+        "brewer": "b" * 100, "beer": "a" * 100, "category": beer[1]})["id"], beers)
+    entries = dict(zip(entry_ids, beers))
+
+    # The most flights that there can be, and then the largest.
+    call("PATCH", cup, organizer, {"min_flight": 1, "max_flight": 1})
+    call("POST", f"{cup}/flights", organizer)
+    assert len(call("GET", f"{cup}/flights", organizer)["items"]) == ENTRIES
+    assert len(call("GET", f"{cup}/flights.csv", organizer)) == ENTRIES
+    call("DELETE", f"{cup}/flights", organizer)
+    call("PATCH", cup, organizer, {"max_flight": 100})
+    call("POST", f"{cup}/flights", organizer)
+    call("DELETE", f"{cup}/flights", organizer)
+
+    call("PATCH", cup, organizer, settings)
+    call("POST", f"{cup}/flights", organizer)
+    check_flights(call("GET", f"{cup}/flights.csv", organizer), entries, listed)
+    assert len(call("GET", f"{cup}/entries", organizer)["items"]) == ENTRIES
+    assert len(call("GET", f"{cup}/judges", organizer)["items"]) == JUDGES
+
+    flights = call("GET", f"{cup}/flights", organizer)["items"]
+    sheets = {entry["id"]: [{"judge": judge["id"], "points": rng.randint(30, 37)} for judge in flight["panel"]]
+              for flight in flights[:4] for entry in flight["entries"]}
+    in_parallel(lambda id: call("PUT", f"{cup}/entries/{id}/scores", organizer, {"scores": sheets[id]}), sheets)
+    before = check_flights(call("GET", f"{cup}/flights.csv", organizer), entries, listed)
+
+    leaving = [entry["id"] for entry in flights[-1]["entries"]]
+    in_parallel(lambda id: call("DELETE", f"{cup}/entries/{id}", organizer), leaving)
+    call("POST", f"{cup}/flights", organizer)
+    staying = {id: beer for id, beer in entries.items() if id not in leaving}
+    after = check_flights(call("GET", f"{cup}/flights.csv", organizer), staying, listed)
+    assert all(after[number] == before[number] for number in "1234")
+
+    results = {int(row["entry"]): row["score"] for row in call("GET", f"{cup}/results.csv", organizer)}
+    means = {id: str(int(sum(score["points"] for score in sheet) / PANEL + 0.5)) for id, sheet in sheets.items()}
+    assert results == {id: means.get(id, "") for id in staying}
+
+
+environment = dict(os.environ, SMTP="log", MAIL_FROM="club@example.com",
+                   ORGANIZER_EMAIL="boss@example.com", ORGANIZER_PASSWORD=PASSWORD)
+with open("server.log", "w") as log:
+    server = subprocess.Popen([os.environ["PROGRAM"]], env=environment, stdout=log, stderr=log)
+try:
+    run_competition()
+finally:
+    server.terminate()
+    server.wait()
+    for route, seconds in slowest.items():
+        print(f"{seconds:6.2f} s  {route}")
