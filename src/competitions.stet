@@ -5,6 +5,7 @@ import server/db { Tx }
 import server/http { Anyone, Created, Staff }
 import server/owned
 import server/verbs { Verbs }
+import ./checks
 import ./model { Competition, Settings }
 import ./rules
 import ./storage
@@ -36,8 +37,10 @@ fn patch_settings(_: Staff<Text>, edit tx: Tx, id: Int, patch: http.Patch<Settin
 
 // The panel size is for the next draw. The rest apply at once, so what's there has to fit them.
 pub fn change_settings(edit competition: Competition, take settings: Settings) {
+  claim if succeeds { rules.are_kept(old competition, competition) }
+
   changed = Competition { ..competition, settings }
-  if not rules.hold(changed) {
+  if not checks.hold(changed) {
     fail error.conflict(
       "the categories in use, the flights or the scores don't fit those settings",
       code: "in_use",

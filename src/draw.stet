@@ -2,6 +2,7 @@
 import bitset { BitSet }
 import error
 import json
+import ./checks
 import ./grouping { Limits }
 import ./model { Competition, Entry, Flight }
 import ./panels { Roster }
@@ -9,10 +10,7 @@ import ./rules
 
 // Replaces the flights that haven't been judged, or fails with 409 and says what stands in the way.
 pub fn regroup(edit competition: Competition) {
-  claim if succeeds {
-    rules.hold(competition) and rules.keeps_judged_flights(old competition, competition)
-  }
-
+  claim if succeeds { rules.are_kept(old competition, competition) }
   claim if succeeds { keeps_entries(old competition, competition) }
 
   before = copy competition
@@ -22,8 +20,8 @@ pub fn regroup(edit competition: Competition) {
     for id in drawn.entries { competition.entries[id].flight = number }
   }
 
-  is_sound = rules.hold(competition)
-    and rules.keeps_judged_flights(before, competition)
+  is_sound = checks.hold(competition)
+    and checks.keeps_judged_flights(before, competition)
     and keeps_entries(before, competition)
   if not is_sound { panic("the proposed flights break a rule") }
 }
@@ -40,11 +38,19 @@ fn keeps_entries(before: Competition, after: Competition) -> Bool {
 
 // Goes back to before the first draw, which opens the entries again.
 pub fn discard(edit competition: Competition) {
+  claim if succeeds { rules.are_kept(old competition, competition) }
+
   if competition.entries.any((_, entry) => entry.is_scored()) {
     fail error.conflict("judging has begun", code: "judged")
   }
 
   break_up_unjudged(edit competition)
+  prove competition.flights.is_empty()
+  prove if rules.hold(old competition) {
+    every _, entry in competition.entries { entry.flight is none and not entry.is_scored() }
+  }
+
+  prove if rules.hold(old competition) { rules.categories_exist(competition) }
 }
 
 // Also lets go of those who had withdrawn from these flights.

@@ -78,7 +78,7 @@ test "the rules hold through whole competitions of random acts" {
     for step in 1..150 {
       var next = copy competition
       act(edit next, step, edit rng) catch _ { continue }  // A refusal is rolled back.
-      expect rules.hold(next) and rules.keeps_judged_flights(competition, next)
+      expect checks.hold(next) and checks.keeps_judged_flights(competition, next)
       is_judging = next.entries.any((_, entry) => entry.is_scored())
       if is_judging and next.flights != competition.flights { reruns_while_judging += 1 }
       competition = next

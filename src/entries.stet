@@ -7,6 +7,7 @@ import server/http { Created, MaybeStaff, SignedIn }
 import server/verbs { Verbs }
 import ./accounts
 import ./model { Caller, Competition, Entry, Name }
+import ./rules
 import ./storage
 
 const max_entries = 2_000
@@ -32,6 +33,8 @@ fn post_entry(member: SignedIn<Text>, edit tx: Tx, id: Int, new: NewEntry) -> Cr
 }
 
 pub fn register(edit competition: Competition, member_id: Str, entry_id: Int, new: NewEntry) {
+  claim if succeeds { rules.are_kept(old competition, competition) }
+
   if not competition.settings.has_category(new.category) {
     fail error.bad_request("this competition has no such category", code: "unknown_category")
   }
@@ -58,6 +61,8 @@ fn delete_entry(user: MaybeStaff<Text>, edit tx: Tx, id: Int, entry: Int) {
 }
 
 pub fn withdraw(edit competition: Competition, caller: Caller, entry_id: Int) {
+  claim if succeeds { rules.are_kept(old competition, competition) }
+
   entry = error.found(competition.entries.get(entry_id))
   if not caller.may_act_for(entry.member_id) { fail error.not_found() }
   if entry.flight is some(number) {

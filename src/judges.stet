@@ -6,6 +6,7 @@ import server/http { MaybeStaff, SignedIn }
 import server/verbs { Verbs }
 import ./accounts
 import ./model { Caller, Competition, Judge, Name, Qualifications, Rank }
+import ./rules
 import ./storage
 
 const max_judges = 300
@@ -30,6 +31,8 @@ fn put_judge(member: SignedIn<Text>, edit tx: Tx, id: Int, form: JudgeForm) {
 
 // Adds a judge, or replaces what they said before. One who had withdrawn is back.
 pub fn register(edit competition: Competition, judge_id: Str, form: JudgeForm) {
+  claim if succeeds { rules.are_kept(old competition, competition) }
+
   if not form.entered.all(category => competition.settings.has_category(category)) {
     fail error.bad_request("this competition has no such category", code: "unknown_category")
   }
@@ -56,6 +59,18 @@ pub fn register(edit competition: Competition, judge_id: Str, form: JudgeForm) {
 
 // Whether a judge could still sit at a flight after the changes in `form`.
 fn keeps_seat(competition: Competition, number: Int, judge_id: Str, form: JudgeForm) -> Bool {
+  claim if result {
+    every _, entry in competition.entries {
+      if entry.flight == some(number) { not form.entered.has(entry.category) }
+    }
+  }
+
+  claim if result and not form.rank.is_ranked {
+    any id in competition.flights[number].panel.value {
+      id != judge_id and competition.judges.get(id) is some(judge) and judge.rank.is_ranked
+    }
+  }
+
   has_conflict = any _, entry in competition.entries {
     entry.flight == some(number) and form.entered.has(entry.category)
   }
@@ -74,6 +89,8 @@ fn delete_judge(user: MaybeStaff<Text>, edit tx: Tx, id: Int, judge: Str) {
 }
 
 pub fn withdraw(edit competition: Competition, caller: Caller, judge_id: Str) {
+  claim if succeeds { rules.are_kept(old competition, competition) }
+
   if not (competition.judges.has(judge_id) and caller.may_act_for(judge_id)) {
     fail error.not_found()
   }

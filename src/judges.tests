@@ -3,7 +3,7 @@ import server/scenarios { Reply }
 import ./accounts { Person, signed_up }
 import ./competitions { Cup, new_cup, small_settings }
 import ./main { with_server }
-import ./rules { two_flights }
+import ./checks { two_flights }
 
 with scenarios
 

@@ -16,6 +16,10 @@ import ./entries
 import ./flights
 import ./judges
 import ./scores
+import ./storage
+
+// A competition is only ever changed by `storage.update`, which keeps the rules in rules.stet.
+claim never uses Db.write except [storage.create, storage.update]
 
 fn add_routes(edit router: http.Router<Text>) {
   accounts.add_routes(edit router)

@@ -1,16 +1,20 @@
-// What must hold of every competition that's saved.
+// What must hold of every competition that's saved. These definitions are for proofs, and never
+// run.
 import error
 import ./model { Competition, Entry }
 
 // Every change to a competition goes through here, so these claims are proved of each route.
 pub fn keep(edit competition: Competition, change: pure fn(edit Competition) fails error.Error) {
-  claim if succeeds and hold(old competition) { hold(competition) }
-  claim if succeeds and hold(old competition) { keeps_judged_flights(old competition, competition) }
+  claim if succeeds { are_kept(old competition, competition) }
 
   change(edit competition)
 }
 
-pub fn hold(competition: Competition) -> Bool {
+pub spec fn are_kept(before: Competition, after: Competition) -> Bool {
+  if hold(before) { hold(after) and keeps_judged_flights(before, after) }
+}
+
+pub spec fn hold(competition: Competition) -> Bool {
   categories_exist(competition)
     and entries_are_placed(competition)
     and sizes_fit(competition)
@@ -21,33 +25,16 @@ pub fn hold(competition: Competition) -> Bool {
     and no_short_flight_is_judged(competition)
 }
 
-// A flight that had been judged has the same panel and the same entries.
-pub fn keeps_judged_flights(before: Competition, after: Competition) -> Bool {
-  every number, flight in before.flights {
-    not before.is_judged(number)
-      or (after.flights.get(number) == some(flight)
-        and stay_in(number, before, after)
-        and stay_in(number, after, before))
-  }
-}
-
-fn stay_in(number: Int, from: Competition, to: Competition) -> Bool {
-  every id, entry in from.entries {
-    entry.flight != some(number)
-      or (to.entries.get(id) is some(same) and same.flight == some(number))
-  }
-}
-
-fn categories_exist(competition: Competition) -> Bool {
-  settings = competition.settings
-  every _, entry in competition.entries { settings.has_category(entry.category) }
+pub spec fn categories_exist(competition: Competition) -> Bool {
+  categories = competition.settings.categories.value
+  every _, entry in competition.entries { categories.has(entry.category) }
     and every _, judge in competition.judges {
-      judge.entered.value.all(category => settings.has_category(category))
+      every category in judge.entered.value { categories.has(category) }
     }
 }
 
 // An entry has one field for its flight, so it can't be in two.
-fn entries_are_placed(competition: Competition) -> Bool {
+pub spec fn entries_are_placed(competition: Competition) -> Bool {
   every _, entry in competition.entries {
     match entry.flight {
       some(number) => competition.flights.has(number)
@@ -56,58 +43,94 @@ fn entries_are_placed(competition: Competition) -> Bool {
   }
 }
 
-fn sizes_fit(competition: Competition) -> Bool {
-  settings = competition.settings
+pub spec fn sizes_fit(competition: Competition) -> Bool {
   every number, _ in competition.flights {
-    settings.min_flight <= competition.flight_size(number) <= settings.max_flight
+    competition.settings.min_flight
+      <= flight_size(competition, number)
+      <= competition.settings.max_flight
   }
+}
+
+pub spec fn flight_size(competition: Competition, number: Int) -> Int {
+  competition.entries.values().count(entry => entry.flight == some(number))
 }
 
 // A panel is different people who have signed up to judge, and one of them is ranked.
-fn panels_are_sound(competition: Competition) -> Bool {
+pub spec fn panels_are_sound(competition: Competition) -> Bool {
   every _, flight in competition.flights {
     panel = flight.panel.value
-    panel.all(id => competition.judges.has(id) and panel.count(other => other == id) == 1)
-      and panel.any(id => competition.judges.get(id) is some(judge) and judge.rank.is_ranked)
+    every id in panel {
+      competition.judges.has(id) and panel.count(other => other == id) == 1
+    }
+      and any id in panel {
+        competition.judges.get(id) is some(judge) and judge.rank.is_ranked
+      }
   }
 }
 
-fn no_judge_has_listed_their_category(competition: Competition) -> Bool {
+pub spec fn no_judge_has_listed_their_category(competition: Competition) -> Bool {
   every _, entry in competition.entries {
-    panel_of(competition, entry).all(id => {
-      not (competition.judges.get(id) is some(judge) and judge.entered.value.has(entry.category))
-    })
+    every id, judge in competition.judges {
+      if panel_of(competition, entry).has(id) { not judge.entered.value.has(entry.category) }
+    }
   }
 }
 
-fn no_judge_has_entered_their_category(competition: Competition) -> Bool {
-  var entered = Set<(Text, Text)>()
-  for _, entry in competition.entries { entered.put((entry.member_id, entry.category)) }
+pub spec fn no_judge_has_entered_their_category(competition: Competition) -> Bool {
   every _, entry in competition.entries {
-    panel_of(competition, entry).all(id => not entered.has((id, entry.category)))
+    every _, rival in competition.entries {
+      if rival.category == entry.category { not panel_of(competition, entry).has(rival.member_id) }
+    }
   }
 }
 
 // An entry has no scores, or one from each of its panel, and those are within the spread.
-fn scores_agree(competition: Competition) -> Bool {
+pub spec fn scores_agree(competition: Competition) -> Bool {
   every _, entry in competition.entries {
     points = entry.scores.value
     (points.is_empty() or points.size == panel_of(competition, entry).size)
-      and points.all(high => points.all(low => high - low <= competition.settings.max_spread))
+      and every high in points {
+        every low in points { high - low <= competition.settings.max_spread }
+      }
   }
 }
 
 // A withdrawn entry counts toward its flight's size, so that flight mustn't be judged as it is.
-fn no_short_flight_is_judged(competition: Competition) -> Bool {
+pub spec fn no_short_flight_is_judged(competition: Competition) -> Bool {
   every _, entry in competition.entries {
-    not (entry.is_withdrawn and entry.flight is some(number) and competition.is_judged(number))
+    if entry.is_withdrawn and entry.flight is some(number) { not is_judged(competition, number) }
   }
 }
 
-fn panel_of(competition: Competition, entry: Entry) -> [Text] {
-  if entry.flight is some(number) and competition.flights.get(number) is some(flight) {
-    return flight.panel.value
+// A flight that had been judged has the same panel and the same entries.
+pub spec fn keeps_judged_flights(before: Competition, after: Competition) -> Bool {
+  every number, flight in before.flights {
+    if is_judged(before, number) {
+      after.flights.get(number) == some(flight)
+        and stay_in(number, before, after)
+        and stay_in(number, after, before)
+    }
   }
+}
 
-  []
+pub spec fn stay_in(number: Int, from: Competition, to: Competition) -> Bool {
+  every id, entry in from.entries {
+    if entry.flight == some(number) {
+      to.entries.get(id) is some(same) and same.flight == some(number)
+    }
+  }
+}
+
+pub spec fn is_judged(competition: Competition, number: Int) -> Bool {
+  any _, entry in competition.entries {
+    entry.flight == some(number) and not entry.scores.value.is_empty()
+  }
+}
+
+pub spec fn panel_of(competition: Competition, entry: Entry) -> [Text] {
+  if entry.flight is some(number) and competition.flights.get(number) is some(flight) {
+    flight.panel.value
+  } else {
+    []
+  }
 }

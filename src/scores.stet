@@ -6,6 +6,7 @@ import server/http { MaybeStaff, Staff }
 import server/verbs { Verbs }
 import ./accounts
 import ./model { Caller, Competition, Points }
+import ./rules
 import ./storage
 
 pub fn add_routes(edit router: http.Router<Text>) {
@@ -35,6 +36,16 @@ fn delete_scores(organizer: Staff<Text>, edit tx: Tx, id: Int, entry: Int) {
 
 // The organizer or one of the panel may key in an entry's scores. Only the organizer corrects them.
 pub fn record(edit competition: Competition, caller: Caller, entry_id: Int, sheet: ScoreSheet) {
+  claim if succeeds { rules.are_kept(old competition, competition) }
+
+  // Each judge's stored score is the one that was sent for them.
+  claim if succeeds {
+    scored = competition.entries[entry_id]
+    every seat, id in rules.panel_of(competition, scored) {
+      sheet.scores.has(JudgeScore { judge: id, points: scored.scores.value[seat] })
+    }
+  }
+
   entry = error.found(competition.entries.get(entry_id))
   number = entry.flight else fail error.conflict("there are no flights yet", code: "no_flights")
   panel = competition.flights[number].panel.value
@@ -66,6 +77,8 @@ pub fn record(edit competition: Competition, caller: Caller, entry_id: Int, shee
 
 // Undoes `record`, as when scores were keyed in for the wrong bottle.
 pub fn erase(edit competition: Competition, organizer_id: Str, entry_id: Int) {
+  claim if succeeds { rules.are_kept(old competition, competition) }
+
   entry = error.found(competition.entries.get(entry_id))
   check_impartial(competition, organizer_id, entry.category)
   competition.entries[entry_id].scores = json.AsText([])

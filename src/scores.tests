@@ -5,7 +5,7 @@ import ./entries { enter, entries_seen_by }
 import ./flights { JudgingDay, flights_seen_by, judging_day }
 import ./main { with_server }
 import ./model { Entry }
-import ./rules { entry, two_flights }
+import ./checks { entry, two_flights }
 
 with scenarios
 

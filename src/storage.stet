@@ -6,6 +6,7 @@ import server/db { Tx }
 import server/db_group
 import server/members_sql
 import server/row
+import ./checks
 import ./model { Competition, Entry, Flight, Judge, Settings }
 import ./rules
 
@@ -78,7 +79,7 @@ pub fn update(
   change: pure fn(edit Competition) fails error.Error,
 ) -> Competition {
   key = db_group.key(["{id}"])
-  (_, saved) = db_group.update(edit tx, key, unloaded(), tables, rules.hold, competition => {
+  (_, saved) = db_group.update(edit tx, key, unloaded(), tables, checks.hold, competition => {
     rules.keep(edit competition, change)
   })
 

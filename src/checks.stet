@@ -1,0 +1,133 @@
+// Tests a competition against rules.stet as the program runs.
+import ./model { Competition, Entry }
+import ./rules
+
+pub fn hold(competition: Competition) -> Bool {
+  claim result == rules.hold(competition)
+
+  categories_exist(competition)
+    and entries_are_placed(competition)
+    and sizes_fit(competition)
+    and panels_are_sound(competition)
+    and no_judge_has_listed_their_category(competition)
+    and no_judge_has_entered_their_category(competition)
+    and scores_agree(competition)
+    and no_short_flight_is_judged(competition)
+}
+
+pub fn keeps_judged_flights(before: Competition, after: Competition) -> Bool {
+  claim result == rules.keeps_judged_flights(before, after)
+
+  every number, flight in before.flights {
+    not before.is_judged(number)
+      or (after.flights.get(number) == some(flight)
+        and stay_in(number, before, after)
+        and stay_in(number, after, before))
+  }
+}
+
+fn stay_in(number: Int, from: Competition, to: Competition) -> Bool {
+  every id, entry in from.entries {
+    entry.flight != some(number)
+      or (to.entries.get(id) is some(same) and same.flight == some(number))
+  }
+}
+
+fn categories_exist(competition: Competition) -> Bool {
+  claim result == rules.categories_exist(competition)
+
+  settings = competition.settings
+  every _, entry in competition.entries { settings.has_category(entry.category) }
+    and every _, judge in competition.judges {
+      judge.entered.value.all(category => settings.has_category(category))
+    }
+}
+
+fn entries_are_placed(competition: Competition) -> Bool {
+  claim result == rules.entries_are_placed(competition)
+
+  every _, entry in competition.entries {
+    match entry.flight {
+      some(number) => competition.flights.has(number)
+      none => competition.flights.is_empty()
+    }
+  }
+}
+
+fn sizes_fit(competition: Competition) -> Bool {
+  claim result == rules.sizes_fit(competition)
+
+  settings = competition.settings
+  every number, _ in competition.flights {
+    settings.min_flight <= competition.flight_size(number) <= settings.max_flight
+  }
+}
+
+fn panels_are_sound(competition: Competition) -> Bool {
+  claim result == rules.panels_are_sound(competition)
+
+  every _, flight in competition.flights {
+    panel = flight.panel.value
+    panel.all(id => competition.judges.has(id) and panel.count(other => other == id) == 1)
+      and panel.any(id => competition.judges.get(id) is some(judge) and judge.rank.is_ranked)
+  }
+}
+
+fn no_judge_has_listed_their_category(competition: Competition) -> Bool {
+  claim result == rules.no_judge_has_listed_their_category(competition)
+
+  every _, entry in competition.entries {
+    panel_of(competition, entry).all(id => {
+      not (competition.judges.get(id) is some(judge) and judge.entered.value.has(entry.category))
+    })
+  }
+}
+
+fn no_judge_has_entered_their_category(competition: Competition) -> Bool {
+  claim result == rules.no_judge_has_entered_their_category(competition)
+
+  var entered = Set<(Text, Text)>()
+  for _, entry in competition.entries { entered.put((entry.member_id, entry.category)) }
+  prove every _, rival in competition.entries { entered.has((rival.member_id, rival.category)) }
+  prove every id: Text, category: Text {
+    if entered.has((id, category)) {
+      any _, rival in competition.entries { rival.member_id == id and rival.category == category }
+    }
+  }
+
+  prove every _, entry in competition.entries {
+    every _, rival in competition.entries {
+      if rival.category == entry.category { entered.has((rival.member_id, entry.category)) }
+    }
+  }
+
+  every _, entry in competition.entries {
+    panel_of(competition, entry).all(id => not entered.has((id, entry.category)))
+  }
+}
+
+fn scores_agree(competition: Competition) -> Bool {
+  claim result == rules.scores_agree(competition)
+
+  every _, entry in competition.entries {
+    points = entry.scores.value
+    (points.is_empty() or points.size == panel_of(competition, entry).size)
+      and points.all(high => points.all(low => high - low <= competition.settings.max_spread))
+  }
+}
+
+fn no_short_flight_is_judged(competition: Competition) -> Bool {
+  claim result == rules.no_short_flight_is_judged(competition)
+
+  every _, entry in competition.entries {
+    not (entry.is_withdrawn and entry.flight is some(number) and competition.is_judged(number))
+  }
+}
+
+fn panel_of(competition: Competition, entry: Entry) -> [Text] {
+  if entry.flight is some(number) and competition.flights.get(number) is some(flight) {
+    return flight.panel.value
+  }
+
+  []
+}
