@@ -96,3 +96,12 @@ test "a lower minimum lets the last entry be judged after a late withdrawal" {
     expect flights_seen_by(cup, cup.organizer).map(flight => flight.entries.size) == [3, 1]
   })
 }
+
+test "the longest list of categories fits in a request" {
+  with_server(() => {
+    names =
+      List.filled_by(200, n => `"` + n.zero_pad(3) + `\ud83c\udf7a`.repeat(97) + `"`).join(",")
+    body = json.encode(small_settings()).replace(`"Lager","IPA","Stout","Sour"`, names)
+    expect logged_in("organizer").client.post("/competitions", body).status() == 201
+  })
+}

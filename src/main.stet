@@ -43,7 +43,9 @@ fn main() {
   session.bearer_only()
   host = settings.host("HOST") else "127.0.0.1"
   port = settings.port("PORT") else 8080
-  http_config = http.Config { max_body: 65_536, staff_role: accounts.organizer_role }
+
+  // The largest body is a list of 200 categories, each of 100 escaped characters.
+  http_config = http.Config { max_body: 262_144, staff_role: accounts.organizer_role }
 
   // Check the settings first, since a migration can't be undone.
   http_config.validate(host)
