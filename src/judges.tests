@@ -68,3 +68,5 @@ test "a judge at a flight can't list its category, or leave it with no ranked ju
   register(edit competition, "kim", JudgeForm { name: "Kim", rank: :recognized, entered: [] })
   register(edit competition, "jo", JudgeForm { ..form, rank: :novice })
 }
+
+expect Rank.all.filter(rank => not rank.is_ranked) == [:novice, :apprentice]
