@@ -1,3 +1,100 @@
 # Homebrew Competition Flights
 
-An HTTP service on Postgres that runs a judged homebrew competition.
+An HTTP service on Postgres that runs judged homebrew competitions. Entrants and judges sign up with
+a mailed code. The organizer draws flights by style, each with a panel that has a ranked judge and
+nobody who entered its categories. Scores are keyed in per entry, and the flight sheets and results
+download as CSV. NOTES.md has the rules, and the choices that were made where the spec is silent.
+
+## Running it
+Postgres 14 or later has to be installed. This builds the server and runs it on a development
+database, at http://127.0.0.1:8080:
+
+    stet build
+    export SMTP=log MAIL_FROM=club@example.com
+    export ORGANIZER_EMAIL=boss@example.com ORGANIZER_PASSWORD='a long secret'
+    kit/bin/with-database tmp/main
+
+`SMTP=log` prints each mail instead of sending it. In production, build with `stet release`, and set:
+
+| Setting | What it is |
+|-|-|
+| `DATABASE_URL` | The Postgres database. Several copies of the server can share it |
+| `SMTP`, `SMTP_LOGIN` | The mail relay's `HOST:PORT`, and `user:password@HOST` if it needs a login |
+| `MAIL_FROM` | The address that codes are sent from |
+| `ORGANIZER_EMAIL`, `ORGANIZER_PASSWORD` | An organizer to add at startup. Start with another address to add another |
+| `HOST`, `PORT`, `HOSTS` | Where it listens, and the names that it answers to |
+
+## A small competition
+The organizer enters the one beer here, to keep it short. The server prints Jo's code.
+
+    api() { token=$1 method=$2 path=$3; shift 3
+            curl -sS -X "$method" "127.0.0.1:8080$path" ${token:+-H "Authorization: Bearer $token"} ${1:+--json "$1"}; }
+    field() { python3 -c "import json, sys; print(json.load(sys.stdin)['$1'])"; }
+
+    BOSS=$(api '' POST /login '{"email":"boss@example.com","password":"a long secret"}' | field token)
+    api $BOSS POST /competitions '{"name":"Spring Cup","categories":["Lager","Stout"],
+      "min_flight":1,"max_flight":8,"panel_size":1,"max_spread":7}'
+    api $BOSS POST /competitions/1/entries '{"brewer":"Pat","beer":"Night Shift","category":"Stout"}'
+
+    api '' POST /codes '{"email":"jo@example.com"}'
+    read -r CODE
+    REPLY=$(api '' POST /signup '{"email":"jo@example.com","code":"'$CODE'","password":"another secret"}')
+    JO=$(echo $REPLY | field token) JO_ID=$(echo $REPLY | field id)
+    api $JO PUT /competitions/1/judges/me '{"name":"Jo","rank":"certified","entered":["Lager"]}'
+
+    api $BOSS POST /competitions/1/flights
+    api $JO GET /competitions/1/flights
+    api $JO PUT /competitions/1/entries/1/scores '{"scores":[{"judge":"'$JO_ID'","points":38}]}'
+    api $BOSS GET /competitions/1/results.csv
+
+## Routes
+Bodies are JSON. A refusal has an `error` in words, and often a `code`. `…` is `/competitions/:id`.
+A change to a competition may have an `Idempotency-Key` header, so that a retry isn't done twice.
+
+| Route | Who | What it does |
+|-|-|-|
+| `POST /codes` | Anyone | Mails a code to `email` |
+| `POST /signup` | Anyone | Takes `email`, `code` and `password`, and returns an `id` and a bearer `token` |
+| `POST /login`, `POST /logout` | Members | Starts a session from `email` and `password`, or ends it |
+| `GET /competitions`, `GET …` | Anyone | Lists competitions, in pages by `after` and `limit`, or shows one's settings |
+| `POST /competitions`, `PATCH …` | Organizer | Sets `name`, `categories`, `min_flight`, `max_flight`, `panel_size` and `max_spread` |
+| `POST …/entries` | Members | Registers `brewer`, `beer` and `category`. The `id` is the bottle's number |
+| `GET …/entries` | Members | Lists their own entries and scores, or everyone's for an organizer |
+| `DELETE …/entries/:entry` | Its entrant, organizer | Withdraws an entry |
+| `PUT …/judges/me` | Members | Offers to judge, with `name`, `rank`, `entered` categories and optional `qualifications` |
+| `GET …/judges` | Members | Shows their own offer, or everyone's for an organizer |
+| `DELETE …/judges/:judge` | That judge, organizer | Withdraws a judge, by their id or `me` |
+| `POST …/flights` | Organizer | Draws the flights, or redraws those that haven't been judged |
+| `DELETE …/flights` | Organizer | Discards the flights if none has been judged, which opens entries again |
+| `GET …/flights` | Members | Lists the flights that they judge, or all for an organizer |
+| `PUT …/entries/:entry/scores` | Its panel, organizer | Takes `scores`, a `judge` and `points` for each of the panel |
+| `DELETE …/entries/:entry/scores` | Organizer | Erases an entry's scores |
+| `GET …/flights.csv`, `GET …/results.csv` | Organizer | Downloads the flight sheets or the results |
+
+The ranks are `novice` and `apprentice`, and the ranked `recognized`, `certified`, `national`,
+`master` and `grand_master`.
+
+## What's proved, and what isn't
+These are the rules, which src/rules.stet states exactly:
+- Once there are flights, every entry is in exactly one.
+- Every flight is within the size limits. A withdrawn entry counts while it waits for a rerun, and
+  its flight has no scores.
+- Every panel is different judges, and one of them is ranked.
+- No judge sits at a flight with a category that they listed or have an entry in.
+- An entry has no scores or one from each of its panel, and those are within the spread.
+- A flight that has scores keeps its panel and its entries.
+
+**Proved:** registering, withdrawing, keying in or erasing scores and discarding the flights all keep
+those rules. Keying in stores the score that was sent for each judge, and an entry's recorded score
+is the mean of its stored scores, with a half rounded up.
+
+**Checked on every call:** a draw or a change of settings is tested against the rules, by a check
+that's proved to agree with them, and isn't saved if it breaks one. A draw is also checked to drop
+only withdrawn entries, and to change no score.
+
+**Only tested:** confirming addresses; who may call each route and what they see; which ranks count
+as ranked; that fair requests are accepted; that a draw is found, keeps styles together and spreads
+the judges' work; the places and the CSV files; and loading and saving, including callers who race
+and a crash during a rerun.
+
+test/competition.py runs 500 entries through the built program, and slow/largest.sh runs 2,000.
