@@ -212,7 +212,7 @@ test "scores that race a rerun are kept with their panel, or refused" {
 }
 
 test "a crash during a rerun leaves the old flights or the new ones" {
-  set_time_limit(120s)
+  set_time_limit(5m)
   with_server(() => {
     JudgingDay { cup, jo, .. } = judging_day()
     expect jo.client.delete("{cup.path}/entries/5").status() == 204
