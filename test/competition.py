@@ -3,9 +3,11 @@
 
 It has hundreds of entries and dozens of judges, or with --largest, all that the limits allow.
 """
-import csv, io, json, os, random, re, subprocess, sys, time, urllib.error, urllib.request
+import csv, io, json, os, random, re, socketserver, subprocess, sys, threading, time
+import urllib.error, urllib.request
 from collections import defaultdict
 from concurrent.futures import ThreadPoolExecutor
+from itertools import takewhile
 
 IS_LARGEST = "--largest" in sys.argv
 ENTRIES, JUDGES, CATEGORIES, PANEL = (2000, 300, 200, 10) if IS_LARGEST else (500, 80, 40, 3)
@@ -13,6 +15,27 @@ MIN, MAX = 6, 12
 PASSWORD = "a good password"
 rng = random.Random(1)
 slowest = defaultdict(float)
+codes = {}  # The code that was last mailed to each address.
+
+
+class Relay(socketserver.StreamRequestHandler):
+    """Takes the server's mail. SMTP=log won't do, as other lines of the log can split a mail."""
+
+    def handle(self):
+        self.wfile.write(b"220 ready\r\n")
+        for line in self.rfile:
+            if line.startswith(b"QUIT"):
+                self.wfile.write(b"221 bye\r\n")
+                return
+            if line.startswith(b"RCPT"):
+                recipient = re.search(r"<(.*)>", line.decode())[1]
+            if line.startswith(b"DATA"):
+                self.wfile.write(b"354 go on\r\n")
+                codes[recipient] = re.search(r"(?m)^\w{4}-\w{4}-\w{4}(?=\r$)", self.read_mail())[0]
+            self.wfile.write(b"250 ok\r\n")
+
+    def read_mail(self):
+        return b"".join(takewhile(lambda line: line != b".\r\n", self.rfile)).decode()
 
 
 def call(method, path, token=None, body=None):
@@ -41,10 +64,10 @@ def in_parallel(work, items):
         return list(pool.map(work, items))
 
 
-def wait_for(find):
+def wait_for(is_done):
     for _ in range(1200):
-        if found := find():
-            return found
+        if is_done():
+            return
         time.sleep(0.1)
     raise AssertionError("gave up waiting")
 
@@ -60,13 +83,7 @@ def is_up():
 def sign_up(count):
     emails = [f"person{n}@example.com" for n in range(count)]
     in_parallel(lambda email: call("POST", "/codes", body={"email": email}), emails)
-
-    def mailed_codes():
-        with open("server.log") as log:
-            mails = re.findall(r'to "(\S+)".*\n.*mail: +(\w{4}-\w{4}-\w{4})', log.read())
-        return dict(mails) if len(mails) == count else None
-
-    codes = wait_for(mailed_codes)
+    wait_for(lambda: codes.keys() == set(emails))
     forms = [{"email": email, "code": codes[email], "password": PASSWORD} for email in emails]
     return in_parallel(lambda form: call("POST", "/signup", body=form), forms)
 
@@ -140,12 +157,20 @@ def run_competition():
     assert results == {id: means.get(id, "") for id in staying}
 
 
-environment = dict(os.environ, SMTP="log", MAIL_FROM="club@example.com",
+socketserver.TCPServer.request_queue_size = JUDGES  # All of their mails may come at once.
+relay = socketserver.ThreadingTCPServer(("127.0.0.1", 0), Relay)
+threading.Thread(target=relay.serve_forever, daemon=True).start()
+
+environment = dict(os.environ, SMTP=f"127.0.0.1:{relay.server_address[1]}", MAIL_FROM="club@example.com",
                    ORGANIZER_EMAIL="boss@example.com", ORGANIZER_PASSWORD=PASSWORD)
 with open("server.log", "w") as log:
     server = subprocess.Popen([os.environ["PROGRAM"]], env=environment, stdout=log, stderr=log)
 try:
     run_competition()
+except Exception:
+    with open("server.log") as log:
+        print("The server's log ends:", *(line[:200].rstrip() for line in log.readlines()[-20:]), sep="\n")
+    raise
 finally:
     server.terminate()
     server.wait()
