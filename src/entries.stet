@@ -33,7 +33,27 @@ fn post_entry(member: SignedIn<Text>, edit tx: Tx, id: Int, new: NewEntry) -> Cr
 }
 
 pub fn register(edit competition: Competition, member_id: Str, entry_id: Int, new: NewEntry) {
-  claim if succeeds { rules.are_kept(old competition, competition) }
+  spec before = old competition
+  claim if succeeds { rules.are_kept(before, competition) }
+  claim if succeeds { rules.changes_only_entry(entry_id, before, competition) }
+
+  // The beer is there as it was sent, and is its sender's.
+  claim if succeeds {
+    competition.entries.get(entry_id) is some(added)
+      and added.member_id == member_id
+      and NewEntry { brewer: added.brewer, beer: added.beer, category: added.category } == new
+      and not added.is_withdrawn
+      and added.scores.value.is_empty()
+  }
+
+  // It's accepted in a known category, before the draw and within the quotas, and never in place of
+  // another entry.
+  claim succeeds
+    == (before.settings.categories.value.has(new.category)
+      and before.flights.is_empty()
+      and before.entries.size < 2_000
+      and before.entries.values().count(other => other.member_id == member_id) < 100
+      and not before.entries.has(entry_id))
 
   if not competition.settings.has_category(new.category) {
     fail error.bad_request("this competition has no such category", code: "unknown_category")
@@ -61,7 +81,26 @@ fn delete_entry(user: MaybeStaff<Text>, edit tx: Tx, id: Int, entry: Int) {
 }
 
 pub fn withdraw(edit competition: Competition, caller: Caller, entry_id: Int) {
-  claim if succeeds { rules.are_kept(old competition, competition) }
+  spec before = old competition
+  claim if succeeds { rules.are_kept(before, competition) }
+  claim if succeeds { rules.changes_only_entry(entry_id, before, competition) }
+
+  // The entry is gone, or is only marked if its flight can't spare it.
+  claim if succeeds {
+    leaving = before.entries[entry_id]
+    if leaving.flight is some(own)
+        and rules.flight_size(before, own) <= before.settings.min_flight {
+      competition.entries.get(entry_id) == Entry { ..leaving, is_withdrawn: true }
+    } else {
+      not competition.entries.has(entry_id)
+    }
+  }
+
+  // Its entrant or an organizer can withdraw it until its flight is judged, and nobody else can.
+  claim succeeds
+    == (before.entries.get(entry_id) is some(leaving)
+      and rules.acts_for(caller, leaving.member_id)
+      and not (leaving.flight is some(own) and rules.is_judged(before, own)))
 
   entry = error.found(competition.entries.get(entry_id))
   if not caller.may_act_for(entry.member_id) { fail error.not_found() }

@@ -1,7 +1,7 @@
 // What must hold of every competition that's saved. These definitions are for proofs, and never
 // run.
 import error
-import ./model { Competition, Entry }
+import ./model { Caller, Competition, Entry }
 
 // Every change to a competition goes through here, so these claims are proved of each route.
 pub fn keep(edit competition: Competition, change: pure fn(edit Competition) fails error.Error) {
@@ -119,6 +119,17 @@ pub spec fn stay_in(number: Int, from: Competition, to: Competition) -> Bool {
       to.entries.get(id) is some(same) and same.flight == some(number)
     }
   }
+}
+
+// Every other entry is as it was, with its scores, and so is the rest of the competition.
+pub spec fn changes_only_entry(entry_id: Int, before: Competition, after: Competition) -> Bool {
+  identical(after, Competition { ..before, entries: after.entries }) and every id: Int {
+    id == entry_id or after.entries.get(id) == before.entries.get(id)
+  }
+}
+
+pub spec fn acts_for(caller: Caller, member_id: Str) -> Bool {
+  caller.is_organizer or caller.id == member_id
 }
 
 pub spec fn is_judged(competition: Competition, number: Int) -> Bool {
