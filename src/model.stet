@@ -3,6 +3,7 @@ import json { Json }
 import maps
 import sql { Row }
 import unicode
+import ./rules
 
 pub type Name = Text
   where not it.is_blank() and it.char_count() <= 100, "must have 1 to 100 characters"
@@ -121,6 +122,10 @@ pub fn Competition.is_seated(self, judge_id: Str) -> Bool {
 
 // Returns the categories that a member listed as a judge, and those that they have an entry in.
 pub fn Competition.entered_by(self, member_id: Str) -> Set<Text> {
+  claim every category: Text {
+    result.has(category) == rules.has_entered(self, member_id, category)
+  }
+
   var categories = Set<Text>()
   if @judges.get(member_id) is some(judge) {
     for category in judge.entered.value { categories.add(category) }

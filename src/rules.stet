@@ -128,8 +128,44 @@ pub spec fn changes_only_entry(entry_id: Int, before: Competition, after: Compet
   }
 }
 
+pub spec fn changes_only_scores(entry_id: Int, before: Competition, after: Competition) -> Bool {
+  changes_only_entry(entry_id, before, after)
+    and before.entries.get(entry_id) is some(was)
+    and after.entries.get(entry_id) is some(now)
+    and now == Entry { ..was, scores: now.scores }
+}
+
 pub spec fn acts_for(caller: Caller, member_id: Str) -> Bool {
   caller.is_organizer or caller.id == member_id
+}
+
+// Only an organizer changes scores. A judge of the panel who hasn't withdrawn keys in the first.
+pub spec fn may_set_scores(competition: Competition, caller: Caller, entry: Entry) -> Bool {
+  not has_entered(competition, caller.id, entry.category)
+    and (caller.is_organizer
+      or (entry.scores.value.is_empty()
+        and panel_of(competition, entry).has(caller.id)
+        and is_active_judge(competition, caller.id)))
+}
+
+pub spec fn has_entered(competition: Competition, member_id: Str, category: Str) -> Bool {
+  (competition.judges.get(member_id) is some(judge)
+      and any listed in judge.entered.value { listed == category })
+    or any _, entry in competition.entries {
+      entry.member_id == member_id and entry.category == category
+    }
+}
+
+pub spec fn is_active_judge(competition: Competition, id: Text) -> Bool {
+  competition.judges.get(id) is some(judge) and not judge.is_withdrawn
+}
+
+// The entry's flight has lost an entry that it can't spare, or lost a judge before judging began.
+pub spec fn awaits_rerun(competition: Competition, entry: Entry) -> Bool {
+  entry.flight is some(number)
+    and (any _, other in competition.entries { other.flight == some(number) and other.is_withdrawn }
+      or (not is_judged(competition, number)
+        and any id in panel_of(competition, entry) { not is_active_judge(competition, id) }))
 }
 
 pub spec fn is_judged(competition: Competition, number: Int) -> Bool {

@@ -36,7 +36,24 @@ fn delete_scores(organizer: Staff<Text>, edit tx: Tx, id: Int, entry: Int) {
 
 // The organizer or one of the panel may key in an entry's scores. Only the organizer corrects them.
 pub fn record(edit competition: Competition, caller: Caller, entry_id: Int, sheet: ScoreSheet) {
-  claim if succeeds { rules.are_kept(old competition, competition) }
+  spec before = old competition
+  claim if succeeds { rules.are_kept(before, competition) }
+  claim if succeeds { rules.changes_only_scores(entry_id, before, competition) }
+  claim if succeeds { not rules.awaits_rerun(before, before.entries[entry_id]) }
+
+  // Anyone else can at most send the same scores again.
+  claim if succeeds and competition.entries[entry_id] != before.entries[entry_id] {
+    rules.may_set_scores(before, caller, before.entries[entry_id])
+  }
+
+  // A panel's agreed scores are always accepted from someone who may key them in.
+  claim if before.entries.get(entry_id) is some(tasted)
+      and tasted.flight is not none
+      and not rules.awaits_rerun(before, tasted)
+      and rules.may_set_scores(before, caller, tasted)
+      and is_agreed(sheet, rules.panel_of(before, tasted), before.settings.max_spread) {
+    succeeds
+  }
 
   // Each judge's stored score is the one that was sent for them.
   claim if succeeds {
@@ -75,9 +92,25 @@ pub fn record(edit competition: Competition, caller: Caller, entry_id: Int, shee
   competition.entries[entry_id].scores = json.AsText(points)
 }
 
+spec fn is_agreed(sheet: ScoreSheet, panel: [Text], max_spread: Int) -> Bool {
+  sheet.scores.size == panel.size
+    and every id in panel {
+      any score in sheet.scores { score.judge == id }
+    }
+    and every high in sheet.scores {
+      every low in sheet.scores { high.points - low.points <= max_spread }
+    }
+}
+
 // Undoes `record`, as when scores were keyed in for the wrong bottle.
 pub fn erase(edit competition: Competition, organizer_id: Str, entry_id: Int) {
-  claim if succeeds { rules.are_kept(old competition, competition) }
+  spec before = old competition
+  claim if succeeds { rules.are_kept(before, competition) }
+  claim if succeeds { rules.changes_only_scores(entry_id, before, competition) }
+  claim if succeeds { competition.entries[entry_id].scores.value.is_empty() }
+  claim succeeds
+    == (before.entries.get(entry_id) is some(tasted)
+      and not rules.has_entered(before, organizer_id, tasted.category))
 
   entry = error.found(competition.entries.get(entry_id))
   check_impartial(competition, organizer_id, entry.category)
@@ -86,6 +119,8 @@ pub fn erase(edit competition: Competition, organizer_id: Str, entry_id: Int) {
 
 // The draw sees to this for judges, but an organizer may be an entrant too.
 fn check_impartial(competition: Competition, member_id: Str, category: Str) {
+  claim fails == rules.has_entered(competition, member_id, category)
+
   if competition.entered_by(member_id).has(category) {
     fail error.forbidden("you entered this category", code: "own_category")
   }
