@@ -37,7 +37,10 @@ fn patch_settings(_: Staff<Text>, edit tx: Tx, id: Int, patch: http.Patch<Settin
 
 // The panel size is for the next draw. The rest apply at once, so what's there has to fit them.
 pub fn change_settings(edit competition: Competition, take settings: Settings) {
+  spec wanted = Competition { ..old competition, settings: old settings }
   claim if succeeds { rules.are_kept(old competition, competition) }
+  claim if succeeds { identical(competition, wanted) }
+  claim succeeds == rules.hold(wanted)
 
   changed = Competition { ..competition, settings }
   if not checks.hold(changed) {

@@ -31,7 +31,27 @@ fn put_judge(member: SignedIn<Text>, edit tx: Tx, id: Int, form: JudgeForm) {
 
 // Adds a judge, or replaces what they said before. One who had withdrawn is back.
 pub fn register(edit competition: Competition, judge_id: Str, form: JudgeForm) {
-  claim if succeeds { rules.are_kept(old competition, competition) }
+  spec before = old competition
+  claim if succeeds { rules.are_kept(before, competition) }
+  claim if succeeds { rules.changes_only_judge(judge_id, before, competition) }
+
+  // The offer is stored as it was sent. The rule on conflicts relies on its having every category.
+  claim if succeeds {
+    competition.judges.get(judge_id) is some(judge)
+      and judge.name == form.name
+      and judge.rank == form.rank
+      and judge.qualifications == form.qualifications
+      and not judge.is_withdrawn
+      and every category in form.entered { judge.entered.value.has(category) }
+      and every category in judge.entered.value { form.entered.has(category) }
+  }
+
+  // Someone who has no seat can always offer, if there's room and the categories exist.
+  claim if (before.judges.size < 300 or before.judges.has(judge_id))
+      and every category in form.entered { before.settings.categories.value.has(category) }
+      and every _, flight in before.flights { not flight.panel.value.has(judge_id) } {
+    succeeds
+  }
 
   if not form.entered.all(category => competition.settings.has_category(category)) {
     fail error.bad_request("this competition has no such category", code: "unknown_category")
@@ -89,7 +109,16 @@ fn delete_judge(user: MaybeStaff<Text>, edit tx: Tx, id: Int, judge: Str) {
 }
 
 pub fn withdraw(edit competition: Competition, caller: Caller, judge_id: Str) {
-  claim if succeeds { rules.are_kept(old competition, competition) }
+  spec before = old competition
+  claim if succeeds { rules.are_kept(before, competition) }
+  claim if succeeds { rules.changes_only_judge(judge_id, before, competition) }
+
+  // The offer is gone, or is only marked.
+  claim if succeeds and competition.judges.get(judge_id) is some(judge) {
+    judge == Judge { ..before.judges[judge_id], is_withdrawn: true }
+  }
+
+  claim succeeds == (before.judges.has(judge_id) and rules.acts_for(caller, judge_id))
 
   if not (competition.judges.has(judge_id) and caller.may_act_for(judge_id)) {
     fail error.not_found()

@@ -135,6 +135,12 @@ pub spec fn changes_only_scores(entry_id: Int, before: Competition, after: Compe
     and now == Entry { ..was, scores: now.scores }
 }
 
+pub spec fn changes_only_judge(judge_id: Str, before: Competition, after: Competition) -> Bool {
+  identical(after, Competition { ..before, judges: after.judges }) and every id: Text {
+    id == judge_id or after.judges.get(id) == before.judges.get(id)
+  }
+}
+
 pub spec fn acts_for(caller: Caller, member_id: Str) -> Bool {
   caller.is_organizer or caller.id == member_id
 }
