@@ -33,6 +33,17 @@ fn stay_in(number: Int, from: Competition, to: Competition) -> Bool {
   }
 }
 
+pub fn unjudged_panels_are_full(competition: Competition) -> Bool {
+  claim result == rules.unjudged_panels_are_full(competition)
+
+  every number, flight in competition.flights {
+    panel = flight.panel.value
+    is_full = panel.size == competition.settings.panel_size
+      and panel.all(id => competition.judges.get(id) is some(judge) and not judge.is_withdrawn)
+    is_full or competition.is_judged(number)
+  }
+}
+
 fn categories_exist(competition: Competition) -> Bool {
   claim result == rules.categories_exist(competition)
 

@@ -94,3 +94,18 @@ test "a judged flight can't gain or lose an entry, or change its panel" {
 
   expect not keeps_judged_flights(before, after)
 }
+
+test "a flight that's yet to be judged needs exactly a panel's worth of judges who are still there" {
+  var competition = two_flights()
+  expect unjudged_panels_are_full(competition)
+
+  match each(0..3) {
+    0 => competition.flights[1] = flight(["jo"])
+    1 => competition.flights[1] = flight(["jo", "kim", "lee"])
+    else => competition.judges["jo"].is_withdrawn = true
+  }
+
+  expect not unjudged_panels_are_full(competition)
+  competition.entries[1].scores = json.AsText([30, 31])
+  expect unjudged_panels_are_full(competition)
+}

@@ -11,27 +11,30 @@ import ./rules
 // Replaces the flights that haven't been judged, or fails with 409 and says what stands in the way.
 pub fn regroup(edit competition: Competition) {
   claim if succeeds { rules.are_kept(old competition, competition) }
-  claim if succeeds { keeps_entries(old competition, competition) }
+  claim if succeeds { rules.changes_only_flights(old competition, competition) }
+  claim if succeeds { rules.unjudged_panels_are_full(competition) }
 
   before = copy competition
-  break_up_unjudged(edit competition)
-  for number, drawn in propose(competition) {
-    competition.flights[number] = Flight { panel: json.AsText(drawn.panel) }
-    for id in drawn.entries { competition.entries[id].flight = number }
-  }
-
+  redraw(edit competition)
   is_sound = checks.hold(competition)
     and checks.keeps_judged_flights(before, competition)
-    and keeps_entries(before, competition)
+    and checks.unjudged_panels_are_full(competition)
   if not is_sound { panic("the proposed flights break a rule") }
 }
 
-// The withdrawn entries are gone, and nothing of the others has changed but their flights.
-fn keeps_entries(before: Competition, after: Competition) -> Bool {
-  every id, entry in before.entries {
-    match after.entries.get(id) {
-      some(kept) => not entry.is_withdrawn and kept == Entry { ..entry, flight: kept.flight }
-      none => entry.is_withdrawn
+// This may leave any flights at all, but it can't lose an entry, a score or a judge.
+fn redraw(edit competition: Competition) {
+  claim if succeeds { rules.changes_only_flights(old competition, competition) }
+
+  break_up_unjudged(edit competition)
+  for number, drawn in propose(competition) {
+    invariant rules.changes_only_flights(old competition, competition)
+
+    competition.flights[number] = Flight { panel: json.AsText(drawn.panel) }
+    for id in drawn.entries {
+      invariant rules.changes_only_flights(old competition, competition)
+
+      competition.entries[id].flight = number
     }
   }
 }
@@ -39,6 +42,9 @@ fn keeps_entries(before: Competition, after: Competition) -> Bool {
 // Goes back to before the first draw, which opens the entries again.
 pub fn discard(edit competition: Competition) {
   claim if succeeds { rules.are_kept(old competition, competition) }
+  claim if succeeds { rules.changes_only_flights(old competition, competition) }
+  claim if succeeds { competition.flights.is_empty() }
+  claim succeeds == every _, entry in (old competition).entries { entry.scores.value.is_empty() }
 
   if competition.entries.any((_, entry) => entry.is_scored()) {
     fail error.conflict("judging has begun", code: "judged")

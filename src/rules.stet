@@ -141,6 +141,33 @@ pub spec fn changes_only_judge(judge_id: Str, before: Competition, after: Compet
   }
 }
 
+// The withdrawn entries are gone, and nothing of the others has changed but their flights. The
+// settings are the same, and so are the judges, though one who had withdrawn may be gone.
+pub spec fn changes_only_flights(before: Competition, after: Competition) -> Bool {
+  after.settings == before.settings
+    and every id, _ in after.entries { before.entries.has(id) }
+    and every id, entry in before.entries {
+      match after.entries.get(id) {
+        some(kept) => not entry.is_withdrawn and kept == Entry { ..entry, flight: kept.flight }
+        none => entry.is_withdrawn
+      }
+    }
+    and every id, judge in after.judges { before.judges.get(id) == some(judge) }
+    and every id, judge in before.judges { judge.is_withdrawn or after.judges.has(id) }
+}
+
+// Each flight that has yet to be judged has a panel as a draw has to leave it.
+pub spec fn unjudged_panels_are_full(competition: Competition) -> Bool {
+  every number, flight in competition.flights {
+    is_full_panel(competition, flight.panel.value) or is_judged(competition, number)
+  }
+}
+
+pub spec fn is_full_panel(competition: Competition, panel: [Text]) -> Bool {
+  panel.size == competition.settings.panel_size
+    and every id in panel { is_active_judge(competition, id) }
+}
+
 pub spec fn acts_for(caller: Caller, member_id: Str) -> Bool {
   caller.is_organizer or caller.id == member_id
 }
