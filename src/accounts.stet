@@ -5,7 +5,7 @@ import json { Json }
 import server/account { Password }
 import server/auth
 import server/email_codes
-import server/http { Anyone, MaybeStaff, NoLimit, Request, Response, SignedIn }
+import server/http { Anyone, MaybeStaff, NoLimit, Request, Response, SignedIn, Staff }
 import server/members
 import server/members_sql
 import server/verbs { Verbs }
@@ -35,6 +35,8 @@ pub fn identify(request: http.SignInRequest) -> auth.SignIn<Text> {
 pub fn caller(user: MaybeStaff<Text>) -> Caller {
   Caller { id: user.caller.id, is_organizer: user.staff is not none }
 }
+
+pub fn organizer(staff: Staff<Text>) -> Caller { Caller { id: staff.id, is_organizer: true } }
 
 pub fn add_organizer_from_settings() {
   members.add_admin_from_env("ORGANIZER_EMAIL", "ORGANIZER_PASSWORD", accounts, organizer_role)

@@ -5,6 +5,7 @@ import server/db { Tx }
 import server/http { Anyone, Created, Staff }
 import server/owned
 import server/verbs { Verbs }
+import ./accounts
 import ./checks
 import ./model { Competition, Settings }
 import ./rules
@@ -29,8 +30,9 @@ fn create(_: Staff<Text>, edit tx: Tx, new: Settings) -> Created<Added> {
 
 fn show(_: Anyone, edit tx: Tx, id: Int) -> Settings { storage.settings(edit tx, id) }
 
-fn patch_settings(_: Staff<Text>, edit tx: Tx, id: Int, patch: http.Patch<Settings>) {
-  _ = storage.update(edit tx, id, competition => {
+fn patch_settings(staff: Staff<Text>, edit tx: Tx, id: Int, patch: http.Patch<Settings>) {
+  _ = storage.update(edit tx, id, accounts.organizer(staff), (competition, caller) => {
+    caller.check_organizer()
     change_settings(edit competition, patch.applied_to(competition.settings))
   })
 }

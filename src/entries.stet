@@ -3,10 +3,11 @@ import error
 import json { Json }
 import maps
 import server/db { Tx }
-import server/http { Created, MaybeStaff, SignedIn }
+import server/http { Created, MaybeStaff }
 import server/verbs { Verbs }
 import ./accounts
 import ./model { Caller, Competition, Entry, Name }
+import ./rights
 import ./rules
 import ./storage
 
@@ -22,13 +23,12 @@ pub fn add_routes(edit router: http.Router<Text>) {
 pub data NewEntry is Json { brewer: Name, beer: Name, category: Name }
 data Added is Json { id: Int }
 
-fn post_entry(member: SignedIn<Text>, edit tx: Tx, id: Int, new: NewEntry) -> Created<Added> {
+fn post_entry(user: MaybeStaff<Text>, edit tx: Tx, id: Int, new: NewEntry) -> Created<Added> {
   entry_id = storage.next_entry_id(edit tx)
-  _ = storage.update(
-    edit tx,
-    id,
-    competition => register(edit competition, member.id, entry_id, new),
-  )
+  _ = storage.update(edit tx, id, accounts.caller(user), (competition, caller) => {
+    register(edit competition, caller.id, entry_id, new)
+  })
+
   Created(Added { id: entry_id })
 }
 
@@ -76,8 +76,9 @@ pub fn register(edit competition: Competition, member_id: Str, entry_id: Int, ne
 }
 
 fn delete_entry(user: MaybeStaff<Text>, edit tx: Tx, id: Int, entry: Int) {
-  caller = accounts.caller(user)
-  _ = storage.update(edit tx, id, competition => withdraw(edit competition, caller, entry))
+  _ = storage.update(edit tx, id, accounts.caller(user), (competition, caller) => {
+    withdraw(edit competition, caller, entry)
+  })
 }
 
 pub fn withdraw(edit competition: Competition, caller: Caller, entry_id: Int) {
@@ -99,7 +100,7 @@ pub fn withdraw(edit competition: Competition, caller: Caller, entry_id: Int) {
   // Its entrant or an organizer can withdraw it until its flight is judged, and nobody else can.
   claim succeeds
     == (before.entries.get(entry_id) is some(leaving)
-      and rules.acts_for(caller, leaving.member_id)
+      and rights.acts_for(caller, leaving.member_id)
       and not (leaving.flight is some(own) and rules.is_judged(before, own)))
 
   entry = error.found(competition.entries.get(entry_id))

@@ -18,9 +18,19 @@ pub fn add_routes(edit router: http.Router<Text>) {
   router.query("GET /competitions/:id/flights", list_flights)
 }
 
-fn regroup(_: Staff<Text>, edit tx: Tx, id: Int) { _ = storage.update(edit tx, id, draw.regroup) }
+fn regroup(staff: Staff<Text>, edit tx: Tx, id: Int) {
+  _ = storage.update(edit tx, id, accounts.organizer(staff), (competition, caller) => {
+    caller.check_organizer()
+    draw.regroup(edit competition)
+  })
+}
 
-fn discard(_: Staff<Text>, edit tx: Tx, id: Int) { _ = storage.update(edit tx, id, draw.discard) }
+fn discard(staff: Staff<Text>, edit tx: Tx, id: Int) {
+  _ = storage.update(edit tx, id, accounts.organizer(staff), (competition, caller) => {
+    caller.check_organizer()
+    draw.discard(edit competition)
+  })
+}
 
 // What a table is told. Judging is blind, so this has no brewer and no beer's name.
 pub data FlightView {

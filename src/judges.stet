@@ -2,10 +2,11 @@
 import error
 import json { Json }
 import server/db { Tx }
-import server/http { MaybeStaff, SignedIn }
+import server/http { MaybeStaff }
 import server/verbs { Verbs }
 import ./accounts
 import ./model { Caller, Competition, Judge, Name, Qualifications, Rank }
+import ./rights
 import ./rules
 import ./storage
 
@@ -25,8 +26,10 @@ pub data JudgeForm is Json {
   entered: List<Name>,
 }
 
-fn put_judge(member: SignedIn<Text>, edit tx: Tx, id: Int, form: JudgeForm) {
-  _ = storage.update(edit tx, id, competition => register(edit competition, member.id, form))
+fn put_judge(user: MaybeStaff<Text>, edit tx: Tx, id: Int, form: JudgeForm) {
+  _ = storage.update(edit tx, id, accounts.caller(user), (competition, caller) => {
+    register(edit competition, caller.id, form)
+  })
 }
 
 // Adds a judge, or replaces what they said before. One who had withdrawn is back.
@@ -103,9 +106,10 @@ fn keeps_seat(competition: Competition, number: Int, judge_id: Str, form: JudgeF
 }
 
 fn delete_judge(user: MaybeStaff<Text>, edit tx: Tx, id: Int, judge: Str) {
-  caller = accounts.caller(user)
-  judge_id: Text = if judge == "me" { caller.id } else { judge }
-  _ = storage.update(edit tx, id, competition => withdraw(edit competition, caller, judge_id))
+  _ = storage.update(edit tx, id, accounts.caller(user), (competition, caller) => {
+    judge_id: Text = if judge == "me" { caller.id } else { judge }
+    withdraw(edit competition, caller, judge_id)
+  })
 }
 
 pub fn withdraw(edit competition: Competition, caller: Caller, judge_id: Str) {
@@ -118,7 +122,7 @@ pub fn withdraw(edit competition: Competition, caller: Caller, judge_id: Str) {
     judge == Judge { ..before.judges[judge_id], is_withdrawn: true }
   }
 
-  claim succeeds == (before.judges.has(judge_id) and rules.acts_for(caller, judge_id))
+  claim succeeds == (before.judges.has(judge_id) and rights.acts_for(caller, judge_id))
 
   if not (competition.judges.has(judge_id) and caller.may_act_for(judge_id)) {
     fail error.not_found()

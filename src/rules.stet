@@ -2,12 +2,23 @@
 // run.
 import error
 import ./model { Caller, Competition, Entry }
+import ./rights
 
 // Every change to a competition goes through here, so these claims are proved of each route.
-pub fn keep(edit competition: Competition, change: pure fn(edit Competition) fails error.Error) {
-  claim if succeeds { are_kept(old competition, competition) }
+pub fn keep(
+  edit competition: Competition,
+  caller: Caller,
+  change: pure fn(edit Competition, Caller) fails error.Error,
+) {
+  spec before = old competition
+  claim if succeeds { are_kept(before, competition) }
+  claim if succeeds and hold(before) { new_panels_are_full(before, competition) }
+  claim if succeeds and hold(before) { rights.entries_are_respected(caller, before, competition) }
+  claim if succeeds { rights.scores_are_respected(caller, before, competition) }
+  claim if succeeds { rights.offers_are_respected(caller, before, competition) }
+  claim if succeeds { rights.only_organizers_arrange(caller, before, competition) }
 
-  change(edit competition)
+  change(edit competition, caller)
 }
 
 pub spec fn are_kept(before: Competition, after: Competition) -> Bool {
@@ -121,6 +132,12 @@ pub spec fn stay_in(number: Int, from: Competition, to: Competition) -> Bool {
   }
 }
 
+pub spec fn new_panels_are_full(before: Competition, after: Competition) -> Bool {
+  every number, flight in after.flights {
+    before.flights.get(number) == some(flight) or is_full_panel(after, flight.panel.value)
+  }
+}
+
 // Every other entry is as it was, with its scores, and so is the rest of the competition.
 pub spec fn changes_only_entry(entry_id: Int, before: Competition, after: Competition) -> Bool {
   identical(after, Competition { ..before, entries: after.entries }) and every id: Int {
@@ -166,19 +183,6 @@ pub spec fn unjudged_panels_are_full(competition: Competition) -> Bool {
 pub spec fn is_full_panel(competition: Competition, panel: [Text]) -> Bool {
   panel.size == competition.settings.panel_size
     and every id in panel { is_active_judge(competition, id) }
-}
-
-pub spec fn acts_for(caller: Caller, member_id: Str) -> Bool {
-  caller.is_organizer or caller.id == member_id
-}
-
-// Only an organizer changes scores. A judge of the panel who hasn't withdrawn keys in the first.
-pub spec fn may_set_scores(competition: Competition, caller: Caller, entry: Entry) -> Bool {
-  not has_entered(competition, caller.id, entry.category)
-    and (caller.is_organizer
-      or (entry.scores.value.is_empty()
-        and panel_of(competition, entry).has(caller.id)
-        and is_active_judge(competition, caller.id)))
 }
 
 pub spec fn has_entered(competition: Competition, member_id: Str, category: Str) -> Bool {

@@ -6,6 +6,7 @@ import server/http { MaybeStaff, Staff }
 import server/verbs { Verbs }
 import ./accounts
 import ./model { Caller, Competition, Points }
+import ./rights
 import ./rules
 import ./storage
 
@@ -25,13 +26,18 @@ fn put_scores(
   entry: Int,
   sheet: ScoreSheet,
 ) -> Recorded {
-  caller = accounts.caller(user)
-  saved = storage.update(edit tx, id, competition => record(edit competition, caller, entry, sheet))
+  saved = storage.update(edit tx, id, accounts.caller(user), (competition, caller) => {
+    record(edit competition, caller, entry, sheet)
+  })
+
   Recorded { score: saved.entries[entry].score() else panic("a panel has at least one judge") }
 }
 
-fn delete_scores(organizer: Staff<Text>, edit tx: Tx, id: Int, entry: Int) {
-  _ = storage.update(edit tx, id, competition => erase(edit competition, organizer.id, entry))
+fn delete_scores(staff: Staff<Text>, edit tx: Tx, id: Int, entry: Int) {
+  _ = storage.update(edit tx, id, accounts.organizer(staff), (competition, caller) => {
+    caller.check_organizer()
+    erase(edit competition, caller.id, entry)
+  })
 }
 
 // The organizer or one of the panel may key in an entry's scores. Only the organizer corrects them.
@@ -43,14 +49,14 @@ pub fn record(edit competition: Competition, caller: Caller, entry_id: Int, shee
 
   // Anyone else can at most send the same scores again.
   claim if succeeds and competition.entries[entry_id] != before.entries[entry_id] {
-    rules.may_set_scores(before, caller, before.entries[entry_id])
+    rights.may_set_scores(before, caller, before.entries[entry_id])
   }
 
   // A panel's agreed scores are always accepted from someone who may key them in.
   claim if before.entries.get(entry_id) is some(tasted)
       and tasted.flight is not none
       and not rules.awaits_rerun(before, tasted)
-      and rules.may_set_scores(before, caller, tasted)
+      and rights.may_set_scores(before, caller, tasted)
       and is_agreed(sheet, rules.panel_of(before, tasted), before.settings.max_spread) {
     succeeds
   }

@@ -7,7 +7,7 @@ import server/db_group
 import server/members_sql
 import server/row
 import ./checks
-import ./model { Competition, Entry, Flight, Judge, Settings }
+import ./model { Caller, Competition, Entry, Flight, Judge, Settings }
 import ./rules
 
 pub data Listed is Json, Row { id: Int, name: Text }
@@ -72,15 +72,17 @@ pub fn addresses(edit tx: Tx, id: Int) -> Map<Text, Text> {
 pub fn next_entry_id(edit tx: Tx) -> Int { db_group.next_id(edit tx, "entry (id)") }
 
 // Locks a competition, lets `change` edit it, and returns it as saved. The rules span flights, so
-// the whole competition is one group.
+// the whole competition is one group. `change` is handed the caller, so that the proof knows who it
+// acts for.
 pub fn update(
   edit tx: Tx,
   id: Int,
-  change: pure fn(edit Competition) fails error.Error,
+  caller: Caller,
+  change: pure fn(edit Competition, Caller) fails error.Error,
 ) -> Competition {
   key = db_group.key(["{id}"])
   (_, saved) = db_group.update(edit tx, key, unloaded(), tables, checks.hold, competition => {
-    rules.keep(edit competition, change)
+    rules.keep(edit competition, caller, change)
   })
 
   saved

@@ -1,0 +1,69 @@
+// Who may change what. rules.keep claims these of every change, whichever route makes it. They're
+// for proofs, and never run.
+import ./model { Caller, Competition, Entry, Judge }
+import ./rules
+
+// A beer never changes, and only its entrant or an organizer withdraws it. Nobody enters one in
+// another's name.
+pub spec fn entries_are_respected(caller: Caller, before: Competition, after: Competition) -> Bool {
+  every id, was in before.entries {
+    match after.entries.get(id) {
+      some(now) => is_same_beer(was, now)
+        and (now.is_withdrawn == was.is_withdrawn or acts_for(caller, was.member_id))
+      none => acts_for(caller, was.member_id) and was.scores.value.is_empty()
+    }
+  }
+    and every id, now in after.entries {
+      before.entries.has(id) or (now.member_id == caller.id and now.scores.value.is_empty())
+    }
+}
+
+spec fn is_same_beer(was: Entry, now: Entry) -> Bool {
+  now == Entry { ..was, flight: now.flight, scores: now.scores, is_withdrawn: now.is_withdrawn }
+}
+
+pub spec fn scores_are_respected(caller: Caller, before: Competition, after: Competition) -> Bool {
+  every id, was in before.entries {
+    if after.entries.get(id) is some(now) and now.scores != was.scores {
+      may_set_scores(before, caller, was)
+    }
+  }
+}
+
+// Only an organizer changes scores. A judge of the panel who hasn't withdrawn keys in the first.
+pub spec fn may_set_scores(competition: Competition, caller: Caller, entry: Entry) -> Bool {
+  not rules.has_entered(competition, caller.id, entry.category)
+    and (caller.is_organizer
+      or (entry.scores.value.is_empty()
+        and rules.panel_of(competition, entry).has(caller.id)
+        and rules.is_active_judge(competition, caller.id)))
+}
+
+// Only a judge makes or edits their offer. An organizer can withdraw it, and nothing more.
+pub spec fn offers_are_respected(caller: Caller, before: Competition, after: Competition) -> Bool {
+  every id: Text {
+    if id != caller.id and after.judges.get(id) != before.judges.get(id) {
+      caller.is_organizer
+        and before.judges.get(id) is some(was)
+        and (not after.judges.has(id) or after.judges[id] == Judge { ..was, is_withdrawn: true })
+    }
+  }
+}
+
+pub spec fn only_organizers_arrange(
+  caller: Caller,
+  before: Competition,
+  after: Competition,
+) -> Bool {
+  if not caller.is_organizer {
+    after.settings == before.settings
+      and identical(after.flights, before.flights)
+      and every id, was in before.entries {
+        if after.entries.get(id) is some(now) { now.flight == was.flight }
+      }
+  }
+}
+
+pub spec fn acts_for(caller: Caller, member_id: Str) -> Bool {
+  caller.is_organizer or caller.id == member_id
+}
