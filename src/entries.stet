@@ -119,7 +119,7 @@ pub fn withdraw(edit competition: Competition, caller: Caller, entry_id: Int) {
   _ = competition.entries.swap_remove(entry_id)
 }
 
-data EntryView {
+pub data EntryView {
   id: Int,
   email: Text,
   brewer: Text,
@@ -129,26 +129,30 @@ data EntryView {
   score: Int?,
 }
 
-data EntryList is Json { items: List<EntryView> }
+pub data EntryList is Json { items: List<EntryView> }
 
-// Judging is blind, so only its entrant and the organizer know whose an entry is.
 fn list_entries(user: MaybeStaff<Text>, edit tx: Tx, id: Int) -> EntryList {
   competition = storage.load(edit tx, id)
-  addresses = storage.addresses(edit tx, id)
-  caller = accounts.caller(user)
-  var items = List<EntryView>()
-  for entry_id, entry in competition.entries {
-    if not caller.may_act_for(entry.member_id) { continue }
-    items.push(EntryView {
-      id: entry_id,
+  seen_by(accounts.caller(user), competition, storage.addresses(edit tx, id))
+}
+
+pub fn seen_by(caller: Caller, competition: Competition, addresses: Map<Text, Text>) -> EntryList {
+  EntryList {
+    items: visible_to(caller, competition).map(((id, entry)) => EntryView {
+      id,
       email: addresses[entry.member_id],
       brewer: entry.brewer,
       beer: entry.beer,
       category: entry.category,
       is_withdrawn: entry.is_withdrawn,
       score: entry.score(),
-    })
+    }),
   }
+}
 
-  EntryList { items }
+// Judging is blind, so only its entrant and the organizer know whose an entry is.
+pub fn visible_to(caller: Caller, competition: Competition) -> List<(Int, Entry)> {
+  competition.entries.filter_map((id, entry) => {
+    if caller.may_act_for(entry.member_id) { some((id, entry)) } else { none }
+  })
 }

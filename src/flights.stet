@@ -5,7 +5,7 @@ import server/http { MaybeStaff, Staff }
 import server/verbs { Verbs }
 import ./accounts
 import ./draw
-import ./model { Competition, Points, Rank }
+import ./model { Caller, Competition, Entry, Flight, Points, Rank }
 import ./storage
 
 pub fn add_routes(edit router: http.Router<Text>) {
@@ -45,17 +45,24 @@ pub data Seat { id: Text, name: Text, rank: Rank, is_withdrawn: Bool }
 pub data Bottle { id: Int, category: Text, is_withdrawn: Bool, scores: List<Points>, score: Int? }
 pub data FlightList is Json { items: List<FlightView> }
 
-// The organizer sees every flight, and a judge their own.
 fn list_flights(user: MaybeStaff<Text>, edit tx: Tx, id: Int) -> FlightList {
-  caller = accounts.caller(user)
+  seen_by(accounts.caller(user), storage.load(edit tx, id))
+}
+
+// The organizer sees every flight, and a judge their own.
+pub fn seen_by(caller: Caller, competition: Competition) -> FlightList {
   FlightList {
-    items: views(storage.load(edit tx, id))
+    items: views(competition)
       .filter(flight => { flight.panel.any(seat => caller.may_act_for(seat.id)) }),
   }
 }
 
 pub fn views(competition: Competition) -> List<FlightView> {
-  competition.flights.map((number, flight) => FlightView {
+  competition.flights.map((number, flight) => view(competition, number, flight))
+}
+
+pub fn view(competition: Competition, number: Int, flight: Flight) -> FlightView {
+  FlightView {
     number,
     is_judged: competition.is_judged(number),
     needs_rerun: competition.needs_rerun(number),
@@ -63,15 +70,21 @@ pub fn views(competition: Competition) -> List<FlightView> {
       judge = competition.judges[id]
       Seat { id, name: judge.name, rank: judge.rank, is_withdrawn: judge.is_withdrawn }
     }),
-    entries: competition.entries.filter_map((id, entry) => {
-      if entry.flight != some(number) { return none }
-      Bottle {
-        id,
-        category: entry.category,
-        is_withdrawn: entry.is_withdrawn,
-        scores: entry.scores.value,
-        score: entry.score(),
-      }
-    }),
-  })
+    entries: bottles_at(competition, number),
+  }
+}
+
+pub fn bottles_at(competition: Competition, number: Int) -> List<Bottle> {
+  competition.entries.filter_map((id, entry) => bottle_at(number, id, entry))
+}
+
+pub fn bottle_at(number: Int, id: Int, entry: Entry) -> Bottle? {
+  if entry.flight != some(number) { return none }
+  Bottle {
+    id,
+    category: entry.category,
+    is_withdrawn: entry.is_withdrawn,
+    scores: entry.scores.value,
+    score: entry.score(),
+  }
 }

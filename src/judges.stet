@@ -135,7 +135,7 @@ pub fn withdraw(edit competition: Competition, caller: Caller, judge_id: Str) {
   }
 }
 
-data JudgeView {
+pub data JudgeView {
   id: Text,
   email: Text,
   name: Text,
@@ -145,13 +145,15 @@ data JudgeView {
   is_withdrawn: Bool,
 }
 
-data JudgeList is Json { items: List<JudgeView> }
+pub data JudgeList is Json { items: List<JudgeView> }
 
-// The organizer sees every judge, and a judge only themselves.
 fn list_judges(user: MaybeStaff<Text>, edit tx: Tx, id: Int) -> JudgeList {
   competition = storage.load(edit tx, id)
-  addresses = storage.addresses(edit tx, id)
-  caller = accounts.caller(user)
+  seen_by(accounts.caller(user), competition, storage.addresses(edit tx, id))
+}
+
+// The organizer sees every judge, and a judge only themselves.
+pub fn seen_by(caller: Caller, competition: Competition, addresses: Map<Text, Text>) -> JudgeList {
   var items = List<JudgeView>()
   for judge_id, judge in competition.judges {
     if not caller.may_act_for(judge_id) { continue }

@@ -8,6 +8,7 @@ import server/http
 import server/session
 import server/session_sql
 import ./accounts
+import ./blind
 import ./code_mail
 import ./competitions
 import ./database
