@@ -49,12 +49,13 @@ pub fn register(edit competition: Competition, judge_id: Str, form: JudgeForm) {
       and every category in judge.entered.value { form.entered.has(category) }
   }
 
-  // Someone who has no seat can always offer, if there's room and the categories exist.
-  claim if (before.judges.size < 300 or before.judges.has(judge_id))
+  // It's accepted if there's room, the categories exist, and it costs them no seat.
+  claim succeeds
+    == ((before.judges.size < 300 or before.judges.has(judge_id))
       and every category in form.entered { before.settings.categories.value.has(category) }
-      and every _, flight in before.flights { not flight.panel.value.has(judge_id) } {
-    succeeds
-  }
+      and every number, flight in before.flights {
+        if flight.panel.value.has(judge_id) { could_stay(before, number, judge_id, form) }
+      })
 
   if not form.entered.all(category => competition.settings.has_category(category)) {
     fail error.bad_request("this competition has no such category", code: "unknown_category")
@@ -81,18 +82,23 @@ pub fn register(edit competition: Competition, judge_id: Str, form: JudgeForm) {
 }
 
 // Whether a judge could still sit at a flight after the changes in `form`.
-fn keeps_seat(competition: Competition, number: Int, judge_id: Str, form: JudgeForm) -> Bool {
-  claim if result {
-    every _, entry in competition.entries {
-      if entry.flight == some(number) { not form.entered.has(entry.category) }
-    }
+pub spec fn could_stay(
+  competition: Competition,
+  number: Int,
+  judge_id: Str,
+  form: JudgeForm,
+) -> Bool {
+  every _, entry in competition.entries {
+    if entry.flight == some(number) { not form.entered.has(entry.category) }
   }
+    and (form.rank.is_ranked
+      or (competition.flights.get(number) is some(flight) and any id in flight.panel.value {
+        id != judge_id and competition.judges.get(id) is some(judge) and judge.rank.is_ranked
+      }))
+}
 
-  claim if result and not form.rank.is_ranked {
-    any id in competition.flights[number].panel.value {
-      id != judge_id and competition.judges.get(id) is some(judge) and judge.rank.is_ranked
-    }
-  }
+fn keeps_seat(competition: Competition, number: Int, judge_id: Str, form: JudgeForm) -> Bool {
+  claim result == could_stay(competition, number, judge_id, form)
 
   has_conflict = any _, entry in competition.entries {
     entry.flight == some(number) and form.entered.has(entry.category)

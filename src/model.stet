@@ -112,6 +112,8 @@ pub fn Competition.is_judged(self, number: Int) -> Bool {
 
 // A flight that has lost a judge, or an entry that it can't spare, can't start until it's redrawn.
 pub fn Competition.needs_rerun(self, number: Int) -> Bool {
+  claim result == rules.awaits_rerun(self, number)
+
   lost_entry = @entries.any((_, entry) => entry.flight == some(number) and entry.is_withdrawn)
   lost_judge = @flights[number].panel.value.any(id => @judges[id].is_withdrawn)
   lost_entry or (lost_judge and not @is_judged(number))

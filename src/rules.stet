@@ -197,12 +197,12 @@ pub spec fn is_active_judge(competition: Competition, id: Text) -> Bool {
   competition.judges.get(id) is some(judge) and not judge.is_withdrawn
 }
 
-// The entry's flight has lost an entry that it can't spare, or lost a judge before judging began.
-pub spec fn awaits_rerun(competition: Competition, entry: Entry) -> Bool {
-  entry.flight is some(number)
-    and (any _, other in competition.entries { other.flight == some(number) and other.is_withdrawn }
-      or (not is_judged(competition, number)
-        and any id in panel_of(competition, entry) { not is_active_judge(competition, id) }))
+// The flight has lost an entry that it can't spare, or lost a judge before judging began.
+pub spec fn awaits_rerun(competition: Competition, number: Int) -> Bool {
+  any _, entry in competition.entries { entry.flight == some(number) and entry.is_withdrawn }
+    or (not is_judged(competition, number)
+      and competition.flights.get(number) is some(flight)
+      and any id in flight.panel.value { not is_active_judge(competition, id) })
 }
 
 pub spec fn is_judged(competition: Competition, number: Int) -> Bool {

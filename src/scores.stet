@@ -45,7 +45,9 @@ pub fn record(edit competition: Competition, caller: Caller, entry_id: Int, shee
   spec before = old competition
   claim if succeeds { rules.are_kept(before, competition) }
   claim if succeeds { rules.changes_only_scores(entry_id, before, competition) }
-  claim if succeeds { not rules.awaits_rerun(before, before.entries[entry_id]) }
+  claim if succeeds {
+    before.entries[entry_id].flight is some(own) and not rules.awaits_rerun(before, own)
+  }
 
   // Anyone else can at most send the same scores again.
   claim if succeeds and competition.entries[entry_id] != before.entries[entry_id] {
@@ -54,8 +56,8 @@ pub fn record(edit competition: Competition, caller: Caller, entry_id: Int, shee
 
   // A panel's agreed scores are always accepted from someone who may key them in.
   claim if before.entries.get(entry_id) is some(tasted)
-      and tasted.flight is not none
-      and not rules.awaits_rerun(before, tasted)
+      and tasted.flight is some(own)
+      and not rules.awaits_rerun(before, own)
       and rights.may_set_scores(before, caller, tasted)
       and is_agreed(sheet, rules.panel_of(before, tasted), before.settings.max_spread) {
     succeeds
