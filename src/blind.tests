@@ -1,0 +1,56 @@
+import json
+import server/scenarios { anonymous }
+import server/two_worlds
+import ./accounts { signed_up }
+import ./competitions { new_cup }
+import ./entries { enter, post_beer }
+import ./flights { post_flights }
+import ./judges { new_judge }
+import ./main { with_server }
+import ./model { Points }
+import ./scores { key_in }
+
+with scenarios
+
+// The proofs stop at the handlers. This compares every byte that the real server sends the judges.
+test "a judge can't tell whether a beer is Ann's or Bo's" {
+  set_time_limit(5m)
+  two_worlds.run(with_server, worlds => {
+    (cup, ann, bo) = (new_cup(), signed_up("ann"), signed_up("bo"))
+    jo = new_judge(cup, "jo", :certified)
+    kim = new_judge(cup, "kim", :novice)
+    lee = new_judge(cup, "lee", :master, ["Lager"])
+
+    // In one world Ann has every lager and Bo has no beer, which a count or an order could show.
+    _ = enter(cup, ann, "Lager")
+    bos = json.object().put("brewer", "Bo").put("beer", "Amber").put("category", "Lager").finish()
+    secret = worlds
+      .secretly_either(
+        owner: cup.organizer.client,
+        outsiders: [jo.client, lee.client, anonymous()],
+        () => post_beer(cup, ann, "Lager", "Zwickel"),
+        () => bo.client.post("{cup.path}/entries", bos),
+      )
+      .int_at("id")
+
+    for (entrant, category) in [(ann, "Lager"), (ann, "Stout"), (jo, "Stout")] {
+      _ = enter(cup, entrant, category)
+    }
+
+    expect post_flights(cup).status() == 204
+
+    // These need several inputs that agree, so the library wouldn't come on them.
+    agreed: List<(Text, Points)> = [(jo.id, 30), (kim.id, 33)]
+    expect key_in(cup, lee, secret, agreed).text_at("code") == "not_on_panel"
+    expect key_in(cup, jo, secret, [(jo.id, 30)]).text_at("code") == "wrong_panel"
+    expect key_in(cup, jo, secret, [(jo.id, 30), (kim.id, 40)]).text_at("code") == "spread_too_wide"
+    expect key_in(cup, jo, secret, agreed).status() == 200
+    expect key_in(cup, jo, secret, [(jo.id, 31), (kim.id, 33)]).text_at("code") == "already_scored"
+    expect jo.client.delete("{cup.path}/entries/{secret}").status() == 404
+    for judge in [jo, lee] {
+      expect judge.client.patch(cup.path, `{"max_spread":9}`).status() == 403
+    }
+
+    expect anonymous().patch(cup.path, `{"max_spread":9}`).status() == 401
+  })
+}
