@@ -9,7 +9,7 @@ import ./competitions { new_cup, small_settings }
 import ./entries { post_beer }
 import ./flights { post_flights }
 import ./judges { JudgeForm }
-import ./model { Name, Settings }
+import ./model { Name, Rank, Settings }
 import ./scores { key_in }
 
 pub fn with_server(scene: fn()) {
@@ -29,6 +29,17 @@ fn set_up_customer(name: Str) -> Customer {
   (brewer, judge) = (signed_up(name), signed_up("{name}-judge"))
   form = JudgeForm { name: Name("{name} the judge"), rank: :certified, entered: [] }
   expect judge.client.put("{cup.path}/judges/me", json.encode(form)).status() == 204
+
+  // The brewer judges the judge's lagers, so that each has both entries and a flight to be shown.
+  for rank in [Rank.apprentice, :certified] {
+    offer = JudgeForm { ..form, rank, entered: ["IPA", "Sour"] }
+    expect brewer.client.put("{cup.path}/judges/me", json.encode(offer)).status() == 204
+  }
+
+  for _ in 0..2 {
+    expect post_beer(cup, judge, "Lager", "{name}'s lager").status() == 201
+  }
+
   ids = ["IPA", "IPA", "Sour", "Sour", "Sour"].map(category => {
     post_beer(cup, brewer, category, "{name}'s ale").int_at("id")
   })
