@@ -1,8 +1,8 @@
 import random
-import ./competitions { small_settings }
+import ./competitions { change_settings, small_settings }
 import ./entries { NewEntry }
 import ./judges { JudgeForm }
-import ./model { Caller, Name, Points, Rank }
+import ./model { Caller, Name, Points, Rank, Settings }
 import ./scores { sheet_of }
 
 fn organizer() -> Caller { Caller { id: "organizer", is_organizer: true } }
@@ -39,14 +39,19 @@ fn act(edit competition: Competition, step: Int, edit rng: random.Rng) {
 // Checks a rerun by the spec's words, with none of the program's own rules.
 fn rerun(edit competition: Competition) {
   before = copy competition
-  regroup(edit competition)
+  settings = before.settings
+  regroup(edit competition) catch refusal {
+    check_refusal(before, refusal.code)
+    fail refusal
+  }
+
   staying = before.entries.filter((_, entry) => not entry.is_withdrawn)
   expect competition.entries.keys().sorted() == staying.keys().sorted()
   expect competition.flights.keys().sum(number => ids_in(competition, number).size) == staying.size
   for number, flight in competition.flights {
     ids = ids_in(competition, number)
     panel = flight.panel.value.map(id => competition.judges[id])
-    expect 2 <= ids.size <= 3 and panel.size == 2
+    expect settings.min_flight <= ids.size <= settings.max_flight
     expect panel.any(judge => judge.rank is not (:novice | :apprentice))
     for id in ids {
       category = competition.entries[id].category
@@ -56,14 +61,54 @@ fn rerun(edit competition: Competition) {
       }
     }
 
-    was_judged = ids_in(before, number).any(id => before.entries[id].score() is not none)
-    if was_judged {
+    if was_judged(before, number) {
       expect flight == before.flights[number] and ids == ids_in(before, number)
       expect ids.all(id => competition.entries[id] == before.entries[id])
     } else {
+      expect Set.of(flight.panel.value).size == panel.size and panel.size == settings.panel_size
       expect not panel.any(judge => judge.is_withdrawn)
     }
   }
+}
+
+// Checks that a draw was refused for the reason that it gave.
+fn check_refusal(competition: Competition, code: Str) {
+  waiting = competition.entries.values().filter(entry => {
+    not entry.is_withdrawn
+      and not (entry.flight is some(number) and was_judged(competition, number))
+  })
+
+  Settings { min_flight, max_flight, .. } = competition.settings
+  sizes_fit = any tables in 0..=waiting.size {
+    tables * min_flight <= waiting.size <= tables * max_flight
+  }
+
+  categories = waiting.map(entry => entry.category)
+  each_has_panel = categories.all(category => has_panel(competition, [category]))
+  match code {
+    "sizes_dont_fit" => expect not sizes_fit
+    "too_few_judges" => expect not each_has_panel
+    else => expect code == "no_grouping" and not has_panel(competition, categories)
+  }
+}
+
+// Whether one panel could judge all of these categories.
+fn has_panel(competition: Competition, categories: [Name]) -> Bool {
+  free = competition.judges.filter((id, judge) => {
+    has_brewed = competition.entries.any((_, own) => {
+      own.member_id == id and categories.has(own.category) and not own.is_withdrawn
+    })
+
+    has_listed = judge.entered.value.any(category => categories.has(category))
+    not (judge.is_withdrawn or has_brewed or has_listed)
+  })
+
+  free.size >= competition.settings.panel_size
+    and free.any((_, judge) => judge.rank is not (:novice | :apprentice))
+}
+
+fn was_judged(competition: Competition, number: Int) -> Bool {
+  ids_in(competition, number).any(id => competition.entries[id].score() is not none)
 }
 
 fn ids_in(competition: Competition, number: Int) -> List<Int> {
@@ -86,4 +131,48 @@ test "the rules hold through whole competitions of random acts" {
   }
 
   expect reruns_while_judging > 100
+}
+
+// The categories come in another order, and one may be missing.
+fn random_settings(edit rng: random.Rng) -> Settings {
+  var categories: List<Name> = ["Lager", "IPA", "Stout", "Sour", "Mead"]
+  rng.shuffle(edit categories)
+  categories.truncate(rng.between(4, 5))
+  min_flight = rng.between(1, 4)
+  Settings {
+    name: "Spring Cup",
+    categories: json.AsText(categories),
+    min_flight,
+    max_flight: min_flight + rng.below(4),
+    panel_size: rng.between(1, 4),
+    max_spread: rng.below(11),
+  }
+}
+
+test "the rules hold under any settings, and while the organizer changes them" {
+  set_time_limit(120s)
+  var changes_while_judging = 0, mixed_panels = 0
+  for seed in 0..300 {
+    var rng = random.new(u64(seed))
+    var competition = Competition { settings: random_settings(edit rng) }
+    for step in 1..150 {
+      var next = copy competition
+      if rng.chance(0.15) {
+        change_settings(edit next, random_settings(edit rng)) catch _ { continue }
+        if next.entries.any((_, entry) => entry.is_scored()) { changes_while_judging += 1 }
+      } else {
+        act(edit next, step, edit rng) catch _ { continue }
+      }
+
+      expect checks.hold(next) and checks.keeps_judged_flights(competition, next)
+      competition = next
+    }
+
+    // This takes a rerun with another panel size, after judging has begun.
+    sizes = Set.of(competition.flights.map((_, flight) => flight.panel.value.size))
+    if sizes.size > 1 { mixed_panels += 1 }
+  }
+
+  expect changes_while_judging > 100
+  expect mixed_panels > 20
 }
