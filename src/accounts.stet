@@ -52,6 +52,10 @@ fn request_code(_: Anyone<NoLimit>, request: Request, form: CodeRequest) -> Resp
 data SignUp is Json { email: Text, code: Text, password: Password }
 
 fn sign_up(_: Anyone<NoLimit>, request: Request, form: SignUp) -> Response {
+  claim before members.sign_up_and_log_in(_, new, _, _) {
+    new.name == form.email and email_codes.is_valid(form.email, form.code, _) returned true
+  }
+
   // The code comes first, so that only the address's owner learns whether it has an account.
   if not email_codes.is_valid(form.email, form.code, accounts) {
     fail error.forbidden("that code is wrong, or has expired", code: "bad_code")

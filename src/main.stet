@@ -5,6 +5,7 @@ import system
 import server/config
 import server/db { Db }
 import server/http
+import server/members
 import server/session
 import server/session_sql
 import ./accounts
@@ -22,7 +23,22 @@ import ./storage
 // A competition is only ever changed by `storage.update`, which keeps the rules in rules.stet.
 claim never uses Db.write except [storage.create, storage.update]
 
+// An account is only ever made by the route that takes a mailed code, or for the organizer.
+claim never uses members.sign_up_and_log_in except [accounts.sign_up]
+claim never uses members.sign_up
+claim never uses members.sign_up_by_name
+claim never uses members.sign_up_as_guest
+claim never uses members.sign_up_with_identity
+claim never uses members.add_account except [accounts.sign_up, accounts.add_organizer_from_settings]
+
 fn add_routes(edit router: http.Router<Text>) {
+  // Without an account, one can do nothing but get one, or log in.
+  claim before http.Router.adds(_, route, _) {
+    not route.writes
+      or route.entry is :credential | :maybe_staff | :staff
+      or ["POST /codes", "POST /signup", "POST /login"].has(route.text)
+  }
+
   accounts.add_routes(edit router)
 
   // Each of these may load and check a whole competition.
