@@ -1,9 +1,11 @@
+import json
 import server/scenarios
 import ./accounts { signed_up }
-import ./competitions { new_cup }
+import ./competitions { new_cup, small_settings }
 import ./entries { post_beer }
 import ./flights { JudgingDay, judging_day }
 import ./main { with_server }
+import ./model { Name, Points }
 import ./scores { key_in }
 
 with scenarios
@@ -60,4 +62,42 @@ test "a beer's name can't run as a formula, or break its row" {
     expect rows[1..] == ["IPA|||1|'=1+1 \"Hop\",\nSkip|The Brewer|ann@example.com|"]
     expect rows_of(cup.organizer.client.get("{cup.path}/flights.csv").body).size == 1
   })
+}
+
+// Few categories and scores, so that ties are common.
+type Mark = Int where 0 <= it <= 3
+data Beer { is_stout: Bool, mark: Mark?, is_withdrawn: Bool }
+
+test "the results have each beer once, as its own, and placed within its category" (
+  beers: List<Beer>,
+) {
+  var competition = Competition { settings: small_settings() }, addresses = Map<Text, Text>()
+  for id, beer in beers {
+    points: List<Points> = if beer.mark is some(mark) { [mark] } else { [] }
+    addresses["member {id}"] = "{id}@example.com"
+    competition.entries[id] = Entry {
+      member_id: "member {id}",
+      brewer: Name("Brewer {id}"),
+      beer: Name("Beer {id}"),
+      category: if beer.is_stout { "Stout" } else { "Lager" },
+      scores: json.AsText(points),
+      is_withdrawn: beer.is_withdrawn,
+    }
+  }
+
+  var expected = List<Text>()
+  for (category, is_stout) in [("Lager", false), ("Stout", true)] {
+    var listed = 0
+    for mark in [some(3), some(2), some(1), some(0), none] {
+      cells: Text = if mark is some(score) { "{listed + 1}|{score}" } else { "|" }
+      for id, beer in beers {
+        if beer.is_withdrawn or beer.is_stout != is_stout or beer.mark != mark { continue }
+        expected.push("{category}|{cells}|{id}|Beer {id}|Brewer {id}|{id}@example.com|")
+        listed += 1
+      }
+    }
+  }
+
+  var sheet = results(competition, addresses)
+  expect rows_of(sheet.take_text())[1..] == expected
 }
