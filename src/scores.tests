@@ -1,10 +1,12 @@
+import tasks
 import server/scenarios { Reply }
 import ./accounts { Person, signed_up }
-import ./competitions { Cup, new_cup }
+import ./competitions { Cup, new_cup, small_settings }
 import ./entries { enter, entries_seen_by }
-import ./flights { JudgingDay, flights_seen_by, judging_day }
+import ./flights { JudgingDay, flights_seen_by, judging_day, post_flights }
+import ./judges { new_judge }
 import ./main { with_server }
-import ./model { Entry }
+import ./model { Entry, Settings }
 import ./checks { entry, two_flights }
 
 with scenarios
@@ -86,3 +88,57 @@ expect score_of([30, 31]) == 31
 expect score_of([30, 30, 31]) == 30
 expect score_of([30, 31, 31]) == 31
 expect score_of([0, 0]) == 0
+
+data Table { cup: Cup, jo: Person }
+
+// Jo alone judges the organizer's lagers, 1 and 2. A short set-up lets a race try more orders.
+fn one_table() -> Table {
+  cup = new_cup(Settings { ..small_settings(), min_flight: 1, panel_size: 1 })
+  jo = new_judge(cup, "jo", :certified)
+  for _ in 0..2 { _ = enter(cup, cup.organizer, "Lager") }
+  expect post_flights(cup).status() == 204
+  Table { cup, jo }
+}
+
+test "the routes know when an organizer is an entrant" {
+  with_server(() => {
+    Table { cup, jo } = one_table()
+    expect key_in(cup, cup.organizer, 1, [(jo.id, 50)]).text_at("code") == "own_category"
+    expect key_in(cup, jo, 1, [(jo.id, 20)]).status() == 200
+    expect cup.organizer.client.delete("{cup.path}/entries/1/scores").text_at("code")
+      == "own_category"
+  })
+}
+
+test "of scores that are keyed in at once, each entry keeps the first" {
+  set_time_limit(120s)
+  with_server(() => {
+    Table { cup, jo } = one_table()
+    sent: List<(Int, Points)> = [(1, 30), (1, 40), (2, 50)]
+    statuses = simulate(only: [], () => {
+      tasks.map_index(3, task => key_in(cup, jo, sent[task].0, [(jo.id, sent[task].1)]).status())
+    })
+
+    stored = flights_seen_by(cup, jo)[0].entries.map(bottle => bottle.scores)
+    expect (statuses == [200, 409, 200] and stored == [[30], [50]])
+      or (statuses == [409, 200, 200] and stored == [[40], [50]])
+  })
+}
+
+test "a withdrawal that races the first scores comes before them, or is refused" {
+  set_time_limit(120s)
+  with_server(() => {
+    Table { cup, jo } = one_table()
+    statuses = simulate(only: [], () => tasks.map_index(2, task => {
+      if task == 0 {
+        return cup.organizer.client.delete("{cup.path}/entries/1").status()
+      }
+
+      key_in(cup, jo, 1, [(jo.id, 30)]).status()
+    }))
+
+    stored = flights_seen_by(cup, jo)[0].entries.map(bottle => (bottle.id, bottle.score))
+    expect (statuses == [204, 404] and stored == [(2, none)])
+      or (statuses == [409, 200] and stored == [(1, some(30)), (2, none)])
+  })
+}
