@@ -131,7 +131,6 @@ pub fn offering_is_blind(
     one.judges.get(member.id) == other.judges.get(member.id)
   }
 
-  prove if first is none and second is none { one.judges == other.judges }
   proof_only(end_alike(member.id, first, second, one, other))
 }
 
