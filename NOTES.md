@@ -15,34 +15,42 @@ The spec leaves these open. Each has the answer that the program gives today.
   before a draw.
 - **May a beer be entered after the draw?** No, unless the organizer discards the flights first.
 - **Are results held back until the end?** No. An entrant sees their own score once it's keyed in.
+- **How blind is judging?** A judge isn't told whose a beer is, but could guess. Bottles are numbered
+  in the order of registration, so neighbors often share a brewer, and a judge knows that nobody on
+  their panel entered its categories. An organizer who judges sees everything.
+- **May an organizer who has withdrawn as a judge still key in scores?** Yes, as an organizer.
 - **What if someone forgets their password?** The spec has no reset, so there's none.
 
 ## Rules that must always hold
-1. Nobody enters a beer or judges until they have confirmed their address.
+1. Nobody enters a beer or judges until they have confirmed their address. An organizer's comes from
+   the server's settings, and counts as confirmed.
 2. Once there are flights, every entry is in exactly one.
 3. Every flight holds between the minimum and the maximum number of entries.
 4. Every panel has a ranked judge.
 5. No judge sits at a flight with a category that they entered, whether they listed it or not.
 6. An entry's score is the rounded mean of its whole panel's scores, which are within the spread.
 7. A flight that has been judged keeps its entries and its panel, and a rerun keeps its scores.
+8. An entry stays as it was registered until its entrant or an organizer withdraws it.
+9. An entry's scores change only when they're keyed in or erased. Only an organizer can change scores
+   that have been keyed in, and nobody keys in or erases any in a category that they entered.
+10. Each new panel has exactly `panel_size` judges, and none of them has withdrawn.
+11. Judging is blind: a judge is shown an entry's number and category, and not its brewer or its name.
 
 ## Other rules
 - Every organizer may run every competition on the server.
-- Judging is blind: a judge is shown an entry's number and category, and not its brewer or its name.
 - A draw mixes as few categories as it can, then uses as few flights as it can, and then evens out
   their sizes. Small categories join their neighbors in the organizer's list, unless conflicts rule
   that out. It then searches other ways, and may rarely refuse a draw that's possible.
 - A refused draw changes nothing, and says whether the sizes or the judges are the cause.
 - A rerun redraws every unjudged flight, under the lowest numbers that are free, so reprint the sheets.
-- Each new panel has exactly `panel_size` judges. Changing that affects only later draws. Any other
-  change of settings is refused if the categories in use, the flights or the scores wouldn't fit it.
+- Changing `panel_size` affects only later draws. Any other change of settings is refused if the
+  categories in use, the flights or the scores wouldn't fit it.
 - An entry whose flight can spare it is removed as soon as it's withdrawn.
 - A judge's withdrawal holds up their unjudged flights until a rerun, and they can key in no more
   scores. It isn't a ban: offering to judge again undoes it.
 - A seated judge can't list a category that's at their flight, or take away its only ranked judge by
   lowering their rank. They have to withdraw, and offer again after the rerun.
-- Points are whole numbers from 0 to 100. Only an organizer can change scores that have been keyed in.
-- An organizer can't key in or erase scores in a category that they entered.
+- Points are whole numbers from 0 to 100.
 - Places are by recorded score within each category, and equal scores share a place.
 - A competition has at most 200 categories, 300 judges and 2,000 entries, with 100 for each entrant.
   A flight has at most 100 entries, and a panel 10 judges. Names have up to 100 characters, and

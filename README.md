@@ -84,17 +84,47 @@ These are the rules, which src/rules.stet states exactly:
 - An entry has no scores or one from each of its panel, and those are within the spread.
 - A flight that has scores keeps its panel and its entries.
 
-**Proved:** registering, withdrawing, keying in or erasing scores and discarding the flights all keep
-those rules. Keying in stores the score that was sent for each judge, and an entry's recorded score
-is the mean of its stored scores, with a half rounded up.
+**Proved of every route,** including any that's added later (`rules.keep`, and src/rights.stet):
+- A change keeps those rules. For a draw or new settings, see "Checked on every call".
+- A beer's entrant, brewer, name and category never change, and nobody enters one in another's name.
+  Only its entrant or an organizer withdraws it, and an entry that has scores is never removed.
+- Only an organizer changes or erases scores. The first may also come from a judge of the panel who
+  hasn't withdrawn. Nobody sets scores in a category that they listed or have an entry in.
+- Only a judge makes or edits their offer, though an organizer can withdraw it.
+- Only an organizer changes the settings or the flights.
+
+**Proved of each change:**
+- A registered beer or a judge's offer is stored as it was sent, and a withdrawal removes or marks
+  the one that was named. Each leaves all other entries, scores and judges as they were.
+- Keying in stores the score that was sent for each judge, and erasing removes them. Neither changes
+  anything else, and a flight that waits for a rerun takes no scores. An entry's recorded score is
+  the mean of its stored scores, with a half rounded up.
+- Drawing or discarding the flights drops only the entries and judges that had withdrawn, and changes
+  no score. New settings change nothing else.
+- Apart from the draw, a fair request isn't refused. The claims on each change say what's fair.
+
+**Proved of blind judging** (src/blind.stet): for a member who isn't an organizer, it makes no
+difference whose the other beers are, or what they or their brewers are called. They get the same
+lists of flights, entries and judges, and each change that they can ask for is accepted or refused
+in the same words. This takes the flights as they were drawn, and a draw does depend on which judges
+have entered what. It says nothing of timing, and a new route has to be added to it by hand.
+
+**Proved of accounts:** signing up makes an account only if the mail library accepted the code for
+that address. Every route that writes needs an account, except those for codes, sign-up and login.
+
+**Where the proofs stop:** they're about a competition once it's loaded, and calls that return. They
+trust a handler to pass on the real caller and request, and to send the answer that it's given. The
+libraries for accounts, codes and SQL are trusted too.
 
 **Checked on every call:** a draw or a change of settings is tested against the rules, by a check
-that's proved to agree with them, and isn't saved if it breaks one. A draw is also checked to drop
-only withdrawn entries, and to change no score.
+that's proved to agree with them, and isn't saved if it breaks one. A draw is also checked to give
+each unjudged flight exactly `panel_size` judges, none of whom has withdrawn. It's proved that no
+other route makes a panel that lacks this.
 
-**Only tested:** confirming addresses; who may call each route and what they see; which ranks count
-as ranked; that fair requests are accepted; that a draw is found, keeps styles together and spreads
-the judges' work; the places and the CSV files; and loading and saving, including callers who race
-and a crash during a rerun.
+**Only tested:** mailing and expiring codes; the handlers, which includes who counts as an organizer,
+who may read each route, and that the real server's replies are blind; that the lists show the right
+things; which ranks count as ranked; that a draw is found or is refused for a true reason, keeps
+styles together and spreads the judges' work; the places and the CSV files; and loading and saving,
+including callers who race and a crash during a rerun.
 
 test/competition.py runs 500 entries through the built program, and slow/largest.sh runs 2,000.
