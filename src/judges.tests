@@ -2,8 +2,11 @@ import json
 import server/scenarios { Reply }
 import ./accounts { Person, signed_up }
 import ./competitions { Cup, new_cup, small_settings }
+import ./entries { enter }
+import ./flights { JudgingDay, flights_seen_by, judging_day, post_flights }
 import ./main { with_server }
 import ./checks { two_flights }
+import ./scores { key_in }
 
 with scenarios
 
@@ -67,6 +70,45 @@ test "a judge at a flight can't list its category, or leave it with no ranked ju
 
   register(edit competition, "kim", JudgeForm { name: "Kim", rank: :recognized, entered: [] })
   register(edit competition, "jo", JudgeForm { ..form, rank: :novice })
+}
+
+test "a judge who lists a category after the draw doesn't score it, and the rerun moves them" {
+  with_server(() => {
+    (cup, ann) = (new_cup(), signed_up("ann"))
+    jo = new_judge(cup, "jo", :certified, ["IPA"])
+    kim = new_judge(cup, "kim", :novice, ["Stout"])
+    lee = new_judge(cup, "lee", :master, ["Lager"])
+    for category in ["Lager", "Lager", "IPA", "IPA", "Stout", "Stout"] {
+      _ = enter(cup, ann, category)
+    }
+
+    // The IPAs can't be discarded now, and no rerun can do without Jo, who has to lead the lagers.
+    expect post_flights(cup).status() == 204
+    expect key_in(cup, lee, 3, [(lee.id, 30), (kim.id, 33)]).status() == 200
+
+    expect offer_to_judge(cup, jo, :certified, ["IPA", "Stout"]).status() == 204
+    expect flights_seen_by(cup, cup.organizer).map(flight => flight.needs_rerun)
+      == [false, false, true]
+    expect key_in(cup, lee, 5, [(lee.id, 30), (jo.id, 33)]).text_at("code") == "needs_rerun"
+
+    max = new_judge(cup, "max", :novice)
+    expect post_flights(cup).status() == 204
+    expect flights_seen_by(cup, jo).map(flight => flight.number) == [1]
+    expect key_in(cup, lee, 5, [(lee.id, 30), (max.id, 33)]).status() == 200
+  })
+}
+
+test "a flight whose only ranked judge lowers their rank waits for a rerun" {
+  with_server(() => {
+    JudgingDay { cup, jo, kim, .. } = judging_day()
+    expect offer_to_judge(cup, jo, :apprentice).status() == 204
+    expect key_in(cup, jo, 1, [(jo.id, 30), (kim.id, 33)]).text_at("code") == "needs_rerun"
+
+    max = new_judge(cup, "max", :recognized)
+    expect post_flights(cup).status() == 204
+    lagers = flights_seen_by(cup, cup.organizer)[0]
+    expect lagers.panel[0].id == max.id and not lagers.needs_rerun
+  })
 }
 
 expect Rank.all.filter(rank => not rank.is_ranked) == [:novice, :apprentice]
