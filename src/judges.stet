@@ -49,12 +49,15 @@ pub fn register(edit competition: Competition, judge_id: Str, form: JudgeForm) {
       and every category in judge.entered.value { form.entered.has(category) }
   }
 
-  // It's accepted if there's room, the categories exist, and it costs them no seat.
+  // It's accepted if there's room and the categories exist, unless it would cost them their seat at
+  // a flight that has been judged. No rule can heed what a judge wasn't allowed to say.
   claim succeeds
     == ((before.judges.size < 300 or before.judges.has(judge_id))
       and every category in form.entered { before.settings.categories.value.has(category) }
       and every number, flight in before.flights {
-        if flight.panel.value.has(judge_id) { could_stay(before, number, judge_id, form) }
+        if flight.panel.value.has(judge_id) and rules.is_judged(before, number) {
+          could_stay(before, number, judge_id, form)
+        }
       })
 
   if not form.entered.all(category => competition.settings.has_category(category)) {
