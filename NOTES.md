@@ -26,8 +26,8 @@ The spec leaves these open. Each has the answer that the program gives today.
    the server's settings, and counts as confirmed.
 2. Once there are flights, every entry is in exactly one.
 3. Every flight holds between the minimum and the maximum number of entries.
-4. Every panel has a ranked judge.
-5. No judge sits at a flight with a category that they entered, whether they listed it or not.
+4. No flight is drawn or scored without a ranked judge on its panel.
+5. No judge is placed at, or scores, a flight with a category that they listed or have an entry in.
 6. An entry's score is the rounded mean of its whole panel's scores, which are within the spread.
 7. A flight that has been judged keeps its entries and its panel, and a rerun keeps its scores.
 8. An entry stays as it was registered until its entrant or an organizer withdraws it.
@@ -48,8 +48,9 @@ The spec leaves these open. Each has the answer that the program gives today.
 - An entry whose flight can spare it is removed as soon as it's withdrawn.
 - A judge's withdrawal holds up their unjudged flights until a rerun, and they can key in no more
   scores. It isn't a ban: offering to judge again undoes it.
-- A seated judge can't list a category that's at their flight, or take away its only ranked judge by
-  lowering their rank. They have to withdraw, and offer again after the rerun.
+- A seated judge may list a category that's at their flight, or take away its only ranked judge by
+  lowering their rank. The flight then takes no scores until a rerun. If it has been judged, the
+  change is refused until the organizer erases its scores.
 - Points are whole numbers from 0 to 100.
 - Places are by recorded score within each category, and equal scores share a place.
 - A competition has at most 200 categories, 300 judges and 2,000 entries, with 100 for each entrant.

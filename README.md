@@ -79,8 +79,9 @@ These are the rules, which src/rules.stet states exactly:
 - Once there are flights, every entry is in exactly one.
 - Every flight is within the size limits. A withdrawn entry counts while it waits for a rerun, and
   its flight has no scores.
-- Every panel is different judges, and one of them is ranked.
-- No judge sits at a flight with a category that they listed or have an entry in.
+- Every panel is different judges, and none has an entry in a category that's at their flight.
+- When a flight is drawn, and for as long as it has scores, one of its panel is ranked and none has
+  listed one of its categories. In between, a judge who corrects their offer can hold it up.
 - An entry has no scores or one from each of its panel, and those are within the spread.
 - A flight that has scores keeps its panel and its entries.
 

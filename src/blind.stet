@@ -125,6 +125,10 @@ pub fn offering_is_blind(
       == judges.could_stay(other, number, member.id, form)
   }
 
+  prove every number: Int {
+    rules.is_judged(one, number) == rules.is_judged(other, number)
+  }
+
   first = refusal_of(() => judges.register(edit one, member.id, form))
   second = refusal_of(() => judges.register(edit other, member.id, form))
   prove if first is none and second is none {

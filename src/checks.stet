@@ -9,7 +9,7 @@ pub fn hold(competition: Competition) -> Bool {
     and entries_are_placed(competition)
     and sizes_fit(competition)
     and panels_are_sound(competition)
-    and no_judge_has_listed_their_category(competition)
+    and judged_panels_qualify(competition)
     and no_judge_has_entered_their_category(competition)
     and scores_agree(competition)
     and no_short_flight_is_judged(competition)
@@ -33,14 +33,14 @@ fn stay_in(number: Int, from: Competition, to: Competition) -> Bool {
   }
 }
 
-pub fn unjudged_panels_are_full(competition: Competition) -> Bool {
-  claim result == rules.unjudged_panels_are_full(competition)
+pub fn unjudged_panels_are_ready(competition: Competition) -> Bool {
+  claim result == rules.unjudged_panels_are_ready(competition)
 
   every number, flight in competition.flights {
     panel = flight.panel.value
     is_full = panel.size == competition.settings.panel_size
       and panel.all(id => competition.judges.get(id) is some(judge) and not judge.is_withdrawn)
-    is_full or competition.is_judged(number)
+    (is_full and competition.panel_qualifies(number)) or competition.is_judged(number)
   }
 }
 
@@ -79,18 +79,16 @@ fn panels_are_sound(competition: Competition) -> Bool {
 
   every _, flight in competition.flights {
     panel = flight.panel.value
-    panel.all(id => competition.judges.has(id) and panel.count(other => other == id) == 1)
-      and panel.any(id => competition.judges.get(id) is some(judge) and judge.rank.is_ranked)
+    not panel.is_empty()
+      and panel.all(id => competition.judges.has(id) and panel.count(other => other == id) == 1)
   }
 }
 
-fn no_judge_has_listed_their_category(competition: Competition) -> Bool {
-  claim result == rules.no_judge_has_listed_their_category(competition)
+fn judged_panels_qualify(competition: Competition) -> Bool {
+  claim result == rules.judged_panels_qualify(competition)
 
-  every _, entry in competition.entries {
-    panel_of(competition, entry).all(id => {
-      not (competition.judges.get(id) is some(judge) and judge.entered.value.has(entry.category))
-    })
+  every number, _ in competition.flights {
+    not competition.is_judged(number) or competition.panel_qualifies(number)
   }
 }
 

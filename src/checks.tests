@@ -52,14 +52,26 @@ test "a flight can't be too small or too large" {
   expect not holds_after(changed => { _ = changed.entries.swap_remove(4) })
 }
 
-test "a panel is different judges, and one is ranked" {
-  expect not holds_after(changed => changed.judges["jo"].rank = :apprentice)
+test "a panel is one or more different judges" {
+  expect not holds_after(changed => changed.flights[1] = flight([]))
   expect not holds_after(changed => changed.flights[1] = flight(["jo", "jo"]))
   expect not holds_after(changed => changed.flights[1] = flight(["jo", "nobody"]))
 }
 
-test "a judge can't sit with a category that they listed, or entered at any flight" {
-  expect not holds_after(changed => changed.flights[1] = flight(["lee", "kim"]))
+test "a panel with no ranked judge, or one who listed its category, can't be drawn or have scores" {
+  var competition = two_flights()
+  match each(0..2) {
+    0 => competition.judges["jo"].rank = :apprentice
+    else => competition.flights[1] = flight(["lee", "kim"])
+  }
+
+  expect hold(competition) and competition.needs_rerun(1)
+  expect not unjudged_panels_are_ready(competition)
+  competition.entries[1].scores = json.AsText([30, 31])
+  expect not hold(competition)
+}
+
+test "a judge can't sit with a category that they entered at any flight" {
   expect not holds_after(changed => changed.flights[2] = flight(["jo", "kim"]))
   expect not holds_after(changed => changed.entries[1].category = "Stout")
 }
@@ -97,7 +109,7 @@ test "a judged flight can't gain or lose an entry, or change its panel" {
 
 test "a flight that's yet to be judged needs exactly a panel's worth of judges who are still there" {
   var competition = two_flights()
-  expect unjudged_panels_are_full(competition)
+  expect unjudged_panels_are_ready(competition)
 
   match each(0..3) {
     0 => competition.flights[1] = flight(["jo"])
@@ -105,7 +117,7 @@ test "a flight that's yet to be judged needs exactly a panel's worth of judges w
     else => competition.judges["jo"].is_withdrawn = true
   }
 
-  expect not unjudged_panels_are_full(competition)
+  expect not unjudged_panels_are_ready(competition)
   competition.entries[1].scores = json.AsText([30, 31])
-  expect unjudged_panels_are_full(competition)
+  expect unjudged_panels_are_ready(competition)
 }

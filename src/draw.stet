@@ -12,13 +12,13 @@ import ./rules
 pub fn regroup(edit competition: Competition) {
   claim if succeeds { rules.are_kept(old competition, competition) }
   claim if succeeds { rules.changes_only_flights(old competition, competition) }
-  claim if succeeds { rules.unjudged_panels_are_full(competition) }
+  claim if succeeds { rules.unjudged_panels_are_ready(competition) }
 
   before = copy competition
   redraw(edit competition)
   is_sound = checks.hold(competition)
     and checks.keeps_judged_flights(before, competition)
-    and checks.unjudged_panels_are_full(competition)
+    and checks.unjudged_panels_are_ready(competition)
   if not is_sound { panic("the proposed flights break a rule") }
 }
 

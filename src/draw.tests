@@ -30,6 +30,9 @@ fn act(edit competition: Competition, step: Int, edit rng: random.Rng) {
       number = error.found(competition.entries.get(entry_id)?.flight)
       points = competition.flights[number].panel.value.map(id => (id, Points(rng.between(25, 35))))
       scores.record(edit competition, organizer(), entry_id, sheet_of(points))
+      panel = points.map(((id, _)) => competition.judges[id])
+      expect panel.any(judge => judge.rank is not (:novice | :apprentice))
+      expect not panel.any(judge => judge.entered.value.has(competition.entries[entry_id].category))
     }
     18 => scores.erase(edit competition, "organizer", entry_id)
     else => discard(edit competition)

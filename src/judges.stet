@@ -32,7 +32,8 @@ fn put_judge(user: MaybeStaff<Text>, edit tx: Tx, id: Int, form: JudgeForm) {
   })
 }
 
-// Adds a judge, or replaces what they said before. One who had withdrawn is back.
+// Adds a judge, or replaces what they said before. One who had withdrawn is back. An unjudged
+// flight whose panel then no longer qualifies waits for a rerun.
 pub fn register(edit competition: Competition, judge_id: Str, form: JudgeForm) {
   spec before = old competition
   claim if succeeds { rules.are_kept(before, competition) }
@@ -69,8 +70,13 @@ pub fn register(edit competition: Competition, judge_id: Str, form: JudgeForm) {
   }
 
   for number, flight in competition.flights {
-    if flight.panel.value.has(judge_id) and not keeps_seat(competition, number, judge_id, form) {
-      fail error.conflict("that wouldn't let you sit at flight {number}", code: "seated")
+    if flight.panel.value.has(judge_id)
+        and competition.is_judged(number)
+        and not keeps_seat(competition, number, judge_id, form) {
+      fail error.conflict(
+        "that wouldn't let you sit at flight {number}, so ask the organizer to erase its scores first",
+        code: "seated",
+      )
     }
   }
 
@@ -82,6 +88,8 @@ pub fn register(edit competition: Competition, judge_id: Str, form: JudgeForm) {
       competition.settings.categories.value.filter(category => form.entered.has(category))
     ),
   }
+
+  prove if rules.hold(before) { rules.judged_panels_qualify(competition) }
 }
 
 // Whether a judge could still sit at a flight after the changes in `form`.

@@ -54,8 +54,9 @@ test "a full competition takes no new judge, but its own can still make changes"
   register(edit competition, "judge 7", form)
 }
 
-test "a judge at a flight can't list its category, or leave it with no ranked judge" {
+test "a judge at a judged flight can't list its category, or leave it with no ranked judge" {
   var competition = two_flights()
+  competition.entries[1].scores = json.AsText([30, 31])
   form = JudgeForm { name: "Jo", rank: :national, entered: ["Stout"] }
   register(edit competition, "jo", form)
   expect register(edit competition, "jo", JudgeForm {

@@ -110,13 +110,27 @@ pub fn Competition.is_judged(self, number: Int) -> Bool {
   @entries.any((_, entry) => entry.flight == some(number) and entry.is_scored())
 }
 
-// A flight that has lost a judge, or an entry that it can't spare, can't start until it's redrawn.
+// Whether a flight's panel has a ranked judge, and nobody who listed one of its categories.
+pub fn Competition.panel_qualifies(self, number: Int) -> Bool {
+  claim result == rules.panel_qualifies(self, number)
+
+  panel = @flights[number].panel.value
+  panel.any(id => @judges.get(id) is some(judge) and judge.rank.is_ranked)
+    and every _, entry in @entries {
+      entry.flight != some(number) or panel.all(id => {
+        not (@judges.get(id) is some(judge) and judge.entered.value.has(entry.category))
+      })
+    }
+}
+
+// A flight can't start until it's redrawn if it has lost a judge or an entry that it can't spare,
+// or if a judge's new offer has disqualified its panel.
 pub fn Competition.needs_rerun(self, number: Int) -> Bool {
   claim result == rules.awaits_rerun(self, number)
 
   lost_entry = @entries.any((_, entry) => entry.flight == some(number) and entry.is_withdrawn)
   lost_judge = @flights[number].panel.value.any(id => @judges[id].is_withdrawn)
-  lost_entry or (lost_judge and not @is_judged(number))
+  lost_entry or (not @is_judged(number) and (lost_judge or not @panel_qualifies(number)))
 }
 
 pub fn Competition.is_seated(self, judge_id: Str) -> Bool {

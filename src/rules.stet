@@ -13,6 +13,7 @@ pub fn keep(
   spec before = old competition
   claim if succeeds { are_kept(before, competition) }
   claim if succeeds and hold(before) { new_panels_are_full(before, competition) }
+  claim if succeeds and hold(before) { new_placements_qualify(before, competition) }
   claim if succeeds and hold(before) { rights.entries_are_respected(caller, before, competition) }
   claim if succeeds { rights.scores_are_respected(caller, before, competition) }
   claim if succeeds { rights.offers_are_respected(caller, before, competition) }
@@ -30,7 +31,7 @@ pub spec fn hold(competition: Competition) -> Bool {
     and entries_are_placed(competition)
     and sizes_fit(competition)
     and panels_are_sound(competition)
-    and no_judge_has_listed_their_category(competition)
+    and judged_panels_qualify(competition)
     and no_judge_has_entered_their_category(competition)
     and scores_agree(competition)
     and no_short_flight_is_judged(competition)
@@ -66,24 +67,35 @@ pub spec fn flight_size(competition: Competition, number: Int) -> Int {
   competition.entries.values().count(entry => entry.flight == some(number))
 }
 
-// A panel is different people who have signed up to judge, and one of them is ranked.
+// A panel is one or more different people who have signed up to judge.
 pub spec fn panels_are_sound(competition: Competition) -> Bool {
   every _, flight in competition.flights {
     panel = flight.panel.value
-    every id in panel {
+    not panel.is_empty() and every id in panel {
       competition.judges.has(id) and panel.count(other => other == id) == 1
     }
-      and any id in panel {
-        competition.judges.get(id) is some(judge) and judge.rank.is_ranked
-      }
   }
 }
 
-pub spec fn no_judge_has_listed_their_category(competition: Competition) -> Bool {
-  every _, entry in competition.entries {
-    every id, judge in competition.judges {
-      if panel_of(competition, entry).has(id) { not judge.entered.value.has(entry.category) }
+// One of the panel is ranked, and none of them has listed a category that's at the flight. A judge
+// can change both after the draw, so this is asked of a panel when it's placed and once it scores.
+pub spec fn panel_qualifies(competition: Competition, number: Int) -> Bool {
+  competition.flights.get(number) is some(flight)
+    and any id in flight.panel.value {
+      competition.judges.get(id) is some(judge) and judge.rank.is_ranked
     }
+    and every _, entry in competition.entries {
+      every id, judge in competition.judges {
+        if entry.flight == some(number) and flight.panel.value.has(id) {
+          not judge.entered.value.has(entry.category)
+        }
+      }
+    }
+}
+
+pub spec fn judged_panels_qualify(competition: Competition) -> Bool {
+  every number, _ in competition.flights {
+    if is_judged(competition, number) { panel_qualifies(competition, number) }
   }
 }
 
@@ -138,6 +150,14 @@ pub spec fn new_panels_are_full(before: Competition, after: Competition) -> Bool
   }
 }
 
+// A flight that gets a new panel or a new entry has a panel that qualifies.
+pub spec fn new_placements_qualify(before: Competition, after: Competition) -> Bool {
+  every number, flight in after.flights {
+    panel_qualifies(after, number)
+      or (before.flights.get(number) == some(flight) and stay_in(number, after, before))
+  }
+}
+
 // Every other entry is as it was, with its scores, and so is the rest of the competition.
 pub spec fn changes_only_entry(entry_id: Int, before: Competition, after: Competition) -> Bool {
   identical(after, Competition { ..before, entries: after.entries }) and every id: Int {
@@ -174,9 +194,10 @@ pub spec fn changes_only_flights(before: Competition, after: Competition) -> Boo
 }
 
 // Each flight that has yet to be judged has a panel as a draw has to leave it.
-pub spec fn unjudged_panels_are_full(competition: Competition) -> Bool {
+pub spec fn unjudged_panels_are_ready(competition: Competition) -> Bool {
   every number, flight in competition.flights {
-    is_full_panel(competition, flight.panel.value) or is_judged(competition, number)
+    (is_full_panel(competition, flight.panel.value) and panel_qualifies(competition, number))
+      or is_judged(competition, number)
   }
 }
 
@@ -197,12 +218,14 @@ pub spec fn is_active_judge(competition: Competition, id: Text) -> Bool {
   competition.judges.get(id) is some(judge) and not judge.is_withdrawn
 }
 
-// The flight has lost an entry that it can't spare, or lost a judge before judging began.
+// The flight has lost an entry that it can't spare. Or before judging began, it lost a judge or its
+// panel ceased to qualify.
 pub spec fn awaits_rerun(competition: Competition, number: Int) -> Bool {
   any _, entry in competition.entries { entry.flight == some(number) and entry.is_withdrawn }
     or (not is_judged(competition, number)
       and competition.flights.get(number) is some(flight)
-      and any id in flight.panel.value { not is_active_judge(competition, id) })
+      and (not panel_qualifies(competition, number)
+        or any id in flight.panel.value { not is_active_judge(competition, id) }))
 }
 
 pub spec fn is_judged(competition: Competition, number: Int) -> Bool {

@@ -81,10 +81,7 @@ pub fn record(edit competition: Competition, caller: Caller, entry_id: Int, shee
 
   check_impartial(competition, caller.id, entry.category)
   if competition.needs_rerun(number) {
-    fail error.conflict(
-      "after a withdrawal, flight {number} has to be redrawn",
-      code: "needs_rerun",
-    )
+    fail error.conflict("flight {number} has to be redrawn first", code: "needs_rerun")
   }
 
   points = in_panel_order(sheet, panel)
