@@ -71,6 +71,13 @@ test "one style fills the tables of three that can't meet" {
     == [[0, 3, 3], [1, 3, 3], [2, 3, 3]]
 }
 
+test "a small club whose judges have entered many styles gets its tables" {
+  // Two of its four judges are ranked, and each has entered two to four of the ten styles.
+  masks: List<u8> = [0x11, 0x31, 0x32, 0x23, 0x31, 0x22, 0x21, 0x32, 0x13, 0x23]
+  found = limits(6, 8, masks).group([6, 2, 1, 2, 1, 3, 3, 3, 1, 2])
+  expect found is some(tables) and tables.map(styles => styles.size) == [8, 8, 8]
+}
+
 // Tries every way to seat these entries, each of which is the mask of its free judges.
 fn is_possible(entries: [u8], min_size: Int, max_size: Int, edit tables: List<(Int, u8)>) -> Bool {
   if tables.any(((_, free)) => (free & 0x0f) == 0 or free.count_ones() < 2) { return false }
