@@ -116,6 +116,32 @@ test "in small competitions full of conflicts, it finds tables whenever an exhau
   expect possible > 100
 }
 
+// Makes up tables of six to eight, each with a panel of three, and returns their styles in any
+// order. Every other judge has most likely entered a style, so few other groupings work.
+fn styles_of_hidden_tables(tables: Int, edit rng: random.Rng) -> List<(Size, u8)> {
+  var styles = List<(Size, u8)>()
+  for _ in 0..tables {
+    var panel = u8(1 << rng.below(4)), left = rng.between(6, 8)
+    while panel.count_ones() < 3 { panel |= u8(1 << rng.below(8)) }
+    while left > 0 {
+      count = rng.between(1, left)
+      styles.push((Size(count), panel | u8(rng.below(256) & rng.below(256))))
+      left -= count
+    }
+  }
+
+  rng.shuffle(edit styles)
+  styles
+}
+
+test "at a club's size, it finds tables for entries that are known to have some" {
+  set_time_limit(120s)
+  var rng = random.new(u64(each(0..200)))
+  styles = styles_of_hidden_tables(rng.between(3, 15), edit rng)
+  given = limits(6, 8, styles.map(((_, free)) => free), panel_size: 3)
+  expect given.group(styles.map(((count, _)) => count)) is not none
+}
+
 test "a search that can't succeed ends, at the largest size" {
   // Each style has its own ranked judge, and too few entries for a table.
   roster = Roster { ranked: BitSet.new().complement(200), panel_size: 2 }
