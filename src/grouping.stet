@@ -30,17 +30,22 @@ pub fn Limits.fits(self, entries: Size) -> Bool {
 pub fn Limits.group(self, counts: [Size]) -> List<List<Size>>? {
   var line = List<Size>()
   for style, count in counts { line.grow_by(count, style) }
-  @cut(line) else @search(counts)
+  @cut(line) else @search(counts, hardest_first: false) else @search(counts, hardest_first: true)
 }
 
 const tries = 500
 
 // Tries other orders, and keeps the tables that mix the fewest styles. It can miss a grouping that
 // exists, since trying them all would take too long. The seed is fixed, so a rerun gives the same.
-fn Limits.search(self, counts: [Size]) -> List<List<Size>>? {
-  var rng = random.new(1), best: List<List<Size>>? = none
+// With `hardest_first`, the styles that were most often stranded get the first choice of partners.
+fn Limits.search(self, counts: [Size], hardest_first: Bool) -> List<List<Size>>? {
+  var rng = random.new(1), best: List<List<Size>>? = none, stranded = List.filled(counts.size, 0)
   for _ in 0..tries {
-    found = @cut(@line_up(counts, edit rng)) else continue
+    var styles =
+      List.filled_by(counts.size, style => Size(style)).filter(style => counts[style] > 0)
+    rng.shuffle(edit styles)
+    if hardest_first { styles.sort_by(style => -stranded[style]) }
+    found = @cut(@line_up(counts, styles, edit stranded, edit rng)) else continue
     if best is some(known) and count_mixes(known) <= count_mixes(found) { continue }
     best = found
   }
@@ -50,11 +55,16 @@ fn Limits.search(self, counts: [Size]) -> List<List<Size>>? {
 
 fn count_mixes(tables: [List<Size>]) -> Int { tables.sum(styles => BitSet.of(styles).count() - 1) }
 
-// Lines the entries up a table at a time, each from styles that one panel could judge.
-fn Limits.line_up(self, counts: [Size], edit rng: random.Rng) -> List<Size> {
+// Lines the entries up a table at a time, each from styles that one panel could judge. `stranded`
+// counts, for each style, the tables that it began and couldn't fill.
+fn Limits.line_up(
+  self,
+  counts: [Size],
+  take styles: List<Size>,
+  edit stranded: List<Int>,
+  edit rng: random.Rng,
+) -> List<Size> {
   var left = copy counts, line = List<Size>()
-  var styles = List.filled_by(counts.size, style => Size(style)).filter(style => counts[style] > 0)
-  rng.shuffle(edit styles)
   while not styles.is_empty() {
     // A style that's too small for a table has the fewest choices, so it goes first.
     first = styles.find_where(style => left[style] < @min_size) else 0
@@ -74,6 +84,7 @@ fn Limits.line_up(self, counts: [Size], edit rng: random.Rng) -> List<Size> {
       if size >= @min_size { break }
     }
 
+    if size < @min_size { stranded[styles[0]] += 1 }
     styles.retain(style => left[style] > 0)
   }
 
