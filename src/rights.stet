@@ -50,6 +50,7 @@ pub spec fn offers_are_respected(caller: Caller, before: Competition, after: Com
   }
 }
 
+// Nobody else moves an entry to a flight, or puts a new one in any.
 pub spec fn only_organizers_arrange(
   caller: Caller,
   before: Competition,
@@ -58,9 +59,7 @@ pub spec fn only_organizers_arrange(
   if not caller.is_organizer {
     after.settings == before.settings
       and identical(after.flights, before.flights)
-      and every id, was in before.entries {
-        if after.entries.get(id) is some(now) { now.flight == was.flight }
-      }
+      and every id, now in after.entries { now.flight == before.entries.get(id)?.flight }
   }
 }
 
