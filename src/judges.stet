@@ -89,7 +89,11 @@ pub fn register(edit competition: Competition, judge_id: Str, form: JudgeForm) {
     ),
   }
 
-  prove if rules.hold(before) { rules.judged_panels_qualify(competition) }
+  prove every number, _ in before.flights {
+    if rules.is_judged(before, number) and rules.panel_qualifies(before, number) {
+      rules.panel_qualifies(competition, number)
+    }
+  }
 }
 
 // Whether a judge could still sit at a flight after the changes in `form`.
