@@ -2,14 +2,25 @@
 
 ## Open questions
 The spec leaves these open. Each has the answer that the program gives today.
+- **Should the organizer be able to bar a judge?** They can't. A judge whom they withdraw can offer
+  again, which gives back any seat that hasn't been redrawn, and the right to key in its scores.
+- **Should each judge confirm their own score?** They don't. Any one of the panel keys in everyone's.
+- **Can an organizer be removed, or their password changed?** No, so a leaked password stays good
+  until the database is edited.
 - **May a judge sit at more than one table?** Yes. The spec has no sessions or times, so the work is
   spread over the judges, and the organizer decides when each flight is poured.
 - **What if a withdrawal would take a flight below the minimum?** The entry is marked as withdrawn
   but keeps its place, and the flight can't be scored until the organizer reruns the grouping. If too
   few unjudged entries are left for a flight, the rerun is refused until the minimum is lowered.
 - **When is a flight "already judged"?** As soon as one of its entries has scores. Its entries can't
-  be withdrawn then, and it keeps its panel even if a judge leaves. To redraw it, the organizer has
-  to erase its scores.
+  be withdrawn then, and it keeps its panel even if a judge leaves, so its other entries still need a
+  score in that judge's name. To redraw it, the organizer has to erase its scores. A table that's
+  tasting but has keyed nothing in isn't judged, so a rerun may change it.
+- **What if a judge remembers a conflict once their flight has scores?** Their new offer is refused,
+  and tells them to have the organizer erase those scores. Nothing else tells the organizer.
+- **Which small categories share a table?** Neighbors in the organizer's list, even if that splits a
+  category that could have stayed whole. For flights of 6 to 8, categories of 2, 8 and 4 entries make
+  two mixed flights, where listing them as 2, 4 and 8 makes one.
 - **Who is a "ranked" judge?** One whose rank is recognized or higher, on the BJCP's ladder. Judges
   state their own rank, and any member may offer to judge, so the organizer should read the list
   before a draw.
@@ -18,7 +29,10 @@ The spec leaves these open. Each has the answer that the program gives today.
 - **How blind is judging?** A judge isn't told whose a beer is, but could guess. Bottles are numbered
   in the order of registration, so neighbors often share a brewer, and a judge knows that nobody on
   their panel entered its categories. An organizer who judges sees everything.
-- **May an organizer who has withdrawn as a judge still key in scores?** Yes, as an organizer.
+- **May an organizer who has withdrawn as a judge still key in scores?** Yes, as an organizer. The
+  categories that they listed go with their offer, and only their own entries then bar them.
+- **Should entering need the organizer's consent?** It doesn't, so someone with 20 addresses could
+  fill a competition. The organizer can only withdraw their entries one at a time.
 - **What if someone forgets their password?** The spec has no reset, so there's none.
 
 ## Rules that must always hold
@@ -38,9 +52,9 @@ The spec leaves these open. Each has the answer that the program gives today.
 
 ## Other rules
 - Every organizer may run every competition on the server.
-- A draw mixes as few categories as it can, then uses as few flights as it can, and then evens out
-  their sizes. Small categories join their neighbors in the organizer's list, unless conflicts rule
-  that out. It then searches other ways, and may rarely refuse a draw that's possible.
+- Keeping the order of the organizer's list, a draw mixes as few categories as it can, then uses as
+  few flights as it can, and then evens out their sizes. If conflicts rule that order out, it tries
+  others. It may rarely refuse a draw that's possible, when a few judges have entered many categories.
 - A refused draw changes nothing, and says whether the sizes or the judges are the cause.
 - A rerun redraws every unjudged flight, under the lowest numbers that are free, so reprint the sheets.
 - Changing `panel_size` affects only later draws. Any other change of settings is refused if the

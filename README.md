@@ -21,8 +21,9 @@ database, at http://127.0.0.1:8080:
 | `DATABASE_URL` | The Postgres database. Several copies of the server can share it |
 | `SMTP`, `SMTP_LOGIN` | The mail relay's `HOST:PORT`, and `user:password@HOST` if it needs a login |
 | `MAIL_FROM` | The address that codes are sent from |
-| `ORGANIZER_EMAIL`, `ORGANIZER_PASSWORD` | An organizer to add at startup. Start with another address to add another |
+| `ORGANIZER_EMAIL`, `ORGANIZER_PASSWORD` | An organizer to add at startup. Start with another address to add another. An address that already has an account is left as it is |
 | `HOST`, `PORT`, `HOSTS` | Where it listens, and the names that it answers to |
+| `STET_BEHIND_PROXY` | `https`, behind a proxy. Without it, all callers share one limit on codes and wrong passwords |
 
 ## A small competition
 The organizer enters the one beer here, to keep it short. The server prints Jo's code.
