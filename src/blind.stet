@@ -125,9 +125,7 @@ pub fn offering_is_blind(
       == judges.could_stay(other, number, member.id, form)
   }
 
-  prove every number: Int {
-    rules.is_judged(one, number) == rules.is_judged(other, number)
-  }
+  prove every number: Int { one.is_judged(number) == other.is_judged(number) }
 
   first = refusal_of(() => judges.register(edit one, member.id, form))
   second = refusal_of(() => judges.register(edit other, member.id, form))
