@@ -5,6 +5,7 @@ import ./competitions { Cup, new_cup, small_settings }
 import ./entries { enter }
 import ./flights { JudgingDay, flights_seen_by, judging_day, post_flights }
 import ./main { with_server }
+import ./model { Settings }
 import ./checks { two_flights }
 import ./scores { key_in }
 
@@ -22,6 +23,26 @@ pub fn new_judge(cup: Cup, name: Str, rank: Rank, take entered: List<Name> = [])
 }
 
 pub fn judges_seen_by(cup: Cup, person: Person) -> Reply { person.client.get("{cup.path}/judges") }
+
+pub fn withdraw_judge(cup: Cup, by: Person, judge: Person) -> Reply {
+  by.client.delete("{cup.path}/judges/{judge.id}")
+}
+
+pub data StoutDay { cup: Cup, ann: Person, bob: Person }
+
+// Ann, who is certified, and Bob, a novice, judge all of Pat's stouts, which are numbered from 1.
+pub fn stout_day(stouts: Int = 3) -> StoutDay {
+  cup = new_cup(Settings { ..small_settings(), categories: json.AsText(["Lager", "Stout"]) })
+  pat = signed_up("pat")
+  for _ in 0..stouts { _ = enter(cup, pat, "Stout") }
+  (ann, bob) = (new_judge(cup, "ann", :certified), new_judge(cup, "bob", :novice))
+  expect post_flights(cup).status() == 204
+  StoutDay { cup, ann, bob }
+}
+
+pub fn is_refused(reply: Reply, status: Int, code: Str) -> Bool {
+  reply.status() == status and reply.text_at("code") == code
+}
 
 test "a judge lists their rank and categories, and can change them" {
   with_server(() => {
@@ -109,6 +130,16 @@ test "a flight whose only ranked judge lowers their rank waits for a rerun" {
     expect post_flights(cup).status() == 204
     lagers = flights_seen_by(cup, cup.organizer)[0]
     expect lagers.panel[0].id == max.id and not lagers.needs_rerun
+  })
+}
+
+test "a judge whom the organizer withdrew can't come back" {
+  with_server(() => {
+    StoutDay { cup, ann, bob } = stout_day()
+    expect withdraw_judge(cup, cup.organizer, bob).status() == 204
+    expect is_refused(offer_to_judge(cup, bob, :novice), 403, "barred")
+    expect is_refused(key_in(cup, bob, 1, [(ann.id, 0), (bob.id, 0)]), 403, "not_on_panel")
+    expect flights_seen_by(cup, cup.organizer)[0].needs_rerun
   })
 }
 
