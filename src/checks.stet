@@ -13,6 +13,7 @@ pub fn hold(competition: Competition) -> Bool {
     and no_judge_has_entered_their_category(competition)
     and scores_agree(competition)
     and no_short_flight_is_judged(competition)
+    and no_barred_judge_is_active(competition)
 }
 
 pub fn keeps_judged_flights(before: Competition, after: Competition) -> Bool {
@@ -131,6 +132,12 @@ fn no_short_flight_is_judged(competition: Competition) -> Bool {
   every _, entry in competition.entries {
     not (entry.is_withdrawn and entry.flight is some(number) and competition.is_judged(number))
   }
+}
+
+fn no_barred_judge_is_active(competition: Competition) -> Bool {
+  claim result == rules.no_barred_judge_is_active(competition)
+
+  every id, judge in competition.judges { judge.is_withdrawn or not competition.bars.has(id) }
 }
 
 fn panel_of(competition: Competition, entry: Entry) -> [Text] {

@@ -1,6 +1,6 @@
 import json
 import ./competitions { small_settings }
-import ./model { Entry, Flight, Judge, Name, Rank }
+import ./model { Bar, Entry, Flight, Judge, Name, Rank }
 
 pub fn judge(rank: Rank, take entered: List<Name> = []) -> Judge {
   Judge { name: "Jo", rank, qualifications: "", entered: json.AsText(entered) }
@@ -87,6 +87,15 @@ test "a flight with a withdrawn entry can't have scores" {
   expect not holds_after(changed => {
     changed.entries[4].is_withdrawn = true
     changed.entries[5].scores = json.AsText([30, 31])
+  })
+}
+
+test "a barred member may keep a seat, but only as a judge who has withdrawn" {
+  expect holds_after(changed => changed.bars["max"] = Bar {})
+  expect not holds_after(changed => changed.bars["kim"] = Bar {})
+  expect holds_after(changed => {
+    changed.bars["kim"] = Bar {}
+    changed.judges["kim"].is_withdrawn = true
   })
 }
 

@@ -91,9 +91,13 @@ pub data Judge is Row {
 // The panel is its judges' ids.
 pub data Flight is Row { panel: json.AsText<List<Text>> }
 
+// Keeps a member from judging. It's apart from their offer, which a rerun may drop.
+pub data Bar is Row {}
+
 pub data Competition {
   settings: Settings,
   judges: Map<Text, Judge> = Map(),   // By their member's id.
+  bars: Map<Text, Bar> = Map(),       // By their member's id.
   flights: Map<Int, Flight> = Map(),  // By their table's number.
   entries: Map<Int, Entry> = Map(),   // By the number on the bottle.
 }

@@ -50,6 +50,33 @@ pub spec fn offers_are_respected(caller: Caller, before: Competition, after: Com
   }
 }
 
+// Only an organizer makes or lifts a bar. A judge whom someone else removes is barred, and a new
+// bar is always on someone else who had offered to judge.
+pub spec fn bars_are_respected(caller: Caller, before: Competition, after: Competition) -> Bool {
+  every id: Text {
+    was_removed = rules.is_active_judge(before, id) and not rules.is_active_judge(after, id)
+    if after.bars.has(id) {
+      before.bars.has(id) or (caller.is_organizer and id != caller.id and before.judges.has(id))
+    } else {
+      (caller.is_organizer or not before.bars.has(id)) and (id == caller.id or not was_removed)
+    }
+  }
+}
+
+// A barred member makes no offer, gets no new seat or beer to judge, and sets no scores except as
+// an organizer. That covers the change that lifts their bar, which so restores nothing.
+pub spec fn the_barred_stay_out(caller: Caller, before: Competition, after: Competition) -> Bool {
+  every id, _ in before.bars {
+    (not after.judges.has(id) or after.judges.get(id) == before.judges.get(id))
+      and every number, flight in after.flights {
+        if flight.panel.value.has(id) {
+          before.flights.get(number) == some(flight) and rules.stay_in(number, after, before)
+        }
+      }
+      and (id != caller.id or caller.is_organizer or rules.keeps_scores(before, after))
+  }
+}
+
 // Nobody else moves an entry to a flight, or puts a new one in any.
 pub spec fn only_organizers_arrange(
   caller: Caller,

@@ -17,6 +17,8 @@ pub fn keep(
   claim if succeeds and hold(before) { rights.entries_are_respected(caller, before, competition) }
   claim if succeeds { rights.scores_are_respected(caller, before, competition) }
   claim if succeeds { rights.offers_are_respected(caller, before, competition) }
+  claim if succeeds { rights.bars_are_respected(caller, before, competition) }
+  claim if succeeds and hold(before) { rights.the_barred_stay_out(caller, before, competition) }
   claim if succeeds { rights.only_organizers_arrange(caller, before, competition) }
 
   change(edit competition, caller)
@@ -35,6 +37,7 @@ pub spec fn hold(competition: Competition) -> Bool {
     and no_judge_has_entered_their_category(competition)
     and scores_agree(competition)
     and no_short_flight_is_judged(competition)
+    and no_barred_judge_is_active(competition)
 }
 
 pub spec fn categories_exist(competition: Competition) -> Bool {
@@ -125,6 +128,10 @@ pub spec fn no_short_flight_is_judged(competition: Competition) -> Bool {
   }
 }
 
+pub spec fn no_barred_judge_is_active(competition: Competition) -> Bool {
+  every id, _ in competition.bars { not is_active_judge(competition, id) }
+}
+
 // A flight that had been judged has the same panel and the same entries.
 pub spec fn keeps_judged_flights(before: Competition, after: Competition) -> Bool {
   every number, flight in before.flights {
@@ -141,6 +148,12 @@ pub spec fn stay_in(number: Int, from: Competition, to: Competition) -> Bool {
     if entry.flight == some(number) {
       to.entries.get(id) is some(same) and same.flight == some(number)
     }
+  }
+}
+
+pub spec fn keeps_scores(before: Competition, after: Competition) -> Bool {
+  every id, was in before.entries {
+    if after.entries.get(id) is some(now) { now.scores == was.scores }
   }
 }
 
@@ -179,9 +192,10 @@ pub spec fn changes_only_judge(judge_id: Str, before: Competition, after: Compet
 }
 
 // The withdrawn entries are gone, and nothing of the others has changed but their flights. The
-// settings are the same, and so are the judges, though one who had withdrawn may be gone.
+// settings, the bars and the judges are the same, though one who had withdrawn may be gone.
 pub spec fn changes_only_flights(before: Competition, after: Competition) -> Bool {
   after.settings == before.settings
+    and identical(after.bars, before.bars)
     and every id, _ in after.entries { before.entries.has(id) }
     and every id, entry in before.entries {
       match after.entries.get(id) {
