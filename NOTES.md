@@ -2,8 +2,6 @@
 
 ## Open questions
 The spec leaves these open. Each has the answer that the program gives today.
-- **Should the organizer be able to bar a judge?** They can't. A judge whom they withdraw can offer
-  again, which gives back any seat that hasn't been redrawn, and the right to key in its scores.
 - **Should each judge confirm their own score?** They don't. Any one of the panel keys in everyone's.
 - **Can an organizer be removed, or their password changed?** No, so a leaked password stays good
   until the database is edited.
@@ -49,6 +47,8 @@ The spec leaves these open. Each has the answer that the program gives today.
    that have been keyed in, and nobody keys in or erases any in a category that they entered.
 10. Each new panel has exactly `panel_size` judges, and none of them has withdrawn.
 11. Judging is blind: a judge is shown an entry's number and category, and not its brewer or its name.
+12. A barred member can't offer, be newly seated or key in scores as a judge, and only an organizer
+    makes or lifts a bar.
 
 ## Other rules
 - Every organizer may run every competition on the server.
@@ -61,7 +61,11 @@ The spec leaves these open. Each has the answer that the program gives today.
   categories in use, the flights or the scores wouldn't fit it.
 - An entry whose flight can spare it is removed as soon as it's withdrawn.
 - A judge's withdrawal holds up their unjudged flights until a rerun, and they can key in no more
-  scores. It isn't a ban: offering to judge again undoes it.
+  scores. Offering to judge again undoes it, unless they're barred.
+- An organizer who withdraws someone else's offer also bars them from judging that competition. The
+  bar outlasts reruns and discards, and leaves their entries and any rights as an organizer alone.
+- A bar takes up none of the places for judges. A withdrawn judge, barred or not, takes up one for as
+  long as they have a seat.
 - A seated judge may list a category that's at their flight, or take away its only ranked judge by
   lowering their rank. The flight then takes no scores until a rerun. If it has been judged, the
   change is refused until the organizer erases its scores.

@@ -78,5 +78,15 @@ pub Migrations is db.Schema {
         alter table judge add column is_withdrawn boolean not null default false
         """,
     ),
+    // An older build would let a barred member judge.
+    db.step(
+      "create_bar",
+      """
+        create table bar (
+          competition_id bigint not null references competition,
+          member_id text not null references st_member,
+          primary key (competition_id, member_id))
+        """,
+    ).block_rollback(),
   ]
 }

@@ -24,7 +24,15 @@ fn act(edit competition: Competition, step: Int, edit rng: random.Rng) {
       judges.register(edit competition, person, JudgeForm { name: "Jo", rank, entered })
     }
     11 | 12 => entries.withdraw(edit competition, organizer(), entry_id)
-    13 => judges.withdraw(edit competition, organizer(), person)
+    13 => {
+      caller = if rng.chance(0.5) {
+        organizer()
+      } else {
+        Caller { id: person, is_organizer: false }
+      }
+
+      judges.withdraw(edit competition, caller, person)
+    }
     14 | 15 => if step > 40 { rerun(edit competition) }
     16 | 17 => {
       number = error.found(competition.entries.get(entry_id)?.flight)
@@ -70,6 +78,7 @@ fn rerun(edit competition: Competition) {
     } else {
       expect Set.of(flight.panel.value).size == panel.size and panel.size == settings.panel_size
       expect not panel.any(judge => judge.is_withdrawn)
+      expect not flight.panel.value.any(id => before.bars.has(id))
     }
   }
 }

@@ -5,7 +5,7 @@ import server/db { Tx }
 import server/http { MaybeStaff }
 import server/verbs { Verbs }
 import ./accounts
-import ./model { Caller, Competition, Judge, Name, Qualifications, Rank }
+import ./model { Bar, Caller, Competition, Judge, Name, Qualifications, Rank }
 import ./rights
 import ./rules
 import ./storage
@@ -32,12 +32,13 @@ fn put_judge(user: MaybeStaff<Text>, edit tx: Tx, id: Int, form: JudgeForm) {
   })
 }
 
-// Adds a judge, or replaces what they said before. One who had withdrawn is back. An unjudged
-// flight whose panel then no longer qualifies waits for a rerun.
+// Adds a judge, or replaces what they said before. One who had withdrawn is back, unless they're
+// barred. An unjudged flight whose panel then no longer qualifies waits for a rerun.
 pub fn register(edit competition: Competition, judge_id: Str, form: JudgeForm) {
   spec before = old competition
   claim if succeeds { rules.are_kept(before, competition) }
   claim if succeeds { rules.changes_only_judge(judge_id, before, competition) }
+  claim identical(competition.bars, before.bars)
 
   // The offer is stored as it was sent. The rule on conflicts relies on its having every category.
   claim if succeeds {
@@ -50,16 +51,22 @@ pub fn register(edit competition: Competition, judge_id: Str, form: JudgeForm) {
       and every category in judge.entered.value { form.entered.has(category) }
   }
 
-  // It's accepted if there's room and the categories exist, unless it would cost them their seat at
-  // a flight that has been judged. No rule can heed what a judge wasn't allowed to say.
+  // It's accepted if they aren't barred, there's room and the categories exist, unless it would
+  // cost them their seat at a flight that has been judged. No rule can heed what a judge wasn't
+  // allowed to say.
   claim succeeds
-    == ((before.judges.size < 300 or before.judges.has(judge_id))
+    == (not before.bars.has(judge_id)
+      and (before.judges.size < 300 or before.judges.has(judge_id))
       and every category in form.entered { before.settings.categories.value.has(category) }
       and every number, flight in before.flights {
         if flight.panel.value.has(judge_id) and rules.is_judged(before, number) {
           could_stay(before, number, judge_id, form)
         }
       })
+
+  if competition.bars.has(judge_id) {
+    fail error.forbidden("you're barred from judging this competition", code: "barred")
+  }
 
   if not form.entered.all(category => competition.settings.has_category(category)) {
     fail error.bad_request("this competition has no such category", code: "unknown_category")
@@ -133,6 +140,7 @@ fn delete_judge(user: MaybeStaff<Text>, edit tx: Tx, id: Int, judge: Str) {
   })
 }
 
+// An organizer who withdraws someone else also bars them.
 pub fn withdraw(edit competition: Competition, caller: Caller, judge_id: Str) {
   spec before = old competition
   claim if succeeds { rules.are_kept(before, competition) }
@@ -143,12 +151,17 @@ pub fn withdraw(edit competition: Competition, caller: Caller, judge_id: Str) {
     judge == Judge { ..before.judges[judge_id], is_withdrawn: true }
   }
 
+  claim if succeeds {
+    competition.bars.has(judge_id) == (before.bars.has(judge_id) or judge_id != caller.id)
+  }
+
   claim succeeds == (before.judges.has(judge_id) and rights.acts_for(caller, judge_id))
 
   if not (competition.judges.has(judge_id) and caller.may_act_for(judge_id)) {
     fail error.not_found()
   }
 
+  if judge_id != caller.id { competition.bars[judge_id] = Bar {} }
   if competition.is_seated(judge_id) {
     competition.judges[judge_id].is_withdrawn = true
   } else {

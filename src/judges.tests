@@ -1,8 +1,9 @@
 import json
-import server/scenarios { Reply }
+import tasks
+import server/scenarios { Reply, kill, start }
 import ./accounts { Person, signed_up }
 import ./competitions { Cup, new_cup, small_settings }
-import ./entries { enter }
+import ./entries { enter, post_beer }
 import ./flights { JudgingDay, flights_seen_by, judging_day, post_flights }
 import ./main { with_server }
 import ./model { Settings }
@@ -75,6 +76,17 @@ test "a full competition takes no new judge, but its own can still make changes"
   register(edit competition, "judge 7", form)
 }
 
+test "a bar takes none of the places for judges, and is the first reason for a refusal" {
+  var competition = Competition { settings: small_settings() }
+  form = JudgeForm { name: "Jo", rank: :novice, entered: [] }
+  for n in 0..300 { register(edit competition, "judge {n}", form) }
+  withdraw(edit competition, Caller { id: "organizer", is_organizer: true }, "judge 7")
+  register(edit competition, "jo", form)
+
+  mead = JudgeForm { ..form, entered: ["Mead"] }
+  expect register(edit competition, "judge 7", mead) fails error.Error { code: "barred", .. }
+}
+
 test "a judge at a judged flight can't list its category, or leave it with no ranked judge" {
   var competition = two_flights()
   competition.entries[1].scores = json.AsText([30, 31])
@@ -140,6 +152,55 @@ test "a judge whom the organizer withdrew can't come back" {
     expect is_refused(offer_to_judge(cup, bob, :novice), 403, "barred")
     expect is_refused(key_in(cup, bob, 1, [(ann.id, 0), (bob.id, 0)]), 403, "not_on_panel")
     expect flights_seen_by(cup, cup.organizer)[0].needs_rerun
+  })
+}
+
+test "a bar outlasts a rerun, a discard and a restart, and is on judging one competition" {
+  with_server(() => {
+    StoutDay { cup, ann, bob } = stout_day()
+    expect withdraw_judge(cup, cup.organizer, bob).status() == 204
+    cy = new_judge(cup, "cy", :novice)
+    expect post_flights(cup).status() == 204
+    expect flights_seen_by(cup, cup.organizer)[0].panel.map(seat => seat.id) == [ann.id, cy.id]
+    expect not judges_seen_by(cup, cup.organizer).json_at("items").contains(bob.id)
+
+    expect cup.organizer.client.delete("{cup.path}/flights").status() == 204
+    kill()
+    start([])
+    expect is_refused(offer_to_judge(cup, bob, :novice), 403, "barred")
+    expect post_beer(cup, bob, "Lager").status() == 201
+    expect offer_to_judge(new_cup(), bob, :novice).status() == 204
+  })
+}
+
+test "withdrawing one's own offer bars nobody, and doesn't head off a bar" {
+  with_server(() => {
+    StoutDay { cup, bob, .. } = stout_day()
+    expect withdraw_judge(cup, bob, bob).status() == 204
+    expect offer_to_judge(cup, bob, :novice).status() == 204
+    expect withdraw_judge(cup, bob, bob).status() == 204
+    expect withdraw_judge(cup, cup.organizer, bob).status() == 204
+    expect is_refused(offer_to_judge(cup, bob, :novice), 403, "barred")
+
+    expect offer_to_judge(cup, cup.organizer, :novice).status() == 204
+    expect withdraw_judge(cup, cup.organizer, cup.organizer).status() == 204
+    expect offer_to_judge(cup, cup.organizer, :novice).status() == 204
+  })
+}
+
+test "an offer that races the organizer's withdrawal doesn't get past the bar" {
+  set_time_limit(120s)
+  with_server(() => {
+    cup = new_cup()
+    bob = new_judge(cup, "bob", :novice)
+    statuses = simulate(only: [], () => tasks.map_index(2, task => {
+      if task == 0 { return withdraw_judge(cup, cup.organizer, bob).status() }
+      offer_to_judge(cup, bob, :master).status()
+    }))
+
+    expect statuses == [204, 204] or statuses == [204, 403]
+    expect judges_seen_by(cup, cup.organizer).int_at("items.size") == 0
+    expect is_refused(offer_to_judge(cup, bob, :novice), 403, "barred")
   })
 }
 

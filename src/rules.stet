@@ -185,10 +185,14 @@ pub spec fn changes_only_scores(entry_id: Int, before: Competition, after: Compe
     and now == Entry { ..was, scores: now.scores }
 }
 
+// Nothing changes but one member's offer and bar.
 pub spec fn changes_only_judge(judge_id: Str, before: Competition, after: Competition) -> Bool {
-  identical(after, Competition { ..before, judges: after.judges }) and every id: Text {
-    id == judge_id or after.judges.get(id) == before.judges.get(id)
-  }
+  identical(after, Competition { ..before, judges: after.judges, bars: after.bars })
+    and every id: Text {
+      id == judge_id
+        or (after.judges.get(id) == before.judges.get(id)
+          and after.bars.has(id) == before.bars.has(id))
+    }
 }
 
 // The withdrawn entries are gone, and nothing of the others has changed but their flights. The

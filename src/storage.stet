@@ -7,7 +7,7 @@ import server/db_group
 import server/members_sql
 import server/row
 import ./checks
-import ./model { Caller, Competition, Entry, Flight, Judge, Settings }
+import ./model { Bar, Caller, Competition, Entry, Flight, Judge, Settings }
 import ./rules
 
 pub data Listed is Json, Row { id: Int, name: Text }
@@ -42,6 +42,10 @@ pub fn load(edit tx: Tx, id: Int) -> Competition {
     "select * from judge where competition_id = {id} order by name, member_id"
   ) {
     competition.judges[found.member_id] = found.judge
+  }
+
+  for member_id in tx.all<Text>("select member_id from bar where competition_id = {id}") {
+    competition.bars[member_id] = Bar {}
   }
 
   for found in tx.all<FlightRow>(
@@ -91,6 +95,7 @@ pub fn update(
 fn tables(edit competition: Competition, edit group: db_group.Tables) {
   group.required_row("competition (id)", edit competition.settings)
   group.rows_by_text("judge (competition_id, member_id)", edit competition.judges)
+  group.rows_by_text("bar (competition_id, member_id)", edit competition.bars)
   group.rows("flight (competition_id, number)", edit competition.flights)
   group.rows("entry (competition_id, id)", edit competition.entries)
 }
