@@ -63,8 +63,9 @@ A change to a competition may have an `Idempotency-Key` header, so that a retry 
 | `GET …/entries` | Members | Lists their own entries and scores, or everyone's for an organizer |
 | `DELETE …/entries/:entry` | Its entrant, organizer | Withdraws an entry |
 | `PUT …/judges/me` | Members | Offers to judge, with `name`, `rank`, `entered` categories and optional `qualifications` |
-| `GET …/judges` | Members | Shows their own offer, or everyone's for an organizer |
-| `DELETE …/judges/:judge` | That judge, organizer | Withdraws a judge, by their id or `me` |
+| `GET …/judges` | Members | Shows their own offer in `items` and their own bar in `barred`, or everyone's for an organizer |
+| `DELETE …/judges/:judge` | That judge, organizer | Withdraws a judge, by their id or `me`. An organizer who withdraws someone else also bars them, and their offers then get 403 `barred` |
+| `DELETE …/bars/:judge` | Organizer | Lifts a bar, by the judge's id. They then have to offer again |
 | `POST …/flights` | Organizer | Draws the flights, or redraws those that haven't been judged |
 | `DELETE …/flights` | Organizer | Discards the flights if none has been judged, which opens entries again |
 | `GET …/flights` | Members | Lists the flights that they judge, or all for an organizer |

@@ -12,7 +12,7 @@ fn act(edit competition: Competition, step: Int, edit rng: random.Rng) {
   person: Text = "person {rng.below(12)}"
   category = competition.settings.categories.value[rng.below(4)]
   entry_id = rng.choice(competition.entries.keys()) else 0
-  match rng.below(20) {
+  match rng.below(21) {
     0..=6 => entries.register(edit competition, person, step, NewEntry {
       brewer: "A",
       beer: "B",
@@ -43,6 +43,7 @@ fn act(edit competition: Competition, step: Int, edit rng: random.Rng) {
       expect not panel.any(judge => judge.entered.value.has(competition.entries[entry_id].category))
     }
     18 => scores.erase(edit competition, "organizer", entry_id)
+    19 => judges.lift_bar(edit competition, person)
     else => discard(edit competition)
   }
 }

@@ -1,8 +1,8 @@
-// Signing up to judge, and withdrawing.
+// Signing up to judge, withdrawing, and being barred.
 import error
 import json { Json }
 import server/db { Tx }
-import server/http { MaybeStaff }
+import server/http { MaybeStaff, Staff }
 import server/verbs { Verbs }
 import ./accounts
 import ./model { Bar, Caller, Competition, Judge, Name, Qualifications, Rank }
@@ -16,6 +16,7 @@ pub fn add_routes(edit router: http.Router<Text>) {
   router.change("PUT /competitions/:id/judges/me", put_judge)
   router.query("GET /competitions/:id/judges", list_judges)
   router.change("DELETE /competitions/:id/judges/:judge", delete_judge)
+  router.change("DELETE /competitions/:id/bars/:judge", delete_bar)
 }
 
 // `entered` has no default, so that a judge can't forget to say.
@@ -169,6 +170,25 @@ pub fn withdraw(edit competition: Competition, caller: Caller, judge_id: Str) {
   }
 }
 
+fn delete_bar(staff: Staff<Text>, edit tx: Tx, id: Int, judge: Str) {
+  _ = storage.update(edit tx, id, accounts.organizer(staff), (competition, caller) => {
+    caller.check_organizer()
+    lift_bar(edit competition, judge)
+  })
+}
+
+// This restores nothing, so the judge has to offer again.
+pub fn lift_bar(edit competition: Competition, judge_id: Str) {
+  spec before = old competition
+  claim if succeeds { rules.are_kept(before, competition) }
+  claim if succeeds { rules.changes_only_judge(judge_id, before, competition) }
+  claim identical(competition.judges, before.judges)
+  claim not competition.bars.has(judge_id)
+  claim succeeds == before.bars.has(judge_id)
+
+  _ = error.found(competition.bars.swap_remove(judge_id))
+}
+
 pub data JudgeView {
   id: Text,
   email: Text,
@@ -179,14 +199,15 @@ pub data JudgeView {
   is_withdrawn: Bool,
 }
 
-pub data JudgeList is Json { items: List<JudgeView> }
+pub data BarView { id: Text, email: Text }
+pub data JudgeList is Json { items: List<JudgeView>, barred: List<BarView> }
 
 fn list_judges(user: MaybeStaff<Text>, edit tx: Tx, id: Int) -> JudgeList {
   competition = storage.load(edit tx, id)
   seen_by(accounts.caller(user), competition, storage.addresses(edit tx, id))
 }
 
-// The organizer sees every judge, and a judge only themselves.
+// The organizer sees every judge and everyone who's barred, and a member only themselves.
 pub fn seen_by(caller: Caller, competition: Competition, addresses: Map<Text, Text>) -> JudgeList {
   var items = List<JudgeView>()
   for judge_id, judge in competition.judges {
@@ -202,5 +223,6 @@ pub fn seen_by(caller: Caller, competition: Competition, addresses: Map<Text, Te
     })
   }
 
-  JudgeList { items }
+  barred_ids = competition.bars.keys().filter(id => caller.may_act_for(id)).sorted()
+  JudgeList { items, barred: barred_ids.map(id => BarView { id, email: addresses[id] }) }
 }

@@ -29,6 +29,14 @@ pub fn withdraw_judge(cup: Cup, by: Person, judge: Person) -> Reply {
   by.client.delete("{cup.path}/judges/{judge.id}")
 }
 
+fn barred_seen_by(cup: Cup, person: Person) -> List<(Text, Text)> {
+  json.decode<JudgeList>(judges_seen_by(cup, person).body).barred.map(bar => (bar.id, bar.email))
+}
+
+fn delete_bar_as(cup: Cup, by: Person, judge: Person) -> Reply {
+  by.client.delete("{cup.path}/bars/{judge.id}")
+}
+
 pub data StoutDay { cup: Cup, ann: Person, bob: Person }
 
 // Ann, who is certified, and Bob, a novice, judge all of Pat's stouts, which are numbered from 1.
@@ -152,6 +160,10 @@ test "a judge whom the organizer withdrew can't come back" {
     expect is_refused(offer_to_judge(cup, bob, :novice), 403, "barred")
     expect is_refused(key_in(cup, bob, 1, [(ann.id, 0), (bob.id, 0)]), 403, "not_on_panel")
     expect flights_seen_by(cup, cup.organizer)[0].needs_rerun
+
+    expect barred_seen_by(cup, cup.organizer) == [(bob.id, "bob@example.com")]
+    expect barred_seen_by(cup, bob) == [(bob.id, "bob@example.com")]
+    expect judges_seen_by(cup, ann).json_at("barred") == "[]"
   })
 }
 
@@ -163,6 +175,7 @@ test "a bar outlasts a rerun, a discard and a restart, and is on judging one com
     expect post_flights(cup).status() == 204
     expect flights_seen_by(cup, cup.organizer)[0].panel.map(seat => seat.id) == [ann.id, cy.id]
     expect not judges_seen_by(cup, cup.organizer).json_at("items").contains(bob.id)
+    expect barred_seen_by(cup, cup.organizer) == [(bob.id, "bob@example.com")]
 
     expect cup.organizer.client.delete("{cup.path}/flights").status() == 204
     kill()
@@ -186,6 +199,33 @@ test "withdrawing one's own offer bars nobody, and doesn't head off a bar" {
     expect withdraw_judge(cup, cup.organizer, cup.organizer).status() == 204
     expect offer_to_judge(cup, cup.organizer, :novice).status() == 204
   })
+}
+
+test "only an organizer lifts a bar, and the judge then has to offer again" {
+  with_server(() => {
+    StoutDay { cup, ann, bob } = stout_day()
+    expect withdraw_judge(cup, cup.organizer, bob).status() == 204
+    for member in [bob, ann] { expect delete_bar_as(cup, member, bob).status() == 403 }
+    expect delete_bar_as(new_cup(), cup.organizer, bob).status() == 404
+    expect delete_bar_as(cup, cup.organizer, bob).status() == 204
+    expect delete_bar_as(cup, cup.organizer, bob).status() == 404
+    expect barred_seen_by(cup, cup.organizer).is_empty()
+    expect judges_seen_by(cup, bob).json_at("items.0.is_withdrawn") == "true"
+    expect flights_seen_by(cup, cup.organizer)[0].needs_rerun
+
+    expect offer_to_judge(cup, bob, :novice).status() == 204
+    expect not flights_seen_by(cup, cup.organizer)[0].needs_rerun
+    expect key_in(cup, bob, 1, [(ann.id, 38), (bob.id, 35)]).int_at("score") == 37
+  })
+}
+
+test "the barred are listed in the order of their ids" {
+  var competition = Competition { settings: small_settings() }
+  addresses: Map<Text, Text> =
+    Map.of_pairs([("m2", "a@example.com"), ("m3", "b@example.com"), ("m1", "c@example.com")])
+  for id, _ in addresses { competition.bars[id] = Bar {} }
+  seen = seen_by(Caller { id: "organizer", is_organizer: true }, competition, addresses)
+  expect seen.barred.map(bar => bar.id) == ["m1", "m2", "m3"]
 }
 
 test "an offer that races the organizer's withdrawal doesn't get past the bar" {

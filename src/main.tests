@@ -8,7 +8,7 @@ import ./accounts { signed_up }
 import ./competitions { new_cup, small_settings }
 import ./entries { post_beer }
 import ./flights { post_flights }
-import ./judges { JudgeForm }
+import ./judges { JudgeForm, new_judge, withdraw_judge }
 import ./model { Name, Rank, Settings }
 import ./scores { key_in }
 
@@ -47,6 +47,9 @@ fn set_up_customer(name: Str) -> Customer {
   expect post_flights(cup).status() == 204
   expect key_in(cup, judge, ids[0], [(judge.id, 30)]).status() == 200
   expect brewer.client.delete("{cup.path}/entries/{ids[4]}").status() == 204
+
+  barred = new_judge(cup, "{name}-barred", :novice)
+  expect withdraw_judge(cup, cup.organizer, barred).status() == 204
   Customer {
     people: [brewer.client, judge.client],
     staff: [cup.organizer.client],
@@ -56,6 +59,7 @@ fn set_up_customer(name: Str) -> Customer {
       "POST /competitions/:id/flights",
       "DELETE /competitions/:id/flights",
       "DELETE /competitions/:id/entries/:entry/scores",
+      "DELETE /competitions/:id/bars/:judge",
       "/competitions/:id/flights.csv",
       "/competitions/:id/results.csv",
     ],

@@ -79,6 +79,21 @@ test "an organizer has no hand in the scores of a category that they entered" {
   expect erase(edit competition, "ann", 2) fails error.Error { code: "own_category", .. }
 }
 
+test "a barred judge who is an organizer still keys in scores as one" {
+  var competition = two_flights()
+  competition.entries[1].scores = json.AsText([30, 31])
+  judges.withdraw(edit competition, Caller { id: "boss", is_organizer: true }, "kim")
+  sheet = sheet_of([("jo", 40), ("kim", 41)])
+  expect record(
+    edit competition,
+    Caller { id: "kim", is_organizer: false },
+    2,
+    sheet,
+  ) fails error.Error { code: "not_on_panel", .. }
+  record(edit competition, Caller { id: "kim", is_organizer: true }, 2, sheet)
+  expect competition.entries[2].score() == 41
+}
+
 fn score_of(take points: List<Points>) -> Int? {
   Entry { ..entry("ann", "IPA"), scores: json.AsText(points) }.score()
 }

@@ -67,7 +67,8 @@ pub fn addresses(edit tx: Tx, id: Int) -> Map<Text, Text> {
     select member.id, member.name from {members_sql.member_names()} member
     where member.id in (
       select member_id from entry where competition_id = {id}
-      union select member_id from judge where competition_id = {id})
+      union select member_id from judge where competition_id = {id}
+      union select member_id from bar where competition_id = {id})
     """)
 
   Map.of(found, member => (member.id, member.name))
