@@ -4,7 +4,7 @@ import ./accounts { Person, signed_up }
 import ./competitions { Cup, new_cup, small_settings }
 import ./entries { enter, entries_seen_by }
 import ./flights { JudgingDay, flights_seen_by, judging_day, post_flights }
-import ./judges { new_judge }
+import ./judges { StoutDay, is_refused, judges_seen_by, new_judge, offer_to_judge, stout_day }
 import ./main { with_server }
 import ./model { Entry, Settings }
 import ./checks { entry, two_flights }
@@ -92,6 +92,25 @@ test "a barred judge who is an organizer still keys in scores as one" {
   ) fails error.Error { code: "not_on_panel", .. }
   record(edit competition, Caller { id: "kim", is_organizer: true }, 2, sheet)
   expect competition.entries[2].score() == 41
+}
+
+test "a judge who lists a category once its flight has scores stops that flight" {
+  with_server(() => {
+    StoutDay { cup, ann, bob } = stout_day()
+    expect key_in(cup, ann, 1, [(ann.id, 38), (bob.id, 36)]).int_at("score") == 37
+    expect offer_to_judge(cup, bob, :novice, ["Stout"]).status() == 204
+    expect judges_seen_by(cup, cup.organizer).json_at("items.1.entered") == `["Stout"]`
+
+    high: List<(Text, Points)> = [(ann.id, 45), (bob.id, 45)]
+    expect is_refused(key_in(cup, bob, 2, high), 403, "own_category")
+    for typist in [ann, cup.organizer] {
+      expect is_refused(key_in(cup, typist, 2, high), 409, "disputed")
+    }
+
+    expect is_refused(key_in(cup, cup.organizer, 1, high), 409, "disputed")
+    stouts = flights_seen_by(cup, cup.organizer)[0]
+    expect stouts.entries.map(bottle => bottle.score) == [some(37), none, none]
+  })
 }
 
 fn score_of(take points: List<Points>) -> Int? {
