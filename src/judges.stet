@@ -52,18 +52,12 @@ pub fn register(edit competition: Competition, judge_id: Str, form: JudgeForm) {
       and every category in judge.entered.value { form.entered.has(category) }
   }
 
-  // It's accepted if they aren't barred, there's room and the categories exist, unless it would
-  // cost them their seat at a flight that has been judged. No rule can heed what a judge wasn't
-  // allowed to say.
+  // It's accepted if they aren't barred, there's room and the categories exist, whatever it means
+  // for their flights. No rule can heed what a judge wasn't allowed to say.
   claim succeeds
     == (not before.bars.has(judge_id)
       and (before.judges.size < 300 or before.judges.has(judge_id))
-      and every category in form.entered { before.settings.categories.value.has(category) }
-      and every number, flight in before.flights {
-        if flight.panel.value.has(judge_id) and rules.is_judged(before, number) {
-          could_stay(before, number, judge_id, form)
-        }
-      })
+      and every category in form.entered { before.settings.categories.value.has(category) })
 
   if competition.bars.has(judge_id) {
     fail error.forbidden("you're barred from judging this competition", code: "barred")

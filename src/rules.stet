@@ -14,6 +14,8 @@ pub fn keep(
   claim if succeeds { are_kept(before, competition) }
   claim if succeeds and hold(before) { new_panels_are_full(before, competition) }
   claim if succeeds and hold(before) { new_placements_qualify(before, competition) }
+  claim if succeeds and hold(before) { new_scores_qualify(before, competition) }
+  claim if succeeds { offers_leave_scores(before, competition) }
   claim if succeeds and hold(before) { rights.entries_are_respected(caller, before, competition) }
   claim if succeeds { rights.scores_are_respected(caller, before, competition) }
   claim if succeeds { rights.offers_are_respected(caller, before, competition) }
@@ -169,6 +171,22 @@ pub spec fn new_placements_qualify(before: Competition, after: Competition) -> B
     panel_qualifies(after, number)
       or (before.flights.get(number) == some(flight) and stay_in(number, after, before))
   }
+}
+
+// Scores are keyed in or corrected only at a flight whose panel qualifies at that moment.
+pub spec fn new_scores_qualify(before: Competition, after: Competition) -> Bool {
+  every id, now in after.entries {
+    now.scores.value.is_empty()
+      or (before.entries.get(id) is some(was) and was.scores == now.scores)
+      or (now.flight is some(number)
+        and panel_qualifies(before, number)
+        and panel_qualifies(after, number))
+  }
+}
+
+// Nothing that a judge says about themselves changes a score.
+pub spec fn offers_leave_scores(before: Competition, after: Competition) -> Bool {
+  identical(after.judges, before.judges) or keeps_scores(before, after)
 }
 
 // Every other entry is as it was, with its scores, and so is the rest of the competition.
