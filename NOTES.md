@@ -14,8 +14,6 @@ The spec leaves these open. Each has the answer that the program gives today.
   be withdrawn then, and it keeps its panel even if a judge leaves, so its other entries still need a
   score in that judge's name. To redraw it, the organizer has to erase its scores. A table that's
   tasting but has keyed nothing in isn't judged, so a rerun may change it.
-- **What if a judge remembers a conflict once their flight has scores?** Their new offer is refused,
-  and tells them to have the organizer erase those scores. Nothing else tells the organizer.
 - **Which small categories share a table?** Neighbors in the organizer's list, even if that splits a
   category that could have stayed whole. For flights of 6 to 8, categories of 2, 8 and 4 entries make
   two mixed flights, where listing them as 2, 4 and 8 makes one.
@@ -38,8 +36,9 @@ The spec leaves these open. Each has the answer that the program gives today.
    the server's settings, and counts as confirmed.
 2. Once there are flights, every entry is in exactly one.
 3. Every flight holds between the minimum and the maximum number of entries.
-4. No flight is drawn or scored without a ranked judge on its panel.
-5. No judge is placed at, or scores, a flight with a category that they listed or have an entry in.
+4. No flight is drawn, and no scores are keyed in or corrected at it, unless at that moment one of its
+   panel is ranked and none of them lists one of its categories.
+5. No judge sits at a flight with a category that they have an entry in.
 6. An entry's score is the rounded mean of its whole panel's scores, which are within the spread.
 7. A flight that has been judged keeps its entries and its panel, and a rerun keeps its scores.
 8. An entry stays as it was registered until its entrant or an organizer withdraws it.
@@ -49,6 +48,7 @@ The spec leaves these open. Each has the answer that the program gives today.
 11. Judging is blind: a judge is shown an entry's number and category, and not its brewer or its name.
 12. A barred member can't offer, be newly seated or key in scores as a judge, and only an organizer
     makes or lifts a bar.
+13. Nothing that a judge says about themselves changes a recorded score.
 
 ## Other rules
 - Every organizer may run every competition on the server.
@@ -67,8 +67,11 @@ The spec leaves these open. Each has the answer that the program gives today.
 - A bar takes up none of the places for judges. A withdrawn judge, barred or not, takes up one for as
   long as they have a seat.
 - A seated judge may list a category that's at their flight, or take away its only ranked judge by
-  lowering their rank. The flight then takes no scores until a rerun. If it has been judged, the
-  change is refused until the organizer erases its scores.
+  lowering their rank. If the flight has no scores, it then takes none until a rerun.
+- If it has scores, it's disputed, and judges who have withdrawn still count for that. It takes no
+  scores from anyone, but keeps those that it has, and its entries keep their places. The dispute ends
+  when a corrected offer makes the panel qualify, or when the last of its scores is erased, and in
+  that case it waits for a rerun.
 - Points are whole numbers from 0 to 100.
 - Places are by recorded score within each category, and equal scores share a place.
 - A competition has at most 200 categories, 300 judges and 2,000 entries, with 100 for each entrant.

@@ -120,13 +120,6 @@ pub fn offering_is_blind(
   proved require not member.is_organizer and are_loaded_alike(member.id, one, other)
   claim result
 
-  prove every number: Int {
-    judges.could_stay(one, number, member.id, form)
-      == judges.could_stay(other, number, member.id, form)
-  }
-
-  prove every number: Int { one.is_judged(number) == other.is_judged(number) }
-
   first = refusal_of(() => judges.register(edit one, member.id, form))
   second = refusal_of(() => judges.register(edit other, member.id, form))
   prove if first is none and second is none {
@@ -167,6 +160,10 @@ pub fn keying_in_is_blind(
 
   prove every number: Int {
     rules.awaits_rerun(one, number) == rules.awaits_rerun(other, number)
+  }
+
+  prove every number: Int {
+    rules.is_disputed(one, number) == rules.is_disputed(other, number)
   }
 
   first = refusal_of(() => scores.record(edit one, member, id, sheet))

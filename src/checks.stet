@@ -9,7 +9,6 @@ pub fn hold(competition: Competition) -> Bool {
     and entries_are_placed(competition)
     and sizes_fit(competition)
     and panels_are_sound(competition)
-    and judged_panels_qualify(competition)
     and no_judge_has_entered_their_category(competition)
     and scores_agree(competition)
     and no_short_flight_is_judged(competition)
@@ -42,6 +41,18 @@ pub fn unjudged_panels_are_ready(competition: Competition) -> Bool {
     is_full = panel.size == competition.settings.panel_size
       and panel.all(id => competition.judges.get(id) is some(judge) and not judge.is_withdrawn)
     (is_full and competition.panel_qualifies(number)) or competition.is_judged(number)
+  }
+}
+
+pub fn new_scores_qualify(before: Competition, after: Competition) -> Bool {
+  claim result == rules.new_scores_qualify(before, after)
+
+  every id, now in after.entries {
+    not now.is_scored()
+      or (before.entries.get(id) is some(was) and was.scores == now.scores)
+      or (now.flight is some(number)
+        and before.panel_qualifies(number)
+        and after.panel_qualifies(number))
   }
 }
 
@@ -82,14 +93,6 @@ fn panels_are_sound(competition: Competition) -> Bool {
     panel = flight.panel.value
     not panel.is_empty()
       and panel.all(id => competition.judges.has(id) and panel.count(other => other == id) == 1)
-  }
-}
-
-fn judged_panels_qualify(competition: Competition) -> Bool {
-  claim result == rules.judged_panels_qualify(competition)
-
-  every number, _ in competition.flights {
-    not competition.is_judged(number) or competition.panel_qualifies(number)
   }
 }
 

@@ -58,7 +58,7 @@ test "a panel is one or more different judges" {
   expect not holds_after(changed => changed.flights[1] = flight(["jo", "nobody"]))
 }
 
-test "a panel with no ranked judge, or one who listed its category, can't be drawn or have scores" {
+test "a panel with no ranked judge, or one who listed its category, can't be drawn or take scores" {
   var competition = two_flights()
   match each(0..2) {
     0 => competition.judges["jo"].rank = :apprentice
@@ -67,8 +67,16 @@ test "a panel with no ranked judge, or one who listed its category, can't be dra
 
   expect hold(competition) and competition.needs_rerun(1)
   expect not unjudged_panels_are_ready(competition)
-  competition.entries[1].scores = json.AsText([30, 31])
-  expect not hold(competition)
+  var scored = copy competition
+  scored.entries[1].scores = json.AsText([30, 31])
+  expect not new_scores_qualify(competition, scored)
+
+  // Scores that were there already may stay or be erased, but not corrected.
+  expect hold(scored) and scored.is_disputed(1) and not scored.needs_rerun(1)
+  expect new_scores_qualify(scored, scored) and new_scores_qualify(scored, competition)
+  var corrected = copy scored
+  corrected.entries[1].scores = json.AsText([31, 31])
+  expect not new_scores_qualify(scored, corrected)
 }
 
 test "a judge can't sit with a category that they entered at any flight" {

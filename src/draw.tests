@@ -21,7 +21,14 @@ fn act(edit competition: Competition, step: Int, edit rng: random.Rng) {
     7..=10 => {
       entered: List<Name> = if rng.chance(0.5) { [category] } else { [] }
       rank = Rank.all[rng.below(4)]
-      judges.register(edit competition, person, JudgeForm { name: "Jo", rank, entered })
+      judges.register(edit competition, person, JudgeForm {
+        name: "Jo",
+        rank,
+        entered,
+      }) catch refusal {
+        expect refusal.code == "barred" and competition.bars.has(person)
+        fail refusal
+      }
     }
     11 | 12 => entries.withdraw(edit competition, organizer(), entry_id)
     13 => {
@@ -37,10 +44,13 @@ fn act(edit competition: Competition, step: Int, edit rng: random.Rng) {
     16 | 17 => {
       number = error.found(competition.entries.get(entry_id)?.flight)
       points = competition.flights[number].panel.value.map(id => (id, Points(rng.between(25, 35))))
-      scores.record(edit competition, organizer(), entry_id, sheet_of(points))
-      panel = points.map(((id, _)) => competition.judges[id])
-      expect panel.any(judge => judge.rank is not (:novice | :apprentice))
-      expect not panel.any(judge => judge.entered.value.has(competition.entries[entry_id].category))
+      is_fit = is_fit_to_judge(competition, number)
+      scores.record(edit competition, organizer(), entry_id, sheet_of(points)) catch refusal {
+        expect (refusal.code == "disputed") == (was_judged(competition, number) and not is_fit)
+        fail refusal
+      }
+
+      expect is_fit
     }
     18 => scores.erase(edit competition, "organizer", entry_id)
     19 => judges.lift_bar(edit competition, person)
@@ -64,10 +74,8 @@ fn rerun(edit competition: Competition) {
     ids = ids_in(competition, number)
     panel = flight.panel.value.map(id => competition.judges[id])
     expect settings.min_flight <= ids.size <= settings.max_flight
-    expect panel.any(judge => judge.rank is not (:novice | :apprentice))
     for id in ids {
       category = competition.entries[id].category
-      expect not panel.any(judge => judge.entered.value.has(category))
       for _, own in staying {
         expect own.category != category or not flight.panel.value.has(own.member_id)
       }
@@ -76,8 +84,10 @@ fn rerun(edit competition: Competition) {
     if was_judged(before, number) {
       expect flight == before.flights[number] and ids == ids_in(before, number)
       expect ids.all(id => competition.entries[id] == before.entries[id])
+      expect panel == flight.panel.value.map(id => before.judges[id])
     } else {
       expect Set.of(flight.panel.value).size == panel.size and panel.size == settings.panel_size
+      expect is_fit_to_judge(competition, number)
       expect not panel.any(judge => judge.is_withdrawn)
       expect not flight.panel.value.any(id => before.bars.has(id))
     }
@@ -120,6 +130,13 @@ fn has_panel(competition: Competition, categories: [Name]) -> Bool {
     and free.any((_, judge) => judge.rank is not (:novice | :apprentice))
 }
 
+fn is_fit_to_judge(competition: Competition, number: Int) -> Bool {
+  panel = competition.flights[number].panel.value.map(id => competition.judges[id])
+  categories = ids_in(competition, number).map(id => competition.entries[id].category)
+  panel.any(judge => judge.rank is not (:novice | :apprentice))
+    and not panel.any(judge => judge.entered.value.any(listed => categories.has(listed)))
+}
+
 fn was_judged(competition: Competition, number: Int) -> Bool {
   ids_in(competition, number).any(id => competition.entries[id].score() is not none)
 }
@@ -130,7 +147,7 @@ fn ids_in(competition: Competition, number: Int) -> List<Int> {
 
 test "the rules hold through whole competitions of random acts" {
   set_time_limit(120s)
-  var reruns_while_judging = 0
+  var reruns_while_judging = 0, reruns_while_disputed = 0
   for seed in 0..300 {
     var rng = random.new(u64(seed)), competition = Competition { settings: small_settings() }
     for step in 1..150 {
@@ -138,12 +155,17 @@ test "the rules hold through whole competitions of random acts" {
       act(edit next, step, edit rng) catch _ { continue }  // A refusal is rolled back.
       expect checks.hold(next) and checks.keeps_judged_flights(competition, next)
       is_judging = next.entries.any((_, entry) => entry.is_scored())
-      if is_judging and next.flights != competition.flights { reruns_while_judging += 1 }
+      if is_judging and next.flights != competition.flights {
+        reruns_while_judging += 1
+        if next.flights.any((number, _) => next.is_disputed(number)) { reruns_while_disputed += 1 }
+      }
+
       competition = next
     }
   }
 
   expect reruns_while_judging > 100
+  expect reruns_while_disputed > 20
 }
 
 // The categories come in another order, and one may be missing.

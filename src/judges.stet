@@ -34,7 +34,8 @@ fn put_judge(user: MaybeStaff<Text>, edit tx: Tx, id: Int, form: JudgeForm) {
 }
 
 // Adds a judge, or replaces what they said before. One who had withdrawn is back, unless they're
-// barred. An unjudged flight whose panel then no longer qualifies waits for a rerun.
+// barred. A flight whose panel then no longer qualifies is disputed if it has scores, and otherwise
+// waits for a rerun.
 pub fn register(edit competition: Competition, judge_id: Str, form: JudgeForm) {
   spec before = old competition
   claim if succeeds { rules.are_kept(before, competition) }
@@ -71,17 +72,6 @@ pub fn register(edit competition: Competition, judge_id: Str, form: JudgeForm) {
     fail error.conflict("a competition takes {max_judges} judges at most", code: "full")
   }
 
-  for number, flight in competition.flights {
-    if flight.panel.value.has(judge_id)
-        and competition.is_judged(number)
-        and not keeps_seat(competition, number, judge_id, form) {
-      fail error.conflict(
-        "that wouldn't let you sit at flight {number}, so ask the organizer to erase its scores first",
-        code: "seated",
-      )
-    }
-  }
-
   competition.judges[judge_id] = Judge {
     name: form.name,
     rank: form.rank,
@@ -90,42 +80,6 @@ pub fn register(edit competition: Competition, judge_id: Str, form: JudgeForm) {
       competition.settings.categories.value.filter(category => form.entered.has(category))
     ),
   }
-
-  prove every number, _ in before.flights {
-    if rules.is_judged(before, number) and rules.panel_qualifies(before, number) {
-      rules.panel_qualifies(competition, number)
-    }
-  }
-}
-
-// Whether a judge could still sit at a flight after the changes in `form`.
-pub spec fn could_stay(
-  competition: Competition,
-  number: Int,
-  judge_id: Str,
-  form: JudgeForm,
-) -> Bool {
-  every _, entry in competition.entries {
-    if entry.flight == some(number) { not form.entered.has(entry.category) }
-  }
-    and (form.rank.is_ranked
-      or (competition.flights.get(number) is some(flight) and any id in flight.panel.value {
-        id != judge_id and competition.judges.get(id) is some(judge) and judge.rank.is_ranked
-      }))
-}
-
-fn keeps_seat(competition: Competition, number: Int, judge_id: Str, form: JudgeForm) -> Bool {
-  claim result == could_stay(competition, number, judge_id, form)
-
-  has_conflict = any _, entry in competition.entries {
-    entry.flight == some(number) and form.entered.has(entry.category)
-  }
-
-  has_other_ranked = competition.flights[number].panel.value.any(id => {
-    id != judge_id and competition.judges[id].rank.is_ranked
-  })
-
-  not has_conflict and (form.rank.is_ranked or has_other_ranked)
 }
 
 fn delete_judge(user: MaybeStaff<Text>, edit tx: Tx, id: Int, judge: Str) {

@@ -95,23 +95,23 @@ test "a bar takes none of the places for judges, and is the first reason for a r
   expect register(edit competition, "judge 7", mead) fails error.Error { code: "barred", .. }
 }
 
-test "a judge at a judged flight can't list its category, or leave it with no ranked judge" {
+test "a judge disputes a judged flight by listing its category, or leaving it with no ranked judge" {
   var competition = two_flights()
   competition.entries[1].scores = json.AsText([30, 31])
   form = JudgeForm { name: "Jo", rank: :national, entered: ["Stout"] }
   register(edit competition, "jo", form)
-  expect register(edit competition, "jo", JudgeForm {
-    ..form,
-    entered: ["Lager"],
-  }) fails error.Error { code: "seated", .. }
-
-  expect register(edit competition, "jo", JudgeForm { ..form, rank: :novice }) fails error.Error {
-    code: "seated",
-    ..,
-  }
+  expect not competition.is_disputed(1)
+  register(edit competition, "jo", JudgeForm { ..form, entered: ["Lager"] })
+  expect competition.is_disputed(1)
+  register(edit competition, "jo", JudgeForm { ..form, rank: :novice })
+  expect competition.is_disputed(1)
 
   register(edit competition, "kim", JudgeForm { name: "Kim", rank: :recognized, entered: [] })
-  register(edit competition, "jo", JudgeForm { ..form, rank: :novice })
+  expect not competition.is_disputed(1)
+
+  // Her rank still counts once she has withdrawn.
+  withdraw(edit competition, Caller { id: "kim", is_organizer: false }, "kim")
+  expect not competition.is_disputed(1)
 }
 
 test "a judge who lists a category after the draw doesn't score it, and the rerun moves them" {

@@ -127,6 +127,13 @@ pub fn Competition.panel_qualifies(self, number: Int) -> Bool {
     }
 }
 
+// A judge's new offer has disqualified the panel of a flight that has scores, so it takes no more.
+pub fn Competition.is_disputed(self, number: Int) -> Bool {
+  claim result == rules.is_disputed(self, number)
+
+  @is_judged(number) and not @panel_qualifies(number)
+}
+
 // A flight can't start until it's redrawn if it has lost a judge or an entry that it can't spare,
 // or if a judge's new offer has disqualified its panel.
 pub fn Competition.needs_rerun(self, number: Int) -> Bool {

@@ -35,7 +35,6 @@ pub spec fn hold(competition: Competition) -> Bool {
     and entries_are_placed(competition)
     and sizes_fit(competition)
     and panels_are_sound(competition)
-    and judged_panels_qualify(competition)
     and no_judge_has_entered_their_category(competition)
     and scores_agree(competition)
     and no_short_flight_is_judged(competition)
@@ -83,7 +82,7 @@ pub spec fn panels_are_sound(competition: Competition) -> Bool {
 }
 
 // One of the panel is ranked, and none of them has listed a category that's at the flight. A judge
-// can change both after the draw, so this is asked of a panel when it's placed and once it scores.
+// can change both after the draw, so this is asked when it's placed and whenever it takes scores.
 pub spec fn panel_qualifies(competition: Competition, number: Int) -> Bool {
   competition.flights.get(number) is some(flight)
     and any id in flight.panel.value {
@@ -96,12 +95,6 @@ pub spec fn panel_qualifies(competition: Competition, number: Int) -> Bool {
         }
       }
     }
-}
-
-pub spec fn judged_panels_qualify(competition: Competition) -> Bool {
-  every number, _ in competition.flights {
-    if is_judged(competition, number) { panel_qualifies(competition, number) }
-  }
 }
 
 pub spec fn no_judge_has_entered_their_category(competition: Competition) -> Bool {
@@ -262,6 +255,10 @@ pub spec fn awaits_rerun(competition: Competition, number: Int) -> Bool {
       and competition.flights.get(number) is some(flight)
       and (not panel_qualifies(competition, number)
         or any id in flight.panel.value { not is_active_judge(competition, id) }))
+}
+
+pub spec fn is_disputed(competition: Competition, number: Int) -> Bool {
+  is_judged(competition, number) and not panel_qualifies(competition, number)
 }
 
 pub spec fn is_judged(competition: Competition, number: Int) -> Bool {

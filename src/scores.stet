@@ -46,7 +46,9 @@ pub fn record(edit competition: Competition, caller: Caller, entry_id: Int, shee
   claim if succeeds { rules.are_kept(before, competition) }
   claim if succeeds { rules.changes_only_scores(entry_id, before, competition) }
   claim if succeeds {
-    before.entries[entry_id].flight is some(own) and not rules.awaits_rerun(before, own)
+    before.entries[entry_id].flight is some(own)
+      and not rules.awaits_rerun(before, own)
+      and not rules.is_disputed(before, own)
   }
 
   // Anyone else can at most send the same scores again.
@@ -58,6 +60,7 @@ pub fn record(edit competition: Competition, caller: Caller, entry_id: Int, shee
   claim if before.entries.get(entry_id) is some(tasted)
       and tasted.flight is some(own)
       and not rules.awaits_rerun(before, own)
+      and not rules.is_disputed(before, own)
       and rights.may_set_scores(before, caller, tasted)
       and is_agreed(sheet, rules.panel_of(before, tasted), before.settings.max_spread) {
     succeeds
@@ -80,6 +83,13 @@ pub fn record(edit competition: Competition, caller: Caller, entry_id: Int, shee
   }
 
   check_impartial(competition, caller.id, entry.category)
+  if competition.is_disputed(number) {
+    fail error.conflict(
+      "flight {number}'s panel no longer qualifies, so it takes no scores",
+      code: "disputed",
+    )
+  }
+
   if competition.needs_rerun(number) {
     fail error.conflict("flight {number} has to be redrawn first", code: "needs_rerun")
   }

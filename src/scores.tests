@@ -108,6 +108,9 @@ test "a judge who lists a category once its flight has scores stops that flight"
     }
 
     expect is_refused(key_in(cup, cup.organizer, 1, high), 409, "disputed")
+    expect is_refused(key_in(cup, ann, 1, [(ann.id, 38), (bob.id, 36)]), 409, "disputed")
+    expect is_refused(key_in(cup, ann, 2, []), 409, "disputed")
+    expect is_refused(key_in(cup, signed_up("cy"), 2, high), 403, "not_on_panel")
     stouts = flights_seen_by(cup, cup.organizer)[0]
     expect stouts.entries.map(bottle => bottle.score) == [some(37), none, none]
   })
@@ -156,6 +159,23 @@ test "of scores that are keyed in at once, each entry keeps the first" {
     stored = flights_seen_by(cup, jo)[0].entries.map(bottle => bottle.scores)
     expect (statuses == [200, 409, 200] and stored == [[30], [50]])
       or (statuses == [409, 200, 200] and stored == [[40], [50]])
+  })
+}
+
+test "scores that race a judge's lowered rank come before it, or are refused" {
+  set_time_limit(120s)
+  with_server(() => {
+    Table { cup, jo } = one_table()
+    expect key_in(cup, jo, 1, [(jo.id, 30)]).status() == 200
+    statuses = simulate(only: [], () => tasks.map_index(2, task => {
+      if task == 0 { return offer_to_judge(cup, jo, :novice).status() }
+      key_in(cup, jo, 2, [(jo.id, 45)]).status()
+    }))
+
+    stored = flights_seen_by(cup, jo)[0].entries.map(bottle => bottle.score)
+    expect (statuses == [204, 200] and stored == [some(30), some(45)])
+      or (statuses == [204, 409] and stored == [some(30), none])
+    expect is_refused(key_in(cup, jo, 2, [(jo.id, 45)]), 409, "disputed")
   })
 }
 

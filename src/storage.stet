@@ -87,7 +87,11 @@ pub fn update(
 ) -> Competition {
   key = db_group.key(["{id}"])
   (_, saved) = db_group.update(edit tx, key, unloaded(), tables, checks.hold, competition => {
+    before = copy competition
     rules.keep(edit competition, caller, change)
+    if not checks.new_scores_qualify(before, competition) {
+      panic("scores were keyed in at a flight whose panel doesn't qualify")
+    }
   })
 
   saved
