@@ -68,10 +68,10 @@ A change to a competition may have an `Idempotency-Key` header, so that a retry 
 | `DELETE …/bars/:judge` | Organizer | Lifts a bar, by the judge's id. They then have to offer again |
 | `POST …/flights` | Organizer | Draws the flights, or redraws those that haven't been judged |
 | `DELETE …/flights` | Organizer | Discards the flights if none has been judged, which opens entries again |
-| `GET …/flights` | Members | Lists the flights that they judge, or all for an organizer |
-| `PUT …/entries/:entry/scores` | Its panel, organizer | Takes `scores`, a `judge` and `points` for each of the panel |
+| `GET …/flights` | Members | Lists the flights that they judge, or all for an organizer. Each says whether it `is_judged`, `is_disputed` or `needs_rerun` |
+| `PUT …/entries/:entry/scores` | Its panel, organizer | Takes `scores`, a `judge` and `points` for each of the panel. A disputed flight answers 409 `disputed` |
 | `DELETE …/entries/:entry/scores` | Organizer | Erases an entry's scores |
-| `GET …/flights.csv`, `GET …/results.csv` | Organizer | Downloads the flight sheets or the results |
+| `GET …/flights.csv`, `GET …/results.csv` | Organizer | Downloads the flight sheets or the results. In both, `note` says `disputed` on a disputed flight's rows |
 
 The ranks are `novice` and `apprentice`, and the ranked `recognized`, `certified`, `national`,
 `master` and `grand_master`.

@@ -56,6 +56,7 @@ fn flight_sheets(views: [FlightView]) -> csv.Writer {
 }
 
 fn note(flight: FlightView, bottle: Bottle) -> Str {
+  if flight.is_disputed { return "disputed" }
   if bottle.is_withdrawn { "withdrawn" } else if flight.needs_rerun { "to be redrawn" } else { "" }
 }
 
@@ -63,7 +64,10 @@ fn note(flight: FlightView, bottle: Bottle) -> Str {
 fn results(competition: Competition, addresses: Map<Text, Text>) -> csv.Writer {
   var sheet =
     csv.Writer.for_people(',', [:words, :general, :general, :general, :words, :words, :words])
-  sheet.write_row(["category", "place", "score", "entry", "beer", "brewer", "email", "flight"])
+  sheet.write_row([
+    "category", "place", "score", "entry", "beer", "brewer", "email", "flight", "note",
+  ])
+  disputed = competition.flights.filter((number, _) => competition.is_disputed(number))
   for category in competition.settings.categories.value {
     ids = competition.entries.filter_map((id, entry) => {
       if entry.category == category and not entry.is_withdrawn { some(id) } else { none }
@@ -81,6 +85,7 @@ fn results(competition: Competition, addresses: Map<Text, Text>) -> csv.Writer {
         entry.brewer,
         addresses[entry.member_id],
         number_cell(entry.flight),
+        if entry.flight is some(number) and disputed.has(number) { "disputed" } else { "" },
       ])
     }
   }

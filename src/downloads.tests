@@ -1,9 +1,10 @@
 import json
 import server/scenarios
 import ./accounts { signed_up }
-import ./competitions { new_cup, small_settings }
+import ./competitions { Cup, new_cup, small_settings }
 import ./entries { post_beer }
 import ./flights { JudgingDay, judging_day }
+import ./judges { StoutDay, offer_to_judge, stout_day }
 import ./main { with_server }
 import ./model { Name, Points }
 import ./scores { key_in }
@@ -43,13 +44,38 @@ test "the results rank each category, and leave out what was withdrawn" {
     expect jo.client.delete("{cup.path}/entries/5").status() == 204
     expect jo.client.get("{cup.path}/results.csv").status() == 403
     expect rows_of(cup.organizer.client.get("{cup.path}/results.csv").body) == [
-      "category|place|score|entry|beer|brewer|email|flight",
-      "Lager|1|41|3|Old Faithful|The Brewer|ann@example.com|1",
-      "Lager|2|0|2|Old Faithful|The Brewer|ann@example.com|1",
-      "Lager|||1|Old Faithful|The Brewer|ann@example.com|1",
-      "Stout|||4|Old Faithful|The Brewer|ann@example.com|2",
+      "category|place|score|entry|beer|brewer|email|flight|note",
+      "Lager|1|41|3|Old Faithful|The Brewer|ann@example.com|1|",
+      "Lager|2|0|2|Old Faithful|The Brewer|ann@example.com|1|",
+      "Lager|||1|Old Faithful|The Brewer|ann@example.com|1|",
+      "Stout|||4|Old Faithful|The Brewer|ann@example.com|2|",
     ]
   })
+}
+
+test "both downloads say that a flight is disputed, and its entries keep their places" {
+  with_server(() => {
+    StoutDay { cup, ann, bob } = stout_day()
+    expect key_in(cup, ann, 1, [(ann.id, 38), (bob.id, 36)]).status() == 200
+    expect offer_to_judge(cup, bob, :novice, ["Stout"]).status() == 204
+    expect rows_of(cup.organizer.client.get("{cup.path}/flights.csv").body)[1..] == [
+      "1|1|Stout|disputed|A certified judge (certified)|38|A novice judge (novice)|36",
+      "1|2|Stout|disputed|A certified judge (certified)||A novice judge (novice)|",
+      "1|3|Stout|disputed|A certified judge (certified)||A novice judge (novice)|",
+    ]
+
+    expect rows_of(cup.organizer.client.get("{cup.path}/results.csv").body)[1..] == [
+      "Stout|1|37|1|Old Faithful|The Brewer|pat@example.com|1|disputed",
+      "Stout|||2|Old Faithful|The Brewer|pat@example.com|1|disputed",
+      "Stout|||3|Old Faithful|The Brewer|pat@example.com|1|disputed",
+    ]
+  })
+}
+
+// Returns the results' last column, without its heading.
+pub fn result_notes(cup: Cup) -> List<Text> {
+  rows = rows_of(cup.organizer.client.get("{cup.path}/results.csv").body)
+  rows[1..].map(row => row.cut_last('|').1 else panic("a row has several cells"))
 }
 
 expect [40, 40, 35].map(score => place(score, [40, 40, 35])) == [1, 1, 3]
@@ -59,7 +85,7 @@ test "a beer's name can't run as a formula, or break its row" {
     cup = new_cup()
     _ = post_beer(cup, signed_up("ann"), "IPA", "=1+1 \"Hop\",\nSkip")
     rows = rows_of(cup.organizer.client.get("{cup.path}/results.csv").body)
-    expect rows[1..] == ["IPA|||1|'=1+1 \"Hop\",\nSkip|The Brewer|ann@example.com|"]
+    expect rows[1..] == ["IPA|||1|'=1+1 \"Hop\",\nSkip|The Brewer|ann@example.com||"]
     expect rows_of(cup.organizer.client.get("{cup.path}/flights.csv").body).size == 1
   })
 }
@@ -92,7 +118,7 @@ test "the results have each beer once, as its own, and placed within its categor
       cells: Text = if mark is some(score) { "{listed + 1}|{score}" } else { "|" }
       for id, beer in beers {
         if beer.is_withdrawn or beer.is_stout != is_stout or beer.mark != mark { continue }
-        expected.push("{category}|{cells}|{id}|Beer {id}|Brewer {id}|{id}@example.com|")
+        expected.push("{category}|{cells}|{id}|Beer {id}|Brewer {id}|{id}@example.com||")
         listed += 1
       }
     }

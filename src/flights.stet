@@ -36,6 +36,7 @@ fn discard(staff: Staff<Text>, edit tx: Tx, id: Int) {
 pub data FlightView {
   number: Int,
   is_judged: Bool,
+  is_disputed: Bool,
   needs_rerun: Bool,
   panel: List<Seat>,
   entries: List<Bottle>,
@@ -65,6 +66,7 @@ pub fn view(competition: Competition, number: Int, flight: Flight) -> FlightView
   FlightView {
     number,
     is_judged: competition.is_judged(number),
+    is_disputed: competition.is_disputed(number),
     needs_rerun: competition.needs_rerun(number),
     panel: flight.panel.value.map(id => {
       judge = competition.judges[id]

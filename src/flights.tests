@@ -2,8 +2,11 @@ import tasks
 import server/scenarios { Reply, becomes_true }
 import ./accounts { Person, signed_up }
 import ./competitions { Cup, new_cup }
+import ./downloads { result_notes }
 import ./entries { enter, entries_seen_by, post_beer }
-import ./judges { judges_seen_by, new_judge }
+import ./judges {
+  StoutDay, is_refused, judges_seen_by, new_judge, offer_to_judge, stout_day, withdraw_judge,
+}
 import ./main { with_server }
 import ./scores { key_in }
 
@@ -159,6 +162,61 @@ test "a judge who withdraws is replaced, except at a flight that has been judged
     _ = new_judge(cup, "nat", :novice)
     expect post_flights(cup).status() == 204
     expect judges_seen_by(cup, max).int_at("items.size") == 0
+  })
+}
+
+test "a dispute outlasts a withdrawal and a rerun, and ends when the last scores are erased" {
+  with_server(() => {
+    StoutDay { cup, ann, bob } = stout_day()
+    expect key_in(cup, ann, 1, [(ann.id, 38), (bob.id, 36)]).status() == 200
+    expect offer_to_judge(cup, bob, :novice, ["Stout"]).status() == 204
+    expect withdraw_judge(cup, bob, bob).status() == 204
+    cy = new_judge(cup, "cy", :novice)
+    expect post_flights(cup).status() == 204
+    kept = flights_seen_by(cup, cup.organizer)[0]
+    expect kept.judge_ids() == [ann.id, bob.id] and kept.entries[0].score == 37 and kept.is_disputed
+
+    expect cup.organizer.client.delete("{cup.path}/entries/1/scores").status() == 204
+    erased = flights_seen_by(cup, cup.organizer)[0]
+    expect not erased.is_disputed and erased.needs_rerun
+    expect result_notes(cup) == ["", "", ""]
+
+    expect post_flights(cup).status() == 204
+    expect flights_seen_by(cup, cup.organizer)[0].judge_ids() == [ann.id, cy.id]
+    expect key_in(cup, ann, 1, [(ann.id, 38), (cy.id, 36)]).status() == 200
+  })
+}
+
+test "a dispute ends when a corrected offer makes the panel qualify again" {
+  with_server(() => {
+    StoutDay { cup, ann, bob } = stout_day()
+    expect key_in(cup, ann, 1, [(ann.id, 38), (bob.id, 36)]).status() == 200
+    expect offer_to_judge(cup, ann, :apprentice).status() == 204
+    expect flights_seen_by(cup, ann)[0].is_disputed
+    expect is_refused(key_in(cup, ann, 2, [(ann.id, 30), (bob.id, 31)]), 409, "disputed")
+
+    expect offer_to_judge(cup, ann, :certified).status() == 204
+    stouts = flights_seen_by(cup, ann)[0]
+    expect not stouts.is_disputed and stouts.entries[0].score == 37
+    expect key_in(cup, ann, 2, [(ann.id, 30), (bob.id, 31)]).int_at("score") == 31
+  })
+}
+
+test "a late conflict also counts at the judge's other flights, and in the rerun" {
+  with_server(() => {
+    StoutDay { cup, ann, bob } = stout_day(6)
+    expect key_in(cup, ann, 1, [(ann.id, 38), (bob.id, 36)]).status() == 200
+    expect offer_to_judge(cup, bob, :novice, ["Stout"]).status() == 204
+    before = flights_seen_by(cup, cup.organizer)
+    expect before.map(flight => flight.is_disputed) == [true, false]
+    expect before.map(flight => flight.needs_rerun) == [false, true]
+    expect result_notes(cup) == ["disputed", "disputed", "disputed", "", "", ""]
+    expect is_refused(post_flights(cup), 409, "too_few_judges")
+
+    cy = new_judge(cup, "cy", :novice)
+    expect post_flights(cup).status() == 204
+    after = flights_seen_by(cup, cup.organizer)
+    expect after[0] == before[0] and after[1].judge_ids() == [ann.id, cy.id]
   })
 }
 

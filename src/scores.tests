@@ -112,6 +112,7 @@ test "a judge who lists a category once its flight has scores stops that flight"
     expect is_refused(key_in(cup, ann, 2, []), 409, "disputed")
     expect is_refused(key_in(cup, signed_up("cy"), 2, high), 403, "not_on_panel")
     stouts = flights_seen_by(cup, cup.organizer)[0]
+    expect stouts.is_judged and stouts.is_disputed and not stouts.needs_rerun
     expect stouts.entries.map(bottle => bottle.score) == [some(37), none, none]
   })
 }
