@@ -38,7 +38,7 @@ class Relay(socketserver.StreamRequestHandler):
         return b"".join(takewhile(lambda line: line != b".\r\n", self.rfile)).decode()
 
 
-def call(method, path, token=None, body=None):
+def call(method, path, token=None, body=None, refusal_code=None):
     headers = {"content-type": "application/json"}
     if token:
         headers["authorization"] = f"Bearer {token}"
@@ -51,8 +51,9 @@ def call(method, path, token=None, body=None):
         reply = refusal
     with reply:
         text = reply.read().decode("utf-8-sig")
-    assert reply.status < 300, (method, path, reply.status, text)
-    route = method + " " + re.sub(r"/\d+", "/N", path)
+    is_expected = json.loads(text).get("code") == refusal_code if refusal_code else reply.status < 300
+    assert is_expected, (method, path, reply.status, text)
+    route = method + " " + re.sub(r"/(\d+|m[0-9a-f]{32})", "/N", path)
     slowest[route] = max(slowest[route], time.monotonic() - started)
     if path.endswith(".csv"):
         return list(csv.DictReader(io.StringIO(text)))
@@ -128,6 +129,7 @@ def run_competition():
     call("POST", f"{cup}/flights", organizer)
     assert len(call("GET", f"{cup}/flights", organizer)["items"]) == ENTRIES
     assert len(call("GET", f"{cup}/flights.csv", organizer)) == ENTRIES
+    assert len(call("GET", f"{cup}/results.csv", organizer)) == ENTRIES
     call("DELETE", f"{cup}/flights", organizer)
     call("PATCH", cup, organizer, {"max_flight": 100})
     call("POST", f"{cup}/flights", organizer)
@@ -155,6 +157,28 @@ def run_competition():
     results = {int(row["entry"]): row["score"] for row in call("GET", f"{cup}/results.csv", organizer)}
     means = {id: str(int(sum(score["points"] for score in sheet) / PANEL + 0.5)) for id, sheet in sheets.items()}
     assert results == {id: means.get(id, "") for id in staying}
+
+    # One of the first flight's judges lists every category, which disputes their judged flights.
+    tokens = {person["id"]: person["token"] for person in people}
+    late = flights[0]["panel"][0]["id"]
+    offer = {"name": "Late", "rank": "certified", "entered": categories}
+    call("PUT", f"{cup}/judges/me", tokens[late], offer)
+    disputed = {entry["id"] for flight in flights[:4] for entry in flight["entries"]
+                if any(judge["id"] == late for judge in flight["panel"])}
+    for id in disputed:
+        call("PUT", f"{cup}/entries/{id}/scores", organizer, {"scores": sheets[id]}, refusal_code="disputed")
+    call("POST", f"{cup}/flights", organizer)
+    for download in ["flights.csv", "results.csv"]:
+        rows = call("GET", f"{cup}/{download}", organizer)
+        assert {int(row["entry"]) for row in rows if row["note"] == "disputed"} == disputed
+    assert {int(row["entry"]): row["score"] for row in rows} == results
+
+    # Every judge is barred, and then one is let back.
+    in_parallel(lambda id: call("DELETE", f"{cup}/judges/{id}", organizer), tokens)
+    assert [bar["id"] for bar in call("GET", f"{cup}/judges", organizer)["barred"]] == sorted(tokens)
+    call("PUT", f"{cup}/judges/me", tokens[late], offer, refusal_code="barred")
+    call("DELETE", f"{cup}/bars/{late}", organizer)
+    call("PUT", f"{cup}/judges/me", tokens[late], offer)
 
 
 socketserver.TCPServer.request_queue_size = JUDGES  # All of their mails may come at once.
