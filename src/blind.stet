@@ -168,6 +168,8 @@ pub fn keying_in_is_blind(
 
   first = refusal_of(() => scores.record(edit one, member, id, sheet))
   second = refusal_of(() => scores.record(edit other, member, id, sheet))
+  prove identical(first, second)
+  prove if first is none { one.entries[id].scores == other.entries[id].scores }
   proof_only(end_alike(member.id, first, second, one, other))
 }
 

@@ -13,6 +13,11 @@ pub fn regroup(edit competition: Competition) {
   claim if succeeds { rules.are_kept(old competition, competition) }
   claim if succeeds { rules.changes_only_flights(old competition, competition) }
   claim if succeeds { rules.unjudged_panels_are_ready(competition) }
+  claim if succeeds and rules.hold(old competition) {
+    every id, _ in (old competition).bars {
+      rules.has_no_new_seat(id, old competition, competition)
+    }
+  }
 
   before = copy competition
   redraw(edit competition)

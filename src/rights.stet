@@ -63,16 +63,12 @@ pub spec fn bars_are_respected(caller: Caller, before: Competition, after: Compe
   }
 }
 
-// A barred member makes no offer, gets no new seat or beer to judge, and sets no scores except as
-// an organizer. That covers the change that lifts their bar, which so restores nothing.
+// A barred member makes no offer, gets no new seat, and sets no scores except as an organizer. That
+// covers the change that lifts their bar too, so lifting restores nothing.
 pub spec fn the_barred_stay_out(caller: Caller, before: Competition, after: Competition) -> Bool {
   every id, _ in before.bars {
     (not after.judges.has(id) or after.judges.get(id) == before.judges.get(id))
-      and every number, flight in after.flights {
-        if flight.panel.value.has(id) {
-          before.flights.get(number) == some(flight) and rules.stay_in(number, after, before)
-        }
-      }
+      and rules.has_no_new_seat(id, before, after)
       and (id != caller.id or caller.is_organizer or rules.keeps_scores(before, after))
   }
 }

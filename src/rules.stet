@@ -166,6 +166,15 @@ pub spec fn new_placements_qualify(before: Competition, after: Competition) -> B
   }
 }
 
+// Any flight that the judge sits at has the panel that it had before, and no new entry.
+pub spec fn has_no_new_seat(judge_id: Text, before: Competition, after: Competition) -> Bool {
+  every number, flight in after.flights {
+    if flight.panel.value.has(judge_id) {
+      before.flights.get(number) == some(flight) and stay_in(number, after, before)
+    }
+  }
+}
+
 // Scores are keyed in or corrected only at a flight whose panel qualifies at that moment.
 pub spec fn new_scores_qualify(before: Competition, after: Competition) -> Bool {
   every id, now in after.entries {
