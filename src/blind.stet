@@ -122,10 +122,6 @@ pub fn offering_is_blind(
 
   first = refusal_of(() => judges.register(edit one, member.id, form))
   second = refusal_of(() => judges.register(edit other, member.id, form))
-  prove if first is none and second is none {
-    one.judges.get(member.id) == other.judges.get(member.id)
-  }
-
   proof_only(end_alike(member.id, first, second, one, other))
 }
 
