@@ -1,35 +1,16 @@
 # Notes
 
 ## Open questions
-The spec leaves these open. Each has the answer that the program gives today.
-- **Should each judge confirm their own score?** They don't. Any one of the panel keys in everyone's.
-- **Can an organizer be removed, or their password changed?** No, so a leaked password stays good
-  until the database is edited.
-- **May a judge sit at more than one table?** Yes. The spec has no sessions or times, so the work is
-  spread over the judges, and the organizer decides when each flight is poured.
-- **What if a withdrawal would take a flight below the minimum?** The entry is marked as withdrawn
-  but keeps its place, and the flight can't be scored until the organizer reruns the grouping. If too
-  few unjudged entries are left for a flight, the rerun is refused until the minimum is lowered.
-- **When is a flight "already judged"?** As soon as one of its entries has scores. Its entries can't
-  be withdrawn then, and it keeps its panel even if a judge leaves, so its other entries still need a
-  score in that judge's name. To redraw it, the organizer has to erase its scores. A table that's
-  tasting but has keyed nothing in isn't judged, so a rerun may change it.
-- **Which small categories share a table?** Neighbors in the organizer's list, even if that splits a
-  category that could have stayed whole. For flights of 6 to 8, categories of 2, 8 and 4 entries make
-  two mixed flights, where listing them as 2, 4 and 8 makes one.
-- **Who is a "ranked" judge?** One whose rank is recognized or higher, on the BJCP's ladder. Judges
-  state their own rank, and any member may offer to judge, so the organizer should read the list
-  before a draw.
-- **May a beer be entered after the draw?** No, unless the organizer discards the flights first.
-- **Are results held back until the end?** No. An entrant sees their own score once it's keyed in.
-- **How blind is judging?** A judge isn't told whose a beer is, but could guess. Bottles are numbered
-  in the order of registration, so neighbors often share a brewer, and a judge knows that nobody on
-  their panel entered its categories. An organizer who judges sees everything.
-- **May an organizer who has withdrawn as a judge still key in scores?** Yes, as an organizer. The
-  categories that they listed go with their offer, and only their own entries then bar them.
-- **Should entering need the organizer's consent?** It doesn't, so someone with 20 addresses could
-  fill a competition. The organizer can only withdraw their entries one at a time.
-- **What if someone forgets their password?** The spec has no reset, so there's none.
+Each has the answer that the program gives today.
+- **Should a dispute leave a trace once it ends?** It doesn't. A judge who lists a category can take
+  it off again, and their flight goes on, so the organizer only sees the dispute while it lasts.
+- **Should a barred judge be able to tell of a conflict?** They can't, since all their offers are
+  refused. So a judged flight that they sit at isn't stopped, and one that they had disputed stays so
+  until its scores are erased, or the bar is lifted and they correct their offer.
+- **Can a member who has no offer be barred?** No. Withdrawing a judge who left and has no seat gets
+  404, so the organizer has to wait until they offer again.
+- **Does a barred judge who still has a seat count toward the 300?** Yes, as any withdrawn judge with a
+  seat does. The bar itself takes no place, so theirs is free once they have no seat.
 
 ## Rules that must always hold
 1. Nobody enters a beer or judges until they have confirmed their address. An organizer's comes from
@@ -64,16 +45,45 @@ The spec leaves these open. Each has the answer that the program gives today.
   scores. Offering to judge again undoes it, unless they're barred.
 - An organizer who withdraws someone else's offer also bars them from judging that competition. The
   bar outlasts reruns and discards, and leaves their entries and any rights as an organizer alone.
-- A bar takes up none of the places for judges. A withdrawn judge, barred or not, takes up one for as
-  long as they have a seat.
-- A seated judge may list a category that's at their flight, or take away its only ranked judge by
-  lowering their rank. If the flight has no scores, it then takes none until a rerun.
-- If it has scores, it's disputed, and judges who have withdrawn still count for that. It takes no
-  scores from anyone, but keeps those that it has, and its entries keep their places. The dispute ends
-  when a corrected offer makes the panel qualify, or when the last of its scores is erased, and in
-  that case it waits for a rerun.
+- A flight is disputed while it has scores, and one of its panel lists one of its categories or none
+  of them is ranked. Judges who have withdrawn still count for that. It takes no scores from anyone,
+  but keeps those that it has, and its entries keep their places. The dispute ends when a corrected
+  offer makes the panel qualify, or when the last of its scores is erased, and then it needs a rerun.
 - Points are whole numbers from 0 to 100.
 - Places are by recorded score within each category, and equal scores share a place.
 - A competition has at most 200 categories, 300 judges and 2,000 entries, with 100 for each entrant.
   A flight has at most 100 entries, and a panel 10 judges. Names have up to 100 characters, and
   qualifications 1,000. Two categories can't differ only by case, or by spaces at their ends.
+
+### Decided by the owner
+The spec left these open, and the owner has confirmed each answer.
+- **Should each judge confirm their own score?** They don't. Any one of the panel keys in everyone's.
+- **Can an organizer be removed, or their password changed?** No, so a leaked password stays good
+  until the database is edited.
+- **May a judge sit at more than one table?** Yes. The spec has no sessions or times, so the work is
+  spread over the judges, and the organizer decides when each flight is poured.
+- **What if a withdrawal would take a flight below the minimum?** The entry is marked as withdrawn
+  but keeps its place, and the flight can't be scored until the organizer reruns the grouping. If too
+  few unjudged entries are left for a flight, the rerun is refused until the minimum is lowered.
+- **When is a flight "already judged"?** As soon as one of its entries has scores. Its entries can't
+  be withdrawn then, and it keeps its panel even if a judge leaves, so its other entries still need a
+  score in that judge's name. To redraw it, the organizer has to erase its scores. A table that's
+  tasting but has keyed nothing in isn't judged, so a rerun may change it.
+- **Which small categories share a table?** Neighbors in the organizer's list, even if that splits a
+  category that could have stayed whole. For flights of 6 to 8, categories of 2, 8 and 4 entries make
+  two mixed flights, where listing them as 2, 4 and 8 makes one.
+- **Who is a "ranked" judge?** One whose rank is recognized or higher, on the BJCP's ladder. Judges
+  state their own rank, and any member may offer to judge, so the organizer should read the list
+  before a draw.
+- **May a beer be entered after the draw?** No, unless the organizer discards the flights first.
+- **Are results held back until the end?** No. An entrant sees their own score once it's keyed in.
+- **How blind is judging?** A judge isn't told whose a beer is, but could guess. Bottles are numbered
+  in the order of registration, so neighbors often share a brewer, and a judge knows that nobody on
+  their panel entered its categories. An organizer who judges sees everything.
+- **May an organizer who has withdrawn as a judge still key in scores?** Yes, as an organizer. The
+  categories that they listed go with their offer, and only their own entries then rule them out.
+- **Should entering need the organizer's consent?** It doesn't, so someone with 20 addresses could
+  fill a competition. The organizer can only withdraw their entries one at a time.
+- **What if someone forgets their password?** The spec has no reset, so there's none.
+- **What if a judge's new offer disqualifies the panel of a flight that has no scores?** The offer is
+  stored, and the flight takes no scores until a rerun, or until a corrected offer undoes that.

@@ -25,6 +25,9 @@ database, at http://127.0.0.1:8080:
 | `HOST`, `PORT`, `HOSTS` | Where it listens, and the names that it answers to |
 | `STET_BEHIND_PROXY` | `https`, behind a proxy. Without it, all callers share one limit on codes and wrong passwords |
 
+A build from before judges could be barred would ignore the bars. Stop any copies of it before you
+start this one, after which it won't start on that database again.
+
 ## A small competition
 The organizer enters the one beer here, to keep it short. The server prints Jo's code.
 
@@ -82,10 +85,11 @@ These are the rules, which src/rules.stet states exactly:
 - Every flight is within the size limits. A withdrawn entry counts while it waits for a rerun, and
   its flight has no scores.
 - Every panel is different judges, and none has an entry in a category that's at their flight.
-- When a flight is drawn, and for as long as it has scores, one of its panel is ranked and none has
-  listed one of its categories. In between, a judge who corrects their offer can hold it up.
+- When a flight is drawn, and whenever scores are keyed in or corrected at it, one of its panel is
+  ranked and none has listed one of its categories. A judge who corrects their offer can stop it.
 - An entry has no scores or one from each of its panel, and those are within the spread.
 - A flight that has scores keeps its panel and its entries.
+- A barred member has no offer to judge, or only one that's withdrawn.
 
 **Proved of every route,** including any that's added later (`rules.keep`, and src/rights.stet):
 - A change keeps those rules. For a draw or new settings, see "Checked on every call".
@@ -93,17 +97,23 @@ These are the rules, which src/rules.stet states exactly:
   Only its entrant or an organizer withdraws it, and an entry that has scores is never removed.
 - Only an organizer changes or erases scores. The first may also come from a judge of the panel who
   hasn't withdrawn. Nobody sets scores in a category that they listed or have an entry in.
-- Only a judge makes or edits their offer, though an organizer can withdraw it.
+- Only a judge makes or edits their offer, though an organizer can withdraw it. A change to an offer
+  changes no score.
+- Only an organizer makes or lifts a bar, and never bars themselves. A judge whom someone else removes
+  is barred. A barred member can't make or edit an offer, gets no new seat, and sets no scores except
+  as an organizer.
 - Only an organizer changes the settings or the flights.
 
 **Proved of each change:**
 - A registered beer or a judge's offer is stored as it was sent, and a withdrawal removes or marks
   the one that was named. Each leaves all other entries, scores and judges as they were.
+- Withdrawing someone else's offer bars them, and withdrawing one's own doesn't. Lifting a bar removes
+  it, and changes nothing else.
 - Keying in stores the score that was sent for each judge, and erasing removes them. Neither changes
-  anything else, and a flight that waits for a rerun takes no scores. An entry's recorded score is
-  the mean of its stored scores, with a half rounded up.
+  anything else, and a flight that's disputed or waits for a rerun takes no scores. An entry's
+  recorded score is the mean of its stored scores, with a half rounded up.
 - Drawing or discarding the flights drops only the entries and judges that had withdrawn, and changes
-  no score. New settings change nothing else.
+  no score or bar. New settings change nothing else.
 - Apart from the draw, a fair request isn't refused. The claims on each change say what's fair.
 
 **Proved of blind judging** (src/blind.stet): for a member who isn't an organizer, it makes no
@@ -122,12 +132,13 @@ libraries for accounts, codes and SQL are trusted too.
 **Checked on every call:** a draw or a change of settings is tested against the rules, by a check
 that's proved to agree with them, and isn't saved if it breaks one. A draw is also checked to give
 each unjudged flight exactly `panel_size` judges, none of whom has withdrawn. It's proved that no
-other route makes a panel that lacks this.
+other route makes a panel that lacks this. The rule on a panel that takes scores is proved, and is
+also checked before each change is saved.
 
 **Only tested:** mailing and expiring codes; the handlers, which includes who counts as an organizer,
 who may read each route, and that the real server's replies are blind; that the lists show the right
-things; which ranks count as ranked; that a draw is found or is refused for a true reason, keeps
-styles together and spreads the judges' work; the places and the CSV files; and loading and saving,
-including callers who race and a crash during a rerun.
+things; a refusal's status and code; which ranks count as ranked; that a draw is found or is refused
+for a true reason, keeps styles together and spreads the judges' work; the places and the CSV files;
+and loading and saving, including callers who race and a crash during a rerun.
 
 test/competition.py runs 500 entries through the built program, and slow/largest.sh runs 2,000.
