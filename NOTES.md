@@ -48,7 +48,8 @@ Each has the answer that the program gives today.
 - A flight is disputed while it has scores, and one of its panel lists one of its categories or none
   of them is ranked. Judges who have withdrawn still count for that. It takes no scores from anyone,
   but keeps those that it has, and its entries keep their places. The dispute ends when a corrected
-  offer makes the panel qualify, or when the last of its scores is erased, and then it needs a rerun.
+  offer makes the panel qualify, or when the last of its scores is erased. In that second case the
+  flight waits for a rerun.
 - Points are whole numbers from 0 to 100.
 - Places are by recorded score within each category, and equal scores share a place.
 - A competition has at most 200 categories, 300 judges and 2,000 entries, with 100 for each entrant.

@@ -86,7 +86,7 @@ These are the rules, which src/rules.stet states exactly:
   its flight has no scores.
 - Every panel is different judges, and none has an entry in a category that's at their flight.
 - When a flight is drawn, and whenever scores are keyed in or corrected at it, one of its panel is
-  ranked and none has listed one of its categories. A judge who corrects their offer can stop it.
+  ranked and none has listed one of its categories. A judge's new offer can hold the flight up.
 - An entry has no scores or one from each of its panel, and those are within the spread.
 - A flight that has scores keeps its panel and its entries.
 - A barred member has no offer to judge, or only one that's withdrawn.
