@@ -2,15 +2,14 @@
 
 ## Open questions
 Each has the answer that the program gives today.
-- **Should a dispute leave a trace once it ends?** It doesn't. A judge who lists a category can take
-  it off again, and their flight goes on, so the organizer only sees the dispute while it lasts.
-- **Should a barred judge be able to tell of a conflict?** They can't, since all their offers are
-  refused. So a judged flight that they sit at isn't stopped, and one that they had disputed stays so
-  until its scores are erased, or the bar is lifted and they correct their offer.
-- **Can a member who has no offer be barred?** No. Withdrawing a judge who left and has no seat gets
-  404, so the organizer has to wait until they offer again.
-- **Does a barred judge who still has a seat count toward the 300?** Yes, as any withdrawn judge with a
-  seat does. The bar itself takes no place, so theirs is free once they have no seat.
+- **May sessions be reordered once some have begun?** Yes. Flights and offers keep their sessions by
+  name, but `sessions_begun` counts from the top of the new list. So putting a session in front of
+  one that has begun opens that one again, unless the count is raised in the same request.
+- **May fuller flights leave the list's order, to mix fewer categories?** They don't, as with any
+  small categories. Categories of 3, 6 and 3 entries at two tables of 6 make two mixed flights, where
+  listing them as 3, 3 and 6 makes one.
+- **Does a withdrawn judge's `away` keep a session in use?** Yes, while they have a seat, just as the
+  categories that they listed stay in use.
 
 ## Rules that must always hold
 1. Nobody enters a beer or judges until they have confirmed their address. An organizer's comes from
@@ -30,19 +29,31 @@ Each has the answer that the program gives today.
 12. A barred member can't offer, be newly seated or key in scores as a judge, and only an organizer
     makes or lifts a bar.
 13. Nothing that a judge says about themselves changes a recorded score.
+14. With sessions, every flight is in exactly one, and no judge sits at two flights in the same one.
+15. No flight is drawn into a session that has begun, or that one of its panel is away from.
+16. A judged flight keeps its session.
 
 ## Other rules
 - Every organizer may run every competition on the server.
 - Keeping the order of the organizer's list, a draw mixes as few categories as it can, then uses as
   few flights as it can, and then evens out their sizes. If conflicts rule that order out, it tries
   others. It may rarely refuse a draw that's possible, when a few judges have entered many categories.
-- A refused draw changes nothing, and says whether the sizes or the judges are the cause.
-- A rerun redraws every unjudged flight, under the lowest numbers that are free, so reprint the sheets.
+- With sessions, a draw keeps that grouping if it fits the open ones. If not, it makes fewer, fuller
+  flights, by the same preferences. It then fills the earliest sessions, and then spreads the judges'
+  work. It never mixes categories just to finish early.
+- A refused draw changes nothing, and says whether the sizes, the judges or the sessions are the
+  cause. The first two come first, and take no account of who's away or busy.
+- A rerun keeps each judged flight, and each flight of a begun session that doesn't need a rerun. It
+  redraws the rest, under the lowest numbers that are free, so reprint the sheets.
 - Changing `panel_size` affects only later draws. Any other change of settings is refused if the
-  categories in use, the flights or the scores wouldn't fit it.
+  categories or sessions in use, the flights or the scores wouldn't fit it. So sessions can't be added
+  while there are flights that have none. `sessions_begun` may go up or down, and changes nothing else.
 - An entry whose flight can spare it is removed as soon as it's withdrawn.
 - A judge's withdrawal holds up their unjudged flights until a rerun, and they can key in no more
   scores. Offering to judge again undoes it, unless they're barred.
+- A judge's new `away` is stored whatever their seats, and an offer that leaves it out clears it. Being
+  away from an unjudged flight's session holds it up until a rerun or a corrected offer. At a judged
+  flight it changes nothing.
 - An organizer who withdraws someone else's offer also bars them from judging that competition. The
   bar outlasts reruns and discards, and leaves their entries and any rights as an organizer alone.
 - A flight is disputed while it has scores, and one of its panel lists one of its categories or none
@@ -52,24 +63,26 @@ Each has the answer that the program gives today.
   flight waits for a rerun.
 - Points are whole numbers from 0 to 100.
 - Places are by recorded score within each category, and equal scores share a place.
-- A competition has at most 200 categories, 300 judges and 2,000 entries, with 100 for each entrant.
-  A flight has at most 100 entries, and a panel 10 judges. Names have up to 100 characters, and
-  qualifications 1,000. Two categories can't differ only by case, or by spaces at their ends.
+- A competition has at most 200 categories, 20 sessions, 300 judges and 2,000 entries, with 100 for
+  each entrant. A flight has at most 100 entries, and a panel 10 judges. Names have up to 100
+  characters, and qualifications 1,000. Two categories, or two sessions, can't differ only by case, or
+  by spaces at their ends.
 
 ### Decided by the owner
 The spec left these open, and the owner has confirmed each answer.
 - **Should each judge confirm their own score?** They don't. Any one of the panel keys in everyone's.
 - **Can an organizer be removed, or their password changed?** No, so a leaked password stays good
   until the database is edited.
-- **May a judge sit at more than one table?** Yes. The spec has no sessions or times, so the work is
-  spread over the judges, and the organizer decides when each flight is poured.
+- **May a judge sit at more than one table?** Yes, but only at one in each session. Without sessions,
+  the work is spread over the judges, and the organizer decides when each flight is poured.
 - **What if a withdrawal would take a flight below the minimum?** The entry is marked as withdrawn
   but keeps its place, and the flight can't be scored until the organizer reruns the grouping. If too
   few unjudged entries are left for a flight, the rerun is refused until the minimum is lowered.
 - **When is a flight "already judged"?** As soon as one of its entries has scores. Its entries can't
   be withdrawn then, and it keeps its panel even if a judge leaves, so its other entries still need a
   score in that judge's name. To redraw it, the organizer has to erase its scores. A table that's
-  tasting but has keyed nothing in isn't judged, so a rerun may change it.
+  tasting but has keyed nothing in isn't judged, so a rerun may change it unless its session has
+  begun.
 - **Which small categories share a table?** Neighbors in the organizer's list, even if that splits a
   category that could have stayed whole. For flights of 6 to 8, categories of 2, 8 and 4 entries make
   two mixed flights, where listing them as 2, 4 and 8 makes one.
@@ -88,3 +101,12 @@ The spec left these open, and the owner has confirmed each answer.
 - **What if someone forgets their password?** The spec has no reset, so there's none.
 - **What if a judge's new offer disqualifies the panel of a flight that has no scores?** The offer is
   stored, and the flight takes no scores until a rerun, or until a corrected offer undoes that.
+- **Should a dispute leave a trace once it ends?** It doesn't. A judge who lists a category can take
+  it off again, and their flight goes on, so the organizer only sees the dispute while it lasts.
+- **Should a barred judge be able to tell of a conflict?** They can't, since all their offers are
+  refused. So a judged flight that they sit at isn't stopped, and one that they had disputed stays so
+  until its scores are erased, or the bar is lifted and they correct their offer.
+- **Can a member who has no offer be barred?** No. Withdrawing a judge who left and has no seat gets
+  404, so the organizer has to wait until they offer again.
+- **Does a barred judge who still has a seat count toward the 300?** Yes, as any withdrawn judge with a
+  seat does. The bar itself takes no place, so theirs is free once they have no seat.
