@@ -6,6 +6,7 @@ pub fn hold(competition: Competition) -> Bool {
   claim result == rules.hold(competition)
 
   categories_exist(competition)
+    and sessions_exist(competition)
     and entries_are_placed(competition)
     and sizes_fit(competition)
     and panels_are_sound(competition)
@@ -64,6 +65,15 @@ fn categories_exist(competition: Competition) -> Bool {
     and every _, judge in competition.judges {
       judge.entered.value.all(category => settings.has_category(category))
     }
+}
+
+fn sessions_exist(competition: Competition) -> Bool {
+  claim result == rules.sessions_exist(competition)
+
+  settings = competition.settings
+  every _, judge in competition.judges {
+    judge.away.value.all(session => settings.has_session(session))
+  }
 }
 
 fn entries_are_placed(competition: Competition) -> Bool {

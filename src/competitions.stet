@@ -47,7 +47,7 @@ pub fn change_settings(edit competition: Competition, take settings: Settings) {
   changed = Competition { ..competition, settings }
   if not checks.hold(changed) {
     fail error.conflict(
-      "the categories in use, the flights or the scores don't fit those settings",
+      "the categories or sessions in use, the flights or the scores don't fit those settings",
       code: "in_use",
     )
   }

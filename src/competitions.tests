@@ -97,11 +97,26 @@ test "a lower minimum lets the last entry be judged after a late withdrawal" {
   })
 }
 
-test "the longest list of categories fits in a request" {
+fn longest_names(count: Size) -> Text {
+  List.filled_by(count, n => `"` + n.zero_pad(3) + `\ud83c\udf7a`.repeat(97) + `"`).join(",")
+}
+
+test "the longest lists of categories and sessions fit in a request" {
   with_server(() => {
-    names =
-      List.filled_by(200, n => `"` + n.zero_pad(3) + `\ud83c\udf7a`.repeat(97) + `"`).join(",")
-    body = json.encode(small_settings()).replace(`"Lager","IPA","Stout","Sour"`, names)
-    expect logged_in("organizer").client.post("/competitions", body).status() == 201
+    (organizer, categories, sessions) =
+      (logged_in("organizer"), longest_names(200), longest_names(20))
+    body = json.encode(small_settings())
+      .replace(`"Lager","IPA","Stout","Sour"`, categories)
+      .replace(`"sessions":[]`, `"sessions":[` + sessions + "]")
+    expect organizer.client.post("/competitions", body).status() == 201
+
+    offer = `{"name":"Jo","rank":"novice","qualifications":"`
+      + `\ud83c\udf7a`.repeat(1_000)
+      + `","entered":[`
+      + categories
+      + `],"away":[`
+      + sessions
+      + "]}"
+    expect organizer.client.put("/competitions/1/judges/me", offer).status() == 204
   })
 }

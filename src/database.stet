@@ -88,5 +88,13 @@ pub Migrations is db.Schema {
           primary key (competition_id, member_id))
         """,
     ).block_rollback(),
+    db.step(
+      "add_sessions",
+      """
+        alter table competition add column sessions jsonb not null default '[]',
+          add column sessions_begun bigint not null default 0 check (sessions_begun >= 0);
+        alter table judge add column away jsonb not null default '[]'
+        """,
+    ),
   ]
 }

@@ -25,6 +25,7 @@ pub data JudgeForm is Json {
   rank: Rank,
   qualifications: Qualifications = "",
   entered: List<Name>,
+  away: List<Name> = [],
 }
 
 fn put_judge(user: MaybeStaff<Text>, edit tx: Tx, id: Int, form: JudgeForm) {
@@ -51,14 +52,17 @@ pub fn register(edit competition: Competition, judge_id: Str, form: JudgeForm) {
       and not judge.is_withdrawn
       and every category in form.entered { judge.entered.value.has(category) }
       and every category in judge.entered.value { form.entered.has(category) }
+      and every session in form.away { judge.away.value.has(session) }
+      and every session in judge.away.value { form.away.has(session) }
   }
 
-  // It's accepted if they aren't barred, there's room and the categories exist, whatever it means
-  // for their flights. No rule can heed what a judge wasn't allowed to say.
+  // It's accepted if they aren't barred, there's room and the categories and sessions exist,
+  // whatever it means for their flights. No rule can heed what a judge wasn't allowed to say.
   claim succeeds
     == (not before.bars.has(judge_id)
       and (before.judges.size < 300 or before.judges.has(judge_id))
-      and every category in form.entered { before.settings.categories.value.has(category) })
+      and every category in form.entered { before.settings.categories.value.has(category) }
+      and every session in form.away { before.settings.sessions.value.has(session) })
 
   if competition.bars.has(judge_id) {
     fail error.forbidden("you're barred from judging this competition", code: "barred")
@@ -66,6 +70,10 @@ pub fn register(edit competition: Competition, judge_id: Str, form: JudgeForm) {
 
   if not form.entered.all(category => competition.settings.has_category(category)) {
     fail error.bad_request("this competition has no such category", code: "unknown_category")
+  }
+
+  if not form.away.all(session => competition.settings.has_session(session)) {
+    fail error.bad_request("this competition has no such session", code: "unknown_session")
   }
 
   if competition.judges.size >= max_judges and not competition.judges.has(judge_id) {
@@ -79,6 +87,7 @@ pub fn register(edit competition: Competition, judge_id: Str, form: JudgeForm) {
     entered: json.AsText(
       competition.settings.categories.value.filter(category => form.entered.has(category))
     ),
+    away: json.AsText(competition.settings.in_order(form.away)),
   }
 }
 
@@ -144,6 +153,7 @@ pub data JudgeView {
   rank: Rank,
   qualifications: Text,
   entered: List<Name>,
+  away: List<Name>,
   is_withdrawn: Bool,
 }
 
@@ -167,6 +177,7 @@ pub fn seen_by(caller: Caller, competition: Competition, addresses: Map<Text, Te
       rank: judge.rank,
       qualifications: judge.qualifications,
       entered: judge.entered.value,
+      away: competition.settings.in_order(judge.away.value),  // The order may have changed.
       is_withdrawn: judge.is_withdrawn,
     })
   }

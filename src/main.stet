@@ -61,8 +61,9 @@ fn main() {
   host = settings.host("HOST") else "127.0.0.1"
   port = settings.port("PORT") else 8080
 
-  // The largest body is a list of 200 categories, each of 100 escaped characters.
-  http_config = http.Config { max_body: 262_144, staff_role: accounts.organizer_role }
+  // The largest body is an offer with 200 categories and 20 sessions, each of 100 escaped
+  // characters.
+  http_config = http.Config { max_body: 294_912, staff_role: accounts.organizer_role }
 
   // Check the settings first, since a migration can't be undone.
   http_config.validate(host)

@@ -13,6 +13,10 @@ pub type Name = Text
 pub type Categories = List<Name>
   where 1 <= it.size <= 200 and are_distinct(it), "must have 1 to 200 different names"
 
+// The parts of the day, in order of time.
+pub type Sessions = List<Name>
+  where it.size <= 20 and are_distinct(it), "must have up to 20 different names"
+
 // If "IPA" and "ipa" were two categories, a judge could enter one and score the other.
 fn are_distinct(names: [Name]) -> Bool {
   Set.of(names.map(name => unicode.name_key(name))).size == names.size
@@ -29,11 +33,22 @@ pub data Settings {
   max_flight: FlightSize,
   panel_size: PanelSize,
   max_spread: Points,  // The most by which a panel's scores for one entry may differ.
-} where min_flight <= max_flight, "min_flight can't be more than max_flight"
+  sessions: json.AsText<Sessions> = json.AsText([]),
+  sessions_begun: Int = 0,  // That many have begun, from the first. The others are open.
+}
+  where min_flight <= max_flight, "min_flight can't be more than max_flight",
+    0 <= sessions_begun <= sessions.value.size,
+    "sessions_begun must be from 0 to the number of sessions"
 
 pub Settings is Json, Row
 
 pub fn Settings.has_category(self, name: Name) -> Bool { @categories.value.has(name) }
+pub fn Settings.has_session(self, name: Name) -> Bool { @sessions.value.has(name) }
+
+// Returns these sessions in order of time, once each.
+pub fn Settings.in_order(self, sessions: [Name]) -> List<Name> {
+  @sessions.value.filter(session => sessions.has(session))
+}
 
 pub data Entry is Row {
   member_id: Text,
@@ -84,8 +99,9 @@ pub data Judge is Row {
   name: Name,
   rank: Rank,
   qualifications: Qualifications,
-  entered: json.AsText<List<Name>>,  // The categories that they say they entered.
-  is_withdrawn: Bool = false,        // They have left, but are still on a panel.
+  entered: json.AsText<List<Name>>,                 // The categories that they say they entered.
+  away: json.AsText<List<Name>> = json.AsText([]),  // The sessions that they can't attend.
+  is_withdrawn: Bool = false,                       // They have left, but are still on a panel.
 }
 
 // The panel is its judges' ids.

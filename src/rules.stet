@@ -32,6 +32,7 @@ pub spec fn are_kept(before: Competition, after: Competition) -> Bool {
 
 pub spec fn hold(competition: Competition) -> Bool {
   categories_exist(competition)
+    and sessions_exist(competition)
     and entries_are_placed(competition)
     and sizes_fit(competition)
     and panels_are_sound(competition)
@@ -47,6 +48,13 @@ pub spec fn categories_exist(competition: Competition) -> Bool {
     and every _, judge in competition.judges {
       every category in judge.entered.value { categories.has(category) }
     }
+}
+
+pub spec fn sessions_exist(competition: Competition) -> Bool {
+  sessions = competition.settings.sessions.value
+  every _, judge in competition.judges {
+    every session in judge.away.value { sessions.has(session) }
+  }
 }
 
 // An entry has one field for its flight, so it can't be in two.

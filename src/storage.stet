@@ -20,9 +20,10 @@ pub fn list(page: db.PageRequest) -> db.Page<Listed> {
 // Returns the new competition's id.
 pub fn create(edit tx: Tx, new: Settings) -> Int {
   row.required(tx.execute_one<Int>("""
-    insert into competition (name, categories, min_flight, max_flight, panel_size, max_spread)
+    insert into competition (name, categories, min_flight, max_flight, panel_size, max_spread,
+      sessions, sessions_begun)
     values ({new.name}, {new.categories}, {new.min_flight}, {new.max_flight},
-      {new.panel_size}, {new.max_spread})
+      {new.panel_size}, {new.max_spread}, {new.sessions}, {new.sessions_begun})
     returning id
     """))
 }
