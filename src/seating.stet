@@ -135,3 +135,6 @@ fn Seating.stand_up(edit self, judge: Size, session: Int) {
 
 // This is lower when the same work is spread more evenly.
 pub fn Seating.unevenness(self) -> Int { @workload.sum(flights => flights * flights) }
+
+// How many tables have no session.
+pub fn Seating.left_out(self) -> Int { @sessions.count(session => session is none) }
