@@ -19,10 +19,10 @@ pub fn Limits.free_for(self, styles: [Size]) -> BitSet {
   free
 }
 
+pub fn Limits.fewest_tables(self, entries: Size) -> Int { entries.ceil_div(@max_size) }
+
 // Whether this many entries can be split into tables at all.
-pub fn Limits.fits(self, entries: Size) -> Bool {
-  entries.ceil_div(@max_size) * @min_size <= entries
-}
+pub fn Limits.fits(self, entries: Size) -> Bool { @fewest_tables(entries) * @min_size <= entries }
 
 // Returns the styles at each table, once for each entry, or none if it finds no tables that all
 // have a panel. `counts` has each style's number of entries. Styles that have to share a table are
@@ -97,6 +97,34 @@ data Cuts { mixes: Int = 0, tables: Int = 0, squares: Int = 0, last_start: Size 
 
 fn Cuts.cost(self) -> (Int, Int, Int) { (@mixes, @tables, @squares) }
 
+// Adds the table from `start` to `end`, which mixes in that many more styles than its first.
+fn Cuts.with_table(self, start: Size, end: Size, mixes: Int) -> Cuts {
+  Cuts {
+    mixes: @mixes + mixes,
+    tables: @tables + 1,
+    squares: @squares + (end - start) * (end - start),
+    last_start: start,
+  }
+}
+
+fn keep_better(edit best: Cuts?, cuts: Cuts) {
+  if not (best is some(known) and known.cost() <= cuts.cost()) { best = cuts }
+}
+
+// Calls `visit` with the end and the mixes of each table that could begin at `start`.
+fn Limits.each_table(self, line: [Size], start: Size, visit: fn(Size, Int)) {
+  var free = copy @free[line[start]], mixes = 0
+  for last in start..min(start + @max_size, line.size) {
+    if last == start or line[last] != line[last - 1] {
+      free.retain_all(@free[line[last]])
+      if not @roster.can_staff(free) { break }
+      if last > start { mixes += 1 }
+    }
+
+    if last + 1 - start >= @min_size { visit(last + 1, mixes) }
+  }
+}
+
 // Cuts a line of entries into the best tables that keep its order.
 fn Limits.cut(self, line: [Size]) -> List<List<Size>>? {
   // best[n] is for the first n entries.
@@ -104,26 +132,9 @@ fn Limits.cut(self, line: [Size]) -> List<List<Size>>? {
   best[0] = Cuts {}
   for start in 0..line.size {
     before = best[start] else continue
-    var free = copy @free[line[start]], mixes = before.mixes
-    for last in start..min(start + @max_size, line.size) {
-      if last == start or line[last] != line[last - 1] {
-        free.retain_all(@free[line[last]])
-        if not @roster.can_staff(free) { break }
-        if last > start { mixes += 1 }
-      }
-
-      size = last + 1 - start
-      if size < @min_size { continue }
-      cuts = Cuts {
-        mixes,
-        tables: before.tables + 1,
-        squares: before.squares + size * size,
-        last_start: start,
-      }
-
-      if best[last + 1] is some(known) and known.cost() <= cuts.cost() { continue }
-      best[last + 1] = cuts
-    }
+    @each_table(line, start, (end, mixes) => {
+      keep_better(edit best[end], before.with_table(start, end, mixes))
+    })
   }
 
   var tables = List<List<Size>>(), end = line.size
@@ -134,4 +145,39 @@ fn Limits.cut(self, line: [Size]) -> List<List<Size>>? {
   }
 
   tables.reversed()
+}
+
+// Returns the best way to cut a line into each number of tables up to `most`, best first. It leaves
+// out those with more tables than `cut` makes.
+pub fn Limits.ways_to_cut(self, line: [Size], most: Int) -> List<List<List<Size>>> {
+  unlimited = @cut(line) else return []
+  spare = Size.of(min(most, unlimited.size) - @fewest_tables(line.size)) else return []
+
+  // best[n][extra] is for the first n entries, at that many more tables than they need. No later
+  // table can make up for one of those.
+  var best = List.filled(line.size + 1, List.filled<Cuts?>(spare + 1, none))
+  best[0][0] = Cuts {}
+  for start in 0..line.size {
+    known = best[start].filter_map(cuts => cuts)
+    @each_table(line, start, (end, mixes) => {
+      needed = @fewest_tables(end)
+      for before in known {
+        extra = before.tables + 1 - needed
+        if extra > spare { break }
+        keep_better(edit best[end][extra], before.with_table(start, end, mixes))
+      }
+    })
+  }
+
+  best[line.size].filter_map(cuts => cuts).sorted_by(cuts => cuts.cost()).map(whole => {
+    var tables = List<List<Size>>(), end = line.size
+    while end > 0 {
+      cuts = best[end][whole.tables - tables.size - @fewest_tables(end)]
+        else panic("each table follows a way to cut what's before it")
+      tables.push(copy line[cuts.last_start..end])
+      end = cuts.last_start
+    }
+
+    tables.reversed()
+  })
 }

@@ -149,3 +149,49 @@ test "a search that can't succeed ends, at the largest size" {
   expect Limits { min_size: 20, max_size: 100, roster, free }.group(List.filled(200, Size(10)))
     is none
 }
+
+test "fewer tables mix more styles" {
+  ways = limits(2, 4, [0xff, 0xff, 0xff, 0xff]).ways_to_cut([0, 0, 1, 1, 1, 2, 2, 3, 3], 9)
+  expect ways == [[[0, 0], [1, 1, 1], [2, 2], [3, 3]], [[0, 0], [1, 1, 1], [2, 2, 3, 3]]]
+}
+
+// Tries every way to cut a line into exactly this many tables. Returns the fewest mixes, and then
+// the least sum of the sizes' squares.
+pub fn best_cut(given: Limits, line: [Size], tables: Int) -> (Int, Int)? {
+  if tables == 0 {
+    return if line.is_empty() { some((0, 0)) } else { none }
+  }
+
+  var costs = List<(Int, Int)>()
+  for size in given.min_size..=min(given.max_size, line.size) {
+    if not given.roster.can_staff(given.free_for(line[..size])) { continue }
+    (mixes, squares) = best_cut(given, line[size..], tables - 1) else continue
+    costs.push((mixes + Set.of(line[..size]).size - 1, squares + size * size))
+  }
+
+  costs.min()
+}
+
+test "each number of tables is cut as well as an exhaustive search can" {
+  var rng = random.new(3), choices = 0
+  for _ in 0..1000 {
+    min_size = rng.between(1, 3)
+    masks = List.filled_by(5, _ => u8(rng.below(256) | rng.below(256)))
+    (given, most) = (limits(min_size, min_size + rng.below(5), masks), rng.between(0, 8))
+    line = List.filled_by(rng.below(14), _ => Size(rng.below(5))).sorted()
+    var expected = List<(Int, Int, Int)>()
+    for tables in 0..=min(most, given.cut(line)?.size else -1) {
+      (mixes, squares) = best_cut(given, line, tables) else continue
+      expected.push((mixes, tables, squares))
+    }
+
+    ways = given.ways_to_cut(line, most)
+    expect ways.all(way => way.flat_map(styles => styles) == line)
+    expect ways.map(
+      way => (count_mixes(way), way.size, way.sum(styles => styles.size * styles.size))
+    ) == expected.sorted()
+    if ways.size > 1 { choices += 1 }
+  }
+
+  expect choices > 100
+}
