@@ -8,6 +8,7 @@ pub data Limits {
   max_size: Size,
   roster: Roster,
   free: List<BitSet>,  // For each style, the judges who may score it.
+  present: List<BitSet>? = none,  // For each session, the judges who are there, if that matters.
 } where 1 <= min_size <= max_size
 
 // Returns the judges who may score all of these styles.
@@ -19,6 +20,16 @@ pub fn Limits.free_for(self, styles: [Size]) -> BitSet {
   free
 }
 
+// Whether these judges could staff one table, whatever the other tables need.
+pub fn Limits.can_staff(self, free: BitSet) -> Bool {
+  sessions = @present else return @roster.can_staff(free)
+  sessions.any(present => {
+    var there = copy free
+    there.retain_all(present)
+    @roster.can_staff(there)
+  })
+}
+
 pub fn Limits.fewest_tables(self, entries: Size) -> Int { entries.ceil_div(@max_size) }
 
 // Whether this many entries can be split into tables at all.
@@ -28,9 +39,16 @@ pub fn Limits.fits(self, entries: Size) -> Bool { @fewest_tables(entries) * @min
 // have a panel. `counts` has each style's number of entries. Styles that have to share a table are
 // neighbors in that list, unless the judges' conflicts rule that out.
 pub fn Limits.group(self, counts: [Size]) -> List<List<Size>>? {
+  @cut(in_order(counts))
+    else @search(counts, hardest_first: false)
+    else @search(counts, hardest_first: true)
+}
+
+// Lines the entries up in the order of their styles.
+pub fn in_order(counts: [Size]) -> List<Size> {
   var line = List<Size>()
   for style, count in counts { line.grow_by(count, style) }
-  @cut(line) else @search(counts, hardest_first: false) else @search(counts, hardest_first: true)
+  line
 }
 
 const tries = 500
@@ -41,11 +59,7 @@ const tries = 500
 fn Limits.search(self, counts: [Size], hardest_first: Bool) -> List<List<Size>>? {
   var rng = random.new(1), best: List<List<Size>>? = none, stranded = List.filled(counts.size, 0)
   for _ in 0..tries {
-    var styles =
-      List.filled_by(counts.size, style => Size(style)).filter(style => counts[style] > 0)
-    rng.shuffle(edit styles)
-    if hardest_first { styles.sort_by(style => -stranded[style]) }
-    found = @cut(@line_up(counts, styles, edit stranded, edit rng)) else continue
+    found = @cut(@line_up(counts, hardest_first, edit stranded, edit rng)) else continue
     if best is some(known) and count_mixes(known) <= count_mixes(found) { continue }
     best = found
   }
@@ -53,17 +67,21 @@ fn Limits.search(self, counts: [Size], hardest_first: Bool) -> List<List<Size>>?
   best
 }
 
-fn count_mixes(tables: [List<Size>]) -> Int { tables.sum(styles => BitSet.of(styles).count() - 1) }
+pub fn count_mixes(tables: [List<Size>]) -> Int { tables.sum(styles => BitSet.of(styles).count() - 1) }
 
 // Lines the entries up a table at a time, each from styles that one panel could judge. `stranded`
 // counts, for each style, the tables that it began and couldn't fill.
-fn Limits.line_up(
+pub fn Limits.line_up(
   self,
   counts: [Size],
-  take styles: List<Size>,
+  hardest_first: Bool,
   edit stranded: List<Int>,
   edit rng: random.Rng,
 ) -> List<Size> {
+  var styles = List.filled_by(counts.size, style => Size(style)).filter(style => counts[style] > 0)
+  rng.shuffle(edit styles)
+  if hardest_first { styles.sort_by(style => -stranded[style]) }
+
   var left = copy counts, line = List<Size>()
   while not styles.is_empty() {
     // A style that's too small for a table has the fewest choices, so it goes first.
@@ -74,7 +92,7 @@ fn Limits.line_up(
     for style in styles {
       var still_free = copy free
       still_free.retain_all(@free[style])
-      if size > 0 and not @roster.can_staff(still_free) { continue }
+      if size > 0 and not @can_staff(still_free) { continue }
       free = still_free
       most = min(left[style], @max_size - size)
       taken = if rng.chance(0.75) { most } else { rng.between(1, most) }
@@ -117,7 +135,7 @@ fn Limits.each_table(self, line: [Size], start: Size, visit: fn(Size, Int)) {
   for last in start..min(start + @max_size, line.size) {
     if last == start or line[last] != line[last - 1] {
       free.retain_all(@free[line[last]])
-      if not @roster.can_staff(free) { break }
+      if not @can_staff(free) { break }
       if last > start { mixes += 1 }
     }
 

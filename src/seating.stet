@@ -15,6 +15,11 @@ pub fn Day.room_in(self, session: Int) -> Int {
   min(present.count_shared(@roster.ranked), present.count() / @roster.panel_size)
 }
 
+pub fn Day.room(self) -> Int { List.filled_by(@present.size, session => @room_in(session)).sum() }
+
+// A step is the work of considering one judge. Finding whom to consider takes about this many.
+const steps_to_look = 10
+
 // A panel's first chair is for a ranked judge.
 data Seat { session: Int, at: Int, chair: Int }
 
@@ -27,6 +32,7 @@ pub type Seating {
   pub readonly workload: List<Int>,       // For each judge.
   pub readonly steps: Int = 0,            // How much searching it has taken.
   seats: List<List<Seat?>>,               // For each session and judge.
+  unasked: List<BitSet>,  // For each session, the judges whom a search has yet to try.
 }
 
 // No table has a session yet.
@@ -39,6 +45,7 @@ pub fn Seating.new(day: Day, tables: [BitSet]) -> Seating {
     room: List.filled_by(day.present.size, session => day.room_in(session)),
     workload: day.workload,
     seats: day.present.map(_ => List.filled<Seat?>(day.workload.size, none)),
+    unasked: day.present,
   }
 }
 
@@ -48,8 +55,8 @@ pub fn Seating.add(edit self, at: Int, session: Int) -> Bool {
 
   if @room[session] == 0 { return false }
   for chair in 0..@day.roster.panel_size {
-    var unasked = copy @day.present
-    if not @fill(Seat { session, at, chair }, Int.max_value(), edit unasked) {
+    @unasked[session] = @day.present[session]
+    if not @fill(Seat { session, at, chair }, Int.max_value()) {
       while @panels[at].pop() is some(judge) { @stand_up(judge, session) }
       return false
     }
@@ -65,24 +72,24 @@ pub fn Seating.even_out(edit self) {
   most = @workload.max() else return
   for flights in reverse 2..=most {
     // A search that failed changed nothing, so those whom it asked can't help the next one either.
-    var unasked = copy @day.present
+    @unasked = @day.present
     for judge in 0..@workload.size {
-      if @workload[judge] == flights and @relieve(judge, flights - 1, edit unasked) {
-        unasked = copy @day.present
+      if @workload[judge] == flights and @relieve(judge, flights - 1) {
+        @unasked = @day.present
       }
     }
   }
 }
 
 // Gives a seat to a new judge, who may hand a seat of theirs to another, and so on. Only the last
-// of that chain gets more work, and they must have had fewer than `limit` flights. `unasked` has,
-// for each session, the judges whom the search has yet to try. No seat changes if it returns false.
-fn Seating.fill(edit self, seat: Seat, limit: Int, edit unasked: List<BitSet>) -> Bool {
-  var candidates = copy unasked[seat.session]
+// of that chain gets more work, and they must have had fewer than `limit` flights. No seat changes
+// if it returns false.
+fn Seating.fill(edit self, seat: Seat, limit: Int) -> Bool {
+  var candidates = copy @unasked[seat.session]
   candidates.retain_all(@tables[seat.at])
   if seat.chair == 0 { candidates.retain_all(@day.roster.ranked) }
-  unasked[seat.session].remove_all(candidates)
-  @steps += 1
+  @unasked[seat.session].remove_all(candidates)
+  @steps += steps_to_look + candidates.count()
 
   spare = candidates.iter()
     .filter(judge => @seats[seat.session][judge] is none and @workload[judge] < limit)
@@ -93,8 +100,8 @@ fn Seating.fill(edit self, seat: Seat, limit: Int, edit unasked: List<BitSet>) -
 
   for judge in candidates.iter() {
     is_freed = match @seats[seat.session][judge] {
-      some(own) => @fill(own, limit, edit unasked)
-      none => @relieve(judge, limit, edit unasked)
+      some(own) => @fill(own, limit)
+      none => @relieve(judge, limit)
     }
 
     if is_freed {
@@ -107,10 +114,10 @@ fn Seating.fill(edit self, seat: Seat, limit: Int, edit unasked: List<BitSet>) -
 }
 
 // Hands over one of a judge's seats, in any session.
-fn Seating.relieve(edit self, judge: Size, limit: Int, edit unasked: List<BitSet>) -> Bool {
+fn Seating.relieve(edit self, judge: Size, limit: Int) -> Bool {
   for session in 0..@seats.size {
     seat = @seats[session][judge] else continue
-    if unasked[session].remove(judge) and @fill(seat, limit, edit unasked) { return true }
+    if @unasked[session].remove(judge) and @fill(seat, limit) { return true }
   }
 
   false

@@ -5,9 +5,9 @@ import bitset { BitSet }
 import random
 import ./seating { Day, Seating }
 
-// What a search may still spend, which keeps the largest draw to seconds. A step is about the work
-// of looking for one judge.
-pub data Effort { steps: Int = 3_000_000 }
+// What a search may still spend, in a Seating's steps. These take about a second. Counting them and
+// not the time makes a draw the same on every machine.
+pub data Effort { steps: Int = 100_000_000 }
 
 pub fn Effort.is_spent(self) -> Bool { @steps <= 0 }
 
