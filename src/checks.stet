@@ -10,6 +10,8 @@ pub fn hold(competition: Competition) -> Bool {
     and entries_are_placed(competition)
     and sizes_fit(competition)
     and panels_are_sound(competition)
+    and flights_are_scheduled(competition)
+    and no_judge_is_double_booked(competition)
     and no_judge_has_entered_their_category(competition)
     and scores_agree(competition)
     and no_short_flight_is_judged(competition)
@@ -42,6 +44,15 @@ pub fn unjudged_panels_are_ready(competition: Competition) -> Bool {
     is_full = panel.size == competition.settings.panel_size
       and panel.all(id => competition.judges.get(id) is some(judge) and not judge.is_withdrawn)
     (is_full and competition.panel_qualifies(number)) or competition.is_judged(number)
+  }
+}
+
+pub fn new_placements_suit_sessions(before: Competition, after: Competition) -> Bool {
+  claim result == rules.new_placements_suit_sessions(before, after)
+
+  every number, flight in after.flights {
+    not (after.settings.has_begun(flight.session) or after.has_absent_judge(flight))
+      or (before.flights.get(number) == some(flight) and stay_in(number, after, before))
   }
 }
 
@@ -103,6 +114,31 @@ fn panels_are_sound(competition: Competition) -> Bool {
     panel = flight.panel.value
     not panel.is_empty()
       and panel.all(id => competition.judges.has(id) and panel.count(other => other == id) == 1)
+  }
+}
+
+fn flights_are_scheduled(competition: Competition) -> Bool {
+  claim result == rules.flights_are_scheduled(competition)
+
+  settings = competition.settings
+  every _, flight in competition.flights {
+    match flight.session {
+      some(session) => settings.has_session(session)
+      none => settings.sessions.value.is_empty()
+    }
+  }
+}
+
+fn no_judge_is_double_booked(competition: Competition) -> Bool {
+  claim result == rules.no_judge_is_double_booked(competition)
+
+  // A second flight for the same judge and session would take the first one's place here.
+  seats = competition.seats()
+  every number, flight in competition.flights {
+    match flight.session {
+      some(session) => flight.panel.value.all(id => seats.get((id, session)) == some(number))
+      none => true
+    }
   }
 }
 

@@ -107,17 +107,18 @@ test "a barred member may keep a seat, but only as a judge who has withdrawn" {
   })
 }
 
-test "a judged flight can't gain or lose an entry, or change its panel" {
+test "a judged flight can't gain or lose an entry, or change its panel or session" {
   var before = two_flights()
   before.entries[1].scores = json.AsText([30, 31])
   var after = copy before
   after.flights[2] = flight(["lee"])
   expect keeps_judged_flights(before, after)
 
-  match each(0..4) {
+  match each(0..5) {
     0 => after.entries[2].flight = 2
     1 => after.entries[4].flight = 1
     2 => _ = after.entries.swap_remove(2)
+    3 => after.flights[1].session = "PM"
     else => after.flights[1] = flight(["kim", "jo"])
   }
 
@@ -137,4 +138,48 @@ test "a flight that's yet to be judged needs exactly a panel's worth of judges w
   expect not unjudged_panels_are_ready(competition)
   competition.entries[1].scores = json.AsText([30, 31])
   expect unjudged_panels_are_ready(competition)
+}
+
+// Flight 1 is in AM, and flight 2 in PM.
+fn two_sessions() -> Competition {
+  var competition = two_flights()
+  competition.settings.sessions = json.AsText(["AM", "PM"])
+  competition.flights[1].session = "AM"
+  competition.flights[2].session = "PM"
+  competition
+}
+
+test "with sessions, each flight is in one that exists, and no judge is at two in the same one" {
+  var competition = two_sessions()
+  expect hold(competition)
+
+  match each(0..4) {
+    0 => competition.flights[2].session = none
+    1 => competition.flights[2].session = "Night"
+    2 => competition.flights[2].session = "AM"
+    else => competition.judges["jo"].away = json.AsText(["Night"])
+  }
+
+  expect not hold(competition)
+}
+
+test "a flight may stay in a session that has begun or that a judge misses, but isn't drawn there" {
+  var after = two_sessions()
+  match each(0..2) {
+    0 => after.settings.sessions_begun = 1
+    else => after.judges["kim"].away = json.AsText(["AM"])
+  }
+
+  var before = copy after
+  expect new_placements_suit_sessions(before, after)
+  before.flights[2].session = none
+  expect new_placements_suit_sessions(before, after)
+
+  match each(0..3) {
+    0 => before.flights[1].session = "PM"
+    1 => before.flights[1].panel = json.AsText(["jo"])
+    else => before.entries[1].flight = 2
+  }
+
+  expect not new_placements_suit_sessions(before, after)
 }

@@ -96,5 +96,7 @@ pub Migrations is db.Schema {
         alter table judge add column away jsonb not null default '[]'
         """,
     ),
+    // An older build would draw flights that have no session.
+    db.step("add_flight_session", "alter table flight add column session text").block_rollback(),
   ]
 }

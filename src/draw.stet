@@ -1,18 +1,25 @@
-// Draws a competition's flights. grouping.stet and panels.stet propose them, and the rules decide.
+// Draws a competition's flights. grouping.stet and panels.stet propose them, or with sessions
+// fitting.stet, and the rules decide.
 import bitset { BitSet }
 import error
 import json
 import ./checks
+import ./fitting
 import ./grouping { Limits }
-import ./model { Competition, Entry, Flight }
+import ./model { Competition, Entry, Flight, Name, Settings }
 import ./panels { Roster }
 import ./rules
+import ./seating { Day }
 
 // Replaces the flights that haven't been judged, or fails with 409 and says what stands in the way.
 pub fn regroup(edit competition: Competition) {
   claim if succeeds { rules.are_kept(old competition, competition) }
   claim if succeeds { rules.changes_only_flights(old competition, competition) }
   claim if succeeds { rules.unjudged_panels_are_ready(competition) }
+  claim if succeeds {
+    rules.new_placements_suit_sessions(old competition, competition)
+  }
+
   claim if succeeds and rules.hold(old competition) {
     every id, _ in (old competition).bars {
       rules.has_no_new_seat(id, old competition, competition)
@@ -24,6 +31,7 @@ pub fn regroup(edit competition: Competition) {
   is_sound = checks.hold(competition)
     and checks.keeps_judged_flights(before, competition)
     and checks.unjudged_panels_are_ready(competition)
+    and checks.new_placements_suit_sessions(before, competition)
   if not is_sound { panic("the proposed flights break a rule") }
 }
 
@@ -35,7 +43,7 @@ fn redraw(edit competition: Competition) {
   for number, drawn in propose(competition) {
     invariant rules.changes_only_flights(old competition, competition)
 
-    competition.flights[number] = Flight { panel: json.AsText(drawn.panel) }
+    competition.flights[number] = Flight { panel: json.AsText(drawn.panel), session: drawn.session }
     for id in drawn.entries {
       invariant rules.changes_only_flights(old competition, competition)
 
@@ -77,27 +85,86 @@ fn break_up_unjudged(edit competition: Competition) {
     competition.judges.filter((id, judge) => not judge.is_withdrawn or competition.is_seated(id))
 }
 
-data Drawn { entries: List<Int>, panel: List<Text> }
+data Drawn { entries: List<Int>, panel: List<Text>, session: Name? }
 
 // Returns flights for the entries that have none, by the lowest numbers that are free.
 fn propose(competition: Competition) -> Map<Int, Drawn> {
   judge_ids = competition.judges.filter((_, judge) => not judge.is_withdrawn).keys().sorted()
   limits = limits_of(competition, judge_ids)
   var waiting = waiting_by_style(competition)
-  tables = find_tables(competition, limits, waiting.map(ids => ids.size))
+  counts = waiting.map(ids => Size(ids.size))
+  usual = find_tables(competition, limits, counts)
   workload = judge_ids.map(id => competition.flights.count((_, kept) => kept.panel.value.has(id)))
-  seated = limits.roster.seat(tables.map(styles => limits.free_for(styles)), workload)
+  tables = if competition.settings.sessions.value.is_empty() {
+    seat_at_any_time(limits, usual, workload)
+  } else {
+    day = Day {
+      roster: limits.roster,
+      present: present_by_session(competition, judge_ids),
+      workload,
+    }
+
+    seat_in_sessions(competition.settings, limits, day, counts, usual)
+  }
 
   var flights = Map<Int, Drawn>(), number = 0
-  for at, styles in tables {
+  for seated in tables {
     number += 1
     while competition.flights.has(number) { number += 1 }
     var entries = List<Int>()
-    for style in styles { entries.push(waiting[style].remove(0)) }
-    flights[number] = Drawn { entries, panel: seated[at].map(judge => judge_ids[judge]) }
+    for style in seated.styles { entries.push(waiting[style].remove(0)) }
+    panel = seated.panel.map(judge => judge_ids[judge])
+    flights[number] = Drawn { entries, panel, session: seated.session }
   }
 
   flights
+}
+
+data Seated { styles: List<Size>, panel: List<Size>, session: Name? = none }
+
+fn seat_at_any_time(
+  limits: Limits,
+  tables: [List<Size>],
+  take workload: List<Int>,
+) -> List<Seated> {
+  seated = limits.roster.seat(tables.map(styles => limits.free_for(styles)), workload)
+  List.filled_by(tables.size, at => Seated { styles: tables[at], panel: seated[at] })
+}
+
+fn seat_in_sessions(
+  settings: Settings,
+  limits: Limits,
+  day: Day,
+  counts: [Size],
+  usual: [List<Size>],
+) -> List<Seated> {
+  plan = fitting.plan(limits, day, counts, usual) else fail error.conflict(
+    "no way was found to fit the flights into the open sessions, with the judges who can attend",
+    code: "too_few_sessions",
+  )
+
+  List.filled_by(plan.tables.size, at => {
+    session = plan.seating.sessions[at] else panic("a plan leaves no table out")
+    Seated {
+      styles: plan.tables[at],
+      panel: plan.seating.panels[at],
+      session: settings.open_sessions()[session],
+    }
+  })
+}
+
+// Returns, for each open session, the judges who aren't away or at a flight that's kept.
+fn present_by_session(competition: Competition, judge_ids: [Text]) -> List<BitSet> {
+  seats = competition.seats()
+  competition.settings.open_sessions().map(session => {
+    var present = BitSet.new()
+    for judge, id in judge_ids {
+      is_away = competition.judges[id].away.value.has(session)
+      if not (is_away or seats.has((id, session))) { present.add(judge) }
+    }
+
+    present
+  })
 }
 
 // A style is a category's position in the settings, and a judge is a position in `judge_ids`.

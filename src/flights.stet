@@ -5,7 +5,7 @@ import server/http { MaybeStaff, Staff }
 import server/verbs { Verbs }
 import ./accounts
 import ./draw
-import ./model { Caller, Competition, Entry, Flight, Points, Rank }
+import ./model { Caller, Competition, Entry, Flight, Name, Points, Rank }
 import ./storage
 
 pub fn add_routes(edit router: http.Router<Text>) {
@@ -35,6 +35,7 @@ fn discard(staff: Staff<Text>, edit tx: Tx, id: Int) {
 // What a table is told. Judging is blind, so this has no brewer and no beer's name.
 pub data FlightView {
   number: Int,
+  session: Name?,
   is_judged: Bool,
   is_disputed: Bool,
   needs_rerun: Bool,
@@ -65,6 +66,7 @@ pub fn views(competition: Competition) -> List<FlightView> {
 pub fn view(competition: Competition, number: Int, flight: Flight) -> FlightView {
   FlightView {
     number,
+    session: flight.session,
     is_judged: competition.is_judged(number),
     is_disputed: competition.is_disputed(number),
     needs_rerun: competition.needs_rerun(number),

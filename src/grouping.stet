@@ -7,7 +7,7 @@ pub data Limits {
   min_size: Size,
   max_size: Size,
   roster: Roster,
-  free: List<BitSet>,  // For each style, the judges who may score it.
+  free: List<BitSet>,             // For each style, the judges who may score it.
   present: List<BitSet>? = none,  // For each session, the judges who are there, if that matters.
 } where 1 <= min_size <= max_size
 
@@ -67,7 +67,9 @@ fn Limits.search(self, counts: [Size], hardest_first: Bool) -> List<List<Size>>?
   best
 }
 
-pub fn count_mixes(tables: [List<Size>]) -> Int { tables.sum(styles => BitSet.of(styles).count() - 1) }
+pub fn count_mixes(tables: [List<Size>]) -> Int {
+  tables.sum(styles => BitSet.of(styles).count() - 1)
+}
 
 // Lines the entries up a table at a time, each from styles that one panel could judge. `stranded`
 // counts, for each style, the tables that it began and couldn't fill.

@@ -45,6 +45,14 @@ pub Settings is Json, Row
 pub fn Settings.has_category(self, name: Name) -> Bool { @categories.value.has(name) }
 pub fn Settings.has_session(self, name: Name) -> Bool { @sessions.value.has(name) }
 
+pub fn Settings.open_sessions(self) -> [Name] { @sessions.value[@sessions_begun..] }
+
+pub fn Settings.has_begun(self, session: Name?) -> Bool {
+  claim result == rules.has_begun(self, session)
+
+  session is some(name) and @sessions.value[..@sessions_begun].has(name)
+}
+
 // Returns these sessions in order of time, once each.
 pub fn Settings.in_order(self, sessions: [Name]) -> List<Name> {
   @sessions.value.filter(session => sessions.has(session))
@@ -104,8 +112,8 @@ pub data Judge is Row {
   is_withdrawn: Bool = false,                       // They have left, but are still on a panel.
 }
 
-// The panel is its judges' ids.
-pub data Flight is Row { panel: json.AsText<List<Text>> }
+// The panel is its judges' ids. It has a session if the competition has any.
+pub data Flight is Row { panel: json.AsText<List<Text>>, session: Name? = none }
 
 // Keeps a member from judging. It's apart from their offer, which a rerun may drop.
 pub data Bar is Row {}
@@ -143,6 +151,16 @@ pub fn Competition.panel_qualifies(self, number: Int) -> Bool {
     }
 }
 
+// Whether one of a flight's panel is away from its session.
+pub fn Competition.has_absent_judge(self, flight: Flight) -> Bool {
+  claim result == rules.has_absent_judge(self, flight)
+
+  flight.session is some(session)
+    and flight.panel.value.any(
+      id => @judges.get(id) is some(judge) and judge.away.value.has(session)
+    )
+}
+
 // A judge's new offer has disqualified the panel of a flight that has scores, so it takes no more.
 pub fn Competition.is_disputed(self, number: Int) -> Bool {
   claim result == rules.is_disputed(self, number)
@@ -162,6 +180,18 @@ pub fn Competition.needs_rerun(self, number: Int) -> Bool {
 
 pub fn Competition.is_seated(self, judge_id: Str) -> Bool {
   @flights.any((_, flight) => flight.panel.value.has(judge_id))
+}
+
+// Returns the number of the flight that each judge sits at in each session, by their id and its
+// name.
+pub fn Competition.seats(self) -> Map<(Text, Name), Int> {
+  var seats = Map<(Text, Name), Int>()
+  for number, flight in @flights {
+    session = flight.session else continue
+    for id in flight.panel.value { seats[(id, session)] = number }
+  }
+
+  seats
 }
 
 // Returns the categories that a member listed as a judge, and those that they have an entry in.

@@ -1,7 +1,7 @@
 // What must hold of every competition that's saved. These definitions are for proofs, and never
 // run.
 import error
-import ./model { Caller, Competition, Entry }
+import ./model { Caller, Competition, Entry, Flight, Name, Settings }
 import ./rights
 
 // Every change to a competition goes through here, so these claims are proved of each route.
@@ -14,6 +14,7 @@ pub fn keep(
   claim if succeeds { are_kept(before, competition) }
   claim if succeeds and hold(before) { new_panels_are_full(before, competition) }
   claim if succeeds and hold(before) { new_placements_qualify(before, competition) }
+  claim if succeeds and hold(before) { new_placements_suit_sessions(before, competition) }
   claim if succeeds and hold(before) { new_scores_qualify(before, competition) }
   claim if succeeds { offers_leave_scores(before, competition) }
   claim if succeeds and hold(before) { rights.entries_are_respected(caller, before, competition) }
@@ -36,6 +37,8 @@ pub spec fn hold(competition: Competition) -> Bool {
     and entries_are_placed(competition)
     and sizes_fit(competition)
     and panels_are_sound(competition)
+    and flights_are_scheduled(competition)
+    and no_judge_is_double_booked(competition)
     and no_judge_has_entered_their_category(competition)
     and scores_agree(competition)
     and no_short_flight_is_judged(competition)
@@ -89,6 +92,27 @@ pub spec fn panels_are_sound(competition: Competition) -> Bool {
   }
 }
 
+// A flight has one field for its session, so it can't be in two.
+pub spec fn flights_are_scheduled(competition: Competition) -> Bool {
+  sessions = competition.settings.sessions.value
+  every _, flight in competition.flights {
+    match flight.session {
+      some(session) => sessions.has(session)
+      none => sessions.is_empty()
+    }
+  }
+}
+
+pub spec fn no_judge_is_double_booked(competition: Competition) -> Bool {
+  every number, flight in competition.flights {
+    every other_number, other in competition.flights {
+      if number != other_number and flight.session is not none and flight.session == other.session {
+        every id in flight.panel.value { not other.panel.value.has(id) }
+      }
+    }
+  }
+}
+
 // One of the panel is ranked, and none of them has listed a category that's at the flight. A judge
 // can change both after the draw, so this is asked when it's placed and whenever it takes scores.
 pub spec fn panel_qualifies(competition: Competition, number: Int) -> Bool {
@@ -135,7 +159,7 @@ pub spec fn no_barred_judge_is_active(competition: Competition) -> Bool {
   every id, _ in competition.bars { not is_active_judge(competition, id) }
 }
 
-// A flight that had been judged has the same panel and the same entries.
+// A flight that had been judged has the same panel, session and entries.
 pub spec fn keeps_judged_flights(before: Competition, after: Competition) -> Bool {
   every number, flight in before.flights {
     if is_judged(before, number) {
@@ -171,6 +195,25 @@ pub spec fn new_placements_qualify(before: Competition, after: Competition) -> B
   every number, flight in after.flights {
     panel_qualifies(after, number)
       or (before.flights.get(number) == some(flight) and stay_in(number, after, before))
+  }
+}
+
+// A flight that gets a new panel, session or entry is in an open session that its panel can attend,
+// if it's in any.
+pub spec fn new_placements_suit_sessions(before: Competition, after: Competition) -> Bool {
+  every number, flight in after.flights {
+    not (has_begun(after.settings, flight.session) or has_absent_judge(after, flight))
+      or (before.flights.get(number) == some(flight) and stay_in(number, after, before))
+  }
+}
+
+pub spec fn has_begun(settings: Settings, session: Name?) -> Bool {
+  any at, name in settings.sessions.value { at < settings.sessions_begun and session == some(name) }
+}
+
+pub spec fn has_absent_judge(competition: Competition, flight: Flight) -> Bool {
+  flight.session is some(session) and any id in flight.panel.value {
+    competition.judges.get(id) is some(judge) and judge.away.value.has(session)
   }
 }
 

@@ -15,7 +15,9 @@ pub fn Day.room_in(self, session: Int) -> Int {
   min(present.count_shared(@roster.ranked), present.count() / @roster.panel_size)
 }
 
-pub fn Day.room(self) -> Int { List.filled_by(@present.size, session => @room_in(session)).sum() }
+pub fn Day.room(self) -> Int {
+  List.filled_by(@present.size, session => @room_in(session)).sum()
+}
 
 // A step is the work of considering one judge. Finding whom to consider takes about this many.
 const steps_to_look = 10
@@ -26,12 +28,12 @@ data Seat { session: Int, at: Int, chair: Int }
 pub type Seating {
   pub readonly day: Day,
   pub readonly tables: List<BitSet>,
-  pub readonly sessions: List<Int?>,      // For each table, once it's added.
+  pub readonly sessions: List<Int?>,  // For each table, once it's added.
   pub readonly panels: List<List<Size>>,  // For each table.
-  pub readonly room: List<Int>,           // What's left of each session's.
-  pub readonly workload: List<Int>,       // For each judge.
-  pub readonly steps: Int = 0,            // How much searching it has taken.
-  seats: List<List<Seat?>>,               // For each session and judge.
+  pub readonly room: List<Int>,  // What's left of each session's.
+  pub readonly workload: List<Int>,  // For each judge.
+  pub readonly steps: Int = 0,  // How much searching it has taken.
+  seats: List<List<Seat?>>,  // For each session and judge.
   unasked: List<BitSet>,  // For each session, the judges whom a search has yet to try.
 }
 
@@ -74,9 +76,7 @@ pub fn Seating.even_out(edit self) {
     // A search that failed changed nothing, so those whom it asked can't help the next one either.
     @unasked = @day.present
     for judge in 0..@workload.size {
-      if @workload[judge] == flights and @relieve(judge, flights - 1) {
-        @unasked = @day.present
-      }
+      if @workload[judge] == flights and @relieve(judge, flights - 1) { @unasked = @day.present }
     }
   }
 }

@@ -4,9 +4,11 @@ import server/scenarios { Reply, anonymous }
 import ./accounts { Person, signed_up }
 import ./competitions { Cup, new_cup, small_settings }
 import ./entries { enter }
-import ./judges { JudgeForm, is_refused, judges_seen_by }
+import ./flights { flights_seen_by, judging_day, post_flights }
+import ./judges { JudgeForm, is_refused, judges_seen_by, withdraw_judge }
 import ./main { with_server }
 import ./model { Name, Rank, Settings }
+import ./scores { key_in }
 
 with scenarios
 
@@ -41,6 +43,31 @@ fn offer(cup: Cup, judge: Volunteer, rank: Rank, away: [Name] = [], entered: [Na
 }
 
 fn patch(cup: Cup, change: Str) -> Reply { cup.organizer.client.patch(cup.path, change) }
+
+// Returns each flight's number, session, entries and panel, as in "1 PM [1, 2, 3] Ann Cy".
+fn drawn(cup: Cup) -> List<Text> {
+  flights_seen_by(cup, cup.organizer).map(flight => {
+    panel = flight.panel.map(seat => seat.name).join(" ")
+    "{flight.number} {flight.session else "-"} {flight.entries.map(bottle => bottle.id)} {panel}"
+  })
+}
+
+data DrawnDay { cup: Cup, ann: Volunteer, bob: Volunteer, cy: Volunteer }
+
+const first_draw: List<Text> = ["1 PM [1, 2, 3] Ann Cy", "2 AM [4, 5, 6] Ann Bob"]
+
+// Bob is away from PM, and Cy is away from AM and lists Stout, so there's only one way to draw it.
+fn drawn_day() -> DrawnDay {
+  (cup, ann) = two_sessions()
+  bob = join(cup, "Bob", :novice, ["PM"])
+  cy = join(cup, "Cy", :novice, ["AM"], ["Stout"])
+  expect post_flights(cup).status() == 204
+  DrawnDay { cup, ann, bob, cy }
+}
+
+fn score_stout(day: DrawnDay, entry_id: Int) -> Reply {
+  key_in(day.cup, day.ann.person, entry_id, [(day.ann.person.id, 38), (day.bob.person.id, 36)])
+}
 
 test "sessions that make no sense are refused" {
   with_server(() => {
@@ -79,5 +106,101 @@ test "a judge's absences are listed in the sessions' order, and keep those sessi
     expect ann.person.client.put("{cup.path}/judges/me", always_there).status() == 204
     expect judges_seen_by(cup, ann.person).json_at("items.0.away") == "[]"
     expect patch(cup, `{"sessions":[]}`).status() == 204
+  })
+}
+
+test "each flight gets a session that its panel can attend" {
+  with_server(() => {
+    DrawnDay { cup, bob, .. } = drawn_day()
+    expect drawn(cup) == first_draw
+    expect flights_seen_by(cup, bob.person).map(flight => flight.number) == [2]
+    expect bob.person.client.get("{cup.path}/flights").text_at("items.0.session") == "AM"
+  })
+}
+
+test "a draw fills the earliest session first, and then spreads the work" {
+  with_server(() => {
+    (cup, _) = two_sessions()
+    _ = join(cup, "Bob", :novice)
+    _ = join(cup, "Cy", :novice)
+    di = join(cup, "Di", :novice)
+    expect post_flights(cup).status() == 204
+    apart = flights_seen_by(cup, cup.organizer)
+    expect apart.map(flight => flight.session) == [some("AM"), some("PM")]
+    expect apart.all(flight => flight.panel[0].name == "Ann")
+    expect apart[0].panel[1] != apart[1].panel[1]
+
+    expect offer(cup, di, :certified).status() == 204
+    expect post_flights(cup).status() == 204
+    together = flights_seen_by(cup, cup.organizer)
+    expect together.map(flight => flight.session) == [some("AM"), some("AM")]
+    expect together.all(flight => flight.panel.map(seat => seat.rank) == [:certified, :novice])
+  })
+}
+
+test "flights are fuller only if the sessions couldn't hold them otherwise" {
+  with_server(() => {
+    (cup, ann) = two_sessions()
+    _ = join(cup, "Bob", :novice)
+    expect patch(cup, `{"sessions":["AM"]}`).status() == 204
+    expect is_refused(post_flights(cup), 409, "too_few_sessions") and drawn(cup).is_empty()
+
+    expect patch(cup, `{"max_flight":6}`).status() == 204
+    expect post_flights(cup).status() == 204
+    expect drawn(cup) == ["1 AM [1, 2, 3, 4, 5, 6] Ann Bob"]
+
+    expect patch(cup, `{"sessions":["AM","PM"]}`).status() == 204
+    expect post_flights(cup).status() == 204
+    expect drawn(cup) == ["1 AM [1, 2, 3] Ann Bob", "2 PM [4, 5, 6] Ann Bob"]
+
+    expect offer(cup, ann, :apprentice).status() == 204
+    expect is_refused(post_flights(cup), 409, "too_few_judges")
+  })
+}
+
+test "a judged flight keeps its session, and its panel are busy then" {
+  with_server(() => {
+    day = drawn_day()
+    DrawnDay { cup, cy, .. } = day
+    expect score_stout(day, 4).status() == 200
+    expect withdraw_judge(cup, cy.person, cy.person).status() == 204
+    expect is_refused(post_flights(cup), 409, "too_few_sessions")
+
+    judged = flights_seen_by(cup, cup.organizer)[1]
+    _ = join(cup, "Di", :certified, ["PM"])
+    _ = join(cup, "Ed", :novice, ["PM"])
+    expect post_flights(cup).status() == 204
+    expect drawn(cup) == ["1 AM [1, 2, 3] Di Ed", "2 AM [4, 5, 6] Ann Bob"]
+    expect flights_seen_by(cup, cup.organizer)[1] == judged
+  })
+}
+
+test "a session that a flight is in can't be dropped, but others can be added" {
+  with_server(() => {
+    DrawnDay { cup, bob, cy, .. } = drawn_day()
+    expect is_refused(patch(cup, `{"sessions":["AM"]}`), 409, "in_use")
+
+    // Now only the flights name them.
+    for judge in [bob, cy] { expect offer(cup, judge, :novice).status() == 204 }
+    for change in [`{"sessions":["AM"]}`, `{"sessions":["am","PM"]}`, `{"sessions":[]}`] {
+      expect is_refused(patch(cup, change), 409, "in_use")
+    }
+
+    expect patch(cup, `{"sessions":["AM","PM","Night"]}`).status() == 204
+    expect drawn(cup) == first_draw
+  })
+}
+
+test "flights that were drawn without sessions show none, and have to be discarded to add any" {
+  with_server(() => {
+    day = judging_day()
+    settings = anonymous().get(day.cup.path)
+    expect settings.json_at("sessions") == "[]" and settings.int_at("sessions_begun") == 0
+    expect judges_seen_by(day.cup, day.jo).json_at("items.0.away") == "[]"
+    expect not day.jo.client.get("{day.cup.path}/flights").body.contains("session")
+
+    expect is_refused(patch(day.cup, `{"sessions":["AM"]}`), 409, "in_use")
+    expect day.cup.organizer.client.delete("{day.cup.path}/flights").status() == 204
+    expect patch(day.cup, `{"sessions":["AM"]}`).status() == 204
   })
 }
