@@ -43,7 +43,8 @@ pub fn unjudged_panels_are_ready(competition: Competition) -> Bool {
     panel = flight.panel.value
     is_full = panel.size == competition.settings.panel_size
       and panel.all(id => competition.judges.get(id) is some(judge) and not judge.is_withdrawn)
-    (is_full and competition.panel_qualifies(number)) or competition.is_judged(number)
+    (is_full and competition.panel_qualifies(number) and not competition.has_absent_judge(flight))
+      or competition.is_judged(number)
   }
 }
 

@@ -169,12 +169,13 @@ pub fn Competition.is_disputed(self, number: Int) -> Bool {
 }
 
 // A flight can't start until it's redrawn if it has lost a judge or an entry that it can't spare,
-// or if a judge's new offer has disqualified its panel.
+// or if a judge's new offer has disqualified its panel or taken them from its session.
 pub fn Competition.needs_rerun(self, number: Int) -> Bool {
   claim result == rules.awaits_rerun(self, number)
 
   lost_entry = @entries.any((_, entry) => entry.flight == some(number) and entry.is_withdrawn)
-  lost_judge = @flights[number].panel.value.any(id => @judges[id].is_withdrawn)
+  flight = @flights[number]
+  lost_judge = flight.panel.value.any(id => @judges[id].is_withdrawn) or @has_absent_judge(flight)
   lost_entry or (not @is_judged(number) and (lost_judge or not @panel_qualifies(number)))
 }
 

@@ -285,7 +285,9 @@ pub spec fn changes_only_flights(before: Competition, after: Competition) -> Boo
 // Each flight that has yet to be judged has a panel as a draw has to leave it.
 pub spec fn unjudged_panels_are_ready(competition: Competition) -> Bool {
   every number, flight in competition.flights {
-    (is_full_panel(competition, flight.panel.value) and panel_qualifies(competition, number))
+    (is_full_panel(competition, flight.panel.value)
+        and panel_qualifies(competition, number)
+        and not has_absent_judge(competition, flight))
       or is_judged(competition, number)
   }
 }
@@ -307,13 +309,14 @@ pub spec fn is_active_judge(competition: Competition, id: Text) -> Bool {
   competition.judges.get(id) is some(judge) and not judge.is_withdrawn
 }
 
-// The flight has lost an entry that it can't spare. Or before judging began, it lost a judge or its
-// panel ceased to qualify.
+// The flight has lost an entry that it can't spare. Or before judging began, it lost a judge, one
+// of them is away from its session, or its panel ceased to qualify.
 pub spec fn awaits_rerun(competition: Competition, number: Int) -> Bool {
   any _, entry in competition.entries { entry.flight == some(number) and entry.is_withdrawn }
     or (not is_judged(competition, number)
       and competition.flights.get(number) is some(flight)
       and (not panel_qualifies(competition, number)
+        or has_absent_judge(competition, flight)
         or any id in flight.panel.value { not is_active_judge(competition, id) }))
 }
 

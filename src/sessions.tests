@@ -1,5 +1,6 @@
 // Scenes of a day that has sessions.
 import json
+import tasks
 import server/scenarios { Reply, anonymous }
 import ./accounts { Person, signed_up }
 import ./competitions { Cup, new_cup, small_settings }
@@ -202,5 +203,45 @@ test "flights that were drawn without sessions show none, and have to be discard
     expect is_refused(patch(day.cup, `{"sessions":["AM"]}`), 409, "in_use")
     expect day.cup.organizer.client.delete("{day.cup.path}/flights").status() == 204
     expect patch(day.cup, `{"sessions":["AM"]}`).status() == 204
+  })
+}
+
+test "a judge who's away holds up an unjudged flight, and changes nothing at a judged one" {
+  with_server(() => {
+    day = drawn_day()
+    DrawnDay { cup, bob, .. } = day
+    expect offer(cup, bob, :novice, ["AM"]).status() == 204
+    held_up = flights_seen_by(cup, cup.organizer)
+    expect held_up.map(flight => flight.needs_rerun) == [false, true]
+    expect is_refused(score_stout(day, 4), 409, "needs_rerun")
+    expect is_refused(post_flights(cup), 409, "too_few_sessions")
+    expect flights_seen_by(cup, cup.organizer) == held_up
+
+    expect offer(cup, bob, :novice, ["PM"]).status() == 204
+    expect score_stout(day, 4).int_at("score") == 37
+    expect offer(cup, bob, :novice, ["AM"]).status() == 204
+    stouts = flights_seen_by(cup, cup.organizer)[1]
+    expect not stouts.needs_rerun and not stouts.is_disputed
+    expect score_stout(day, 5).status() == 200
+  })
+}
+
+test "an absence that races a draw is heeded by it, or holds the new flight up" {
+  set_time_limit(120s)
+  with_server(() => {
+    (cup, _) = two_sessions()
+    bob = join(cup, "Bob", :novice)
+    _ = join(cup, "Cy", :novice, ["AM"])
+    _ = join(cup, "Di", :novice, ["PM"])
+    statuses = simulate(only: [], () => tasks.map_index(2, task => {
+      if task == 0 { return post_flights(cup).status() }
+      offer(cup, bob, :novice, ["AM", "PM"]).status()
+    }))
+
+    expect statuses == [204, 204]
+    expect judges_seen_by(cup, bob.person).json_at("items.0.away") == `["AM","PM"]`
+    for flight in flights_seen_by(cup, cup.organizer) {
+      expect flight.needs_rerun == flight.panel.any(seat => seat.name == "Bob")
+    }
   })
 }
