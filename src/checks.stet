@@ -1,5 +1,5 @@
 // Tests a competition against rules.stet as the program runs.
-import ./model { Competition, Entry }
+import ./model { Competition, Entry, Flight }
 import ./rules
 
 pub fn hold(competition: Competition) -> Bool {
@@ -22,11 +22,22 @@ pub fn keeps_judged_flights(before: Competition, after: Competition) -> Bool {
   claim result == rules.keeps_judged_flights(before, after)
 
   every number, flight in before.flights {
-    not before.is_judged(number)
-      or (after.flights.get(number) == some(flight)
-        and stay_in(number, before, after)
-        and stay_in(number, after, before))
+    not before.is_judged(number) or is_kept_whole(number, flight, before, after)
   }
+}
+
+pub fn keeps_flights_under_way(before: Competition, after: Competition) -> Bool {
+  claim result == rules.keeps_flights_under_way(before, after)
+
+  every number, flight in before.flights {
+    not before.is_under_way(number) or is_kept_whole(number, flight, before, after)
+  }
+}
+
+fn is_kept_whole(number: Int, flight: Flight, before: Competition, after: Competition) -> Bool {
+  after.flights.get(number) == some(flight)
+    and stay_in(number, before, after)
+    and stay_in(number, after, before)
 }
 
 fn stay_in(number: Int, from: Competition, to: Competition) -> Bool {
@@ -45,6 +56,7 @@ pub fn unjudged_panels_are_ready(competition: Competition) -> Bool {
       and panel.all(id => competition.judges.get(id) is some(judge) and not judge.is_withdrawn)
     (is_full and competition.panel_qualifies(number) and not competition.has_absent_judge(flight))
       or competition.is_judged(number)
+      or competition.is_under_way(number)
   }
 }
 

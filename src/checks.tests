@@ -183,3 +183,14 @@ test "a flight may stay in a session that has begun or that a judge misses, but 
 
   expect not new_placements_suit_sessions(before, after)
 }
+
+test "a flight of a session that has begun has to be kept, unless it needs a rerun" {
+  var before = two_sessions()
+  var after = copy before
+  after.flights[1].session = "PM"
+  expect keeps_flights_under_way(before, after)
+  before.settings.sessions_begun = 1
+  expect keeps_flights_under_way(before, before) and not keeps_flights_under_way(before, after)
+  before.judges["jo"].away = json.AsText(["AM"])
+  expect keeps_flights_under_way(before, after) and not unjudged_panels_are_ready(before)
+}

@@ -11,10 +11,11 @@ import ./panels { Roster }
 import ./rules
 import ./seating { Day }
 
-// Replaces the flights that haven't been judged, or fails with 409 and says what stands in the way.
+// Replaces the flights that aren't judged or under way, or fails with 409 and says why it can't.
 pub fn regroup(edit competition: Competition) {
   claim if succeeds { rules.are_kept(old competition, competition) }
   claim if succeeds { rules.changes_only_flights(old competition, competition) }
+  claim if succeeds { rules.keeps_flights_under_way(old competition, competition) }
   claim if succeeds { rules.unjudged_panels_are_ready(competition) }
   claim if succeeds {
     rules.new_placements_suit_sessions(old competition, competition)
@@ -30,6 +31,7 @@ pub fn regroup(edit competition: Competition) {
   redraw(edit competition)
   is_sound = checks.hold(competition)
     and checks.keeps_judged_flights(before, competition)
+    and checks.keeps_flights_under_way(before, competition)
     and checks.unjudged_panels_are_ready(competition)
     and checks.new_placements_suit_sessions(before, competition)
   if not is_sound { panic("the proposed flights break a rule") }
@@ -39,7 +41,10 @@ pub fn regroup(edit competition: Competition) {
 fn redraw(edit competition: Competition) {
   claim if succeeds { rules.changes_only_flights(old competition, competition) }
 
-  break_up_unjudged(edit competition)
+  kept = competition.flights.filter(
+    (number, _) => competition.is_judged(number) or competition.is_under_way(number)
+  )
+  keep_only(edit competition, kept)
   for number, drawn in propose(competition) {
     invariant rules.changes_only_flights(old competition, competition)
 
@@ -63,7 +68,7 @@ pub fn discard(edit competition: Competition) {
     fail error.conflict("judging has begun", code: "judged")
   }
 
-  break_up_unjudged(edit competition)
+  keep_only(edit competition, Map())
   prove competition.flights.is_empty()
   prove if rules.hold(old competition) {
     every _, entry in competition.entries { entry.flight is none and not entry.is_scored() }
@@ -72,15 +77,14 @@ pub fn discard(edit competition: Competition) {
   prove if rules.hold(old competition) { rules.categories_exist(competition) }
 }
 
-// Also lets go of those who had withdrawn from these flights.
-fn break_up_unjudged(edit competition: Competition) {
-  judged = competition.flights.filter((number, _) => competition.is_judged(number))
+// Breaks up the other flights, and lets go of those who had withdrawn from them.
+fn keep_only(edit competition: Competition, take kept: Map<Int, Flight>) {
   for _, edit entry in competition.entries {
-    if entry.flight is some(number) and not judged.has(number) { entry.flight = none }
+    if entry.flight is some(number) and not kept.has(number) { entry.flight = none }
   }
 
   competition.entries.retain((_, entry) => not entry.is_withdrawn)
-  competition.flights = judged
+  competition.flights = kept
   competition.judges =
     competition.judges.filter((id, judge) => not judge.is_withdrawn or competition.is_seated(id))
 }

@@ -2,7 +2,7 @@ import random
 import ./competitions { change_settings, small_settings }
 import ./entries { NewEntry }
 import ./judges { JudgeForm }
-import ./model { Caller, Name, Points, Rank, Settings }
+import ./model { Caller, Name, Points, Rank, Sessions, Settings }
 import ./scores { sheet_of }
 
 fn organizer() -> Caller { Caller { id: "organizer", is_organizer: true } }
@@ -25,6 +25,7 @@ fn act(edit competition: Competition, step: Int, edit rng: random.Rng) {
         name: "Jo",
         rank,
         entered,
+        away: competition.settings.sessions.value.filter(_ => rng.chance(0.2)),
       }) catch refusal {
         expect refusal.code == "barred" and competition.bars.has(person)
         fail refusal
@@ -81,7 +82,7 @@ fn rerun(edit competition: Competition) {
       }
     }
 
-    if was_judged(before, number) {
+    if must_stay(before, number) {
       expect flight == before.flights[number] and ids == ids_in(before, number)
       expect ids.all(id => competition.entries[id] == before.entries[id])
       expect panel == flight.panel.value.map(id => before.judges[id])
@@ -90,15 +91,42 @@ fn rerun(edit competition: Competition) {
       expect is_fit_to_judge(competition, number)
       expect not panel.any(judge => judge.is_withdrawn)
       expect not flight.panel.value.any(id => before.bars.has(id))
+      expect (flight.session is none) == settings.sessions.value.is_empty()
+      if flight.session is some(session) {
+        expect settings.sessions.value.find(session) is some(at) and at >= settings.sessions_begun
+        expect not panel.any(judge => judge.away.value.has(session))
+      }
     }
   }
+
+  expect before.flights.all(
+    (number, _) => competition.flights.has(number) or not must_stay(before, number)
+  )
+  for session in settings.sessions.value {
+    seated = competition.flights.values()
+      .filter(flight => flight.session == some(session))
+      .flat_map(flight => flight.panel.value)
+    expect Set.of(seated).size == seated.size
+  }
+}
+
+// Whether a flight is judged, or is in a session that has begun and has all that it needs.
+fn must_stay(competition: Competition, number: Int) -> Bool {
+  if was_judged(competition, number) { return true }
+  flight = competition.flights.get(number) else return false
+  session = flight.session else return false
+  panel = flight.panel.value.map(id => competition.judges[id])
+  competition.settings.sessions.value.find(session) is some(at)
+    and at < competition.settings.sessions_begun
+    and is_fit_to_judge(competition, number)
+    and not panel.any(judge => judge.is_withdrawn or judge.away.value.has(session))
+    and not ids_in(competition, number).any(id => competition.entries[id].is_withdrawn)
 }
 
 // Checks that a draw was refused for the reason that it gave.
 fn check_refusal(competition: Competition, code: Str) {
   waiting = competition.entries.values().filter(entry => {
-    not entry.is_withdrawn
-      and not (entry.flight is some(number) and was_judged(competition, number))
+    not entry.is_withdrawn and not (entry.flight is some(number) and must_stay(competition, number))
   })
 
   Settings { min_flight, max_flight, .. } = competition.settings
@@ -111,6 +139,11 @@ fn check_refusal(competition: Competition, code: Str) {
   match code {
     "sizes_dont_fit" => expect not sizes_fit
     "too_few_judges" => expect not each_has_panel
+    // fitting.tests checks that nothing would have fitted.
+    "too_few_sessions" => expect sizes_fit
+      and each_has_panel
+      and not waiting.is_empty()
+      and not competition.settings.sessions.value.is_empty()
     else => expect code == "no_grouping" and not has_panel(competition, categories)
   }
 }
@@ -210,4 +243,47 @@ test "the rules hold under any settings, and while the organizer changes them" {
 
   expect changes_while_judging > 100
   expect mixed_panels > 20
+}
+
+test "the rules hold through a day of sessions, as they begin, reopen and change places" {
+  set_time_limit(8m)
+  var reruns_under_way = 0, too_few_sessions = 0
+  for seed in 0..300 {
+    var rng = random.new(u64(seed)), sessions: List<Name> = ["AM", "Noon", "PM", "Night"]
+    var competition = Competition {
+      settings: Settings { ..small_settings(), sessions: json.AsText(Sessions(sessions)) },
+    }
+
+    for step in 1..150 {
+      var next = copy competition
+      if rng.chance(0.1) {
+        if rng.chance(0.2) { rng.shuffle(edit sessions) }
+        change_settings(edit next, Settings {
+          ..next.settings,
+          panel_size: rng.between(1, 2),
+          sessions: json.AsText(Sessions(sessions)),
+          sessions_begun: rng.below(4),
+        })
+      } else {
+        act(edit next, step, edit rng) catch refusal {
+          if refusal.code == "too_few_sessions" { too_few_sessions += 1 }
+          continue
+        }
+      }
+
+      expect checks.hold(next) and checks.keeps_judged_flights(competition, next)
+      expect checks.new_placements_suit_sessions(competition, next)
+      if next.flights != competition.flights
+          and next.flights.any(
+            (number, _) => next.is_under_way(number) and not next.is_judged(number)
+          ) {
+        reruns_under_way += 1
+      }
+
+      competition = next
+    }
+  }
+
+  expect reruns_under_way > 50
+  expect too_few_sessions > 50
 }

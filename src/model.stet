@@ -179,6 +179,13 @@ pub fn Competition.needs_rerun(self, number: Int) -> Bool {
   lost_entry or (not @is_judged(number) and (lost_judge or not @panel_qualifies(number)))
 }
 
+// A table of a session that has begun may be tasting, long before it keys anything in.
+pub fn Competition.is_under_way(self, number: Int) -> Bool {
+  claim result == rules.is_under_way(self, number)
+
+  @settings.has_begun(@flights[number].session) and not @needs_rerun(number)
+}
+
 pub fn Competition.is_seated(self, judge_id: Str) -> Bool {
   @flights.any((_, flight) => flight.panel.value.has(judge_id))
 }

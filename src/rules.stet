@@ -162,12 +162,26 @@ pub spec fn no_barred_judge_is_active(competition: Competition) -> Bool {
 // A flight that had been judged has the same panel, session and entries.
 pub spec fn keeps_judged_flights(before: Competition, after: Competition) -> Bool {
   every number, flight in before.flights {
-    if is_judged(before, number) {
-      after.flights.get(number) == some(flight)
-        and stay_in(number, before, after)
-        and stay_in(number, after, before)
-    }
+    if is_judged(before, number) { is_kept_whole(number, flight, before, after) }
   }
+}
+
+// A rerun does the same for these, though a withdrawal or a discard may still change them.
+pub spec fn keeps_flights_under_way(before: Competition, after: Competition) -> Bool {
+  every number, flight in before.flights {
+    if is_under_way(before, number) { is_kept_whole(number, flight, before, after) }
+  }
+}
+
+pub spec fn is_kept_whole(
+  number: Int,
+  flight: Flight,
+  before: Competition,
+  after: Competition,
+) -> Bool {
+  after.flights.get(number) == some(flight)
+    and stay_in(number, before, after)
+    and stay_in(number, after, before)
 }
 
 pub spec fn stay_in(number: Int, from: Competition, to: Competition) -> Bool {
@@ -282,13 +296,15 @@ pub spec fn changes_only_flights(before: Competition, after: Competition) -> Boo
     and every id, judge in before.judges { judge.is_withdrawn or after.judges.has(id) }
 }
 
-// Each flight that has yet to be judged has a panel as a draw has to leave it.
+// Each flight that has yet to be judged has a panel as a draw has to leave it. One that's under way
+// may have been drawn under another panel size.
 pub spec fn unjudged_panels_are_ready(competition: Competition) -> Bool {
   every number, flight in competition.flights {
     (is_full_panel(competition, flight.panel.value)
         and panel_qualifies(competition, number)
         and not has_absent_judge(competition, flight))
       or is_judged(competition, number)
+      or is_under_way(competition, number)
   }
 }
 
@@ -318,6 +334,12 @@ pub spec fn awaits_rerun(competition: Competition, number: Int) -> Bool {
       and (not panel_qualifies(competition, number)
         or has_absent_judge(competition, flight)
         or any id in flight.panel.value { not is_active_judge(competition, id) }))
+}
+
+pub spec fn is_under_way(competition: Competition, number: Int) -> Bool {
+  competition.flights.get(number) is some(flight)
+    and has_begun(competition.settings, flight.session)
+    and not awaits_rerun(competition, number)
 }
 
 pub spec fn is_disputed(competition: Competition, number: Int) -> Bool {

@@ -1,7 +1,7 @@
 // Scenes of a day that has sessions.
 import json
 import tasks
-import server/scenarios { Reply, anonymous }
+import server/scenarios { Reply, anonymous, kill, start }
 import ./accounts { Person, signed_up }
 import ./competitions { Cup, new_cup, small_settings }
 import ./entries { enter }
@@ -243,5 +243,55 @@ test "an absence that races a draw is heeded by it, or holds the new flight up" 
     for flight in flights_seen_by(cup, cup.organizer) {
       expect flight.needs_rerun == flight.panel.any(seat => seat.name == "Bob")
     }
+  })
+}
+
+test "a rerun keeps the flights of a session that has begun, and draws nothing into it" {
+  with_server(() => {
+    DrawnDay { cup, cy, .. } = drawn_day()
+    expect patch(cup, `{"sessions_begun":1}`).status() == 204
+    expect drawn(cup) == first_draw
+    expect withdraw_judge(cup, cy.person, cy.person).status() == 204
+    _ = join(cup, "Di", :certified)
+    _ = join(cup, "Ed", :novice)
+    expect post_flights(cup).status() == 204
+    expected: List<Text> = ["1 PM [1, 2, 3] Di Ed", "2 AM [4, 5, 6] Ann Bob"]
+    expect drawn(cup) == expected
+
+    kill()
+    start([])
+    expect drawn(cup) == expected and anonymous().get(cup.path).int_at("sessions_begun") == 1
+    expect post_flights(cup).status() == 204 and drawn(cup) == expected
+  })
+}
+
+test "a flight that needs a rerun leaves a session that has begun" {
+  with_server(() => {
+    DrawnDay { cup, bob, .. } = drawn_day()
+    expect patch(cup, `{"sessions_begun":2}`).status() == 204
+    expect withdraw_judge(cup, bob.person, bob.person).status() == 204
+    _ = join(cup, "Di", :certified)
+    _ = join(cup, "Ed", :novice)
+    expect is_refused(post_flights(cup), 409, "too_few_sessions")
+
+    expect patch(cup, `{"sessions_begun":1}`).status() == 204
+    expect post_flights(cup).status() == 204
+    expect drawn(cup) == ["1 PM [1, 2, 3] Ann Cy", "2 PM [4, 5, 6] Di Ed"]
+      or drawn(cup) == ["1 PM [1, 2, 3] Di Cy", "2 PM [4, 5, 6] Ann Ed"]
+  })
+}
+
+test "flights under way outlast a new panel size, but not a withdrawal or a discard" {
+  with_server(() => {
+    cup = drawn_day().cup
+    expect patch(cup, `{"sessions_begun":2,"panel_size":3}`).status() == 204
+    expect post_flights(cup).status() == 204 and drawn(cup) == first_draw
+
+    expect cup.organizer.client.delete("{cup.path}/entries/6").status() == 204
+    expect post_flights(cup).status() == 204
+    expect drawn(cup) == ["1 PM [1, 2, 3] Ann Cy", "2 AM [4, 5] Ann Bob"]
+
+    expect cup.organizer.client.delete("{cup.path}/flights").status() == 204
+    expect drawn(cup).is_empty()
   })
 }
