@@ -1,4 +1,4 @@
-// The flight sheets and the results, as CSV for a spreadsheet.
+// The flight sheets, the schedule and the results, as CSV for a spreadsheet.
 import csv
 import server/db { Tx }
 import server/http { Response, Staff }
@@ -10,11 +10,17 @@ import ./storage
 
 pub fn add_routes(edit router: http.Router<Text>) {
   router.query("GET /competitions/:id/flights.csv", download_flights)
+  router.query("GET /competitions/:id/schedule.csv", download_schedule)
   router.query("GET /competitions/:id/results.csv", download_results)
 }
 
 fn download_flights(_: Staff<Text>, edit tx: Tx, id: Int) -> Response {
-  sheets.download("flights.csv", flight_sheets(flights.views(storage.load(edit tx, id))))
+  sheets.download("flights.csv", flight_sheets(storage.load(edit tx, id)))
+}
+
+fn download_schedule(_: Staff<Text>, edit tx: Tx, id: Int) -> Response {
+  competition = storage.load(edit tx, id)
+  sheets.download("schedule.csv", schedule(competition, storage.addresses(edit tx, id)))
 }
 
 fn download_results(_: Staff<Text>, edit tx: Tx, id: Int) -> Response {
@@ -23,10 +29,16 @@ fn download_results(_: Staff<Text>, edit tx: Tx, id: Int) -> Response {
 }
 
 // A row for each entry, with a blank beside each judge for their score until that's keyed in.
-fn flight_sheets(views: [FlightView]) -> csv.Writer {
+fn flight_sheets(competition: Competition) -> csv.Writer {
+  views = flights.views(competition)
   seats = views.map(flight => flight.panel.size).max() else 0
   var columns: List<csv.ColumnFormat> = [:general, :general, :words, :general]
   var header: List<Text> = ["flight", "entry", "category", "note"]
+  if not competition.settings.sessions.value.is_empty() {
+    columns.push(:words)
+    header.push("session")
+  }
+
   for seat in 1..=seats {
     columns.extend([:words, :general])
     header.extend(["judge {seat}", "score {seat}"])
@@ -42,6 +54,7 @@ fn flight_sheets(views: [FlightView]) -> csv.Writer {
         bottle.category,
         note(flight, bottle),
       ]
+      if flight.session is some(session) { cells.push(session) }
       for at, judge in flight.panel {
         cells.push("{judge.name} ({judge.rank.name})")
         cells.push(number_cell(bottle.scores.get(at)))
@@ -58,6 +71,29 @@ fn flight_sheets(views: [FlightView]) -> csv.Writer {
 fn note(flight: FlightView, bottle: Bottle) -> Str {
   if flight.is_disputed { return "disputed" }
   if bottle.is_withdrawn { "withdrawn" } else if flight.needs_rerun { "to be redrawn" } else { "" }
+}
+
+// A row for each judge, with the number of their flight in each session. A blank means they're
+// spare.
+fn schedule(competition: Competition, addresses: Map<Text, Text>) -> csv.Writer {
+  sessions = competition.settings.sessions.value
+  var header: List<Text> = ["judge", "email"]
+  for session in sessions { header.push(session) }
+  var sheet = csv.Writer.for_people(',', List.filled<csv.ColumnFormat>(header.size, :words))
+  sheet.write_row(header)
+  seats = competition.seats()
+  for id, judge in competition.judges {
+    var cells: List<Text> = [judge.name, addresses[id]]
+    for session in sessions {
+      number = seats.get((id, session))
+      is_away = judge.is_withdrawn or judge.away.value.has(session)
+      cells.push(if number is none and is_away { "away" } else { number_cell(number) })
+    }
+
+    sheet.write_row(cells)
+  }
+
+  sheet
 }
 
 // Each category's entries, best first. Those that have no score yet come last, with no place.

@@ -12,7 +12,7 @@ import ./scores { key_in }
 with scenarios
 
 // Returns each row with its cells between bars.
-fn rows_of(text: Str) -> List<Text> {
+pub fn rows_of(text: Str) -> List<Text> {
   csv.rows(text.trim_prefix("\u{feff}"), ',').map(cells => cells.join("|"))
 }
 

@@ -25,14 +25,20 @@ pub fn with_server(scene: fn()) {
 
 // Each customer is a brewer and a judge, in a competition whose judging has begun.
 fn set_up_customer(name: Str) -> Customer {
-  cup = new_cup(Settings { ..small_settings(), panel_size: 1, max_flight: 4 })
+  cup = new_cup(Settings {
+    ..small_settings(),
+    panel_size: 1,
+    max_flight: 4,
+    sessions: json.AsText(["AM", "PM", "Night", "Late"]),
+  })
+
   (brewer, judge) = (signed_up(name), signed_up("{name}-judge"))
   form = JudgeForm { name: Name("{name} the judge"), rank: :certified, entered: [] }
   expect judge.client.put("{cup.path}/judges/me", json.encode(form)).status() == 204
 
   // The brewer judges the judge's lagers, so that each has both entries and a flight to be shown.
   for rank in [Rank.apprentice, :certified] {
-    offer = JudgeForm { ..form, rank, entered: ["IPA", "Sour"] }
+    offer = JudgeForm { ..form, rank, entered: ["IPA", "Sour"], away: ["Night", "Late"] }
     expect brewer.client.put("{cup.path}/judges/me", json.encode(offer)).status() == 204
   }
 
@@ -61,6 +67,7 @@ fn set_up_customer(name: Str) -> Customer {
       "DELETE /competitions/:id/entries/:entry/scores",
       "DELETE /competitions/:id/bars/:judge",
       "/competitions/:id/flights.csv",
+      "/competitions/:id/schedule.csv",
       "/competitions/:id/results.csv",
     ],
   }

@@ -4,6 +4,7 @@ import tasks
 import server/scenarios { Reply, anonymous, kill, start }
 import ./accounts { Person, signed_up }
 import ./competitions { Cup, new_cup, small_settings }
+import ./downloads { rows_of }
 import ./entries { enter }
 import ./flights { flights_seen_by, judging_day, post_flights }
 import ./judges { JudgeForm, is_refused, judges_seen_by, withdraw_judge }
@@ -51,6 +52,10 @@ fn drawn(cup: Cup) -> List<Text> {
     panel = flight.panel.map(seat => seat.name).join(" ")
     "{flight.number} {flight.session else "-"} {flight.entries.map(bottle => bottle.id)} {panel}"
   })
+}
+
+fn download(cup: Cup, name: Str) -> List<Text> {
+  rows_of(cup.organizer.client.get("{cup.path}/{name}.csv").body)
 }
 
 data DrawnDay { cup: Cup, ann: Volunteer, bob: Volunteer, cy: Volunteer }
@@ -130,6 +135,7 @@ test "a draw fills the earliest session first, and then spreads the work" {
     expect apart.map(flight => flight.session) == [some("AM"), some("PM")]
     expect apart.all(flight => flight.panel[0].name == "Ann")
     expect apart[0].panel[1] != apart[1].panel[1]
+    expect download(cup, "schedule").count(row => row.ends_with("@example.com||")) == 1
 
     expect offer(cup, di, :certified).status() == 204
     expect post_flights(cup).status() == 204
@@ -165,6 +171,7 @@ test "a judged flight keeps its session, and its panel are busy then" {
     DrawnDay { cup, cy, .. } = day
     expect score_stout(day, 4).status() == 200
     expect withdraw_judge(cup, cy.person, cy.person).status() == 204
+    expect download(cup, "schedule")[3] == "Cy|cy@example.com|away|1"
     expect is_refused(post_flights(cup), 409, "too_few_sessions")
 
     judged = flights_seen_by(cup, cup.organizer)[1]
@@ -199,6 +206,7 @@ test "flights that were drawn without sessions show none, and have to be discard
     expect settings.json_at("sessions") == "[]" and settings.int_at("sessions_begun") == 0
     expect judges_seen_by(day.cup, day.jo).json_at("items.0.away") == "[]"
     expect not day.jo.client.get("{day.cup.path}/flights").body.contains("session")
+    expect download(day.cup, "schedule")[..2] == ["judge|email", "A certified judge|jo@example.com"]
 
     expect is_refused(patch(day.cup, `{"sessions":["AM"]}`), 409, "in_use")
     expect day.cup.organizer.client.delete("{day.cup.path}/flights").status() == 204
@@ -223,6 +231,7 @@ test "a judge who's away holds up an unjudged flight, and changes nothing at a j
     stouts = flights_seen_by(cup, cup.organizer)[1]
     expect not stouts.needs_rerun and not stouts.is_disputed
     expect score_stout(day, 5).status() == 200
+    expect download(cup, "schedule")[2] == "Bob|bob@example.com|2|"
   })
 }
 
@@ -293,5 +302,30 @@ test "flights under way outlast a new panel size, but not a withdrawal or a disc
 
     expect cup.organizer.client.delete("{cup.path}/flights").status() == 204
     expect drawn(cup).is_empty()
+  })
+}
+
+test "the flight sheets have each flight's session, and the schedule each judge's flights" {
+  with_server(() => {
+    DrawnDay { cup, ann, bob, .. } = drawn_day()
+    sheets = download(cup, "flights")
+    expect sheets[0] == "flight|entry|category|note|session|judge 1|score 1|judge 2|score 2"
+    expect sheets[1] == "1|1|Lager||PM|Ann (certified)||Cy (novice)|"
+    expect sheets[4] == "2|4|Stout||AM|Ann (certified)||Bob (novice)|"
+    expect download(cup, "schedule") == [
+      "judge|email|AM|PM",
+      "Ann|ann@example.com|2|1",
+      "Bob|bob@example.com|2|away",
+      "Cy|cy@example.com|away|1",
+    ]
+
+    expect ann.person.client.get("{cup.path}/schedule.csv").status() == 403
+
+    // Ann keeps her seats when she withdraws, and the rows go by name, as in the judges' list.
+    expect withdraw_judge(cup, ann.person, ann.person).status() == 204
+    expect offer(cup, Volunteer { ..bob, name: "Al" }, :novice).status() == 204
+    expect patch(cup, `{"sessions":["AM","PM","=1+1"]}`).status() == 204
+    expect download(cup, "schedule")[..3]
+      == ["judge|email|AM|PM|'=1+1", "Al|bob@example.com|2||", "Ann|ann@example.com|2|1|away"]
   })
 }
