@@ -105,6 +105,61 @@ def check_flights(rows, entries, listed):
     return flights
 
 
+def check_schedule(cup, organizer, sessions, away):
+    """Returns the flights, once their sessions agree with the judges' offers and the schedule."""
+    flights = call("GET", f"{cup}/flights", organizer)["items"]
+    expected = {name: {session: "away" if session in missed else "" for session in sessions}
+                for name, missed in away.items()}
+    for flight in flights:
+        for judge in flight["panel"]:
+            assert expected[judge["name"]][flight["session"]] == ""
+            expected[judge["name"]][flight["session"]] = str(flight["number"])
+    rows = call("GET", f"{cup}/schedule.csv", organizer)
+    assert {row["judge"]: {session: row[session] for session in sessions} for row in rows} == expected
+    return flights
+
+
+def run_sessions(cup, organizer, people, entries, listed):
+    """Plans days of the most sessions that there can be, and leaves no flights."""
+    sessions = [f"Round {n}" for n in range(20)]
+    away = {f"J{n}": rng.sample(sessions, 2) for n in range(JUDGES)}
+
+    def offer(n, missed, also_listed=()):
+        call("PUT", f"{cup}/judges/me", people[n]["token"], {
+            "name": f"J{n}", "rank": "certified" if n % 2 == 0 else "novice", "qualifications": "q" * 1000,
+            "entered": [*listed[f"J{n}"], *also_listed], "away": missed})
+
+    def draw(**settings):
+        call("PATCH", cup, organizer, settings)
+        call("POST", f"{cup}/flights", organizer)
+        return check_schedule(cup, organizer, sessions, away)
+
+    call("PATCH", cup, organizer, {"sessions": sessions})
+    in_parallel(lambda n: offer(n, away[f"J{n}"]), range(JUDGES))
+
+    # The most flights that there can be. They stay as they are once their sessions have begun.
+    singles = draw(min_flight=1, max_flight=1, panel_size=2)
+    assert len(singles) == ENTRIES and draw(sessions_begun=20) == singles
+    call("DELETE", f"{cup}/flights", organizer)
+
+    # With few sessions open, the flights have to be fuller.
+    usual = draw(min_flight=MIN, max_flight=MAX, panel_size=PANEL, sessions_begun=0)
+    open_count = 7 if IS_LARGEST else 2
+    call("DELETE", f"{cup}/flights", organizer)
+    fuller = draw(sessions_begun=20 - open_count)
+    assert len(fuller) < len(usual) and {flight["session"] for flight in fuller} == set(sessions[-open_count:])
+    check_flights(call("GET", f"{cup}/flights.csv", organizer), entries, listed)
+    call("DELETE", f"{cup}/flights", organizer)
+
+    # The longest search fails: the largest category has one ranked judge, who comes to one session.
+    brewers = {n for n, category in entries.values() if category == "Style 0"}
+    lead = next(n for n in range(0, JUDGES, 2) if n not in brewers and "Style 0" not in listed[f"J{n}"])
+    in_parallel(lambda n: offer(n, away[f"J{n}"], ["Style 0"]), range(0, JUDGES, 2))
+    offer(lead, sessions[1:])
+    call("PATCH", cup, organizer, {"sessions_begun": 0})
+    call("POST", f"{cup}/flights", organizer, refusal_code="too_few_sessions")
+
+
 def run_competition():
     wait_for(is_up)
     organizer = call("POST", "/login", body={"email": "boss@example.com", "password": PASSWORD})["token"]
@@ -116,9 +171,13 @@ def run_competition():
 
     # Everyone judges and brews, and nobody lists the categories of their own entries.
     listed = {f"J{n}": set(rng.sample(categories, CATEGORIES // 10)) for n in range(JUDGES)}
-    in_parallel(lambda n: call("PUT", f"{cup}/judges/me", people[n]["token"], {
-        "name": f"J{n}", "rank": "certified" if n % 4 == 0 else "novice",
-        "qualifications": "q" * 1000, "entered": sorted(listed[f"J{n}"])}), range(JUDGES))
+
+    def make_offers():
+        in_parallel(lambda n: call("PUT", f"{cup}/judges/me", people[n]["token"], {
+            "name": f"J{n}", "rank": "certified" if n % 4 == 0 else "novice",
+            "qualifications": "q" * 1000, "entered": sorted(listed[f"J{n}"])}), range(JUDGES))
+
+    make_offers()
     beers = [(n % JUDGES, categories[int(rng.random() ** 2 * CATEGORIES)]) for n in range(ENTRIES)]
     entry_ids = in_parallel(lambda beer: call("POST", f"{cup}/entries", people[beer[0]]["token"], {
         "brewer": "b" * 100, "beer": "a" * 100, "category": beer[1]})["id"], beers)
@@ -135,7 +194,9 @@ def run_competition():
     call("POST", f"{cup}/flights", organizer)
     call("DELETE", f"{cup}/flights", organizer)
 
-    call("PATCH", cup, organizer, settings)
+    run_sessions(cup, organizer, people, entries, listed)
+    make_offers()
+    call("PATCH", cup, organizer, dict(settings, sessions=[]))
     call("POST", f"{cup}/flights", organizer)
     check_flights(call("GET", f"{cup}/flights.csv", organizer), entries, listed)
     assert len(call("GET", f"{cup}/entries", organizer)["items"]) == ENTRIES
