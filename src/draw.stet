@@ -22,6 +22,11 @@ pub fn regroup(edit competition: Competition) {
   }
 
   claim if succeeds and rules.hold(old competition) {
+    rules.new_placements_qualify(old competition, competition)
+      and rules.new_panels_are_full(old competition, competition)
+  }
+
+  claim if succeeds and rules.hold(old competition) {
     every id, _ in (old competition).bars {
       rules.has_no_new_seat(id, old competition, competition)
     }
@@ -35,6 +40,15 @@ pub fn regroup(edit competition: Competition) {
     and checks.unjudged_panels_are_ready(competition)
     and checks.new_placements_suit_sessions(before, competition)
   if not is_sound { panic("the proposed flights break a rule") }
+
+  // A flight that has been judged or is under way isn't a new one.
+  prove if rules.hold(before) {
+    every number, flight in competition.flights {
+      if rules.is_judged(competition, number) or rules.is_under_way(competition, number) {
+        before.flights.get(number) == some(flight) and rules.stay_in(number, competition, before)
+      }
+    }
+  }
 }
 
 // This may leave any flights at all, but it can't lose an entry, a score or a judge.
@@ -79,6 +93,8 @@ pub fn discard(edit competition: Competition) {
 
 // Breaks up the other flights, and lets go of those who had withdrawn from them.
 fn keep_only(edit competition: Competition, take kept: Map<Int, Flight>) {
+  claim rules.changes_only_flights(old competition, competition)
+
   for _, edit entry in competition.entries {
     if entry.flight is some(number) and not kept.has(number) { entry.flight = none }
   }

@@ -193,6 +193,18 @@ pub fn Competition.is_seated(self, judge_id: Str) -> Bool {
 // Returns the number of the flight that each judge sits at in each session, by their id and its
 // name.
 pub fn Competition.seats(self) -> Map<(Text, Name), Int> {
+  claim every _, flight in @flights {
+    if flight.session is some(session) {
+      every id in flight.panel.value { result.has((id, session)) }
+    }
+  }
+
+  claim every (id, session), number in result {
+    @flights.get(number) is some(flight)
+      and flight.session == some(session)
+      and flight.panel.value.has(id)
+  }
+
   var seats = Map<(Text, Name), Int>()
   for number, flight in @flights {
     session = flight.session else continue

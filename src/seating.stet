@@ -84,6 +84,7 @@ pub fn Seating.even_out(edit self) {
 // Gives a seat to a new judge, who may hand a seat of theirs to another, and so on. Only the last
 // of that chain gets more work, and they must have had fewer than `limit` flights. No seat changes
 // if it returns false.
+// allow(may-not-terminate): each call takes a judge out of `unasked` before it goes deeper.
 fn Seating.fill(edit self, seat: Seat, limit: Int) -> Bool {
   var candidates = copy @unasked[seat.session]
   candidates.retain_all(@tables[seat.at])
