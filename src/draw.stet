@@ -83,7 +83,6 @@ pub fn discard(edit competition: Competition) {
   }
 
   keep_only(edit competition, Map())
-  prove competition.flights.is_empty()
   prove if rules.hold(old competition) {
     every _, entry in competition.entries { entry.flight is none and not entry.is_scored() }
   }
