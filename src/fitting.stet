@@ -10,18 +10,26 @@ pub data Plan { tables: List<List<Size>>, seating: Seating }
 // conflicts, this only returns none if no tables could fit.
 pub fn plan(limits: Limits, day: Day, counts: [Size], usual: [List<Size>]) -> Plan? {
   if limits.fewest_tables(counts.sum()) > day.room() { return none }
-  by_session = Limits { ..limits, present: day.present }
   found = try (first_to_fit(limits, day, [copy usual])
-    else first_to_fit(limits, day, by_session.ways_to_cut(grouping.in_order(counts), day.room()))
-    else search(by_session, day, counts))
+    else regroup(Limits { ..limits, present: day.present }, day, counts))
   Plan { tables: found.tables, seating: timetable.improve(found.seating) }
+}
+
+fn regroup(limits: Limits, day: Day, counts: [Size]) -> Plan? {
+  ways = limits.ways_to_cut(grouping.in_order(counts), day.room())
+  found = first_to_fit(limits, day, ways)
+
+  // If conflicts ruled out the best way, one that wasn't listed may mix fewer styles than this.
+  if found is some(known) and known.tables == ways[0] { return found }
+  search(limits, day, counts, found)
 }
 
 // Tables in the list's order get many tries at a timetable. Other orders are plentiful, and get
 // few.
 const thorough_tries = 300
 const quick_tries = 4
-const orders = 5_000
+const lines = 5_000
+const lines_in_order = 10
 
 // The choices share the effort equally, so that the first few can't use it up.
 fn first_to_fit(limits: Limits, day: Day, choices: [List<List<Size>>]) -> Plan? {
@@ -46,16 +54,23 @@ fn try_tables(
   Plan { tables: copy tables, seating }
 }
 
-// Tries other orders, and keeps the tables that mix the fewest styles. It can miss some that fit.
-fn search(limits: Limits, day: Day, counts: [Size]) -> Plan? {
+// Tries less even cuts and other orders, and keeps the tables that mix the fewest styles. It can
+// miss some that fit.
+fn search(limits: Limits, day: Day, counts: [Size], take to_beat: Plan?) -> Plan? {
   // The line's tables have to be this full, for the sessions to hold them all.
   fuller = Limits { ..limits, min_size: max(limits.min_size, counts.sum().ceil_div(day.room())) }
-  var rng = random.new(1), effort = Effort {}, best: Plan? = none
+  var rng = random.new(1), effort = Effort {}, best = to_beat
   var stranded = List.filled(counts.size, 0), seen = Map<List<List<Size>>, Int>()
-  for _ in 0..orders {
+  for attempt in 0..lines {
     if effort.is_spent() { break }
-    line = fuller.line_up(counts, rng.chance(0.5), edit stranded, edit rng)
-    ways = limits.ways_to_cut(line, day.room())
+    line = if attempt < lines_in_order {
+      grouping.in_order(counts)
+    } else {
+      fuller.line_up(counts, rng.chance(0.5), edit stranded, edit rng)
+    }
+
+    most_toll = if attempt % 4 == 0 { 0 } else { limits.max_size * limits.max_size }
+    ways = limits.ways_to_cut(line, day.room(), line.map(_ => rng.between(0, most_toll)))
 
     // Lining up and cutting take about this long.
     effort.steps -= line.size * (counts.size + limits.max_size * (1 + ways.size))

@@ -90,8 +90,27 @@ fn is_possible(limits: Limits, day: Day, line: [Size], tables: [Laid]) -> Bool {
   }
 }
 
-test "on a small day full of conflicts, it finds a draw whenever an exhaustive search does" {
-  set_time_limit(120s)
+// Tries every way to cut the line, and every session for each table.
+fn fewest_mixes(limits: Limits, day: Day, line: [Size], tables: [(BitSet, Int)]) -> Int? {
+  if tables.last() is some((_, latest)) {
+    _ = try fairest(day, tables.filter(((_, session)) => session == latest))
+  }
+
+  if line.is_empty() { return 0 }
+  var mixes = List<Int>()
+  for size in limits.min_size..=min(limits.max_size, line.size) {
+    for session in 0..day.present.size {
+      with_next = tables + [(limits.free_for(line[..size]), session)]
+      rest = fewest_mixes(limits, day, line[size..], with_next) else continue
+      mixes.push(rest + Set.of(line[..size]).size - 1)
+    }
+  }
+
+  mixes.min()
+}
+
+test "on a small day full of conflicts, it does as well as an exhaustive search" {
+  set_time_limit(8m)
   var rng = random.new(5), regrouped = 0
   for _ in 0..2000 {
     day = small_day(edit rng)
@@ -102,6 +121,10 @@ test "on a small day full of conflicts, it finds a draw whenever an exhaustive s
     usual = limits.group(counts) else continue
     found = checked_plan(limits, day, counts)
     expect (found is not none) == is_possible(limits, day, grouping.in_order(counts), [])
+    if fewest_mixes(limits, day, grouping.in_order(counts), []) is some(least) {
+      expect found is some(known) and count_mixes(known.tables) <= least
+    }
+
     if found is some(known) and known.tables != usual { regrouped += 1 }
   }
 
@@ -176,6 +199,10 @@ test "at a club's size, with two tables to spare, it finds a draw that's known t
   expect checked_plan(limits, day, counts) is not none
 }
 
+fn sorted_tables(found: Plan?) -> List<List<Size>> {
+  (found?.tables else []).map(styles => styles.sorted()).sorted()
+}
+
 test "tables that only fit one way round are tried until they do" {
   judges_by_style: [[Size; 4]] = [[0, 3, 4, 5], [0, 1, 3, 5], [0, 2, 4, 5], [0, 1, 3, 4]]
   free = judges_by_style.map(judges => BitSet.of(judges))
@@ -183,6 +210,14 @@ test "tables that only fit one way round are tried until they do" {
   present = [BitSet.of([0, 1, 3, 4, 5]), BitSet.of([0, 1, 4, 5])]
   day = Day { roster, present, workload: List.filled(6, 0) }
   found = checked_plan(Limits { min_size: 3, max_size: 5, roster, free }, day, [2, 2, 1, 2])
-  expect (found?.tables else []).map(styles => styles.sorted()).sorted()
-    == [[0, 0, 2], [1, 1, 3, 3]]
+  expect sorted_tables(found) == [[0, 0, 2], [1, 1, 3, 3]]
+}
+
+test "tables are uneven, if that mixes fewer styles" {
+  // The second session's judge can only score the first style.
+  roster = Roster { ranked: everyone(2), panel_size: 1 }
+  day = Day { roster, present: [BitSet.of([0]), BitSet.of([1])], workload: [0, 0] }
+  free: List<BitSet> = [everyone(2), everyone(1), everyone(1)]
+  found = checked_plan(Limits { min_size: 2, max_size: each(7, 9), roster, free }, day, [2, 3, 4])
+  expect sorted_tables(found) == [[0, 0], [1, 1, 1, 2, 2, 2, 2]]
 }

@@ -168,8 +168,14 @@ fn Limits.cut(self, line: [Size]) -> List<List<Size>>? {
 }
 
 // Returns the best way to cut a line into each number of tables up to `most`, best first. It leaves
-// out those with more tables than `cut` makes.
-pub fn Limits.ways_to_cut(self, line: [Size], most: Int) -> List<List<List<Size>>> {
+// out those with more tables than `cut` makes. To get less even sizes, give each entry a toll,
+// which counts as unevenness if a table begins with it.
+pub fn Limits.ways_to_cut(
+  self,
+  line: [Size],
+  most: Int,
+  tolls: [Int] = [],
+) -> List<List<List<Size>>> {
   unlimited = @cut(line) else return []
   spare = Size.of(min(most, unlimited.size) - @fewest_tables(line.size)) else return []
 
@@ -178,7 +184,10 @@ pub fn Limits.ways_to_cut(self, line: [Size], most: Int) -> List<List<List<Size>
   var best = List.filled(line.size + 1, List.filled<Cuts?>(spare + 1, none))
   best[0][0] = Cuts {}
   for start in 0..line.size {
-    known = best[start].filter_map(cuts => cuts)
+    toll = if tolls.is_empty() { 0 } else { tolls[start] }
+    known = best[start]
+      .filter_map(cuts => cuts)
+      .map(cuts => Cuts { ..cuts, squares: cuts.squares + toll })
     @each_table(line, start, (end, mixes) => {
       needed = @fewest_tables(end)
       for before in known {
