@@ -40,7 +40,8 @@ Each has the answer that the program gives today.
   others. It may rarely refuse a draw that's possible, when a few judges have entered many categories.
 - With sessions, a draw keeps that grouping if it fits the open ones. If not, it makes fewer, fuller
   flights, by the same preferences. It then fills the earliest sessions, and then spreads the judges'
-  work. It never mixes categories just to finish early.
+  work. It never mixes categories just to finish early. If conflicts rule out the even cuts, it tries
+  less even ones and other orders, which needn't make fewer flights.
 - A refused draw changes nothing, and says whether the sizes, the judges or the sessions are the
   cause. The first two come first, and take no account of who's away or busy.
 - A rerun keeps each judged flight, and each flight of a begun session that doesn't need a rerun. It

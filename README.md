@@ -2,8 +2,9 @@
 
 An HTTP service on Postgres that runs judged homebrew competitions. Entrants and judges sign up with
 a mailed code. The organizer draws flights by style, each with a panel that has a ranked judge and
-nobody who entered its categories. Scores are keyed in per entry, and the flight sheets and results
-download as CSV. NOTES.md has the rules, and the choices that were made where the spec is silent.
+nobody who entered its categories. If the day has sessions, the draw plans those too. Scores are keyed
+in per entry, and the flight sheets, schedule and results download as CSV. NOTES.md has the rules, and
+the choices that were made where the spec is silent.
 
 ## Running it
 Postgres 14 or later has to be installed. This builds the server and runs it on a development
@@ -25,8 +26,8 @@ database, at http://127.0.0.1:8080:
 | `HOST`, `PORT`, `HOSTS` | Where it listens, and the names that it answers to |
 | `STET_BEHIND_PROXY` | `https`, behind a proxy. Without it, all callers share one limit on codes and wrong passwords |
 
-A build from before judges could be barred would ignore the bars. Stop any copies of it before you
-start this one, after which it won't start on that database again.
+A build from before there were sessions would ignore them, and its draws would break their rules. Stop
+any copies of it before you start this one, after which it won't start on that database again.
 
 ## A small competition
 The organizer enters the one beer here, to keep it short. The server prints Jo's code.
@@ -51,6 +52,25 @@ The organizer enters the one beer here, to keep it short. The server prints Jo's
     api $JO PUT /competitions/1/entries/1/scores '{"scores":[{"judge":"'$JO_ID'","points":38}]}'
     api $BOSS GET /competitions/1/results.csv
 
+## Sessions
+Give a competition `sessions`, such as `["AM","PM"]`, in order of time, and have judges put those that
+they can't attend in `away`. The draw then gives each flight a session, and a panel who are there and
+at no other flight then. It makes fewer, fuller flights only if the usual ones don't fit, and fills
+the earliest sessions first. The schedule shows who's spare.
+
+Raise `sessions_begun` as each session starts. A rerun then draws nothing into it, and keeps its
+flights even if they have no scores, apart from any that has `needs_rerun`.
+
+A session holds one flight for each ranked judge who's there, as far as the judges make whole panels.
+If nothing fits, the draw answers 409 `too_few_sessions`. Add a session or judges, or raise
+`max_flight`.
+
+**A draw can miss a plan that exists.** That never happens if no judge has listed or entered a
+category. With conflicts it searches for a few seconds at most, and may rarely refuse a day that's
+possible, or settle for a later or more mixed one. That takes a tight day, as when nearly all the
+ranked judges have entered the same popular styles. It missed none in tests at a club's size: up to 40
+judges, half of whom had entered three styles each, and two tables to spare.
+
 ## Routes
 Bodies are JSON. A refusal has an `error` in words, and often a `code`. `…` is `/competitions/:id`.
 A change to a competition may have an `Idempotency-Key` header, so that a retry isn't done twice.
@@ -61,20 +81,21 @@ A change to a competition may have an `Idempotency-Key` header, so that a retry 
 | `POST /signup` | Anyone | Takes `email`, `code` and `password`, and returns an `id` and a bearer `token` |
 | `POST /login`, `POST /logout` | Members | Starts a session from `email` and `password`, or ends it |
 | `GET /competitions`, `GET …` | Anyone | Lists competitions, in pages by `after` and `limit`, or shows one's settings |
-| `POST /competitions`, `PATCH …` | Organizer | Sets `name`, `categories`, `min_flight`, `max_flight`, `panel_size` and `max_spread` |
+| `POST /competitions`, `PATCH …` | Organizer | Sets `name`, `categories`, `min_flight`, `max_flight`, `panel_size` and `max_spread`, and optionally `sessions` and `sessions_begun` |
 | `POST …/entries` | Members | Registers `brewer`, `beer` and `category`. The `id` is the bottle's number |
 | `GET …/entries` | Members | Lists their own entries and scores, or everyone's for an organizer |
 | `DELETE …/entries/:entry` | Its entrant, organizer | Withdraws an entry |
-| `PUT …/judges/me` | Members | Offers to judge, with `name`, `rank`, `entered` categories and optional `qualifications` |
+| `PUT …/judges/me` | Members | Offers to judge, with `name`, `rank`, `entered` categories, and optional `qualifications` and `away` sessions |
 | `GET …/judges` | Members | Shows their own offer in `items` and their own bar in `barred`, or everyone's for an organizer |
 | `DELETE …/judges/:judge` | That judge, organizer | Withdraws a judge, by their id or `me`. An organizer who withdraws someone else also bars them, and their offers then get 403 `barred` |
 | `DELETE …/bars/:judge` | Organizer | Lifts a bar, by the judge's id. They then have to offer again |
-| `POST …/flights` | Organizer | Draws the flights, or redraws those that haven't been judged |
+| `POST …/flights` | Organizer | Draws the flights, or redraws all but those that are judged or under way in a session that has begun |
 | `DELETE …/flights` | Organizer | Discards the flights if none has been judged, which opens entries again |
-| `GET …/flights` | Members | Lists the flights that they judge, or all for an organizer. Each says whether it `is_judged`, `is_disputed` or `needs_rerun` |
+| `GET …/flights` | Members | Lists the flights that they judge, or all for an organizer. Each says whether it `is_judged`, `is_disputed` or `needs_rerun`, and has its `session` if there are any |
 | `PUT …/entries/:entry/scores` | Its panel, organizer | Takes `scores`, a `judge` and `points` for each of the panel. A disputed flight answers 409 `disputed` |
 | `DELETE …/entries/:entry/scores` | Organizer | Erases an entry's scores |
-| `GET …/flights.csv`, `GET …/results.csv` | Organizer | Downloads the flight sheets or the results. In both, `note` says `disputed` on a disputed flight's rows |
+| `GET …/flights.csv`, `GET …/results.csv` | Organizer | Downloads the flight sheets or the results. In both, `note` says `disputed` on a disputed flight's rows. With sessions, the sheets have a `session` column |
+| `GET …/schedule.csv` | Organizer | Downloads a row for each judge, with a column for each session. It holds their flight's number, or else `away` if they're away or withdrawn, or else nothing |
 
 The ranks are `novice` and `apprentice`, and the ranked `recognized`, `certified`, `national`,
 `master` and `grand_master`.
@@ -88,7 +109,10 @@ These are the rules, which src/rules.stet states exactly:
 - When a flight is drawn, and whenever scores are keyed in or corrected at it, one of its panel is
   ranked and none has listed one of its categories. A judge's new offer can hold the flight up.
 - An entry has no scores or one from each of its panel, and those are within the spread.
-- A flight that has scores keeps its panel and its entries.
+- A flight that has scores keeps its panel, its entries and its session.
+- With sessions, every flight is in exactly one, and no judge sits at two flights in the same one.
+- No flight is drawn into a session that has begun, or that one of its panel is away from.
+- Every session that a flight or an offer names is in the settings.
 - A barred member has no offer to judge, or only one that's withdrawn.
 
 **Proved of every route,** including any that's added later (`rules.keep`, and src/rights.stet):
@@ -110,8 +134,9 @@ These are the rules, which src/rules.stet states exactly:
 - Withdrawing someone else's offer bars them, and withdrawing one's own doesn't. Lifting a bar removes
   it, and changes nothing else.
 - Keying in stores the score that was sent for each judge, and erasing removes them. Neither changes
-  anything else, and a flight that's disputed or waits for a rerun takes no scores. An entry's
-  recorded score is the mean of its stored scores, with a half rounded up.
+  anything else, and a flight that's disputed or waits for a rerun takes no scores. That includes
+  an unjudged one whose judge is away. An entry's recorded score is the mean of its stored scores, with
+  a half rounded up.
 - Drawing or discarding the flights drops only the entries and judges that had withdrawn, and changes
   no score or bar. New settings change nothing else.
 - Apart from the draw, a fair request isn't refused. The claims on each change say what's fair.
@@ -130,15 +155,18 @@ trust a handler to pass on the real caller and request, and to send the answer t
 libraries for accounts, codes and SQL are trusted too.
 
 **Checked on every call:** a draw or a change of settings is tested against the rules, by a check
-that's proved to agree with them, and isn't saved if it breaks one. A draw is also checked to give
-each unjudged flight exactly `panel_size` judges, none of whom has withdrawn. It's proved that no
-other route makes a panel that lacks this. The rule on a panel that takes scores is proved, and is
-also checked before each change is saved.
+that's proved to agree with them, and isn't saved if it breaks one. A draw is also checked to keep
+each flight of a begun session that doesn't need a rerun, and to give every other unjudged flight
+exactly `panel_size` judges, none of whom has withdrawn or is away. It's proved that no other route
+makes a panel that lacks this. The rule on a panel that takes scores is proved, and is also checked
+before each change is saved.
 
 **Only tested:** mailing and expiring codes; the handlers, which includes who counts as an organizer,
 who may read each route, and that the real server's replies are blind; that the lists show the right
 things; a refusal's status and code; which ranks count as ranked; that a draw is found or is refused
-for a true reason, keeps styles together and spreads the judges' work; the places and the CSV files;
-and loading and saving, including callers who race and a crash during a rerun.
+for a true reason, keeps styles together, fills the earliest sessions and spreads the judges' work,
+which small cases compare with exhaustive searches; the places and the CSV files; and loading and
+saving, including callers who race and a crash during a rerun.
 
-test/competition.py runs 500 entries through the built program, and slow/largest.sh runs 2,000.
+test/competition.py runs 500 entries through the built program, and slow/largest.sh runs 2,000. Both
+plan days of 20 sessions too.
