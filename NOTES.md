@@ -2,22 +2,22 @@
 
 ## Open questions
 Each has the answer that the program gives today.
-- **May sessions be reordered once some have begun?** Yes. Flights and offers keep their sessions by
-  name, but `sessions_begun` counts from the top of the new list. So putting a session in front of
-  one that has begun opens that one again, unless the count is raised in the same request.
-- **May fuller flights leave the list's order, to mix fewer categories?** They don't, as with any
-  small categories. Categories of 3, 6 and 3 entries at two tables of 6 make two mixed flights, where
-  listing them as 3, 3 and 6 makes one.
-- **Does a withdrawn judge's `away` keep a session in use?** Yes, while they have a seat, just as the
-  categories that they listed stay in use.
+- **May a panel be set by hand against the rules below?** No. The request for it lists no refusal for
+  these, but the rules outrank it. They get 409, after the refusals that it does list, in this order:
+  - `judged`, if the flight has scores and the panel isn't the one that it has, in the same order
+    (rule 7). So a judge who leaves partway is replaced only once the flight's scores are erased.
+  - `own_category`, if one of them has an entry in one of its categories, or lists one (rules 4 and
+    5). A withdrawn entry counts while it waits for a rerun.
+  - `double_booked`, if one of them sits at another flight in its session (rule 14). So two judges
+    can trade tables in a session only by way of a spare one.
 
 ## Rules that must always hold
 1. Nobody enters a beer or judges until they have confirmed their address. An organizer's comes from
    the server's settings, and counts as confirmed.
 2. Once there are flights, every entry is in exactly one.
 3. Every flight holds between the minimum and the maximum number of entries.
-4. No flight is drawn, and no scores are keyed in or corrected at it, unless at that moment one of its
-   panel is ranked and none of them lists one of its categories.
+4. No flight is drawn or given a new panel, and no scores are keyed in or corrected at it, unless at
+   that moment one of its panel is ranked and none of them lists one of its categories.
 5. No judge sits at a flight with a category that they have an entry in.
 6. An entry's score is the rounded mean of its whole panel's scores, which are within the spread.
 7. A flight that has been judged keeps its entries and its panel, and a rerun keeps its scores.
@@ -30,8 +30,11 @@ Each has the answer that the program gives today.
     makes or lifts a bar.
 13. Nothing that a judge says about themselves changes a recorded score.
 14. With sessions, every flight is in exactly one, and no judge sits at two flights in the same one.
-15. No flight is drawn into a session that has begun, or that one of its panel is away from.
+15. No flight is drawn into a session that has begun, or that one of its panel is away from. A panel
+    may be set by hand in a session that has begun, but never with a judge who's away from it.
 16. A judged flight keeps its session.
+17. Only an organizer sets a panel.
+18. Setting a panel changes no other flight, and moves no entry.
 
 ## Other rules
 - Every organizer may run every competition on the server.
@@ -46,22 +49,25 @@ Each has the answer that the program gives today.
   cause. The first two come first, and take no account of who's away or busy.
 - A rerun keeps each judged flight, and each flight of a begun session that doesn't need a rerun. It
   redraws the rest, under the lowest numbers that are free, so reprint the sheets.
-- Changing `panel_size` affects only later draws. Any other change of settings is refused if the
-  categories or sessions in use, the flights or the scores wouldn't fit it. So sessions can't be added
-  while there are flights that have none. `sessions_begun` may go up or down, and changes nothing else.
+- A judge who's replaced by hand keeps their offer and their other seats, and isn't barred. One who
+  had withdrawn leaves the judges' list with their last seat, and any bar stays.
+- Changing `panel_size` affects only later draws, and panels that are set later. Any other change of
+  settings is refused if the categories or sessions in use, the flights or the scores wouldn't fit it.
+  So sessions can't be added while there are flights that have none. `sessions_begun` may go up or
+  down, and changes nothing else.
 - An entry whose flight can spare it is removed as soon as it's withdrawn.
-- A judge's withdrawal holds up their unjudged flights until a rerun, and they can key in no more
-  scores. Offering to judge again undoes it, unless they're barred.
+- A judge's withdrawal holds up their unjudged flights until a rerun or a new panel, and they can key
+  in no more scores. Offering to judge again undoes it, unless they're barred.
 - A judge's new `away` is stored whatever their seats, and an offer that leaves it out clears it. Being
-  away from an unjudged flight's session holds it up until a rerun or a corrected offer. At a judged
-  flight it changes nothing.
+  away from an unjudged flight's session holds it up until a rerun, a new panel or a corrected offer.
+  At a judged flight it changes nothing.
 - An organizer who withdraws someone else's offer also bars them from judging that competition. The
   bar outlasts reruns and discards, and leaves their entries and any rights as an organizer alone.
 - A flight is disputed while it has scores, and one of its panel lists one of its categories or none
   of them is ranked. Judges who have withdrawn still count for that. It takes no scores from anyone,
   but keeps those that it has, and its entries keep their places. The dispute ends when a corrected
   offer makes the panel qualify, or when the last of its scores is erased. In that second case the
-  flight waits for a rerun.
+  flight waits for a rerun or a new panel.
 - Points are whole numbers from 0 to 100.
 - Places are by recorded score within each category, and equal scores share a place.
 - A competition has at most 200 categories, 20 sessions, 300 judges and 2,000 entries, with 100 for
@@ -101,7 +107,7 @@ The spec left these open, and the owner has confirmed each answer.
   fill a competition. The organizer can only withdraw their entries one at a time.
 - **What if someone forgets their password?** The spec has no reset, so there's none.
 - **What if a judge's new offer disqualifies the panel of a flight that has no scores?** The offer is
-  stored, and the flight takes no scores until a rerun, or until a corrected offer undoes that.
+  stored, and the flight takes no scores until a rerun, a new panel or a corrected offer.
 - **Should a dispute leave a trace once it ends?** It doesn't. A judge who lists a category can take
   it off again, and their flight goes on, so the organizer only sees the dispute while it lasts.
 - **Should a barred judge be able to tell of a conflict?** They can't, since all their offers are
@@ -111,3 +117,11 @@ The spec left these open, and the owner has confirmed each answer.
   404, so the organizer has to wait until they offer again.
 - **Does a barred judge who still has a seat count toward the 300?** Yes, as any withdrawn judge with a
   seat does. The bar itself takes no place, so theirs is free once they have no seat.
+- **May sessions be reordered once some have begun?** Yes. Flights and offers keep their sessions by
+  name, but `sessions_begun` counts from the top of the new list. So putting a session in front of
+  one that has begun opens that one again, unless the count is raised in the same request.
+- **May fuller flights leave the list's order, to mix fewer categories?** They don't, as with any
+  small categories. Categories of 3, 6 and 3 entries at two tables of 6 make two mixed flights, where
+  listing them as 3, 3 and 6 makes one.
+- **Does a withdrawn judge's `away` keep a session in use?** Yes, while they have a seat, just as the
+  categories that they listed stay in use.
