@@ -4,7 +4,7 @@ import server/two_worlds
 import ./accounts { signed_up }
 import ./competitions { new_cup }
 import ./entries { enter, post_beer }
-import ./flights { post_flights }
+import ./flights { post_flights, put_panel_as }
 import ./judges { new_judge }
 import ./main { with_server }
 import ./model { Points }
@@ -49,8 +49,10 @@ test "a judge can't tell whether a beer is Ann's or Bo's" {
     expect jo.client.delete("{cup.path}/entries/{secret}").status() == 404
     for judge in [jo, lee] {
       expect judge.client.patch(cup.path, `{"max_spread":9}`).status() == 403
+      expect put_panel_as(cup, judge, 1, [jo.id, lee.id]).status() == 403
     }
 
     expect anonymous().patch(cup.path, `{"max_spread":9}`).status() == 401
+    expect anonymous().put("{cup.path}/flights/1/panel", `{"judges":[]}`).status() == 401
   })
 }

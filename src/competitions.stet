@@ -37,7 +37,7 @@ fn patch_settings(staff: Staff<Text>, edit tx: Tx, id: Int, patch: http.Patch<Se
   })
 }
 
-// The panel size is for the next draw. The rest apply at once, so what's there has to fit them.
+// The panel size is for new panels. The rest apply at once, so what's there has to fit them.
 pub fn change_settings(edit competition: Competition, take settings: Settings) {
   spec wanted = Competition { ..old competition, settings: old settings }
   claim if succeeds { rules.are_kept(old competition, competition) }

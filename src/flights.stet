@@ -1,4 +1,5 @@
-// The routes for drawing flights and looking at them.
+// The routes for drawing flights, setting their panels and looking at them.
+import error
 import json { Json }
 import server/db { Tx }
 import server/http { MaybeStaff, Staff }
@@ -7,6 +8,7 @@ import ./accounts
 import ./draw
 import ./model { Caller, Competition, Entry, Flight, Name, Points, Rank }
 import ./storage
+import ./substitution
 
 pub fn add_routes(edit router: http.Router<Text>) {
   // A large competition with many conflicts takes a search.
@@ -15,6 +17,7 @@ pub fn add_routes(edit router: http.Router<Text>) {
     group => group.change("POST /competitions/:id/flights", regroup),
   )
   router.change("DELETE /competitions/:id/flights", discard)
+  router.change("PUT /competitions/:id/flights/:flight/panel", put_panel)
   router.query("GET /competitions/:id/flights", list_flights)
 }
 
@@ -29,6 +32,18 @@ fn discard(staff: Staff<Text>, edit tx: Tx, id: Int) {
   _ = storage.update(edit tx, id, accounts.organizer(staff), (competition, caller) => {
     caller.check_organizer()
     draw.discard(edit competition)
+  })
+}
+
+pub data PanelForm is Json { judges: List<Text> }
+
+fn put_panel(staff: Staff<Text>, edit tx: Tx, id: Int, flight: Int, form: http.Later<PanelForm>) {
+  _ = storage.update(edit tx, id, accounts.organizer(staff), (competition, caller) => {
+    caller.check_organizer()
+
+    // An unknown flight gets 404, whatever is wrong with the body.
+    if not competition.flights.has(flight) { fail error.not_found() }
+    substitution.set_panel(edit competition, flight, form.read().judges)
   })
 }
 

@@ -14,6 +14,10 @@ with scenarios
 
 pub fn post_flights(cup: Cup) -> Reply { cup.organizer.client.post("{cup.path}/flights", "") }
 
+pub fn put_panel_as(cup: Cup, by: Person, number: Int, take judges: List<Text>) -> Reply {
+  by.client.put("{cup.path}/flights/{number}/panel", json.encode(PanelForm { judges }))
+}
+
 pub fn flights_seen_by(cup: Cup, person: Person) -> List<FlightView> {
   json.decode<FlightList>(person.client.get("{cup.path}/flights").body).items
 }

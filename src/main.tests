@@ -7,9 +7,9 @@ import server/test_db
 import ./accounts { signed_up }
 import ./competitions { new_cup, small_settings }
 import ./entries { post_beer }
-import ./flights { post_flights }
+import ./flights { post_flights, put_panel_as }
 import ./judges { JudgeForm, new_judge, withdraw_judge }
-import ./model { Name, Rank, Settings }
+import ./model { Name, PanelSize, Rank, Settings }
 import ./scores { key_in }
 
 pub fn with_server(scene: fn()) {
@@ -25,13 +25,14 @@ pub fn with_server(scene: fn()) {
 
 // Each customer is a brewer and a judge, in a competition whose judging has begun.
 fn set_up_customer(name: Str) -> Customer {
-  cup = new_cup(Settings {
+  cup_settings = Settings {
     ..small_settings(),
     panel_size: 1,
     max_flight: 4,
     sessions: json.AsText(["AM", "PM", "Night", "Late"]),
-  })
+  }
 
+  cup = new_cup(cup_settings)
   (brewer, judge) = (signed_up(name), signed_up("{name}-judge"))
   form = JudgeForm { name: Name("{name} the judge"), rank: :certified, entered: [] }
   expect judge.client.put("{cup.path}/judges/me", json.encode(form)).status() == 204
@@ -54,7 +55,14 @@ fn set_up_customer(name: Str) -> Customer {
   expect key_in(cup, judge, ids[0], [(judge.id, 30)]).status() == 200
   expect brewer.client.delete("{cup.path}/entries/{ids[4]}").status() == 204
 
+  // The last judge sits at the lagers for a while, and then is barred.
   barred = new_judge(cup, "{name}-barred", :novice)
+  for panel in [[brewer.id, barred.id][..], [brewer.id]] {
+    resized = json.encode(Settings { ..cup_settings, panel_size: PanelSize(panel.size) })
+    expect cup.organizer.client.patch(cup.path, resized).status() == 204
+    expect put_panel_as(cup, cup.organizer, 1, copy panel).status() == 204
+  }
+
   expect withdraw_judge(cup, cup.organizer, barred).status() == 204
   Customer {
     people: [brewer.client, judge.client],
@@ -64,6 +72,7 @@ fn set_up_customer(name: Str) -> Customer {
       "PATCH /competitions/:id",
       "POST /competitions/:id/flights",
       "DELETE /competitions/:id/flights",
+      "PUT /competitions/:id/flights/:flight/panel",
       "DELETE /competitions/:id/entries/:entry/scores",
       "DELETE /competitions/:id/bars/:judge",
       "/competitions/:id/flights.csv",

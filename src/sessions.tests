@@ -15,7 +15,7 @@ import ./scores { key_in }
 with scenarios
 
 // Pat has entered lagers 1 to 3 and stouts 4 to 6, and Ann, who is certified, has offered to judge.
-fn two_sessions() -> (Cup, Volunteer) {
+pub fn two_sessions() -> (Cup, Volunteer) {
   cup = new_cup(Settings {
     ..small_settings(),
     categories: json.AsText(["Lager", "Stout"]),
@@ -31,39 +31,51 @@ fn two_sessions() -> (Cup, Volunteer) {
   (cup, join(cup, "Ann", :certified))
 }
 
-data Volunteer { name: Name, person: Person }
+pub data Volunteer { name: Name, person: Person }
 
-fn join(cup: Cup, name: Name, rank: Rank, away: [Name] = [], entered: [Name] = []) -> Volunteer {
+pub fn join(
+  cup: Cup,
+  name: Name,
+  rank: Rank,
+  away: [Name] = [],
+  entered: [Name] = [],
+) -> Volunteer {
   judge = Volunteer { name, person: signed_up(name.lower_ascii()) }
   expect offer(cup, judge, rank, away, entered).status() == 204
   judge
 }
 
-fn offer(cup: Cup, judge: Volunteer, rank: Rank, away: [Name] = [], entered: [Name] = []) -> Reply {
+pub fn offer(
+  cup: Cup,
+  judge: Volunteer,
+  rank: Rank,
+  away: [Name] = [],
+  entered: [Name] = [],
+) -> Reply {
   form = JudgeForm { name: judge.name, rank, entered: copy entered, away: copy away }
   judge.person.client.put("{cup.path}/judges/me", json.encode(form))
 }
 
-fn patch(cup: Cup, change: Str) -> Reply { cup.organizer.client.patch(cup.path, change) }
+pub fn patch(cup: Cup, change: Str) -> Reply { cup.organizer.client.patch(cup.path, change) }
 
 // Returns each flight's number, session, entries and panel, as in "1 PM [1, 2, 3] Ann Cy".
-fn drawn(cup: Cup) -> List<Text> {
+pub fn drawn(cup: Cup) -> List<Text> {
   flights_seen_by(cup, cup.organizer).map(flight => {
     panel = flight.panel.map(seat => seat.name).join(" ")
     "{flight.number} {flight.session else "-"} {flight.entries.map(bottle => bottle.id)} {panel}"
   })
 }
 
-fn download(cup: Cup, name: Str) -> List<Text> {
+pub fn download(cup: Cup, name: Str) -> List<Text> {
   rows_of(cup.organizer.client.get("{cup.path}/{name}.csv").body)
 }
 
-data DrawnDay { cup: Cup, ann: Volunteer, bob: Volunteer, cy: Volunteer }
+pub data DrawnDay { cup: Cup, ann: Volunteer, bob: Volunteer, cy: Volunteer }
 
-const first_draw: List<Text> = ["1 PM [1, 2, 3] Ann Cy", "2 AM [4, 5, 6] Ann Bob"]
+pub const first_draw: List<Text> = ["1 PM [1, 2, 3] Ann Cy", "2 AM [4, 5, 6] Ann Bob"]
 
 // Bob is away from PM, and Cy is away from AM and lists Stout, so there's only one way to draw it.
-fn drawn_day() -> DrawnDay {
+pub fn drawn_day() -> DrawnDay {
   (cup, ann) = two_sessions()
   bob = join(cup, "Bob", :novice, ["PM"])
   cy = join(cup, "Cy", :novice, ["AM"], ["Stout"])

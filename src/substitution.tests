@@ -1,0 +1,206 @@
+import server/scenarios { Reply, kill, start }
+import ./accounts { logged_in, signed_up }
+import ./competitions { Cup }
+import ./entries { enter }
+import ./flights { PanelForm, flights_seen_by, post_flights, put_panel_as }
+import ./judges { is_refused, judges_seen_by }
+import ./main { with_server }
+import ./model { Points }
+import ./scores { key_in }
+import ./sessions {
+  DrawnDay, Volunteer, download, drawn, drawn_day, first_draw, join, offer, patch, two_sessions,
+}
+
+with scenarios
+
+data SpareDay {
+  cup: Cup,
+  ann: Volunteer,
+  bob: Volunteer,
+  cy: Volunteer,
+  di: Volunteer,
+  ed: Volunteer,
+}
+
+// The flights are `first_draw`. Di, who is certified, and Ed, a novice, are spare all day.
+fn spare_day() -> SpareDay {
+  DrawnDay { cup, ann, bob, cy } = drawn_day()
+  SpareDay { cup, ann, bob, cy, di: join(cup, "Di", :certified), ed: join(cup, "Ed", :novice) }
+}
+
+fn seat(cup: Cup, number: Int, panel: [Volunteer]) -> Reply {
+  put_panel_as(cup, cup.organizer, number, panel.map(judge => judge.person.id))
+}
+
+fn held_up(cup: Cup) -> List<Int> {
+  flights_seen_by(cup, cup.organizer)
+    .filter(flight => flight.needs_rerun)
+    .map(flight => flight.number)
+}
+
+test "a new panel shows at once, takes over the scoring, and outlasts a restart" {
+  with_server(() => {
+    SpareDay { cup, ann, bob, ed, .. } = spare_day()
+    expect seat(cup, 2, [ed, ann]).status() == 204
+    for entry_id in [4, 5] {
+      expect drawn(cup) == ["1 PM [1, 2, 3] Ann Cy", "2 AM [4, 5, 6] Ed Ann"]
+      expect download(cup, "flights")[6] == "2|6|Stout||AM|Ed (novice)||Ann (certified)|"
+      schedule = download(cup, "schedule")
+      expect schedule.has("Ed|ed@example.com|2|") and schedule.has("Bob|bob@example.com||away")
+
+      expect flights_seen_by(cup, bob.person).is_empty()
+      bobs = judges_seen_by(cup, bob.person)
+      expect bobs.json_at("items.0.is_withdrawn") == "false" and bobs.int_at("barred.size") == 0
+
+      sheet = [(ed.person.id, Points(36)), (ann.person.id, Points(39))]
+      expect is_refused(key_in(cup, bob.person, entry_id, sheet), 403, "not_on_panel")
+      expect key_in(cup, ed.person, entry_id, sheet).int_at("score") == 38
+      kill()
+      start([])
+    }
+
+    expect download(cup, "flights")[4] == "2|4|Stout||AM|Ed (novice)|36|Ann (certified)|39"
+  })
+}
+
+test "a panel is refused unless it's full, available and has a ranked judge" {
+  with_server(() => {
+    SpareDay { cup, ann, bob, cy, ed, .. } = spare_day()
+    flo = Volunteer { name: "Flo", person: signed_up("flo") }
+    judges = judges_seen_by(cup, cup.organizer).body
+    for panel in [[ann][..], [], [ann, ann], [ann, bob, ed], [ann, bob, ann], [flo], [flo, flo]] {
+      expect is_refused(seat(cup, 2, panel), 400, "wrong_panel")
+    }
+
+    expect is_refused(seat(cup, 2, [ann, flo]), 409, "unavailable")
+    expect is_refused(seat(cup, 2, [ann, cy]), 409, "unavailable")
+    expect is_refused(seat(cup, 1, [ed, bob]), 409, "unavailable")
+    expect is_refused(seat(cup, 2, [ed, bob]), 409, "no_ranked_judge")
+    expect drawn(cup) == first_draw and judges_seen_by(cup, cup.organizer).body == judges
+    expect seat(cup, 2, [ann, bob]).status() == 204 and drawn(cup) == first_draw
+  })
+}
+
+test "who's asking, and then whether the flight exists, come before the body" {
+  with_server(() => {
+    SpareDay { cup, ann, ed, .. } = spare_day()
+    fair = json.encode(PanelForm { judges: [ann.person.id, ed.person.id] })
+    for body in [fair[..], `{"judges":[]}`, `{"judges":7}`] {
+      expect ann.person.client.put("{cup.path}/flights/2/panel", body).status() == 403
+      for unknown in [
+        "{cup.path}/flights/9",
+        "{cup.path}/flights/x",
+        "/competitions/99/flights/2",
+      ] {
+        expect ann.person.client.put("{unknown}/panel", body).status() == 403
+        expect cup.organizer.client.put("{unknown}/panel", body).status() == 404
+      }
+    }
+
+    expect cup.organizer.client.put("{cup.path}/flights/2/panel", `{"judges":7}`).status() == 400
+    expect drawn(cup) == first_draw
+  })
+}
+
+test "a flight that's short of entries still needs a rerun, which may undo its panel" {
+  with_server(() => {
+    SpareDay { cup, di, ed, .. } = spare_day()
+    pat = logged_in("pat")
+    for id in [5, 6] {
+      expect pat.client.delete("{cup.path}/entries/{id}").status() == 204
+    }
+
+    expect held_up(cup) == [2]
+    expect seat(cup, 2, [di, ed]).status() == 204
+    expect held_up(cup) == [2] and drawn(cup) == ["1 PM [1, 2, 3] Ann Cy", "2 AM [4, 6] Di Ed"]
+    expect post_flights(cup).status() == 204 and drawn(cup).size == 1
+  })
+}
+
+test "without sessions a judge may sit at any flights, and a panel has today's size" {
+  with_server(() => {
+    (cup, ann) = two_sessions()
+    expect patch(cup, `{"sessions":[]}`).status() == 204
+    bob = join(cup, "Bob", :novice)
+    expect post_flights(cup).status() == 204
+    (di, ed) = (join(cup, "Di", :certified), join(cup, "Ed", :novice))
+    expect seat(cup, 1, [di, ed]).status() == 204
+    expect drawn(cup) == ["1 - [1, 2, 3] Di Ed", "2 - [4, 5, 6] Ann Bob"]
+
+    expect patch(cup, `{"panel_size":3}`).status() == 204
+    expect is_refused(seat(cup, 2, [ann, di]), 400, "wrong_panel")
+    expect seat(cup, 2, [ann, bob, di]).status() == 204
+    expect drawn(cup) == ["1 - [1, 2, 3] Di Ed", "2 - [4, 5, 6] Ann Bob Di"]
+  })
+}
+
+test "a judged flight keeps its panel, in its order, until its scores are erased" {
+  with_server(() => {
+    SpareDay { cup, ann, bob, ed, .. } = spare_day()
+    expect key_in(cup, ann.person, 4, [(ann.person.id, 38), (bob.person.id, 36)]).status() == 200
+    judged = flights_seen_by(cup, cup.organizer)
+    expect is_refused(seat(cup, 2, [ann, ed]), 409, "judged")
+    expect is_refused(seat(cup, 2, [bob, ann]), 409, "judged")
+    expect is_refused(seat(cup, 2, [ed, bob]), 409, "no_ranked_judge")
+    expect seat(cup, 2, [ann, bob]).status() == 204
+    expect flights_seen_by(cup, cup.organizer) == judged
+
+    // A new panel doesn't end a dispute either.
+    expect offer(cup, bob, :novice, [], ["Stout"]).status() == 204
+    expect is_refused(seat(cup, 2, [ann, ed]), 409, "judged")
+    expect seat(cup, 2, [ann, bob]).status() == 204
+    expect flights_seen_by(cup, cup.organizer)[1].is_disputed
+
+    expect cup.organizer.client.delete("{cup.path}/entries/4/scores").status() == 204
+    expect held_up(cup) == [2]
+    expect seat(cup, 2, [ann, ed]).status() == 204 and held_up(cup).is_empty()
+  })
+}
+
+test "nobody is seated at a category that they list, or have an entry in at any flight" {
+  with_server(() => {
+    (cup, ann) = two_sessions()
+    (bob, flo) = (join(cup, "Bob", :novice), Volunteer { name: "Flo", person: signed_up("flo") })
+    for category in ["Stout", "Stout"] { _ = enter(cup, logged_in("pat"), category) }
+    _ = enter(cup, flo.person, "Stout")
+    expect patch(cup, `{"sessions":[]}`).status() == 204
+    expect post_flights(cup).status() == 204
+    before = drawn(cup)
+    expect before[1..] == ["2 - [4, 5, 6] Ann Bob", "3 - [7, 8, 9] Ann Bob"]
+
+    // Flo's stout is at flight 3, and she doesn't list it.
+    expect offer(cup, flo, :novice).status() == 204
+    cy = join(cup, "Cy", :novice, [], ["Stout"])
+    for number in [2, 3] {
+      for judge in [flo, cy] {
+        expect is_refused(seat(cup, number, [ann, judge]), 409, "own_category")
+      }
+    }
+
+    expect offer(cup, bob, :novice, [], ["Stout"]).status() == 204
+    expect is_refused(seat(cup, 2, [ann, bob]), 409, "own_category")
+    expect drawn(cup) == before
+    for judge in [flo, cy] { expect seat(cup, 1, [ann, judge]).status() == 204 }
+  })
+}
+
+// Ann and Bob have the lagers, and Di and Ed the stouts, both in AM. Flo is spare.
+fn side_by_side() -> (Cup, List<Volunteer>) {
+  (cup, ann) = two_sessions()
+  (bob, di) = (join(cup, "Bob", :novice, [], ["Stout"]), join(cup, "Di", :certified, [], ["Lager"]))
+  ed = join(cup, "Ed", :novice)
+  expect post_flights(cup).status() == 204
+  expect drawn(cup) == ["1 AM [1, 2, 3] Ann Bob", "2 AM [4, 5, 6] Di Ed"]
+  (cup, [ann, bob, di, ed, join(cup, "Flo", :novice)])
+}
+
+test "nobody is seated at two flights in one session" {
+  with_server(() => {
+    (cup, judges) = side_by_side()
+    [ann, _, di, ed, flo] = judges else panic("there are five")
+    before = drawn(cup)
+    expect is_refused(seat(cup, 1, [ann, ed]), 409, "double_booked") and drawn(cup) == before
+    expect seat(cup, 2, [di, flo]).status() == 204 and seat(cup, 1, [ann, ed]).status() == 204
+    expect drawn(cup) == ["1 AM [1, 2, 3] Ann Ed", "2 AM [4, 5, 6] Di Flo"]
+  })
+}
