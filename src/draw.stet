@@ -100,8 +100,7 @@ fn keep_only(edit competition: Competition, take kept: Map<Int, Flight>) {
 
   competition.entries.retain((_, entry) => not entry.is_withdrawn)
   competition.flights = kept
-  competition.judges =
-    competition.judges.filter((id, judge) => not judge.is_withdrawn or competition.is_seated(id))
+  competition.release_withdrawn_judges()
 }
 
 data Drawn { entries: List<Int>, panel: List<Text>, session: Name? }

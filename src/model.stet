@@ -190,6 +190,11 @@ pub fn Competition.is_seated(self, judge_id: Str) -> Bool {
   @flights.any((_, flight) => flight.panel.value.has(judge_id))
 }
 
+// A judge who has withdrawn is kept only while they have a seat.
+pub fn Competition.release_withdrawn_judges(edit self) {
+  @judges = @judges.filter((id, judge) => not judge.is_withdrawn or @is_seated(id))
+}
+
 // Returns the number of the flight that each judge sits at in each session, by their id and its
 // name.
 pub fn Competition.seats(self) -> Map<(Text, Name), Int> {

@@ -37,6 +37,7 @@ pub fn set_panel(edit competition: Competition, number: Int, panel: [Text]) {
   }
 
   competition.flights[number].panel = json.AsText(copy panel)
+  competition.release_withdrawn_judges()
 }
 
 fn is_available(competition: Competition, judge_id: Text, session: Name?) -> Bool {

@@ -3,7 +3,7 @@ import ./accounts { logged_in, signed_up }
 import ./competitions { Cup }
 import ./entries { enter }
 import ./flights { PanelForm, flights_seen_by, post_flights, put_panel_as }
-import ./judges { is_refused, judges_seen_by }
+import ./judges { JudgeList, is_refused, judges_seen_by, withdraw_judge }
 import ./main { with_server }
 import ./model { Points }
 import ./scores { key_in }
@@ -38,6 +38,11 @@ fn held_up(cup: Cup) -> List<Int> {
     .map(flight => flight.number)
 }
 
+fn listed(cup: Cup) -> List<Text> {
+  judges = json.decode<JudgeList>(judges_seen_by(cup, cup.organizer).body).items
+  judges.map(judge => if judge.is_withdrawn { "{judge.name} (withdrawn)" } else { judge.name })
+}
+
 test "a new panel shows at once, takes over the scoring, and outlasts a restart" {
   with_server(() => {
     SpareDay { cup, ann, bob, ed, .. } = spare_day()
@@ -60,6 +65,34 @@ test "a new panel shows at once, takes over the scoring, and outlasts a restart"
     }
 
     expect download(cup, "flights")[4] == "2|4|Stout||AM|Ed (novice)|36|Ann (certified)|39"
+  })
+}
+
+test "a judge who withdrew is replaced in a session that has begun, and a rerun keeps that" {
+  with_server(() => {
+    SpareDay { cup, ann, bob, ed, .. } = spare_day()
+    expect patch(cup, `{"sessions_begun":1}`).status() == 204
+    expect withdraw_judge(cup, bob.person, bob.person).status() == 204 and held_up(cup) == [2]
+    expect seat(cup, 2, [ann, ed]).status() == 204
+    expect drawn(cup)[1] == "2 AM [4, 5, 6] Ann Ed" and held_up(cup).is_empty()
+    expect listed(cup) == ["Ann", "Cy", "Di", "Ed"]
+
+    stouts = flights_seen_by(cup, cup.organizer)[1]
+    expect post_flights(cup).status() == 204 and flights_seen_by(cup, cup.organizer)[1] == stouts
+  })
+}
+
+test "a barred judge leaves the list with their last seat, and stays barred" {
+  with_server(() => {
+    SpareDay { cup, ann, bob, cy, di, ed } = spare_day()
+    expect withdraw_judge(cup, cup.organizer, ann.person).status() == 204
+    expect seat(cup, 2, [di, bob]).status() == 204 and held_up(cup) == [1]
+    expect listed(cup) == ["Ann (withdrawn)", "Bob", "Cy", "Di", "Ed"]
+
+    expect is_refused(seat(cup, 1, [ann, ed]), 409, "unavailable")
+    expect seat(cup, 1, [di, cy]).status() == 204 and held_up(cup).is_empty()
+    expect listed(cup) == ["Bob", "Cy", "Di", "Ed"]
+    expect judges_seen_by(cup, cup.organizer).text_at("barred.0.id") == ann.person.id
   })
 }
 
