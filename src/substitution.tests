@@ -1,3 +1,4 @@
+import tasks
 import server/scenarios { Reply, kill, start }
 import ./accounts { logged_in, signed_up }
 import ./competitions { Cup }
@@ -235,5 +236,59 @@ test "nobody is seated at two flights in one session" {
     expect is_refused(seat(cup, 1, [ann, ed]), 409, "double_booked") and drawn(cup) == before
     expect seat(cup, 2, [di, flo]).status() == 204 and seat(cup, 1, [ann, ed]).status() == 204
     expect drawn(cup) == ["1 AM [1, 2, 3] Ann Ed", "2 AM [4, 5, 6] Di Flo"]
+  })
+}
+
+test "a spare judge who's sent to two tables at once sits at only one" {
+  set_time_limit(120s)
+  with_server(() => {
+    (cup, judges) = side_by_side()
+    [ann, _, di, _, flo] = judges else panic("there are five")
+    statuses = simulate(only: [], () => tasks.map_index(2, task => {
+      seat(cup, task + 1, [if task == 0 { ann } else { di }, flo]).status()
+    }))
+
+    if statuses == [204, 409] {
+      expect drawn(cup) == ["1 AM [1, 2, 3] Ann Flo", "2 AM [4, 5, 6] Di Ed"]
+    } else {
+      expect statuses == [409, 204]
+      expect drawn(cup) == ["1 AM [1, 2, 3] Ann Bob", "2 AM [4, 5, 6] Di Flo"]
+    }
+  })
+}
+
+test "scores that race a new panel are kept with the old one, or refused" {
+  set_time_limit(120s)
+  with_server(() => {
+    SpareDay { cup, ann, bob, ed, .. } = spare_day()
+    statuses = simulate(only: [], () => tasks.map_index(2, task => {
+      if task == 0 { return seat(cup, 2, [ann, ed]).status() }
+      key_in(cup, bob.person, 4, [(ann.person.id, 38), (bob.person.id, 36)]).status()
+    }))
+
+    row = download(cup, "flights")[4]
+    if statuses == [409, 200] {
+      expect row == "2|4|Stout||AM|Ann (certified)|38|Bob (novice)|36"
+    } else {
+      expect statuses == [204, 403] and row == "2|4|Stout||AM|Ann (certified)||Ed (novice)|"
+    }
+  })
+}
+
+test "a judge who withdraws as they're seated is refused, or holds the flight up" {
+  set_time_limit(120s)
+  with_server(() => {
+    SpareDay { cup, ann, ed, .. } = spare_day()
+    statuses = simulate(only: [], () => tasks.map_index(2, task => {
+      if task == 0 { return seat(cup, 2, [ann, ed]).status() }
+      withdraw_judge(cup, ed.person, ed.person).status()
+    }))
+
+    if statuses == [204, 204] {
+      expect held_up(cup) == [2] and listed(cup).has("Ed (withdrawn)")
+    } else {
+      expect statuses == [409, 204] and drawn(cup) == first_draw
+      expect listed(cup) == ["Ann", "Bob", "Cy", "Di"]
+    }
   })
 }
