@@ -119,6 +119,16 @@ def check_schedule(cup, organizer, sessions, away):
     return flights
 
 
+def reverse_last_panel(cup, organizer):
+    """Sets the last flight's panel by hand, and checks that nothing else changes."""
+    flights = call("GET", f"{cup}/flights", organizer)["items"]
+    last = flights[-1]
+    last["panel"].reverse()
+    call("PUT", f"{cup}/flights/{last['number']}/panel", organizer,
+         {"judges": [judge["id"] for judge in last["panel"]]})
+    assert call("GET", f"{cup}/flights", organizer)["items"] == flights
+
+
 def run_sessions(cup, organizer, people, entries, listed):
     """Plans days of the most sessions that there can be, and leaves no flights."""
     sessions = [f"Round {n}" for n in range(20)]
@@ -140,6 +150,7 @@ def run_sessions(cup, organizer, people, entries, listed):
     # The most flights that there can be. They stay as they are once their sessions have begun.
     singles = draw(min_flight=1, max_flight=1, panel_size=2)
     assert len(singles) == ENTRIES and draw(sessions_begun=20) == singles
+    reverse_last_panel(cup, organizer)
     call("DELETE", f"{cup}/flights", organizer)
 
     # With few sessions open, the flights have to be fuller.
@@ -189,6 +200,7 @@ def run_competition():
     assert len(call("GET", f"{cup}/flights", organizer)["items"]) == ENTRIES
     assert len(call("GET", f"{cup}/flights.csv", organizer)) == ENTRIES
     assert len(call("GET", f"{cup}/results.csv", organizer)) == ENTRIES
+    reverse_last_panel(cup, organizer)
     call("DELETE", f"{cup}/flights", organizer)
     call("PATCH", cup, organizer, {"max_flight": 100})
     call("POST", f"{cup}/flights", organizer)
@@ -234,8 +246,12 @@ def run_competition():
         assert {int(row["entry"]) for row in rows if row["note"] == "disputed"} == disputed
     assert {int(row["entry"]): row["score"] for row in rows} == results
 
-    # Every judge is barred, and then one is let back.
-    in_parallel(lambda id: call("DELETE", f"{cup}/judges/{id}", organizer), tokens)
+    # Every judge is barred, and then one is let back. Those of the last flight go last, so that its
+    # panel is set while all the others have withdrawn.
+    last_panel = {judge["id"] for judge in call("GET", f"{cup}/flights", organizer)["items"][-1]["panel"]}
+    in_parallel(lambda id: call("DELETE", f"{cup}/judges/{id}", organizer), tokens.keys() - last_panel)
+    reverse_last_panel(cup, organizer)
+    in_parallel(lambda id: call("DELETE", f"{cup}/judges/{id}", organizer), last_panel)
     assert [bar["id"] for bar in call("GET", f"{cup}/judges", organizer)["barred"]] == sorted(tokens)
     call("PUT", f"{cup}/judges/me", tokens[late], offer, refusal_code="barred")
     call("DELETE", f"{cup}/bars/{late}", organizer)
