@@ -192,6 +192,12 @@ pub fn Competition.is_seated(self, judge_id: Str) -> Bool {
 
 // A judge who has withdrawn is kept only while they have a seat.
 pub fn Competition.release_withdrawn_judges(edit self) {
+  spec before = old self
+  claim every id, judge in @judges { before.judges.get(id) == some(judge) }
+  claim every id, judge in before.judges {
+    @judges.has(id) == (not judge.is_withdrawn or rules.is_seated(before, id))
+  }
+
   @judges = @judges.filter((id, judge) => not judge.is_withdrawn or @is_seated(id))
 }
 

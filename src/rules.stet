@@ -14,7 +14,10 @@ pub fn keep(
   claim if succeeds { are_kept(before, competition) }
   claim if succeeds and hold(before) { new_panels_are_full(before, competition) }
   claim if succeeds and hold(before) { new_placements_qualify(before, competition) }
-  claim if succeeds and hold(before) { new_placements_suit_sessions(before, competition) }
+  claim if succeeds and hold(before) {
+    new_placements_suit_sessions(before, competition) or is_substitution(before, competition)
+  }
+
   claim if succeeds and hold(before) { new_scores_qualify(before, competition) }
   claim if succeeds { offers_leave_scores(before, competition) }
   claim if succeeds and hold(before) { rights.entries_are_respected(caller, before, competition) }
@@ -221,6 +224,14 @@ pub spec fn new_placements_suit_sessions(before: Competition, after: Competition
   }
 }
 
+// The one change that may seat judges in a session that has begun. It sets one flight's panel, to
+// judges who can attend.
+pub spec fn is_substitution(before: Competition, after: Competition) -> Bool {
+  any number, flight in after.flights {
+    changes_only_panel(number, before, after) and not has_absent_judge(after, flight)
+  }
+}
+
 pub spec fn has_begun(settings: Settings, session: Name?) -> Bool {
   any at, name in settings.sessions.value { at < settings.sessions_begun and session == some(name) }
 }
@@ -280,6 +291,22 @@ pub spec fn changes_only_judge(judge_id: Str, before: Competition, after: Compet
     }
 }
 
+// The flight keeps its session, and every other flight and every entry is as it was. So are the
+// settings, the bars and the judges, though one who had withdrawn and has no seat may be gone.
+pub spec fn changes_only_panel(number: Int, before: Competition, after: Competition) -> Bool {
+  identical(after, Competition { ..before, flights: after.flights, judges: after.judges })
+    and before.flights.get(number) is some(was)
+    and after.flights.get(number) is some(now)
+    and now == Flight { ..was, panel: now.panel }
+    and every other: Int {
+      other == number or after.flights.get(other) == before.flights.get(other)
+    }
+    and every id, judge in after.judges { before.judges.get(id) == some(judge) }
+    and every id, judge in before.judges {
+      after.judges.has(id) or (judge.is_withdrawn and not is_seated(after, id))
+    }
+}
+
 // The withdrawn entries are gone, and nothing of the others has changed but their flights. The
 // settings, the bars and the judges are the same, though one who had withdrawn may be gone.
 pub spec fn changes_only_flights(before: Competition, after: Competition) -> Bool {
@@ -323,6 +350,10 @@ pub spec fn has_entered(competition: Competition, member_id: Str, category: Str)
 
 pub spec fn is_active_judge(competition: Competition, id: Text) -> Bool {
   competition.judges.get(id) is some(judge) and not judge.is_withdrawn
+}
+
+pub spec fn is_seated(competition: Competition, id: Text) -> Bool {
+  any _, flight in competition.flights { flight.panel.value.has(id) }
 }
 
 // The flight has lost an entry that it can't spare. Or before judging began, it lost a judge, one
