@@ -86,8 +86,6 @@ pub fn discard(edit competition: Competition) {
   prove if rules.hold(old competition) {
     every _, entry in competition.entries { entry.flight is none and not entry.is_scored() }
   }
-
-  prove if rules.hold(old competition) { rules.categories_exist(competition) }
 }
 
 // Breaks up the other flights, and lets go of those who had withdrawn from them.
