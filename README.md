@@ -71,6 +71,24 @@ possible, or settle for a later or more mixed one. That takes a tight day, as wh
 ranked judges have entered the same popular styles. It missed none in tests at a club's size: up to 40
 judges, half of whom had entered three styles each, and two tables to spare.
 
+## Setting a panel by hand
+When a judge doesn't turn up, send the whole new panel for their table, and reprint its sheet:
+
+    api $BOSS PUT /competitions/1/flights/1/panel '{"judges":["'$JO_ID'"]}'
+
+The flight keeps its number, entries and session, even one that has begun. It then has `needs_rerun`
+only if it's short of entries. A later rerun treats it like any other flight, so may undo the choice.
+After 403 and 404, these are the refusals, in order:
+
+| Refusal | When |
+|-|-|
+| 400 `wrong_panel` | It isn't exactly `panel_size` different ids |
+| 409 `unavailable` | One of them has no offer, has withdrawn, or is away from the flight's session |
+| 409 `no_ranked_judge` | None of them is ranked |
+| 409 `judged` | The flight has scores, and this would change its panel or their order. Erase the scores first |
+| 409 `own_category` | The flight has no scores, and one of them has entered or listed one of its categories |
+| 409 `double_booked` | One of them sits at another flight in that session. Replace them there first |
+
 ## Routes
 Bodies are JSON. A refusal has an `error` in words, and often a `code`. `…` is `/competitions/:id`.
 A change to a competition may have an `Idempotency-Key` header, so that a retry isn't done twice.
@@ -91,6 +109,7 @@ A change to a competition may have an `Idempotency-Key` header, so that a retry 
 | `DELETE …/bars/:judge` | Organizer | Lifts a bar, by the judge's id. They then have to offer again |
 | `POST …/flights` | Organizer | Draws the flights, or redraws all but those that are judged or under way in a session that has begun |
 | `DELETE …/flights` | Organizer | Discards the flights if none has been judged, which opens entries again |
+| `PUT …/flights/:flight/panel` | Organizer | Takes `judges`, the ids of the flight's whole new panel, in order |
 | `GET …/flights` | Members | Lists the flights that they judge, or all for an organizer. Each says whether it `is_judged`, `is_disputed` or `needs_rerun`, and has its `session` if there are any |
 | `PUT …/entries/:entry/scores` | Its panel, organizer | Takes `scores`, a `judge` and `points` for each of the panel. A disputed flight answers 409 `disputed` |
 | `DELETE …/entries/:entry/scores` | Organizer | Erases an entry's scores |
@@ -106,12 +125,14 @@ These are the rules, which src/rules.stet states exactly:
 - Every flight is within the size limits. A withdrawn entry counts while it waits for a rerun, and
   its flight has no scores.
 - Every panel is different judges, and none has an entry in a category that's at their flight.
-- When a flight is drawn, and whenever scores are keyed in or corrected at it, one of its panel is
-  ranked and none has listed one of its categories. A judge's new offer can hold the flight up.
+- When a flight is drawn or gets a new panel, and whenever scores are keyed in or corrected at it, one
+  of its panel is ranked and none has listed one of its categories. A judge's new offer can hold the
+  flight up.
 - An entry has no scores or one from each of its panel, and those are within the spread.
 - A flight that has scores keeps its panel, its entries and its session.
 - With sessions, every flight is in exactly one, and no judge sits at two flights in the same one.
-- No flight is drawn into a session that has begun, or that one of its panel is away from.
+- No flight is drawn into a session that has begun, or that one of its panel is away from. A change
+  that only sets one flight's panel may be in a session that has begun, but seats nobody who's away.
 - Every session that a flight or an offer names is in the settings.
 - A barred member has no offer to judge, or only one that's withdrawn.
 
@@ -126,7 +147,7 @@ These are the rules, which src/rules.stet states exactly:
 - Only an organizer makes or lifts a bar, and never bars themselves. A judge whom someone else removes
   is barred. A barred member can't make or edit an offer, gets no new seat, and sets no scores except
   as an organizer.
-- Only an organizer changes the settings or the flights.
+- Only an organizer changes the settings or the flights, which includes their panels.
 
 **Proved of each change:**
 - A registered beer or a judge's offer is stored as it was sent, and a withdrawal removes or marks
@@ -139,6 +160,9 @@ These are the rules, which src/rules.stet states exactly:
   a half rounded up.
 - Drawing or discarding the flights drops only the entries and judges that had withdrawn, and changes
   no score or bar. New settings change nothing else.
+- Setting a panel stores it in the order that was sent, and changes no other flight, no entry and no
+  session or bar. The flight then waits for a rerun only if it's short of entries. A replaced judge
+  keeps their offer, unless they had withdrawn and have no seat left, and then it's dropped.
 - Apart from the draw, a fair request isn't refused. The claims on each change say what's fair.
 
 **Proved of blind judging** (src/blind.stet): for a member who isn't an organizer, it makes no
@@ -163,10 +187,10 @@ before each change is saved.
 
 **Only tested:** mailing and expiring codes; the handlers, which includes who counts as an organizer,
 who may read each route, and that the real server's replies are blind; that the lists show the right
-things; a refusal's status and code; which ranks count as ranked; that a draw is found or is refused
-for a true reason, keeps styles together, fills the earliest sessions and spreads the judges' work,
-which small cases compare with exhaustive searches; the places and the CSV files; and loading and
-saving, including callers who race and a crash during a rerun.
+things; a refusal's status and code, and which comes first; which ranks count as ranked; that a draw is
+found or is refused for a true reason, keeps styles together, fills the earliest sessions and spreads
+the judges' work, which small cases compare with exhaustive searches; the places and the CSV files; and
+loading and saving, including callers who race and a crash during a rerun.
 
 test/competition.py runs 500 entries through the built program, and slow/largest.sh runs 2,000. Both
 plan days of 20 sessions too.
