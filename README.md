@@ -77,7 +77,10 @@ When a judge doesn't turn up, send the whole new panel for their table, and repr
     api $BOSS PUT /competitions/1/flights/1/panel '{"judges":["'$JO_ID'"]}'
 
 The flight keeps its number, entries and session, even one that has begun. It then has `needs_rerun`
-only if it's short of entries. A later rerun treats it like any other flight, so may undo the choice.
+only if it's short of entries, which means that it holds one that's marked as withdrawn. Lowering
+`min_flight` doesn't end that, unless that entry is then withdrawn again. A later rerun treats the
+flight like any other, so may undo the choice.
+
 After 403 and 404, these are the refusals, in order:
 
 | Refusal | When |
@@ -124,24 +127,26 @@ These are the rules, which src/rules.stet states exactly:
 - Once there are flights, every entry is in exactly one.
 - Every flight is within the size limits. A withdrawn entry counts while it waits for a rerun, and
   its flight has no scores.
-- Every panel is different judges, and none has an entry in a category that's at their flight.
+- No judge is on a panel twice, or has an entry in a category that's at their flight. An entry is
+  theirs if their account registered it, whoever is named as its `brewer`.
 - When a flight is drawn or gets a new panel, and whenever scores are keyed in or corrected at it, one
-  of its panel is ranked and none has listed one of its categories. A judge's new offer can hold the
-  flight up.
-- An entry has no scores or one from each of its panel, and those are within the spread.
+  of its panel is ranked and none lists one of its categories. That goes by their offers at that
+  moment, which they can change.
+- An entry has no scores or one for each of its panel, and those are within the spread.
 - A flight that has scores keeps its panel, its entries and its session.
 - With sessions, every flight is in exactly one, and no judge sits at two flights in the same one.
-- No flight is drawn into a session that has begun, or that one of its panel is away from. A change
-  that only sets one flight's panel may be in a session that has begun, but seats nobody who's away.
+- No flight is drawn into a session that has begun, or that one of its panel is away from. A panel
+  that's set by hand may be in a session that has begun, but seats nobody who's away.
 - Every session that a flight or an offer names is in the settings.
 - A barred member has no offer to judge, or only one that's withdrawn.
 
 **Proved of every route,** including any that's added later (`rules.keep`, and src/rights.stet):
 - A change keeps those rules. For a draw or new settings, see "Checked on every call".
-- A beer's entrant, brewer, name and category never change, and nobody enters one in another's name.
+- A beer's entrant is whoever registered it, and its entrant, brewer, name and category never change.
   Only its entrant or an organizer withdraws it, and an entry that has scores is never removed.
-- Only an organizer changes or erases scores. The first may also come from a judge of the panel who
-  hasn't withdrawn. Nobody sets scores in a category that they listed or have an entry in.
+- An entry's scores are keyed in by an organizer, or by any one of its panel who hasn't withdrawn. Only
+  an organizer changes or erases them. Nobody does any of that in a category that they have an entry
+  in, or that their offer lists at that moment.
 - Only a judge makes or edits their offer, though an organizer can withdraw it. A change to an offer
   changes no score.
 - Only an organizer makes or lifts a bar, and never bars themselves. A judge whom someone else removes
@@ -163,13 +168,15 @@ These are the rules, which src/rules.stet states exactly:
 - Setting a panel stores it in the order that was sent, and changes no other flight, no entry and no
   session or bar. The flight then waits for a rerun only if it's short of entries. A replaced judge
   keeps their offer, unless they had withdrawn and have no seat left, and then it's dropped.
-- Apart from the draw, a fair request isn't refused. The claims on each change say what's fair.
+- Apart from the draw, each of these is accepted if the caller may ask for it, and it's within the
+  rules and limits in NOTES.md.
 
 **Proved of blind judging** (src/blind.stet): for a member who isn't an organizer, it makes no
 difference whose the other beers are, or what they or their brewers are called. They get the same
 lists of flights, entries and judges, and each change that they can ask for is accepted or refused
 in the same words. This takes the flights as they were drawn, and a draw does depend on which judges
-have entered what. It says nothing of timing, and a new route has to be added to it by hand.
+have entered what. It says nothing of timing, and a new route has to be added to it by hand. That the
+lists show nobody else's email address is only tested.
 
 **Proved of accounts:** signing up makes an account only if the mail library accepted the code for
 that address. Every route that writes needs an account, except those for codes, sign-up and login.
@@ -181,9 +188,9 @@ libraries for accounts, codes and SQL are trusted too.
 **Checked on every call:** a draw or a change of settings is tested against the rules, by a check
 that's proved to agree with them, and isn't saved if it breaks one. A draw is also checked to keep
 each flight of a begun session that doesn't need a rerun, and to give every other unjudged flight
-exactly `panel_size` judges, none of whom has withdrawn or is away. It's proved that no other route
-makes a panel that lacks this. The rule on a panel that takes scores is proved, and is also checked
-before each change is saved.
+exactly `panel_size` judges, none of whom has withdrawn or is away. For a panel that any other route
+makes, that's proved. That a flight takes scores only while it has a ranked judge, and nobody who lists
+one of its categories, is both proved and checked.
 
 **Only tested:** mailing and expiring codes; the handlers, which includes who counts as an organizer,
 who may read each route, and that the real server's replies are blind; that the lists show the right
