@@ -4,10 +4,13 @@ import ./accounts { Person, signed_up }
 import ./competitions { Cup, new_cup, small_settings }
 import ./entries { enter, entries_seen_by }
 import ./flights { JudgingDay, flights_seen_by, judging_day, post_flights }
-import ./judges { StoutDay, is_refused, judges_seen_by, new_judge, offer_to_judge, stout_day }
+import ./judges {
+  StoutDay, is_refused, judges_seen_by, new_judge, offer_to_judge, stout_day, withdraw_judge,
+}
 import ./main { with_server }
 import ./model { Entry, Settings }
 import ./checks { entry, two_flights }
+import ./sessions { StoutTable, offer, patch, stout_table }
 
 with scenarios
 
@@ -114,6 +117,62 @@ test "a judge who lists a category once its flight has scores stops that flight"
     stouts = flights_seen_by(cup, cup.organizer)[0]
     expect stouts.is_judged and stouts.is_disputed and not stouts.needs_rerun
     expect stouts.entries.map(bottle => bottle.score) == [some(37), none, none]
+  })
+}
+
+test "the organizer keys in what a judge left on paper, once the session has begun" {
+  with_server(() => {
+    day = stout_table()
+    StoutTable { cup, ann, bob, .. } = day
+    left = match each(0..3) {
+      0 => withdraw_judge(cup, bob.person, bob.person)
+      1 => offer(cup, bob, :novice, ["AM"])
+      else => withdraw_judge(cup, cup.organizer, bob.person)
+    }
+
+    expect left.status() == 204
+    expect is_refused(day.score(cup.organizer, 1, 30, 33), 409, "needs_rerun")
+    expect patch(cup, `{"sessions_begun":1}`).status() == 204
+    expect is_refused(day.score(ann.person, 1, 30, 33), 409, "needs_rerun")
+    expect is_refused(day.score(cup.organizer, 1, 30, 38), 409, "spread_too_wide")
+    expect day.flight().needs_rerun
+
+    expect day.score(cup.organizer, 1, 30, 33).int_at("score") == 32
+    expect day.flight().is_judged and not day.flight().needs_rerun
+    expect day.score(ann.person, 2, 40, 41).status() == 200
+    judged = day.flight()
+    expect judged.panel.map(seat => seat.name) == ["Ann", "Bob"]
+    expect judged.entries.map(bottle => bottle.scores) == [[30, 33], [40, 41], []]
+    expect post_flights(cup).status() == 204
+    expect flights_seen_by(cup, cup.organizer) == [judged]
+  })
+}
+
+test "without sessions, the organizer keys in what a judge left on paper at any time" {
+  with_server(() => {
+    day = stout_table([])
+    StoutTable { cup, ann, bob, .. } = day
+    expect withdraw_judge(cup, bob.person, bob.person).status() == 204
+    expect is_refused(day.score(ann.person, 1, 30, 33), 409, "needs_rerun")
+    expect day.score(cup.organizer, 1, 30, 33).int_at("score") == 32
+  })
+}
+
+test "a flight that's also short, or whose panel doesn't qualify, takes no scores from paper" {
+  with_server(() => {
+    day = stout_table()
+    StoutTable { cup, pat, ann, bob, .. } = day
+    expect patch(cup, `{"sessions_begun":1}`).status() == 204
+    expect withdraw_judge(cup, bob.person, bob.person).status() == 204
+    match each(0..3) {
+      0 => for id in [1, 2] {
+        expect pat.client.delete("{cup.path}/entries/{id}").status() == 204
+      }
+      1 => expect offer(cup, ann, :certified, [], ["Stout"]).status() == 204
+      else => expect offer(cup, ann, :apprentice).status() == 204
+    }
+
+    expect is_refused(day.score(cup.organizer, 3, 30, 33), 409, "needs_rerun")
   })
 }
 

@@ -6,10 +6,10 @@ import ./accounts { Person, signed_up }
 import ./competitions { Cup, new_cup, small_settings }
 import ./downloads { rows_of }
 import ./entries { enter }
-import ./flights { flights_seen_by, judging_day, post_flights }
+import ./flights { FlightView, flights_seen_by, judging_day, post_flights }
 import ./judges { JudgeForm, is_refused, judges_seen_by, withdraw_judge }
 import ./main { with_server }
-import ./model { Name, Rank, Settings }
+import ./model { Name, Points, Rank, Sessions, Settings }
 import ./scores { key_in }
 
 with scenarios
@@ -86,6 +86,33 @@ pub fn drawn_day() -> DrawnDay {
 fn score_stout(day: DrawnDay, entry_id: Int) -> Reply {
   key_in(day.cup, day.ann.person, entry_id, [(day.ann.person.id, 38), (day.bob.person.id, 36)])
 }
+
+pub data StoutTable { cup: Cup, pat: Person, ann: Volunteer, bob: Volunteer, di: Volunteer }
+
+// Ann, who is certified, and Bob, a novice, have Pat's stouts 1 to 3 at flight 1, in the first
+// session. Di, who is certified, and Ed, a novice, offer after the draw.
+pub fn stout_table(take sessions: Sessions = ["AM", "PM"]) -> StoutTable {
+  cup = new_cup(Settings {
+    ..small_settings(),
+    categories: json.AsText(["Lager", "Stout"]),
+    max_flight: 4,
+    sessions: json.AsText(sessions),
+  })
+
+  pat = signed_up("pat")
+  for _ in 0..3 { _ = enter(cup, pat, "Stout") }
+  (ann, bob) = (join(cup, "Ann", :certified), join(cup, "Bob", :novice))
+  expect post_flights(cup).status() == 204
+  di = join(cup, "Di", :certified)
+  _ = join(cup, "Ed", :novice)
+  StoutTable { cup, pat, ann, bob, di }
+}
+
+pub fn StoutTable.score(self, typist: Person, entry_id: Int, anns: Points, bobs: Points) -> Reply {
+  key_in(@cup, typist, entry_id, [(@ann.person.id, anns), (@bob.person.id, bobs)])
+}
+
+pub fn StoutTable.flight(self) -> FlightView { flights_seen_by(@cup, @cup.organizer)[0] }
 
 test "sessions that make no sense are refused" {
   with_server(() => {
