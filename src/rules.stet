@@ -367,6 +367,24 @@ pub spec fn awaits_rerun(competition: Competition, number: Int) -> Bool {
         or any id in flight.panel.value { not is_active_judge(competition, id) }))
 }
 
+// A flight takes scores unless it's disputed or waits for a rerun. One that waits only for judges
+// who have left takes them from an organizer, unless its session is still open.
+pub spec fn takes_scores(competition: Competition, number: Int, caller: Caller) -> Bool {
+  not is_disputed(competition, number)
+    and (not awaits_rerun(competition, number)
+      or (caller.is_organizer and may_have_been_tasted(competition, number)))
+}
+
+// The flight has all of its entries and a panel that qualifies, and isn't in an open session.
+pub spec fn may_have_been_tasted(competition: Competition, number: Int) -> Bool {
+  competition.flights.get(number) is some(flight)
+    and (flight.session is none or has_begun(competition.settings, flight.session))
+    and panel_qualifies(competition, number)
+    and every _, entry in competition.entries {
+      if entry.flight == some(number) { not entry.is_withdrawn }
+    }
+}
+
 pub spec fn is_under_way(competition: Competition, number: Int) -> Bool {
   competition.flights.get(number) is some(flight)
     and has_begun(competition.settings, flight.session)

@@ -46,9 +46,14 @@ pub fn record(edit competition: Competition, caller: Caller, entry_id: Int, shee
   claim if succeeds { rules.are_kept(before, competition) }
   claim if succeeds { rules.changes_only_scores(entry_id, before, competition) }
   claim if succeeds {
-    before.entries[entry_id].flight is some(own)
-      and not rules.awaits_rerun(before, own)
-      and not rules.is_disputed(before, own)
+    before.entries[entry_id].flight is some(own) and rules.takes_scores(before, own, caller)
+  }
+
+  // The flight is then judged like any other, so the rest of its scores aren't held up.
+  claim if succeeds and rules.hold(before) {
+    competition.entries[entry_id].flight is some(own)
+      and rules.is_judged(competition, own)
+      and not rules.awaits_rerun(competition, own)
   }
 
   // Anyone else can at most send the same scores again.
@@ -59,8 +64,7 @@ pub fn record(edit competition: Competition, caller: Caller, entry_id: Int, shee
   // A panel's agreed scores are always accepted from someone who may key them in.
   claim if before.entries.get(entry_id) is some(tasted)
       and tasted.flight is some(own)
-      and not rules.awaits_rerun(before, own)
-      and not rules.is_disputed(before, own)
+      and rules.takes_scores(before, own, caller)
       and rights.may_set_scores(before, caller, tasted)
       and is_agreed(sheet, rules.panel_of(before, tasted), before.settings.max_spread) {
     succeeds
