@@ -58,6 +58,10 @@ Each has the answer that the program gives today.
 - An entry whose flight can spare it is removed as soon as it's withdrawn.
 - A judge's withdrawal holds up their unjudged flights until a rerun or a new panel, and they can key
   in no more scores. Offering to judge again undoes it, unless they're barred.
+- An organizer may key in scores at a flight that's held up only by judges who have withdrawn or are
+  away, unless its session is still open. That includes a barred judge's, and a competition without
+  sessions. The scores are in that panel's names, and the flight is then judged like any other. Until
+  then it needs a rerun, so a rerun redraws it, and its other judges can't key anything in.
 - A judge's new `away` is stored whatever their seats, and an offer that leaves it out clears it. Being
   away from an unjudged flight's session holds it up until a rerun, a new panel or a corrected offer.
   At a judged flight it changes nothing.

@@ -71,6 +71,11 @@ possible, or settle for a later or more mixed one. That takes a tight day, as wh
 ranked judges have entered the same popular styles. It missed none in tests at a club's size: up to 40
 judges, half of whom had entered three styles each, and two tables to spare.
 
+## When a judge goes home
+If a judge tastes a flight and then withdraws, or says that they're away, it has `needs_rerun` until
+its first scores are keyed in. An organizer can key those in from the paper, in that panel's names, once
+its session has begun or if there are no sessions. Do that before any rerun, which would redraw it.
+
 ## Setting a panel by hand
 When a judge doesn't turn up, send the whole new panel for their table, and reprint its sheet:
 
@@ -160,9 +165,10 @@ These are the rules, which src/rules.stet states exactly:
 - Withdrawing someone else's offer bars them, and withdrawing one's own doesn't. Lifting a bar removes
   it, and changes nothing else.
 - Keying in stores the score that was sent for each judge, and erasing removes them. Neither changes
-  anything else, and a flight that's disputed or waits for a rerun takes no scores. That includes
-  an unjudged one whose judge is away. An entry's recorded score is the mean of its stored scores, with
-  a half rounded up.
+  anything else. An entry's recorded score is the mean of its stored scores, with a half rounded up.
+- A flight that's disputed or waits for a rerun takes no scores, with one exception. If it waits only
+  for judges who have withdrawn or are away, and isn't in an open session, it takes an organizer's, and
+  then no longer waits.
 - Drawing or discarding the flights drops only the entries and judges that had withdrawn, and changes
   no score or bar. New settings change nothing else.
 - Setting a panel stores it in the order that was sent, and changes no other flight, no entry and no

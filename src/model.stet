@@ -173,10 +173,23 @@ pub fn Competition.is_disputed(self, number: Int) -> Bool {
 pub fn Competition.needs_rerun(self, number: Int) -> Bool {
   claim result == rules.awaits_rerun(self, number)
 
-  lost_entry = @entries.any((_, entry) => entry.flight == some(number) and entry.is_withdrawn)
   flight = @flights[number]
   lost_judge = flight.panel.value.any(id => @judges[id].is_withdrawn) or @has_absent_judge(flight)
-  lost_entry or (not @is_judged(number) and (lost_judge or not @panel_qualifies(number)))
+  @is_short(number) or (not @is_judged(number) and (lost_judge or not @panel_qualifies(number)))
+}
+
+fn Competition.is_short(self, number: Int) -> Bool {
+  @entries.any((_, entry) => entry.flight == some(number) and entry.is_withdrawn)
+}
+
+// A judge who has withdrawn from such a flight, or is away, may have left their scores on paper.
+pub fn Competition.may_have_been_tasted(self, number: Int) -> Bool {
+  claim result == rules.may_have_been_tasted(self, number)
+
+  session = @flights[number].session
+  (session is none or @settings.has_begun(session))
+    and not @is_short(number)
+    and @panel_qualifies(number)
 }
 
 // A table of a session that has begun may be tasting, long before it keys anything in.

@@ -94,7 +94,8 @@ pub fn record(edit competition: Competition, caller: Caller, entry_id: Int, shee
     )
   }
 
-  if competition.needs_rerun(number) {
+  if competition.needs_rerun(number)
+      and not (caller.is_organizer and competition.may_have_been_tasted(number)) {
     fail error.conflict("flight {number} has to be redrawn first", code: "needs_rerun")
   }
 
