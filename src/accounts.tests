@@ -1,8 +1,11 @@
 import json
 import server/scenarios {
-  Reply, TestClient, anonymous, as_user, becomes_true, checkpoint, last_as_reply, set_peer, wait,
+  Reply, TestClient, anonymous, as_user, becomes_true, checkpoint, kill, last_as_reply, set_peer,
+  start, wait,
 }
+import ./judges { is_refused }
 import ./main { with_server }
+import ./sessions { StoutTable, stout_table }
 
 with scenarios
 
@@ -82,5 +85,37 @@ test "logging in takes the password, and logging out ends the session" {
     expect ann.client.post("/logout", "").status() == 204
     expect ann.client.post("/logout", "").status() == 401
     expect post_log_in("organizer", "a good password").status() == 200
+  })
+}
+
+pub fn appoint(by: Person, email: Str) -> Reply {
+  by.client.put("/organizers", json.object().put("email", email).finish())
+}
+
+test "an organizer who entered a category has another member correct its scores" {
+  with_server(() => {
+    day = stout_table(organizer_enters: true)
+    StoutTable { cup, pat, ann, di, .. } = day
+    expect day.score(ann.person, 1, 3, 3).status() == 200
+    expect is_refused(day.score(cup.organizer, 1, 33, 33), 403, "own_category")
+
+    for email in ["di@example.com", "nobody@example.com"] {
+      expect appoint(di.person, email).status() == 403
+    }
+
+    expect appoint(cup.organizer, "nobody@example.com").status() == 404
+    for _ in 0..2 {
+      expect appoint(cup.organizer, "DI@EXAMPLE.COM").status() == 204
+    }
+
+    expect day.score(di.person, 1, 33, 33).int_at("score") == 33
+
+    expect appoint(di.person, "pat@example.com").status() == 204
+    expect is_refused(pat.client.delete("{cup.path}/entries/1/scores"), 403, "own_category")
+
+    kill()
+    start([])
+    expect logged_in("di").client.get("{cup.path}/results.csv").status() == 200
+    expect logged_in("ann").client.get("{cup.path}/results.csv").status() == 403
   })
 }

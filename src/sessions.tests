@@ -91,7 +91,10 @@ pub data StoutTable { cup: Cup, pat: Person, ann: Volunteer, bob: Volunteer, di:
 
 // Ann, who is certified, and Bob, a novice, have Pat's stouts 1 to 3 at flight 1, in the first
 // session. Di, who is certified, and Ed, a novice, offer after the draw.
-pub fn stout_table(take sessions: Sessions = ["AM", "PM"]) -> StoutTable {
+pub fn stout_table(
+  take sessions: Sessions = ["AM", "PM"],
+  organizer_enters: Bool = false,
+) -> StoutTable {
   cup = new_cup(Settings {
     ..small_settings(),
     categories: json.AsText(["Lager", "Stout"]),
@@ -101,6 +104,7 @@ pub fn stout_table(take sessions: Sessions = ["AM", "PM"]) -> StoutTable {
 
   pat = signed_up("pat")
   for _ in 0..3 { _ = enter(cup, pat, "Stout") }
+  if organizer_enters { _ = enter(cup, cup.organizer, "Stout") }
   (ann, bob) = (join(cup, "Ann", :certified), join(cup, "Bob", :novice))
   expect post_flights(cup).status() == 204
   di = join(cup, "Di", :certified)
