@@ -12,8 +12,8 @@ Each has the answer that the program gives today.
     can trade tables in a session only by way of a spare one.
 
 ## Rules that must always hold
-1. Nobody enters a beer or judges until they have confirmed their address. An organizer's comes from
-   the server's settings, and counts as confirmed.
+1. Nobody enters a beer or judges until they have confirmed their address. One that comes from the
+   server's settings counts as confirmed.
 2. Once there are flights, every entry is in exactly one.
 3. Every flight holds between the minimum and the maximum number of entries.
 4. No flight is drawn or given a new panel, and no scores are keyed in or corrected at it, unless at
@@ -35,9 +35,12 @@ Each has the answer that the program gives today.
 16. A judged flight keeps its session.
 17. Only an organizer sets a panel.
 18. Setting a panel changes no other flight, and moves no entry.
+19. Only an organizer, or the server's settings, makes someone an organizer.
 
 ## Other rules
 - Every organizer may run every competition on the server.
+- A member who's made an organizer keeps their password, tokens, entries, offers and bars. They can
+  then do all that any organizer can, which includes appointing others and lifting their own bar.
 - Keeping the order of the organizer's list, a draw mixes as few categories as it can, then uses as
   few flights as it can, and then evens out their sizes. If conflicts rule that order out, it tries
   others. It may rarely refuse a draw that's possible, when a few judges have entered many categories.

@@ -22,7 +22,7 @@ database, at http://127.0.0.1:8080:
 | `DATABASE_URL` | The Postgres database. Several copies of the server can share it |
 | `SMTP`, `SMTP_LOGIN` | The mail relay's `HOST:PORT`, and `user:password@HOST` if it needs a login |
 | `MAIL_FROM` | The address that codes are sent from |
-| `ORGANIZER_EMAIL`, `ORGANIZER_PASSWORD` | An organizer to add at startup. Start with another address to add another. An address that already has an account is left as it is |
+| `ORGANIZER_EMAIL`, `ORGANIZER_PASSWORD` | An organizer to add at startup. An address that already has an account is left as it is, so use `PUT /organizers` for that |
 | `HOST`, `PORT`, `HOSTS` | Where it listens, and the names that it answers to |
 | `STET_BEHIND_PROXY` | `https`, behind a proxy. Without it, all callers share one limit on codes and wrong passwords |
 
@@ -106,6 +106,7 @@ A change to a competition may have an `Idempotency-Key` header, so that a retry 
 | `POST /codes` | Anyone | Mails a code to `email` |
 | `POST /signup` | Anyone | Takes `email`, `code` and `password`, and returns an `id` and a bearer `token` |
 | `POST /login`, `POST /logout` | Members | Starts a session from `email` and `password`, or ends it |
+| `PUT /organizers` | Organizer | Makes the member with that `email` an organizer at once, ignoring case, or answers 404. They then see who brewed what in every competition, and it can't be undone |
 | `GET /competitions`, `GET …` | Anyone | Lists competitions, in pages by `after` and `limit`, or shows one's settings |
 | `POST /competitions`, `PATCH …` | Organizer | Sets `name`, `categories`, `min_flight`, `max_flight`, `panel_size` and `max_spread`, and optionally `sessions` and `sessions_begun` |
 | `POST …/entries` | Members | Registers `brewer`, `beer` and `category`. The `id` is the bottle's number |
@@ -186,6 +187,8 @@ lists show nobody else's email address is only tested.
 
 **Proved of accounts:** signing up makes an account only if the mail library accepted the code for
 that address. Every route that writes needs an account, except those for codes, sign-up and login.
+A member's role is set only by a function that can't be called without a signed-in organizer. That it
+sets the right member's, and changes nothing else, is only tested.
 
 **Where the proofs stop:** they're about a competition once it's loaded, and calls that return. They
 trust a handler to pass on the real caller and request, and to send the answer that it's given. The

@@ -1,9 +1,10 @@
-// Signing up and logging in. An account is made only with the code that was mailed to its address,
-// so whoever is signed in has confirmed theirs.
+// Signing up, logging in and appointing organizers. An account is made only with the code that was
+// mailed to its address, so whoever is signed in has confirmed theirs.
 import error
 import json { Json }
 import server/account { Password }
 import server/auth
+import server/db { Tx }
 import server/email_codes
 import server/http { Anyone, MaybeStaff, NoLimit, Request, Response, SignedIn, Staff }
 import server/members
@@ -26,6 +27,8 @@ pub fn add_routes(edit router: http.Router<Text>) {
     group.write("POST /signup", sign_up)
     group.write("POST /login", log_in)
   })
+
+  router.change_after("PUT /organizers", find_appointee, make_organizer)
 }
 
 pub fn identify(request: http.SignInRequest) -> auth.SignIn<Text> {
@@ -40,6 +43,21 @@ pub fn organizer(staff: Staff<Text>) -> Caller { Caller { id: staff.id, is_organ
 
 pub fn add_organizer_from_settings() {
   members.add_admin_from_env("ORGANIZER_EMAIL", "ORGANIZER_PASSWORD", accounts, organizer_role)
+}
+
+data Appointment is Json { email: Text }
+
+// Returns the member's id. The library can't look an address up inside a transaction.
+fn find_appointee(_: Staff<Text>, take _key: http.CallKey, form: Appointment) -> Text {
+  error.found(members_sql.by_name(form.email)).id
+}
+
+fn make_organizer(staff: Staff<Text>, edit tx: Tx, member_id: Text) {
+  permission = members.as_staff(staff)
+  members.set_role(edit tx, member_id, organizer_role, permission, accounts) catch refusal {
+    // The library refuses to edit the caller's peers, who are organizers already.
+    if refusal.code != "outranked" { fail refusal }
+  }
 }
 
 data CodeRequest is Json { email: Text }

@@ -1,9 +1,12 @@
 import json
+import tasks
 import server/scenarios {
   Reply, TestClient, anonymous, as_user, becomes_true, checkpoint, kill, last_as_reply, set_peer,
   start, wait,
 }
-import ./judges { is_refused }
+import ./competitions { new_cup }
+import ./entries { enter, entries_seen_by }
+import ./judges { is_refused, judges_seen_by, new_judge, offer_to_judge, withdraw_judge }
 import ./main { with_server }
 import ./sessions { StoutTable, stout_table }
 
@@ -117,5 +120,58 @@ test "an organizer who entered a category has another member correct its scores"
     start([])
     expect logged_in("di").client.get("{cup.path}/results.csv").status() == 200
     expect logged_in("ann").client.get("{cup.path}/results.csv").status() == 403
+  })
+}
+
+test "only an organizer appoints one, and only by the whole address of an account" {
+  with_server(() => {
+    (organizer, ann) = (logged_in("organizer"), signed_up("ann"))
+    expect anonymous().put("/organizers", form_for("ann").finish()).status() == 401
+    expect ann.client.put("/organizers", "\{}").status() == 403
+    expect organizer.client.put("/organizers", "\{}").status() == 400
+
+    // Bo has been mailed a code, but hasn't signed up.
+    _ = mailed_code("bo")
+    for email in [
+      "bo@example.com",
+      "",
+      "ann",
+      "%@example.com",
+      "ann+2@example.com",
+    ] {
+      expect appoint(organizer, email).status() == 404
+    }
+
+    expect appoint(organizer, "ann\u{0}@example.com").status() == 400
+    expect appoint(organizer, "Organizer@example.com").status() == 204
+    expect appoint(ann, "ann@example.com").status() == 403
+  })
+}
+
+test "a new organizer keeps their entries, offers and bars" {
+  with_server(() => {
+    (cup, other_cup) = (new_cup(), new_cup())
+    bob = new_judge(cup, "bob", :novice, ["IPA"])
+    _ = enter(cup, bob, "IPA")
+    expect offer_to_judge(other_cup, bob, :novice).status() == 204
+    expect withdraw_judge(other_cup, cup.organizer, bob).status() == 204
+    before = [entries_seen_by(cup, bob).body, judges_seen_by(cup, bob).body]
+
+    expect appoint(cup.organizer, "bob@example.com").status() == 204
+    expect [entries_seen_by(cup, bob).body, judges_seen_by(cup, bob).body] == before
+    expect is_refused(offer_to_judge(other_cup, bob, :novice), 403, "barred")
+  })
+}
+
+test "two requests at once to appoint the same member both succeed" {
+  set_time_limit(120s)
+  with_server(() => {
+    (organizer, ann) = (logged_in("organizer"), signed_up("ann"))
+    statuses = simulate(only: [], () => {
+      tasks.map_index(2, _ => appoint(organizer, "ann@example.com").status())
+    })
+
+    expect statuses == [204, 204]
+    expect appoint(ann, "organizer@example.com").status() == 204
   })
 }

@@ -31,6 +31,9 @@ claim never uses members.sign_up_as_guest
 claim never uses members.sign_up_with_identity
 claim never uses members.add_account except [accounts.sign_up, accounts.add_organizer_from_settings]
 
+// Once an account is made, only a function that takes an organizer's `Staff` changes its role.
+claim never uses members.set_role except [accounts.make_organizer]
+
 fn add_routes(edit router: http.Router<Text>) {
   // Without an account, one can do nothing but get one, or log in.
   claim before http.Router.adds(_, route, _) {

@@ -4,7 +4,7 @@ import server/access_test { Customer }
 import server/db { Schema }
 import server/scenarios
 import server/test_db
-import ./accounts { signed_up }
+import ./accounts { appoint, signed_up }
 import ./competitions { new_cup, small_settings }
 import ./entries { post_beer }
 import ./flights { post_flights, put_panel_as }
@@ -64,10 +64,12 @@ fn set_up_customer(name: Str) -> Customer {
   }
 
   expect withdraw_judge(cup, cup.organizer, barred).status() == 204
+  expect appoint(cup.organizer, "{name}-barred@example.com").status() == 204
   Customer {
     people: [brewer.client, judge.client],
     staff: [cup.organizer.client],
     staff_only: [
+      "PUT /organizers",
       "POST /competitions",
       "PATCH /competitions/:id",
       "POST /competitions/:id/flights",
