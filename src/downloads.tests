@@ -4,10 +4,11 @@ import ./accounts { signed_up }
 import ./competitions { Cup, new_cup, small_settings }
 import ./entries { post_beer }
 import ./flights { JudgingDay, judging_day }
-import ./judges { StoutDay, offer_to_judge, stout_day }
+import ./judges { StoutDay, offer_to_judge, stout_day, withdraw_judge }
 import ./main { with_server }
 import ./model { Name, Points }
 import ./scores { key_in }
+import ./sessions { StoutTable, download, offer, stout_table }
 
 with scenarios
 
@@ -70,6 +71,41 @@ test "both downloads say that a flight is disputed, and its entries keep their p
       "Stout|||3|Old Faithful|The Brewer|pat@example.com|1|disputed",
     ]
   })
+}
+
+test "both downloads mark the scores of a barred judge's panel, until the bar is lifted" {
+  with_server(() => {
+    day = stout_table()
+    StoutTable { cup, ann, bob, .. } = day
+    expect day.score(bob.person, 1, 0, 0).status() == 200
+    expect withdraw_judge(cup, cup.organizer, bob.person).status() == 204
+    expect day.score(ann.person, 2, 40, 40).status() == 200
+    expect download(cup, "results")[1..] == [
+      "Stout|1|40|2|Old Faithful|The Brewer|pat@example.com|1|barred judge",
+      "Stout|2|0|1|Old Faithful|The Brewer|pat@example.com|1|barred judge",
+      "Stout|||3|Old Faithful|The Brewer|pat@example.com|1|",
+    ]
+
+    expect sheet_notes(cup) == ["barred judge", "barred judge", ""]
+    expect cup.organizer.client.delete("{cup.path}/bars/{bob.person.id}").status() == 204
+    expect result_notes(cup) == ["", "", ""] and sheet_notes(cup) == ["", "", ""]
+  })
+}
+
+test "a dispute outranks a barred judge in both downloads" {
+  with_server(() => {
+    day = stout_table()
+    StoutTable { cup, ann, bob, .. } = day
+    expect day.score(bob.person, 1, 0, 0).status() == 200
+    expect withdraw_judge(cup, cup.organizer, bob.person).status() == 204
+    expect offer(cup, ann, :certified, [], ["Stout"]).status() == 204
+    expect result_notes(cup) == ["disputed", "disputed", "disputed"]
+    expect sheet_notes(cup) == ["disputed", "disputed", "disputed"]
+  })
+}
+
+fn sheet_notes(cup: Cup) -> List<Text> {
+  download(cup, "flights")[1..].map(row => row.split('|').get(3) else panic("a row has a note"))
 }
 
 // Returns the results' last column, without its heading.

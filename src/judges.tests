@@ -1,7 +1,7 @@
 import json
 import tasks
 import server/scenarios { Reply, kill, start }
-import ./accounts { Person, signed_up }
+import ./accounts { Person, appoint, signed_up }
 import ./competitions { Cup, new_cup, small_settings }
 import ./entries { enter, post_beer }
 import ./flights { JudgingDay, flights_seen_by, judging_day, post_flights }
@@ -216,6 +216,24 @@ test "only an organizer lifts a bar, and the judge then has to offer again" {
     expect offer_to_judge(cup, bob, :novice).status() == 204
     expect not flights_seen_by(cup, cup.organizer)[0].needs_rerun
     expect key_in(cup, bob, 1, [(ann.id, 38), (bob.id, 35)]).int_at("score") == 37
+  })
+}
+
+test "a barred judge is shown no flights, until the bar is lifted or they're an organizer" {
+  with_server(() => {
+    StoutDay { cup, ann, bob } = stout_day()
+    expect key_in(cup, bob, 1, [(ann.id, 0), (bob.id, 0)]).status() == 200
+    expect withdraw_judge(cup, cup.organizer, bob).status() == 204
+    expect flights_seen_by(cup, bob).is_empty()
+    expect flights_seen_by(cup, ann).map(flight => flight.number) == [1]
+
+    restored = match each(0..2) {
+      0 => delete_bar_as(cup, cup.organizer, bob)
+      else => appoint(cup.organizer, "bob@example.com")
+    }
+
+    expect restored.status() == 204
+    expect flights_seen_by(cup, bob).map(flight => flight.number) == [1]
   })
 }
 
