@@ -1,12 +1,13 @@
 import json
 import server/scenarios
 import ./accounts { signed_up }
+import ./checks { two_flights }
 import ./competitions { Cup, new_cup, small_settings }
 import ./entries { post_beer }
 import ./flights { JudgingDay, judging_day }
 import ./judges { StoutDay, offer_to_judge, stout_day, withdraw_judge }
 import ./main { with_server }
-import ./model { Name, Points }
+import ./model { Bar, Name, Points }
 import ./scores { key_in }
 import ./sessions { StoutTable, download, offer, stout_table }
 
@@ -104,8 +105,11 @@ test "a dispute outranks a barred judge in both downloads" {
   })
 }
 
-fn sheet_notes(cup: Cup) -> List<Text> {
-  download(cup, "flights")[1..].map(row => row.split('|').get(3) else panic("a row has a note"))
+fn sheet_notes(cup: Cup) -> List<Text> { column(download(cup, "flights"), 3) }
+
+// Leaves out the heading.
+fn column(rows: [Text], at: Int) -> List<Text> {
+  rows[1..].map(row => row.split('|').get(at) else panic("a row is short"))
 }
 
 // Returns the results' last column, without its heading.
@@ -162,4 +166,54 @@ test "the results have each beer once, as its own, and placed within its categor
 
   var sheet = results(competition, addresses)
   expect rows_of(sheet.take_text())[1..] == expected
+}
+
+type Standing = judging | withdrawn | barred
+data Panelist { standing: Standing, has_conflict: Bool }
+
+test "each row of both downloads has the gravest note that's true of it" (
+  jo: Panelist,
+  kim: Panelist,
+  lee: Panelist,
+  is_scored: [Bool; 5],
+) {
+  var competition = two_flights()
+  competition.bars["someone with no seat"] = Bar {}
+  for (id, panelist) in [("jo", jo), ("kim", kim), ("lee", lee)] {
+    competition.judges[id].is_withdrawn = panelist.standing != :judging
+    if panelist.standing == :barred { competition.bars[id] = Bar {} }
+    if panelist.has_conflict {
+      competition.judges[id].entered = json.AsText(["Lager", "Stout"])
+    }
+  }
+
+  var in_results = Map<Text, Text>(), in_sheets = Map<Text, Text>()
+  for (panel, ids) in [([jo, kim], [1, 2, 3][..]), ([lee, kim], [4, 5][..])] {
+    is_judged = ids.any(id => is_scored[id - 1])
+    has_conflict = panel.any(judge => judge.has_conflict)
+    is_held_up = not is_judged and (has_conflict or panel.any(judge => judge.standing != :judging))
+    for id in ids {
+      if is_scored[id - 1] { competition.entries[id].scores = json.AsText([30, 31]) }
+      expected = if is_judged and has_conflict {
+        "disputed"
+      } else if is_scored[id - 1] and panel.any(judge => judge.standing == :barred) {
+        "barred judge"
+      } else {
+        ""
+      }
+
+      in_results["{id}"] = expected
+      in_sheets["{id}"] = if is_held_up { "to be redrawn" } else { expected }
+    }
+  }
+
+  addresses = Map.of(competition.entries.values(), entry => (entry.member_id, entry.member_id))
+  expect notes_by_entry(results(competition, addresses), 3, 8) == in_results
+  expect notes_by_entry(flight_sheets(competition), 1, 3) == in_sheets
+}
+
+fn notes_by_entry(take sheet: csv.Writer, entry_at: Int, note_at: Int) -> Map<Text, Text> {
+  rows = rows_of(sheet.take_text())
+  (ids, notes) = (column(rows, entry_at), column(rows, note_at))
+  Map.of_pairs(List.filled_by(ids.size, at => (ids[at], notes[at])))
 }

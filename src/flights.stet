@@ -7,6 +7,8 @@ import server/verbs { Verbs }
 import ./accounts
 import ./draw
 import ./model { Caller, Competition, Entry, Flight, Name, Points, Rank }
+import ./rights
+import ./rules
 import ./storage
 import ./substitution
 
@@ -68,6 +70,13 @@ fn list_flights(user: MaybeStaff<Text>, edit tx: Tx, id: Int) -> FlightList {
 
 // The organizer sees every flight, and a judge their own.
 pub fn seen_by(caller: Caller, competition: Competition) -> FlightList {
+  claim every shown in result.items { rights.may_see_flight(competition, caller, shown.number) }
+  claim every number, _ in competition.flights {
+    if rules.panels_are_sound(competition) and rights.may_see_flight(competition, caller, number) {
+      any shown in result.items { shown.number == number }
+    }
+  }
+
   FlightList {
     items: views(competition)
       .filter(flight => { flight.panel.any(seat => caller.may_act_for(seat.id)) }),

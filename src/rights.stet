@@ -1,5 +1,5 @@
-// Who may change what. rules.keep claims these of every change, whichever route makes it. They're
-// for proofs, and never run.
+// Who may change or see what. rules.keep claims the rules on changes of every one, whichever route
+// makes it. They're for proofs, and never run.
 import ./model { Caller, Competition, Entry, Judge }
 import ./rules
 
@@ -84,6 +84,13 @@ pub spec fn only_organizers_arrange(
       and identical(after.flights, before.flights)
       and every id, now in after.entries { now.flight == before.entries.get(id)?.flight }
   }
+}
+
+// An organizer is shown every flight, and a judge their own unless they're barred.
+pub spec fn may_see_flight(competition: Competition, caller: Caller, number: Int) -> Bool {
+  competition.flights.get(number) is some(flight)
+    and (caller.is_organizer
+      or (flight.panel.value.has(caller.id) and not competition.bars.has(caller.id)))
 }
 
 pub spec fn acts_for(caller: Caller, member_id: Str) -> Bool {
