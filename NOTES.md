@@ -70,6 +70,8 @@ Each has the answer that the program gives today.
   At a judged flight it changes nothing.
 - An organizer who withdraws someone else's offer also bars them from judging that competition. The
   bar outlasts reruns and discards, and leaves their entries and any rights as an organizer alone.
+  While it lasts they're shown no flights, unless they're an organizer. Their panels' scores and places
+  stay, and are marked in the downloads, whoever keyed them in.
 - A flight is disputed while it has scores, and one of its panel lists one of its categories or none
   of them is ranked. Judges who have withdrawn still count for that. It takes no scores from anyone,
   but keeps those that it has, and its entries keep their places. The dispute ends when a corrected

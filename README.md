@@ -119,10 +119,10 @@ A change to a competition may have an `Idempotency-Key` header, so that a retry 
 | `POST …/flights` | Organizer | Draws the flights, or redraws all but those that are judged or under way in a session that has begun |
 | `DELETE …/flights` | Organizer | Discards the flights if none has been judged, which opens entries again |
 | `PUT …/flights/:flight/panel` | Organizer | Takes `judges`, the ids of the flight's whole new panel, in order |
-| `GET …/flights` | Members | Lists the flights that they judge, or all for an organizer. Each says whether it `is_judged`, `is_disputed` or `needs_rerun`, and has its `session` if there are any |
+| `GET …/flights` | Members | Lists the flights that they judge, none if they're barred, or all for an organizer. Each says whether it `is_judged`, `is_disputed` or `needs_rerun`, and has its `session` if there are any |
 | `PUT …/entries/:entry/scores` | Its panel, organizer | Takes `scores`, a `judge` and `points` for each of the panel. A disputed flight answers 409 `disputed` |
 | `DELETE …/entries/:entry/scores` | Organizer | Erases an entry's scores |
-| `GET …/flights.csv`, `GET …/results.csv` | Organizer | Downloads the flight sheets or the results. In both, `note` says `disputed` on a disputed flight's rows. With sessions, the sheets have a `session` column |
+| `GET …/flights.csv`, `GET …/results.csv` | Organizer | Downloads the flight sheets or the results. In both, `note` says `disputed` on a disputed flight's rows, or else `barred judge` for an entry that has scores while one of its panel is barred. With sessions, the sheets have a `session` column |
 | `GET …/schedule.csv` | Organizer | Downloads a row for each judge, with a column for each session. It holds their flight's number, or else `away` if they're away or withdrawn, or else nothing |
 
 The ranks are `novice` and `apprentice`, and the ranked `recognized`, `certified`, `national`,
@@ -184,6 +184,9 @@ lists of flights, entries and judges, and each change that they can ask for is a
 in the same words. This takes the flights as they were drawn, and a draw does depend on which judges
 have entered what. It says nothing of timing, and a new route has to be added to it by hand. That the
 lists show nobody else's email address is only tested.
+
+**Proved of the list of flights:** an organizer is shown every flight, a barred member who isn't one is
+shown none, and anyone else just those that they sit at.
 
 **Proved of accounts:** signing up makes an account only if the mail library accepted the code for
 that address. Every route that writes needs an account, except those for codes, sign-up and login.

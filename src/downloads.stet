@@ -52,7 +52,7 @@ fn flight_sheets(competition: Competition) -> csv.Writer {
         "{flight.number}",
         "{bottle.id}",
         bottle.category,
-        note(flight, bottle),
+        sheet_note(competition, flight, bottle),
       ]
       if flight.session is some(session) { cells.push(session) }
       for at, judge in flight.panel {
@@ -68,9 +68,18 @@ fn flight_sheets(competition: Competition) -> csv.Writer {
   sheet
 }
 
-fn note(flight: FlightView, bottle: Bottle) -> Str {
-  if flight.is_disputed { return "disputed" }
-  if bottle.is_withdrawn { "withdrawn" } else if flight.needs_rerun { "to be redrawn" } else { "" }
+fn sheet_note(competition: Competition, flight: FlightView, bottle: Bottle) -> Str {
+  if bottle.is_withdrawn { return "withdrawn" }
+  if flight.needs_rerun { return "to be redrawn" }
+  score_note(competition, competition.entries[bottle.id], flight.is_disputed)
+}
+
+// What an organizer should know before they trust an entry's score.
+fn score_note(competition: Competition, entry: Entry, is_disputed: Bool) -> Str {
+  if is_disputed { return "disputed" }
+  number = entry.flight else return ""
+  has_barred_judge = competition.flights[number].panel.value.any(id => competition.bars.has(id))
+  if entry.is_scored() and has_barred_judge { "barred judge" } else { "" }
 }
 
 // A row for each judge, with the number of their flight in each session. A blank means they're
@@ -121,7 +130,7 @@ fn results(competition: Competition, addresses: Map<Text, Text>) -> csv.Writer {
         entry.brewer,
         addresses[entry.member_id],
         number_cell(entry.flight),
-        if entry.flight is some(number) and disputed.has(number) { "disputed" } else { "" },
+        score_note(competition, entry, entry.flight is some(number) and disputed.has(number)),
       ])
     }
   }

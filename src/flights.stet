@@ -68,7 +68,7 @@ fn list_flights(user: MaybeStaff<Text>, edit tx: Tx, id: Int) -> FlightList {
   seen_by(accounts.caller(user), storage.load(edit tx, id))
 }
 
-// The organizer sees every flight, and a judge their own.
+// The organizer sees every flight, and a judge their own unless they're barred.
 pub fn seen_by(caller: Caller, competition: Competition) -> FlightList {
   claim every shown in result.items { rights.may_see_flight(competition, caller, shown.number) }
   claim every number, _ in competition.flights {
@@ -77,6 +77,7 @@ pub fn seen_by(caller: Caller, competition: Competition) -> FlightList {
     }
   }
 
+  if competition.bars.has(caller.id) and not caller.is_organizer { return FlightList { items: [] } }
   FlightList {
     items: views(competition)
       .filter(flight => { flight.panel.any(seat => caller.may_act_for(seat.id)) }),
