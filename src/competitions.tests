@@ -1,11 +1,13 @@
 import json
-import server/scenarios { anonymous }
+import server/scenarios { anonymous, kill, start }
 import ./accounts { Person, logged_in, signed_up }
+import ./entries { entries_seen_by }
 import ./flights { JudgingDay, flights_seen_by, judging_day, post_flights }
-import ./judges { new_judge }
+import ./judges { is_refused, new_judge }
 import ./main { with_server }
 import ./model { Settings }
 import ./scores { key_in }
+import ./sessions { StoutTable, download, drawn, patch, stout_table }
 
 with scenarios
 
@@ -94,6 +96,49 @@ test "a lower minimum lets the last entry be judged after a late withdrawal" {
     expect cup.organizer.client.patch(cup.path, `{"min_flight":1}`).status() == 204
     expect post_flights(cup).status() == 204
     expect flights_seen_by(cup, cup.organizer).map(flight => flight.entries.size) == [3, 1]
+  })
+}
+
+test "a lower minimum frees a short flight without a rerun" {
+  with_server(() => {
+    day = stout_table()
+    StoutTable { cup, pat, ann, .. } = day
+    expect patch(cup, `{"sessions_begun":2}`).status() == 204
+    for id in [1, 2] {
+      expect pat.client.delete("{cup.path}/entries/{id}").status() == 204
+    }
+
+    expect drawn(cup) == ["1 AM [2, 3] Ann Bob"] and day.flight().needs_rerun
+
+    expect patch(cup, `{"min_flight":1}`).status() == 204
+    for _ in 0..2 {
+      expect drawn(cup) == ["1 AM [3] Ann Bob"] and not day.flight().needs_rerun
+      expect entries_seen_by(cup, pat).int_at("items.size") == 1
+      expect download(cup, "flights")[1..] == ["1|3|Stout||AM|Ann (certified)||Bob (novice)|"]
+      kill()
+      start([])
+    }
+
+    expect day.score(ann.person, 3, 30, 33).status() == 200
+  })
+}
+
+test "a flight loses only the withdrawn entries that it can spare, once the settings fit" {
+  with_server(() => {
+    day = stout_table()
+    StoutTable { cup, pat, .. } = day
+    expect patch(cup, `{"min_flight":3}`).status() == 204
+    for id in [3, 1] {
+      expect pat.client.delete("{cup.path}/entries/{id}").status() == 204
+    }
+
+    expect is_refused(patch(cup, `{"min_flight":1,"max_flight":2}`), 409, "in_use")
+    expect day.flight().entries.map(bottle => bottle.is_withdrawn) == [true, false, true]
+
+    expect patch(cup, `{"min_flight":2}`).status() == 204
+    expect drawn(cup) == ["1 AM [2, 3] Ann Bob"] and day.flight().needs_rerun
+    expect patch(cup, `{"min_flight":1}`).status() == 204
+    expect drawn(cup) == ["1 AM [2] Ann Bob"] and not day.flight().needs_rerun
   })
 }
 
