@@ -41,8 +41,15 @@ fn patch_settings(staff: Staff<Text>, edit tx: Tx, id: Int, patch: http.Patch<Se
 pub fn change_settings(edit competition: Competition, take settings: Settings) {
   spec wanted = Competition { ..old competition, settings: old settings }
   claim if succeeds { rules.are_kept(old competition, competition) }
-  claim if succeeds { identical(competition, wanted) }
+  claim if succeeds { rules.only_drops_withdrawn_entries(wanted, competition) }
   claim succeeds == rules.hold(wanted)
+  claim if succeeds {
+    if wanted.settings.min_flight < (old competition).settings.min_flight {
+      rules.no_withdrawn_entry_is_spare(competition)
+    } else {
+      identical(competition, wanted)
+    }
+  }
 
   changed = Competition { ..competition, settings }
   if not checks.hold(changed) {

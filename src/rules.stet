@@ -20,6 +20,7 @@ pub fn keep(
 
   claim if succeeds and hold(before) { new_scores_qualify(before, competition) }
   claim if succeeds { offers_leave_scores(before, competition) }
+  claim if succeeds { settings_leave_entries(before, competition) }
   claim if succeeds and hold(before) { rights.entries_are_respected(caller, before, competition) }
   claim if succeeds { rights.scores_are_respected(caller, before, competition) }
   claim if succeeds { rights.offers_are_respected(caller, before, competition) }
@@ -267,6 +268,16 @@ pub spec fn offers_leave_scores(before: Competition, after: Competition) -> Bool
   identical(after.judges, before.judges) or keeps_scores(before, after)
 }
 
+// New settings remove no entry that wasn't withdrawn, and change no score.
+pub spec fn settings_leave_entries(before: Competition, after: Competition) -> Bool {
+  after.settings == before.settings or every id, was in before.entries {
+    match after.entries.get(id) {
+      some(now) => now == was
+      none => was.is_withdrawn
+    }
+  }
+}
+
 // Every other entry is as it was, with its scores, and so is the rest of the competition.
 pub spec fn changes_only_entry(entry_id: Int, before: Competition, after: Competition) -> Bool {
   identical(after, Competition { ..before, entries: after.entries }) and every id: Int {
@@ -321,6 +332,29 @@ pub spec fn changes_only_flights(before: Competition, after: Competition) -> Boo
     }
     and every id, judge in after.judges { before.judges.get(id) == some(judge) }
     and every id, judge in before.judges { judge.is_withdrawn or after.judges.has(id) }
+}
+
+// Nothing changes, except that flights may lose withdrawn entries, lowest number first.
+pub spec fn only_drops_withdrawn_entries(before: Competition, after: Competition) -> Bool {
+  identical(after, Competition { ..before, entries: after.entries })
+    and every id, entry in after.entries { before.entries.get(id) == some(entry) }
+    and every id, entry in before.entries {
+      after.entries.has(id)
+        or (entry.is_withdrawn
+          and entry.flight is not none
+          and every kept_id, kept in after.entries {
+            if kept.is_withdrawn and kept.flight == entry.flight { id < kept_id }
+          })
+    }
+}
+
+// A withdrawn entry holds up its flight only if that would be too small without it.
+pub spec fn no_withdrawn_entry_is_spare(competition: Competition) -> Bool {
+  every _, entry in competition.entries {
+    if entry.is_withdrawn and entry.flight is some(number) {
+      flight_size(competition, number) <= competition.settings.min_flight
+    }
+  }
 }
 
 // Each flight that has yet to be judged has a panel as a draw has to leave it. One that's under way
