@@ -36,6 +36,7 @@ Each has the answer that the program gives today.
 17. Only an organizer sets a panel.
 18. Setting a panel changes no other flight, and moves no entry.
 19. Only an organizer, or the server's settings, makes someone an organizer.
+20. New settings remove no entry that wasn't withdrawn, and change no score.
 
 ## Other rules
 - Every organizer may run every competition on the server.
@@ -59,6 +60,9 @@ Each has the answer that the program gives today.
   So sessions can't be added while there are flights that have none. `sessions_begun` may go up or
   down, and changes nothing else.
 - An entry whose flight can spare it is removed as soon as it's withdrawn.
+- When `min_flight` is lowered, each flight loses as many of its withdrawn entries as it can now spare,
+  lowest number first. Whether the new settings fit is judged before any is removed. No other change of
+  settings removes one.
 - A judge's withdrawal holds up their unjudged flights until a rerun or a new panel, and they can key
   in no more scores. Offering to judge again undoes it, unless they're barred.
 - An organizer may key in scores at a flight that's held up only by judges who have withdrawn or are
@@ -92,8 +96,8 @@ The spec left these open, and the owner has confirmed each answer.
 - **May a judge sit at more than one table?** Yes, but only at one in each session. Without sessions,
   the work is spread over the judges, and the organizer decides when each flight is poured.
 - **What if a withdrawal would take a flight below the minimum?** The entry is marked as withdrawn
-  but keeps its place, and the flight can't be scored until the organizer reruns the grouping. If too
-  few unjudged entries are left for a flight, the rerun is refused until the minimum is lowered.
+  but keeps its place, and the flight can't be scored until the organizer reruns the grouping, or
+  lowers the minimum far enough. If too few unjudged entries are left for a flight, the rerun is refused.
 - **When is a flight "already judged"?** As soon as one of its entries has scores. Its entries can't
   be withdrawn then, and it keeps its panel even if a judge leaves, so its other entries still need a
   score in that judge's name. To redraw it, the organizer has to erase its scores. A table that's

@@ -83,8 +83,8 @@ When a judge doesn't turn up, send the whole new panel for their table, and repr
 
 The flight keeps its number, entries and session, even one that has begun. It then has `needs_rerun`
 only if it's short of entries, which means that it holds one that's marked as withdrawn. Lowering
-`min_flight` doesn't end that, unless that entry is then withdrawn again. A later rerun treats the
-flight like any other, so may undo the choice.
+`min_flight` removes those that it can then spare. A later rerun treats the flight like any other, so
+may undo the choice.
 
 After 403 and 404, these are the refusals, in order:
 
@@ -159,6 +159,7 @@ These are the rules, which src/rules.stet states exactly:
   is barred. A barred member can't make or edit an offer, gets no new seat, and sets no scores except
   as an organizer.
 - Only an organizer changes the settings or the flights, which includes their panels.
+- New settings remove no entry that wasn't withdrawn, and change no score.
 
 **Proved of each change:**
 - A registered beer or a judge's offer is stored as it was sent, and a withdrawal removes or marks
@@ -171,7 +172,9 @@ These are the rules, which src/rules.stet states exactly:
   for judges who have withdrawn or are away, and isn't in an open session, it takes an organizer's, and
   then no longer waits.
 - Drawing or discarding the flights drops only the entries and judges that had withdrawn, and changes
-  no score or bar. New settings change nothing else.
+  no score or bar.
+- A lower `min_flight` takes from each flight as many of its withdrawn entries as it can spare, lowest
+  number first. New settings change nothing else, and are accepted if what was there fits them.
 - Setting a panel stores it in the order that was sent, and changes no other flight, no entry and no
   session or bar. The flight then waits for a rerun only if it's short of entries. A replaced judge
   keeps their offer, unless they had withdrawn and have no seat left, and then it's dropped.

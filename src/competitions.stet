@@ -59,5 +59,40 @@ pub fn change_settings(edit competition: Competition, take settings: Settings) {
     )
   }
 
+  is_lowered = changed.settings.min_flight < competition.settings.min_flight
   competition = changed
+  if is_lowered { drop_spare_entries(edit competition) }
+}
+
+// Each flight loses as many of its withdrawn entries as it can spare, lowest number first.
+fn drop_spare_entries(edit competition: Competition) {
+  spec before = old competition
+  claim rules.only_drops_withdrawn_entries(before, competition)
+  claim rules.no_withdrawn_entry_is_spare(competition)
+  claim if rules.sizes_fit(before) { rules.sizes_fit(competition) }
+
+  ids = competition.entries.keys().sorted()
+  for at, id in ids {
+    invariant rules.only_drops_withdrawn_entries(before, competition)
+    invariant if rules.sizes_fit(before) { rules.sizes_fit(competition) }
+    invariant every kept_id, kept in competition.entries {
+      if kept.is_withdrawn and kept.flight is some(own) {
+        rules.flight_size(competition, own) <= competition.settings.min_flight
+          or ids[at..].has(kept_id)
+      }
+    }
+
+    entry = competition.entries[id]
+    if entry.is_withdrawn
+        and entry.flight is some(number)
+        and competition.flight_size(number) > competition.settings.min_flight {
+      prove every later in ids[at..] { id <= later }
+      spec was = competition
+      _ = competition.entries.swap_remove(id)
+      prove every other: Int {
+        rules.flight_size(competition, other)
+          == rules.flight_size(was, other) - Int(other == number)
+      }
+    }
+  }
 }

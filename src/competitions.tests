@@ -1,4 +1,5 @@
 import json
+import tasks
 import server/scenarios { anonymous, kill, start }
 import ./accounts { Person, logged_in, signed_up }
 import ./entries { entries_seen_by }
@@ -139,6 +140,22 @@ test "a flight loses only the withdrawn entries that it can spare, once the sett
     expect drawn(cup) == ["1 AM [2, 3] Ann Bob"] and day.flight().needs_rerun
     expect patch(cup, `{"min_flight":1}`).status() == 204
     expect drawn(cup) == ["1 AM [2] Ann Bob"] and not day.flight().needs_rerun
+  })
+}
+
+test "a withdrawal that races a lower minimum doesn't leave its flight waiting" {
+  set_time_limit(120s)
+  with_server(() => {
+    day = stout_table()
+    StoutTable { cup, pat, .. } = day
+    expect patch(cup, `{"min_flight":3}`).status() == 204
+    statuses = simulate(only: [], () => tasks.map_index(2, task => {
+      if task == 0 { return patch(cup, `{"min_flight":2}`).status() }
+      pat.client.delete("{cup.path}/entries/1").status()
+    }))
+
+    expect statuses == [204, 204]
+    expect drawn(cup) == ["1 AM [2, 3] Ann Bob"] and not day.flight().needs_rerun
   })
 }
 
