@@ -142,6 +142,61 @@ test "sessions that make no sense are refused" {
   })
 }
 
+fn sessions_of(cup: Cup) -> Text {
+  settings = anonymous().get(cup.path)
+  "{settings.int_at("sessions_begun")} of {settings.json_at("sessions")}"
+}
+
+test "a new list that would begin or reopen a session has to say how many have begun" {
+  with_server(() => {
+    cup = new_cup(Settings {
+      ..small_settings(),
+      sessions: json.AsText(["Fri", "AM", "PM"]),
+      sessions_begun: 1,
+    })
+
+    for change in [
+      `{"sessions":["AM","PM"]}`,
+      `{"sessions":["AM","Fri","PM"]}`,
+      `{"sessions":["Thu","Fri","AM","PM"]}`,
+      `{"sessions":["AM","PM"],"name":"sessions_begun"}`,
+    ] {
+      expect is_refused(patch(cup, change), 409, "sessions_begun_needed")
+    }
+
+    for change in [`{"sessions":[]}`, `{"sessions":["AM","PM"],"sessions_begun":null}`] {
+      expect patch(cup, change).status() == 400
+    }
+
+    expect sessions_of(cup) == `1 of ["Fri","AM","PM"]`
+    expect patch(cup, `{"sessions":["Fri","PM","AM"]}`).status() == 204
+    expect patch(cup, `{"sessions":["Friday","PM","AM"]}`).status() == 204
+    expect sessions_of(cup) == `1 of ["Friday","PM","AM"]`
+    expect patch(cup, `{"sessions":["AM","PM"],"sessions_begun":1}`).status() == 204
+    expect sessions_of(cup) == `1 of ["AM","PM"]`
+  })
+}
+
+test "a missing count is the last reason to refuse a list, and a refusal removes no entry" {
+  with_server(() => {
+    StoutTable { cup, pat, .. } = stout_table()
+    expect patch(cup, `{"sessions_begun":1,"min_flight":3}`).status() == 204
+    expect pat.client.delete("{cup.path}/entries/1").status() == 204
+    expect is_refused(patch(cup, `{"sessions":["PM"]}`), 409, "in_use")
+    expect is_refused(
+      patch(cup, `{"sessions":["PM","AM"],"max_flight":2,"min_flight":1}`),
+      409,
+      "in_use",
+    )
+    expect is_refused(
+      patch(cup, `{"sessions":["PM","AM"],"min_flight":1}`),
+      409,
+      "sessions_begun_needed",
+    )
+    expect drawn(cup) == ["1 AM [1, 2, 3] Ann Bob"] and sessions_of(cup) == `1 of ["AM","PM"]`
+  })
+}
+
 test "a judge's absences are listed in the sessions' order, and keep those sessions in use" {
   with_server(() => {
     (cup, ann) = two_sessions()
