@@ -30,19 +30,30 @@ fn create(_: Staff<Text>, edit tx: Tx, new: Settings) -> Created<Added> {
 
 fn show(_: Anyone, edit tx: Tx, id: Int) -> Settings { storage.settings(edit tx, id) }
 
-fn patch_settings(staff: Staff<Text>, edit tx: Tx, id: Int, patch: http.Patch<Settings>) {
+fn patch_settings(
+  staff: Staff<Text>,
+  edit tx: Tx,
+  id: Int,
+  patch: http.Patch<Settings>,
+  body: http.Later<json.Doc>,
+) {
   _ = storage.update(edit tx, id, accounts.organizer(staff), (competition, caller) => {
     caller.check_organizer()
-    change_settings(edit competition, patch.applied_to(competition.settings))
+    settings = patch.applied_to(competition.settings)
+    gives_begun = body.read().at("sessions_begun").has_value()
+    change_settings(edit competition, settings, gives_begun)
   })
 }
 
 // The panel size is for new panels. The rest apply at once, so what's there has to fit them.
-pub fn change_settings(edit competition: Competition, take settings: Settings) {
+// `gives_begun` says whether the request gave `sessions_begun`, or left it as it was.
+pub fn change_settings(edit competition: Competition, take settings: Settings, gives_begun: Bool) {
   spec wanted = Competition { ..old competition, settings: old settings }
   claim if succeeds { rules.are_kept(old competition, competition) }
   claim if succeeds { rules.only_drops_withdrawn_entries(wanted, competition) }
-  claim succeeds == rules.hold(wanted)
+  claim succeeds
+    == (rules.hold(wanted)
+      and (gives_begun or rules.keeps_begun_sessions((old competition).settings, wanted.settings)))
   claim if succeeds {
     if wanted.settings.min_flight < (old competition).settings.min_flight {
       rules.no_withdrawn_entry_is_spare(competition)

@@ -226,7 +226,10 @@ test "the rules hold under any settings, and while the organizer changes them" {
     for step in 1..150 {
       var next = copy competition
       if rng.chance(0.15) {
-        change_settings(edit next, random_settings(edit rng)) catch _ { continue }
+        change_settings(edit next, random_settings(edit rng), gives_begun: true) catch _ {
+          continue
+        }
+
         if next.entries.any((_, entry) => entry.is_scored()) { changes_while_judging += 1 }
       } else {
         act(edit next, step, edit rng) catch _ { continue }
@@ -258,12 +261,14 @@ test "the rules hold through a day of sessions, as they begin, reopen and change
       var next = copy competition
       if rng.chance(0.1) {
         if rng.chance(0.2) { rng.shuffle(edit sessions) }
-        change_settings(edit next, Settings {
+        settings = Settings {
           ..next.settings,
           panel_size: rng.between(1, 2),
           sessions: json.AsText(Sessions(sessions)),
           sessions_begun: rng.below(4),
-        })
+        }
+
+        change_settings(edit next, settings, gives_begun: true)
       } else {
         act(edit next, step, edit rng) catch refusal {
           if refusal.code == "too_few_sessions" { too_few_sessions += 1 }

@@ -237,6 +237,13 @@ pub spec fn has_begun(settings: Settings, session: Name?) -> Bool {
   any at, name in settings.sessions.value { at < settings.sessions_begun and session == some(name) }
 }
 
+// No session that stays in the list begins or reopens.
+pub spec fn keeps_begun_sessions(before: Settings, after: Settings) -> Bool {
+  every session in before.sessions.value {
+    if after.sessions.value.has(session) { has_begun(after, session) == has_begun(before, session) }
+  }
+}
+
 pub spec fn has_absent_judge(competition: Competition, flight: Flight) -> Bool {
   flight.session is some(session) and any id in flight.panel.value {
     competition.judges.get(id) is some(judge) and judge.away.value.has(session)
