@@ -37,6 +37,7 @@ Each has the answer that the program gives today.
 18. Setting a panel changes no other flight, and moves no entry.
 19. Only an organizer, or the server's settings, makes someone an organizer.
 20. New settings remove no entry that wasn't withdrawn, and change no score.
+21. A session that stays in the list begins or reopens only by a request that gives `sessions_begun`.
 
 ## Other rules
 - Every organizer may run every competition on the server.
@@ -59,6 +60,8 @@ Each has the answer that the program gives today.
   settings is refused if the categories or sessions in use, the flights or the scores wouldn't fit it.
   So sessions can't be added while there are flights that have none. `sessions_begun` may go up or
   down, and changes nothing else.
+- A session is known by its exact name, so "am" in place of "AM" is a new session. A new one has begun
+  if it falls within the count, even if the request leaves `sessions_begun` out.
 - An entry whose flight can spare it is removed as soon as it's withdrawn.
 - When `min_flight` is lowered, each flight loses as many of its withdrawn entries as it can now spare,
   lowest number first. Whether the new settings fit is judged before any is removed. No other change of
@@ -131,8 +134,8 @@ The spec left these open, and the owner has confirmed each answer.
 - **Does a barred judge who still has a seat count toward the 300?** Yes, as any withdrawn judge with a
   seat does. The bar itself takes no place, so theirs is free once they have no seat.
 - **May sessions be reordered once some have begun?** Yes. Flights and offers keep their sessions by
-  name, but `sessions_begun` counts from the top of the new list. So putting a session in front of
-  one that has begun opens that one again, unless the count is raised in the same request.
+  name, but `sessions_begun` counts from the top of the new list. So a list that would begin or reopen
+  a session that's also in the old one is refused, after any other refusal, unless it comes with the count.
 - **May fuller flights leave the list's order, to mix fewer categories?** They don't, as with any
   small categories. Categories of 3, 6 and 3 entries at two tables of 6 make two mixed flights, where
   listing them as 3, 3 and 6 makes one.

@@ -61,6 +61,9 @@ the earliest sessions first. The schedule shows who's spare.
 Raise `sessions_begun` as each session starts. A rerun then draws nothing into it, and keeps its
 flights even if they have no scores, apart from any that has `needs_rerun`.
 
+The count is from the top of the list, so send it along when you drop or move a session that has begun.
+Without it, a list that would begin or reopen one of the old sessions gets 409 `sessions_begun_needed`.
+
 A session holds one flight for each ranked judge who's there, as far as the judges make whole panels.
 If nothing fits, the draw answers 409 `too_few_sessions`. Add a session or judges, or raise
 `max_flight`.
@@ -174,7 +177,9 @@ These are the rules, which src/rules.stet states exactly:
 - Drawing or discarding the flights drops only the entries and judges that had withdrawn, and changes
   no score or bar.
 - A lower `min_flight` takes from each flight as many of its withdrawn entries as it can spare, lowest
-  number first. New settings change nothing else, and are accepted if what was there fits them.
+  number first. New settings change nothing else.
+- New settings are accepted if what was there fits them, unless they leave out `sessions_begun` and would
+  begin or reopen a session that stays in the list. Telling whether a request left it out is only tested.
 - Setting a panel stores it in the order that was sent, and changes no other flight, no entry and no
   session or bar. The flight then waits for a rerun only if it's short of entries. A replaced judge
   keeps their offer, unless they had withdrawn and have no seat left, and then it's dropped.

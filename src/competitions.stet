@@ -70,6 +70,13 @@ pub fn change_settings(edit competition: Competition, take settings: Settings, g
     )
   }
 
+  if not (gives_begun or competition.settings.keeps_begun_sessions(changed.settings)) {
+    fail error.conflict(
+      "that list would begin or reopen a session, so send sessions_begun with it",
+      code: "sessions_begun_needed",
+    )
+  }
+
   is_lowered = changed.settings.min_flight < competition.settings.min_flight
   competition = changed
   if is_lowered { drop_spare_entries(edit competition) }

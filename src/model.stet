@@ -53,6 +53,15 @@ pub fn Settings.has_begun(self, session: Name?) -> Bool {
   session is some(name) and @sessions.value[..@sessions_begun].has(name)
 }
 
+// Whether `next` neither begins nor reopens a session that's in both lists.
+pub fn Settings.keeps_begun_sessions(self, next: Settings) -> Bool {
+  claim result == rules.keeps_begun_sessions(self, next)
+
+  @sessions.value.all(session => {
+    not next.has_session(session) or next.has_begun(session) == @has_begun(session)
+  })
+}
+
 // Returns these sessions in order of time, once each.
 pub fn Settings.in_order(self, sessions: [Name]) -> List<Name> {
   @sessions.value.filter(session => sessions.has(session))

@@ -197,6 +197,18 @@ test "a missing count is the last reason to refuse a list, and a refusal removes
   })
 }
 
+test "a new list that races the start of a session comes before it, or is refused" {
+  set_time_limit(120s)
+  with_server(() => {
+    cup = new_cup(Settings { ..small_settings(), sessions: json.AsText(["AM", "PM"]) })
+    changes = [`{"sessions_begun":1}`, `{"sessions":["PM","AM"]}`]
+    statuses =
+      simulate(only: [], () => tasks.map_index(2, task => patch(cup, changes[task]).status()))
+    expect (statuses == [204, 409] and sessions_of(cup) == `1 of ["AM","PM"]`)
+      or (statuses == [204, 204] and sessions_of(cup) == `1 of ["PM","AM"]`)
+  })
+}
+
 test "a judge's absences are listed in the sessions' order, and keep those sessions in use" {
   with_server(() => {
     (cup, ann) = two_sessions()
