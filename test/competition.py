@@ -151,6 +151,8 @@ def run_sessions(cup, organizer, people, entries, listed):
     singles = draw(min_flight=1, max_flight=1, panel_size=2)
     assert len(singles) == ENTRIES and draw(sessions_begun=20) == singles
     reverse_last_panel(cup, organizer)
+    call("PATCH", cup, organizer, {"sessions_begun": 19})
+    call("PATCH", cup, organizer, {"sessions": sessions[::-1]}, refusal_code="sessions_begun_needed")
     call("DELETE", f"{cup}/flights", organizer)
 
     # With few sessions open, the flights have to be fuller.
@@ -169,6 +171,29 @@ def run_sessions(cup, organizer, people, entries, listed):
     offer(lead, sessions[1:])
     call("PATCH", cup, organizer, {"sessions_begun": 0})
     call("POST", f"{cup}/flights", organizer, refusal_code="too_few_sessions")
+
+
+def run_short_flights(organizer, people):
+    """Withdraws all but one entry of each of the largest flights, and then lowers the minimum."""
+    settings = {"name": "Short Cup", "categories": ["Stout"], "min_flight": 100, "max_flight": 100,
+                "panel_size": 1, "max_spread": 7}
+    cup = f"/competitions/{call('POST', '/competitions', organizer, settings)['id']}"
+    call("PUT", f"{cup}/judges/me", people[-1]["token"], {"name": "Jo", "rank": "certified", "entered": []})
+    in_parallel(lambda n: call("POST", f"{cup}/entries", people[n // 100]["token"], {
+        "brewer": "b" * 100, "beer": "a" * 100, "category": "Stout"}), range(ENTRIES))
+    call("POST", f"{cup}/flights", organizer)
+
+    def bottles():
+        return [[entry["id"] for entry in flight["entries"]]
+                for flight in call("GET", f"{cup}/flights", organizer)["items"]]
+
+    drawn = bottles()
+    in_parallel(lambda id: call("DELETE", f"{cup}/entries/{id}", organizer), [id for ids in drawn for id in ids[1:]])
+    call("PATCH", cup, organizer, {"min_flight": 99})
+    assert bottles() == [ids[:1] + ids[2:] for ids in drawn]
+    call("PATCH", cup, organizer, {"min_flight": 1})
+    assert bottles() == [ids[:1] for ids in drawn]
+    assert not any(flight["needs_rerun"] for flight in call("GET", f"{cup}/flights", organizer)["items"])
 
 
 def run_competition():
@@ -253,9 +278,24 @@ def run_competition():
     reverse_last_panel(cup, organizer)
     in_parallel(lambda id: call("DELETE", f"{cup}/judges/{id}", organizer), last_panel)
     assert [bar["id"] for bar in call("GET", f"{cup}/judges", organizer)["barred"]] == sorted(tokens)
+
+    # The organizer keys in a score that the last panel left on paper.
+    last = call("GET", f"{cup}/flights", organizer)["items"][-1]
+    on_paper = last["entries"][0]["id"]
+    assert last["needs_rerun"]
+    call("PUT", f"{cup}/entries/{on_paper}/scores", organizer, {"scores": [{"judge": id, "points": 30} for id in last_panel]})
+    for download in ["flights.csv", "results.csv"]:
+        rows = call("GET", f"{cup}/{download}", organizer)
+        assert {int(row["entry"]) for row in rows if row["note"] == "barred judge"} == {on_paper, *sheets} - disputed
+    assert call("GET", f"{cup}/flights", tokens[late])["items"] == []
+
     call("PUT", f"{cup}/judges/me", tokens[late], offer, refusal_code="barred")
     call("DELETE", f"{cup}/bars/{late}", organizer)
     call("PUT", f"{cup}/judges/me", tokens[late], offer)
+
+    # A member is made an organizer, and runs the next competition.
+    call("PUT", "/organizers", organizer, {"email": f"PERSON{JUDGES - 2}@example.com"})
+    run_short_flights(people[-2]["token"], people)
 
 
 socketserver.TCPServer.request_queue_size = JUDGES  # All of their mails may come at once.
