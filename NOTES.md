@@ -1,15 +1,7 @@
 # Notes
 
 ## Open questions
-Each has the answer that the program gives today.
-- **May a panel be set by hand against the rules below?** No. The request for it lists no refusal for
-  these, but the rules outrank it. They get 409, after the refusals that it does list, in this order:
-  - `judged`, if the flight has scores and the panel isn't the one that it has, in the same order
-    (rule 7). So a judge who leaves partway is replaced only once the flight's scores are erased.
-  - `own_category`, if one of them has an entry in one of its categories, or lists one (rules 4 and
-    5). A withdrawn entry counts while it waits for a rerun.
-  - `double_booked`, if one of them sits at another flight in its session (rule 14). So two judges
-    can trade tables in a session only by way of a spare one.
+None.
 
 ## Rules that must always hold
 1. Nobody enters a beer or judges until they have confirmed their address. One that comes from the
@@ -68,13 +60,13 @@ Each has the answer that the program gives today.
   settings removes one.
 - A judge's withdrawal holds up their unjudged flights until a rerun or a new panel, and they can key
   in no more scores. Offering to judge again undoes it, unless they're barred.
+- A judge's new `away` is stored whatever their seats, and an offer that leaves it out clears it. Being
+  away from an unjudged flight's session holds it up until a rerun, a new panel or a corrected offer.
+  At a judged flight it changes nothing.
 - An organizer may key in scores at a flight that's held up only by judges who have withdrawn or are
   away, unless its session is still open. That includes a barred judge's, and a competition without
   sessions. The scores are in that panel's names, and the flight is then judged like any other. Until
   then it needs a rerun, so a rerun redraws it, and its other judges can't key anything in.
-- A judge's new `away` is stored whatever their seats, and an offer that leaves it out clears it. Being
-  away from an unjudged flight's session holds it up until a rerun, a new panel or a corrected offer.
-  At a judged flight it changes nothing.
 - An organizer who withdraws someone else's offer also bars them from judging that competition. The
   bar outlasts reruns and discards, and leaves their entries and any rights as an organizer alone.
   While it lasts they're shown no flights, unless they're an organizer. Their panels' scores and places
@@ -141,3 +133,15 @@ The spec left these open, and the owner has confirmed each answer.
   listing them as 3, 3 and 6 makes one.
 - **Does a withdrawn judge's `away` keep a session in use?** Yes, while they have a seat, just as the
   categories that they listed stay in use.
+- **May a panel be set by hand against the rules above?** No. It gets 409, after its other refusals,
+  in this order:
+  - `judged`, if the flight has scores and the panel isn't the one that it has, in the same order
+    (rule 7). So a judge who leaves partway is replaced only once the flight's scores are erased.
+  - `own_category`, if one of them has an entry in one of its categories, or lists one (rules 4 and
+    5). A withdrawn entry counts while it waits for a rerun.
+  - `double_booked`, if one of them sits at another flight in its session (rule 14). So two judges
+    can trade tables in a session only by way of a spare one.
+- **Must a draw that leaves the list's order stay near it?** No. So one conflict can change which
+  styles share every table.
+- **Is someone who's named as a beer's `brewer` kept from judging it?** Not by that. A person is known
+  only by their account, so a second address also gets round a bar and the rules on one's own categories.

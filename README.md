@@ -6,6 +6,10 @@ nobody who entered its categories. If the day has sessions, the draw plans those
 in per entry, and the flight sheets, schedule and results download as CSV. NOTES.md has the rules, and
 the choices that were made where the spec is silent.
 
+**A person is known only by their account,** whatever a beer's `brewer` says. A second address, even
+bob+2@example.com, gets round a bar, and round the rules on one's own categories. So read the judges'
+list before a draw.
+
 ## Running it
 Postgres 14 or later has to be installed. This builds the server and runs it on a development
 database, at http://127.0.0.1:8080:
@@ -198,8 +202,8 @@ shown none, and anyone else just those that they sit at.
 
 **Proved of accounts:** signing up makes an account only if the mail library accepted the code for
 that address. Every route that writes needs an account, except those for codes, sign-up and login.
-A member's role is set only by a function that can't be called without a signed-in organizer. That it
-sets the right member's, and changes nothing else, is only tested.
+Once an account is made, its role is changed only by a function that takes a signed-in organizer. That
+it's the right member's, and that nothing else changes, is only tested.
 
 **Where the proofs stop:** they're about a competition once it's loaded, and calls that return. They
 trust a handler to pass on the real caller and request, and to send the answer that it's given. The
@@ -213,10 +217,10 @@ makes, that's proved. That a flight takes scores only while it has a ranked judg
 one of its categories, is both proved and checked.
 
 **Only tested:** mailing and expiring codes; the handlers, which includes who counts as an organizer,
-who may read each route, and that the real server's replies are blind; that the lists show the right
-things; a refusal's status and code, and which comes first; which ranks count as ranked; that a draw is
+who may read each route, and that the real server's replies are blind; what else the lists
+show; a refusal's status and code, and which comes first; which ranks count as ranked; that a draw is
 found or is refused for a true reason, keeps styles together, fills the earliest sessions and spreads
-the judges' work, which small cases compare with exhaustive searches; the places and the CSV files; and
+the judges' work, which small cases compare with exhaustive searches; the places, notes and CSV files; and
 loading and saving, including callers who race and a crash during a rerun.
 
 test/competition.py runs 500 entries through the built program, and slow/largest.sh runs 2,000. Both
