@@ -1,45 +1,13 @@
-import json
 import tasks
-import server/scenarios {
-  Reply, TestClient, anonymous, as_user, becomes_true, checkpoint, kill, last_as_reply, set_peer,
-  start, wait,
-}
-import ./competitions { new_cup }
-import ./entries { enter, entries_seen_by }
-import ./judges { is_refused, judges_seen_by, new_judge, offer_to_judge, withdraw_judge }
-import ./main { with_server }
+import server/scenarios { anonymous, becomes_true, checkpoint, kill, set_peer, start, wait }
 import ./sessions { StoutTable, stout_table }
+import ./testing/client {
+  appoint, enter, entries_seen_by, form_for, is_refused, judges_seen_by, logged_in, mailed_code,
+  new_cup, new_judge, offer_to_judge, post_log_in, post_sign_up, signed_up, with_server,
+  withdraw_judge,
+}
 
 with scenarios
-
-pub data Person { id: Text, client: TestClient }
-
-pub fn signed_up(name: Str) -> Person { person(name, post_sign_up(name, mailed_code(name))) }
-
-pub fn logged_in(name: Str) -> Person { person(name, post_log_in(name, "a good password")) }
-
-fn person(name: Str, reply: Reply) -> Person {
-  Person { id: reply.text_at("id"), client: as_user(name).with_login(reply) }
-}
-
-fn form_for(name: Str) -> json.Writer { json.object().put("email", "{name}@example.com") }
-
-fn mailed_code(name: Str) -> Text {
-  since = checkpoint()
-  expect anonymous().post("/codes", form_for(name).finish()).status() == 202
-  to_them: Text = "MAIL {name.lower_ascii()}@example.com"
-  expect becomes_true(20s, () => not since.outgoing_calls(to_them).is_empty())
-  copy last_as_reply(since.outgoing_calls(to_them)).body.lines()[0]
-}
-
-fn post_sign_up(name: Str, code: Str) -> Reply {
-  form = form_for(name).put("code", code).put("password", "a good password")
-  anonymous().post("/signup", form.finish())
-}
-
-fn post_log_in(name: Str, password: Str) -> Reply {
-  anonymous().post("/login", form_for(name).put("password", password).finish())
-}
 
 test "signing up takes the code that was mailed to that address" {
   with_server(() => {
@@ -89,10 +57,6 @@ test "logging in takes the password, and logging out ends the session" {
     expect ann.client.post("/logout", "").status() == 401
     expect post_log_in("organizer", "a good password").status() == 200
   })
-}
-
-pub fn appoint(by: Person, email: Str) -> Reply {
-  by.client.put("/organizers", json.object().put("email", email).finish())
 }
 
 test "an organizer who entered a category has another member correct its scores" {

@@ -1,14 +1,10 @@
 import json
 import server/scenarios { anonymous }
 import server/two_worlds
-import ./accounts { signed_up }
-import ./competitions { new_cup }
-import ./entries { enter, post_beer }
-import ./flights { post_flights, put_panel_as }
-import ./judges { new_judge }
-import ./main { with_server }
 import ./model { Points }
-import ./scores { key_in }
+import ./testing/client {
+  enter, key_in, new_cup, new_judge, post_beer, post_flights, put_panel_as, signed_up, with_server,
+}
 
 with scenarios
 

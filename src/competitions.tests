@@ -1,14 +1,13 @@
 import json
 import tasks
 import server/scenarios { anonymous, kill, start }
-import ./accounts { Person, logged_in, signed_up }
-import ./entries { entries_seen_by }
-import ./flights { JudgingDay, flights_seen_by, judging_day, post_flights }
-import ./judges { is_refused, new_judge }
-import ./main { with_server }
+import ./flights { JudgingDay, judging_day }
 import ./model { Settings }
-import ./scores { key_in }
-import ./sessions { StoutTable, download, drawn, patch, stout_table }
+import ./sessions { StoutTable, stout_table }
+import ./testing/client {
+  download, drawn, entries_seen_by, flights_seen_by, is_refused, key_in, logged_in, new_cup,
+  new_judge, patch, post_flights, signed_up, with_server,
+}
 
 with scenarios
 
@@ -21,15 +20,6 @@ pub fn small_settings() -> Settings {
     panel_size: 2,
     max_spread: 7,
   }
-}
-
-// A competition on the scene's server.
-pub data Cup { organizer: Person, path: Text }
-
-pub fn new_cup(settings: Settings = small_settings()) -> Cup {
-  organizer = logged_in("organizer")
-  id = organizer.client.post("/competitions", json.encode(settings)).int_at("id")
-  Cup { organizer, path: "/competitions/{id}" }
 }
 
 test "only an organizer creates a competition, and anyone can read its settings" {

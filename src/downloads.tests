@@ -1,22 +1,17 @@
 import json
 import server/scenarios
-import ./accounts { signed_up }
 import ./checks { two_flights }
-import ./competitions { Cup, new_cup, small_settings }
-import ./entries { post_beer }
+import ./competitions { small_settings }
 import ./flights { JudgingDay, judging_day }
-import ./judges { StoutDay, offer_to_judge, stout_day, withdraw_judge }
-import ./main { with_server }
+import ./judges { StoutDay, stout_day }
 import ./model { Bar, Name, Points }
-import ./scores { key_in }
-import ./sessions { StoutTable, download, offer, stout_table }
+import ./sessions { StoutTable, stout_table }
+import ./testing/client {
+  Cup, download, key_in, new_cup, offer, offer_to_judge, post_beer, rows_of, signed_up, with_server,
+  withdraw_judge,
+}
 
 with scenarios
-
-// Returns each row with its cells between bars.
-pub fn rows_of(text: Str) -> List<Text> {
-  csv.rows(text.trim_prefix("\u{feff}"), ',').map(cells => cells.join("|"))
-}
 
 test "the flight sheets have each entry's panel, and no brewer" {
   with_server(() => {

@@ -1,24 +1,10 @@
-import json
-import server/scenarios { Reply, anonymous }
-import ./accounts { Person, signed_up }
-import ./competitions { Cup, new_cup, small_settings }
-import ./main { with_server }
+import server/scenarios { anonymous }
+import ./competitions { small_settings }
+import ./testing/client {
+  Cup, Person, enter, entries_seen_by, new_cup, post_beer, signed_up, with_server,
+}
 
 with scenarios
-
-pub fn post_beer(cup: Cup, entrant: Person, category: Str, beer: Str = "Old Faithful") -> Reply {
-  new = json.object().put("brewer", "The Brewer").put("beer", beer).put("category", category)
-  entrant.client.post("{cup.path}/entries", new.finish())
-}
-
-// Returns the new entry's id.
-pub fn enter(cup: Cup, entrant: Person, category: Str) -> Int {
-  post_beer(cup, entrant, category).int_at("id")
-}
-
-pub fn entries_seen_by(cup: Cup, person: Person) -> Reply {
-  person.client.get("{cup.path}/entries")
-}
 
 test "an entry is seen by its entrant and the organizer alone" {
   with_server(() => {

@@ -1,26 +1,13 @@
 import tasks
-import server/scenarios { Reply, becomes_true }
-import ./accounts { Person, signed_up }
-import ./competitions { Cup, new_cup }
+import server/scenarios { becomes_true }
 import ./downloads { result_notes }
-import ./entries { enter, entries_seen_by, post_beer }
-import ./judges {
-  StoutDay, is_refused, judges_seen_by, new_judge, offer_to_judge, stout_day, withdraw_judge,
+import ./judges { StoutDay, stout_day }
+import ./testing/client {
+  Cup, Person, enter, entries_seen_by, flights_seen_by, is_refused, judges_seen_by, key_in, new_cup,
+  new_judge, offer_to_judge, post_beer, post_flights, signed_up, with_server, withdraw_judge,
 }
-import ./main { with_server }
-import ./scores { key_in }
 
 with scenarios
-
-pub fn post_flights(cup: Cup) -> Reply { cup.organizer.client.post("{cup.path}/flights", "") }
-
-pub fn put_panel_as(cup: Cup, by: Person, number: Int, take judges: List<Text>) -> Reply {
-  by.client.put("{cup.path}/flights/{number}/panel", json.encode(PanelForm { judges }))
-}
-
-pub fn flights_seen_by(cup: Cup, person: Person) -> List<FlightView> {
-  json.decode<FlightList>(person.client.get("{cup.path}/flights").body).items
-}
 
 fn FlightView.entry_ids(self) -> List<Int> { @entries.map(bottle => bottle.id) }
 fn FlightView.judge_ids(self) -> List<Text> { @panel.map(seat => seat.id) }

@@ -1,33 +1,16 @@
 import json
 import tasks
 import server/scenarios { Reply, kill, start }
-import ./accounts { Person, appoint, signed_up }
-import ./competitions { Cup, new_cup, small_settings }
-import ./entries { enter, post_beer }
-import ./flights { JudgingDay, flights_seen_by, judging_day, post_flights }
-import ./main { with_server }
-import ./model { Settings }
 import ./checks { two_flights }
-import ./scores { key_in }
+import ./competitions { small_settings }
+import ./flights { JudgingDay, judging_day }
+import ./model { Settings }
+import ./testing/client {
+  Cup, Person, appoint, enter, flights_seen_by, is_refused, judges_seen_by, key_in, new_cup,
+  new_judge, offer_to_judge, post_beer, post_flights, signed_up, with_server, withdraw_judge,
+}
 
 with scenarios
-
-pub fn offer_to_judge(cup: Cup, judge: Person, rank: Rank, take entered: List<Name> = []) -> Reply {
-  form = JudgeForm { name: "A {rank.name} judge", rank, entered }
-  judge.client.put("{cup.path}/judges/me", json.encode(form))
-}
-
-pub fn new_judge(cup: Cup, name: Str, rank: Rank, take entered: List<Name> = []) -> Person {
-  judge = signed_up(name)
-  expect offer_to_judge(cup, judge, rank, entered).status() == 204
-  judge
-}
-
-pub fn judges_seen_by(cup: Cup, person: Person) -> Reply { person.client.get("{cup.path}/judges") }
-
-pub fn withdraw_judge(cup: Cup, by: Person, judge: Person) -> Reply {
-  by.client.delete("{cup.path}/judges/{judge.id}")
-}
 
 fn barred_seen_by(cup: Cup, person: Person) -> List<(Text, Text)> {
   json.decode<JudgeList>(judges_seen_by(cup, person).body).barred.map(bar => (bar.id, bar.email))
@@ -47,10 +30,6 @@ pub fn stout_day(stouts: Int = 3) -> StoutDay {
   (ann, bob) = (new_judge(cup, "ann", :certified), new_judge(cup, "bob", :novice))
   expect post_flights(cup).status() == 204
   StoutDay { cup, ann, bob }
-}
-
-pub fn is_refused(reply: Reply, status: Int, code: Str) -> Bool {
-  reply.status() == status and reply.text_at("code") == code
 }
 
 test "a judge lists their rank and categories, and can change them" {

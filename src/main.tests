@@ -1,26 +1,13 @@
 // Scenes run the real server beside an empty database, on a simulated network and clock.
 import json
 import server/access_test { Customer }
-import server/db { Schema }
 import server/scenarios
-import server/test_db
-import ./accounts { appoint, signed_up }
-import ./competitions { new_cup, small_settings }
-import ./entries { post_beer }
-import ./flights { post_flights, put_panel_as }
-import ./judges { JudgeForm, new_judge, withdraw_judge }
+import ./competitions { small_settings }
+import ./judges { JudgeForm }
 import ./model { Name, PanelSize, Rank, Settings }
-import ./scores { key_in }
-
-pub fn with_server(scene: fn()) {
-  settings: [Str] = [
-    "ORGANIZER_EMAIL=organizer@example.com",
-    "ORGANIZER_PASSWORD=a good password",
-    "SMTP={scenarios.mail_relay_address("smtp")}",
-    "MAIL_FROM=club@example.com",
-  ]
-
-  test_db.run(main, database.Migrations.steps, settings: settings, scene)
+import ./testing/client {
+  appoint, key_in, new_cup, new_judge, post_beer, post_flights, put_panel_as, signed_up,
+  with_server, withdraw_judge,
 }
 
 // Each customer is a brewer and a judge, in a competition whose judging has begun.

@@ -1,25 +1,20 @@
 import tasks
-import server/scenarios { Reply }
-import ./accounts { Person, signed_up }
-import ./competitions { Cup, new_cup, small_settings }
-import ./entries { enter, entries_seen_by }
-import ./flights { JudgingDay, flights_seen_by, judging_day, post_flights }
-import ./judges {
-  StoutDay, is_refused, judges_seen_by, new_judge, offer_to_judge, stout_day, withdraw_judge,
-}
-import ./main { with_server }
-import ./model { Entry, Settings }
+import server/scenarios
 import ./checks { entry, two_flights }
-import ./sessions { StoutTable, offer, patch, stout_table }
+import ./competitions { small_settings }
+import ./flights { JudgingDay, judging_day }
+import ./judges { StoutDay, stout_day }
+import ./model { Entry, Settings }
+import ./sessions { StoutTable, stout_table }
+import ./testing/client {
+  Cup, Person, enter, entries_seen_by, flights_seen_by, is_refused, judges_seen_by, key_in, new_cup,
+  new_judge, offer, offer_to_judge, patch, post_flights, signed_up, with_server, withdraw_judge,
+}
 
 with scenarios
 
 pub fn sheet_of(scores: [(Text, Points)]) -> ScoreSheet {
   ScoreSheet { scores: scores.map(((judge, points)) => JudgeScore { judge, points }) }
-}
-
-pub fn key_in(cup: Cup, typist: Person, entry_id: Int, scores: [(Text, Points)]) -> Reply {
-  typist.client.put("{cup.path}/entries/{entry_id}/scores", json.encode(sheet_of(scores)))
 }
 
 test "an entry's score is its panel's mean, and its entrant sees it" {

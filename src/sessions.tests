@@ -2,15 +2,13 @@
 import json
 import tasks
 import server/scenarios { Reply, anonymous, kill, start }
-import ./accounts { Person, signed_up }
-import ./competitions { Cup, new_cup, small_settings }
-import ./downloads { rows_of }
-import ./entries { enter }
-import ./flights { FlightView, flights_seen_by, judging_day, post_flights }
-import ./judges { JudgeForm, is_refused, judges_seen_by, withdraw_judge }
-import ./main { with_server }
-import ./model { Name, Points, Rank, Sessions, Settings }
-import ./scores { key_in }
+import ./competitions { small_settings }
+import ./flights { FlightView, judging_day }
+import ./model { Points, Sessions, Settings }
+import ./testing/client {
+  Cup, Person, Volunteer, download, drawn, enter, flights_seen_by, is_refused, join, judges_seen_by,
+  key_in, new_cup, offer, patch, post_flights, signed_up, with_server, withdraw_judge,
+}
 
 with scenarios
 
@@ -29,45 +27,6 @@ pub fn two_sessions() -> (Cup, Volunteer) {
   }
 
   (cup, join(cup, "Ann", :certified))
-}
-
-pub data Volunteer { name: Name, person: Person }
-
-pub fn join(
-  cup: Cup,
-  name: Name,
-  rank: Rank,
-  away: [Name] = [],
-  entered: [Name] = [],
-) -> Volunteer {
-  judge = Volunteer { name, person: signed_up(name.lower_ascii()) }
-  expect offer(cup, judge, rank, away, entered).status() == 204
-  judge
-}
-
-pub fn offer(
-  cup: Cup,
-  judge: Volunteer,
-  rank: Rank,
-  away: [Name] = [],
-  entered: [Name] = [],
-) -> Reply {
-  form = JudgeForm { name: judge.name, rank, entered: copy entered, away: copy away }
-  judge.person.client.put("{cup.path}/judges/me", json.encode(form))
-}
-
-pub fn patch(cup: Cup, change: Str) -> Reply { cup.organizer.client.patch(cup.path, change) }
-
-// Returns each flight's number, session, entries and panel, as in "1 PM [1, 2, 3] Ann Cy".
-pub fn drawn(cup: Cup) -> List<Text> {
-  flights_seen_by(cup, cup.organizer).map(flight => {
-    panel = flight.panel.map(seat => seat.name).join(" ")
-    "{flight.number} {flight.session else "-"} {flight.entries.map(bottle => bottle.id)} {panel}"
-  })
-}
-
-pub fn download(cup: Cup, name: Str) -> List<Text> {
-  rows_of(cup.organizer.client.get("{cup.path}/{name}.csv").body)
 }
 
 pub data DrawnDay { cup: Cup, ann: Volunteer, bob: Volunteer, cy: Volunteer }

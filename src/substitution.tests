@@ -1,15 +1,12 @@
 import tasks
 import server/scenarios { Reply, kill, start }
-import ./accounts { logged_in, signed_up }
-import ./competitions { Cup }
-import ./entries { enter }
-import ./flights { PanelForm, flights_seen_by, post_flights, put_panel_as }
-import ./judges { JudgeList, is_refused, judges_seen_by, withdraw_judge }
-import ./main { with_server }
+import ./flights { PanelForm }
+import ./judges { JudgeList }
 import ./model { Points }
-import ./scores { key_in }
-import ./sessions {
-  DrawnDay, Volunteer, download, drawn, drawn_day, first_draw, join, offer, patch, two_sessions,
+import ./sessions { DrawnDay, drawn_day, first_draw, two_sessions }
+import ./testing/client {
+  Cup, Volunteer, download, drawn, enter, flights_seen_by, is_refused, join, judges_seen_by, key_in,
+  logged_in, offer, patch, post_flights, put_panel_as, signed_up, with_server, withdraw_judge,
 }
 
 with scenarios

@@ -1,0 +1,161 @@
+// Starts the real server for a scene, and makes the requests that scenes share.
+import csv
+import json
+import server/db { Schema }
+import server/scenarios {
+  Reply, TestClient, anonymous, as_user, becomes_true, checkpoint, last_as_reply,
+}
+import server/test_db
+import ../competitions { small_settings }
+import ../database
+import ../flights { FlightList, FlightView, PanelForm }
+import ../judges { JudgeForm }
+import ../main
+import ../model { Name, Points, Rank, Settings }
+import ../scores { sheet_of }
+
+pub fn with_server(scene: fn()) {
+  settings: [Str] = [
+    "ORGANIZER_EMAIL=organizer@example.com",
+    "ORGANIZER_PASSWORD=a good password",
+    "SMTP={scenarios.mail_relay_address("smtp")}",
+    "MAIL_FROM=club@example.com",
+  ]
+
+  test_db.run(main.main, database.Migrations.steps, settings: settings, scene)
+}
+
+pub fn is_refused(reply: Reply, status: Int, code: Str) -> Bool {
+  reply.status() == status and reply.text_at("code") == code
+}
+
+pub data Person { id: Text, client: TestClient }
+
+pub fn signed_up(name: Str) -> Person { person(name, post_sign_up(name, mailed_code(name))) }
+
+pub fn logged_in(name: Str) -> Person { person(name, post_log_in(name, "a good password")) }
+
+fn person(name: Str, reply: Reply) -> Person {
+  Person { id: reply.text_at("id"), client: as_user(name).with_login(reply) }
+}
+
+pub fn form_for(name: Str) -> json.Writer { json.object().put("email", "{name}@example.com") }
+
+pub fn mailed_code(name: Str) -> Text {
+  since = checkpoint()
+  expect anonymous().post("/codes", form_for(name).finish()).status() == 202
+  to_them: Text = "MAIL {name.lower_ascii()}@example.com"
+  expect becomes_true(20s, () => not since.outgoing_calls(to_them).is_empty())
+  copy last_as_reply(since.outgoing_calls(to_them)).body.lines()[0]
+}
+
+pub fn post_sign_up(name: Str, code: Str) -> Reply {
+  form = form_for(name).put("code", code).put("password", "a good password")
+  anonymous().post("/signup", form.finish())
+}
+
+pub fn post_log_in(name: Str, password: Str) -> Reply {
+  anonymous().post("/login", form_for(name).put("password", password).finish())
+}
+
+pub fn appoint(by: Person, email: Str) -> Reply {
+  by.client.put("/organizers", json.object().put("email", email).finish())
+}
+
+// A competition on the scene's server.
+pub data Cup { organizer: Person, path: Text }
+
+pub fn new_cup(settings: Settings = small_settings()) -> Cup {
+  organizer = logged_in("organizer")
+  id = organizer.client.post("/competitions", json.encode(settings)).int_at("id")
+  Cup { organizer, path: "/competitions/{id}" }
+}
+
+pub fn patch(cup: Cup, change: Str) -> Reply { cup.organizer.client.patch(cup.path, change) }
+
+pub fn post_beer(cup: Cup, entrant: Person, category: Str, beer: Str = "Old Faithful") -> Reply {
+  new = json.object().put("brewer", "The Brewer").put("beer", beer).put("category", category)
+  entrant.client.post("{cup.path}/entries", new.finish())
+}
+
+// Returns the new entry's id.
+pub fn enter(cup: Cup, entrant: Person, category: Str) -> Int {
+  post_beer(cup, entrant, category).int_at("id")
+}
+
+pub fn entries_seen_by(cup: Cup, person: Person) -> Reply {
+  person.client.get("{cup.path}/entries")
+}
+
+pub fn offer_to_judge(cup: Cup, judge: Person, rank: Rank, take entered: List<Name> = []) -> Reply {
+  form = JudgeForm { name: "A {rank.name} judge", rank, entered }
+  judge.client.put("{cup.path}/judges/me", json.encode(form))
+}
+
+pub fn new_judge(cup: Cup, name: Str, rank: Rank, take entered: List<Name> = []) -> Person {
+  judge = signed_up(name)
+  expect offer_to_judge(cup, judge, rank, entered).status() == 204
+  judge
+}
+
+pub data Volunteer { name: Name, person: Person }
+
+pub fn join(
+  cup: Cup,
+  name: Name,
+  rank: Rank,
+  away: [Name] = [],
+  entered: [Name] = [],
+) -> Volunteer {
+  judge = Volunteer { name, person: signed_up(name.lower_ascii()) }
+  expect offer(cup, judge, rank, away, entered).status() == 204
+  judge
+}
+
+pub fn offer(
+  cup: Cup,
+  judge: Volunteer,
+  rank: Rank,
+  away: [Name] = [],
+  entered: [Name] = [],
+) -> Reply {
+  form = JudgeForm { name: judge.name, rank, entered: copy entered, away: copy away }
+  judge.person.client.put("{cup.path}/judges/me", json.encode(form))
+}
+
+pub fn judges_seen_by(cup: Cup, person: Person) -> Reply { person.client.get("{cup.path}/judges") }
+
+pub fn withdraw_judge(cup: Cup, by: Person, judge: Person) -> Reply {
+  by.client.delete("{cup.path}/judges/{judge.id}")
+}
+
+pub fn post_flights(cup: Cup) -> Reply { cup.organizer.client.post("{cup.path}/flights", "") }
+
+pub fn put_panel_as(cup: Cup, by: Person, number: Int, take judges: List<Text>) -> Reply {
+  by.client.put("{cup.path}/flights/{number}/panel", json.encode(PanelForm { judges }))
+}
+
+pub fn flights_seen_by(cup: Cup, person: Person) -> List<FlightView> {
+  json.decode<FlightList>(person.client.get("{cup.path}/flights").body).items
+}
+
+// Returns each flight's number, session, entries and panel, as in "1 PM [1, 2, 3] Ann Cy".
+pub fn drawn(cup: Cup) -> List<Text> {
+  flights_seen_by(cup, cup.organizer).map(flight => {
+    panel = flight.panel.map(seat => seat.name).join(" ")
+    "{flight.number} {flight.session else "-"} {flight.entries.map(bottle => bottle.id)} {panel}"
+  })
+}
+
+pub fn key_in(cup: Cup, typist: Person, entry_id: Int, scores: [(Text, Points)]) -> Reply {
+  typist.client.put("{cup.path}/entries/{entry_id}/scores", json.encode(sheet_of(scores)))
+}
+
+pub fn download(cup: Cup, name: Str) -> List<Text> {
+  rows_of(cup.organizer.client.get("{cup.path}/{name}.csv").body)
+}
+
+// Returns each row with its cells between bars.
+pub fn rows_of(text: Str) -> List<Text> {
+  csv.rows(text.trim_prefix("\u{feff}"), ',').map(cells => cells.join("|"))
+}
