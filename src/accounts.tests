@@ -3,8 +3,7 @@ import server/scenarios { anonymous, becomes_true, checkpoint, kill, set_peer, s
 import ./sessions { StoutTable, stout_table }
 import ./testing/client {
   appoint, enter, entries_seen_by, form_for, is_refused, judges_seen_by, logged_in, mailed_code,
-  new_cup, new_judge, offer_to_judge, post_log_in, post_sign_up, signed_up, with_server,
-  withdraw_judge,
+  new_cup, new_judge, offer, post_log_in, post_sign_up, signed_up, with_server, withdraw_judge,
 }
 
 with scenarios
@@ -30,7 +29,7 @@ test "a code expires after an hour" {
 
 test "an address has one account, and only its owner finds that out" {
   with_server(() => {
-    _ = signed_up("ann")
+    _ = signed_up("Ann")
     expect post_sign_up("ann", "aaaa-bbbb-cccc").status() == 403
     expect post_sign_up("ANN", mailed_code("ANN")).status() == 409
   })
@@ -49,9 +48,9 @@ test "a code is mailed once the relay is back" {
 
 test "logging in takes the password, and logging out ends the session" {
   with_server(() => {
-    id = signed_up("ann").id
+    id = signed_up("Ann").id
     expect post_log_in("ann", "a wrong password").status() == 401
-    ann = logged_in("ann")
+    ann = logged_in("Ann")
     expect ann.id == id
     expect ann.client.post("/logout", "").status() == 204
     expect ann.client.post("/logout", "").status() == 401
@@ -63,11 +62,11 @@ test "an organizer who entered a category has another member correct its scores"
   with_server(() => {
     day = stout_table(organizer_enters: true)
     StoutTable { cup, pat, ann, di, .. } = day
-    expect day.score(ann.person, 1, 3, 3).status() == 200
+    expect day.score(ann, 1, 3, 3).status() == 200
     expect is_refused(day.score(cup.organizer, 1, 33, 33), 403, "own_category")
 
     for email in ["di@example.com", "nobody@example.com"] {
-      expect appoint(di.person, email).status() == 403
+      expect appoint(di, email).status() == 403
     }
 
     expect appoint(cup.organizer, "nobody@example.com").status() == 404
@@ -75,21 +74,21 @@ test "an organizer who entered a category has another member correct its scores"
       expect appoint(cup.organizer, "DI@EXAMPLE.COM").status() == 204
     }
 
-    expect day.score(di.person, 1, 33, 33).int_at("score") == 33
+    expect day.score(di, 1, 33, 33).int_at("score") == 33
 
-    expect appoint(di.person, "pat@example.com").status() == 204
+    expect appoint(di, "pat@example.com").status() == 204
     expect is_refused(pat.client.delete("{cup.path}/entries/1/scores"), 403, "own_category")
 
     kill()
     start([])
-    expect logged_in("di").client.get("{cup.path}/results.csv").status() == 200
-    expect logged_in("ann").client.get("{cup.path}/results.csv").status() == 403
+    expect logged_in("Di").client.get("{cup.path}/results.csv").status() == 200
+    expect logged_in("Ann").client.get("{cup.path}/results.csv").status() == 403
   })
 }
 
 test "only an organizer appoints one, and only by the whole address of an account" {
   with_server(() => {
-    (organizer, ann) = (logged_in("organizer"), signed_up("ann"))
+    (organizer, ann) = (logged_in("organizer"), signed_up("Ann"))
     expect anonymous().put("/organizers", form_for("ann").finish()).status() == 401
     expect ann.client.put("/organizers", "\{}").status() == 403
     expect organizer.client.put("/organizers", "\{}").status() == 400
@@ -115,22 +114,22 @@ test "only an organizer appoints one, and only by the whole address of an accoun
 test "a new organizer keeps their entries, offers and bars" {
   with_server(() => {
     (cup, other_cup) = (new_cup(), new_cup())
-    bob = new_judge(cup, "bob", :novice, ["IPA"])
+    bob = new_judge(cup, "Bob", :novice, entered: ["IPA"])
     _ = enter(cup, bob, "IPA")
-    expect offer_to_judge(other_cup, bob, :novice).status() == 204
+    expect offer(other_cup, bob, :novice).status() == 204
     expect withdraw_judge(other_cup, cup.organizer, bob).status() == 204
     before = [entries_seen_by(cup, bob).body, judges_seen_by(cup, bob).body]
 
     expect appoint(cup.organizer, "bob@example.com").status() == 204
     expect [entries_seen_by(cup, bob).body, judges_seen_by(cup, bob).body] == before
-    expect is_refused(offer_to_judge(other_cup, bob, :novice), 403, "barred")
+    expect is_refused(offer(other_cup, bob, :novice), 403, "barred")
   })
 }
 
 test "two requests at once to appoint the same member both succeed" {
   set_time_limit(120s)
   with_server(() => {
-    (organizer, ann) = (logged_in("organizer"), signed_up("ann"))
+    (organizer, ann) = (logged_in("organizer"), signed_up("Ann"))
     statuses = simulate(only: [], () => {
       tasks.map_index(2, _ => appoint(organizer, "ann@example.com").status())
     })

@@ -12,10 +12,10 @@ with scenarios
 test "a judge can't tell whether a beer is Ann's or Bo's" {
   set_time_limit(5m)
   two_worlds.run(with_server, worlds => {
-    (cup, ann, bo) = (new_cup(), signed_up("ann"), signed_up("bo"))
-    jo = new_judge(cup, "jo", :certified)
-    kim = new_judge(cup, "kim", :novice)
-    lee = new_judge(cup, "lee", :master, ["Lager"])
+    (cup, ann, bo) = (new_cup(), signed_up("Ann"), signed_up("Bo"))
+    jo = new_judge(cup, "Jo", :certified)
+    kim = new_judge(cup, "Kim", :novice)
+    lee = new_judge(cup, "Lee", :master, entered: ["Lager"])
 
     // In one world Ann has every lager and Bo has no beer, which a count or an order could show.
     _ = enter(cup, ann, "Lager")
@@ -46,9 +46,11 @@ test "a judge can't tell whether a beer is Ann's or Bo's" {
     for judge in [jo, lee] {
       expect judge.client.patch(cup.path, `{"max_spread":9}`).status() == 403
       expect put_panel_as(cup, judge, 1, [jo.id, lee.id]).status() == 403
+      expect judge.client.delete("{cup.path}/bars/{kim.id}").status() == 403
     }
 
     expect anonymous().patch(cup.path, `{"max_spread":9}`).status() == 401
     expect anonymous().put("{cup.path}/flights/1/panel", `{"judges":[]}`).status() == 401
+    expect anonymous().delete("{cup.path}/bars/{kim.id}").status() == 401
   })
 }

@@ -26,7 +26,7 @@ test "only an organizer creates a competition, and anyone can read its settings"
   with_server(() => {
     body = json.encode(small_settings())
     expect anonymous().post("/competitions", body).status() == 401
-    expect signed_up("ann").client.post("/competitions", body).status() == 403
+    expect signed_up("Ann").client.post("/competitions", body).status() == 403
     expect anonymous().get("/competitions").int_at("items.size") == 0
 
     cup = new_cup()
@@ -59,7 +59,7 @@ test "settings that make no sense are refused" {
 test "settings can change as long as what's there still fits them" {
   with_server(() => {
     JudgingDay { cup, jo, kim, .. } = judging_day()
-    _ = new_judge(cup, "max", :novice, ["Sour"])
+    _ = new_judge(cup, "Max", :novice, entered: ["Sour"])
     expect key_in(cup, jo, 1, [(jo.id, 30), (kim.id, 35)]).status() == 200
     expect jo.client.patch(cup.path, `{"max_spread":9}`).status() == 403
     expect cup.organizer.client.patch(cup.path, `{"min_flight":4}`).status() == 400
@@ -110,7 +110,7 @@ test "a lower minimum frees a short flight without a rerun" {
       start([])
     }
 
-    expect day.score(ann.person, 3, 30, 33).status() == 200
+    expect day.score(ann, 3, 30, 33).status() == 200
   })
 }
 

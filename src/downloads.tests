@@ -7,8 +7,7 @@ import ./judges { StoutDay, stout_day }
 import ./model { Bar, Name, Points }
 import ./sessions { StoutTable, stout_table }
 import ./testing/client {
-  Cup, download, key_in, new_cup, offer, offer_to_judge, post_beer, rows_of, signed_up, with_server,
-  withdraw_judge,
+  Cup, download, key_in, new_cup, offer, post_beer, rows_of, signed_up, with_server, withdraw_judge,
 }
 
 with scenarios
@@ -24,11 +23,11 @@ test "the flight sheets have each entry's panel, and no brewer" {
     expect reply.header("content-type") == "text/csv; charset=utf-8"
     expect rows_of(reply.body) == [
       "flight|entry|category|note|judge 1|score 1|judge 2|score 2",
-      "1|1|Lager||A certified judge (certified)||A novice judge (novice)|",
-      "1|2|Lager||A certified judge (certified)|30|A novice judge (novice)|33",
-      "1|3|Lager||A certified judge (certified)||A novice judge (novice)|",
-      "2|4|Stout|to be redrawn|A master judge (master)||A novice judge (novice)|",
-      "2|5|Stout|withdrawn|A master judge (master)||A novice judge (novice)|",
+      "1|1|Lager||Jo (certified)||Kim (novice)|",
+      "1|2|Lager||Jo (certified)|30|Kim (novice)|33",
+      "1|3|Lager||Jo (certified)||Kim (novice)|",
+      "2|4|Stout|to be redrawn|Lee (master)||Kim (novice)|",
+      "2|5|Stout|withdrawn|Lee (master)||Kim (novice)|",
     ]
   })
 }
@@ -54,11 +53,11 @@ test "both downloads say that a flight is disputed, and its entries keep their p
   with_server(() => {
     StoutDay { cup, ann, bob } = stout_day()
     expect key_in(cup, ann, 1, [(ann.id, 38), (bob.id, 36)]).status() == 200
-    expect offer_to_judge(cup, bob, :novice, ["Stout"]).status() == 204
+    expect offer(cup, bob, :novice, entered: ["Stout"]).status() == 204
     expect rows_of(cup.organizer.client.get("{cup.path}/flights.csv").body)[1..] == [
-      "1|1|Stout|disputed|A certified judge (certified)|38|A novice judge (novice)|36",
-      "1|2|Stout|disputed|A certified judge (certified)||A novice judge (novice)|",
-      "1|3|Stout|disputed|A certified judge (certified)||A novice judge (novice)|",
+      "1|1|Stout|disputed|Ann (certified)|38|Bob (novice)|36",
+      "1|2|Stout|disputed|Ann (certified)||Bob (novice)|",
+      "1|3|Stout|disputed|Ann (certified)||Bob (novice)|",
     ]
 
     expect rows_of(cup.organizer.client.get("{cup.path}/results.csv").body)[1..] == [
@@ -73,9 +72,9 @@ test "both downloads mark the scores of a barred judge's panel, until the bar is
   with_server(() => {
     day = stout_table()
     StoutTable { cup, ann, bob, .. } = day
-    expect day.score(bob.person, 1, 0, 0).status() == 200
-    expect withdraw_judge(cup, cup.organizer, bob.person).status() == 204
-    expect day.score(ann.person, 2, 40, 40).status() == 200
+    expect day.score(bob, 1, 0, 0).status() == 200
+    expect withdraw_judge(cup, cup.organizer, bob).status() == 204
+    expect day.score(ann, 2, 40, 40).status() == 200
     expect download(cup, "results")[1..] == [
       "Stout|1|40|2|Old Faithful|The Brewer|pat@example.com|1|barred judge",
       "Stout|2|0|1|Old Faithful|The Brewer|pat@example.com|1|barred judge",
@@ -83,7 +82,7 @@ test "both downloads mark the scores of a barred judge's panel, until the bar is
     ]
 
     expect sheet_notes(cup) == ["barred judge", "barred judge", ""]
-    expect cup.organizer.client.delete("{cup.path}/bars/{bob.person.id}").status() == 204
+    expect cup.organizer.client.delete("{cup.path}/bars/{bob.id}").status() == 204
     expect result_notes(cup) == ["", "", ""] and sheet_notes(cup) == ["", "", ""]
   })
 }
@@ -92,9 +91,9 @@ test "a dispute outranks a barred judge in both downloads" {
   with_server(() => {
     day = stout_table()
     StoutTable { cup, ann, bob, .. } = day
-    expect day.score(bob.person, 1, 0, 0).status() == 200
-    expect withdraw_judge(cup, cup.organizer, bob.person).status() == 204
-    expect offer(cup, ann, :certified, [], ["Stout"]).status() == 204
+    expect day.score(bob, 1, 0, 0).status() == 200
+    expect withdraw_judge(cup, cup.organizer, bob).status() == 204
+    expect offer(cup, ann, :certified, entered: ["Stout"]).status() == 204
     expect result_notes(cup) == ["disputed", "disputed", "disputed"]
     expect sheet_notes(cup) == ["disputed", "disputed", "disputed"]
   })
@@ -118,7 +117,7 @@ expect [40, 40, 35].map(score => place(score, [40, 40, 35])) == [1, 1, 3]
 test "a beer's name can't run as a formula, or break its row" {
   with_server(() => {
     cup = new_cup()
-    _ = post_beer(cup, signed_up("ann"), "IPA", "=1+1 \"Hop\",\nSkip")
+    _ = post_beer(cup, signed_up("Ann"), "IPA", "=1+1 \"Hop\",\nSkip")
     rows = rows_of(cup.organizer.client.get("{cup.path}/results.csv").body)
     expect rows[1..] == ["IPA|||1|'=1+1 \"Hop\",\nSkip|The Brewer|ann@example.com||"]
     expect rows_of(cup.organizer.client.get("{cup.path}/flights.csv").body).size == 1

@@ -8,7 +8,7 @@ with scenarios
 
 test "an entry is seen by its entrant and the organizer alone" {
   with_server(() => {
-    (cup, ann, bo) = (new_cup(), signed_up("ann"), signed_up("bo"))
+    (cup, ann, bo) = (new_cup(), signed_up("Ann"), signed_up("Bo"))
     id = enter(cup, ann, "IPA")
     expect entries_seen_by(cup, ann).int_at("items.0.id") == id
     expect entries_seen_by(cup, cup.organizer).text_at("items.0.email") == "ann@example.com"
@@ -20,8 +20,8 @@ test "an entry is seen by its entrant and the organizer alone" {
 
 test "an entry needs an account, a competition and one of its categories" {
   with_server(() => {
-    (cup, ann) = (new_cup(), signed_up("ann"))
-    expect post_beer(cup, Person { id: "", client: anonymous() }, "IPA").status() == 401
+    (cup, ann) = (new_cup(), signed_up("Ann"))
+    expect post_beer(cup, Person { ..copy ann, client: anonymous() }, "IPA").status() == 401
     expect post_beer(Cup { ..copy cup, path: "/competitions/99" }, ann, "IPA").status() == 404
     expect post_beer(cup, ann, "ipa").text_at("code") == "unknown_category"
   })
@@ -29,8 +29,8 @@ test "an entry needs an account, a competition and one of its categories" {
 
 test "a retry doesn't enter a beer twice, even if a reply is lost" {
   with_server(() => {
-    (cup, ann) = (new_cup(), signed_up("ann"))
-    retrying = Person { id: ann.id, client: ann.client.with_header("idempotency-key", "k") }
+    (cup, ann) = (new_cup(), signed_up("Ann"))
+    retrying = Person { ..copy ann, client: ann.client.with_header("idempotency-key", "k") }
     _ = simulate(only: [:lost_reply], () => post_beer(cup, retrying, "IPA"))
     expect post_beer(cup, retrying, "IPA").status() == 201
     expect entries_seen_by(cup, ann).int_at("items.size") == 1

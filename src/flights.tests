@@ -4,7 +4,7 @@ import ./downloads { result_notes }
 import ./judges { StoutDay, stout_day }
 import ./testing/client {
   Cup, Person, enter, entries_seen_by, flights_seen_by, is_refused, judges_seen_by, key_in, new_cup,
-  new_judge, offer_to_judge, post_beer, post_flights, signed_up, with_server, withdraw_judge,
+  new_judge, offer, post_beer, post_flights, signed_up, with_server, withdraw_judge,
 }
 
 with scenarios
@@ -17,10 +17,10 @@ pub data JudgingDay { cup: Cup, ann: Person, jo: Person, kim: Person, lee: Perso
 // Jo and Kim judge lagers 1, 2 and 3 at flight 1, and Lee and Kim stouts 4 and 5 at flight 2. The
 // last is Jo's, who didn't list it, and the rest are Ann's.
 pub fn judging_day() -> JudgingDay {
-  (cup, ann) = (new_cup(), signed_up("ann"))
-  jo = new_judge(cup, "jo", :certified)
-  kim = new_judge(cup, "kim", :novice)
-  lee = new_judge(cup, "lee", :master, ["Lager"])
+  (cup, ann) = (new_cup(), signed_up("Ann"))
+  jo = new_judge(cup, "Jo", :certified)
+  kim = new_judge(cup, "Kim", :novice)
+  lee = new_judge(cup, "Lee", :master, entered: ["Lager"])
   for category in ["Lager", "Lager", "Lager", "Stout"] { _ = enter(cup, ann, category) }
   _ = enter(cup, jo, "Stout")
   expect post_flights(cup).status() == 204
@@ -62,20 +62,20 @@ test "entries are closed until the organizer discards the flights" {
 
 test "a draw that can't be made says why" {
   with_server(() => {
-    (cup, ann) = (new_cup(), signed_up("ann"))
+    (cup, ann) = (new_cup(), signed_up("Ann"))
     _ = enter(cup, ann, "IPA")
     expect post_flights(cup).text_at("code") == "sizes_dont_fit"
 
     _ = enter(cup, ann, "Sour")
-    _ = new_judge(cup, "kim", :novice)
-    _ = new_judge(cup, "jo", :certified, ["Sour"])
+    _ = new_judge(cup, "Kim", :novice)
+    _ = new_judge(cup, "Jo", :certified, entered: ["Sour"])
     refusal = post_flights(cup)
     expect refusal.text_at("code") == "too_few_judges" and refusal.contains("Sour")
 
-    _ = new_judge(cup, "lee", :master, ["IPA"])
+    _ = new_judge(cup, "Lee", :master, entered: ["IPA"])
     expect post_flights(cup).text_at("code") == "no_grouping"
 
-    _ = new_judge(cup, "max", :recognized)
+    _ = new_judge(cup, "Max", :recognized)
     expect post_flights(cup).status() == 204
   })
 }
@@ -85,7 +85,7 @@ test "a rerun leaves a judged flight as it is" {
     JudgingDay { cup, kim, lee, .. } = judging_day()
     expect key_in(cup, lee, 4, [(lee.id, 30), (kim.id, 33)]).status() == 200
     judged = flights_seen_by(cup, cup.organizer)[1]
-    max = new_judge(cup, "max", :novice)
+    max = new_judge(cup, "Max", :novice)
 
     expect cup.organizer.client.delete("{cup.path}/flights").text_at("code") == "judged"
     expect post_flights(cup).status() == 204
@@ -144,13 +144,13 @@ test "a judge who withdraws is replaced, except at a flight that has been judged
     expect key_in(cup, jo, 2, [(jo.id, 30), (kim.id, 33)]).status() == 200
     expect post_flights(cup).text_at("code") == "too_few_judges"
 
-    max = new_judge(cup, "max", :novice)
+    max = new_judge(cup, "Max", :novice)
     expect post_flights(cup).status() == 204
     panels = flights_seen_by(cup, cup.organizer).map(flight => flight.judge_ids())
     expect panels == [[jo.id, kim.id], [lee.id, max.id]]
 
     expect cup.organizer.client.delete("{cup.path}/judges/{max.id}").status() == 204
-    _ = new_judge(cup, "nat", :novice)
+    _ = new_judge(cup, "Nat", :novice)
     expect post_flights(cup).status() == 204
     expect judges_seen_by(cup, max).int_at("items.size") == 0
   })
@@ -160,9 +160,9 @@ test "a dispute outlasts a withdrawal and a rerun, and ends when the last scores
   with_server(() => {
     StoutDay { cup, ann, bob } = stout_day()
     expect key_in(cup, ann, 1, [(ann.id, 38), (bob.id, 36)]).status() == 200
-    expect offer_to_judge(cup, bob, :novice, ["Stout"]).status() == 204
+    expect offer(cup, bob, :novice, entered: ["Stout"]).status() == 204
     expect withdraw_judge(cup, bob, bob).status() == 204
-    cy = new_judge(cup, "cy", :novice)
+    cy = new_judge(cup, "Cy", :novice)
     expect post_flights(cup).status() == 204
     kept = flights_seen_by(cup, cup.organizer)[0]
     expect kept.judge_ids() == [ann.id, bob.id] and kept.entries[0].score == 37 and kept.is_disputed
@@ -182,11 +182,11 @@ test "a dispute ends when a corrected offer makes the panel qualify again" {
   with_server(() => {
     StoutDay { cup, ann, bob } = stout_day()
     expect key_in(cup, ann, 1, [(ann.id, 38), (bob.id, 36)]).status() == 200
-    expect offer_to_judge(cup, ann, :apprentice).status() == 204
+    expect offer(cup, ann, :apprentice).status() == 204
     expect flights_seen_by(cup, ann)[0].is_disputed
     expect is_refused(key_in(cup, ann, 2, [(ann.id, 30), (bob.id, 31)]), 409, "disputed")
 
-    expect offer_to_judge(cup, ann, :certified).status() == 204
+    expect offer(cup, ann, :certified).status() == 204
     stouts = flights_seen_by(cup, ann)[0]
     expect not stouts.is_disputed and stouts.entries[0].score == 37
     expect key_in(cup, ann, 2, [(ann.id, 30), (bob.id, 31)]).int_at("score") == 31
@@ -197,14 +197,14 @@ test "a late conflict also counts at the judge's other flights, and in the rerun
   with_server(() => {
     StoutDay { cup, ann, bob } = stout_day(6)
     expect key_in(cup, ann, 1, [(ann.id, 38), (bob.id, 36)]).status() == 200
-    expect offer_to_judge(cup, bob, :novice, ["Stout"]).status() == 204
+    expect offer(cup, bob, :novice, entered: ["Stout"]).status() == 204
     before = flights_seen_by(cup, cup.organizer)
     expect before.map(flight => flight.is_disputed) == [true, false]
     expect before.map(flight => flight.needs_rerun) == [false, true]
     expect result_notes(cup) == ["disputed", "disputed", "disputed", "", "", ""]
     expect is_refused(post_flights(cup), 409, "too_few_judges")
 
-    cy = new_judge(cup, "cy", :novice)
+    cy = new_judge(cup, "Cy", :novice)
     expect post_flights(cup).status() == 204
     after = flights_seen_by(cup, cup.organizer)
     expect after[0] == before[0] and after[1].judge_ids() == [ann.id, cy.id]
@@ -244,7 +244,7 @@ test "scores that race a rerun are kept with their panel, or refused" {
   set_time_limit(120s)
   with_server(() => {
     JudgingDay { cup, jo, kim, .. } = judging_day()
-    max = new_judge(cup, "max", :novice)
+    max = new_judge(cup, "Max", :novice)
     expect cup.organizer.client.patch(cup.path, `{"panel_size":3}`).status() == 204
     statuses = simulate(only: [], () => tasks.map_index(2, task => {
       if task == 0 { return post_flights(cup).status() }

@@ -7,7 +7,7 @@ import ./flights { JudgingDay, judging_day }
 import ./model { Settings }
 import ./testing/client {
   Cup, Person, appoint, enter, flights_seen_by, is_refused, judges_seen_by, key_in, new_cup,
-  new_judge, offer_to_judge, post_beer, post_flights, signed_up, with_server, withdraw_judge,
+  new_judge, offer, post_beer, post_flights, signed_up, with_server, withdraw_judge,
 }
 
 with scenarios
@@ -25,9 +25,9 @@ pub data StoutDay { cup: Cup, ann: Person, bob: Person }
 // Ann, who is certified, and Bob, a novice, judge all of Pat's stouts, which are numbered from 1.
 pub fn stout_day(stouts: Int = 3) -> StoutDay {
   cup = new_cup(Settings { ..small_settings(), categories: json.AsText(["Lager", "Stout"]) })
-  pat = signed_up("pat")
+  pat = signed_up("Pat")
   for _ in 0..stouts { _ = enter(cup, pat, "Stout") }
-  (ann, bob) = (new_judge(cup, "ann", :certified), new_judge(cup, "bob", :novice))
+  (ann, bob) = (new_judge(cup, "Ann", :certified), new_judge(cup, "Bob", :novice))
   expect post_flights(cup).status() == 204
   StoutDay { cup, ann, bob }
 }
@@ -35,9 +35,9 @@ pub fn stout_day(stouts: Int = 3) -> StoutDay {
 test "a judge lists their rank and categories, and can change them" {
   with_server(() => {
     cup = new_cup()
-    jo = new_judge(cup, "jo", :novice, ["Stout"])
-    expect offer_to_judge(cup, jo, :certified, ["Sour", "IPA", "Sour"]).status() == 204
-    expect offer_to_judge(cup, jo, :master, ["Mead"]).text_at("code") == "unknown_category"
+    jo = new_judge(cup, "Jo", :novice, entered: ["Stout"])
+    expect offer(cup, jo, :certified, entered: ["Sour", "IPA", "Sour"]).status() == 204
+    expect offer(cup, jo, :master, entered: ["Mead"]).text_at("code") == "unknown_category"
     expect jo.client.put("{cup.path}/judges/me", `{"name":"Jo","rank":"master"}`).status() == 400
 
     seen = judges_seen_by(cup, jo)
@@ -49,7 +49,7 @@ test "a judge lists their rank and categories, and can change them" {
 test "only the organizer sees other judges" {
   with_server(() => {
     cup = new_cup()
-    (jo, _) = (new_judge(cup, "jo", :novice), new_judge(cup, "kim", :master))
+    (jo, _) = (new_judge(cup, "Jo", :novice), new_judge(cup, "Kim", :master))
     expect judges_seen_by(cup, cup.organizer).int_at("items.size") == 2
     expect not judges_seen_by(cup, jo).contains("kim@example.com")
   })
@@ -95,10 +95,10 @@ test "a judge disputes a judged flight by listing its category, or leaving it wi
 
 test "a judge who lists a category after the draw doesn't score it, and the rerun moves them" {
   with_server(() => {
-    (cup, ann) = (new_cup(), signed_up("ann"))
-    jo = new_judge(cup, "jo", :certified, ["IPA"])
-    kim = new_judge(cup, "kim", :novice, ["Stout"])
-    lee = new_judge(cup, "lee", :master, ["Lager"])
+    (cup, ann) = (new_cup(), signed_up("Ann"))
+    jo = new_judge(cup, "Jo", :certified, entered: ["IPA"])
+    kim = new_judge(cup, "Kim", :novice, entered: ["Stout"])
+    lee = new_judge(cup, "Lee", :master, entered: ["Lager"])
     for category in ["Lager", "Lager", "IPA", "IPA", "Stout", "Stout"] {
       _ = enter(cup, ann, category)
     }
@@ -107,12 +107,12 @@ test "a judge who lists a category after the draw doesn't score it, and the reru
     expect post_flights(cup).status() == 204
     expect key_in(cup, lee, 3, [(lee.id, 30), (kim.id, 33)]).status() == 200
 
-    expect offer_to_judge(cup, jo, :certified, ["IPA", "Stout"]).status() == 204
+    expect offer(cup, jo, :certified, entered: ["IPA", "Stout"]).status() == 204
     expect flights_seen_by(cup, cup.organizer).map(flight => flight.needs_rerun)
       == [false, false, true]
     expect key_in(cup, lee, 5, [(lee.id, 30), (jo.id, 33)]).text_at("code") == "needs_rerun"
 
-    max = new_judge(cup, "max", :novice)
+    max = new_judge(cup, "Max", :novice)
     expect post_flights(cup).status() == 204
     expect flights_seen_by(cup, jo).map(flight => flight.number) == [1]
     expect key_in(cup, lee, 5, [(lee.id, 30), (max.id, 33)]).status() == 200
@@ -122,10 +122,10 @@ test "a judge who lists a category after the draw doesn't score it, and the reru
 test "a flight whose only ranked judge lowers their rank waits for a rerun" {
   with_server(() => {
     JudgingDay { cup, jo, kim, .. } = judging_day()
-    expect offer_to_judge(cup, jo, :apprentice).status() == 204
+    expect offer(cup, jo, :apprentice).status() == 204
     expect key_in(cup, jo, 1, [(jo.id, 30), (kim.id, 33)]).text_at("code") == "needs_rerun"
 
-    max = new_judge(cup, "max", :recognized)
+    max = new_judge(cup, "Max", :recognized)
     expect post_flights(cup).status() == 204
     lagers = flights_seen_by(cup, cup.organizer)[0]
     expect lagers.panel[0].id == max.id and not lagers.needs_rerun
@@ -136,7 +136,7 @@ test "a judge whom the organizer withdrew can't come back" {
   with_server(() => {
     StoutDay { cup, ann, bob } = stout_day()
     expect withdraw_judge(cup, cup.organizer, bob).status() == 204
-    expect is_refused(offer_to_judge(cup, bob, :novice), 403, "barred")
+    expect is_refused(offer(cup, bob, :novice), 403, "barred")
     expect is_refused(key_in(cup, bob, 1, [(ann.id, 0), (bob.id, 0)]), 403, "not_on_panel")
     expect flights_seen_by(cup, cup.organizer)[0].needs_rerun
 
@@ -150,7 +150,7 @@ test "a bar outlasts a rerun, a discard and a restart, and is on judging one com
   with_server(() => {
     StoutDay { cup, ann, bob } = stout_day()
     expect withdraw_judge(cup, cup.organizer, bob).status() == 204
-    cy = new_judge(cup, "cy", :novice)
+    cy = new_judge(cup, "Cy", :novice)
     expect post_flights(cup).status() == 204
     expect flights_seen_by(cup, cup.organizer)[0].panel.map(seat => seat.id) == [ann.id, cy.id]
     expect not judges_seen_by(cup, cup.organizer).json_at("items").contains(bob.id)
@@ -159,9 +159,9 @@ test "a bar outlasts a rerun, a discard and a restart, and is on judging one com
     expect cup.organizer.client.delete("{cup.path}/flights").status() == 204
     kill()
     start([])
-    expect is_refused(offer_to_judge(cup, bob, :novice), 403, "barred")
+    expect is_refused(offer(cup, bob, :novice), 403, "barred")
     expect post_beer(cup, bob, "Lager").status() == 201
-    expect offer_to_judge(new_cup(), bob, :novice).status() == 204
+    expect offer(new_cup(), bob, :novice).status() == 204
   })
 }
 
@@ -169,14 +169,14 @@ test "withdrawing one's own offer bars nobody, and doesn't head off a bar" {
   with_server(() => {
     StoutDay { cup, bob, .. } = stout_day()
     expect withdraw_judge(cup, bob, bob).status() == 204
-    expect offer_to_judge(cup, bob, :novice).status() == 204
+    expect offer(cup, bob, :novice).status() == 204
     expect withdraw_judge(cup, bob, bob).status() == 204
     expect withdraw_judge(cup, cup.organizer, bob).status() == 204
-    expect is_refused(offer_to_judge(cup, bob, :novice), 403, "barred")
+    expect is_refused(offer(cup, bob, :novice), 403, "barred")
 
-    expect offer_to_judge(cup, cup.organizer, :novice).status() == 204
+    expect offer(cup, cup.organizer, :novice).status() == 204
     expect withdraw_judge(cup, cup.organizer, cup.organizer).status() == 204
-    expect offer_to_judge(cup, cup.organizer, :novice).status() == 204
+    expect offer(cup, cup.organizer, :novice).status() == 204
   })
 }
 
@@ -192,7 +192,7 @@ test "only an organizer lifts a bar, and the judge then has to offer again" {
     expect judges_seen_by(cup, bob).json_at("items.0.is_withdrawn") == "true"
     expect flights_seen_by(cup, cup.organizer)[0].needs_rerun
 
-    expect offer_to_judge(cup, bob, :novice).status() == 204
+    expect offer(cup, bob, :novice).status() == 204
     expect not flights_seen_by(cup, cup.organizer)[0].needs_rerun
     expect key_in(cup, bob, 1, [(ann.id, 38), (bob.id, 35)]).int_at("score") == 37
   })
@@ -229,15 +229,15 @@ test "an offer that races the organizer's withdrawal doesn't get past the bar" {
   set_time_limit(120s)
   with_server(() => {
     cup = new_cup()
-    bob = new_judge(cup, "bob", :novice)
+    bob = new_judge(cup, "Bob", :novice)
     statuses = simulate(only: [], () => tasks.map_index(2, task => {
       if task == 0 { return withdraw_judge(cup, cup.organizer, bob).status() }
-      offer_to_judge(cup, bob, :master).status()
+      offer(cup, bob, :master).status()
     }))
 
     expect statuses == [204, 204] or statuses == [204, 403]
     expect judges_seen_by(cup, cup.organizer).int_at("items.size") == 0
-    expect is_refused(offer_to_judge(cup, bob, :novice), 403, "barred")
+    expect is_refused(offer(cup, bob, :novice), 403, "barred")
   })
 }
 

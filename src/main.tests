@@ -3,10 +3,9 @@ import json
 import server/access_test { Customer }
 import server/scenarios
 import ./competitions { small_settings }
-import ./judges { JudgeForm }
-import ./model { Name, PanelSize, Rank, Settings }
+import ./model { PanelSize, Rank, Settings }
 import ./testing/client {
-  appoint, key_in, new_cup, new_judge, post_beer, post_flights, put_panel_as, signed_up,
+  appoint, key_in, new_cup, new_judge, offer, post_beer, post_flights, put_panel_as, signed_up,
   with_server, withdraw_judge,
 }
 
@@ -20,14 +19,12 @@ fn set_up_customer(name: Str) -> Customer {
   }
 
   cup = new_cup(cup_settings)
-  (brewer, judge) = (signed_up(name), signed_up("{name}-judge"))
-  form = JudgeForm { name: Name("{name} the judge"), rank: :certified, entered: [] }
-  expect judge.client.put("{cup.path}/judges/me", json.encode(form)).status() == 204
+  (brewer, judge) = (signed_up(name), new_judge(cup, "{name}-judge", :certified))
 
   // The brewer judges the judge's lagers, so that each has both entries and a flight to be shown.
   for rank in [Rank.apprentice, :certified] {
-    offer = JudgeForm { ..form, rank, entered: ["IPA", "Sour"], away: ["Night", "Late"] }
-    expect brewer.client.put("{cup.path}/judges/me", json.encode(offer)).status() == 204
+    offered = offer(cup, brewer, rank, entered: ["IPA", "Sour"], away: ["Night", "Late"])
+    expect offered.status() == 204
   }
 
   for _ in 0..2 {

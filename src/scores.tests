@@ -8,7 +8,7 @@ import ./model { Entry, Settings }
 import ./sessions { StoutTable, stout_table }
 import ./testing/client {
   Cup, Person, enter, entries_seen_by, flights_seen_by, is_refused, judges_seen_by, key_in, new_cup,
-  new_judge, offer, offer_to_judge, patch, post_flights, signed_up, with_server, withdraw_judge,
+  new_judge, offer, patch, post_flights, signed_up, with_server, withdraw_judge,
 }
 
 with scenarios
@@ -61,7 +61,7 @@ test "the panel or the organizer keys scores in, and only the organizer changes 
 test "nothing is scored before the draw" {
   with_server(() => {
     cup = new_cup()
-    id = enter(cup, signed_up("ann"), "IPA")
+    id = enter(cup, signed_up("Ann"), "IPA")
     expect key_in(cup, cup.organizer, id, []).text_at("code") == "no_flights"
   })
 }
@@ -96,7 +96,7 @@ test "a judge who lists a category once its flight has scores stops that flight"
   with_server(() => {
     StoutDay { cup, ann, bob } = stout_day()
     expect key_in(cup, ann, 1, [(ann.id, 38), (bob.id, 36)]).int_at("score") == 37
-    expect offer_to_judge(cup, bob, :novice, ["Stout"]).status() == 204
+    expect offer(cup, bob, :novice, entered: ["Stout"]).status() == 204
     expect judges_seen_by(cup, cup.organizer).json_at("items.1.entered") == `["Stout"]`
 
     high: List<(Text, Points)> = [(ann.id, 45), (bob.id, 45)]
@@ -108,7 +108,7 @@ test "a judge who lists a category once its flight has scores stops that flight"
     expect is_refused(key_in(cup, cup.organizer, 1, high), 409, "disputed")
     expect is_refused(key_in(cup, ann, 1, [(ann.id, 38), (bob.id, 36)]), 409, "disputed")
     expect is_refused(key_in(cup, ann, 2, []), 409, "disputed")
-    expect is_refused(key_in(cup, signed_up("cy"), 2, high), 403, "not_on_panel")
+    expect is_refused(key_in(cup, signed_up("Cy"), 2, high), 403, "not_on_panel")
     stouts = flights_seen_by(cup, cup.organizer)[0]
     expect stouts.is_judged and stouts.is_disputed and not stouts.needs_rerun
     expect stouts.entries.map(bottle => bottle.score) == [some(37), none, none]
@@ -120,21 +120,21 @@ test "the organizer keys in what a judge left on paper, once the session has beg
     day = stout_table()
     StoutTable { cup, ann, bob, .. } = day
     left = match each(0..3) {
-      0 => withdraw_judge(cup, bob.person, bob.person)
-      1 => offer(cup, bob, :novice, ["AM"])
-      else => withdraw_judge(cup, cup.organizer, bob.person)
+      0 => withdraw_judge(cup, bob, bob)
+      1 => offer(cup, bob, :novice, away: ["AM"])
+      else => withdraw_judge(cup, cup.organizer, bob)
     }
 
     expect left.status() == 204
     expect is_refused(day.score(cup.organizer, 1, 30, 33), 409, "needs_rerun")
     expect patch(cup, `{"sessions_begun":1}`).status() == 204
-    expect is_refused(day.score(ann.person, 1, 30, 33), 409, "needs_rerun")
+    expect is_refused(day.score(ann, 1, 30, 33), 409, "needs_rerun")
     expect is_refused(day.score(cup.organizer, 1, 30, 38), 409, "spread_too_wide")
     expect day.flight().needs_rerun
 
     expect day.score(cup.organizer, 1, 30, 33).int_at("score") == 32
     expect day.flight().is_judged and not day.flight().needs_rerun
-    expect day.score(ann.person, 2, 40, 41).status() == 200
+    expect day.score(ann, 2, 40, 41).status() == 200
     judged = day.flight()
     expect judged.panel.map(seat => seat.name) == ["Ann", "Bob"]
     expect judged.entries.map(bottle => bottle.scores) == [[30, 33], [40, 41], []]
@@ -147,8 +147,8 @@ test "without sessions, the organizer keys in what a judge left on paper at any 
   with_server(() => {
     day = stout_table([])
     StoutTable { cup, ann, bob, .. } = day
-    expect withdraw_judge(cup, bob.person, bob.person).status() == 204
-    expect is_refused(day.score(ann.person, 1, 30, 33), 409, "needs_rerun")
+    expect withdraw_judge(cup, bob, bob).status() == 204
+    expect is_refused(day.score(ann, 1, 30, 33), 409, "needs_rerun")
     expect day.score(cup.organizer, 1, 30, 33).int_at("score") == 32
   })
 }
@@ -158,12 +158,12 @@ test "a flight that's also short, or whose panel doesn't qualify, takes no score
     day = stout_table()
     StoutTable { cup, pat, ann, bob, .. } = day
     expect patch(cup, `{"sessions_begun":1}`).status() == 204
-    expect withdraw_judge(cup, bob.person, bob.person).status() == 204
+    expect withdraw_judge(cup, bob, bob).status() == 204
     match each(0..3) {
       0 => for id in [1, 2] {
         expect pat.client.delete("{cup.path}/entries/{id}").status() == 204
       }
-      1 => expect offer(cup, ann, :certified, [], ["Stout"]).status() == 204
+      1 => expect offer(cup, ann, :certified, entered: ["Stout"]).status() == 204
       else => expect offer(cup, ann, :apprentice).status() == 204
     }
 
@@ -186,7 +186,7 @@ data Table { cup: Cup, jo: Person }
 // Jo alone judges the organizer's lagers, 1 and 2. A short set-up lets a race try more orders.
 fn one_table() -> Table {
   cup = new_cup(Settings { ..small_settings(), min_flight: 1, panel_size: 1 })
-  jo = new_judge(cup, "jo", :certified)
+  jo = new_judge(cup, "Jo", :certified)
   for _ in 0..2 { _ = enter(cup, cup.organizer, "Lager") }
   expect post_flights(cup).status() == 204
   Table { cup, jo }
@@ -223,7 +223,7 @@ test "scores that race a judge's lowered rank come before it, or are refused" {
     Table { cup, jo } = one_table()
     expect key_in(cup, jo, 1, [(jo.id, 30)]).status() == 200
     statuses = simulate(only: [], () => tasks.map_index(2, task => {
-      if task == 0 { return offer_to_judge(cup, jo, :novice).status() }
+      if task == 0 { return offer(cup, jo, :novice).status() }
       key_in(cup, jo, 2, [(jo.id, 45)]).status()
     }))
 

@@ -6,14 +6,14 @@ import ./competitions { small_settings }
 import ./flights { FlightView, judging_day }
 import ./model { Points, Sessions, Settings }
 import ./testing/client {
-  Cup, Person, Volunteer, download, drawn, enter, flights_seen_by, is_refused, join, judges_seen_by,
-  key_in, new_cup, offer, patch, post_flights, signed_up, with_server, withdraw_judge,
+  Cup, Person, download, drawn, enter, flights_seen_by, is_refused, judges_seen_by, key_in, new_cup,
+  new_judge, offer, patch, post_flights, signed_up, with_server, withdraw_judge,
 }
 
 with scenarios
 
 // Pat has entered lagers 1 to 3 and stouts 4 to 6, and Ann, who is certified, has offered to judge.
-pub fn two_sessions() -> (Cup, Volunteer) {
+pub fn two_sessions() -> (Cup, Person) {
   cup = new_cup(Settings {
     ..small_settings(),
     categories: json.AsText(["Lager", "Stout"]),
@@ -21,32 +21,32 @@ pub fn two_sessions() -> (Cup, Volunteer) {
     sessions: json.AsText(["AM", "PM"]),
   })
 
-  pat = signed_up("pat")
+  pat = signed_up("Pat")
   for category in ["Lager", "Lager", "Lager", "Stout", "Stout", "Stout"] {
     _ = enter(cup, pat, category)
   }
 
-  (cup, join(cup, "Ann", :certified))
+  (cup, new_judge(cup, "Ann", :certified))
 }
 
-pub data DrawnDay { cup: Cup, ann: Volunteer, bob: Volunteer, cy: Volunteer }
+pub data DrawnDay { cup: Cup, ann: Person, bob: Person, cy: Person }
 
 pub const first_draw: List<Text> = ["1 PM [1, 2, 3] Ann Cy", "2 AM [4, 5, 6] Ann Bob"]
 
 // Bob is away from PM, and Cy is away from AM and lists Stout, so there's only one way to draw it.
 pub fn drawn_day() -> DrawnDay {
   (cup, ann) = two_sessions()
-  bob = join(cup, "Bob", :novice, ["PM"])
-  cy = join(cup, "Cy", :novice, ["AM"], ["Stout"])
+  bob = new_judge(cup, "Bob", :novice, away: ["PM"])
+  cy = new_judge(cup, "Cy", :novice, entered: ["Stout"], away: ["AM"])
   expect post_flights(cup).status() == 204
   DrawnDay { cup, ann, bob, cy }
 }
 
 fn score_stout(day: DrawnDay, entry_id: Int) -> Reply {
-  key_in(day.cup, day.ann.person, entry_id, [(day.ann.person.id, 38), (day.bob.person.id, 36)])
+  key_in(day.cup, day.ann, entry_id, [(day.ann.id, 38), (day.bob.id, 36)])
 }
 
-pub data StoutTable { cup: Cup, pat: Person, ann: Volunteer, bob: Volunteer, di: Volunteer }
+pub data StoutTable { cup: Cup, pat: Person, ann: Person, bob: Person, di: Person }
 
 // Ann, who is certified, and Bob, a novice, have Pat's stouts 1 to 3 at flight 1, in the first
 // session. Di, who is certified, and Ed, a novice, offer after the draw.
@@ -61,18 +61,18 @@ pub fn stout_table(
     sessions: json.AsText(sessions),
   })
 
-  pat = signed_up("pat")
+  pat = signed_up("Pat")
   for _ in 0..3 { _ = enter(cup, pat, "Stout") }
   if organizer_enters { _ = enter(cup, cup.organizer, "Stout") }
-  (ann, bob) = (join(cup, "Ann", :certified), join(cup, "Bob", :novice))
+  (ann, bob) = (new_judge(cup, "Ann", :certified), new_judge(cup, "Bob", :novice))
   expect post_flights(cup).status() == 204
-  di = join(cup, "Di", :certified)
-  _ = join(cup, "Ed", :novice)
+  di = new_judge(cup, "Di", :certified)
+  _ = new_judge(cup, "Ed", :novice)
   StoutTable { cup, pat, ann, bob, di }
 }
 
 pub fn StoutTable.score(self, typist: Person, entry_id: Int, anns: Points, bobs: Points) -> Reply {
-  key_in(@cup, typist, entry_id, [(@ann.person.id, anns), (@bob.person.id, bobs)])
+  key_in(@cup, typist, entry_id, [(@ann.id, anns), (@bob.id, bobs)])
 }
 
 pub fn StoutTable.flight(self) -> FlightView { flights_seen_by(@cup, @cup.organizer)[0] }
@@ -92,7 +92,7 @@ test "sessions that make no sense are refused" {
       expect patch(cup, change).status() == 400
     }
 
-    expect is_refused(offer(cup, ann, :certified, ["Night"]), 400, "unknown_session")
+    expect is_refused(offer(cup, ann, :certified, away: ["Night"]), 400, "unknown_session")
     expect patch(cup, json.object().put("sessions", names[..20]).finish()).status() == 204
     for begun in [20, 1] {
       expect patch(cup, json.object().put("sessions_begun", begun).finish()).status() == 204
@@ -171,15 +171,15 @@ test "a new list that races the start of a session comes before it, or is refuse
 test "a judge's absences are listed in the sessions' order, and keep those sessions in use" {
   with_server(() => {
     (cup, ann) = two_sessions()
-    expect offer(cup, ann, :certified, ["PM", "AM", "PM"]).status() == 204
-    expect judges_seen_by(cup, ann.person).json_at("items.0.away") == `["AM","PM"]`
+    expect offer(cup, ann, :certified, away: ["PM", "AM", "PM"]).status() == 204
+    expect judges_seen_by(cup, ann).json_at("items.0.away") == `["AM","PM"]`
     expect is_refused(patch(cup, `{"sessions":["AM"]}`), 409, "in_use")
     expect patch(cup, `{"sessions":["PM","Night","AM"]}`).status() == 204
-    expect judges_seen_by(cup, ann.person).json_at("items.0.away") == `["PM","AM"]`
+    expect judges_seen_by(cup, ann).json_at("items.0.away") == `["PM","AM"]`
 
     always_there = `{"name":"Ann","rank":"certified","entered":[]}`
-    expect ann.person.client.put("{cup.path}/judges/me", always_there).status() == 204
-    expect judges_seen_by(cup, ann.person).json_at("items.0.away") == "[]"
+    expect ann.client.put("{cup.path}/judges/me", always_there).status() == 204
+    expect judges_seen_by(cup, ann).json_at("items.0.away") == "[]"
     expect patch(cup, `{"sessions":[]}`).status() == 204
   })
 }
@@ -188,17 +188,17 @@ test "each flight gets a session that its panel can attend" {
   with_server(() => {
     DrawnDay { cup, bob, .. } = drawn_day()
     expect drawn(cup) == first_draw
-    expect flights_seen_by(cup, bob.person).map(flight => flight.number) == [2]
-    expect bob.person.client.get("{cup.path}/flights").text_at("items.0.session") == "AM"
+    expect flights_seen_by(cup, bob).map(flight => flight.number) == [2]
+    expect bob.client.get("{cup.path}/flights").text_at("items.0.session") == "AM"
   })
 }
 
 test "a draw fills the earliest session first, and then spreads the work" {
   with_server(() => {
     (cup, _) = two_sessions()
-    _ = join(cup, "Bob", :novice)
-    _ = join(cup, "Cy", :novice)
-    di = join(cup, "Di", :novice)
+    _ = new_judge(cup, "Bob", :novice)
+    _ = new_judge(cup, "Cy", :novice)
+    di = new_judge(cup, "Di", :novice)
     expect post_flights(cup).status() == 204
     apart = flights_seen_by(cup, cup.organizer)
     expect apart.map(flight => flight.session) == [some("AM"), some("PM")]
@@ -217,7 +217,7 @@ test "a draw fills the earliest session first, and then spreads the work" {
 test "flights are fuller only if the sessions couldn't hold them otherwise" {
   with_server(() => {
     (cup, ann) = two_sessions()
-    _ = join(cup, "Bob", :novice)
+    _ = new_judge(cup, "Bob", :novice)
     expect patch(cup, `{"sessions":["AM"]}`).status() == 204
     expect is_refused(post_flights(cup), 409, "too_few_sessions") and drawn(cup).is_empty()
 
@@ -239,13 +239,13 @@ test "a judged flight keeps its session, and its panel are busy then" {
     day = drawn_day()
     DrawnDay { cup, cy, .. } = day
     expect score_stout(day, 4).status() == 200
-    expect withdraw_judge(cup, cy.person, cy.person).status() == 204
+    expect withdraw_judge(cup, cy, cy).status() == 204
     expect download(cup, "schedule")[3] == "Cy|cy@example.com|away|1"
     expect is_refused(post_flights(cup), 409, "too_few_sessions")
 
     judged = flights_seen_by(cup, cup.organizer)[1]
-    _ = join(cup, "Di", :certified, ["PM"])
-    _ = join(cup, "Ed", :novice, ["PM"])
+    _ = new_judge(cup, "Di", :certified, away: ["PM"])
+    _ = new_judge(cup, "Ed", :novice, away: ["PM"])
     expect post_flights(cup).status() == 204
     expect drawn(cup) == ["1 AM [1, 2, 3] Di Ed", "2 AM [4, 5, 6] Ann Bob"]
     expect flights_seen_by(cup, cup.organizer)[1] == judged
@@ -275,7 +275,7 @@ test "flights that were drawn without sessions show none, and have to be discard
     expect settings.json_at("sessions") == "[]" and settings.int_at("sessions_begun") == 0
     expect judges_seen_by(day.cup, day.jo).json_at("items.0.away") == "[]"
     expect not day.jo.client.get("{day.cup.path}/flights").body.contains("session")
-    expect download(day.cup, "schedule")[..2] == ["judge|email", "A certified judge|jo@example.com"]
+    expect download(day.cup, "schedule")[..2] == ["judge|email", "Jo|jo@example.com"]
 
     expect is_refused(patch(day.cup, `{"sessions":["AM"]}`), 409, "in_use")
     expect day.cup.organizer.client.delete("{day.cup.path}/flights").status() == 204
@@ -287,16 +287,16 @@ test "a judge who's away holds up an unjudged flight, and changes nothing at a j
   with_server(() => {
     day = drawn_day()
     DrawnDay { cup, bob, .. } = day
-    expect offer(cup, bob, :novice, ["AM"]).status() == 204
+    expect offer(cup, bob, :novice, away: ["AM"]).status() == 204
     held_up = flights_seen_by(cup, cup.organizer)
     expect held_up.map(flight => flight.needs_rerun) == [false, true]
     expect is_refused(score_stout(day, 4), 409, "needs_rerun")
     expect is_refused(post_flights(cup), 409, "too_few_sessions")
     expect flights_seen_by(cup, cup.organizer) == held_up
 
-    expect offer(cup, bob, :novice, ["PM"]).status() == 204
+    expect offer(cup, bob, :novice, away: ["PM"]).status() == 204
     expect score_stout(day, 4).int_at("score") == 37
-    expect offer(cup, bob, :novice, ["AM"]).status() == 204
+    expect offer(cup, bob, :novice, away: ["AM"]).status() == 204
     stouts = flights_seen_by(cup, cup.organizer)[1]
     expect not stouts.needs_rerun and not stouts.is_disputed
     expect score_stout(day, 5).status() == 200
@@ -308,16 +308,16 @@ test "an absence that races a draw is heeded by it, or holds the new flight up" 
   set_time_limit(120s)
   with_server(() => {
     (cup, _) = two_sessions()
-    bob = join(cup, "Bob", :novice)
-    _ = join(cup, "Cy", :novice, ["AM"])
-    _ = join(cup, "Di", :novice, ["PM"])
+    bob = new_judge(cup, "Bob", :novice)
+    _ = new_judge(cup, "Cy", :novice, away: ["AM"])
+    _ = new_judge(cup, "Di", :novice, away: ["PM"])
     statuses = simulate(only: [], () => tasks.map_index(2, task => {
       if task == 0 { return post_flights(cup).status() }
-      offer(cup, bob, :novice, ["AM", "PM"]).status()
+      offer(cup, bob, :novice, away: ["AM", "PM"]).status()
     }))
 
     expect statuses == [204, 204]
-    expect judges_seen_by(cup, bob.person).json_at("items.0.away") == `["AM","PM"]`
+    expect judges_seen_by(cup, bob).json_at("items.0.away") == `["AM","PM"]`
     for flight in flights_seen_by(cup, cup.organizer) {
       expect flight.needs_rerun == flight.panel.any(seat => seat.name == "Bob")
     }
@@ -329,9 +329,9 @@ test "a rerun keeps the flights of a session that has begun, and draws nothing i
     DrawnDay { cup, cy, .. } = drawn_day()
     expect patch(cup, `{"sessions_begun":1}`).status() == 204
     expect drawn(cup) == first_draw
-    expect withdraw_judge(cup, cy.person, cy.person).status() == 204
-    _ = join(cup, "Di", :certified)
-    _ = join(cup, "Ed", :novice)
+    expect withdraw_judge(cup, cy, cy).status() == 204
+    _ = new_judge(cup, "Di", :certified)
+    _ = new_judge(cup, "Ed", :novice)
     expect post_flights(cup).status() == 204
     expected: List<Text> = ["1 PM [1, 2, 3] Di Ed", "2 AM [4, 5, 6] Ann Bob"]
     expect drawn(cup) == expected
@@ -347,9 +347,9 @@ test "a flight that needs a rerun leaves a session that has begun" {
   with_server(() => {
     DrawnDay { cup, bob, .. } = drawn_day()
     expect patch(cup, `{"sessions_begun":2}`).status() == 204
-    expect withdraw_judge(cup, bob.person, bob.person).status() == 204
-    _ = join(cup, "Di", :certified)
-    _ = join(cup, "Ed", :novice)
+    expect withdraw_judge(cup, bob, bob).status() == 204
+    _ = new_judge(cup, "Di", :certified)
+    _ = new_judge(cup, "Ed", :novice)
     expect is_refused(post_flights(cup), 409, "too_few_sessions")
 
     expect patch(cup, `{"sessions_begun":1}`).status() == 204
@@ -388,11 +388,11 @@ test "the flight sheets have each flight's session, and the schedule each judge'
       "Cy|cy@example.com|away|1",
     ]
 
-    expect ann.person.client.get("{cup.path}/schedule.csv").status() == 403
+    expect ann.client.get("{cup.path}/schedule.csv").status() == 403
 
     // Ann keeps her seats when she withdraws, and the rows go by name, as in the judges' list.
-    expect withdraw_judge(cup, ann.person, ann.person).status() == 204
-    expect offer(cup, Volunteer { ..bob, name: "Al" }, :novice).status() == 204
+    expect withdraw_judge(cup, ann, ann).status() == 204
+    expect offer(cup, Person { ..bob, name: "Al" }, :novice).status() == 204
     expect patch(cup, `{"sessions":["AM","PM","=1+1"]}`).status() == 204
     expect download(cup, "schedule")[..3]
       == ["judge|email|AM|PM|'=1+1", "Al|bob@example.com|2||", "Ann|ann@example.com|2|1|away"]

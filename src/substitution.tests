@@ -5,29 +5,30 @@ import ./judges { JudgeList }
 import ./model { Points }
 import ./sessions { DrawnDay, drawn_day, first_draw, two_sessions }
 import ./testing/client {
-  Cup, Volunteer, download, drawn, enter, flights_seen_by, is_refused, join, judges_seen_by, key_in,
-  logged_in, offer, patch, post_flights, put_panel_as, signed_up, with_server, withdraw_judge,
+  Cup, Person, download, drawn, enter, flights_seen_by, is_refused, judges_seen_by, key_in,
+  logged_in, new_judge, offer, patch, post_flights, put_panel_as, signed_up, with_server,
+  withdraw_judge,
 }
 
 with scenarios
 
-data SpareDay {
-  cup: Cup,
-  ann: Volunteer,
-  bob: Volunteer,
-  cy: Volunteer,
-  di: Volunteer,
-  ed: Volunteer,
-}
+data SpareDay { cup: Cup, ann: Person, bob: Person, cy: Person, di: Person, ed: Person }
 
 // The flights are `first_draw`. Di, who is certified, and Ed, a novice, are spare all day.
 fn spare_day() -> SpareDay {
   DrawnDay { cup, ann, bob, cy } = drawn_day()
-  SpareDay { cup, ann, bob, cy, di: join(cup, "Di", :certified), ed: join(cup, "Ed", :novice) }
+  SpareDay {
+    cup,
+    ann,
+    bob,
+    cy,
+    di: new_judge(cup, "Di", :certified),
+    ed: new_judge(cup, "Ed", :novice),
+  }
 }
 
-fn seat(cup: Cup, number: Int, panel: [Volunteer]) -> Reply {
-  put_panel_as(cup, cup.organizer, number, panel.map(judge => judge.person.id))
+fn seat(cup: Cup, number: Int, panel: [Person]) -> Reply {
+  put_panel_as(cup, cup.organizer, number, panel.map(judge => judge.id))
 }
 
 fn held_up(cup: Cup) -> List<Int> {
@@ -51,13 +52,13 @@ test "a new panel shows at once, takes over the scoring, and outlasts a restart"
       schedule = download(cup, "schedule")
       expect schedule.has("Ed|ed@example.com|2|") and schedule.has("Bob|bob@example.com||away")
 
-      expect flights_seen_by(cup, bob.person).is_empty()
-      bobs = judges_seen_by(cup, bob.person)
+      expect flights_seen_by(cup, bob).is_empty()
+      bobs = judges_seen_by(cup, bob)
       expect bobs.json_at("items.0.is_withdrawn") == "false" and bobs.int_at("barred.size") == 0
 
-      sheet = [(ed.person.id, Points(36)), (ann.person.id, Points(39))]
-      expect is_refused(key_in(cup, bob.person, entry_id, sheet), 403, "not_on_panel")
-      expect key_in(cup, ed.person, entry_id, sheet).int_at("score") == 38
+      sheet = [(ed.id, Points(36)), (ann.id, Points(39))]
+      expect is_refused(key_in(cup, bob, entry_id, sheet), 403, "not_on_panel")
+      expect key_in(cup, ed, entry_id, sheet).int_at("score") == 38
       kill()
       start([])
     }
@@ -70,7 +71,7 @@ test "a judge who withdrew is replaced in a session that has begun, and a rerun 
   with_server(() => {
     SpareDay { cup, ann, bob, ed, .. } = spare_day()
     expect patch(cup, `{"sessions_begun":1}`).status() == 204
-    expect withdraw_judge(cup, bob.person, bob.person).status() == 204 and held_up(cup) == [2]
+    expect withdraw_judge(cup, bob, bob).status() == 204 and held_up(cup) == [2]
     expect seat(cup, 2, [ann, ed]).status() == 204
     expect drawn(cup)[1] == "2 AM [4, 5, 6] Ann Ed" and held_up(cup).is_empty()
     expect listed(cup) == ["Ann", "Cy", "Di", "Ed"]
@@ -83,21 +84,21 @@ test "a judge who withdrew is replaced in a session that has begun, and a rerun 
 test "a barred judge leaves the list with their last seat, and stays barred" {
   with_server(() => {
     SpareDay { cup, ann, bob, cy, di, ed } = spare_day()
-    expect withdraw_judge(cup, cup.organizer, ann.person).status() == 204
+    expect withdraw_judge(cup, cup.organizer, ann).status() == 204
     expect seat(cup, 2, [di, bob]).status() == 204 and held_up(cup) == [1]
     expect listed(cup) == ["Ann (withdrawn)", "Bob", "Cy", "Di", "Ed"]
 
     expect is_refused(seat(cup, 1, [ann, ed]), 409, "unavailable")
     expect seat(cup, 1, [di, cy]).status() == 204 and held_up(cup).is_empty()
     expect listed(cup) == ["Bob", "Cy", "Di", "Ed"]
-    expect judges_seen_by(cup, cup.organizer).text_at("barred.0.id") == ann.person.id
+    expect judges_seen_by(cup, cup.organizer).text_at("barred.0.id") == ann.id
   })
 }
 
 test "a panel is refused unless it's full, available and has a ranked judge" {
   with_server(() => {
     SpareDay { cup, ann, bob, cy, ed, .. } = spare_day()
-    flo = Volunteer { name: "Flo", person: signed_up("flo") }
+    flo = signed_up("Flo")
     judges = judges_seen_by(cup, cup.organizer).body
     for panel in [[ann][..], [], [ann, ann], [ann, bob, ed], [ann, bob, ann], [flo], [flo, flo]] {
       expect is_refused(seat(cup, 2, panel), 400, "wrong_panel")
@@ -115,15 +116,15 @@ test "a panel is refused unless it's full, available and has a ranked judge" {
 test "who's asking, and then whether the flight exists, come before the body" {
   with_server(() => {
     SpareDay { cup, ann, ed, .. } = spare_day()
-    fair = json.encode(PanelForm { judges: [ann.person.id, ed.person.id] })
+    fair = json.encode(PanelForm { judges: [ann.id, ed.id] })
     for body in [fair[..], `{"judges":[]}`, `{"judges":7}`] {
-      expect ann.person.client.put("{cup.path}/flights/2/panel", body).status() == 403
+      expect ann.client.put("{cup.path}/flights/2/panel", body).status() == 403
       for unknown in [
         "{cup.path}/flights/9",
         "{cup.path}/flights/x",
         "/competitions/99/flights/2",
       ] {
-        expect ann.person.client.put("{unknown}/panel", body).status() == 403
+        expect ann.client.put("{unknown}/panel", body).status() == 403
         expect cup.organizer.client.put("{unknown}/panel", body).status() == 404
       }
     }
@@ -136,7 +137,7 @@ test "who's asking, and then whether the flight exists, come before the body" {
 test "a flight that's short of entries still needs a rerun, which may undo its panel" {
   with_server(() => {
     SpareDay { cup, di, ed, .. } = spare_day()
-    pat = logged_in("pat")
+    pat = logged_in("Pat")
     for id in [5, 6] {
       expect pat.client.delete("{cup.path}/entries/{id}").status() == 204
     }
@@ -152,9 +153,9 @@ test "without sessions a judge may sit at any flights, and a panel has today's s
   with_server(() => {
     (cup, ann) = two_sessions()
     expect patch(cup, `{"sessions":[]}`).status() == 204
-    bob = join(cup, "Bob", :novice)
+    bob = new_judge(cup, "Bob", :novice)
     expect post_flights(cup).status() == 204
-    (di, ed) = (join(cup, "Di", :certified), join(cup, "Ed", :novice))
+    (di, ed) = (new_judge(cup, "Di", :certified), new_judge(cup, "Ed", :novice))
     expect seat(cup, 1, [di, ed]).status() == 204
     expect drawn(cup) == ["1 - [1, 2, 3] Di Ed", "2 - [4, 5, 6] Ann Bob"]
 
@@ -168,7 +169,7 @@ test "without sessions a judge may sit at any flights, and a panel has today's s
 test "a judged flight keeps its panel, in its order, until its scores are erased" {
   with_server(() => {
     SpareDay { cup, ann, bob, ed, .. } = spare_day()
-    expect key_in(cup, ann.person, 4, [(ann.person.id, 38), (bob.person.id, 36)]).status() == 200
+    expect key_in(cup, ann, 4, [(ann.id, 38), (bob.id, 36)]).status() == 200
     judged = flights_seen_by(cup, cup.organizer)
     expect is_refused(seat(cup, 2, [ann, ed]), 409, "judged")
     expect is_refused(seat(cup, 2, [bob, ann]), 409, "judged")
@@ -177,7 +178,7 @@ test "a judged flight keeps its panel, in its order, until its scores are erased
     expect flights_seen_by(cup, cup.organizer) == judged
 
     // A new panel doesn't end a dispute either.
-    expect offer(cup, bob, :novice, [], ["Stout"]).status() == 204
+    expect offer(cup, bob, :novice, entered: ["Stout"]).status() == 204
     expect is_refused(seat(cup, 2, [ann, ed]), 409, "judged")
     expect seat(cup, 2, [ann, bob]).status() == 204
     expect flights_seen_by(cup, cup.organizer)[1].is_disputed
@@ -191,9 +192,9 @@ test "a judged flight keeps its panel, in its order, until its scores are erased
 test "nobody is seated at a category that they list, or have an entry in at any flight" {
   with_server(() => {
     (cup, ann) = two_sessions()
-    (bob, flo) = (join(cup, "Bob", :novice), Volunteer { name: "Flo", person: signed_up("flo") })
-    for category in ["Stout", "Stout"] { _ = enter(cup, logged_in("pat"), category) }
-    _ = enter(cup, flo.person, "Stout")
+    (bob, flo) = (new_judge(cup, "Bob", :novice), signed_up("Flo"))
+    for category in ["Stout", "Stout"] { _ = enter(cup, logged_in("Pat"), category) }
+    _ = enter(cup, flo, "Stout")
     expect patch(cup, `{"sessions":[]}`).status() == 204
     expect post_flights(cup).status() == 204
     before = drawn(cup)
@@ -201,14 +202,14 @@ test "nobody is seated at a category that they list, or have an entry in at any 
 
     // Flo's stout is at flight 3, and she doesn't list it.
     expect offer(cup, flo, :novice).status() == 204
-    cy = join(cup, "Cy", :novice, [], ["Stout"])
+    cy = new_judge(cup, "Cy", :novice, entered: ["Stout"])
     for number in [2, 3] {
       for judge in [flo, cy] {
         expect is_refused(seat(cup, number, [ann, judge]), 409, "own_category")
       }
     }
 
-    expect offer(cup, bob, :novice, [], ["Stout"]).status() == 204
+    expect offer(cup, bob, :novice, entered: ["Stout"]).status() == 204
     expect is_refused(seat(cup, 2, [ann, bob]), 409, "own_category")
     expect drawn(cup) == before
     for judge in [flo, cy] { expect seat(cup, 1, [ann, judge]).status() == 204 }
@@ -216,13 +217,16 @@ test "nobody is seated at a category that they list, or have an entry in at any 
 }
 
 // Ann and Bob have the lagers, and Di and Ed the stouts, both in AM. Flo is spare.
-fn side_by_side() -> (Cup, List<Volunteer>) {
+fn side_by_side() -> (Cup, List<Person>) {
   (cup, ann) = two_sessions()
-  (bob, di) = (join(cup, "Bob", :novice, [], ["Stout"]), join(cup, "Di", :certified, [], ["Lager"]))
-  ed = join(cup, "Ed", :novice)
+  (bob, di) = (
+    new_judge(cup, "Bob", :novice, entered: ["Stout"]),
+    new_judge(cup, "Di", :certified, entered: ["Lager"]),
+  )
+  ed = new_judge(cup, "Ed", :novice)
   expect post_flights(cup).status() == 204
   expect drawn(cup) == ["1 AM [1, 2, 3] Ann Bob", "2 AM [4, 5, 6] Di Ed"]
-  (cup, [ann, bob, di, ed, join(cup, "Flo", :novice)])
+  (cup, [ann, bob, di, ed, new_judge(cup, "Flo", :novice)])
 }
 
 test "nobody is seated at two flights in one session" {
@@ -260,7 +264,7 @@ test "scores that race a new panel are kept with the old one, or refused" {
     SpareDay { cup, ann, bob, ed, .. } = spare_day()
     statuses = simulate(only: [], () => tasks.map_index(2, task => {
       if task == 0 { return seat(cup, 2, [ann, ed]).status() }
-      key_in(cup, bob.person, 4, [(ann.person.id, 38), (bob.person.id, 36)]).status()
+      key_in(cup, bob, 4, [(ann.id, 38), (bob.id, 36)]).status()
     }))
 
     row = download(cup, "flights")[4]
@@ -278,7 +282,7 @@ test "a judge who withdraws as they're seated is refused, or holds the flight up
     SpareDay { cup, ann, ed, .. } = spare_day()
     statuses = simulate(only: [], () => tasks.map_index(2, task => {
       if task == 0 { return seat(cup, 2, [ann, ed]).status() }
-      withdraw_judge(cup, ed.person, ed.person).status()
+      withdraw_judge(cup, ed, ed).status()
     }))
 
     if statuses == [204, 204] {

@@ -29,14 +29,21 @@ pub fn is_refused(reply: Reply, status: Int, code: Str) -> Bool {
   reply.status() == status and reply.text_at("code") == code
 }
 
-pub data Person { id: Text, client: TestClient }
+// Ann's address is ann@example.com, and her offers to judge are in the name "Ann".
+pub data Person { id: Text, name: Name, client: TestClient }
 
-pub fn signed_up(name: Str) -> Person { person(name, post_sign_up(name, mailed_code(name))) }
+pub fn signed_up(name: Str) -> Person {
+  user = name.lower_ascii()
+  person(name, post_sign_up(user, mailed_code(user)))
+}
 
-pub fn logged_in(name: Str) -> Person { person(name, post_log_in(name, "a good password")) }
+pub fn logged_in(name: Str) -> Person {
+  person(name, post_log_in(name.lower_ascii(), "a good password"))
+}
 
 fn person(name: Str, reply: Reply) -> Person {
-  Person { id: reply.text_at("id"), client: as_user(name).with_login(reply) }
+  client = as_user(name.lower_ascii()).with_login(reply)
+  Person { id: reply.text_at("id"), name: Name("{name}"), client }
 }
 
 pub fn form_for(name: Str) -> json.Writer { json.object().put("email", "{name}@example.com") }
@@ -87,40 +94,28 @@ pub fn entries_seen_by(cup: Cup, person: Person) -> Reply {
   person.client.get("{cup.path}/entries")
 }
 
-pub fn offer_to_judge(cup: Cup, judge: Person, rank: Rank, take entered: List<Name> = []) -> Reply {
-  form = JudgeForm { name: "A {rank.name} judge", rank, entered }
+pub fn offer(
+  cup: Cup,
+  judge: Person,
+  rank: Rank,
+  entered: [Name] = [],
+  away: [Name] = [],
+) -> Reply {
+  form = JudgeForm { name: judge.name, rank, entered: copy entered, away: copy away }
   judge.client.put("{cup.path}/judges/me", json.encode(form))
 }
 
-pub fn new_judge(cup: Cup, name: Str, rank: Rank, take entered: List<Name> = []) -> Person {
+// Signs someone up, and has them offer to judge.
+pub fn new_judge(
+  cup: Cup,
+  name: Str,
+  rank: Rank,
+  entered: [Name] = [],
+  away: [Name] = [],
+) -> Person {
   judge = signed_up(name)
-  expect offer_to_judge(cup, judge, rank, entered).status() == 204
+  expect offer(cup, judge, rank, entered, away).status() == 204
   judge
-}
-
-pub data Volunteer { name: Name, person: Person }
-
-pub fn join(
-  cup: Cup,
-  name: Name,
-  rank: Rank,
-  away: [Name] = [],
-  entered: [Name] = [],
-) -> Volunteer {
-  judge = Volunteer { name, person: signed_up(name.lower_ascii()) }
-  expect offer(cup, judge, rank, away, entered).status() == 204
-  judge
-}
-
-pub fn offer(
-  cup: Cup,
-  judge: Volunteer,
-  rank: Rank,
-  away: [Name] = [],
-  entered: [Name] = [],
-) -> Reply {
-  form = JudgeForm { name: judge.name, rank, entered: copy entered, away: copy away }
-  judge.person.client.put("{cup.path}/judges/me", json.encode(form))
 }
 
 pub fn judges_seen_by(cup: Cup, person: Person) -> Reply { person.client.get("{cup.path}/judges") }
