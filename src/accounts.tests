@@ -2,8 +2,9 @@ import tasks
 import server/scenarios { anonymous, becomes_true, checkpoint, kill, set_peer, start, wait }
 import ./sessions { StoutTable, stout_table }
 import ./testing/client {
-  appoint, enter, entries_seen_by, form_for, is_refused, judges_seen_by, logged_in, mailed_code,
-  new_cup, new_judge, offer, post_log_in, post_sign_up, signed_up, with_server, withdraw_judge,
+  appoint, enter, entries_seen_by, erase_scores, form_for, is_refused, judges_seen_by, logged_in,
+  mailed_code, new_cup, new_judge, offer, post_log_in, post_sign_up, signed_up, with_server,
+  withdraw_judge,
 }
 
 with scenarios
@@ -77,7 +78,7 @@ test "an organizer who entered a category has another member correct its scores"
     expect day.score(di, 1, 33, 33).int_at("score") == 33
 
     expect appoint(di, "pat@example.com").status() == 204
-    expect is_refused(pat.client.delete("{cup.path}/entries/1/scores"), 403, "own_category")
+    expect is_refused(erase_scores(cup, pat, 1), 403, "own_category")
 
     kill()
     start([])

@@ -3,7 +3,8 @@ import server/scenarios { anonymous }
 import server/two_worlds
 import ./model { Points }
 import ./testing/client {
-  enter, key_in, new_cup, new_judge, post_beer, post_flights, put_panel_as, signed_up, with_server,
+  draw_flights, enter, key_in, new_cup, new_judge, patch, post_beer, seat_panel, signed_up, unbar,
+  with_server, withdraw_entry,
 }
 
 with scenarios
@@ -33,7 +34,7 @@ test "a judge can't tell whether a beer is Ann's or Bo's" {
       _ = enter(cup, entrant, category)
     }
 
-    expect post_flights(cup).status() == 204
+    expect draw_flights(cup).status() == 204
 
     // These need several inputs that agree, so the library wouldn't come on them.
     agreed: List<(Text, Points)> = [(jo.id, 30), (kim.id, 33)]
@@ -42,11 +43,11 @@ test "a judge can't tell whether a beer is Ann's or Bo's" {
     expect key_in(cup, jo, secret, [(jo.id, 30), (kim.id, 40)]).text_at("code") == "spread_too_wide"
     expect key_in(cup, jo, secret, agreed).status() == 200
     expect key_in(cup, jo, secret, [(jo.id, 31), (kim.id, 33)]).text_at("code") == "already_scored"
-    expect jo.client.delete("{cup.path}/entries/{secret}").status() == 404
+    expect withdraw_entry(cup, jo, secret).status() == 404
     for judge in [jo, lee] {
-      expect judge.client.patch(cup.path, `{"max_spread":9}`).status() == 403
-      expect put_panel_as(cup, judge, 1, [jo.id, lee.id]).status() == 403
-      expect judge.client.delete("{cup.path}/bars/{kim.id}").status() == 403
+      expect patch(cup, `{"max_spread":9}`, by: judge).status() == 403
+      expect seat_panel(cup, 1, [jo, lee], by: judge).status() == 403
+      expect unbar(cup, judge, kim).status() == 403
     }
 
     expect anonymous().patch(cup.path, `{"max_spread":9}`).status() == 401

@@ -5,8 +5,8 @@ import ./flights { JudgingDay, judging_day }
 import ./model { Settings }
 import ./sessions { StoutTable, stout_table }
 import ./testing/client {
-  download, drawn, entries_seen_by, flights_seen_by, is_refused, key_in, logged_in, new_cup,
-  new_judge, patch, post_flights, signed_up, with_server,
+  all_flights, download, draw_flights, drawn, entries_seen_by, is_refused, key_in, logged_in,
+  new_cup, new_judge, patch, signed_up, with_server, withdraw_entry,
 }
 
 with scenarios
@@ -61,8 +61,8 @@ test "settings can change as long as what's there still fits them" {
     JudgingDay { cup, jo, kim, .. } = judging_day()
     _ = new_judge(cup, "Max", :novice, entered: ["Sour"])
     expect key_in(cup, jo, 1, [(jo.id, 30), (kim.id, 35)]).status() == 200
-    expect jo.client.patch(cup.path, `{"max_spread":9}`).status() == 403
-    expect cup.organizer.client.patch(cup.path, `{"min_flight":4}`).status() == 400
+    expect patch(cup, `{"max_spread":9}`, by: jo).status() == 403
+    expect patch(cup, `{"min_flight":4}`).status() == 400
     for change in [
       `{"min_flight":3}`,
       `{"max_flight":2}`,
@@ -70,11 +70,11 @@ test "settings can change as long as what's there still fits them" {
       `{"categories":["Lager","IPA","Sour"]}`,
       `{"categories":["Lager","IPA","Stout"]}`,
     ] {
-      expect cup.organizer.client.patch(cup.path, change).text_at("code") == "in_use"
+      expect patch(cup, change).text_at("code") == "in_use"
     }
 
     change = `{"max_spread":5,"categories":["Lager","Stout","Sour","Mead"]}`
-    expect cup.organizer.client.patch(cup.path, change).status() == 204
+    expect patch(cup, change).status() == 204
     expect anonymous().get(cup.path).text_at("categories.3") == "Mead"
   })
 }
@@ -83,10 +83,10 @@ test "a lower minimum lets the last entry be judged after a late withdrawal" {
   with_server(() => {
     JudgingDay { cup, jo, kim, .. } = judging_day()
     expect key_in(cup, jo, 1, [(jo.id, 30), (kim.id, 33)]).status() == 200
-    expect jo.client.delete("{cup.path}/entries/5").status() == 204
-    expect cup.organizer.client.patch(cup.path, `{"min_flight":1}`).status() == 204
-    expect post_flights(cup).status() == 204
-    expect flights_seen_by(cup, cup.organizer).map(flight => flight.entries.size) == [3, 1]
+    expect withdraw_entry(cup, jo, 5).status() == 204
+    expect patch(cup, `{"min_flight":1}`).status() == 204
+    expect draw_flights(cup).status() == 204
+    expect all_flights(cup).map(flight => flight.entries.size) == [3, 1]
   })
 }
 
@@ -95,9 +95,7 @@ test "a lower minimum frees a short flight without a rerun" {
     day = stout_table()
     StoutTable { cup, pat, ann, .. } = day
     expect patch(cup, `{"sessions_begun":2}`).status() == 204
-    for id in [1, 2] {
-      expect pat.client.delete("{cup.path}/entries/{id}").status() == 204
-    }
+    for id in [1, 2] { expect withdraw_entry(cup, pat, id).status() == 204 }
 
     expect drawn(cup) == ["1 AM [2, 3] Ann Bob"] and day.flight().needs_rerun
 
@@ -119,9 +117,7 @@ test "a flight loses only the withdrawn entries that it can spare, once the sett
     day = stout_table()
     StoutTable { cup, pat, .. } = day
     expect patch(cup, `{"min_flight":3}`).status() == 204
-    for id in [3, 1] {
-      expect pat.client.delete("{cup.path}/entries/{id}").status() == 204
-    }
+    for id in [3, 1] { expect withdraw_entry(cup, pat, id).status() == 204 }
 
     expect is_refused(patch(cup, `{"min_flight":1,"max_flight":2}`), 409, "in_use")
     expect day.flight().entries.map(bottle => bottle.is_withdrawn) == [true, false, true]
@@ -141,7 +137,7 @@ test "a withdrawal that races a lower minimum doesn't leave its flight waiting" 
     expect patch(cup, `{"min_flight":3}`).status() == 204
     statuses = simulate(only: [], () => tasks.map_index(2, task => {
       if task == 0 { return patch(cup, `{"min_flight":2}`).status() }
-      pat.client.delete("{cup.path}/entries/1").status()
+      withdraw_entry(cup, pat, 1).status()
     }))
 
     expect statuses == [204, 204]

@@ -7,7 +7,8 @@ import ./judges { StoutDay, stout_day }
 import ./model { Bar, Name, Points }
 import ./sessions { StoutTable, stout_table }
 import ./testing/client {
-  Cup, download, key_in, new_cup, offer, post_beer, rows_of, signed_up, with_server, withdraw_judge,
+  column, download, key_in, new_cup, notes_in, offer, post_beer, rows_of, signed_up, unbar,
+  with_server, withdraw_entry, withdraw_judge,
 }
 
 with scenarios
@@ -16,7 +17,7 @@ test "the flight sheets have each entry's panel, and no brewer" {
   with_server(() => {
     JudgingDay { cup, jo, kim, .. } = judging_day()
     expect key_in(cup, jo, 2, [(jo.id, 30), (kim.id, 33)]).status() == 200
-    expect jo.client.delete("{cup.path}/entries/5").status() == 204
+    expect withdraw_entry(cup, jo, 5).status() == 204
     expect jo.client.get("{cup.path}/flights.csv").status() == 403
 
     reply = cup.organizer.client.get("{cup.path}/flights.csv")
@@ -37,9 +38,9 @@ test "the results rank each category, and leave out what was withdrawn" {
     JudgingDay { cup, jo, kim, .. } = judging_day()
     expect key_in(cup, jo, 2, [(jo.id, 0), (kim.id, 0)]).status() == 200
     expect key_in(cup, jo, 3, [(jo.id, 40), (kim.id, 41)]).status() == 200
-    expect jo.client.delete("{cup.path}/entries/5").status() == 204
+    expect withdraw_entry(cup, jo, 5).status() == 204
     expect jo.client.get("{cup.path}/results.csv").status() == 403
-    expect rows_of(cup.organizer.client.get("{cup.path}/results.csv").body) == [
+    expect download(cup, "results") == [
       "category|place|score|entry|beer|brewer|email|flight|note",
       "Lager|1|41|3|Old Faithful|The Brewer|ann@example.com|1|",
       "Lager|2|0|2|Old Faithful|The Brewer|ann@example.com|1|",
@@ -54,13 +55,13 @@ test "both downloads say that a flight is disputed, and its entries keep their p
     StoutDay { cup, ann, bob } = stout_day()
     expect key_in(cup, ann, 1, [(ann.id, 38), (bob.id, 36)]).status() == 200
     expect offer(cup, bob, :novice, entered: ["Stout"]).status() == 204
-    expect rows_of(cup.organizer.client.get("{cup.path}/flights.csv").body)[1..] == [
+    expect download(cup, "flights")[1..] == [
       "1|1|Stout|disputed|Ann (certified)|38|Bob (novice)|36",
       "1|2|Stout|disputed|Ann (certified)||Bob (novice)|",
       "1|3|Stout|disputed|Ann (certified)||Bob (novice)|",
     ]
 
-    expect rows_of(cup.organizer.client.get("{cup.path}/results.csv").body)[1..] == [
+    expect download(cup, "results")[1..] == [
       "Stout|1|37|1|Old Faithful|The Brewer|pat@example.com|1|disputed",
       "Stout|||2|Old Faithful|The Brewer|pat@example.com|1|disputed",
       "Stout|||3|Old Faithful|The Brewer|pat@example.com|1|disputed",
@@ -81,9 +82,9 @@ test "both downloads mark the scores of a barred judge's panel, until the bar is
       "Stout|||3|Old Faithful|The Brewer|pat@example.com|1|",
     ]
 
-    expect sheet_notes(cup) == ["barred judge", "barred judge", ""]
-    expect cup.organizer.client.delete("{cup.path}/bars/{bob.id}").status() == 204
-    expect result_notes(cup) == ["", "", ""] and sheet_notes(cup) == ["", "", ""]
+    expect notes_in(cup, "flights") == ["barred judge", "barred judge", ""]
+    expect unbar(cup, cup.organizer, bob).status() == 204
+    expect notes_in(cup, "results") == ["", "", ""] and notes_in(cup, "flights") == ["", "", ""]
   })
 }
 
@@ -94,22 +95,9 @@ test "a dispute outranks a barred judge in both downloads" {
     expect day.score(bob, 1, 0, 0).status() == 200
     expect withdraw_judge(cup, cup.organizer, bob).status() == 204
     expect offer(cup, ann, :certified, entered: ["Stout"]).status() == 204
-    expect result_notes(cup) == ["disputed", "disputed", "disputed"]
-    expect sheet_notes(cup) == ["disputed", "disputed", "disputed"]
+    expect notes_in(cup, "results") == ["disputed", "disputed", "disputed"]
+    expect notes_in(cup, "flights") == ["disputed", "disputed", "disputed"]
   })
-}
-
-fn sheet_notes(cup: Cup) -> List<Text> { column(download(cup, "flights"), 3) }
-
-// Leaves out the heading.
-fn column(rows: [Text], at: Int) -> List<Text> {
-  rows[1..].map(row => row.split('|').get(at) else panic("a row is short"))
-}
-
-// Returns the results' last column, without its heading.
-pub fn result_notes(cup: Cup) -> List<Text> {
-  rows = rows_of(cup.organizer.client.get("{cup.path}/results.csv").body)
-  rows[1..].map(row => row.cut_last('|').1 else panic("a row has several cells"))
 }
 
 expect [40, 40, 35].map(score => place(score, [40, 40, 35])) == [1, 1, 3]
@@ -118,9 +106,9 @@ test "a beer's name can't run as a formula, or break its row" {
   with_server(() => {
     cup = new_cup()
     _ = post_beer(cup, signed_up("Ann"), "IPA", "=1+1 \"Hop\",\nSkip")
-    rows = rows_of(cup.organizer.client.get("{cup.path}/results.csv").body)
+    rows = download(cup, "results")
     expect rows[1..] == ["IPA|||1|'=1+1 \"Hop\",\nSkip|The Brewer|ann@example.com||"]
-    expect rows_of(cup.organizer.client.get("{cup.path}/flights.csv").body).size == 1
+    expect download(cup, "flights").size == 1
   })
 }
 
@@ -202,12 +190,12 @@ test "each row of both downloads has the gravest note that's true of it" (
   }
 
   addresses = Map.of(competition.entries.values(), entry => (entry.member_id, entry.member_id))
-  expect notes_by_entry(results(competition, addresses), 3, 8) == in_results
-  expect notes_by_entry(flight_sheets(competition), 1, 3) == in_sheets
+  expect notes_by_entry(results(competition, addresses)) == in_results
+  expect notes_by_entry(flight_sheets(competition)) == in_sheets
 }
 
-fn notes_by_entry(take sheet: csv.Writer, entry_at: Int, note_at: Int) -> Map<Text, Text> {
+fn notes_by_entry(take sheet: csv.Writer) -> Map<Text, Text> {
   rows = rows_of(sheet.take_text())
-  (ids, notes) = (column(rows, entry_at), column(rows, note_at))
+  (ids, notes) = (column(rows, "entry"), column(rows, "note"))
   Map.of_pairs(List.filled_by(ids.size, at => (ids[at], notes[at])))
 }

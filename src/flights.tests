@@ -1,10 +1,10 @@
 import tasks
 import server/scenarios { becomes_true }
-import ./downloads { result_notes }
 import ./judges { StoutDay, stout_day }
 import ./testing/client {
-  Cup, Person, enter, entries_seen_by, flights_seen_by, is_refused, judges_seen_by, key_in, new_cup,
-  new_judge, offer, post_beer, post_flights, signed_up, with_server, withdraw_judge,
+  Cup, Person, all_flights, discard_flights, draw_flights, enter, entries_seen_by, erase_scores,
+  flights_seen_by, is_refused, judges_seen_by, key_in, new_cup, new_judge, notes_in, offer, patch,
+  post_beer, signed_up, with_server, withdraw_entry, withdraw_judge,
 }
 
 with scenarios
@@ -23,14 +23,14 @@ pub fn judging_day() -> JudgingDay {
   lee = new_judge(cup, "Lee", :master, entered: ["Lager"])
   for category in ["Lager", "Lager", "Lager", "Stout"] { _ = enter(cup, ann, category) }
   _ = enter(cup, jo, "Stout")
-  expect post_flights(cup).status() == 204
+  expect draw_flights(cup).status() == 204
   JudgingDay { cup, ann, jo, kim, lee }
 }
 
 test "flights go by style, and keep judges from the categories that they entered" {
   with_server(() => {
     day = judging_day()
-    flights = flights_seen_by(day.cup, day.cup.organizer)
+    flights = all_flights(day.cup)
     expect flights.map(flight => flight.number) == [1, 2]
     expect flights[0].entry_ids() == [1, 2, 3] and flights[1].entry_ids() == [4, 5]
     expect flights[0].judge_ids() == [day.jo.id, day.kim.id]
@@ -52,10 +52,10 @@ test "entries are closed until the organizer discards the flights" {
   with_server(() => {
     JudgingDay { cup, ann, jo, .. } = judging_day()
     expect post_beer(cup, jo, "Lager").text_at("code") == "entries_closed"
-    expect jo.client.post("{cup.path}/flights", "").status() == 403
-    expect jo.client.delete("{cup.path}/flights").status() == 403
-    expect cup.organizer.client.delete("{cup.path}/flights").status() == 204
-    expect flights_seen_by(cup, cup.organizer).is_empty()
+    expect draw_flights(cup, by: jo).status() == 403
+    expect discard_flights(cup, by: jo).status() == 403
+    expect discard_flights(cup).status() == 204
+    expect all_flights(cup).is_empty()
     expect post_beer(cup, ann, "Lager").status() == 201
   })
 }
@@ -64,19 +64,19 @@ test "a draw that can't be made says why" {
   with_server(() => {
     (cup, ann) = (new_cup(), signed_up("Ann"))
     _ = enter(cup, ann, "IPA")
-    expect post_flights(cup).text_at("code") == "sizes_dont_fit"
+    expect draw_flights(cup).text_at("code") == "sizes_dont_fit"
 
     _ = enter(cup, ann, "Sour")
     _ = new_judge(cup, "Kim", :novice)
     _ = new_judge(cup, "Jo", :certified, entered: ["Sour"])
-    refusal = post_flights(cup)
+    refusal = draw_flights(cup)
     expect refusal.text_at("code") == "too_few_judges" and refusal.contains("Sour")
 
     _ = new_judge(cup, "Lee", :master, entered: ["IPA"])
-    expect post_flights(cup).text_at("code") == "no_grouping"
+    expect draw_flights(cup).text_at("code") == "no_grouping"
 
     _ = new_judge(cup, "Max", :recognized)
-    expect post_flights(cup).status() == 204
+    expect draw_flights(cup).status() == 204
   })
 }
 
@@ -84,12 +84,12 @@ test "a rerun leaves a judged flight as it is" {
   with_server(() => {
     JudgingDay { cup, kim, lee, .. } = judging_day()
     expect key_in(cup, lee, 4, [(lee.id, 30), (kim.id, 33)]).status() == 200
-    judged = flights_seen_by(cup, cup.organizer)[1]
+    judged = all_flights(cup)[1]
     max = new_judge(cup, "Max", :novice)
 
-    expect cup.organizer.client.delete("{cup.path}/flights").text_at("code") == "judged"
-    expect post_flights(cup).status() == 204
-    flights = flights_seen_by(cup, cup.organizer)
+    expect discard_flights(cup).text_at("code") == "judged"
+    expect draw_flights(cup).status() == 204
+    flights = all_flights(cup)
     expect flights[1] == judged and judged.is_judged
     expect flights[0].judge_ids().has(max.id) and not flights[0].is_judged
   })
@@ -98,24 +98,24 @@ test "a rerun leaves a judged flight as it is" {
 test "an entry that its flight can spare leaves at once, unless judging has begun" {
   with_server(() => {
     JudgingDay { cup, ann, jo, kim, .. } = judging_day()
-    expect jo.client.delete("{cup.path}/entries/2").status() == 404
-    expect ann.client.delete("{cup.path}/entries/2").status() == 204
+    expect withdraw_entry(cup, jo, 2).status() == 404
+    expect withdraw_entry(cup, ann, 2).status() == 204
     expect flights_seen_by(cup, jo)[0].entry_ids() == [1, 3]
     expect key_in(cup, jo, 1, [(jo.id, 30), (kim.id, 33)]).status() == 200
-    expect ann.client.delete("{cup.path}/entries/3").text_at("code") == "judged"
+    expect withdraw_entry(cup, ann, 3).text_at("code") == "judged"
   })
 }
 
 test "a flight that a withdrawal leaves short waits for a rerun" {
   with_server(() => {
     JudgingDay { cup, ann, jo, kim, lee } = judging_day()
-    expect cup.organizer.client.delete("{cup.path}/entries/5").status() == 204
+    expect withdraw_entry(cup, cup.organizer, 5).status() == 204
     expect entries_seen_by(cup, jo).json_at("items.0.is_withdrawn") == "true"
     expect flights_seen_by(cup, kim).map(flight => flight.needs_rerun) == [false, true]
     expect key_in(cup, lee, 4, [(lee.id, 30), (kim.id, 33)]).text_at("code") == "needs_rerun"
 
     // Jo has no stout now, so is free to judge the one that's left.
-    expect post_flights(cup).status() == 204
+    expect draw_flights(cup).status() == 204
     expect flights_seen_by(cup, jo).map(flight => flight.entry_ids()) == [[1, 2], [3, 4]]
     expect entries_seen_by(cup, jo).int_at("items.size") == 0
     expect entries_seen_by(cup, ann).int_at("items.size") == 4
@@ -126,10 +126,10 @@ test "a rerun that fails changes nothing" {
   with_server(() => {
     JudgingDay { cup, jo, kim, .. } = judging_day()
     expect key_in(cup, jo, 1, [(jo.id, 30), (kim.id, 33)]).status() == 200
-    expect jo.client.delete("{cup.path}/entries/5").status() == 204
-    before = flights_seen_by(cup, cup.organizer)
-    expect post_flights(cup).text_at("code") == "sizes_dont_fit"
-    expect flights_seen_by(cup, cup.organizer) == before
+    expect withdraw_entry(cup, jo, 5).status() == 204
+    before = all_flights(cup)
+    expect draw_flights(cup).text_at("code") == "sizes_dont_fit"
+    expect all_flights(cup) == before
   })
 }
 
@@ -137,21 +137,21 @@ test "a judge who withdraws is replaced, except at a flight that has been judged
   with_server(() => {
     JudgingDay { cup, jo, kim, lee, .. } = judging_day()
     expect key_in(cup, jo, 1, [(jo.id, 30), (kim.id, 33)]).status() == 200
-    expect jo.client.delete("{cup.path}/judges/{kim.id}").status() == 404
+    expect withdraw_judge(cup, jo, kim).status() == 404
     expect kim.client.delete("{cup.path}/judges/me").status() == 204
     expect key_in(cup, lee, 4, [(lee.id, 30), (kim.id, 33)]).text_at("code") == "needs_rerun"
     expect key_in(cup, kim, 2, [(jo.id, 30), (kim.id, 33)]).text_at("code") == "not_on_panel"
     expect key_in(cup, jo, 2, [(jo.id, 30), (kim.id, 33)]).status() == 200
-    expect post_flights(cup).text_at("code") == "too_few_judges"
+    expect draw_flights(cup).text_at("code") == "too_few_judges"
 
     max = new_judge(cup, "Max", :novice)
-    expect post_flights(cup).status() == 204
-    panels = flights_seen_by(cup, cup.organizer).map(flight => flight.judge_ids())
+    expect draw_flights(cup).status() == 204
+    panels = all_flights(cup).map(flight => flight.judge_ids())
     expect panels == [[jo.id, kim.id], [lee.id, max.id]]
 
-    expect cup.organizer.client.delete("{cup.path}/judges/{max.id}").status() == 204
+    expect withdraw_judge(cup, cup.organizer, max).status() == 204
     _ = new_judge(cup, "Nat", :novice)
-    expect post_flights(cup).status() == 204
+    expect draw_flights(cup).status() == 204
     expect judges_seen_by(cup, max).int_at("items.size") == 0
   })
 }
@@ -163,17 +163,17 @@ test "a dispute outlasts a withdrawal and a rerun, and ends when the last scores
     expect offer(cup, bob, :novice, entered: ["Stout"]).status() == 204
     expect withdraw_judge(cup, bob, bob).status() == 204
     cy = new_judge(cup, "Cy", :novice)
-    expect post_flights(cup).status() == 204
-    kept = flights_seen_by(cup, cup.organizer)[0]
+    expect draw_flights(cup).status() == 204
+    kept = all_flights(cup)[0]
     expect kept.judge_ids() == [ann.id, bob.id] and kept.entries[0].score == 37 and kept.is_disputed
 
-    expect cup.organizer.client.delete("{cup.path}/entries/1/scores").status() == 204
-    erased = flights_seen_by(cup, cup.organizer)[0]
+    expect erase_scores(cup, cup.organizer, 1).status() == 204
+    erased = all_flights(cup)[0]
     expect not erased.is_disputed and erased.needs_rerun
-    expect result_notes(cup) == ["", "", ""]
+    expect notes_in(cup, "results") == ["", "", ""]
 
-    expect post_flights(cup).status() == 204
-    expect flights_seen_by(cup, cup.organizer)[0].judge_ids() == [ann.id, cy.id]
+    expect draw_flights(cup).status() == 204
+    expect all_flights(cup)[0].judge_ids() == [ann.id, cy.id]
     expect key_in(cup, ann, 1, [(ann.id, 38), (cy.id, 36)]).status() == 200
   })
 }
@@ -198,15 +198,15 @@ test "a late conflict also counts at the judge's other flights, and in the rerun
     StoutDay { cup, ann, bob } = stout_day(6)
     expect key_in(cup, ann, 1, [(ann.id, 38), (bob.id, 36)]).status() == 200
     expect offer(cup, bob, :novice, entered: ["Stout"]).status() == 204
-    before = flights_seen_by(cup, cup.organizer)
+    before = all_flights(cup)
     expect before.map(flight => flight.is_disputed) == [true, false]
     expect before.map(flight => flight.needs_rerun) == [false, true]
-    expect result_notes(cup) == ["disputed", "disputed", "disputed", "", "", ""]
-    expect is_refused(post_flights(cup), 409, "too_few_judges")
+    expect notes_in(cup, "results") == ["disputed", "disputed", "disputed", "", "", ""]
+    expect is_refused(draw_flights(cup), 409, "too_few_judges")
 
     cy = new_judge(cup, "Cy", :novice)
-    expect post_flights(cup).status() == 204
-    after = flights_seen_by(cup, cup.organizer)
+    expect draw_flights(cup).status() == 204
+    after = all_flights(cup)
     expect after[0] == before[0] and after[1].judge_ids() == [ann.id, cy.id]
   })
 }
@@ -215,13 +215,13 @@ test "a beer that's entered during the draw is either in a flight or refused" {
   set_time_limit(120s)
   with_server(() => {
     JudgingDay { cup, ann, .. } = judging_day()
-    expect cup.organizer.client.delete("{cup.path}/flights").status() == 204
+    expect discard_flights(cup).status() == 204
     statuses = simulate(only: [], () => tasks.map_index(3, task => {
-      if task == 0 { post_flights(cup).status() } else { post_beer(cup, ann, "Stout").status() }
+      if task == 0 { draw_flights(cup).status() } else { post_beer(cup, ann, "Stout").status() }
     }))
 
     expect statuses[0] == 204 and statuses[1..].all(status => status is 201 | 409)
-    placed = flights_seen_by(cup, cup.organizer).sum(flight => flight.entries.size)
+    placed = all_flights(cup).sum(flight => flight.entries.size)
     expect placed == 5 + statuses.count(status => status == 201)
     expect placed == entries_seen_by(cup, cup.organizer).int_at("items.size")
   })
@@ -232,7 +232,7 @@ test "withdrawals at the same moment can't take a flight below the minimum" {
   with_server(() => {
     JudgingDay { cup, ann, jo, .. } = judging_day()
     statuses = simulate(only: [], () => {
-      tasks.map_index(3, task => ann.client.delete("{cup.path}/entries/{task + 1}").status())
+      tasks.map_index(3, task => withdraw_entry(cup, ann, task + 1).status())
     })
 
     expect statuses == [204, 204, 204]
@@ -245,9 +245,9 @@ test "scores that race a rerun are kept with their panel, or refused" {
   with_server(() => {
     JudgingDay { cup, jo, kim, .. } = judging_day()
     max = new_judge(cup, "Max", :novice)
-    expect cup.organizer.client.patch(cup.path, `{"panel_size":3}`).status() == 204
+    expect patch(cup, `{"panel_size":3}`).status() == 204
     statuses = simulate(only: [], () => tasks.map_index(2, task => {
-      if task == 0 { return post_flights(cup).status() }
+      if task == 0 { return draw_flights(cup).status() }
       key_in(cup, jo, 1, [(jo.id, 30), (kim.id, 33)]).status()
     }))
 
@@ -264,10 +264,10 @@ test "a crash during a rerun leaves the old flights or the new ones" {
   set_time_limit(5m)
   with_server(() => {
     JudgingDay { cup, jo, .. } = judging_day()
-    expect jo.client.delete("{cup.path}/entries/5").status() == 204
-    reply = simulate(() => post_flights(cup))
+    expect withdraw_entry(cup, jo, 5).status() == 204
+    reply = simulate(() => draw_flights(cup))
     expect becomes_true(1m, () => jo.client.get("{cup.path}/flights").end is :status(200))
-    ids = flights_seen_by(cup, cup.organizer).map(flight => flight.entry_ids())
+    ids = all_flights(cup).map(flight => flight.entry_ids())
     expect ids == [[1, 2], [3, 4]] or (ids == [[1, 2, 3], [4, 5]] and reply.end is not :status(204))
   })
 }

@@ -1,23 +1,20 @@
 import json
 import tasks
-import server/scenarios { Reply, kill, start }
+import server/scenarios { kill, start }
 import ./checks { two_flights }
 import ./competitions { small_settings }
 import ./flights { JudgingDay, judging_day }
 import ./model { Settings }
 import ./testing/client {
-  Cup, Person, appoint, enter, flights_seen_by, is_refused, judges_seen_by, key_in, new_cup,
-  new_judge, offer, post_beer, post_flights, signed_up, with_server, withdraw_judge,
+  Cup, Person, all_flights, appoint, discard_flights, draw_flights, enter, flights_seen_by,
+  is_refused, judges_seen_by, key_in, new_cup, new_judge, offer, post_beer, signed_up, unbar,
+  with_server, withdraw_judge,
 }
 
 with scenarios
 
 fn barred_seen_by(cup: Cup, person: Person) -> List<(Text, Text)> {
   json.decode<JudgeList>(judges_seen_by(cup, person).body).barred.map(bar => (bar.id, bar.email))
-}
-
-fn delete_bar_as(cup: Cup, by: Person, judge: Person) -> Reply {
-  by.client.delete("{cup.path}/bars/{judge.id}")
 }
 
 pub data StoutDay { cup: Cup, ann: Person, bob: Person }
@@ -28,7 +25,7 @@ pub fn stout_day(stouts: Int = 3) -> StoutDay {
   pat = signed_up("Pat")
   for _ in 0..stouts { _ = enter(cup, pat, "Stout") }
   (ann, bob) = (new_judge(cup, "Ann", :certified), new_judge(cup, "Bob", :novice))
-  expect post_flights(cup).status() == 204
+  expect draw_flights(cup).status() == 204
   StoutDay { cup, ann, bob }
 }
 
@@ -104,16 +101,15 @@ test "a judge who lists a category after the draw doesn't score it, and the reru
     }
 
     // The IPAs can't be discarded now, and no rerun can do without Jo, who has to lead the lagers.
-    expect post_flights(cup).status() == 204
+    expect draw_flights(cup).status() == 204
     expect key_in(cup, lee, 3, [(lee.id, 30), (kim.id, 33)]).status() == 200
 
     expect offer(cup, jo, :certified, entered: ["IPA", "Stout"]).status() == 204
-    expect flights_seen_by(cup, cup.organizer).map(flight => flight.needs_rerun)
-      == [false, false, true]
+    expect all_flights(cup).map(flight => flight.needs_rerun) == [false, false, true]
     expect key_in(cup, lee, 5, [(lee.id, 30), (jo.id, 33)]).text_at("code") == "needs_rerun"
 
     max = new_judge(cup, "Max", :novice)
-    expect post_flights(cup).status() == 204
+    expect draw_flights(cup).status() == 204
     expect flights_seen_by(cup, jo).map(flight => flight.number) == [1]
     expect key_in(cup, lee, 5, [(lee.id, 30), (max.id, 33)]).status() == 200
   })
@@ -126,8 +122,8 @@ test "a flight whose only ranked judge lowers their rank waits for a rerun" {
     expect key_in(cup, jo, 1, [(jo.id, 30), (kim.id, 33)]).text_at("code") == "needs_rerun"
 
     max = new_judge(cup, "Max", :recognized)
-    expect post_flights(cup).status() == 204
-    lagers = flights_seen_by(cup, cup.organizer)[0]
+    expect draw_flights(cup).status() == 204
+    lagers = all_flights(cup)[0]
     expect lagers.panel[0].id == max.id and not lagers.needs_rerun
   })
 }
@@ -138,7 +134,7 @@ test "a judge whom the organizer withdrew can't come back" {
     expect withdraw_judge(cup, cup.organizer, bob).status() == 204
     expect is_refused(offer(cup, bob, :novice), 403, "barred")
     expect is_refused(key_in(cup, bob, 1, [(ann.id, 0), (bob.id, 0)]), 403, "not_on_panel")
-    expect flights_seen_by(cup, cup.organizer)[0].needs_rerun
+    expect all_flights(cup)[0].needs_rerun
 
     expect barred_seen_by(cup, cup.organizer) == [(bob.id, "bob@example.com")]
     expect barred_seen_by(cup, bob) == [(bob.id, "bob@example.com")]
@@ -151,12 +147,12 @@ test "a bar outlasts a rerun, a discard and a restart, and is on judging one com
     StoutDay { cup, ann, bob } = stout_day()
     expect withdraw_judge(cup, cup.organizer, bob).status() == 204
     cy = new_judge(cup, "Cy", :novice)
-    expect post_flights(cup).status() == 204
-    expect flights_seen_by(cup, cup.organizer)[0].panel.map(seat => seat.id) == [ann.id, cy.id]
+    expect draw_flights(cup).status() == 204
+    expect all_flights(cup)[0].panel.map(seat => seat.id) == [ann.id, cy.id]
     expect not judges_seen_by(cup, cup.organizer).json_at("items").contains(bob.id)
     expect barred_seen_by(cup, cup.organizer) == [(bob.id, "bob@example.com")]
 
-    expect cup.organizer.client.delete("{cup.path}/flights").status() == 204
+    expect discard_flights(cup).status() == 204
     kill()
     start([])
     expect is_refused(offer(cup, bob, :novice), 403, "barred")
@@ -184,16 +180,16 @@ test "only an organizer lifts a bar, and the judge then has to offer again" {
   with_server(() => {
     StoutDay { cup, ann, bob } = stout_day()
     expect withdraw_judge(cup, cup.organizer, bob).status() == 204
-    for member in [bob, ann] { expect delete_bar_as(cup, member, bob).status() == 403 }
-    expect delete_bar_as(new_cup(), cup.organizer, bob).status() == 404
-    expect delete_bar_as(cup, cup.organizer, bob).status() == 204
-    expect delete_bar_as(cup, cup.organizer, bob).status() == 404
+    for member in [bob, ann] { expect unbar(cup, member, bob).status() == 403 }
+    expect unbar(new_cup(), cup.organizer, bob).status() == 404
+    expect unbar(cup, cup.organizer, bob).status() == 204
+    expect unbar(cup, cup.organizer, bob).status() == 404
     expect barred_seen_by(cup, cup.organizer).is_empty()
     expect judges_seen_by(cup, bob).json_at("items.0.is_withdrawn") == "true"
-    expect flights_seen_by(cup, cup.organizer)[0].needs_rerun
+    expect all_flights(cup)[0].needs_rerun
 
     expect offer(cup, bob, :novice).status() == 204
-    expect not flights_seen_by(cup, cup.organizer)[0].needs_rerun
+    expect not all_flights(cup)[0].needs_rerun
     expect key_in(cup, bob, 1, [(ann.id, 38), (bob.id, 35)]).int_at("score") == 37
   })
 }
@@ -207,7 +203,7 @@ test "a barred judge is shown no flights, until the bar is lifted or they're an 
     expect flights_seen_by(cup, ann).map(flight => flight.number) == [1]
 
     restored = match each(0..2) {
-      0 => delete_bar_as(cup, cup.organizer, bob)
+      0 => unbar(cup, cup.organizer, bob)
       else => appoint(cup.organizer, "bob@example.com")
     }
 

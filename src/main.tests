@@ -5,8 +5,8 @@ import server/scenarios
 import ./competitions { small_settings }
 import ./model { PanelSize, Rank, Settings }
 import ./testing/client {
-  appoint, key_in, new_cup, new_judge, offer, post_beer, post_flights, put_panel_as, signed_up,
-  with_server, withdraw_judge,
+  appoint, draw_flights, key_in, new_cup, new_judge, offer, patch, post_beer, seat_panel, signed_up,
+  with_server, withdraw_entry, withdraw_judge,
 }
 
 // Each customer is a brewer and a judge, in a competition whose judging has begun.
@@ -35,16 +35,16 @@ fn set_up_customer(name: Str) -> Customer {
     post_beer(cup, brewer, category, "{name}'s ale").int_at("id")
   })
 
-  expect post_flights(cup).status() == 204
+  expect draw_flights(cup).status() == 204
   expect key_in(cup, judge, ids[0], [(judge.id, 30)]).status() == 200
-  expect brewer.client.delete("{cup.path}/entries/{ids[4]}").status() == 204
+  expect withdraw_entry(cup, brewer, ids[4]).status() == 204
 
   // The last judge sits at the lagers for a while, and then is barred.
   barred = new_judge(cup, "{name}-barred", :novice)
-  for panel in [[brewer.id, barred.id][..], [brewer.id]] {
+  for panel in [[brewer, barred][..], [brewer]] {
     resized = json.encode(Settings { ..cup_settings, panel_size: PanelSize(panel.size) })
-    expect cup.organizer.client.patch(cup.path, resized).status() == 204
-    expect put_panel_as(cup, cup.organizer, 1, copy panel).status() == 204
+    expect patch(cup, resized).status() == 204
+    expect seat_panel(cup, 1, panel).status() == 204
   }
 
   expect withdraw_judge(cup, cup.organizer, barred).status() == 204

@@ -7,8 +7,9 @@ import ./judges { StoutDay, stout_day }
 import ./model { Entry, Settings }
 import ./sessions { StoutTable, stout_table }
 import ./testing/client {
-  Cup, Person, enter, entries_seen_by, flights_seen_by, is_refused, judges_seen_by, key_in, new_cup,
-  new_judge, offer, patch, post_flights, signed_up, with_server, withdraw_judge,
+  Cup, Person, all_flights, draw_flights, enter, entries_seen_by, erase_scores, flights_seen_by,
+  is_refused, judges_seen_by, key_in, new_cup, new_judge, offer, patch, signed_up, with_server,
+  withdraw_entry, withdraw_judge,
 }
 
 with scenarios
@@ -52,8 +53,8 @@ test "the panel or the organizer keys scores in, and only the organizer changes 
     expect key_in(cup, kim, 1, corrected).text_at("code") == "already_scored"
     expect key_in(cup, cup.organizer, 1, corrected).int_at("score") == 41
 
-    expect jo.client.delete("{cup.path}/entries/1/scores").status() == 403
-    expect cup.organizer.client.delete("{cup.path}/entries/1/scores").status() == 204
+    expect erase_scores(cup, jo, 1).status() == 403
+    expect erase_scores(cup, cup.organizer, 1).status() == 204
     expect not flights_seen_by(cup, jo)[0].is_judged
   })
 }
@@ -109,7 +110,7 @@ test "a judge who lists a category once its flight has scores stops that flight"
     expect is_refused(key_in(cup, ann, 1, [(ann.id, 38), (bob.id, 36)]), 409, "disputed")
     expect is_refused(key_in(cup, ann, 2, []), 409, "disputed")
     expect is_refused(key_in(cup, signed_up("Cy"), 2, high), 403, "not_on_panel")
-    stouts = flights_seen_by(cup, cup.organizer)[0]
+    stouts = all_flights(cup)[0]
     expect stouts.is_judged and stouts.is_disputed and not stouts.needs_rerun
     expect stouts.entries.map(bottle => bottle.score) == [some(37), none, none]
   })
@@ -138,8 +139,8 @@ test "the organizer keys in what a judge left on paper, once the session has beg
     judged = day.flight()
     expect judged.panel.map(seat => seat.name) == ["Ann", "Bob"]
     expect judged.entries.map(bottle => bottle.scores) == [[30, 33], [40, 41], []]
-    expect post_flights(cup).status() == 204
-    expect flights_seen_by(cup, cup.organizer) == [judged]
+    expect draw_flights(cup).status() == 204
+    expect all_flights(cup) == [judged]
   })
 }
 
@@ -160,9 +161,7 @@ test "a flight that's also short, or whose panel doesn't qualify, takes no score
     expect patch(cup, `{"sessions_begun":1}`).status() == 204
     expect withdraw_judge(cup, bob, bob).status() == 204
     match each(0..3) {
-      0 => for id in [1, 2] {
-        expect pat.client.delete("{cup.path}/entries/{id}").status() == 204
-      }
+      0 => for id in [1, 2] { expect withdraw_entry(cup, pat, id).status() == 204 }
       1 => expect offer(cup, ann, :certified, entered: ["Stout"]).status() == 204
       else => expect offer(cup, ann, :apprentice).status() == 204
     }
@@ -188,7 +187,7 @@ fn one_table() -> Table {
   cup = new_cup(Settings { ..small_settings(), min_flight: 1, panel_size: 1 })
   jo = new_judge(cup, "Jo", :certified)
   for _ in 0..2 { _ = enter(cup, cup.organizer, "Lager") }
-  expect post_flights(cup).status() == 204
+  expect draw_flights(cup).status() == 204
   Table { cup, jo }
 }
 
@@ -197,8 +196,7 @@ test "the routes know when an organizer is an entrant" {
     Table { cup, jo } = one_table()
     expect key_in(cup, cup.organizer, 1, [(jo.id, 50)]).text_at("code") == "own_category"
     expect key_in(cup, jo, 1, [(jo.id, 20)]).status() == 200
-    expect cup.organizer.client.delete("{cup.path}/entries/1/scores").text_at("code")
-      == "own_category"
+    expect erase_scores(cup, cup.organizer, 1).text_at("code") == "own_category"
   })
 }
 
@@ -239,9 +237,7 @@ test "a withdrawal that races the first scores comes before them, or is refused"
   with_server(() => {
     Table { cup, jo } = one_table()
     statuses = simulate(only: [], () => tasks.map_index(2, task => {
-      if task == 0 {
-        return cup.organizer.client.delete("{cup.path}/entries/1").status()
-      }
+      if task == 0 { return withdraw_entry(cup, cup.organizer, 1).status() }
 
       key_in(cup, jo, 1, [(jo.id, 30)]).status()
     }))

@@ -6,8 +6,9 @@ import ./competitions { small_settings }
 import ./flights { FlightView, judging_day }
 import ./model { Points, Sessions, Settings }
 import ./testing/client {
-  Cup, Person, download, drawn, enter, flights_seen_by, is_refused, judges_seen_by, key_in, new_cup,
-  new_judge, offer, patch, post_flights, signed_up, with_server, withdraw_judge,
+  Cup, Person, all_flights, discard_flights, download, draw_flights, drawn, enter, flights_seen_by,
+  is_refused, judges_seen_by, key_in, new_cup, new_judge, offer, patch, signed_up, with_server,
+  withdraw_entry, withdraw_judge,
 }
 
 with scenarios
@@ -38,7 +39,7 @@ pub fn drawn_day() -> DrawnDay {
   (cup, ann) = two_sessions()
   bob = new_judge(cup, "Bob", :novice, away: ["PM"])
   cy = new_judge(cup, "Cy", :novice, entered: ["Stout"], away: ["AM"])
-  expect post_flights(cup).status() == 204
+  expect draw_flights(cup).status() == 204
   DrawnDay { cup, ann, bob, cy }
 }
 
@@ -65,7 +66,7 @@ pub fn stout_table(
   for _ in 0..3 { _ = enter(cup, pat, "Stout") }
   if organizer_enters { _ = enter(cup, cup.organizer, "Stout") }
   (ann, bob) = (new_judge(cup, "Ann", :certified), new_judge(cup, "Bob", :novice))
-  expect post_flights(cup).status() == 204
+  expect draw_flights(cup).status() == 204
   di = new_judge(cup, "Di", :certified)
   _ = new_judge(cup, "Ed", :novice)
   StoutTable { cup, pat, ann, bob, di }
@@ -140,7 +141,7 @@ test "a missing count is the last reason to refuse a list, and a refusal removes
   with_server(() => {
     StoutTable { cup, pat, .. } = stout_table()
     expect patch(cup, `{"sessions_begun":1,"min_flight":3}`).status() == 204
-    expect pat.client.delete("{cup.path}/entries/1").status() == 204
+    expect withdraw_entry(cup, pat, 1).status() == 204
     expect is_refused(patch(cup, `{"sessions":["PM"]}`), 409, "in_use")
     expect is_refused(
       patch(cup, `{"sessions":["PM","AM"],"max_flight":2,"min_flight":1}`),
@@ -199,16 +200,16 @@ test "a draw fills the earliest session first, and then spreads the work" {
     _ = new_judge(cup, "Bob", :novice)
     _ = new_judge(cup, "Cy", :novice)
     di = new_judge(cup, "Di", :novice)
-    expect post_flights(cup).status() == 204
-    apart = flights_seen_by(cup, cup.organizer)
+    expect draw_flights(cup).status() == 204
+    apart = all_flights(cup)
     expect apart.map(flight => flight.session) == [some("AM"), some("PM")]
     expect apart.all(flight => flight.panel[0].name == "Ann")
     expect apart[0].panel[1] != apart[1].panel[1]
     expect download(cup, "schedule").count(row => row.ends_with("@example.com||")) == 1
 
     expect offer(cup, di, :certified).status() == 204
-    expect post_flights(cup).status() == 204
-    together = flights_seen_by(cup, cup.organizer)
+    expect draw_flights(cup).status() == 204
+    together = all_flights(cup)
     expect together.map(flight => flight.session) == [some("AM"), some("AM")]
     expect together.all(flight => flight.panel.map(seat => seat.rank) == [:certified, :novice])
   })
@@ -219,18 +220,18 @@ test "flights are fuller only if the sessions couldn't hold them otherwise" {
     (cup, ann) = two_sessions()
     _ = new_judge(cup, "Bob", :novice)
     expect patch(cup, `{"sessions":["AM"]}`).status() == 204
-    expect is_refused(post_flights(cup), 409, "too_few_sessions") and drawn(cup).is_empty()
+    expect is_refused(draw_flights(cup), 409, "too_few_sessions") and drawn(cup).is_empty()
 
     expect patch(cup, `{"max_flight":6}`).status() == 204
-    expect post_flights(cup).status() == 204
+    expect draw_flights(cup).status() == 204
     expect drawn(cup) == ["1 AM [1, 2, 3, 4, 5, 6] Ann Bob"]
 
     expect patch(cup, `{"sessions":["AM","PM"]}`).status() == 204
-    expect post_flights(cup).status() == 204
+    expect draw_flights(cup).status() == 204
     expect drawn(cup) == ["1 AM [1, 2, 3] Ann Bob", "2 PM [4, 5, 6] Ann Bob"]
 
     expect offer(cup, ann, :apprentice).status() == 204
-    expect is_refused(post_flights(cup), 409, "too_few_judges")
+    expect is_refused(draw_flights(cup), 409, "too_few_judges")
   })
 }
 
@@ -241,14 +242,14 @@ test "a judged flight keeps its session, and its panel are busy then" {
     expect score_stout(day, 4).status() == 200
     expect withdraw_judge(cup, cy, cy).status() == 204
     expect download(cup, "schedule")[3] == "Cy|cy@example.com|away|1"
-    expect is_refused(post_flights(cup), 409, "too_few_sessions")
+    expect is_refused(draw_flights(cup), 409, "too_few_sessions")
 
-    judged = flights_seen_by(cup, cup.organizer)[1]
+    judged = all_flights(cup)[1]
     _ = new_judge(cup, "Di", :certified, away: ["PM"])
     _ = new_judge(cup, "Ed", :novice, away: ["PM"])
-    expect post_flights(cup).status() == 204
+    expect draw_flights(cup).status() == 204
     expect drawn(cup) == ["1 AM [1, 2, 3] Di Ed", "2 AM [4, 5, 6] Ann Bob"]
-    expect flights_seen_by(cup, cup.organizer)[1] == judged
+    expect all_flights(cup)[1] == judged
   })
 }
 
@@ -278,7 +279,7 @@ test "flights that were drawn without sessions show none, and have to be discard
     expect download(day.cup, "schedule")[..2] == ["judge|email", "Jo|jo@example.com"]
 
     expect is_refused(patch(day.cup, `{"sessions":["AM"]}`), 409, "in_use")
-    expect day.cup.organizer.client.delete("{day.cup.path}/flights").status() == 204
+    expect discard_flights(day.cup).status() == 204
     expect patch(day.cup, `{"sessions":["AM"]}`).status() == 204
   })
 }
@@ -288,16 +289,16 @@ test "a judge who's away holds up an unjudged flight, and changes nothing at a j
     day = drawn_day()
     DrawnDay { cup, bob, .. } = day
     expect offer(cup, bob, :novice, away: ["AM"]).status() == 204
-    held_up = flights_seen_by(cup, cup.organizer)
+    held_up = all_flights(cup)
     expect held_up.map(flight => flight.needs_rerun) == [false, true]
     expect is_refused(score_stout(day, 4), 409, "needs_rerun")
-    expect is_refused(post_flights(cup), 409, "too_few_sessions")
-    expect flights_seen_by(cup, cup.organizer) == held_up
+    expect is_refused(draw_flights(cup), 409, "too_few_sessions")
+    expect all_flights(cup) == held_up
 
     expect offer(cup, bob, :novice, away: ["PM"]).status() == 204
     expect score_stout(day, 4).int_at("score") == 37
     expect offer(cup, bob, :novice, away: ["AM"]).status() == 204
-    stouts = flights_seen_by(cup, cup.organizer)[1]
+    stouts = all_flights(cup)[1]
     expect not stouts.needs_rerun and not stouts.is_disputed
     expect score_stout(day, 5).status() == 200
     expect download(cup, "schedule")[2] == "Bob|bob@example.com|2|"
@@ -312,13 +313,13 @@ test "an absence that races a draw is heeded by it, or holds the new flight up" 
     _ = new_judge(cup, "Cy", :novice, away: ["AM"])
     _ = new_judge(cup, "Di", :novice, away: ["PM"])
     statuses = simulate(only: [], () => tasks.map_index(2, task => {
-      if task == 0 { return post_flights(cup).status() }
+      if task == 0 { return draw_flights(cup).status() }
       offer(cup, bob, :novice, away: ["AM", "PM"]).status()
     }))
 
     expect statuses == [204, 204]
     expect judges_seen_by(cup, bob).json_at("items.0.away") == `["AM","PM"]`
-    for flight in flights_seen_by(cup, cup.organizer) {
+    for flight in all_flights(cup) {
       expect flight.needs_rerun == flight.panel.any(seat => seat.name == "Bob")
     }
   })
@@ -332,14 +333,14 @@ test "a rerun keeps the flights of a session that has begun, and draws nothing i
     expect withdraw_judge(cup, cy, cy).status() == 204
     _ = new_judge(cup, "Di", :certified)
     _ = new_judge(cup, "Ed", :novice)
-    expect post_flights(cup).status() == 204
+    expect draw_flights(cup).status() == 204
     expected: List<Text> = ["1 PM [1, 2, 3] Di Ed", "2 AM [4, 5, 6] Ann Bob"]
     expect drawn(cup) == expected
 
     kill()
     start([])
     expect drawn(cup) == expected and anonymous().get(cup.path).int_at("sessions_begun") == 1
-    expect post_flights(cup).status() == 204 and drawn(cup) == expected
+    expect draw_flights(cup).status() == 204 and drawn(cup) == expected
   })
 }
 
@@ -350,10 +351,10 @@ test "a flight that needs a rerun leaves a session that has begun" {
     expect withdraw_judge(cup, bob, bob).status() == 204
     _ = new_judge(cup, "Di", :certified)
     _ = new_judge(cup, "Ed", :novice)
-    expect is_refused(post_flights(cup), 409, "too_few_sessions")
+    expect is_refused(draw_flights(cup), 409, "too_few_sessions")
 
     expect patch(cup, `{"sessions_begun":1}`).status() == 204
-    expect post_flights(cup).status() == 204
+    expect draw_flights(cup).status() == 204
     expect drawn(cup) == ["1 PM [1, 2, 3] Ann Cy", "2 PM [4, 5, 6] Di Ed"]
       or drawn(cup) == ["1 PM [1, 2, 3] Di Cy", "2 PM [4, 5, 6] Ann Ed"]
   })
@@ -363,13 +364,13 @@ test "flights under way outlast a new panel size, but not a withdrawal or a disc
   with_server(() => {
     cup = drawn_day().cup
     expect patch(cup, `{"sessions_begun":2,"panel_size":3}`).status() == 204
-    expect post_flights(cup).status() == 204 and drawn(cup) == first_draw
+    expect draw_flights(cup).status() == 204 and drawn(cup) == first_draw
 
-    expect cup.organizer.client.delete("{cup.path}/entries/6").status() == 204
-    expect post_flights(cup).status() == 204
+    expect withdraw_entry(cup, cup.organizer, 6).status() == 204
+    expect draw_flights(cup).status() == 204
     expect drawn(cup) == ["1 PM [1, 2, 3] Ann Cy", "2 AM [4, 5] Ann Bob"]
 
-    expect cup.organizer.client.delete("{cup.path}/flights").status() == 204
+    expect discard_flights(cup).status() == 204
     expect drawn(cup).is_empty()
   })
 }

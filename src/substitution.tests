@@ -1,13 +1,13 @@
 import tasks
-import server/scenarios { Reply, kill, start }
+import server/scenarios { kill, start }
 import ./flights { PanelForm }
 import ./judges { JudgeList }
 import ./model { Points }
 import ./sessions { DrawnDay, drawn_day, first_draw, two_sessions }
 import ./testing/client {
-  Cup, Person, download, drawn, enter, flights_seen_by, is_refused, judges_seen_by, key_in,
-  logged_in, new_judge, offer, patch, post_flights, put_panel_as, signed_up, with_server,
-  withdraw_judge,
+  Cup, Person, all_flights, download, draw_flights, drawn, enter, erase_scores, flights_seen_by,
+  is_refused, judges_seen_by, key_in, logged_in, new_judge, offer, patch, seat_panel, signed_up,
+  with_server, withdraw_entry, withdraw_judge,
 }
 
 with scenarios
@@ -27,14 +27,8 @@ fn spare_day() -> SpareDay {
   }
 }
 
-fn seat(cup: Cup, number: Int, panel: [Person]) -> Reply {
-  put_panel_as(cup, cup.organizer, number, panel.map(judge => judge.id))
-}
-
 fn held_up(cup: Cup) -> List<Int> {
-  flights_seen_by(cup, cup.organizer)
-    .filter(flight => flight.needs_rerun)
-    .map(flight => flight.number)
+  all_flights(cup).filter(flight => flight.needs_rerun).map(flight => flight.number)
 }
 
 fn listed(cup: Cup) -> List<Text> {
@@ -45,7 +39,7 @@ fn listed(cup: Cup) -> List<Text> {
 test "a new panel shows at once, takes over the scoring, and outlasts a restart" {
   with_server(() => {
     SpareDay { cup, ann, bob, ed, .. } = spare_day()
-    expect seat(cup, 2, [ed, ann]).status() == 204
+    expect seat_panel(cup, 2, [ed, ann]).status() == 204
     for entry_id in [4, 5] {
       expect drawn(cup) == ["1 PM [1, 2, 3] Ann Cy", "2 AM [4, 5, 6] Ed Ann"]
       expect download(cup, "flights")[6] == "2|6|Stout||AM|Ed (novice)||Ann (certified)|"
@@ -72,12 +66,12 @@ test "a judge who withdrew is replaced in a session that has begun, and a rerun 
     SpareDay { cup, ann, bob, ed, .. } = spare_day()
     expect patch(cup, `{"sessions_begun":1}`).status() == 204
     expect withdraw_judge(cup, bob, bob).status() == 204 and held_up(cup) == [2]
-    expect seat(cup, 2, [ann, ed]).status() == 204
+    expect seat_panel(cup, 2, [ann, ed]).status() == 204
     expect drawn(cup)[1] == "2 AM [4, 5, 6] Ann Ed" and held_up(cup).is_empty()
     expect listed(cup) == ["Ann", "Cy", "Di", "Ed"]
 
-    stouts = flights_seen_by(cup, cup.organizer)[1]
-    expect post_flights(cup).status() == 204 and flights_seen_by(cup, cup.organizer)[1] == stouts
+    stouts = all_flights(cup)[1]
+    expect draw_flights(cup).status() == 204 and all_flights(cup)[1] == stouts
   })
 }
 
@@ -85,11 +79,11 @@ test "a barred judge leaves the list with their last seat, and stays barred" {
   with_server(() => {
     SpareDay { cup, ann, bob, cy, di, ed } = spare_day()
     expect withdraw_judge(cup, cup.organizer, ann).status() == 204
-    expect seat(cup, 2, [di, bob]).status() == 204 and held_up(cup) == [1]
+    expect seat_panel(cup, 2, [di, bob]).status() == 204 and held_up(cup) == [1]
     expect listed(cup) == ["Ann (withdrawn)", "Bob", "Cy", "Di", "Ed"]
 
-    expect is_refused(seat(cup, 1, [ann, ed]), 409, "unavailable")
-    expect seat(cup, 1, [di, cy]).status() == 204 and held_up(cup).is_empty()
+    expect is_refused(seat_panel(cup, 1, [ann, ed]), 409, "unavailable")
+    expect seat_panel(cup, 1, [di, cy]).status() == 204 and held_up(cup).is_empty()
     expect listed(cup) == ["Bob", "Cy", "Di", "Ed"]
     expect judges_seen_by(cup, cup.organizer).text_at("barred.0.id") == ann.id
   })
@@ -101,15 +95,15 @@ test "a panel is refused unless it's full, available and has a ranked judge" {
     flo = signed_up("Flo")
     judges = judges_seen_by(cup, cup.organizer).body
     for panel in [[ann][..], [], [ann, ann], [ann, bob, ed], [ann, bob, ann], [flo], [flo, flo]] {
-      expect is_refused(seat(cup, 2, panel), 400, "wrong_panel")
+      expect is_refused(seat_panel(cup, 2, panel), 400, "wrong_panel")
     }
 
-    expect is_refused(seat(cup, 2, [ann, flo]), 409, "unavailable")
-    expect is_refused(seat(cup, 2, [ann, cy]), 409, "unavailable")
-    expect is_refused(seat(cup, 1, [ed, bob]), 409, "unavailable")
-    expect is_refused(seat(cup, 2, [ed, bob]), 409, "no_ranked_judge")
+    expect is_refused(seat_panel(cup, 2, [ann, flo]), 409, "unavailable")
+    expect is_refused(seat_panel(cup, 2, [ann, cy]), 409, "unavailable")
+    expect is_refused(seat_panel(cup, 1, [ed, bob]), 409, "unavailable")
+    expect is_refused(seat_panel(cup, 2, [ed, bob]), 409, "no_ranked_judge")
     expect drawn(cup) == first_draw and judges_seen_by(cup, cup.organizer).body == judges
-    expect seat(cup, 2, [ann, bob]).status() == 204 and drawn(cup) == first_draw
+    expect seat_panel(cup, 2, [ann, bob]).status() == 204 and drawn(cup) == first_draw
   })
 }
 
@@ -138,14 +132,12 @@ test "a flight that's short of entries still needs a rerun, which may undo its p
   with_server(() => {
     SpareDay { cup, di, ed, .. } = spare_day()
     pat = logged_in("Pat")
-    for id in [5, 6] {
-      expect pat.client.delete("{cup.path}/entries/{id}").status() == 204
-    }
+    for id in [5, 6] { expect withdraw_entry(cup, pat, id).status() == 204 }
 
     expect held_up(cup) == [2]
-    expect seat(cup, 2, [di, ed]).status() == 204
+    expect seat_panel(cup, 2, [di, ed]).status() == 204
     expect held_up(cup) == [2] and drawn(cup) == ["1 PM [1, 2, 3] Ann Cy", "2 AM [4, 6] Di Ed"]
-    expect post_flights(cup).status() == 204 and drawn(cup).size == 1
+    expect draw_flights(cup).status() == 204 and drawn(cup).size == 1
   })
 }
 
@@ -154,14 +146,14 @@ test "without sessions a judge may sit at any flights, and a panel has today's s
     (cup, ann) = two_sessions()
     expect patch(cup, `{"sessions":[]}`).status() == 204
     bob = new_judge(cup, "Bob", :novice)
-    expect post_flights(cup).status() == 204
+    expect draw_flights(cup).status() == 204
     (di, ed) = (new_judge(cup, "Di", :certified), new_judge(cup, "Ed", :novice))
-    expect seat(cup, 1, [di, ed]).status() == 204
+    expect seat_panel(cup, 1, [di, ed]).status() == 204
     expect drawn(cup) == ["1 - [1, 2, 3] Di Ed", "2 - [4, 5, 6] Ann Bob"]
 
     expect patch(cup, `{"panel_size":3}`).status() == 204
-    expect is_refused(seat(cup, 2, [ann, di]), 400, "wrong_panel")
-    expect seat(cup, 2, [ann, bob, di]).status() == 204
+    expect is_refused(seat_panel(cup, 2, [ann, di]), 400, "wrong_panel")
+    expect seat_panel(cup, 2, [ann, bob, di]).status() == 204
     expect drawn(cup) == ["1 - [1, 2, 3] Di Ed", "2 - [4, 5, 6] Ann Bob Di"]
   })
 }
@@ -170,22 +162,22 @@ test "a judged flight keeps its panel, in its order, until its scores are erased
   with_server(() => {
     SpareDay { cup, ann, bob, ed, .. } = spare_day()
     expect key_in(cup, ann, 4, [(ann.id, 38), (bob.id, 36)]).status() == 200
-    judged = flights_seen_by(cup, cup.organizer)
-    expect is_refused(seat(cup, 2, [ann, ed]), 409, "judged")
-    expect is_refused(seat(cup, 2, [bob, ann]), 409, "judged")
-    expect is_refused(seat(cup, 2, [ed, bob]), 409, "no_ranked_judge")
-    expect seat(cup, 2, [ann, bob]).status() == 204
-    expect flights_seen_by(cup, cup.organizer) == judged
+    judged = all_flights(cup)
+    expect is_refused(seat_panel(cup, 2, [ann, ed]), 409, "judged")
+    expect is_refused(seat_panel(cup, 2, [bob, ann]), 409, "judged")
+    expect is_refused(seat_panel(cup, 2, [ed, bob]), 409, "no_ranked_judge")
+    expect seat_panel(cup, 2, [ann, bob]).status() == 204
+    expect all_flights(cup) == judged
 
     // A new panel doesn't end a dispute either.
     expect offer(cup, bob, :novice, entered: ["Stout"]).status() == 204
-    expect is_refused(seat(cup, 2, [ann, ed]), 409, "judged")
-    expect seat(cup, 2, [ann, bob]).status() == 204
-    expect flights_seen_by(cup, cup.organizer)[1].is_disputed
+    expect is_refused(seat_panel(cup, 2, [ann, ed]), 409, "judged")
+    expect seat_panel(cup, 2, [ann, bob]).status() == 204
+    expect all_flights(cup)[1].is_disputed
 
-    expect cup.organizer.client.delete("{cup.path}/entries/4/scores").status() == 204
+    expect erase_scores(cup, cup.organizer, 4).status() == 204
     expect held_up(cup) == [2]
-    expect seat(cup, 2, [ann, ed]).status() == 204 and held_up(cup).is_empty()
+    expect seat_panel(cup, 2, [ann, ed]).status() == 204 and held_up(cup).is_empty()
   })
 }
 
@@ -196,7 +188,7 @@ test "nobody is seated at a category that they list, or have an entry in at any 
     for category in ["Stout", "Stout"] { _ = enter(cup, logged_in("Pat"), category) }
     _ = enter(cup, flo, "Stout")
     expect patch(cup, `{"sessions":[]}`).status() == 204
-    expect post_flights(cup).status() == 204
+    expect draw_flights(cup).status() == 204
     before = drawn(cup)
     expect before[1..] == ["2 - [4, 5, 6] Ann Bob", "3 - [7, 8, 9] Ann Bob"]
 
@@ -205,14 +197,14 @@ test "nobody is seated at a category that they list, or have an entry in at any 
     cy = new_judge(cup, "Cy", :novice, entered: ["Stout"])
     for number in [2, 3] {
       for judge in [flo, cy] {
-        expect is_refused(seat(cup, number, [ann, judge]), 409, "own_category")
+        expect is_refused(seat_panel(cup, number, [ann, judge]), 409, "own_category")
       }
     }
 
     expect offer(cup, bob, :novice, entered: ["Stout"]).status() == 204
-    expect is_refused(seat(cup, 2, [ann, bob]), 409, "own_category")
+    expect is_refused(seat_panel(cup, 2, [ann, bob]), 409, "own_category")
     expect drawn(cup) == before
-    for judge in [flo, cy] { expect seat(cup, 1, [ann, judge]).status() == 204 }
+    for judge in [flo, cy] { expect seat_panel(cup, 1, [ann, judge]).status() == 204 }
   })
 }
 
@@ -224,7 +216,7 @@ fn side_by_side() -> (Cup, List<Person>) {
     new_judge(cup, "Di", :certified, entered: ["Lager"]),
   )
   ed = new_judge(cup, "Ed", :novice)
-  expect post_flights(cup).status() == 204
+  expect draw_flights(cup).status() == 204
   expect drawn(cup) == ["1 AM [1, 2, 3] Ann Bob", "2 AM [4, 5, 6] Di Ed"]
   (cup, [ann, bob, di, ed, new_judge(cup, "Flo", :novice)])
 }
@@ -234,8 +226,9 @@ test "nobody is seated at two flights in one session" {
     (cup, judges) = side_by_side()
     [ann, _, di, ed, flo] = judges else panic("there are five")
     before = drawn(cup)
-    expect is_refused(seat(cup, 1, [ann, ed]), 409, "double_booked") and drawn(cup) == before
-    expect seat(cup, 2, [di, flo]).status() == 204 and seat(cup, 1, [ann, ed]).status() == 204
+    expect is_refused(seat_panel(cup, 1, [ann, ed]), 409, "double_booked") and drawn(cup) == before
+    expect seat_panel(cup, 2, [di, flo]).status() == 204
+      and seat_panel(cup, 1, [ann, ed]).status() == 204
     expect drawn(cup) == ["1 AM [1, 2, 3] Ann Ed", "2 AM [4, 5, 6] Di Flo"]
   })
 }
@@ -246,7 +239,7 @@ test "a spare judge who's sent to two tables at once sits at only one" {
     (cup, judges) = side_by_side()
     [ann, _, di, _, flo] = judges else panic("there are five")
     statuses = simulate(only: [], () => tasks.map_index(2, task => {
-      seat(cup, task + 1, [if task == 0 { ann } else { di }, flo]).status()
+      seat_panel(cup, task + 1, [if task == 0 { ann } else { di }, flo]).status()
     }))
 
     if statuses == [204, 409] {
@@ -263,7 +256,7 @@ test "scores that race a new panel are kept with the old one, or refused" {
   with_server(() => {
     SpareDay { cup, ann, bob, ed, .. } = spare_day()
     statuses = simulate(only: [], () => tasks.map_index(2, task => {
-      if task == 0 { return seat(cup, 2, [ann, ed]).status() }
+      if task == 0 { return seat_panel(cup, 2, [ann, ed]).status() }
       key_in(cup, bob, 4, [(ann.id, 38), (bob.id, 36)]).status()
     }))
 
@@ -281,7 +274,7 @@ test "a judge who withdraws as they're seated is refused, or holds the flight up
   with_server(() => {
     SpareDay { cup, ann, ed, .. } = spare_day()
     statuses = simulate(only: [], () => tasks.map_index(2, task => {
-      if task == 0 { return seat(cup, 2, [ann, ed]).status() }
+      if task == 0 { return seat_panel(cup, 2, [ann, ed]).status() }
       withdraw_judge(cup, ed, ed).status()
     }))
 

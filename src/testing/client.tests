@@ -78,7 +78,12 @@ pub fn new_cup(settings: Settings = small_settings()) -> Cup {
   Cup { organizer, path: "/competitions/{id}" }
 }
 
-pub fn patch(cup: Cup, change: Str) -> Reply { cup.organizer.client.patch(cup.path, change) }
+// The organizer makes a request, unless it's `by` someone else.
+fn Cup.client(self, by: Person?) -> TestClient { by?.client else @organizer.client }
+
+pub fn patch(cup: Cup, change: Str, by: Person? = none) -> Reply {
+  cup.client(by).patch(cup.path, change)
+}
 
 pub fn post_beer(cup: Cup, entrant: Person, category: Str, beer: Str = "Old Faithful") -> Reply {
   new = json.object().put("brewer", "The Brewer").put("beer", beer).put("category", category)
@@ -88,6 +93,10 @@ pub fn post_beer(cup: Cup, entrant: Person, category: Str, beer: Str = "Old Fait
 // Returns the new entry's id.
 pub fn enter(cup: Cup, entrant: Person, category: Str) -> Int {
   post_beer(cup, entrant, category).int_at("id")
+}
+
+pub fn withdraw_entry(cup: Cup, by: Person, entry_id: Int) -> Reply {
+  by.client.delete("{cup.path}/entries/{entry_id}")
 }
 
 pub fn entries_seen_by(cup: Cup, person: Person) -> Reply {
@@ -124,19 +133,32 @@ pub fn withdraw_judge(cup: Cup, by: Person, judge: Person) -> Reply {
   by.client.delete("{cup.path}/judges/{judge.id}")
 }
 
-pub fn post_flights(cup: Cup) -> Reply { cup.organizer.client.post("{cup.path}/flights", "") }
+pub fn unbar(cup: Cup, by: Person, judge: Person) -> Reply {
+  by.client.delete("{cup.path}/bars/{judge.id}")
+}
 
-pub fn put_panel_as(cup: Cup, by: Person, number: Int, take judges: List<Text>) -> Reply {
-  by.client.put("{cup.path}/flights/{number}/panel", json.encode(PanelForm { judges }))
+pub fn draw_flights(cup: Cup, by: Person? = none) -> Reply {
+  cup.client(by).post("{cup.path}/flights", "")
+}
+
+pub fn discard_flights(cup: Cup, by: Person? = none) -> Reply {
+  cup.client(by).delete("{cup.path}/flights")
+}
+
+pub fn seat_panel(cup: Cup, number: Int, panel: [Person], by: Person? = none) -> Reply {
+  form = PanelForm { judges: panel.map(judge => judge.id) }
+  cup.client(by).put("{cup.path}/flights/{number}/panel", json.encode(form))
 }
 
 pub fn flights_seen_by(cup: Cup, person: Person) -> List<FlightView> {
   json.decode<FlightList>(person.client.get("{cup.path}/flights").body).items
 }
 
+pub fn all_flights(cup: Cup) -> List<FlightView> { flights_seen_by(cup, cup.organizer) }
+
 // Returns each flight's number, session, entries and panel, as in "1 PM [1, 2, 3] Ann Cy".
 pub fn drawn(cup: Cup) -> List<Text> {
-  flights_seen_by(cup, cup.organizer).map(flight => {
+  all_flights(cup).map(flight => {
     panel = flight.panel.map(seat => seat.name).join(" ")
     "{flight.number} {flight.session else "-"} {flight.entries.map(bottle => bottle.id)} {panel}"
   })
@@ -146,11 +168,24 @@ pub fn key_in(cup: Cup, typist: Person, entry_id: Int, scores: [(Text, Points)])
   typist.client.put("{cup.path}/entries/{entry_id}/scores", json.encode(sheet_of(scores)))
 }
 
+pub fn erase_scores(cup: Cup, by: Person, entry_id: Int) -> Reply {
+  by.client.delete("{cup.path}/entries/{entry_id}/scores")
+}
+
+// `name` is "flights", "schedule" or "results".
 pub fn download(cup: Cup, name: Str) -> List<Text> {
   rows_of(cup.organizer.client.get("{cup.path}/{name}.csv").body)
 }
 
+pub fn notes_in(cup: Cup, name: Str) -> List<Text> { column(download(cup, name), "note") }
+
 // Returns each row with its cells between bars.
 pub fn rows_of(text: Str) -> List<Text> {
   csv.rows(text.trim_prefix("\u{feff}"), ',').map(cells => cells.join("|"))
+}
+
+// Returns the cells under a heading.
+pub fn column(rows: [Text], heading: Str) -> List<Text> {
+  at = rows[0].split('|').list().find(heading) else panic("no column has that heading")
+  rows[1..].map(row => row.split('|').get(at) else panic("a row is short"))
 }
