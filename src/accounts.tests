@@ -1,11 +1,11 @@
 import tasks
 import server/scenarios { anonymous, becomes_true, checkpoint, kill, set_peer, start, wait }
-import ./sessions { StoutTable, stout_table }
 import ./testing/client {
   appoint, enter, entries_seen_by, erase_scores, form_for, is_refused, judges_seen_by, logged_in,
   mailed_code, new_cup, new_judge, offer, post_log_in, post_sign_up, signed_up, with_server,
   withdraw_judge,
 }
+import ./testing/days { StoutTable, am_and_pm, spare_judges, stout_table }
 
 with scenarios
 
@@ -61,8 +61,9 @@ test "logging in takes the password, and logging out ends the session" {
 
 test "an organizer who entered a category has another member correct its scores" {
   with_server(() => {
-    day = stout_table(organizer_enters: true)
-    StoutTable { cup, pat, ann, di, .. } = day
+    day = stout_table(am_and_pm, organizer_enters: true)
+    StoutTable { cup, pat, ann, .. } = day
+    (di, _) = spare_judges(cup)
     expect day.score(ann, 1, 3, 3).status() == 200
     expect is_refused(day.score(cup.organizer, 1, 33, 33), 403, "own_category")
 

@@ -141,7 +141,7 @@ test "a flight that's yet to be judged needs exactly a panel's worth of judges w
 }
 
 // Flight 1 is in AM, and flight 2 in PM.
-fn two_sessions() -> Competition {
+fn two_flights_in_sessions() -> Competition {
   var competition = two_flights()
   competition.settings.sessions = json.AsText(["AM", "PM"])
   competition.flights[1].session = "AM"
@@ -150,7 +150,7 @@ fn two_sessions() -> Competition {
 }
 
 test "with sessions, each flight is in one that exists, and no judge is at two in the same one" {
-  var competition = two_sessions()
+  var competition = two_flights_in_sessions()
   expect hold(competition)
 
   match each(0..4) {
@@ -164,7 +164,7 @@ test "with sessions, each flight is in one that exists, and no judge is at two i
 }
 
 test "a flight may stay in a session that has begun or that a judge misses, but isn't drawn there" {
-  var after = two_sessions()
+  var after = two_flights_in_sessions()
   match each(0..2) {
     0 => after.settings.sessions_begun = 1
     else => after.judges["kim"].away = json.AsText(["AM"])
@@ -185,7 +185,7 @@ test "a flight may stay in a session that has begun or that a judge misses, but 
 }
 
 test "a flight of a session that has begun has to be kept, unless it needs a rerun" {
-  var before = two_sessions()
+  var before = two_flights_in_sessions()
   var after = copy before
   after.flights[1].session = "PM"
   expect keeps_flights_under_way(before, after)

@@ -1,13 +1,12 @@
 import json
 import tasks
 import server/scenarios { anonymous, kill, start }
-import ./flights { JudgingDay, judging_day }
 import ./model { Settings }
-import ./sessions { StoutTable, stout_table }
 import ./testing/client {
   all_flights, download, draw_flights, drawn, entries_seen_by, is_refused, key_in, logged_in,
   new_cup, new_judge, patch, signed_up, with_server, withdraw_entry,
 }
+import ./testing/days { JudgingDay, StoutTable, am_and_pm, judging_day, stout_table }
 
 with scenarios
 
@@ -92,7 +91,7 @@ test "a lower minimum lets the last entry be judged after a late withdrawal" {
 
 test "a lower minimum frees a short flight without a rerun" {
   with_server(() => {
-    day = stout_table()
+    day = stout_table(am_and_pm)
     StoutTable { cup, pat, ann, .. } = day
     expect patch(cup, `{"sessions_begun":2}`).status() == 204
     for id in [1, 2] { expect withdraw_entry(cup, pat, id).status() == 204 }
@@ -114,7 +113,7 @@ test "a lower minimum frees a short flight without a rerun" {
 
 test "a flight loses only the withdrawn entries that it can spare, once the settings fit" {
   with_server(() => {
-    day = stout_table()
+    day = stout_table(am_and_pm)
     StoutTable { cup, pat, .. } = day
     expect patch(cup, `{"min_flight":3}`).status() == 204
     for id in [3, 1] { expect withdraw_entry(cup, pat, id).status() == 204 }
@@ -132,7 +131,7 @@ test "a flight loses only the withdrawn entries that it can spare, once the sett
 test "a withdrawal that races a lower minimum doesn't leave its flight waiting" {
   set_time_limit(120s)
   with_server(() => {
-    day = stout_table()
+    day = stout_table(am_and_pm)
     StoutTable { cup, pat, .. } = day
     expect patch(cup, `{"min_flight":3}`).status() == 204
     statuses = simulate(only: [], () => tasks.map_index(2, task => {

@@ -2,14 +2,12 @@ import json
 import server/scenarios
 import ./checks { two_flights }
 import ./competitions { small_settings }
-import ./flights { JudgingDay, judging_day }
-import ./judges { StoutDay, stout_day }
 import ./model { Bar, Name, Points }
-import ./sessions { StoutTable, stout_table }
 import ./testing/client {
   column, download, key_in, new_cup, notes_in, offer, post_beer, rows_of, signed_up, unbar,
   with_server, withdraw_entry, withdraw_judge,
 }
+import ./testing/days { JudgingDay, StoutTable, am_and_pm, judging_day, stout_table }
 
 with scenarios
 
@@ -52,7 +50,7 @@ test "the results rank each category, and leave out what was withdrawn" {
 
 test "both downloads say that a flight is disputed, and its entries keep their places" {
   with_server(() => {
-    StoutDay { cup, ann, bob } = stout_day()
+    StoutTable { cup, ann, bob, .. } = stout_table()
     expect key_in(cup, ann, 1, [(ann.id, 38), (bob.id, 36)]).status() == 200
     expect offer(cup, bob, :novice, entered: ["Stout"]).status() == 204
     expect download(cup, "flights")[1..] == [
@@ -71,7 +69,7 @@ test "both downloads say that a flight is disputed, and its entries keep their p
 
 test "both downloads mark the scores of a barred judge's panel, until the bar is lifted" {
   with_server(() => {
-    day = stout_table()
+    day = stout_table(am_and_pm)
     StoutTable { cup, ann, bob, .. } = day
     expect day.score(bob, 1, 0, 0).status() == 200
     expect withdraw_judge(cup, cup.organizer, bob).status() == 204
@@ -90,7 +88,7 @@ test "both downloads mark the scores of a barred judge's panel, until the bar is
 
 test "a dispute outranks a barred judge in both downloads" {
   with_server(() => {
-    day = stout_table()
+    day = stout_table(am_and_pm)
     StoutTable { cup, ann, bob, .. } = day
     expect day.score(bob, 1, 0, 0).status() == 200
     expect withdraw_judge(cup, cup.organizer, bob).status() == 204

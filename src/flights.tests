@@ -1,31 +1,16 @@
 import tasks
 import server/scenarios { becomes_true }
-import ./judges { StoutDay, stout_day }
 import ./testing/client {
-  Cup, Person, all_flights, discard_flights, draw_flights, enter, entries_seen_by, erase_scores,
-  flights_seen_by, is_refused, judges_seen_by, key_in, new_cup, new_judge, notes_in, offer, patch,
-  post_beer, signed_up, with_server, withdraw_entry, withdraw_judge,
+  all_flights, discard_flights, draw_flights, enter, entries_seen_by, erase_scores, flights_seen_by,
+  is_refused, judges_seen_by, key_in, new_cup, new_judge, notes_in, offer, patch, post_beer,
+  signed_up, with_server, withdraw_entry, withdraw_judge,
 }
+import ./testing/days { JudgingDay, StoutTable, judging_day, stout_table }
 
 with scenarios
 
 fn FlightView.entry_ids(self) -> List<Int> { @entries.map(bottle => bottle.id) }
 fn FlightView.judge_ids(self) -> List<Text> { @panel.map(seat => seat.id) }
-
-pub data JudgingDay { cup: Cup, ann: Person, jo: Person, kim: Person, lee: Person }
-
-// Jo and Kim judge lagers 1, 2 and 3 at flight 1, and Lee and Kim stouts 4 and 5 at flight 2. The
-// last is Jo's, who didn't list it, and the rest are Ann's.
-pub fn judging_day() -> JudgingDay {
-  (cup, ann) = (new_cup(), signed_up("Ann"))
-  jo = new_judge(cup, "Jo", :certified)
-  kim = new_judge(cup, "Kim", :novice)
-  lee = new_judge(cup, "Lee", :master, entered: ["Lager"])
-  for category in ["Lager", "Lager", "Lager", "Stout"] { _ = enter(cup, ann, category) }
-  _ = enter(cup, jo, "Stout")
-  expect draw_flights(cup).status() == 204
-  JudgingDay { cup, ann, jo, kim, lee }
-}
 
 test "flights go by style, and keep judges from the categories that they entered" {
   with_server(() => {
@@ -158,7 +143,7 @@ test "a judge who withdraws is replaced, except at a flight that has been judged
 
 test "a dispute outlasts a withdrawal and a rerun, and ends when the last scores are erased" {
   with_server(() => {
-    StoutDay { cup, ann, bob } = stout_day()
+    StoutTable { cup, ann, bob, .. } = stout_table()
     expect key_in(cup, ann, 1, [(ann.id, 38), (bob.id, 36)]).status() == 200
     expect offer(cup, bob, :novice, entered: ["Stout"]).status() == 204
     expect withdraw_judge(cup, bob, bob).status() == 204
@@ -180,7 +165,7 @@ test "a dispute outlasts a withdrawal and a rerun, and ends when the last scores
 
 test "a dispute ends when a corrected offer makes the panel qualify again" {
   with_server(() => {
-    StoutDay { cup, ann, bob } = stout_day()
+    StoutTable { cup, ann, bob, .. } = stout_table()
     expect key_in(cup, ann, 1, [(ann.id, 38), (bob.id, 36)]).status() == 200
     expect offer(cup, ann, :apprentice).status() == 204
     expect flights_seen_by(cup, ann)[0].is_disputed
@@ -195,7 +180,7 @@ test "a dispute ends when a corrected offer makes the panel qualify again" {
 
 test "a late conflict also counts at the judge's other flights, and in the rerun" {
   with_server(() => {
-    StoutDay { cup, ann, bob } = stout_day(6)
+    StoutTable { cup, ann, bob, .. } = stout_table(stouts: 6)
     expect key_in(cup, ann, 1, [(ann.id, 38), (bob.id, 36)]).status() == 200
     expect offer(cup, bob, :novice, entered: ["Stout"]).status() == 204
     before = all_flights(cup)

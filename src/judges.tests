@@ -3,30 +3,17 @@ import tasks
 import server/scenarios { kill, start }
 import ./checks { two_flights }
 import ./competitions { small_settings }
-import ./flights { JudgingDay, judging_day }
-import ./model { Settings }
 import ./testing/client {
   Cup, Person, all_flights, appoint, discard_flights, draw_flights, enter, flights_seen_by,
   is_refused, judges_seen_by, key_in, new_cup, new_judge, offer, post_beer, signed_up, unbar,
   with_server, withdraw_judge,
 }
+import ./testing/days { JudgingDay, StoutTable, judging_day, stout_table }
 
 with scenarios
 
 fn barred_seen_by(cup: Cup, person: Person) -> List<(Text, Text)> {
   json.decode<JudgeList>(judges_seen_by(cup, person).body).barred.map(bar => (bar.id, bar.email))
-}
-
-pub data StoutDay { cup: Cup, ann: Person, bob: Person }
-
-// Ann, who is certified, and Bob, a novice, judge all of Pat's stouts, which are numbered from 1.
-pub fn stout_day(stouts: Int = 3) -> StoutDay {
-  cup = new_cup(Settings { ..small_settings(), categories: json.AsText(["Lager", "Stout"]) })
-  pat = signed_up("Pat")
-  for _ in 0..stouts { _ = enter(cup, pat, "Stout") }
-  (ann, bob) = (new_judge(cup, "Ann", :certified), new_judge(cup, "Bob", :novice))
-  expect draw_flights(cup).status() == 204
-  StoutDay { cup, ann, bob }
 }
 
 test "a judge lists their rank and categories, and can change them" {
@@ -130,7 +117,7 @@ test "a flight whose only ranked judge lowers their rank waits for a rerun" {
 
 test "a judge whom the organizer withdrew can't come back" {
   with_server(() => {
-    StoutDay { cup, ann, bob } = stout_day()
+    StoutTable { cup, ann, bob, .. } = stout_table()
     expect withdraw_judge(cup, cup.organizer, bob).status() == 204
     expect is_refused(offer(cup, bob, :novice), 403, "barred")
     expect is_refused(key_in(cup, bob, 1, [(ann.id, 0), (bob.id, 0)]), 403, "not_on_panel")
@@ -144,7 +131,7 @@ test "a judge whom the organizer withdrew can't come back" {
 
 test "a bar outlasts a rerun, a discard and a restart, and is on judging one competition" {
   with_server(() => {
-    StoutDay { cup, ann, bob } = stout_day()
+    StoutTable { cup, ann, bob, .. } = stout_table()
     expect withdraw_judge(cup, cup.organizer, bob).status() == 204
     cy = new_judge(cup, "Cy", :novice)
     expect draw_flights(cup).status() == 204
@@ -163,7 +150,7 @@ test "a bar outlasts a rerun, a discard and a restart, and is on judging one com
 
 test "withdrawing one's own offer bars nobody, and doesn't head off a bar" {
   with_server(() => {
-    StoutDay { cup, bob, .. } = stout_day()
+    StoutTable { cup, bob, .. } = stout_table()
     expect withdraw_judge(cup, bob, bob).status() == 204
     expect offer(cup, bob, :novice).status() == 204
     expect withdraw_judge(cup, bob, bob).status() == 204
@@ -178,7 +165,7 @@ test "withdrawing one's own offer bars nobody, and doesn't head off a bar" {
 
 test "only an organizer lifts a bar, and the judge then has to offer again" {
   with_server(() => {
-    StoutDay { cup, ann, bob } = stout_day()
+    StoutTable { cup, ann, bob, .. } = stout_table()
     expect withdraw_judge(cup, cup.organizer, bob).status() == 204
     for member in [bob, ann] { expect unbar(cup, member, bob).status() == 403 }
     expect unbar(new_cup(), cup.organizer, bob).status() == 404
@@ -196,7 +183,7 @@ test "only an organizer lifts a bar, and the judge then has to offer again" {
 
 test "a barred judge is shown no flights, until the bar is lifted or they're an organizer" {
   with_server(() => {
-    StoutDay { cup, ann, bob } = stout_day()
+    StoutTable { cup, ann, bob, .. } = stout_table()
     expect key_in(cup, bob, 1, [(ann.id, 0), (bob.id, 0)]).status() == 200
     expect withdraw_judge(cup, cup.organizer, bob).status() == 204
     expect flights_seen_by(cup, bob).is_empty()

@@ -2,15 +2,14 @@ import tasks
 import server/scenarios
 import ./checks { entry, two_flights }
 import ./competitions { small_settings }
-import ./flights { JudgingDay, judging_day }
-import ./judges { StoutDay, stout_day }
+import ./judges
 import ./model { Entry, Settings }
-import ./sessions { StoutTable, stout_table }
 import ./testing/client {
   Cup, Person, all_flights, draw_flights, enter, entries_seen_by, erase_scores, flights_seen_by,
   is_refused, judges_seen_by, key_in, new_cup, new_judge, offer, patch, signed_up, with_server,
   withdraw_entry, withdraw_judge,
 }
+import ./testing/days { JudgingDay, StoutTable, am_and_pm, judging_day, spare_judges, stout_table }
 
 with scenarios
 
@@ -95,7 +94,7 @@ test "a barred judge who is an organizer still keys in scores as one" {
 
 test "a judge who lists a category once its flight has scores stops that flight" {
   with_server(() => {
-    StoutDay { cup, ann, bob } = stout_day()
+    StoutTable { cup, ann, bob, .. } = stout_table()
     expect key_in(cup, ann, 1, [(ann.id, 38), (bob.id, 36)]).int_at("score") == 37
     expect offer(cup, bob, :novice, entered: ["Stout"]).status() == 204
     expect judges_seen_by(cup, cup.organizer).json_at("items.1.entered") == `["Stout"]`
@@ -118,8 +117,9 @@ test "a judge who lists a category once its flight has scores stops that flight"
 
 test "the organizer keys in what a judge left on paper, once the session has begun" {
   with_server(() => {
-    day = stout_table()
+    day = stout_table(am_and_pm)
     StoutTable { cup, ann, bob, .. } = day
+    _ = spare_judges(cup)
     left = match each(0..3) {
       0 => withdraw_judge(cup, bob, bob)
       1 => offer(cup, bob, :novice, away: ["AM"])
@@ -146,8 +146,9 @@ test "the organizer keys in what a judge left on paper, once the session has beg
 
 test "without sessions, the organizer keys in what a judge left on paper at any time" {
   with_server(() => {
-    day = stout_table([])
+    day = stout_table()
     StoutTable { cup, ann, bob, .. } = day
+    _ = spare_judges(cup)
     expect withdraw_judge(cup, bob, bob).status() == 204
     expect is_refused(day.score(ann, 1, 30, 33), 409, "needs_rerun")
     expect day.score(cup.organizer, 1, 30, 33).int_at("score") == 32
@@ -156,8 +157,9 @@ test "without sessions, the organizer keys in what a judge left on paper at any 
 
 test "a flight that's also short, or whose panel doesn't qualify, takes no scores from paper" {
   with_server(() => {
-    day = stout_table()
+    day = stout_table(am_and_pm)
     StoutTable { cup, pat, ann, bob, .. } = day
+    _ = spare_judges(cup)
     expect patch(cup, `{"sessions_begun":1}`).status() == 204
     expect withdraw_judge(cup, bob, bob).status() == 204
     match each(0..3) {

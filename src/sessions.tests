@@ -3,84 +3,26 @@ import json
 import tasks
 import server/scenarios { Reply, anonymous, kill, start }
 import ./competitions { small_settings }
-import ./flights { FlightView, judging_day }
-import ./model { Points, Sessions, Settings }
+import ./model { Settings }
 import ./testing/client {
-  Cup, Person, all_flights, discard_flights, download, draw_flights, drawn, enter, flights_seen_by,
-  is_refused, judges_seen_by, key_in, new_cup, new_judge, offer, patch, signed_up, with_server,
-  withdraw_entry, withdraw_judge,
+  Cup, Person, all_flights, discard_flights, download, draw_flights, drawn, flights_seen_by,
+  is_refused, judges_seen_by, key_in, new_cup, new_judge, offer, patch, with_server, withdraw_entry,
+  withdraw_judge,
+}
+import ./testing/days {
+  DrawnDay, StoutTable, am_and_pm, drawn_day, first_draw, judging_day, lagers_and_stouts,
+  spare_judges, stout_table,
 }
 
 with scenarios
-
-// Pat has entered lagers 1 to 3 and stouts 4 to 6, and Ann, who is certified, has offered to judge.
-pub fn two_sessions() -> (Cup, Person) {
-  cup = new_cup(Settings {
-    ..small_settings(),
-    categories: json.AsText(["Lager", "Stout"]),
-    max_flight: 4,
-    sessions: json.AsText(["AM", "PM"]),
-  })
-
-  pat = signed_up("Pat")
-  for category in ["Lager", "Lager", "Lager", "Stout", "Stout", "Stout"] {
-    _ = enter(cup, pat, category)
-  }
-
-  (cup, new_judge(cup, "Ann", :certified))
-}
-
-pub data DrawnDay { cup: Cup, ann: Person, bob: Person, cy: Person }
-
-pub const first_draw: List<Text> = ["1 PM [1, 2, 3] Ann Cy", "2 AM [4, 5, 6] Ann Bob"]
-
-// Bob is away from PM, and Cy is away from AM and lists Stout, so there's only one way to draw it.
-pub fn drawn_day() -> DrawnDay {
-  (cup, ann) = two_sessions()
-  bob = new_judge(cup, "Bob", :novice, away: ["PM"])
-  cy = new_judge(cup, "Cy", :novice, entered: ["Stout"], away: ["AM"])
-  expect draw_flights(cup).status() == 204
-  DrawnDay { cup, ann, bob, cy }
-}
 
 fn score_stout(day: DrawnDay, entry_id: Int) -> Reply {
   key_in(day.cup, day.ann, entry_id, [(day.ann.id, 38), (day.bob.id, 36)])
 }
 
-pub data StoutTable { cup: Cup, pat: Person, ann: Person, bob: Person, di: Person }
-
-// Ann, who is certified, and Bob, a novice, have Pat's stouts 1 to 3 at flight 1, in the first
-// session. Di, who is certified, and Ed, a novice, offer after the draw.
-pub fn stout_table(
-  take sessions: Sessions = ["AM", "PM"],
-  organizer_enters: Bool = false,
-) -> StoutTable {
-  cup = new_cup(Settings {
-    ..small_settings(),
-    categories: json.AsText(["Lager", "Stout"]),
-    max_flight: 4,
-    sessions: json.AsText(sessions),
-  })
-
-  pat = signed_up("Pat")
-  for _ in 0..3 { _ = enter(cup, pat, "Stout") }
-  if organizer_enters { _ = enter(cup, cup.organizer, "Stout") }
-  (ann, bob) = (new_judge(cup, "Ann", :certified), new_judge(cup, "Bob", :novice))
-  expect draw_flights(cup).status() == 204
-  di = new_judge(cup, "Di", :certified)
-  _ = new_judge(cup, "Ed", :novice)
-  StoutTable { cup, pat, ann, bob, di }
-}
-
-pub fn StoutTable.score(self, typist: Person, entry_id: Int, anns: Points, bobs: Points) -> Reply {
-  key_in(@cup, typist, entry_id, [(@ann.id, anns), (@bob.id, bobs)])
-}
-
-pub fn StoutTable.flight(self) -> FlightView { flights_seen_by(@cup, @cup.organizer)[0] }
-
 test "sessions that make no sense are refused" {
   with_server(() => {
-    (cup, ann) = two_sessions()
+    (cup, ann) = lagers_and_stouts()
     names = List.filled_by<Text>(21, n => "S{n}")
     for change in [
       `{"sessions":["AM","PM","pm"]}`,
@@ -139,7 +81,7 @@ test "a new list that would begin or reopen a session has to say how many have b
 
 test "a missing count is the last reason to refuse a list, and a refusal removes no entry" {
   with_server(() => {
-    StoutTable { cup, pat, .. } = stout_table()
+    StoutTable { cup, pat, .. } = stout_table(am_and_pm)
     expect patch(cup, `{"sessions_begun":1,"min_flight":3}`).status() == 204
     expect withdraw_entry(cup, pat, 1).status() == 204
     expect is_refused(patch(cup, `{"sessions":["PM"]}`), 409, "in_use")
@@ -171,7 +113,7 @@ test "a new list that races the start of a session comes before it, or is refuse
 
 test "a judge's absences are listed in the sessions' order, and keep those sessions in use" {
   with_server(() => {
-    (cup, ann) = two_sessions()
+    (cup, ann) = lagers_and_stouts()
     expect offer(cup, ann, :certified, away: ["PM", "AM", "PM"]).status() == 204
     expect judges_seen_by(cup, ann).json_at("items.0.away") == `["AM","PM"]`
     expect is_refused(patch(cup, `{"sessions":["AM"]}`), 409, "in_use")
@@ -196,7 +138,7 @@ test "each flight gets a session that its panel can attend" {
 
 test "a draw fills the earliest session first, and then spreads the work" {
   with_server(() => {
-    (cup, _) = two_sessions()
+    (cup, _) = lagers_and_stouts()
     _ = new_judge(cup, "Bob", :novice)
     _ = new_judge(cup, "Cy", :novice)
     di = new_judge(cup, "Di", :novice)
@@ -217,7 +159,7 @@ test "a draw fills the earliest session first, and then spreads the work" {
 
 test "flights are fuller only if the sessions couldn't hold them otherwise" {
   with_server(() => {
-    (cup, ann) = two_sessions()
+    (cup, ann) = lagers_and_stouts()
     _ = new_judge(cup, "Bob", :novice)
     expect patch(cup, `{"sessions":["AM"]}`).status() == 204
     expect is_refused(draw_flights(cup), 409, "too_few_sessions") and drawn(cup).is_empty()
@@ -308,7 +250,7 @@ test "a judge who's away holds up an unjudged flight, and changes nothing at a j
 test "an absence that races a draw is heeded by it, or holds the new flight up" {
   set_time_limit(120s)
   with_server(() => {
-    (cup, _) = two_sessions()
+    (cup, _) = lagers_and_stouts()
     bob = new_judge(cup, "Bob", :novice)
     _ = new_judge(cup, "Cy", :novice, away: ["AM"])
     _ = new_judge(cup, "Di", :novice, away: ["PM"])
@@ -331,8 +273,7 @@ test "a rerun keeps the flights of a session that has begun, and draws nothing i
     expect patch(cup, `{"sessions_begun":1}`).status() == 204
     expect drawn(cup) == first_draw
     expect withdraw_judge(cup, cy, cy).status() == 204
-    _ = new_judge(cup, "Di", :certified)
-    _ = new_judge(cup, "Ed", :novice)
+    _ = spare_judges(cup)
     expect draw_flights(cup).status() == 204
     expected: List<Text> = ["1 PM [1, 2, 3] Di Ed", "2 AM [4, 5, 6] Ann Bob"]
     expect drawn(cup) == expected
@@ -349,8 +290,7 @@ test "a flight that needs a rerun leaves a session that has begun" {
     DrawnDay { cup, bob, .. } = drawn_day()
     expect patch(cup, `{"sessions_begun":2}`).status() == 204
     expect withdraw_judge(cup, bob, bob).status() == 204
-    _ = new_judge(cup, "Di", :certified)
-    _ = new_judge(cup, "Ed", :novice)
+    _ = spare_judges(cup)
     expect is_refused(draw_flights(cup), 409, "too_few_sessions")
 
     expect patch(cup, `{"sessions_begun":1}`).status() == 204

@@ -3,12 +3,12 @@ import server/scenarios { kill, start }
 import ./flights { PanelForm }
 import ./judges { JudgeList }
 import ./model { Points }
-import ./sessions { DrawnDay, drawn_day, first_draw, two_sessions }
 import ./testing/client {
   Cup, Person, all_flights, download, draw_flights, drawn, enter, erase_scores, flights_seen_by,
   is_refused, judges_seen_by, key_in, logged_in, new_judge, offer, patch, seat_panel, signed_up,
   with_server, withdraw_entry, withdraw_judge,
 }
+import ./testing/days { DrawnDay, drawn_day, first_draw, lagers_and_stouts, spare_judges }
 
 with scenarios
 
@@ -17,14 +17,8 @@ data SpareDay { cup: Cup, ann: Person, bob: Person, cy: Person, di: Person, ed: 
 // The flights are `first_draw`. Di, who is certified, and Ed, a novice, are spare all day.
 fn spare_day() -> SpareDay {
   DrawnDay { cup, ann, bob, cy } = drawn_day()
-  SpareDay {
-    cup,
-    ann,
-    bob,
-    cy,
-    di: new_judge(cup, "Di", :certified),
-    ed: new_judge(cup, "Ed", :novice),
-  }
+  (di, ed) = spare_judges(cup)
+  SpareDay { cup, ann, bob, cy, di, ed }
 }
 
 fn held_up(cup: Cup) -> List<Int> {
@@ -143,11 +137,11 @@ test "a flight that's short of entries still needs a rerun, which may undo its p
 
 test "without sessions a judge may sit at any flights, and a panel has today's size" {
   with_server(() => {
-    (cup, ann) = two_sessions()
+    (cup, ann) = lagers_and_stouts()
     expect patch(cup, `{"sessions":[]}`).status() == 204
     bob = new_judge(cup, "Bob", :novice)
     expect draw_flights(cup).status() == 204
-    (di, ed) = (new_judge(cup, "Di", :certified), new_judge(cup, "Ed", :novice))
+    (di, ed) = spare_judges(cup)
     expect seat_panel(cup, 1, [di, ed]).status() == 204
     expect drawn(cup) == ["1 - [1, 2, 3] Di Ed", "2 - [4, 5, 6] Ann Bob"]
 
@@ -183,7 +177,7 @@ test "a judged flight keeps its panel, in its order, until its scores are erased
 
 test "nobody is seated at a category that they list, or have an entry in at any flight" {
   with_server(() => {
-    (cup, ann) = two_sessions()
+    (cup, ann) = lagers_and_stouts()
     (bob, flo) = (new_judge(cup, "Bob", :novice), signed_up("Flo"))
     for category in ["Stout", "Stout"] { _ = enter(cup, logged_in("Pat"), category) }
     _ = enter(cup, flo, "Stout")
@@ -210,7 +204,7 @@ test "nobody is seated at a category that they list, or have an entry in at any 
 
 // Ann and Bob have the lagers, and Di and Ed the stouts, both in AM. Flo is spare.
 fn side_by_side() -> (Cup, List<Person>) {
-  (cup, ann) = two_sessions()
+  (cup, ann) = lagers_and_stouts()
   (bob, di) = (
     new_judge(cup, "Bob", :novice, entered: ["Stout"]),
     new_judge(cup, "Di", :certified, entered: ["Lager"]),
