@@ -1,36 +1,6 @@
 import json
-import ./competitions { small_settings }
-import ./model { Bar, Entry, Flight, Judge, Name, Rank }
-
-pub fn judge(rank: Rank, take entered: List<Name> = []) -> Judge {
-  Judge { name: "Jo", rank, qualifications: "", entered: json.AsText(entered) }
-}
-
-pub fn entry(member_id: Str, category: Name, flight: Int? = none) -> Entry {
-  Entry { member_id, brewer: "The Brewer", beer: "Old Faithful", category, flight }
-}
-
-fn flight(take panel: List<Text>) -> Flight { Flight { panel: json.AsText(panel) } }
-
-// Jo and Kim judge three lagers at flight 1, and Lee and Kim judge two stouts at flight 2.
-pub fn two_flights() -> Competition {
-  Competition {
-    settings: small_settings(),
-    judges: Map.of_pairs([
-      ("jo", judge(:certified)),
-      ("kim", judge(:novice)),
-      ("lee", judge(:master, ["Lager"])),
-    ]),
-    flights: Map.of_pairs([(1, flight(["jo", "kim"])), (2, flight(["lee", "kim"]))]),
-    entries: Map.of_pairs([
-      (1, entry("ann", "Lager", 1)),
-      (2, entry("bo", "Lager", 1)),
-      (3, entry("bo", "Lager", 1)),
-      (4, entry("ann", "Stout", 2)),
-      (5, entry("jo", "Stout", 2)),
-    ]),
-  }
-}
+import ./model { Bar }
+import ./testing/samples { entry, flight, two_flights }
 
 fn holds_after(change: fn(edit Competition)) -> Bool {
   var competition = two_flights()

@@ -1,25 +1,14 @@
 import json
 import tasks
 import server/scenarios { anonymous, kill, start }
-import ./model { Settings }
 import ./testing/client {
   all_flights, download, draw_flights, drawn, entries_seen_by, is_refused, key_in, logged_in,
   new_cup, new_judge, patch, signed_up, with_server, withdraw_entry,
 }
 import ./testing/days { JudgingDay, StoutTable, am_and_pm, judging_day, stout_table }
+import ./testing/samples { small_settings }
 
 with scenarios
-
-pub fn small_settings() -> Settings {
-  Settings {
-    name: "Spring Cup",
-    categories: json.AsText(["Lager", "IPA", "Stout", "Sour"]),
-    min_flight: 2,
-    max_flight: 3,
-    panel_size: 2,
-    max_spread: 7,
-  }
-}
 
 test "only an organizer creates a competition, and anyone can read its settings" {
   with_server(() => {

@@ -1,13 +1,12 @@
 import json
 import server/scenarios
-import ./checks { two_flights }
-import ./competitions { small_settings }
 import ./model { Bar, Name, Points }
 import ./testing/client {
   column, download, key_in, new_cup, notes_in, offer, post_beer, rows_of, signed_up, unbar,
   with_server, withdraw_entry, withdraw_judge,
 }
 import ./testing/days { JudgingDay, StoutTable, am_and_pm, judging_day, stout_table }
+import ./testing/samples { small_settings, two_flights }
 
 with scenarios
 

@@ -1,11 +1,10 @@
 import random
-import ./competitions { change_settings, small_settings }
+import ./competitions { change_settings }
 import ./entries { NewEntry }
 import ./judges { JudgeForm }
 import ./model { Caller, Name, Points, Rank, Sessions, Settings }
-import ./scores { sheet_of }
-
-fn organizer() -> Caller { Caller { id: "organizer", is_organizer: true } }
+import ./scores
+import ./testing/samples { organizer_caller, sheet_of, small_settings }
 
 // Does one thing that a caller could. There are few people and categories, so conflicts are common.
 fn act(edit competition: Competition, step: Int, edit rng: random.Rng) {
@@ -31,10 +30,10 @@ fn act(edit competition: Competition, step: Int, edit rng: random.Rng) {
         fail refusal
       }
     }
-    11 | 12 => entries.withdraw(edit competition, organizer(), entry_id)
+    11 | 12 => entries.withdraw(edit competition, organizer_caller(), entry_id)
     13 => {
       caller = if rng.chance(0.5) {
-        organizer()
+        organizer_caller()
       } else {
         Caller { id: person, is_organizer: false }
       }
@@ -46,7 +45,12 @@ fn act(edit competition: Competition, step: Int, edit rng: random.Rng) {
       number = error.found(competition.entries.get(entry_id)?.flight)
       points = competition.flights[number].panel.value.map(id => (id, Points(rng.between(25, 35))))
       is_fit = is_fit_to_judge(competition, number)
-      scores.record(edit competition, organizer(), entry_id, sheet_of(points)) catch refusal {
+      scores.record(
+        edit competition,
+        organizer_caller(),
+        entry_id,
+        sheet_of(points),
+      ) catch refusal {
         expect (refusal.code == "disputed") == (was_judged(competition, number) and not is_fit)
         fail refusal
       }

@@ -1,8 +1,8 @@
 import server/scenarios { anonymous }
-import ./competitions { small_settings }
 import ./testing/client {
   Cup, Person, enter, entries_seen_by, new_cup, post_beer, signed_up, with_server,
 }
+import ./testing/samples { small_settings }
 
 with scenarios
 

@@ -1,7 +1,8 @@
 import bitset { BitSet }
 import ./grouping { best_cut }
 import ./panels { Roster }
-import ./seating { check_panels, fairest, most_judges, small_day }
+import ./seating { check_panels, fairest }
+import ./testing/samples { everyone, most_judges, small_day }
 
 // Plans a day as a draw does, and checks what it finds.
 fn checked_plan(limits: Limits, day: Day, counts: [Size]) -> Plan? {
@@ -16,8 +17,6 @@ fn checked_plan(limits: Limits, day: Day, counts: [Size]) -> Plan? {
   check_panels(found.seating)
   found
 }
-
-fn everyone(judges: Size) -> BitSet { BitSet.new().complement(judges) }
 
 // Counts the panels that can sit at once, by making one after another.
 fn panels_among(present: BitSet, roster: Roster) -> Int {

@@ -1,3 +1,5 @@
+import ./testing/samples { everyone }
+
 // There are eight judges, of whom the first four are ranked. A mask has a bit for each free one.
 fn limits(min_size: Size, max_size: Size, masks: [u8], panel_size: Int = 2) -> Limits {
   roster = Roster { ranked: BitSet.of([0, 1, 2, 3]), panel_size }
@@ -144,7 +146,7 @@ test "at a club's size, it finds tables for entries that are known to have some"
 
 test "a search that can't succeed ends, at the largest size" {
   // Each style has its own ranked judge, and too few entries for a table.
-  roster = Roster { ranked: BitSet.new().complement(200), panel_size: 2 }
+  roster = Roster { ranked: everyone(200), panel_size: 2 }
   free = List.filled_by(200, style => BitSet.of([Size(style), 299]))
   expect Limits { min_size: 20, max_size: 100, roster, free }.group(List.filled(200, Size(10)))
     is none

@@ -1,14 +1,13 @@
 import json
 import tasks
 import server/scenarios { kill, start }
-import ./checks { two_flights }
-import ./competitions { small_settings }
 import ./testing/client {
   Cup, Person, all_flights, appoint, discard_flights, draw_flights, enter, flights_seen_by,
   is_refused, judges_seen_by, key_in, new_cup, new_judge, offer, post_beer, signed_up, unbar,
   with_server, withdraw_judge,
 }
 import ./testing/days { JudgingDay, StoutTable, judging_day, stout_table }
+import ./testing/samples { organizer_caller, small_settings, two_flights }
 
 with scenarios
 
@@ -51,7 +50,7 @@ test "a bar takes none of the places for judges, and is the first reason for a r
   var competition = Competition { settings: small_settings() }
   form = JudgeForm { name: "Jo", rank: :novice, entered: [] }
   for n in 0..300 { register(edit competition, "judge {n}", form) }
-  withdraw(edit competition, Caller { id: "organizer", is_organizer: true }, "judge 7")
+  withdraw(edit competition, organizer_caller(), "judge 7")
   register(edit competition, "jo", form)
 
   mead = JudgeForm { ..form, entered: ["Mead"] }
@@ -204,7 +203,7 @@ test "the barred are listed in the order of their ids" {
   addresses: Map<Text, Text> =
     Map.of_pairs([("m2", "a@example.com"), ("m3", "b@example.com"), ("m1", "c@example.com")])
   for id, _ in addresses { competition.bars[id] = Bar {} }
-  seen = seen_by(Caller { id: "organizer", is_organizer: true }, competition, addresses)
+  seen = seen_by(organizer_caller(), competition, addresses)
   expect seen.barred.map(bar => bar.id) == ["m1", "m2", "m3"]
 }
 

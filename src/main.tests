@@ -2,12 +2,12 @@
 import json
 import server/access_test { Customer }
 import server/scenarios
-import ./competitions { small_settings }
 import ./model { PanelSize, Rank, Settings }
 import ./testing/client {
   appoint, draw_flights, key_in, new_cup, new_judge, offer, patch, post_beer, seat_panel, signed_up,
   with_server, withdraw_entry, withdraw_judge,
 }
+import ./testing/samples { small_settings }
 
 // Each customer is a brewer and a judge, in a competition whose judging has begun.
 fn set_up_customer(name: Str) -> Customer {

@@ -1,7 +1,5 @@
 import tasks
 import server/scenarios
-import ./checks { entry, two_flights }
-import ./competitions { small_settings }
 import ./judges
 import ./model { Entry, Settings }
 import ./testing/client {
@@ -10,12 +8,9 @@ import ./testing/client {
   withdraw_entry, withdraw_judge,
 }
 import ./testing/days { JudgingDay, StoutTable, am_and_pm, judging_day, spare_judges, stout_table }
+import ./testing/samples { entry, sheet_of, small_settings, two_flights }
 
 with scenarios
-
-pub fn sheet_of(scores: [(Text, Points)]) -> ScoreSheet {
-  ScoreSheet { scores: scores.map(((judge, points)) => JudgeScore { judge, points }) }
-}
 
 test "an entry's score is its panel's mean, and its entrant sees it" {
   with_server(() => {

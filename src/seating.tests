@@ -1,7 +1,5 @@
 import random
-
-// A mask has a bit for each judge.
-fn judges_in(mask: Int) -> BitSet { BitSet.of_words([u64(mask)]) }
+import ./testing/samples { judges_in, most_judges, small_day }
 
 test "a judge moves to another table, to make way for one that can't do without them" {
   roster = Roster { ranked: judges_in(0b11), panel_size: 1 }
@@ -10,17 +8,6 @@ test "a judge moves to another table, to make way for one that can't do without 
   expect seating.add(0, 0) and seating.panels[0] == [0]
   expect seating.add(1, 0) and seating.panels == [[1], [0]]
 }
-
-// There are six judges, and about half of them are ranked.
-pub fn small_day(edit rng: random.Rng) -> Day {
-  Day {
-    roster: Roster { ranked: judges_in(rng.below(64) | 1), panel_size: rng.between(1, 3) },
-    present: List.filled_by(rng.between(1, 3), _ => most_judges(edit rng)),
-    workload: List.filled_by(6, _ => rng.below(4) / 2),
-  }
-}
-
-pub fn most_judges(edit rng: random.Rng) -> BitSet { judges_in(rng.below(64) | rng.below(64)) }
 
 // Tries every set of judges at every table, each in the given session. Returns the least sum of the
 // workloads' squares, or none if the tables can't all be staffed.

@@ -2,7 +2,6 @@
 import json
 import tasks
 import server/scenarios { Reply, anonymous, kill, start }
-import ./competitions { small_settings }
 import ./model { Settings }
 import ./testing/client {
   Cup, Person, all_flights, discard_flights, download, draw_flights, drawn, flights_seen_by,
@@ -13,6 +12,7 @@ import ./testing/days {
   DrawnDay, StoutTable, am_and_pm, drawn_day, first_draw, judging_day, lagers_and_stouts,
   spare_judges, stout_table,
 }
+import ./testing/samples { small_settings }
 
 with scenarios
 

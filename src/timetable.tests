@@ -1,5 +1,6 @@
 import ./panels { Roster }
-import ./seating { check_panels, fairest, most_judges, small_day }
+import ./seating { check_panels, fairest }
+import ./testing/samples { everyone, most_judges, small_day }
 
 // Tries every session for each of `waiting`. Returns the best that can be done: the room that's
 // left in each session, and then the sum of the workloads' squares.
@@ -62,8 +63,8 @@ fn tables_of_three_full_rounds(edit rng: random.Rng) -> List<BitSet> {
 test "30 judges take three rounds where three will do" {
   var rng = random.new(u64(each(0..200))), effort = Effort {}
   day = Day {
-    roster: Roster { ranked: BitSet.new().complement(10), panel_size: 3 },
-    present: List.filled(4, BitSet.new().complement(30)),
+    roster: Roster { ranked: everyone(10), panel_size: 3 },
+    present: List.filled(4, everyone(30)),
     workload: List.filled(30, 0),
   }
 

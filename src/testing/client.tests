@@ -6,13 +6,12 @@ import server/scenarios {
   Reply, TestClient, anonymous, as_user, becomes_true, checkpoint, last_as_reply,
 }
 import server/test_db
-import ../competitions { small_settings }
 import ../database
 import ../flights { FlightList, FlightView, PanelForm }
 import ../judges { JudgeForm }
 import ../main
 import ../model { Name, Points, Rank, Settings }
-import ../scores { sheet_of }
+import ./samples { sheet_of, small_settings }
 
 pub fn with_server(scene: fn()) {
   settings: [Str] = [

@@ -1,12 +1,12 @@
 // Competitions that scenes start from, set up through the server.
 import json
 import server/scenarios { Reply }
-import ../competitions { small_settings }
 import ../flights { FlightView }
 import ../model { Points, Sessions, Settings }
 import ./client {
   Cup, Person, draw_flights, enter, flights_seen_by, key_in, new_cup, new_judge, signed_up,
 }
+import ./samples { small_settings }
 
 pub data JudgingDay { cup: Cup, ann: Person, jo: Person, kim: Person, lee: Person }
 
