@@ -1,11 +1,13 @@
 import tasks
 import server/scenarios { becomes_true }
+import ./model { Categories, Settings }
 import ./testing/client {
-  all_flights, discard_flights, draw_flights, enter, entries_seen_by, erase_scores, flights_seen_by,
-  is_refused, judges_seen_by, key_in, new_cup, new_judge, notes_in, offer, patch, post_beer,
-  signed_up, with_server, withdraw_entry, withdraw_judge,
+  all_flights, discard_flights, draw_flights, drawn, enter, entries_seen_by, erase_scores,
+  flights_seen_by, is_refused, judges_seen_by, key_in, new_cup, new_judge, notes_in, offer, patch,
+  post_beer, signed_up, with_server, withdraw_entry, withdraw_judge,
 }
 import ./testing/days { JudgingDay, StoutTable, judging_day, stout_table }
+import ./testing/samples { small_settings }
 
 with scenarios
 
@@ -20,6 +22,33 @@ test "flights go by style, and keep judges from the categories that they entered
     expect flights[0].entry_ids() == [1, 2, 3] and flights[1].entry_ids() == [4, 5]
     expect flights[0].judge_ids() == [day.jo.id, day.kim.id]
     expect flights[1].judge_ids() == [day.lee.id, day.kim.id]
+  })
+}
+
+test "neighbors in the list share a flight, even if that splits a category" {
+  with_server(() => {
+    categories: Categories = ["Lager", "Stout", "Cider"]
+    cup = new_cup(Settings {
+      ..small_settings(),
+      categories: json.AsText(categories),
+      min_flight: 6,
+      max_flight: 8,
+    })
+
+    pat = signed_up("Pat")
+    for (category, count) in [("Lager", 2), ("Stout", 8), ("Cider", 4)] {
+      for _ in 0..count { _ = enter(cup, pat, category) }
+    }
+
+    _ = (new_judge(cup, "Ann", :certified), new_judge(cup, "Bob", :novice))
+    expect draw_flights(cup).status() == 204
+    expect drawn(cup)
+      == ["1 - [1, 2, 3, 4, 5, 6, 7] Ann Bob", "2 - [8, 9, 10, 11, 12, 13, 14] Ann Bob"]
+
+    expect patch(cup, `{"categories":["Lager","Cider","Stout"]}`).status() == 204
+    expect draw_flights(cup).status() == 204
+    expect drawn(cup)
+      == ["1 - [1, 2, 11, 12, 13, 14] Ann Bob", "2 - [3, 4, 5, 6, 7, 8, 9, 10] Ann Bob"]
   })
 }
 

@@ -6,7 +6,7 @@ import ./testing/client {
   is_refused, judges_seen_by, key_in, new_cup, new_judge, offer, post_beer, signed_up, unbar,
   with_server, withdraw_judge,
 }
-import ./testing/days { JudgingDay, StoutTable, judging_day, stout_table }
+import ./testing/days { JudgingDay, StoutTable, am_and_pm, judging_day, spare_judges, stout_table }
 import ./testing/samples { organizer_caller, small_settings, two_flights }
 
 with scenarios
@@ -195,6 +195,19 @@ test "a barred judge is shown no flights, until the bar is lifted or they're an 
 
     expect restored.status() == 204
     expect flights_seen_by(cup, bob).map(flight => flight.number) == [1]
+  })
+}
+
+test "a barred judge who's made an organizer can lift their own bar, and then offer again" {
+  with_server(() => {
+    day = stout_table(am_and_pm)
+    StoutTable { cup, bob, .. } = day
+    _ = spare_judges(cup)
+    expect withdraw_judge(cup, cup.organizer, bob).status() == 204
+    expect appoint(cup.organizer, "bob@example.com").status() == 204
+    expect is_refused(offer(cup, bob, :novice), 403, "barred")
+    expect unbar(cup, bob, bob).status() == 204 and day.flight().needs_rerun
+    expect offer(cup, bob, :novice).status() == 204 and not day.flight().needs_rerun
   })
 }
 

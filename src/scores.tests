@@ -3,9 +3,9 @@ import server/scenarios
 import ./judges
 import ./model { Entry, Settings }
 import ./testing/client {
-  Cup, Person, all_flights, draw_flights, enter, entries_seen_by, erase_scores, flights_seen_by,
-  is_refused, judges_seen_by, key_in, new_cup, new_judge, offer, patch, signed_up, with_server,
-  withdraw_entry, withdraw_judge,
+  Cup, Person, all_flights, draw_flights, drawn, enter, entries_seen_by, erase_scores,
+  flights_seen_by, is_refused, judges_seen_by, key_in, new_cup, new_judge, notes_in, offer, patch,
+  post_beer, signed_up, with_server, withdraw_entry, withdraw_judge,
 }
 import ./testing/days { JudgingDay, StoutTable, am_and_pm, judging_day, spare_judges, stout_table }
 import ./testing/samples { entry, sheet_of, small_settings, two_flights }
@@ -50,6 +50,22 @@ test "the panel or the organizer keys scores in, and only the organizer changes 
     expect erase_scores(cup, jo, 1).status() == 403
     expect erase_scores(cup, cup.organizer, 1).status() == 204
     expect not flights_seen_by(cup, jo)[0].is_judged
+  })
+}
+
+test "an unknown category is the first reason for a refusal, and earlier scores are the last" {
+  with_server(() => {
+    day = stout_table(am_and_pm)
+    StoutTable { cup, pat, ann, bob } = day
+    (_, ed) = spare_judges(cup)
+    expect is_refused(post_beer(cup, pat, "Mead"), 400, "unknown_category")
+    expect is_refused(post_beer(cup, pat, "Stout"), 409, "entries_closed")
+    offered = offer(cup, ed, :novice, entered: ["Mead"], away: ["Night"])
+    expect is_refused(offered, 400, "unknown_category")
+
+    expect day.score(ann, 1, 30, 33).status() == 200
+    expect is_refused(day.score(bob, 1, 30, 40), 409, "spread_too_wide")
+    expect is_refused(day.score(bob, 1, 30, 37), 409, "already_scored")
   })
 }
 
@@ -136,6 +152,26 @@ test "the organizer keys in what a judge left on paper, once the session has beg
     expect judged.entries.map(bottle => bottle.scores) == [[30, 33], [40, 41], []]
     expect draw_flights(cup).status() == 204
     expect all_flights(cup) == [judged]
+  })
+}
+
+test "a flight waits again once the scores from paper are erased, and a rerun moves it" {
+  with_server(() => {
+    day = stout_table(am_and_pm)
+    StoutTable { cup, bob, .. } = day
+    _ = spare_judges(cup)
+    expect patch(cup, `{"sessions_begun":1}`).status() == 204
+    expect withdraw_judge(cup, cup.organizer, bob).status() == 204
+    expect day.score(cup.organizer, 1, 30, 33).status() == 200
+    for name in ["flights", "results"] { expect notes_in(cup, name) == ["barred judge", "", ""] }
+
+    expect erase_scores(cup, cup.organizer, 1).status() == 204
+    expect day.flight().needs_rerun and not day.flight().is_judged
+    expect notes_in(cup, "flights") == ["to be redrawn", "to be redrawn", "to be redrawn"]
+    expect notes_in(cup, "results") == ["", "", ""]
+
+    expect draw_flights(cup).status() == 204
+    expect drawn(cup) == ["1 PM [1, 2, 3] Ann Ed"] or drawn(cup) == ["1 PM [1, 2, 3] Di Ed"]
   })
 }
 

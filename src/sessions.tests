@@ -4,13 +4,13 @@ import tasks
 import server/scenarios { Reply, anonymous, kill, start }
 import ./model { Settings }
 import ./testing/client {
-  Cup, Person, all_flights, discard_flights, download, draw_flights, drawn, flights_seen_by,
-  is_refused, judges_seen_by, key_in, new_cup, new_judge, offer, patch, with_server, withdraw_entry,
-  withdraw_judge,
+  Cup, Person, all_flights, discard_flights, download, draw_flights, drawn, enter, flights_seen_by,
+  is_refused, judges_seen_by, key_in, new_cup, new_judge, offer, patch, seat_panel, signed_up,
+  with_server, withdraw_entry, withdraw_judge,
 }
 import ./testing/days {
   DrawnDay, StoutTable, am_and_pm, drawn_day, first_draw, judging_day, lagers_and_stouts,
-  spare_judges, stout_table,
+  spare_judges, stout_table, two_category_cup,
 }
 import ./testing/samples { small_settings }
 
@@ -79,6 +79,19 @@ test "a new list that would begin or reopen a session has to say how many have b
   })
 }
 
+test "a session that's spelled anew is a new one, and has begun if it's within the count" {
+  with_server(() => {
+    (cup, pat) = (two_category_cup(["Fri", "AM", "PM"]), signed_up("Pat"))
+    expect patch(cup, `{"sessions_begun":1}`).status() == 204
+    expect patch(cup, `{"sessions":["am","PM"]}`).status() == 204
+    expect sessions_of(cup) == `1 of ["am","PM"]`
+
+    for _ in 0..3 { _ = enter(cup, pat, "Stout") }
+    _ = (new_judge(cup, "Ann", :certified), new_judge(cup, "Bob", :novice))
+    expect draw_flights(cup).status() == 204 and drawn(cup) == ["1 PM [1, 2, 3] Ann Bob"]
+  })
+}
+
 test "a missing count is the last reason to refuse a list, and a refusal removes no entry" {
   with_server(() => {
     StoutTable { cup, pat, .. } = stout_table(am_and_pm)
@@ -124,6 +137,18 @@ test "a judge's absences are listed in the sessions' order, and keep those sessi
     expect ann.client.put("{cup.path}/judges/me", always_there).status() == 204
     expect judges_seen_by(cup, ann).json_at("items.0.away") == "[]"
     expect patch(cup, `{"sessions":[]}`).status() == 204
+  })
+}
+
+test "a withdrawn judge's absence keeps a session in use until they lose their seat" {
+  with_server(() => {
+    StoutTable { cup, ann, bob, .. } = stout_table(am_and_pm)
+    (_, ed) = spare_judges(cup)
+    expect offer(cup, bob, :novice, away: ["PM"]).status() == 204
+    expect withdraw_judge(cup, bob, bob).status() == 204
+    expect is_refused(patch(cup, `{"sessions":["AM"]}`), 409, "in_use")
+    expect seat_panel(cup, 1, [ann, ed]).status() == 204
+    expect patch(cup, `{"sessions":["AM"]}`).status() == 204
   })
 }
 

@@ -26,7 +26,7 @@ pub fn judging_day() -> JudgingDay {
 pub const am_and_pm: Sessions = ["AM", "PM"]
 
 // Lager and Stout, with flights of 2 to 4 and panels of 2.
-fn two_category_cup(take sessions: Sessions) -> Cup {
+pub fn two_category_cup(take sessions: Sessions) -> Cup {
   new_cup(Settings {
     ..small_settings(),
     categories: json.AsText(["Lager", "Stout"]),
