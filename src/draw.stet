@@ -1,18 +1,32 @@
-// Draws a competition's flights. grouping.stet and panels.stet propose them, or with sessions
-// fitting.stet, and the rules decide.
+// Draws a competition's flights. The modules in draw/ propose them, and checks.stet decides.
+//
+// Those modules know nothing of a competition, so this one turns it into numbers and back. There a
+// style is a category's position in the settings, a judge is a position among those who haven't
+// withdrawn, and a table is a flight that has yet to get its number and its bottles.
+//
+// 1. `grouping` decides which styles share each table. It asks only that each could have a panel.
+// 2. Without sessions, `panels` then gives each table its judges, and the draw is done.
+// 3. With sessions, a judge can only be at one table at a time, so three modules take its place:
+//    - `fitting` chooses the tables. It keeps those of step 1 if they fit the open sessions, and
+//      otherwise asks `grouping` for others.
+//    - `timetable` chooses a session for each of the tables that `fitting` is trying.
+//    - `seating` chooses the judges, as `timetable` puts each table in a session.
+//
+// Every search has a fixed seed, so the same competition always gets the same draw. Changing a
+// search's constants, or the order in which it takes random numbers, changes the flights it picks.
 import bitset { BitSet }
 import error
 import json
 import ./checks
-import ./fitting
-import ./grouping { Limits }
+import ./draw/fitting
+import ./draw/grouping { Limits }
 import ./model { Competition, Entry, Flight, Name, Settings }
-import ./panels { Roster }
+import ./draw/panels { Roster }
 import ./rules
-import ./seating { Day }
+import ./draw/seating { Day }
 
 // Replaces the flights that aren't judged or under way, or fails with 409 and says why it can't.
-pub fn regroup(edit competition: Competition) {
+pub fn run(edit competition: Competition) {
   claim if succeeds { rules.are_kept(old competition, competition) }
   claim if succeeds { rules.changes_only_flights(old competition, competition) }
   claim if succeeds { rules.keeps_flights_under_way(old competition, competition) }
@@ -183,7 +197,7 @@ fn present_by_session(competition: Competition, judge_ids: [Text]) -> List<BitSe
   })
 }
 
-// A style is a category's position in the settings, and a judge is a position in `judge_ids`.
+// Each judge becomes their position in `judge_ids`.
 fn limits_of(competition: Competition, judge_ids: [Text]) -> Limits {
   settings = competition.settings
   var ranked = BitSet.new(), free = List.filled(settings.categories.value.size, BitSet.new())

@@ -67,7 +67,7 @@ fn act(edit competition: Competition, step: Int, edit rng: random.Rng) {
 fn rerun(edit competition: Competition) {
   before = copy competition
   settings = before.settings
-  regroup(edit competition) catch refusal {
+  run(edit competition) catch refusal {
     check_refusal(before, refusal.code)
     fail refusal
   }

@@ -16,17 +16,17 @@ pub fn add_routes(edit router: http.Router<Text>) {
   // A large competition with many conflicts takes a search.
   router.with(
     http.Options { cpu: 20s },
-    group => group.change("POST /competitions/:id/flights", regroup),
+    group => group.change("POST /competitions/:id/flights", post_flights),
   )
   router.change("DELETE /competitions/:id/flights", discard)
   router.change("PUT /competitions/:id/flights/:flight/panel", put_panel)
   router.query("GET /competitions/:id/flights", list_flights)
 }
 
-fn regroup(staff: Staff<Text>, edit tx: Tx, id: Int) {
+fn post_flights(staff: Staff<Text>, edit tx: Tx, id: Int) {
   _ = storage.update(edit tx, id, accounts.organizer(staff), (competition, caller) => {
     caller.check_organizer()
-    draw.regroup(edit competition)
+    draw.run(edit competition)
   })
 }
 
@@ -56,11 +56,11 @@ pub data FlightView {
   is_judged: Bool,
   is_disputed: Bool,
   needs_rerun: Bool,
-  panel: List<Seat>,
+  panel: List<SeatView>,
   entries: List<Bottle>,
 }
 
-pub data Seat { id: Text, name: Text, rank: Rank, is_withdrawn: Bool }
+pub data SeatView { id: Text, name: Text, rank: Rank, is_withdrawn: Bool }
 pub data Bottle { id: Int, category: Text, is_withdrawn: Bool, scores: List<Points>, score: Int? }
 pub data FlightList is Json { items: List<FlightView> }
 
@@ -97,7 +97,7 @@ pub fn view(competition: Competition, number: Int, flight: Flight) -> FlightView
     needs_rerun: competition.needs_rerun(number),
     panel: flight.panel.value.map(id => {
       judge = competition.judges[id]
-      Seat { id, name: judge.name, rank: judge.rank, is_withdrawn: judge.is_withdrawn }
+      SeatView { id, name: judge.name, rank: judge.rank, is_withdrawn: judge.is_withdrawn }
     }),
     entries: bottles_at(competition, number),
   }

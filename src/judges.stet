@@ -87,7 +87,7 @@ pub fn register(edit competition: Competition, judge_id: Str, form: JudgeForm) {
     entered: json.AsText(
       competition.settings.categories.value.filter(category => form.entered.has(category))
     ),
-    away: json.AsText(competition.settings.in_order(form.away)),
+    away: json.AsText(competition.settings.in_time_order(form.away)),
   }
 }
 
@@ -177,7 +177,7 @@ pub fn seen_by(caller: Caller, competition: Competition, addresses: Map<Text, Te
       rank: judge.rank,
       qualifications: judge.qualifications,
       entered: judge.entered.value,
-      away: competition.settings.in_order(judge.away.value),  // The order may have changed.
+      away: competition.settings.in_time_order(judge.away.value),  // The order may have changed.
       is_withdrawn: judge.is_withdrawn,
     })
   }

@@ -63,7 +63,7 @@ pub fn Settings.keeps_begun_sessions(self, next: Settings) -> Bool {
 }
 
 // Returns these sessions in order of time, once each.
-pub fn Settings.in_order(self, sessions: [Name]) -> List<Name> {
+pub fn Settings.in_time_order(self, sessions: [Name]) -> List<Name> {
   @sessions.value.filter(session => sessions.has(session))
 }
 

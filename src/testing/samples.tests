@@ -3,9 +3,9 @@ import bitset { BitSet }
 import json
 import random
 import ../model { Caller, Competition, Entry, Flight, Judge, Name, Points, Rank, Settings }
-import ../panels { Roster }
+import ../draw/panels { Roster }
 import ../scores { JudgeScore, ScoreSheet }
-import ../seating { Day }
+import ../draw/seating { Day }
 
 pub fn small_settings() -> Settings {
   Settings {

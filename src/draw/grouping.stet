@@ -1,4 +1,6 @@
-// Groups entries into tables. Here an entry is just the number of its style.
+// Groups entries into tables, by putting them in a line and cutting it. Here an entry is just the
+// number of its style, and a table is a list of those. ../draw.stet says how the modules fit
+// together.
 import bitset { BitSet }
 import random
 import ./panels { Roster }
@@ -39,13 +41,13 @@ pub fn Limits.fits(self, entries: Size) -> Bool { @fewest_tables(entries) * @min
 // have a panel. `counts` has each style's number of entries. Styles that have to share a table are
 // neighbors in that list, unless the judges' conflicts rule that out.
 pub fn Limits.group(self, counts: [Size]) -> List<List<Size>>? {
-  @cut(in_order(counts))
-    else @search(counts, hardest_first: false)
-    else @search(counts, hardest_first: true)
+  @cut(listed_line(counts))
+    else @try_other_orders(counts, hardest_first: false)
+    else @try_other_orders(counts, hardest_first: true)
 }
 
 // Lines the entries up in the order of their styles.
-pub fn in_order(counts: [Size]) -> List<Size> {
+pub fn listed_line(counts: [Size]) -> List<Size> {
   var line = List<Size>()
   for style, count in counts { line.grow_by(count, style) }
   line
@@ -54,9 +56,9 @@ pub fn in_order(counts: [Size]) -> List<Size> {
 const tries = 500
 
 // Tries other orders, and keeps the tables that mix the fewest styles. It can miss a grouping that
-// exists, since trying them all would take too long. The seed is fixed, so a rerun gives the same.
-// With `hardest_first`, the styles that were most often stranded get the first choice of partners.
-fn Limits.search(self, counts: [Size], hardest_first: Bool) -> List<List<Size>>? {
+// exists, since trying them all would take too long. With `hardest_first`, the styles that were
+// most often stranded get the first choice of partners.
+fn Limits.try_other_orders(self, counts: [Size], hardest_first: Bool) -> List<List<Size>>? {
   var rng = random.new(1), best: List<List<Size>>? = none, stranded = List.filled(counts.size, 0)
   for _ in 0..tries {
     found = @cut(@line_up(counts, hardest_first, edit stranded, edit rng)) else continue

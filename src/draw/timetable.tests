@@ -1,6 +1,6 @@
 import ./panels { Roster }
 import ./seating { check_panels, fairest }
-import ./testing/samples { everyone, most_judges, small_day }
+import ../testing/samples { everyone, most_judges, small_day }
 
 // Tries every session for each of `waiting`. Returns the best that can be done: the room that's
 // left in each session, and then the sum of the workloads' squares.

@@ -11,17 +11,17 @@ pub data Plan { tables: List<List<Size>>, seating: Seating }
 pub fn plan(limits: Limits, day: Day, counts: [Size], usual: [List<Size>]) -> Plan? {
   if limits.fewest_tables(counts.sum()) > day.room() { return none }
   found = try (first_to_fit(limits, day, [copy usual])
-    else regroup(Limits { ..limits, present: day.present }, day, counts))
+    else find_other_tables(Limits { ..limits, present: day.present }, day, counts))
   Plan { tables: found.tables, seating: timetable.improve(found.seating) }
 }
 
-fn regroup(limits: Limits, day: Day, counts: [Size]) -> Plan? {
-  ways = limits.ways_to_cut(grouping.in_order(counts), day.room())
+fn find_other_tables(limits: Limits, day: Day, counts: [Size]) -> Plan? {
+  ways = limits.ways_to_cut(grouping.listed_line(counts), day.room())
   found = first_to_fit(limits, day, ways)
 
   // If conflicts ruled out the best way, one that wasn't listed may mix fewer styles than this.
   if found is some(known) and known.tables == ways[0] { return found }
-  search(limits, day, counts, found)
+  try_other_lines(limits, day, counts, found)
 }
 
 // Tables in the list's order get many tries at a timetable. Other orders are plentiful, and get
@@ -56,7 +56,7 @@ fn try_tables(
 
 // Tries less even cuts and other orders, and keeps the tables that mix the fewest styles. It can
 // miss some that fit.
-fn search(limits: Limits, day: Day, counts: [Size], take to_beat: Plan?) -> Plan? {
+fn try_other_lines(limits: Limits, day: Day, counts: [Size], take to_beat: Plan?) -> Plan? {
   // The line's tables have to be this full, for the sessions to hold them all.
   fuller = Limits { ..limits, min_size: max(limits.min_size, counts.sum().ceil_div(day.room())) }
   var rng = random.new(1), effort = Effort {}, best = to_beat
@@ -64,7 +64,7 @@ fn search(limits: Limits, day: Day, counts: [Size], take to_beat: Plan?) -> Plan
   for attempt in 0..lines {
     if effort.is_spent() { break }
     line = if attempt < lines_in_order {
-      grouping.in_order(counts)
+      grouping.listed_line(counts)
     } else {
       fuller.line_up(counts, rng.chance(0.5), edit stranded, edit rng)
     }

@@ -1,5 +1,5 @@
 // Seats panels in sessions, where a judge can only be at one table at a time. As in panels.stet, a
-// judge is a number, and a table is the set of judges who are free to score everything on it.
+// table is the set of judges who are free to score everything on it.
 import bitset { BitSet }
 import ./panels { Roster }
 

@@ -2,12 +2,12 @@ import bitset { BitSet }
 import ./grouping { best_cut }
 import ./panels { Roster }
 import ./seating { check_panels, fairest }
-import ./testing/samples { everyone, most_judges, small_day }
+import ../testing/samples { everyone, most_judges, small_day }
 
 // Plans a day as a draw does, and checks what it finds.
 fn checked_plan(limits: Limits, day: Day, counts: [Size]) -> Plan? {
   found = try plan(limits, day, counts, try limits.group(counts))
-  expect found.tables.flat_map(styles => styles).sorted() == grouping.in_order(counts)
+  expect found.tables.flat_map(styles => styles).sorted() == grouping.listed_line(counts)
   expect found.seating.left_out() == 0 and found.seating.tables.size == found.tables.size
   for at, styles in found.tables {
     expect limits.min_size <= styles.size <= limits.max_size
@@ -43,7 +43,7 @@ test "without conflicts it finds any draw that there is, mixes the least, and st
     room = day.present.map(present => panels_among(present, day.roster))
     least = List
       .filled_by(room.sum() + 1, tables => tables)
-      .filter_map(tables => best_cut(limits, grouping.in_order(counts), tables)?.0)
+      .filter_map(tables => best_cut(limits, grouping.listed_line(counts), tables)?.0)
       .min()
     found = checked_plan(limits, day, counts) else {
       expect least is none
@@ -119,8 +119,8 @@ test "on a small day full of conflicts, it does as well as an exhaustive search"
     limits = Limits { min_size, max_size: min_size + rng.below(3), roster: day.roster, free }
     usual = limits.group(counts) else continue
     found = checked_plan(limits, day, counts)
-    expect (found is not none) == is_possible(limits, day, grouping.in_order(counts), [])
-    if fewest_mixes(limits, day, grouping.in_order(counts), []) is some(least) {
+    expect (found is not none) == is_possible(limits, day, grouping.listed_line(counts), [])
+    if fewest_mixes(limits, day, grouping.listed_line(counts), []) is some(least) {
       expect found is some(known) and count_mixes(known.tables) <= least
     }
 

@@ -1,5 +1,5 @@
-// Chooses each table's judges. A judge is a number here, and a table is the set of judges who are
-// free to score everything on it.
+// Chooses each table's judges when there are no sessions, so a judge may sit at any number of
+// tables. Here a table is the set of judges who are free to score everything on it.
 import bitset { BitSet }
 
 pub data Roster { ranked: BitSet, panel_size: Int }

@@ -1,6 +1,5 @@
-// Chooses each table's session. Without conflicts the first try is the best that there is. With
-// them, it searches, and can miss a timetable that exists. The seeds are fixed, so a rerun gives
-// the same.
+// Chooses each table's session, and leaves its judges to seating.stet. Without conflicts the first
+// try is the best that there is. With them, it searches, and can miss a timetable that exists.
 import bitset { BitSet }
 import random
 import ./seating { Day, Seating }

@@ -1,4 +1,4 @@
-import ./testing/samples { everyone }
+import ../testing/samples { everyone }
 
 // There are eight judges, of whom the first four are ranked. A mask has a bit for each free one.
 fn limits(min_size: Size, max_size: Size, masks: [u8], panel_size: Int = 2) -> Limits {

@@ -1,5 +1,5 @@
 import random
-import ./testing/samples { judges_in, most_judges, small_day }
+import ../testing/samples { judges_in, most_judges, small_day }
 
 test "a judge moves to another table, to make way for one that can't do without them" {
   roster = Roster { ranked: judges_in(0b11), panel_size: 1 }

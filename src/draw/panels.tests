@@ -1,4 +1,4 @@
-import ./testing/samples { everyone }
+import ../testing/samples { everyone }
 
 test "a table needs enough free judges, and a ranked one among them" {
   roster = Roster { ranked: BitSet.of([0]), panel_size: 2 }
