@@ -10,13 +10,12 @@ pub data Plan { tables: List<List<Size>>, seating: Seating }
 // conflicts, this only returns none if no tables could fit.
 pub fn plan(limits: Limits, day: Day, counts: [Size], usual: [List<Size>]) -> Plan? {
   if limits.fewest_tables(counts.sum()) > day.room() { return none }
-  found = try (first_to_fit(limits, day, [copy usual])
-    else find_other_tables(Limits { ..limits, present: day.present }, day, counts))
+  found = try (first_to_fit(limits, day, [copy usual]) else find_other_tables(limits, day, counts))
   Plan { tables: found.tables, seating: timetable.improve(found.seating) }
 }
 
 fn find_other_tables(limits: Limits, day: Day, counts: [Size]) -> Plan? {
-  ways = limits.ways_to_cut(grouping.listed_line(counts), day.room())
+  ways = limits.ways_to_cut(grouping.listed_line(counts), day.room(), day)
   found = first_to_fit(limits, day, ways)
 
   // If conflicts ruled out the best way, one that wasn't listed may mix fewer styles than this.
@@ -66,11 +65,12 @@ fn try_other_lines(limits: Limits, day: Day, counts: [Size], take to_beat: Plan?
     line = if attempt < lines_in_order {
       grouping.listed_line(counts)
     } else {
-      fuller.line_up(counts, rng.chance(0.5), edit stranded, edit rng)
+      fuller.line_up(counts, rng.chance(0.5), edit stranded, edit rng, day)
     }
 
     most_toll = if attempt % 4 == 0 { 0 } else { limits.max_size * limits.max_size }
-    ways = limits.ways_to_cut(line, day.room(), line.map(_ => rng.between(0, most_toll)))
+    tolls = line.map(_ => rng.between(0, most_toll))
+    ways = limits.ways_to_cut(line, day.room(), day, tolls)
 
     // Lining up and cutting take about this long.
     effort.steps -= line.size * (counts.size + limits.max_size * (1 + ways.size))

@@ -3,14 +3,13 @@
 // together.
 import bitset { BitSet }
 import random
-import ./panels { Roster }
+import ./panels { Roster, Staffing }
 
 pub data Limits {
   min_size: Size,
   max_size: Size,
   roster: Roster,
-  free: List<BitSet>,             // For each style, the judges who may score it.
-  present: List<BitSet>? = none,  // For each session, the judges who are there, if that matters.
+  free: List<BitSet>,  // For each style, the judges who may score it.
 } where 1 <= min_size <= max_size
 
 // Returns the judges who may score all of these styles.
@@ -22,16 +21,6 @@ pub fn Limits.free_for(self, styles: [Size]) -> BitSet {
   free
 }
 
-// Whether these judges could staff one table, whatever the other tables need.
-pub fn Limits.can_staff(self, free: BitSet) -> Bool {
-  sessions = @present else return @roster.can_staff(free)
-  sessions.any(present => {
-    var there = copy free
-    there.retain_all(present)
-    @roster.can_staff(there)
-  })
-}
-
 pub fn Limits.fewest_tables(self, entries: Size) -> Int { entries.ceil_div(@max_size) }
 
 // Whether this many entries can be split into tables at all.
@@ -41,7 +30,7 @@ pub fn Limits.fits(self, entries: Size) -> Bool { @fewest_tables(entries) * @min
 // have a panel. `counts` has each style's number of entries. Styles that have to share a table are
 // neighbors in that list, unless the judges' conflicts rule that out.
 pub fn Limits.group(self, counts: [Size]) -> List<List<Size>>? {
-  @cut(listed_line(counts))
+  @cut(listed_line(counts), @roster)
     else @try_other_orders(counts, hardest_first: false)
     else @try_other_orders(counts, hardest_first: true)
 }
@@ -61,7 +50,8 @@ const tries = 500
 fn Limits.try_other_orders(self, counts: [Size], hardest_first: Bool) -> List<List<Size>>? {
   var rng = random.new(1), best: List<List<Size>>? = none, stranded = List.filled(counts.size, 0)
   for _ in 0..tries {
-    found = @cut(@line_up(counts, hardest_first, edit stranded, edit rng)) else continue
+    line = @line_up(counts, hardest_first, edit stranded, edit rng, @roster)
+    found = @cut(line, @roster) else continue
     if best is some(known) and count_mixes(known) <= count_mixes(found) { continue }
     best = found
   }
@@ -81,6 +71,7 @@ pub fn Limits.line_up(
   hardest_first: Bool,
   edit stranded: List<Int>,
   edit rng: random.Rng,
+  judges: any Staffing,
 ) -> List<Size> {
   var styles = List.filled_by(counts.size, style => Size(style)).filter(style => counts[style] > 0)
   rng.shuffle(edit styles)
@@ -96,7 +87,7 @@ pub fn Limits.line_up(
     for style in styles {
       var still_free = copy free
       still_free.retain_all(@free[style])
-      if size > 0 and not @can_staff(still_free) { continue }
+      if size > 0 and not judges.can_staff(still_free) { continue }
       free = still_free
       most = min(left[style], @max_size - size)
       taken = if rng.chance(0.75) { most } else { rng.between(1, most) }
@@ -134,12 +125,12 @@ fn keep_better(edit best: Cuts?, cuts: Cuts) {
 }
 
 // Calls `visit` with the end and the mixes of each table that could begin at `start`.
-fn Limits.each_table(self, line: [Size], start: Size, visit: fn(Size, Int)) {
+fn Limits.each_table(self, line: [Size], start: Size, judges: any Staffing, visit: fn(Size, Int)) {
   var free = copy @free[line[start]], mixes = 0
   for last in start..min(start + @max_size, line.size) {
     if last == start or line[last] != line[last - 1] {
       free.retain_all(@free[line[last]])
-      if not @can_staff(free) { break }
+      if not judges.can_staff(free) { break }
       if last > start { mixes += 1 }
     }
 
@@ -148,13 +139,13 @@ fn Limits.each_table(self, line: [Size], start: Size, visit: fn(Size, Int)) {
 }
 
 // Cuts a line of entries into the best tables that keep its order.
-fn Limits.cut(self, line: [Size]) -> List<List<Size>>? {
+fn Limits.cut(self, line: [Size], judges: any Staffing) -> List<List<Size>>? {
   // best[n] is for the first n entries.
   var best = List.filled<Cuts?>(line.size + 1, none)
   best[0] = Cuts {}
   for start in 0..line.size {
     before = best[start] else continue
-    @each_table(line, start, (end, mixes) => {
+    @each_table(line, start, judges, (end, mixes) => {
       keep_better(edit best[end], before.with_table(start, end, mixes))
     })
   }
@@ -176,9 +167,10 @@ pub fn Limits.ways_to_cut(
   self,
   line: [Size],
   most: Int,
+  judges: any Staffing,
   tolls: [Int] = [],
 ) -> List<List<List<Size>>> {
-  unlimited = @cut(line) else return []
+  unlimited = @cut(line, judges) else return []
   spare = Size.of(min(most, unlimited.size) - @fewest_tables(line.size)) else return []
 
   // best[n][extra] is for the first n entries, at that many more tables than they need. No later
@@ -190,7 +182,7 @@ pub fn Limits.ways_to_cut(
     known = best[start]
       .filter_map(cuts => cuts)
       .map(cuts => Cuts { ..cuts, squares: cuts.squares + toll })
-    @each_table(line, start, (end, mixes) => {
+    @each_table(line, start, judges, (end, mixes) => {
       needed = @fewest_tables(end)
       for before in known {
         extra = before.tables + 1 - needed

@@ -153,7 +153,8 @@ test "a search that can't succeed ends, at the largest size" {
 }
 
 test "fewer tables mix more styles" {
-  ways = limits(2, 4, [0xff, 0xff, 0xff, 0xff]).ways_to_cut([0, 0, 1, 1, 1, 2, 2, 3, 3], 9)
+  given = limits(2, 4, [0xff, 0xff, 0xff, 0xff])
+  ways = given.ways_to_cut([0, 0, 1, 1, 1, 2, 2, 3, 3], 9, given.roster)
   expect ways == [[[0, 0], [1, 1, 1], [2, 2], [3, 3]], [[0, 0], [1, 1, 1], [2, 2, 3, 3]]]
 }
 
@@ -182,12 +183,13 @@ test "each number of tables is cut as well as an exhaustive search can" {
     (given, most) = (limits(min_size, min_size + rng.below(5), masks), rng.between(0, 8))
     line = List.filled_by(rng.below(14), _ => Size(rng.below(5))).sorted()
     var expected = List<(Int, Int, Int)>()
-    for tables in 0..=min(most, given.cut(line)?.size else -1) {
+    usual = given.cut(line, given.roster)
+    for tables in 0..=min(most, usual?.size else -1) {
       (mixes, squares) = best_cut(given, line, tables) else continue
       expected.push((mixes, tables, squares))
     }
 
-    ways = given.ways_to_cut(line, most)
+    ways = given.ways_to_cut(line, most, given.roster)
     expect ways.all(way => way.flat_map(styles => styles) == line)
     expect ways.map(
       way => (count_mixes(way), way.size, way.sum(styles => styles.size * styles.size))

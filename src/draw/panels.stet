@@ -2,11 +2,16 @@
 // tables. Here a table is the set of judges who are free to score everything on it.
 import bitset { BitSet }
 
+// Where a table's panel has to come from: a `Roster` at any time, or one session of a `Day`.
+pub trait Staffing {
+  // Whether a table that these judges are free for could have a panel, whatever the others need.
+  can_staff(self, free: BitSet) -> Bool
+}
+
 pub data Roster { ranked: BitSet, panel_size: Int }
 
-// A judge may sit at several tables, so this doesn't depend on the other tables.
-pub fn Roster.can_staff(self, free: BitSet) -> Bool {
-  free.has_any(@ranked) and free.count() >= @panel_size
+pub Roster is Staffing {
+  fn can_staff(self, free: BitSet) -> Bool { free.has_any(@ranked) and free.count() >= @panel_size }
 }
 
 // Returns a panel for each table, with a ranked judge first. `workload` says how many flights each

@@ -1,12 +1,23 @@
 // Seats panels in sessions, where a judge can only be at one table at a time. As in panels.stet, a
 // table is the set of judges who are free to score everything on it.
 import bitset { BitSet }
-import ./panels { Roster }
+import ./panels { Roster, Staffing }
 
 pub data Day {
   roster: Roster,
   present: List<BitSet>,  // For each open session, the judges who aren't away or at a kept flight.
   workload: List<Int>,    // How many kept flights each judge has.
+}
+
+// The whole panel has to be present in the same session.
+pub Day is Staffing {
+  fn can_staff(self, free: BitSet) -> Bool {
+    @present.any(present => {
+      var there = copy free
+      there.retain_all(present)
+      @roster.can_staff(there)
+    })
+  }
 }
 
 // The most tables that a session can hold. It can hold any that many, if nobody has a conflict.
