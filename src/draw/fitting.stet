@@ -27,8 +27,6 @@ fn find_other_tables(limits: Limits, day: Day, counts: [Size]) -> Plan? {
 // few.
 const thorough_tries = 300
 const quick_tries = 4
-const lines = 5_000
-const lines_in_order = 10
 
 // The choices share the effort equally, so that the first few can't use it up.
 fn first_to_fit(limits: Limits, day: Day, choices: [List<List<Size>>]) -> Plan? {
@@ -53,43 +51,83 @@ fn try_tables(
   Plan { tables: copy tables, seating }
 }
 
+const most_attempts = 5_000
+
 // Tries less even cuts and other orders, and keeps the tables that mix the fewest styles. It can
 // miss some that fit.
 fn try_other_lines(limits: Limits, day: Day, counts: [Size], take to_beat: Plan?) -> Plan? {
-  // The line's tables have to be this full, for the sessions to hold them all.
-  fuller = Limits { ..limits, min_size: max(limits.min_size, counts.sum().ceil_div(day.room())) }
-  var rng = random.new(1), effort = Effort {}, best = to_beat
-  var stranded = List.filled(counts.size, 0), seen = Map<List<List<Size>>, Int>()
-  for attempt in 0..lines {
+  var lines = Lines(limits, day, counts), seen = Seen {}, effort = Effort {}, best = to_beat
+  for attempt in 0..most_attempts {
     if effort.is_spent() { break }
-    line = if attempt < lines_in_order {
-      grouping.listed_line(counts)
-    } else {
-      fuller.line_up(counts, rng.chance(0.5), edit stranded, edit rng, day)
-    }
-
-    most_toll = if attempt % 4 == 0 { 0 } else { limits.max_size * limits.max_size }
-    tolls = line.map(_ => rng.between(0, most_toll))
-    ways = limits.ways_to_cut(line, day.room(), day, tolls)
-
-    // Lining up and cutting take about this long.
-    effort.steps -= line.size * (counts.size + limits.max_size * (1 + ways.size))
-    for tables in ways {
+    for tables in lines.ways_to_cut_one(attempt, edit effort) {
+      // The ways come best first, so if this one is no better, nor are the rest.
       if best is some(known) and count_mixes(known.tables) <= count_mixes(tables) { break }
       if effort.is_spent() { break }
-      edit times = seen.get_or_insert(tables.map(styles => styles.sorted()).sorted(), 0)
-      times += 1
-
-      // If the same tables come up again, there can't be many others to try.
-      tries = match times {
-        1 => quick_tries
-        2 => thorough_tries
-        else => continue
-      }
-
+      tries = seen.tries_for(tables) else continue
       best = try_tables(limits, day, tables, tries, edit effort) else continue
     }
   }
 
   best
+}
+
+// Makes up the lines of entries that `try_other_lines` tries, and cuts them.
+type Lines {
+  limits: read Limits,
+  day: read Day,
+  counts: [Size],
+  fuller: Limits,  // For lining up tables that are full enough for the sessions to hold them all.
+  stranded: List<Int>,  // What `line_up` remembers from one line to the next.
+  rng: random.Rng,
+}
+
+fn Lines.new(limits: Limits, day: Day, counts: [Size]) -> Lines {
+  fuller = Limits { ..limits, min_size: max(limits.min_size, counts.sum().ceil_div(day.room())) }
+  Lines { limits, day, counts, fuller, stranded: List.filled(counts.size, 0), rng: random.new(1) }
+}
+
+// Returns the ways to cut this attempt's line, best first, and takes that work from `effort`.
+fn Lines.ways_to_cut_one(edit self, attempt: Int, edit effort: Effort) -> List<List<List<Size>>> {
+  line = @line(attempt)
+  tolls = @tolls(attempt, line)
+  ways = @limits.ways_to_cut(line, @day.room(), @day, tolls)
+
+  // Lining up and cutting take about this long.
+  effort.steps -= line.size * (@counts.size + @limits.max_size * (1 + ways.size))
+  ways
+}
+
+// The organizer's order goes first, so that another has to mix fewer styles to displace it.
+const listed_attempts = 10
+
+fn Lines.line(edit self, attempt: Int) -> List<Size> {
+  if attempt < listed_attempts { return grouping.listed_line(@counts) }
+  hardest_first = @rng.chance(0.5)
+  @fuller.line_up(@counts, hardest_first, edit @stranded, edit @rng, @day)
+}
+
+// Random tolls move the cuts about, since an uneven cut may be the only one that fits. But even
+// tables are the better ones, so one line in this many has no tolls, and is cut as evenly as it can
+// be.
+const even_cut_every = 4
+
+fn Lines.tolls(edit self, attempt: Int, line: [Size]) -> List<Int> {
+  // A full table adds this much to the sum of squares, so a toll can outweigh any evenness.
+  most = if attempt % even_cut_every == 0 { 0 } else { @limits.max_size * @limits.max_size }
+  line.map(_ => @rng.between(0, most))
+}
+
+// How often each set of tables has come up, in any order.
+type Seen { times: Map<List<List<Size>>, Int> = Map() }
+
+// Counts these tables, and returns how many tries they get at a timetable. If the same ones come up
+// again, there can't be many others to try, so they get more. After that they get none.
+fn Seen.tries_for(edit self, tables: [List<Size>]) -> Int? {
+  edit times = @times.get_or_insert(tables.map(styles => styles.sorted()).sorted(), 0)
+  times += 1
+  match times {
+    1 => quick_tries
+    2 => thorough_tries
+    else => none
+  }
 }

@@ -63,6 +63,11 @@ pub fn count_mixes(tables: [List<Size>]) -> Int {
   tables.sum(styles => BitSet.of(styles).count() - 1)
 }
 
+// A style usually brings all the entries that fit, which keeps it together. If it always did, the
+// lines would differ only in their order, and a large style would seldom be left to fill the
+// tables of small ones that can't meet. So the rest of the time it brings a random number.
+const chance_to_take_most = 0.75
+
 // Lines the entries up a table at a time, each from styles that one panel could judge. `stranded`
 // counts, for each style, the tables that it began and couldn't fill.
 pub fn Limits.line_up(
@@ -79,7 +84,9 @@ pub fn Limits.line_up(
 
   var left = copy counts, line = List<Size>()
   while not styles.is_empty() {
-    // A style that's too small for a table has the fewest choices, so it goes first.
+    // The style in front is sure of a place at this table, and the others join only if they suit
+    // it. One that's too small for a table needs partners, so it's swapped to the front while some
+    // are left to choose from.
     first = styles.find_where(style => left[style] < @min_size) else 0
     styles.swap(0, first)
 
@@ -90,7 +97,7 @@ pub fn Limits.line_up(
       if size > 0 and not judges.can_staff(still_free) { continue }
       free = still_free
       most = min(left[style], @max_size - size)
-      taken = if rng.chance(0.75) { most } else { rng.between(1, most) }
+      taken = if rng.chance(chance_to_take_most) { most } else { rng.between(1, most) }
       line.grow_by(taken, style)
       left[style] -= taken
       size += taken
