@@ -155,7 +155,7 @@ pub fn keying_in_is_blind(
   }
 
   prove every number: Int {
-    rules.awaits_rerun(one, number) == rules.awaits_rerun(other, number)
+    rules.needs_rerun(one, number) == rules.needs_rerun(other, number)
   }
 
   prove every number: Int {

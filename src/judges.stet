@@ -35,8 +35,8 @@ fn put_judge(user: MaybeStaff<Text>, edit tx: Tx, id: Int, form: JudgeForm) {
 }
 
 // Adds a judge, or replaces what they said before. One who had withdrawn is back, unless they're
-// barred. A flight whose panel then no longer qualifies is disputed if it has scores, and otherwise
-// waits for a rerun. So does one with no scores whose session they're now away from.
+// barred. The offer is stored whatever it means for their flights, so it can start or end a wait
+// (`Competition.needs_rerun`) or a dispute (`Competition.is_disputed`).
 pub fn register(edit competition: Competition, judge_id: Str, form: JudgeForm) {
   spec before = old competition
   claim if succeeds { rules.are_kept(before, competition) }

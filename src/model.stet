@@ -74,7 +74,7 @@ pub data Entry is Row {
   category: Name,
   flight: Int? = none,
   scores: json.AsText<List<Points>> = json.AsText([]),  // One for each of the panel, in its order.
-  is_withdrawn: Bool = false,  // Its flight can't spare it, so it keeps its place until a rerun.
+  is_withdrawn: Bool = false,  // It has left, but its flight couldn't spare it, and so is short.
 }
 
 pub fn Entry.is_scored(self) -> Bool { not @scores.value.is_empty() }
@@ -177,28 +177,40 @@ pub fn Competition.is_disputed(self, number: Int) -> Bool {
   @is_judged(number) and not @panel_qualifies(number)
 }
 
-// A flight can't start until it's redrawn if it has lost a judge or an entry that it can't spare,
-// or if a judge's new offer has disqualified its panel or taken them from its session.
+// Whether a flight is waiting, which it does for three reasons. Redrawing it ends any of them, and
+// each can end in other ways too:
+// - It's short of entries, until the minimum is low enough for it to spare those that are
+//   withdrawn.
+// - It has no scores and has lost a judge, until it gets a new panel, the judge offers to attend
+//   again, or an organizer keys in its scores from paper.
+// - It has no scores and its panel doesn't qualify, until it gets a new one or an offer is
+//   corrected.
 pub fn Competition.needs_rerun(self, number: Int) -> Bool {
-  claim result == rules.awaits_rerun(self, number)
+  claim result == rules.needs_rerun(self, number)
 
-  flight = @flights[number]
-  lost_judge = flight.panel.value.any(id => @judges[id].is_withdrawn) or @has_absent_judge(flight)
-  @is_short(number) or (not @is_judged(number) and (lost_judge or not @panel_qualifies(number)))
+  @is_short(number)
+    or (not @is_judged(number) and (@has_lost_judge(number) or not @panel_qualifies(number)))
 }
 
 fn Competition.is_short(self, number: Int) -> Bool {
   @entries.any((_, entry) => entry.flight == some(number) and entry.is_withdrawn)
 }
 
-// A judge who has withdrawn from such a flight, or is away, may have left their scores on paper.
-pub fn Competition.may_have_been_tasted(self, number: Int) -> Bool {
-  claim result == rules.may_have_been_tasted(self, number)
+fn Competition.has_lost_judge(self, number: Int) -> Bool {
+  flight = @flights[number]
+  flight.panel.value.any(id => @judges[id].is_withdrawn) or @has_absent_judge(flight)
+}
+
+// A flight that's waiting or disputed takes no scores, except that an organizer needn't wait for a
+// lost judge. Unless the session is still open, that judge may have left their scores on paper.
+pub fn Competition.takes_scores(self, number: Int, caller: Caller) -> Bool {
+  claim result == rules.takes_scores(self, number, caller)
 
   session = @flights[number].session
-  (session is none or @settings.has_begun(session))
-    and not @is_short(number)
+  may_use_paper = caller.is_organizer and (session is none or @settings.has_begun(session))
+  not @is_short(number)
     and @panel_qualifies(number)
+    and (may_use_paper or not @has_lost_judge(number) or @is_judged(number))
 }
 
 // A table of a session that has begun may be tasting, long before it keys anything in.

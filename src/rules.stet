@@ -399,7 +399,7 @@ pub spec fn is_seated(competition: Competition, id: Text) -> Bool {
 
 // The flight has lost an entry that it can't spare. Or before judging began, it lost a judge, one
 // of them is away from its session, or its panel ceased to qualify.
-pub spec fn awaits_rerun(competition: Competition, number: Int) -> Bool {
+pub spec fn needs_rerun(competition: Competition, number: Int) -> Bool {
   any _, entry in competition.entries { entry.flight == some(number) and entry.is_withdrawn }
     or (not is_judged(competition, number)
       and competition.flights.get(number) is some(flight)
@@ -408,16 +408,16 @@ pub spec fn awaits_rerun(competition: Competition, number: Int) -> Bool {
         or any id in flight.panel.value { not is_active_judge(competition, id) }))
 }
 
-// A flight takes scores unless it's disputed or waits for a rerun. One that waits only for judges
-// who have left takes them from an organizer, unless its session is still open.
+// A flight takes scores unless it's disputed or needs a rerun. One that waits only for judges who
+// have left takes them from an organizer, unless its session is still open.
 pub spec fn takes_scores(competition: Competition, number: Int, caller: Caller) -> Bool {
   not is_disputed(competition, number)
-    and (not awaits_rerun(competition, number)
-      or (caller.is_organizer and may_have_been_tasted(competition, number)))
+    and (not needs_rerun(competition, number)
+      or (caller.is_organizer and may_have_scores_on_paper(competition, number)))
 }
 
 // The flight has all of its entries and a panel that qualifies, and isn't in an open session.
-pub spec fn may_have_been_tasted(competition: Competition, number: Int) -> Bool {
+spec fn may_have_scores_on_paper(competition: Competition, number: Int) -> Bool {
   competition.flights.get(number) is some(flight)
     and (flight.session is none or has_begun(competition.settings, flight.session))
     and panel_qualifies(competition, number)
@@ -429,7 +429,7 @@ pub spec fn may_have_been_tasted(competition: Competition, number: Int) -> Bool 
 pub spec fn is_under_way(competition: Competition, number: Int) -> Bool {
   competition.flights.get(number) is some(flight)
     and has_begun(competition.settings, flight.session)
-    and not awaits_rerun(competition, number)
+    and not needs_rerun(competition, number)
 }
 
 pub spec fn is_disputed(competition: Competition, number: Int) -> Bool {

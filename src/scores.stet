@@ -53,7 +53,7 @@ pub fn record(edit competition: Competition, caller: Caller, entry_id: Int, shee
   claim if succeeds and rules.hold(before) {
     competition.entries[entry_id].flight is some(own)
       and rules.is_judged(competition, own)
-      and not rules.awaits_rerun(competition, own)
+      and not rules.needs_rerun(competition, own)
   }
 
   // Anyone else can at most send the same scores again.
@@ -94,8 +94,7 @@ pub fn record(edit competition: Competition, caller: Caller, entry_id: Int, shee
     )
   }
 
-  if competition.needs_rerun(number)
-      and not (caller.is_organizer and competition.may_have_been_tasted(number)) {
+  if not competition.takes_scores(number, caller) {
     fail error.conflict("flight {number} has to be redrawn first", code: "needs_rerun")
   }
 

@@ -15,7 +15,7 @@ pub fn set_panel(edit competition: Competition, number: Int, panel: [Text]) {
 
   // The table can get on with its judging, unless it's short of entries.
   claim if succeeds {
-    rules.awaits_rerun(competition, number)
+    rules.needs_rerun(competition, number)
       == any _, entry in before.entries { entry.flight == some(number) and entry.is_withdrawn }
   }
 
