@@ -101,9 +101,7 @@ fn drop_spare_entries(edit competition: Competition) {
     }
 
     entry = competition.entries[id]
-    if entry.is_withdrawn
-        and entry.flight is some(number)
-        and competition.flight_size(number) > competition.settings.min_flight {
+    if entry.is_withdrawn and entry.flight is some(number) and competition.can_spare_entry(number) {
       prove every later in ids[at..] { id <= later }
       spec was = competition
       _ = competition.entries.swap_remove(id)

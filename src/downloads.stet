@@ -95,7 +95,7 @@ fn schedule(competition: Competition, addresses: Map<Text, Text>) -> csv.Writer 
     var cells: List<Text> = [judge.name, addresses[id]]
     for session in sessions {
       number = seats.get((id, session))
-      is_away = judge.is_withdrawn or judge.away.value.has(session)
+      is_away = not judge.can_attend(session)
       cells.push(if number is none and is_away { "away" } else { number_cell(number) })
     }
 

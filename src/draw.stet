@@ -189,8 +189,8 @@ fn present_by_session(competition: Competition, judge_ids: [Text]) -> List<BitSe
   competition.settings.open_sessions().map(session => {
     var present = BitSet.new()
     for judge, id in judge_ids {
-      is_away = competition.judges[id].away.value.has(session)
-      if not (is_away or seats.has((id, session))) { present.add(judge) }
+      is_there = competition.judges[id].can_attend(session)
+      if is_there and not seats.has((id, session)) { present.add(judge) }
     }
 
     present

@@ -110,7 +110,7 @@ pub fn withdraw(edit competition: Competition, caller: Caller, entry_id: Int) {
       fail error.conflict("judging of this entry's flight has begun", code: "judged")
     }
 
-    if competition.flight_size(number) <= competition.settings.min_flight {
+    if not competition.can_spare_entry(number) {
       competition.entries[entry_id].is_withdrawn = true
       return
     }

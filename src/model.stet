@@ -121,6 +121,13 @@ pub data Judge is Row {
   is_withdrawn: Bool = false,                       // They have left, but are still on a panel.
 }
 
+pub fn Judge.is_away(self, session: Str) -> Bool { @away.value.any(missed => missed == session) }
+
+// Whether they haven't withdrawn, and aren't away from the session, if there is one.
+pub fn Judge.can_attend(self, session: Str?) -> Bool {
+  not @is_withdrawn and not (session is some(name) and @is_away(name))
+}
+
 // The panel is its judges' ids. It has a session if the competition has any.
 pub data Flight is Row { panel: json.AsText<List<Text>>, session: Name? = none }
 
@@ -140,6 +147,11 @@ pub fn Competition.is_grouped(self) -> Bool { not @flights.is_empty() }
 
 pub fn Competition.flight_size(self, number: Int) -> i128 {
   maps.count(@entries, entry => entry.flight == some(number))
+}
+
+// Whether a flight would still be large enough with one entry fewer.
+pub fn Competition.can_spare_entry(self, number: Int) -> Bool {
+  @flight_size(number) > @settings.min_flight
 }
 
 // A flight counts as judged from its first scores on.
@@ -165,9 +177,7 @@ pub fn Competition.has_absent_judge(self, flight: Flight) -> Bool {
   claim result == rules.has_absent_judge(self, flight)
 
   flight.session is some(session)
-    and flight.panel.value.any(
-      id => @judges.get(id) is some(judge) and judge.away.value.has(session)
-    )
+    and flight.panel.value.any(id => @judges.get(id) is some(judge) and judge.is_away(session))
 }
 
 // A judge's new offer has disqualified the panel of a flight that has scores, so it takes no more.
@@ -198,7 +208,7 @@ fn Competition.is_short(self, number: Int) -> Bool {
 
 fn Competition.has_lost_judge(self, number: Int) -> Bool {
   flight = @flights[number]
-  flight.panel.value.any(id => @judges[id].is_withdrawn) or @has_absent_judge(flight)
+  flight.panel.value.any(id => not @judges[id].can_attend(flight.session))
 }
 
 // A flight that's waiting or disputed takes no scores, except that an organizer needn't wait for a

@@ -40,7 +40,9 @@ pub fn set_panel(edit competition: Competition, number: Int, panel: [Text]) {
     fail error.bad_request("send the ids of {size} different judges", code: "wrong_panel")
   }
 
-  if not panel.all(id => is_available(competition, id, flight.session)) {
+  if not panel.all(
+    id => competition.judges.get(id) is some(judge) and judge.can_attend(flight.session)
+  ) {
     fail error.conflict(
       "one of them has no offer, has withdrawn, or is away from the flight's session",
       code: "unavailable",
@@ -117,11 +119,6 @@ spec fn sits_elsewhere(
   session is not none and any other_number, other in competition.flights {
     other_number != number and other.session == session and other.panel.value.has(judge_id)
   }
-}
-
-fn is_available(competition: Competition, judge_id: Text, session: Name?) -> Bool {
-  judge = competition.judges.get(judge_id) else return false
-  not judge.is_withdrawn and not (session is some(name) and judge.away.value.has(name))
 }
 
 fn has_conflict(competition: Competition, judge_id: Text, number: Int) -> Bool {
