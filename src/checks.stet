@@ -1,4 +1,4 @@
-// Tests a competition against rules.stet as the program runs.
+// Tests a competition against the definitions in rules/ as the program runs.
 import ./model { Competition, Entry, Flight }
 import ./rules
 

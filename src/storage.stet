@@ -90,6 +90,11 @@ pub fn update(
   (_, saved) = db_group.update(edit tx, key, unloaded(), tables, checks.hold, competition => {
     before = copy competition
     rules.keep(edit competition, caller, change)
+
+    // `checks.hold` backs the proofs up before each save, but can't ask that a scored flight's
+    // panel qualifies, since a later offer may end that. So that rule is tested here, as scores
+    // arrive. `keep` proves it too, though only of a competition that kept the rules when it was
+    // loaded.
     if not checks.new_scores_qualify(before, competition) {
       panic("scores were keyed in at a flight whose panel doesn't qualify")
     }
