@@ -39,8 +39,6 @@ pub fn caller(user: MaybeStaff<Text>) -> Caller {
   Caller { id: user.caller.id, is_organizer: user.staff is not none }
 }
 
-pub fn organizer(staff: Staff<Text>) -> Caller { Caller { id: staff.id, is_organizer: true } }
-
 pub fn add_organizer_from_settings() {
   members.add_admin_from_env("ORGANIZER_EMAIL", "ORGANIZER_PASSWORD", accounts, organizer_role)
 }

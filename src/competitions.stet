@@ -5,7 +5,6 @@ import server/db { Tx }
 import server/http { Anyone, Created, Staff }
 import server/owned
 import server/verbs { Verbs }
-import ./accounts
 import ./checks
 import ./model { Competition, Settings }
 import ./rules
@@ -37,8 +36,7 @@ fn patch_settings(
   patch: http.Patch<Settings>,
   body: http.Later<json.Doc>,
 ) {
-  _ = storage.update(edit tx, id, accounts.organizer(staff), (competition, caller) => {
-    caller.check_organizer()
+  storage.update_as_organizer(edit tx, id, staff, (competition, _) => {
     settings = patch.applied_to(competition.settings)
     gives_begun = body.read().at("sessions_begun").has_value()
     change_settings(edit competition, settings, gives_begun)

@@ -24,25 +24,22 @@ pub fn add_routes(edit router: http.Router<Text>) {
 }
 
 fn post_flights(staff: Staff<Text>, edit tx: Tx, id: Int) {
-  _ = storage.update(edit tx, id, accounts.organizer(staff), (competition, caller) => {
-    caller.check_organizer()
-    draw.run(edit competition)
-  })
+  storage.update_as_organizer(edit tx, id, staff, (competition, _) => draw.run(edit competition))
 }
 
 fn discard(staff: Staff<Text>, edit tx: Tx, id: Int) {
-  _ = storage.update(edit tx, id, accounts.organizer(staff), (competition, caller) => {
-    caller.check_organizer()
-    draw.discard(edit competition)
-  })
+  storage.update_as_organizer(
+    edit tx,
+    id,
+    staff,
+    (competition, _) => draw.discard(edit competition),
+  )
 }
 
 pub data PanelForm is Json { judges: List<Text> }
 
 fn put_panel(staff: Staff<Text>, edit tx: Tx, id: Int, flight: Int, form: http.Later<PanelForm>) {
-  _ = storage.update(edit tx, id, accounts.organizer(staff), (competition, caller) => {
-    caller.check_organizer()
-
+  storage.update_as_organizer(edit tx, id, staff, (competition, _) => {
     // An unknown flight gets 404, whatever is wrong with the body.
     if not competition.flights.has(flight) { fail error.not_found() }
     substitution.set_panel(edit competition, flight, form.read().judges)

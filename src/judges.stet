@@ -128,8 +128,7 @@ pub fn withdraw(edit competition: Competition, caller: Caller, judge_id: Str) {
 }
 
 fn delete_bar(staff: Staff<Text>, edit tx: Tx, id: Int, judge: Str) {
-  _ = storage.update(edit tx, id, accounts.organizer(staff), (competition, caller) => {
-    caller.check_organizer()
+  storage.update_as_organizer(edit tx, id, staff, (competition, _) => {
     lift_bar(edit competition, judge)
   })
 }

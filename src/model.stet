@@ -1,5 +1,4 @@
 // What a competition is made of. The sizes here are generous limits on what one may store.
-import error
 import json { Json }
 import maps
 import sql { Row }
@@ -290,8 +289,3 @@ pub fn Competition.entered_by(self, member_id: Str) -> Set<Text> {
 pub data Caller { id: Text, is_organizer: Bool }
 
 pub fn Caller.may_act_for(self, member_id: Str) -> Bool { @is_organizer or @id == member_id }
-
-// The router has refused the others already, but a proof about a change doesn't know that.
-pub fn Caller.check_organizer(self) {
-  if not @is_organizer { fail error.forbidden() }
-}

@@ -34,8 +34,7 @@ fn put_scores(
 }
 
 fn delete_scores(staff: Staff<Text>, edit tx: Tx, id: Int, entry: Int) {
-  _ = storage.update(edit tx, id, accounts.organizer(staff), (competition, caller) => {
-    caller.check_organizer()
+  storage.update_as_organizer(edit tx, id, staff, (competition, caller) => {
     erase(edit competition, caller.id, entry)
   })
 }

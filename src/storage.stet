@@ -4,6 +4,7 @@ import json { Json }
 import sql { Row }
 import server/db { Tx }
 import server/db_group
+import server/http { Staff }
 import server/members_sql
 import server/row
 import ./checks
@@ -101,6 +102,20 @@ pub fn update(
   })
 
   saved
+}
+
+// The same, for a route that only an organizer may call.
+pub fn update_as_organizer(
+  edit tx: Tx,
+  id: Int,
+  staff: Staff<Text>,
+  change: pure fn(edit Competition, Caller) fails error.Error,
+) {
+  _ = update(edit tx, id, Caller { id: staff.id, is_organizer: true }, (competition, caller) => {
+    // The router has refused the others already, but a proof about a change doesn't know that.
+    if not caller.is_organizer { fail error.forbidden() }
+    change(edit competition, caller)
+  })
 }
 
 fn tables(edit competition: Competition, edit group: db_group.Tables) {
