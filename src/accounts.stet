@@ -21,14 +21,14 @@ pub const organizer_role = 1
 
 pub fn add_routes(edit router: http.Router<Text>) {
   // The library limits how often each of the public routes is called.
-  router.write("POST /codes", request_code)
-  router.write("POST /logout", log_out)
+  router.write("POST /codes", post_code)
+  router.write("POST /logout", post_logout)
   router.with(members.slow, group => {
-    group.write("POST /signup", sign_up)
-    group.write("POST /login", log_in)
+    group.write("POST /signup", post_signup)
+    group.write("POST /login", post_login)
   })
 
-  router.change_after("PUT /organizers", find_appointee, make_organizer)
+  router.change_after("PUT /organizers", find_appointee, put_organizer)
 }
 
 pub fn identify(request: http.SignInRequest) -> auth.SignIn<Text> {
@@ -50,7 +50,7 @@ fn find_appointee(_: Staff<Text>, take _key: http.CallKey, form: Appointment) ->
   error.found(members_sql.by_name(form.email)).id
 }
 
-fn make_organizer(staff: Staff<Text>, edit tx: Tx, member_id: Text) {
+fn put_organizer(staff: Staff<Text>, edit tx: Tx, member_id: Text) {
   permission = members.as_staff(staff)
   members.set_role(edit tx, member_id, organizer_role, permission, accounts) catch refusal {
     // The library refuses to edit the caller's peers, who are organizers already.
@@ -60,14 +60,14 @@ fn make_organizer(staff: Staff<Text>, edit tx: Tx, member_id: Text) {
 
 data CodeRequest is Json { email: Text }
 
-fn request_code(_: Anyone<NoLimit>, request: Request, form: CodeRequest) -> Response {
+fn post_code(_: Anyone<NoLimit>, request: Request, form: CodeRequest) -> Response {
   email_codes.request(request, form.email, accounts)
   http.empty(202)
 }
 
 data SignUp is Json { email: Text, code: Text, password: Password }
 
-fn sign_up(_: Anyone<NoLimit>, request: Request, form: SignUp) -> Response {
+fn post_signup(_: Anyone<NoLimit>, request: Request, form: SignUp) -> Response {
   claim before members.sign_up_and_log_in(_, new, _, _) {
     new.name == form.email and email_codes.is_valid(form.email, form.code, _) returned true
   }
@@ -86,12 +86,12 @@ fn sign_up(_: Anyone<NoLimit>, request: Request, form: SignUp) -> Response {
 
 data LogIn is Json { email: Text, password: Password }
 
-fn log_in(_: Anyone<NoLimit>, request: Request, form: LogIn) -> Response {
+fn post_login(_: Anyone<NoLimit>, request: Request, form: LogIn) -> Response {
   members.log_in(request, members.Login(form.email, form.password), accounts, (_, member) => {
     http.json(200, json.object().put("id", member.id).finish())
   })
 }
 
-fn log_out(caller: SignedIn<Text>, request: Request) -> Response {
+fn post_logout(caller: SignedIn<Text>, request: Request) -> Response {
   members.log_out(request, caller, accounts)
 }

@@ -1,33 +1,31 @@
 // The routes for competitions and their settings.
 import error
-import json { Json }
+import json
 import server/db { Tx }
 import server/http { Anyone, Created, Staff }
 import server/owned
 import server/verbs { Verbs }
 import ./checks
-import ./model { Competition, Settings }
+import ./model { Added, Competition, Settings }
 import ./rules
 import ./storage
 
 pub fn add_routes(edit router: http.Router<Text>) {
-  router.read("GET /competitions", list)
-  router.change("POST /competitions", create)
-  router.query("GET /competitions/:id", show)
+  router.read("GET /competitions", get_competitions)
+  router.change("POST /competitions", post_competition)
+  router.query("GET /competitions/:id", get_settings)
   router.change("PATCH /competitions/:id", patch_settings)
 }
 
-fn list(_: Anyone, paging: owned.Wanted<100>) -> db.Page<storage.Listed> {
+fn get_competitions(_: Anyone, paging: owned.Wanted<100>) -> db.Page<storage.Listed> {
   storage.list(paging.page())
 }
 
-data Added is Json { id: Int }
-
-fn create(_: Staff<Text>, edit tx: Tx, new: Settings) -> Created<Added> {
+fn post_competition(_: Staff<Text>, edit tx: Tx, new: Settings) -> Created<Added> {
   Created(Added { id: storage.create(edit tx, new) })
 }
 
-fn show(_: Anyone, edit tx: Tx, id: Int) -> Settings { storage.settings(edit tx, id) }
+fn get_settings(_: Anyone, edit tx: Tx, id: Int) -> Settings { storage.settings(edit tx, id) }
 
 fn patch_settings(
   staff: Staff<Text>,

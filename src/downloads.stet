@@ -9,21 +9,21 @@ import ./model { Competition, Entry }
 import ./storage
 
 pub fn add_routes(edit router: http.Router<Text>) {
-  router.query("GET /competitions/:id/flights.csv", download_flights)
-  router.query("GET /competitions/:id/schedule.csv", download_schedule)
-  router.query("GET /competitions/:id/results.csv", download_results)
+  router.query("GET /competitions/:id/flights.csv", get_flight_sheets)
+  router.query("GET /competitions/:id/schedule.csv", get_schedule)
+  router.query("GET /competitions/:id/results.csv", get_results)
 }
 
-fn download_flights(_: Staff<Text>, edit tx: Tx, id: Int) -> Response {
+fn get_flight_sheets(_: Staff<Text>, edit tx: Tx, id: Int) -> Response {
   sheets.download("flights.csv", flight_sheets(storage.load(edit tx, id)))
 }
 
-fn download_schedule(_: Staff<Text>, edit tx: Tx, id: Int) -> Response {
+fn get_schedule(_: Staff<Text>, edit tx: Tx, id: Int) -> Response {
   competition = storage.load(edit tx, id)
   sheets.download("schedule.csv", schedule(competition, storage.addresses(edit tx, id)))
 }
 
-fn download_results(_: Staff<Text>, edit tx: Tx, id: Int) -> Response {
+fn get_results(_: Staff<Text>, edit tx: Tx, id: Int) -> Response {
   competition = storage.load(edit tx, id)
   sheets.download("results.csv", results(competition, storage.addresses(edit tx, id)))
 }

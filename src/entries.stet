@@ -6,7 +6,7 @@ import server/db { Tx }
 import server/http { Created, MaybeStaff }
 import server/verbs { Verbs }
 import ./accounts
-import ./model { Caller, Competition, Entry, Name }
+import ./model { Added, Caller, Competition, Entry, Name }
 import ./rights
 import ./rules
 import ./storage
@@ -16,12 +16,11 @@ const max_entries_each = 100
 
 pub fn add_routes(edit router: http.Router<Text>) {
   router.change("POST /competitions/:id/entries", post_entry)
-  router.query("GET /competitions/:id/entries", list_entries)
+  router.query("GET /competitions/:id/entries", get_entries)
   router.change("DELETE /competitions/:id/entries/:entry", delete_entry)
 }
 
 pub data NewEntry is Json { brewer: Name, beer: Name, category: Name }
-data Added is Json { id: Int }
 
 fn post_entry(user: MaybeStaff<Text>, edit tx: Tx, id: Int, new: NewEntry) -> Created<Added> {
   entry_id = storage.next_entry_id(edit tx)
@@ -131,7 +130,7 @@ pub data EntryView {
 
 pub data EntryList is Json { items: List<EntryView> }
 
-fn list_entries(user: MaybeStaff<Text>, edit tx: Tx, id: Int) -> EntryList {
+fn get_entries(user: MaybeStaff<Text>, edit tx: Tx, id: Int) -> EntryList {
   competition = storage.load(edit tx, id)
   seen_by(accounts.caller(user), competition, storage.addresses(edit tx, id))
 }

@@ -18,16 +18,16 @@ pub fn add_routes(edit router: http.Router<Text>) {
     http.Options { cpu: 20s },
     group => group.change("POST /competitions/:id/flights", post_flights),
   )
-  router.change("DELETE /competitions/:id/flights", discard)
+  router.change("DELETE /competitions/:id/flights", delete_flights)
   router.change("PUT /competitions/:id/flights/:flight/panel", put_panel)
-  router.query("GET /competitions/:id/flights", list_flights)
+  router.query("GET /competitions/:id/flights", get_flights)
 }
 
 fn post_flights(staff: Staff<Text>, edit tx: Tx, id: Int) {
   storage.update_as_organizer(edit tx, id, staff, (competition, _) => draw.run(edit competition))
 }
 
-fn discard(staff: Staff<Text>, edit tx: Tx, id: Int) {
+fn delete_flights(staff: Staff<Text>, edit tx: Tx, id: Int) {
   storage.update_as_organizer(
     edit tx,
     id,
@@ -61,7 +61,7 @@ pub data SeatView { id: Text, name: Text, rank: Rank, is_withdrawn: Bool }
 pub data Bottle { id: Int, category: Text, is_withdrawn: Bool, scores: List<Points>, score: Int? }
 pub data FlightList is Json { items: List<FlightView> }
 
-fn list_flights(user: MaybeStaff<Text>, edit tx: Tx, id: Int) -> FlightList {
+fn get_flights(user: MaybeStaff<Text>, edit tx: Tx, id: Int) -> FlightList {
   seen_by(accounts.caller(user), storage.load(edit tx, id))
 }
 

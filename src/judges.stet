@@ -14,7 +14,7 @@ const max_judges = 300
 
 pub fn add_routes(edit router: http.Router<Text>) {
   router.change("PUT /competitions/:id/judges/me", put_judge)
-  router.query("GET /competitions/:id/judges", list_judges)
+  router.query("GET /competitions/:id/judges", get_judges)
   router.change("DELETE /competitions/:id/judges/:judge", delete_judge)
   router.change("DELETE /competitions/:id/bars/:judge", delete_bar)
 }
@@ -159,7 +159,7 @@ pub data JudgeView {
 pub data BarView { id: Text, email: Text }
 pub data JudgeList is Json { items: List<JudgeView>, barred: List<BarView> }
 
-fn list_judges(user: MaybeStaff<Text>, edit tx: Tx, id: Int) -> JudgeList {
+fn get_judges(user: MaybeStaff<Text>, edit tx: Tx, id: Int) -> JudgeList {
   competition = storage.load(edit tx, id)
   seen_by(accounts.caller(user), competition, storage.addresses(edit tx, id))
 }

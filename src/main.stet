@@ -24,15 +24,19 @@ import ./storage
 claim never uses Db.write except [storage.create, storage.update]
 
 // An account is only ever made by the route that takes a mailed code, or for the organizer.
-claim never uses members.sign_up_and_log_in except [accounts.sign_up]
+claim never uses members.sign_up_and_log_in except [accounts.post_signup]
 claim never uses members.sign_up
 claim never uses members.sign_up_by_name
 claim never uses members.sign_up_as_guest
 claim never uses members.sign_up_with_identity
-claim never uses members.add_account except [accounts.sign_up, accounts.add_organizer_from_settings]
+
+claim never uses members.add_account except [
+  accounts.post_signup,
+  accounts.add_organizer_from_settings,
+]
 
 // Once an account is made, only a function that takes an organizer's `Staff` changes its role.
-claim never uses members.set_role except [accounts.make_organizer]
+claim never uses members.set_role except [accounts.put_organizer]
 
 fn add_routes(edit router: http.Router<Text>) {
   // Without an account, one can do nothing but get one, or log in.

@@ -289,3 +289,6 @@ pub fn Competition.entered_by(self, member_id: Str) -> Set<Text> {
 pub data Caller { id: Text, is_organizer: Bool }
 
 pub fn Caller.may_act_for(self, member_id: Str) -> Bool { @is_organizer or @id == member_id }
+
+// The reply to a request that adds a competition or an entry.
+pub data Added is Json { id: Int }
