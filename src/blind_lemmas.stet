@@ -1,11 +1,11 @@
 // The lemmas behind blind.stet's claims.
 part of blind
 
-proof fn same_views(member_id: Str, one: Competition, other: Competition) {
+proof fn same_views(member_id: Str, one: Competition, other: Competition, shown: Map<Int, Flight>) {
   require are_loaded_alike(member_id, one, other)
-  claim if flights.views(one) returns a and flights.views(other) returns b { a == b }
+  claim if flights.views(one, shown) returns a and flights.views(other, shown) returns b { a == b }
 
-  prove every number, flight in one.flights {
+  prove every number, flight in shown {
     if flights.view(one, number, flight) returns a
         and flights.view(other, number, flight) returns b {
       a == b

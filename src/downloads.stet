@@ -4,8 +4,7 @@ import server/db { Tx }
 import server/http { Response, Staff }
 import server/sheets
 import server/verbs { Verbs }
-import ./flights { Bottle, FlightView }
-import ./model { Competition, Entry }
+import ./model { Competition, Entry, Judge }
 import ./storage
 
 pub fn add_routes(edit router: http.Router<Text>) {
@@ -28,10 +27,10 @@ fn get_results(_: Staff<Text>, edit tx: Tx, id: Int) -> Response {
   sheets.download("results.csv", results(competition, storage.addresses(edit tx, id)))
 }
 
-// A row for each entry, with a blank beside each judge for their score until that's keyed in.
+// A row for each entry, with a blank beside each judge for their score until that's keyed in. The
+// judges see these, so they have no brewer and no beer's name.
 fn flight_sheets(competition: Competition) -> csv.Writer {
-  views = flights.views(competition)
-  seats = views.map(flight => flight.panel.size).max() else 0
+  seats = competition.flights.map((_, flight) => flight.panel.value.size).max() else 0
   var columns: List<csv.ColumnFormat> = [:general, :general, :words, :general]
   var header: List<Text> = ["flight", "entry", "category", "note"]
   if not competition.settings.sessions.value.is_empty() {
@@ -46,18 +45,18 @@ fn flight_sheets(competition: Competition) -> csv.Writer {
 
   var sheet = csv.Writer.for_people(',', columns)
   sheet.write_row(header)
-  for flight in views {
-    for bottle in flight.entries {
-      var cells: List<Text> = [
-        "{flight.number}",
-        "{bottle.id}",
-        bottle.category,
-        sheet_note(competition, flight, bottle),
-      ]
+  doubts = doubts_by_flight(competition)
+  for number, flight in competition.flights {
+    needs_rerun = competition.needs_rerun(number)
+    judges = flight.panel.value.map(id => judge_cell(competition.judges[id]))
+    for id, entry in competition.entries {
+      if entry.flight != some(number) { continue }
+      note = sheet_note(entry, needs_rerun, doubts)
+      var cells: List<Text> = ["{number}", "{id}", entry.category, note]
       if flight.session is some(session) { cells.push(session) }
-      for at, judge in flight.panel {
-        cells.push("{judge.name} ({judge.rank.name})")
-        cells.push(number_cell(bottle.scores.get(at)))
+      for at, judge in judges {
+        cells.push(judge)
+        cells.push(number_cell(entry.scores.value.get(at)))
       }
 
       cells.grow_to(header.size, "")
@@ -68,18 +67,39 @@ fn flight_sheets(competition: Competition) -> csv.Writer {
   sheet
 }
 
-fn sheet_note(competition: Competition, flight: FlightView, bottle: Bottle) -> Str {
-  if bottle.is_withdrawn { return "withdrawn" }
-  if flight.needs_rerun { return "to be redrawn" }
-  score_note(competition, competition.entries[bottle.id], flight.is_disputed)
+fn judge_cell(judge: Judge) -> Text { "{judge.name} ({judge.rank.name})" }
+
+fn sheet_note(entry: Entry, needs_rerun: Bool, doubts: Map<Int, Doubt>) -> Str {
+  if entry.is_withdrawn { return "withdrawn" }
+  if needs_rerun { return "to be redrawn" }
+  score_note(entry, doubts)
 }
 
-// What an organizer should know before they trust an entry's score.
-fn score_note(competition: Competition, entry: Entry, is_disputed: Bool) -> Str {
-  if is_disputed { return "disputed" }
+// What an organizer should know before they trust a flight's scores.
+type Doubt = disputed | barred_judge
+
+// Returns the graver doubt about each flight that has any.
+fn doubts_by_flight(competition: Competition) -> Map<Int, Doubt> {
+  var doubts = Map<Int, Doubt>()
+  for number, flight in competition.flights {
+    if competition.is_disputed(number) {
+      doubts[number] = :disputed
+    } else if flight.panel.value.any(id => competition.bars.has(id)) {
+      doubts[number] = :barred_judge
+    }
+  }
+
+  doubts
+}
+
+// A dispute is noted on all of a flight's rows, and a bar only on those that have scores.
+fn score_note(entry: Entry, doubts: Map<Int, Doubt>) -> Str {
   number = entry.flight else return ""
-  has_barred_judge = competition.flights[number].panel.value.any(id => competition.bars.has(id))
-  if entry.is_scored() and has_barred_judge { "barred judge" } else { "" }
+  doubt = doubts.get(number) else return ""
+  match doubt {
+    :disputed => "disputed"
+    :barred_judge => if entry.is_scored() { "barred judge" } else { "" }
+  }
 }
 
 // A row for each judge, with the number of their flight in each session. A blank means they're
@@ -112,7 +132,7 @@ fn results(competition: Competition, addresses: Map<Text, Text>) -> csv.Writer {
   sheet.write_row([
     "category", "place", "score", "entry", "beer", "brewer", "email", "flight", "note",
   ])
-  disputed = competition.flights.filter((number, _) => competition.is_disputed(number))
+  doubts = doubts_by_flight(competition)
   for category in competition.settings.categories.value {
     ids = competition.entries.filter_map((id, entry) => {
       if entry.category == category and not entry.is_withdrawn { some(id) } else { none }
@@ -130,7 +150,7 @@ fn results(competition: Competition, addresses: Map<Text, Text>) -> csv.Writer {
         entry.brewer,
         addresses[entry.member_id],
         number_cell(entry.flight),
-        score_note(competition, entry, entry.flight is some(number) and disputed.has(number)),
+        score_note(entry, doubts),
       ])
     }
   }

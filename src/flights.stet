@@ -8,7 +8,6 @@ import ./accounts
 import ./draw
 import ./model { Caller, Competition, Entry, Flight, Name, Points, Rank }
 import ./rights
-import ./rules
 import ./storage
 import ./substitution
 
@@ -65,24 +64,27 @@ fn get_flights(user: MaybeStaff<Text>, edit tx: Tx, id: Int) -> FlightList {
   seen_by(accounts.caller(user), storage.load(edit tx, id))
 }
 
-// The organizer sees every flight, and a judge their own unless they're barred.
 pub fn seen_by(caller: Caller, competition: Competition) -> FlightList {
   claim every shown in result.items { rights.may_see_flight(competition, caller, shown.number) }
   claim every number, _ in competition.flights {
-    if rules.panels_are_sound(competition) and rights.may_see_flight(competition, caller, number) {
+    if rights.may_see_flight(competition, caller, number) {
       any shown in result.items { shown.number == number }
     }
   }
 
-  if competition.bars.has(caller.id) and not caller.is_organizer { return FlightList { items: [] } }
-  FlightList {
-    items: views(competition)
-      .filter(flight => { flight.panel.any(seat => caller.may_act_for(seat.id)) }),
-  }
+  FlightList { items: views(competition, visible_to(caller, competition)) }
 }
 
-pub fn views(competition: Competition) -> List<FlightView> {
-  competition.flights.map((number, flight) => view(competition, number, flight))
+// An organizer sees every flight, and a judge their own unless they're barred.
+pub fn visible_to(caller: Caller, competition: Competition) -> Map<Int, Flight> {
+  competition.flights.filter((_, flight) => {
+    caller.is_organizer
+      or (flight.panel.value.has(caller.id) and not competition.bars.has(caller.id))
+  })
+}
+
+pub fn views(competition: Competition, shown: Map<Int, Flight>) -> List<FlightView> {
+  shown.map((number, flight) => view(competition, number, flight))
 }
 
 pub fn view(competition: Competition, number: Int, flight: Flight) -> FlightView {
