@@ -5,14 +5,19 @@ It has hundreds of entries and dozens of judges, or with --largest, all that the
 """
 import csv, io, json, os, random, re, socketserver, subprocess, sys, threading, time
 import urllib.error, urllib.request
-from collections import defaultdict
+from collections import defaultdict, namedtuple
 from concurrent.futures import ThreadPoolExecutor
 from itertools import takewhile
 
 IS_LARGEST = "--largest" in sys.argv
 ENTRIES, JUDGES, CATEGORIES, PANEL = (2000, 300, 200, 10) if IS_LARGEST else (500, 80, 40, 3)
 MIN, MAX = 6, 12
+STYLES = [f"Style {n}" for n in range(CATEGORIES)]
+SESSIONS = [f"Round {n}" for n in range(20)]
+SETTINGS = {"name": "Spring Cup", "categories": STYLES, "min_flight": MIN, "max_flight": MAX,
+            "panel_size": PANEL, "max_spread": 7}
 PASSWORD = "a good password"
+Person = namedtuple("Person", "id token number name email")
 rng = random.Random(1)
 slowest = defaultdict(float)
 codes = {}  # The code that was last mailed to each address.
@@ -82,17 +87,79 @@ def is_up():
 
 
 def sign_up(count):
+    """Returns that many people, numbered from 0."""
     emails = [f"person{n}@example.com" for n in range(count)]
     in_parallel(lambda email: call("POST", "/codes", body={"email": email}), emails)
     wait_for(lambda: codes.keys() == set(emails))
     forms = [{"email": email, "code": codes[email], "password": PASSWORD} for email in emails]
-    return in_parallel(lambda form: call("POST", "/signup", body=form), forms)
+    replies = in_parallel(lambda form: call("POST", "/signup", body=form), forms)
+    return [Person(reply["id"], reply["token"], n, f"J{n}", emails[n]) for n, reply in enumerate(replies)]
 
 
-def check_flights(rows, entries, listed):
+class Cup:
+    """A competition on the server, and what this script has sent it, to check its answers against."""
+
+    def __init__(self, organizer, settings):
+        self.organizer = organizer
+        self.path = f"/competitions/{call('POST', '/competitions', organizer, settings)['id']}"
+        self.offers = {}  # Each judge's latest, by their name.
+        self.entries = {}  # Each entry's entrant and category, by its id.
+        self.sheets = {}  # Each scored entry's scores, by its id.
+
+    def call(self, method, path, body=None, by=None, refusal_code=None):
+        """The organizer makes the request, unless it's by someone else."""
+        return call(method, self.path + path, by.token if by else self.organizer, body, refusal_code)
+
+    def patch(self, refusal_code=None, **settings):
+        self.call("PATCH", "", settings, refusal_code=refusal_code)
+
+    def draw(self, **settings):
+        if settings:
+            self.patch(**settings)
+        self.call("POST", "/flights")
+
+    def discard(self):
+        self.call("DELETE", "/flights")
+
+    def flights(self, by=None):
+        return self.call("GET", "/flights", by=by)["items"]
+
+    def download(self, name):
+        return self.call("GET", f"/{name}.csv")
+
+    def offer(self, judge, is_ranked, entered, away=(), refusal_code=None):
+        offer = {"name": judge.name, "rank": "certified" if is_ranked else "novice",
+                 "qualifications": "q" * 1000, "entered": list(entered), "away": list(away)}
+        self.call("PUT", "/judges/me", offer, judge, refusal_code)
+        if not refusal_code:
+            self.offers[judge.name] = offer
+
+    def bar(self, judge_id):
+        self.call("DELETE", f"/judges/{judge_id}")
+
+    def enter(self, entrant, category):
+        beer = {"brewer": "b" * 100, "beer": "a" * 100, "category": category}
+        self.entries[self.call("POST", "/entries", beer, entrant)["id"]] = (entrant.name, category)
+
+    def withdraw(self, entry_id):
+        self.call("DELETE", f"/entries/{entry_id}")
+        del self.entries[entry_id]
+
+    def key_in(self, entry_id, sheet, refusal_code=None):
+        self.call("PUT", f"/entries/{entry_id}/scores", {"scores": sheet}, refusal_code=refusal_code)
+        if not refusal_code:
+            self.sheets[entry_id] = sheet
+
+
+def bottles(flight):
+    return [entry["id"] for entry in flight["entries"]]
+
+
+def check_flights(cup):
     """Returns the sheet's rows by their flight."""
-    assert sorted(int(row["entry"]) for row in rows) == sorted(entries)
-    brewed = {(f"J{n}", category) for n, category in entries.values()}
+    rows = cup.download("flights")
+    assert sorted(int(row["entry"]) for row in rows) == sorted(cup.entries)
+    brewed = set(cup.entries.values())
     flights = defaultdict(list)
     for row in rows:
         flights[row["flight"]].append(row)
@@ -100,202 +167,215 @@ def check_flights(rows, entries, listed):
         assert len({name for name, _ in panel}) == PANEL
         assert any(rank == "(certified)" for _, rank in panel)
         for name, _ in panel:
-            assert row["category"] not in listed[name] and (name, row["category"]) not in brewed
+            assert row["category"] not in cup.offers[name]["entered"] and (name, row["category"]) not in brewed
     assert all(MIN <= len(flight) <= MAX for flight in flights.values())
     return flights
 
 
-def check_schedule(cup, organizer, sessions, away):
+def check_schedule(cup):
     """Returns the flights, once their sessions agree with the judges' offers and the schedule."""
-    flights = call("GET", f"{cup}/flights", organizer)["items"]
-    expected = {name: {session: "away" if session in missed else "" for session in sessions}
-                for name, missed in away.items()}
+    flights = cup.flights()
+    expected = {name: {session: "away" if session in offer["away"] else "" for session in SESSIONS}
+                for name, offer in cup.offers.items()}
     for flight in flights:
         for judge in flight["panel"]:
             assert expected[judge["name"]][flight["session"]] == ""
             expected[judge["name"]][flight["session"]] = str(flight["number"])
-    rows = call("GET", f"{cup}/schedule.csv", organizer)
-    assert {row["judge"]: {session: row[session] for session in sessions} for row in rows} == expected
+    rows = cup.download("schedule")
+    assert {row["judge"]: {session: row[session] for session in SESSIONS} for row in rows} == expected
     return flights
 
 
-def reverse_last_panel(cup, organizer):
+def check_results(cup):
+    means = {id: str(int(sum(score["points"] for score in sheet) / PANEL + 0.5)) for id, sheet in cup.sheets.items()}
+    results = {int(row["entry"]): row["score"] for row in cup.download("results")}
+    assert results == {id: means.get(id, "") for id in cup.entries}
+
+
+def check_noted(cup, note, entry_ids):
+    for name in ["flights", "results"]:
+        assert {int(row["entry"]) for row in cup.download(name) if row["note"] == note} == entry_ids
+
+
+def disputed_entries(cup):
+    """Returns those of each flight that has scores, and a judge who lists one of its categories."""
+    disputed = set()
+    for flight in cup.flights():
+        ids = bottles(flight)
+        listed = {category for judge in flight["panel"] for category in cup.offers[judge["name"]]["entered"]}
+        if any(id in cup.sheets for id in ids) and any(cup.entries[id][1] in listed for id in ids):
+            disputed.update(ids)
+    return disputed
+
+
+def reverse_last_panel(cup):
     """Sets the last flight's panel by hand, and checks that nothing else changes."""
-    flights = call("GET", f"{cup}/flights", organizer)["items"]
+    flights = cup.flights()
     last = flights[-1]
     last["panel"].reverse()
-    call("PUT", f"{cup}/flights/{last['number']}/panel", organizer,
-         {"judges": [judge["id"] for judge in last["panel"]]})
-    assert call("GET", f"{cup}/flights", organizer)["items"] == flights
+    cup.call("PUT", f"/flights/{last['number']}/panel", {"judges": [judge["id"] for judge in last["panel"]]})
+    assert cup.flights() == flights
 
 
-def run_sessions(cup, organizer, people, entries, listed):
-    """Plans days of the most sessions that there can be, and leaves no flights."""
-    sessions = [f"Round {n}" for n in range(20)]
-    away = {f"J{n}": rng.sample(sessions, 2) for n in range(JUDGES)}
+def offer_for_any_time(cup, people, listed):
+    in_parallel(lambda judge: cup.offer(judge, judge.number % 4 == 0, listed[judge]), people)
 
-    def offer(n, missed, also_listed=()):
-        call("PUT", f"{cup}/judges/me", people[n]["token"], {
-            "name": f"J{n}", "rank": "certified" if n % 2 == 0 else "novice", "qualifications": "q" * 1000,
-            "entered": [*listed[f"J{n}"], *also_listed], "away": missed})
+
+# The scenes. Each says what it needs of the cup, if that's more than its entries and offers.
+
+def fill(cup, people, listed):
+    """Everyone judges and brews, and nobody lists the categories of their own entries."""
+    offer_for_any_time(cup, people, listed)
+    beers = [(people[n % JUDGES], STYLES[int(rng.random() ** 2 * CATEGORIES)]) for n in range(ENTRIES)]
+    in_parallel(lambda beer: cup.enter(*beer), beers)
+
+
+def draw_extremes(cup):
+    """Draws the most flights that there can be, and then the largest. It leaves none."""
+    cup.draw(min_flight=1, max_flight=1)
+    assert len(cup.flights()) == len(cup.download("flights")) == len(cup.download("results")) == ENTRIES
+    reverse_last_panel(cup)
+    cup.discard()
+    cup.draw(max_flight=100)
+    cup.discard()
+
+
+def plan_sessions(cup, people, listed):
+    """Plans days of the most sessions that there can be. It leaves no flights, sessions or absences."""
+    away = {judge: rng.sample(SESSIONS, 2) for judge in people}
+    ranked = people[::2]
 
     def draw(**settings):
-        call("PATCH", cup, organizer, settings)
-        call("POST", f"{cup}/flights", organizer)
-        return check_schedule(cup, organizer, sessions, away)
+        cup.draw(**settings)
+        return check_schedule(cup)
 
-    call("PATCH", cup, organizer, {"sessions": sessions})
-    in_parallel(lambda n: offer(n, away[f"J{n}"]), range(JUDGES))
+    cup.patch(sessions=SESSIONS)
+    in_parallel(lambda judge: cup.offer(judge, judge in ranked, listed[judge], away[judge]), people)
 
     # The most flights that there can be. They stay as they are once their sessions have begun.
     singles = draw(min_flight=1, max_flight=1, panel_size=2)
     assert len(singles) == ENTRIES and draw(sessions_begun=20) == singles
-    reverse_last_panel(cup, organizer)
-    call("PATCH", cup, organizer, {"sessions_begun": 19})
-    call("PATCH", cup, organizer, {"sessions": sessions[::-1]}, refusal_code="sessions_begun_needed")
-    call("DELETE", f"{cup}/flights", organizer)
+    reverse_last_panel(cup)
+    cup.patch(sessions_begun=19)
+    cup.patch(sessions=SESSIONS[::-1], refusal_code="sessions_begun_needed")
+    cup.discard()
 
     # With few sessions open, the flights have to be fuller.
     usual = draw(min_flight=MIN, max_flight=MAX, panel_size=PANEL, sessions_begun=0)
     open_count = 7 if IS_LARGEST else 2
-    call("DELETE", f"{cup}/flights", organizer)
+    cup.discard()
     fuller = draw(sessions_begun=20 - open_count)
-    assert len(fuller) < len(usual) and {flight["session"] for flight in fuller} == set(sessions[-open_count:])
-    check_flights(call("GET", f"{cup}/flights.csv", organizer), entries, listed)
-    call("DELETE", f"{cup}/flights", organizer)
+    assert len(fuller) < len(usual) and {flight["session"] for flight in fuller} == set(SESSIONS[-open_count:])
+    check_flights(cup)
+    cup.discard()
 
     # The longest search fails: the largest category has one ranked judge, who comes to one session.
-    brewers = {n for n, category in entries.values() if category == "Style 0"}
-    lead = next(n for n in range(0, JUDGES, 2) if n not in brewers and "Style 0" not in listed[f"J{n}"])
-    in_parallel(lambda n: offer(n, away[f"J{n}"], ["Style 0"]), range(0, JUDGES, 2))
-    offer(lead, sessions[1:])
-    call("PATCH", cup, organizer, {"sessions_begun": 0})
-    call("POST", f"{cup}/flights", organizer, refusal_code="too_few_sessions")
+    largest, brewed = STYLES[0], set(cup.entries.values())
+    lead = next(judge for judge in ranked if (judge.name, largest) not in brewed and largest not in listed[judge])
+    in_parallel(lambda judge: cup.offer(judge, True, [*listed[judge], largest], away[judge]), ranked)
+    cup.offer(lead, True, listed[lead], SESSIONS[1:])
+    cup.patch(sessions_begun=0)
+    cup.call("POST", "/flights", refusal_code="too_few_sessions")
+
+    offer_for_any_time(cup, people, listed)
+    cup.patch(sessions=[])
+
+
+def judge_and_rerun(cup):
+    """Draws the flights and scores the first four, which outlast a rerun."""
+    cup.draw(**SETTINGS)
+    check_flights(cup)
+    assert len(cup.call("GET", "/entries")["items"]) == ENTRIES
+    assert len(cup.call("GET", "/judges")["items"]) == JUDGES
+
+    flights = cup.flights()
+    sheets = {id: [{"judge": judge["id"], "points": rng.randint(30, 37)} for judge in flight["panel"]]
+              for flight in flights[:4] for id in bottles(flight)}
+    in_parallel(lambda id: cup.key_in(id, sheets[id]), sheets)
+    before = check_flights(cup)
+
+    in_parallel(cup.withdraw, bottles(flights[-1]))
+    cup.draw()
+    after = check_flights(cup)
+    assert all(after[number] == before[number] for number in "1234")
+    check_results(cup)
+
+
+def dispute(cup, judge):
+    """Needs a judge whose judged flights are scored throughout. They list every category."""
+    cup.offer(judge, True, STYLES)
+    disputed = disputed_entries(cup)
+    assert disputed
+    for id in disputed:
+        cup.key_in(id, cup.sheets[id], refusal_code="disputed")
+    cup.draw()
+    check_noted(cup, "disputed", disputed)
+    check_results(cup)
+
+
+def bar_everyone(cup, people):
+    """Needs flights. The last one's judges go last, so that its panel is set while all the others have withdrawn."""
+    ids = {judge.id for judge in people}
+    last_panel = {judge["id"] for judge in cup.flights()[-1]["panel"]}
+    in_parallel(cup.bar, ids - last_panel)
+    reverse_last_panel(cup)
+    in_parallel(cup.bar, last_panel)
+    assert [bar["id"] for bar in cup.call("GET", "/judges")["barred"]] == sorted(ids)
+
+
+def key_in_from_paper(cup):
+    """Needs every judge to be barred, and the last flight to have no scores."""
+    last = cup.flights()[-1]
+    assert last["needs_rerun"]
+    cup.key_in(bottles(last)[0], [{"judge": judge["id"], "points": 30} for judge in reversed(last["panel"])])
+    check_noted(cup, "barred judge", cup.sheets.keys() - disputed_entries(cup))
+
+
+def let_back(cup, judge):
+    """Needs a barred judge who has a seat."""
+    assert cup.flights(by=judge) == []
+    cup.offer(judge, True, STYLES, refusal_code="barred")
+    cup.call("DELETE", f"/bars/{judge.id}")
+    cup.offer(judge, True, STYLES)
 
 
 def run_short_flights(organizer, people):
-    """Withdraws all but one entry of each of the largest flights, and then lowers the minimum."""
-    settings = {"name": "Short Cup", "categories": ["Stout"], "min_flight": 100, "max_flight": 100,
-                "panel_size": 1, "max_spread": 7}
-    cup = f"/competitions/{call('POST', '/competitions', organizer, settings)['id']}"
-    call("PUT", f"{cup}/judges/me", people[-1]["token"], {"name": "Jo", "rank": "certified", "entered": []})
-    in_parallel(lambda n: call("POST", f"{cup}/entries", people[n // 100]["token"], {
-        "brewer": "b" * 100, "beer": "a" * 100, "category": "Stout"}), range(ENTRIES))
-    call("POST", f"{cup}/flights", organizer)
+    """In a cup of its own, withdraws all but one entry of each of the largest flights, and lowers the minimum."""
+    cup = Cup(organizer, {"name": "Short Cup", "categories": ["Stout"], "min_flight": 100, "max_flight": 100,
+                          "panel_size": 1, "max_spread": 7})
+    cup.offer(people[-1], True, [])
+    in_parallel(lambda n: cup.enter(people[n // 100], "Stout"), range(ENTRIES))
+    cup.draw()
 
-    def bottles():
-        return [[entry["id"] for entry in flight["entries"]]
-                for flight in call("GET", f"{cup}/flights", organizer)["items"]]
-
-    drawn = bottles()
-    in_parallel(lambda id: call("DELETE", f"{cup}/entries/{id}", organizer), [id for ids in drawn for id in ids[1:]])
-    call("PATCH", cup, organizer, {"min_flight": 99})
-    assert bottles() == [ids[:1] + ids[2:] for ids in drawn]
-    call("PATCH", cup, organizer, {"min_flight": 1})
-    assert bottles() == [ids[:1] for ids in drawn]
-    assert not any(flight["needs_rerun"] for flight in call("GET", f"{cup}/flights", organizer)["items"])
+    drawn = [bottles(flight) for flight in cup.flights()]
+    in_parallel(cup.withdraw, [id for ids in drawn for id in ids[1:]])
+    cup.patch(min_flight=99)
+    assert [bottles(flight) for flight in cup.flights()] == [ids[:1] + ids[2:] for ids in drawn]
+    cup.patch(min_flight=1)
+    assert [bottles(flight) for flight in cup.flights()] == [ids[:1] for ids in drawn]
+    assert not any(flight["needs_rerun"] for flight in cup.flights())
 
 
 def run_competition():
     wait_for(is_up)
     organizer = call("POST", "/login", body={"email": "boss@example.com", "password": PASSWORD})["token"]
-    categories = [f"Style {n}" for n in range(CATEGORIES)]
-    settings = {"name": "Spring Cup", "categories": categories, "min_flight": MIN, "max_flight": MAX,
-                "panel_size": PANEL, "max_spread": 7}
-    cup = f"/competitions/{call('POST', '/competitions', organizer, settings)['id']}"
     people = sign_up(JUDGES)
+    listed = {judge: rng.sample(STYLES, CATEGORIES // 10) for judge in people}
 
-    # Everyone judges and brews, and nobody lists the categories of their own entries.
-    listed = {f"J{n}": set(rng.sample(categories, CATEGORIES // 10)) for n in range(JUDGES)}
-
-    def make_offers():
-        in_parallel(lambda n: call("PUT", f"{cup}/judges/me", people[n]["token"], {
-            "name": f"J{n}", "rank": "certified" if n % 4 == 0 else "novice",
-            "qualifications": "q" * 1000, "entered": sorted(listed[f"J{n}"])}), range(JUDGES))
-
-    make_offers()
-    beers = [(n % JUDGES, categories[int(rng.random() ** 2 * CATEGORIES)]) for n in range(ENTRIES)]
-    entry_ids = in_parallel(lambda beer: call("POST", f"{cup}/entries", people[beer[0]]["token"], {
-        "brewer": "b" * 100, "beer": "a" * 100, "category": beer[1]})["id"], beers)
-    entries = dict(zip(entry_ids, beers))
-
-    # The most flights that there can be, and then the largest.
-    call("PATCH", cup, organizer, {"min_flight": 1, "max_flight": 1})
-    call("POST", f"{cup}/flights", organizer)
-    assert len(call("GET", f"{cup}/flights", organizer)["items"]) == ENTRIES
-    assert len(call("GET", f"{cup}/flights.csv", organizer)) == ENTRIES
-    assert len(call("GET", f"{cup}/results.csv", organizer)) == ENTRIES
-    reverse_last_panel(cup, organizer)
-    call("DELETE", f"{cup}/flights", organizer)
-    call("PATCH", cup, organizer, {"max_flight": 100})
-    call("POST", f"{cup}/flights", organizer)
-    call("DELETE", f"{cup}/flights", organizer)
-
-    run_sessions(cup, organizer, people, entries, listed)
-    make_offers()
-    call("PATCH", cup, organizer, dict(settings, sessions=[]))
-    call("POST", f"{cup}/flights", organizer)
-    check_flights(call("GET", f"{cup}/flights.csv", organizer), entries, listed)
-    assert len(call("GET", f"{cup}/entries", organizer)["items"]) == ENTRIES
-    assert len(call("GET", f"{cup}/judges", organizer)["items"]) == JUDGES
-
-    flights = call("GET", f"{cup}/flights", organizer)["items"]
-    sheets = {entry["id"]: [{"judge": judge["id"], "points": rng.randint(30, 37)} for judge in flight["panel"]]
-              for flight in flights[:4] for entry in flight["entries"]}
-    in_parallel(lambda id: call("PUT", f"{cup}/entries/{id}/scores", organizer, {"scores": sheets[id]}), sheets)
-    before = check_flights(call("GET", f"{cup}/flights.csv", organizer), entries, listed)
-
-    leaving = [entry["id"] for entry in flights[-1]["entries"]]
-    in_parallel(lambda id: call("DELETE", f"{cup}/entries/{id}", organizer), leaving)
-    call("POST", f"{cup}/flights", organizer)
-    staying = {id: beer for id, beer in entries.items() if id not in leaving}
-    after = check_flights(call("GET", f"{cup}/flights.csv", organizer), staying, listed)
-    assert all(after[number] == before[number] for number in "1234")
-
-    results = {int(row["entry"]): row["score"] for row in call("GET", f"{cup}/results.csv", organizer)}
-    means = {id: str(int(sum(score["points"] for score in sheet) / PANEL + 0.5)) for id, sheet in sheets.items()}
-    assert results == {id: means.get(id, "") for id in staying}
-
-    # One of the first flight's judges lists every category, which disputes their judged flights.
-    tokens = {person["id"]: person["token"] for person in people}
-    late = flights[0]["panel"][0]["id"]
-    offer = {"name": "Late", "rank": "certified", "entered": categories}
-    call("PUT", f"{cup}/judges/me", tokens[late], offer)
-    disputed = {entry["id"] for flight in flights[:4] for entry in flight["entries"]
-                if any(judge["id"] == late for judge in flight["panel"])}
-    for id in disputed:
-        call("PUT", f"{cup}/entries/{id}/scores", organizer, {"scores": sheets[id]}, refusal_code="disputed")
-    call("POST", f"{cup}/flights", organizer)
-    for download in ["flights.csv", "results.csv"]:
-        rows = call("GET", f"{cup}/{download}", organizer)
-        assert {int(row["entry"]) for row in rows if row["note"] == "disputed"} == disputed
-    assert {int(row["entry"]): row["score"] for row in rows} == results
-
-    # Every judge is barred, and then one is let back. Those of the last flight go last, so that its
-    # panel is set while all the others have withdrawn.
-    last_panel = {judge["id"] for judge in call("GET", f"{cup}/flights", organizer)["items"][-1]["panel"]}
-    in_parallel(lambda id: call("DELETE", f"{cup}/judges/{id}", organizer), tokens.keys() - last_panel)
-    reverse_last_panel(cup, organizer)
-    in_parallel(lambda id: call("DELETE", f"{cup}/judges/{id}", organizer), last_panel)
-    assert [bar["id"] for bar in call("GET", f"{cup}/judges", organizer)["barred"]] == sorted(tokens)
-
-    # The organizer keys in a score that the last panel left on paper.
-    last = call("GET", f"{cup}/flights", organizer)["items"][-1]
-    on_paper = last["entries"][0]["id"]
-    assert last["needs_rerun"]
-    call("PUT", f"{cup}/entries/{on_paper}/scores", organizer, {"scores": [{"judge": id, "points": 30} for id in last_panel]})
-    for download in ["flights.csv", "results.csv"]:
-        rows = call("GET", f"{cup}/{download}", organizer)
-        assert {int(row["entry"]) for row in rows if row["note"] == "barred judge"} == {on_paper, *sheets} - disputed
-    assert call("GET", f"{cup}/flights", tokens[late])["items"] == []
-
-    call("PUT", f"{cup}/judges/me", tokens[late], offer, refusal_code="barred")
-    call("DELETE", f"{cup}/bars/{late}", organizer)
-    call("PUT", f"{cup}/judges/me", tokens[late], offer)
+    cup = Cup(organizer, SETTINGS)
+    fill(cup, people, listed)
+    draw_extremes(cup)
+    plan_sessions(cup, people, listed)
+    judge_and_rerun(cup)
+    first_lead = {judge.id: judge for judge in people}[cup.flights()[0]["panel"][0]["id"]]
+    dispute(cup, first_lead)
+    bar_everyone(cup, people)
+    key_in_from_paper(cup)
+    let_back(cup, first_lead)
 
     # A member is made an organizer, and runs the next competition.
-    call("PUT", "/organizers", organizer, {"email": f"PERSON{JUDGES - 2}@example.com"})
-    run_short_flights(people[-2]["token"], people)
+    call("PUT", "/organizers", organizer, {"email": people[-2].email.upper()})
+    run_short_flights(people[-2].token, people)
 
 
 socketserver.TCPServer.request_queue_size = JUDGES  # All of their mails may come at once.
