@@ -1,99 +1,160 @@
 # Homebrew Competition Flights
 
-An HTTP service on Postgres that runs judged homebrew competitions. Entrants and judges sign up with
-a mailed code. The organizer draws flights by style, each with a panel that has a ranked judge and
-nobody who entered its categories. If the day has sessions, the draw plans those too. Scores are keyed
-in per entry, and the flight sheets, schedule and results download as CSV. NOTES.md has the rules, and
-the choices that were made where the spec is silent.
+This is an HTTP service that runs a homebrew club's judged competitions, and keeps them in Postgres.
+Brewers enter their beers, and judges offer to judge. The organizer then draws *flights*, which are
+tables of beers in the same or neighboring styles. Each flight gets a panel with a ranked judge, and
+with nobody who entered one of its categories. The panels key in their scores without being told whose
+the beers are, and the organizer downloads the results. NOTES.md has the finer rules.
 
-**A person is known only by their account,** whatever a beer's `brewer` says. A second address, even
-bob+2@example.com, gets round a bar, and round the rules on one's own categories. So read the judges'
-list before a draw.
-
-## Running it
-Postgres 14 or later has to be installed. This builds the server and runs it on a development
-database, at http://127.0.0.1:8080:
+## Starting the server
+You need Stet, and Postgres 14 or later. In bash, this builds the server and starts it in the
+background, on a new database for trying it out. `SMTP=log` puts each mail in server.log instead of
+sending it.
 
     stet build
     export SMTP=log MAIL_FROM=club@example.com
     export ORGANIZER_EMAIL=boss@example.com ORGANIZER_PASSWORD='a long secret'
-    kit/bin/with-database tmp/main
+    DATA=$(mktemp -d) kit/bin/with-database tmp/main > server.log 2>&1 &
+    SERVER=$!
+    until curl -sf -o /dev/null 127.0.0.1:8080/healthz; do sleep 1; done
 
-`SMTP=log` prints each mail instead of sending it. In production, build with `stet release`, and set:
+For a real competition, build it with `stet release`, and give it these settings.
 
 | Setting | What it is |
 |-|-|
-| `DATABASE_URL` | The Postgres database. Several copies of the server can share it |
+| `DATABASE_URL` | The Postgres database, which several copies of the server can share |
 | `SMTP`, `SMTP_LOGIN` | The mail relay's `HOST:PORT`, and `user:password@HOST` if it needs a login |
 | `MAIL_FROM` | The address that codes are sent from |
-| `ORGANIZER_EMAIL`, `ORGANIZER_PASSWORD` | An organizer to add at startup. An address that already has an account is left as it is, so use `PUT /organizers` for that |
+| `ORGANIZER_EMAIL`, `ORGANIZER_PASSWORD` | An organizer to add at startup, unless that address already has an account |
 | `HOST`, `PORT`, `HOSTS` | Where it listens, and the names that it answers to |
-| `STET_BEHIND_PROXY` | `https`, behind a proxy. Without it, all callers share one limit on codes and wrong passwords |
+| `STET_BEHIND_PROXY` | `https`, behind a proxy. Without it, all callers there share one limit on codes and wrong passwords |
 
-A build from before there were sessions would ignore them, and its draws would break their rules. Stop
-any copies of it before you start this one, after which it won't start on that database again.
+If you're upgrading from a build that had no judging sessions, stop every copy of it first, since its
+draws would ignore them. It won't start on that database again.
 
-## A small competition
-The organizer enters the one beer here, to keep it short. The server prints Jo's code.
+## Running a competition
+Go on in the same shell. The example needs curl and Python, and uses two helpers. `api` sends a request
+with someone's token, and `field` picks one field out of the reply.
 
-    api() { token=$1 method=$2 path=$3; shift 3
-            curl -sS -X "$method" "127.0.0.1:8080$path" ${token:+-H "Authorization: Bearer $token"} ${1:+--json "$1"}; }
+    api() { curl -sS -X "$2" "127.0.0.1:8080$3" ${1:+-H "Authorization: Bearer $1"} \
+              ${4:+-H 'Content-Type: application/json' -d "$4"}; echo; }
     field() { python3 -c "import json, sys; print(json.load(sys.stdin)['$1'])"; }
+
+### 1. The organizer sets it up
+List the categories with similar styles side by side, since small ones share a flight with their
+neighbors. `max_spread` is the most by which a panel's scores for one beer may differ.
 
     BOSS=$(api '' POST /login '{"email":"boss@example.com","password":"a long secret"}' | field token)
     api $BOSS POST /competitions '{"name":"Spring Cup","categories":["Lager","Stout"],
-      "min_flight":1,"max_flight":8,"panel_size":1,"max_spread":7}'
-    api $BOSS POST /competitions/1/entries '{"brewer":"Pat","beer":"Night Shift","category":"Stout"}'
+      "min_flight":2,"max_flight":4,"panel_size":2,"max_spread":7}'
 
-    api '' POST /codes '{"email":"jo@example.com"}'
-    read -r CODE
-    REPLY=$(api '' POST /signup '{"email":"jo@example.com","code":"'$CODE'","password":"another secret"}')
-    JO=$(echo $REPLY | field token) JO_ID=$(echo $REPLY | field id)
-    api $JO PUT /competitions/1/judges/me '{"name":"Jo","rank":"certified","entered":["Lager"]}'
+### 2. Brewers and judges sign up
+Each asks for a code by mail, and signs up with it. That gives them an id, and a token for their later
+requests. The same account can both enter and judge.
 
+    sign_up() {
+      api '' POST /codes '{"email":"'$1'"}'
+      until CODE=$(grep -A20 "$1" server.log | grep -Eom1 '\w{4}-\w{4}-\w{4}'); do sleep 1; done
+      api '' POST /signup '{"email":"'$1'","code":"'$CODE'","password":"another secret"}'
+    }
+    PAT=$(sign_up pat@example.com | field token)
+    REPLY=$(sign_up ann@example.com); ANN=$(field token <<< "$REPLY"); ANN_ID=$(field id <<< "$REPLY")
+    REPLY=$(sign_up bob@example.com); BOB=$(field token <<< "$REPLY"); BOB_ID=$(field id <<< "$REPLY")
+
+### 3. They enter beers, and offer to judge
+An entry's id is the number for its bottle. A judge states their rank, and lists the categories that
+they entered. They're kept from those, and from any in which their account has an entry. The ranks are
+`novice` and `apprentice`, and then the *ranked* ones: `recognized`, `certified`, `national`, `master`
+and `grand_master`.
+
+    api $PAT POST /competitions/1/entries '{"brewer":"Pat","beer":"Night Shift","category":"Stout"}'
+    api $PAT POST /competitions/1/entries '{"brewer":"Pat","beer":"Coal Hole","category":"Stout"}'
+    api $ANN PUT /competitions/1/judges/me '{"name":"Ann","rank":"certified","entered":["Lager"]}'
+    api $BOB PUT /competitions/1/judges/me '{"name":"Bob","rank":"novice","entered":[]}'
+
+### 4. The organizer draws the flights
+Read the judges' list first. Any member may offer to judge, at any rank, and **a person is known only by
+their account,** whatever a beer's `brewer` says. A second address, even bob+2@example.com, gets round
+the rules on one's own categories, and round a bar. Then draw, which closes the entries, and print the
+flight sheets. A judge may get several flights, and the draw spreads that work.
+
+    api $BOSS GET /competitions/1/judges
     api $BOSS POST /competitions/1/flights
-    api $JO GET /competitions/1/flights
-    api $JO PUT /competitions/1/entries/1/scores '{"scores":[{"judge":"'$JO_ID'","points":38}]}'
+    api $BOSS GET /competitions/1/flights.csv
+
+**A draw can miss a plan that exists,** with or without sessions. That never happens if no judge has
+listed or entered a category. Otherwise it searches for a few seconds at most, and may rarely refuse a
+day that's possible, or settle for a later or more mixed one. That takes a tight day, as when nearly all
+the ranked judges have entered the same popular styles. It missed none in tests at a club's size, with up
+to 40 judges, half of whom had entered three styles each, and two tables to spare.
+
+### 5. The panels key in their scores
+A judge sees only the number and the category of each bottle. Once a panel agrees on a beer, any one of
+them keys in everyone's points, which are whole numbers from 0 to 100. An organizer can do that too, and
+only an organizer can correct or erase them. The entrant sees their score at once.
+
+    api $ANN GET /competitions/1/flights
+    api $ANN PUT /competitions/1/entries/1/scores \
+      '{"scores":[{"judge":"'$ANN_ID'","points":38},{"judge":"'$BOB_ID'","points":35}]}'
+    api $BOB PUT /competitions/1/entries/2/scores \
+      '{"scores":[{"judge":"'$ANN_ID'","points":40},{"judge":"'$BOB_ID'","points":42}]}'
+
+### 6. The organizer downloads the results
+A beer's score is its panel's mean, with a half rounded up. Places go by that score within each
+category, and equal scores share a place. The second line here stops the example's server.
+
     api $BOSS GET /competitions/1/results.csv
+    kill $SERVER
 
-## Sessions
-Give a competition `sessions`, such as `["AM","PM"]`, in order of time, and have judges put those that
-they can't attend in `away`. The draw then gives each flight a session, and a panel who are there and
-at no other flight then. It makes fewer, fuller flights only if the usual ones don't fit, and fills
-the earliest sessions first. The schedule shows who's spare.
+```text
+category,place,score,entry,beer,brewer,email,flight,note
+"Stout","1","41","2","Coal Hole","Pat","pat@example.com","1",""
+"Stout","2","37","1","Night Shift","Pat","pat@example.com","1",""
+```
 
-Raise `sessions_begun` as each session starts. A rerun then draws nothing into it, and keeps its
-flights even if they have no scores, apart from any that has `needs_rerun`.
+## Judging in sessions
+A *session* is a part of the day. Without any, the organizer decides when each flight is poured. To have
+the draw plan that, give the competition `sessions` in order of time, such as `["AM","PM"]`, and have
+judges put those that they can't attend in `away`. Each flight then gets a session, and a panel who are
+there and at no other flight then. The schedule shows who's spare.
 
-The count is from the top of the list, so send it along when you drop or move a session that has begun.
-Without it, a list that would begin or reopen one of the old sessions gets 409 `sessions_begun_needed`.
+A session holds one flight for each ranked judge who's there, as far as the judges make whole panels. If
+nothing fits, the draw answers 409 `too_few_sessions`. Add a session or judges, or raise `max_flight`.
 
-A session holds one flight for each ranked judge who's there, as far as the judges make whole panels.
-If nothing fits, the draw answers 409 `too_few_sessions`. Add a session or judges, or raise
-`max_flight`.
+Raise `sessions_begun` as each session starts, so that no flight is drawn into it. The others are
+*open*. The count is from the top of the list, so send it along when you drop or move a session that has
+begun. Without it, a list that would begin or reopen one of the old sessions gets 409
+`sessions_begun_needed`.
 
-**A draw can miss a plan that exists.** That never happens if no judge has listed or entered a
-category. With conflicts it searches for a few seconds at most, and may rarely refuse a day that's
-possible, or settle for a later or more mixed one. That takes a tight day, as when nearly all the
-ranked judges have entered the same popular styles. It missed none in tests at a club's size: up to 40
-judges, half of whom had entered three styles each, and two tables to spare.
+## When something changes after the draw
+A flight is *judged* from its first scores on. It then keeps its panel and its entries, unless all its
+scores are erased. Its entries can't be withdrawn, and if a judge leaves, the rest of them still need a
+score in that judge's name.
 
-## When a judge goes home
-If a judge tastes a flight and then withdraws, or says that they're away, it has `needs_rerun` until
-its first scores are keyed in. An organizer can key those in from the paper, in that panel's names, once
-its session has begun or if there are no sessions. Do that before any rerun, which would redraw it.
+Drawing again is a *rerun*. It keeps each judged flight, and each flight of a session that has begun,
+unless that has `needs_rerun`. It redraws the rest under the lowest free numbers, so reprint the sheets.
+It can redraw a table whose scores are only on paper, so key those in first.
 
-## Setting a panel by hand
-When a judge doesn't turn up, send the whole new panel for their table, and reprint its sheet:
+A flight that has `needs_rerun` takes no scores from its judges. A rerun ends that wait, and so do the
+remedies below.
 
-    api $BOSS PUT /competitions/1/flights/1/panel '{"judges":["'$JO_ID'"]}'
+- When an entry is withdrawn, it leaves at once if its flight can spare it. Otherwise it's only marked
+  as withdrawn, and the flight waits. Lowering `min_flight` removes those that it can then spare.
+- When a judge withdraws, or says that they're away, the flights that they'd miss wait unless they're
+  judged. Set a new panel, or have the judge offer again. If they had already tasted the flight, an
+  organizer can key in the scores from paper, in that panel's names, unless its session is still open.
+  The flight is then judged like any other.
+- When a judge's new offer lists one of their flight's categories, or leaves it no ranked judge, the
+  flight waits for a new panel or a corrected offer. If it's judged, it's *disputed* instead. It keeps
+  its scores and places, but takes no more from anyone until the offer is corrected or they're all erased.
 
-The flight keeps its number, entries and session, even one that has begun. It then has `needs_rerun`
-only if it's short of entries, which means that it holds one that's marked as withdrawn. Lowering
-`min_flight` removes those that it can then spare. A later rerun treats the flight like any other, so
-may undo the choice.
+An organizer who withdraws someone else's offer also *bars* them from judging that competition, until an
+organizer lifts the bar and they offer again. Meanwhile their offers get 403 `barred`, and they're shown
+no flights unless they're an organizer. Their panels' scores and places stay.
 
-After 403 and 404, these are the refusals, in order:
+To replace a judge, send the flight's whole new panel, as in `{"judges":["ID","ID"]}`, and reprint its
+sheet. The flight keeps its number, entries and session, even one that has begun. A later rerun treats it
+like any other, so may undo the choice. After 403 and 404, these are the refusals, in order.
 
 | Refusal | When |
 |-|-|
@@ -102,126 +163,72 @@ After 403 and 404, these are the refusals, in order:
 | 409 `no_ranked_judge` | None of them is ranked |
 | 409 `judged` | The flight has scores, and this would change its panel or their order. Erase the scores first |
 | 409 `own_category` | The flight has no scores, and one of them has entered or listed one of its categories |
-| 409 `double_booked` | One of them sits at another flight in that session. Replace them there first |
+| 409 `double_booked` | One of them sits at another flight in that session. Replace them there first, so a trade needs a spare judge |
 
 ## Routes
-Bodies are JSON. A refusal has an `error` in words, and often a `code`. `…` is `/competitions/:id`.
-A change to a competition may have an `Idempotency-Key` header, so that a retry isn't done twice.
+Bodies are JSON, and `…` stands for `/competitions/:id`. A refusal has an `error` in words, and often a
+`code`. A change to a competition may have an `Idempotency-Key` header, so that a retry isn't done twice.
+Every organizer may run every competition on the server.
 
 | Route | Who | What it does |
 |-|-|-|
 | `POST /codes` | Anyone | Mails a code to `email` |
 | `POST /signup` | Anyone | Takes `email`, `code` and `password`, and returns an `id` and a bearer `token` |
-| `POST /login`, `POST /logout` | Members | Starts a session from `email` and `password`, or ends it |
+| `POST /login`, `POST /logout` | Members | Returns a new `token` for an `email` and a `password`, or revokes the one that's sent |
 | `PUT /organizers` | Organizer | Makes the member with that `email` an organizer at once, ignoring case, or answers 404. They then see who brewed what in every competition, and it can't be undone |
 | `GET /competitions`, `GET …` | Anyone | Lists competitions, in pages by `after` and `limit`, or shows one's settings |
 | `POST /competitions`, `PATCH …` | Organizer | Sets `name`, `categories`, `min_flight`, `max_flight`, `panel_size` and `max_spread`, and optionally `sessions` and `sessions_begun` |
-| `POST …/entries` | Members | Registers `brewer`, `beer` and `category`. The `id` is the bottle's number |
+| `POST …/entries` | Members | Registers `brewer`, `beer` and `category`, unless there are flights |
 | `GET …/entries` | Members | Lists their own entries and scores, or everyone's for an organizer |
 | `DELETE …/entries/:entry` | Its entrant, organizer | Withdraws an entry |
-| `PUT …/judges/me` | Members | Offers to judge, with `name`, `rank`, `entered` categories, and optional `qualifications` and `away` sessions |
+| `PUT …/judges/me` | Members | Makes or replaces their whole offer, with `name`, `rank`, `entered` categories, and optional `qualifications` and `away` sessions |
 | `GET …/judges` | Members | Shows their own offer in `items` and their own bar in `barred`, or everyone's for an organizer |
-| `DELETE …/judges/:judge` | That judge, organizer | Withdraws a judge, by their id or `me`. An organizer who withdraws someone else also bars them, and their offers then get 403 `barred` |
-| `DELETE …/bars/:judge` | Organizer | Lifts a bar, by the judge's id. They then have to offer again |
-| `POST …/flights` | Organizer | Draws the flights, or redraws all but those that are judged or under way in a session that has begun |
+| `DELETE …/judges/:judge` | That judge, organizer | Withdraws a judge, by their id or `me` |
+| `DELETE …/bars/:judge` | Organizer | Lifts a bar, by the judge's id |
+| `POST …/flights` | Organizer | Draws the flights, or reruns the draw |
 | `DELETE …/flights` | Organizer | Discards the flights if none has been judged, which opens entries again |
 | `PUT …/flights/:flight/panel` | Organizer | Takes `judges`, the ids of the flight's whole new panel, in order |
-| `GET …/flights` | Members | Lists the flights that they judge, none if they're barred, or all for an organizer. Each says whether it `is_judged`, `is_disputed` or `needs_rerun`, and has its `session` if there are any |
-| `PUT …/entries/:entry/scores` | Its panel, organizer | Takes `scores`, a `judge` and `points` for each of the panel. A disputed flight answers 409 `disputed` |
+| `GET …/flights` | Members | Lists the flights that they judge, or all for an organizer. Each says whether it `is_judged`, `is_disputed` or `needs_rerun`, and has its `session` if there are any |
+| `PUT …/entries/:entry/scores` | Its panel, organizer | Takes `scores`, a `judge` and `points` for each of the panel. A flight that takes none answers 409 `disputed` or `needs_rerun` |
 | `DELETE …/entries/:entry/scores` | Organizer | Erases an entry's scores |
-| `GET …/flights.csv`, `GET …/results.csv` | Organizer | Downloads the flight sheets or the results. In both, `note` says `disputed` on a disputed flight's rows, or else `barred judge` for an entry that has scores while one of its panel is barred. With sessions, the sheets have a `session` column |
+| `GET …/results.csv` | Organizer | Downloads the results. `note` says `disputed` on a disputed flight's rows, or else `barred judge` for an entry that has scores while one of its panel is barred |
+| `GET …/flights.csv` | Organizer | Downloads the flight sheets, with a `session` column if there are any. `note` says `withdrawn`, or else `to be redrawn` if the flight has `needs_rerun`, or else the same as in the results |
 | `GET …/schedule.csv` | Organizer | Downloads a row for each judge, with a column for each session. It holds their flight's number, or else `away` if they're away or withdrawn, or else nothing |
 
-The ranks are `novice` and `apprentice`, and the ranked `recognized`, `certified`, `national`,
-`master` and `grand_master`.
+## What is proved, and what is only tested
+The compiler proves that every route keeps these rules, which src/rules.stet states exactly.
+- Once there are flights, every entry is in exactly one, and every flight is within the size limits. An
+  entry that's marked as withdrawn still counts, and its flight has no scores.
+- No judge sits at a flight with a category that their account has an entry in. Whenever a flight is
+  drawn, gets a new panel or takes scores, one of its panel is ranked and none lists one of its categories.
+- A new panel has exactly `panel_size` different judges, none of whom is withdrawn, barred or away.
+- An entry has no scores or one from each of its panel, within the spread, and its score is their rounded mean.
+- A judged flight keeps its panel, its entries and its session.
+- With sessions, every flight is in one, no judge sits at two flights in the same one, and no flight is
+  drawn into one that has begun.
+- Only its entrant or an organizer withdraws an entry, and only a judge makes or edits their offer. Only
+  an organizer changes the settings, the flights, the bars, or scores that have been keyed in.
+- Only its panel or an organizer keys in an entry's scores, and nobody keys in or erases any in a
+  category that they have entered or listed.
 
-## What's proved, and what isn't
-These are the rules, which src/rules.stet states exactly:
-- Once there are flights, every entry is in exactly one.
-- Every flight is within the size limits. A withdrawn entry counts while it waits for a rerun, and
-  its flight has no scores.
-- No judge is on a panel twice, or has an entry in a category that's at their flight. An entry is
-  theirs if their account registered it, whoever is named as its `brewer`.
-- When a flight is drawn or gets a new panel, and whenever scores are keyed in or corrected at it, one
-  of its panel is ranked and none lists one of its categories. That goes by their offers at that
-  moment, which they can change.
-- An entry has no scores or one for each of its panel, and those are within the spread.
-- A flight that has scores keeps its panel, its entries and its session.
-- With sessions, every flight is in exactly one, and no judge sits at two flights in the same one.
-- No flight is drawn into a session that has begun, or that one of its panel is away from. A panel
-  that's set by hand may be in a session that has begun, but seats nobody who's away.
-- Every session that a flight or an offer names is in the settings.
-- A barred member has no offer to judge, or only one that's withdrawn.
+For a draw or new settings, much of that holds because the result is checked on every call, and isn't
+saved if it breaks a rule. The check is proved to agree with the rules. A draw is proved to change no
+score, and to drop only those who had withdrawn. Every other change to a competition is proved to do what
+was asked and nothing else, and to be accepted whenever the rules allow it.
 
-**Proved of every route,** including any that's added later (`rules.keep`, and src/rights.stet):
-- A change keeps those rules. For a draw or new settings, see "Checked on every call".
-- A beer's entrant is whoever registered it, and its entrant, brewer, name and category never change.
-  Only its entrant or an organizer withdraws it, and an entry that has scores is never removed.
-- An entry's scores are keyed in by an organizer, or by any one of its panel who hasn't withdrawn. Only
-  an organizer changes or erases them. Nobody does any of that in a category that they have an entry
-  in, or that their offer lists at that moment.
-- Only a judge makes or edits their offer, though an organizer can withdraw it. A change to an offer
-  changes no score.
-- Only an organizer makes or lifts a bar, and never bars themselves. A judge whom someone else removes
-  is barred. A barred member can't make or edit an offer, gets no new seat, and sets no scores except
-  as an organizer.
-- Only an organizer changes the settings or the flights, which includes their panels.
-- New settings remove no entry that wasn't withdrawn, and change no score.
+Judging is proved to be blind. Given the same flights, a member who isn't an organizer gets the same lists
+and the same refusals whoever entered the other beers, and whatever those and their brewers are called.
+That says nothing of timing, or of email addresses in the lists. It's also proved who is shown each flight.
 
-**Proved of each change:**
-- A registered beer or a judge's offer is stored as it was sent, and a withdrawal removes or marks
-  the one that was named. Each leaves all other entries, scores and judges as they were.
-- Withdrawing someone else's offer bars them, and withdrawing one's own doesn't. Lifting a bar removes
-  it, and changes nothing else.
-- Keying in stores the score that was sent for each judge, and erasing removes them. Neither changes
-  anything else. An entry's recorded score is the mean of its stored scores, with a half rounded up.
-- A flight that's disputed or waits for a rerun takes no scores, with one exception. If it waits only
-  for judges who have withdrawn or are away, and isn't in an open session, it takes an organizer's, and
-  then no longer waits.
-- Drawing or discarding the flights drops only the entries and judges that had withdrawn, and changes
-  no score or bar.
-- A lower `min_flight` takes from each flight as many of its withdrawn entries as it can spare, lowest
-  number first. New settings change nothing else.
-- New settings are accepted if what was there fits them, unless they leave out `sessions_begun` and would
-  begin or reopen a session that stays in the list. Telling whether a request left it out is only tested.
-- Setting a panel stores it in the order that was sent, and changes no other flight, no entry and no
-  session or bar. The flight then waits for a rerun only if it's short of entries. A replaced judge
-  keeps their offer, unless they had withdrawn and have no seat left, and then it's dropped.
-- Apart from the draw, each of these is accepted if the caller may ask for it, and it's within the
-  rules and limits in NOTES.md.
+Signing up is proved to need a code that the mail library accepts for that address. Apart from codes,
+signing up and logging in, every write needs an account, and only an organizer's request changes a role.
 
-**Proved of blind judging** (src/blind.stet): for a member who isn't an organizer, it makes no
-difference whose the other beers are, or what they or their brewers are called. They get the same
-lists of flights, entries and judges, and each change that they can ask for is accepted or refused
-in the same words. This takes the flights as they were drawn, and a draw does depend on which judges
-have entered what. It says nothing of timing, and a new route has to be added to it by hand. That the
-lists show nobody else's email address is only tested.
+The proofs are about a competition once it's loaded, and about calls that return. They trust the libraries
+for accounts, codes and SQL, and trust each handler to pass on the real caller, request and answer.
 
-**Proved of the list of flights:** an organizer is shown every flight, a barred member who isn't one is
-shown none, and anyone else just those that they sit at.
-
-**Proved of accounts:** signing up makes an account only if the mail library accepted the code for
-that address. Every route that writes needs an account, except those for codes, sign-up and login.
-Once an account is made, its role is changed only by a function that takes a signed-in organizer. That
-it's the right member's, and that nothing else changes, is only tested.
-
-**Where the proofs stop:** they're about a competition once it's loaded, and calls that return. They
-trust a handler to pass on the real caller and request, and to send the answer that it's given. The
-libraries for accounts, codes and SQL are trusted too.
-
-**Checked on every call:** a draw or a change of settings is tested against the rules, by a check
-that's proved to agree with them, and isn't saved if it breaks one. A draw is also checked to keep
-each flight of a begun session that doesn't need a rerun, and to give every other unjudged flight
-exactly `panel_size` judges, none of whom has withdrawn or is away. For a panel that any other route
-makes, that's proved. That a flight takes scores only while it has a ranked judge, and nobody who lists
-one of its categories, is both proved and checked.
-
-**Only tested:** mailing and expiring codes; the handlers, which includes who counts as an organizer,
-who may read each route, and that the real server's replies are blind; what else the lists
-show; a refusal's status and code, and which comes first; which ranks count as ranked; that a draw is
-found or is refused for a true reason, keeps styles together, fills the earliest sessions and spreads
-the judges' work, which small cases compare with exhaustive searches; the places, notes and CSV files; and
-loading and saving, including callers who race and a crash during a rerun.
-
-test/competition.py runs 500 entries through the built program, and slow/largest.sh runs 2,000. Both
-plan days of 20 sessions too.
+The rest is only tested. That includes the handlers, who counts as an organizer, who may read each route,
+what else the lists show, and each refusal's status, code and order. It includes mailing and expiring
+codes, which ranks are ranked, the places, the notes and the CSV files, and loading and saving, with
+callers who race and a crash during a rerun. It's also only tested that a draw is found or is refused for a
+true reason, keeps styles together, fills the earliest sessions and spreads the work. Small cases compare
+that with exhaustive searches, and scripts run 500 and 2,000 entries through the built program.
