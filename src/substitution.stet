@@ -68,7 +68,14 @@ pub fn set_panel(edit competition: Competition, number: Int, panel: [Text]) {
   }
 
   competition.flights[number].panel = json.AsText(copy panel)
+
+  // Nobody who has a seat is released. Without this step, the proof of sound panels is slow.
+  spec seated = competition
   competition.release_withdrawn_judges()
+  prove every _, other in competition.flights {
+    every id in other.panel.value { competition.judges.has(id) == seated.judges.has(id) }
+  }
+
   prove rules.changes_only_panel(number, before, competition)
   prove rules.panel_qualifies(competition, number)
   prove if rules.hold(before) { rules.panels_are_sound(competition) }

@@ -112,7 +112,7 @@ fn Lines.line(edit self, attempt: Int) -> List<Size> {
 const even_cut_every = 4
 
 fn Lines.tolls(edit self, attempt: Int, line: [Size]) -> List<Int> {
-  // A full table adds this much to the sum of squares, so a toll can outweigh any evenness.
+  // A full table adds this much to the sum of squares, so a toll can outweigh a more even cut.
   most = if attempt % even_cut_every == 0 { 0 } else { @limits.max_size * @limits.max_size }
   line.map(_ => @rng.between(0, most))
 }
