@@ -58,8 +58,6 @@ pub proof fn lists_are_blind(
     a == b
   }
 
-  prove identical(flights.visible_to(member, one), flights.visible_to(member, other))
-
   same_views(member.id, one, other, flights.visible_to(member, one))
   same_visible_entries(member, one, other)
 }
